@@ -1,0 +1,63 @@
+// Code points and sets of them, written as CSS's unicode-range does: U+00E9, or U+0041-005A.
+
+pub type Number = Int where 0 <= it <= 0x10FFFF
+
+pub data Range { first: Number, last: Number } where first <= last
+
+pub fn Range.has(self, code: Int) -> Bool { @first <= code <= @last }
+
+fn digits(code: Int) -> Text { code.hex(4).upper_ascii() }
+
+fn read_digits(text: Str) -> Number? {
+  if text.size > 6 { return none }
+  Number.of(Int(try text.parse_digits(16)))
+}
+
+pub Range is Shown {
+  fn text(self) -> Text {
+    if @first == @last { "U+{digits(@first)}" } else { "U+{digits(@first)}-{digits(@last)}" }
+  }
+}
+
+pub Range is FromText {
+  misfit = "must be a code point such as U+00E9, or a range such as U+0041-005A"
+
+  fn read(text: Str) -> Range? {
+    (start, end) = (try text.strip_prefix("U+")).cut('-')
+    first = try read_digits(start)
+    last = try read_digits(end else start)
+    if first <= last { Range { first, last } } else { none }
+  }
+}
+
+pub type CharSet { pub readonly ranges: List<Range> }
+  // The ranges are in order, and no two of them touch.
+  claim every j in 0..@ranges.size {
+    every i in 0..j { @ranges[i].last + 1 < @ranges[j].first }
+  }
+
+// The ranges may overlap, and come in any order.
+pub fn CharSet.of(given: [Range]) -> CharSet {
+  var ranges = List<Range>()
+  for range in given.sorted_by(each_range => each_range.first) {
+    if ranges.last() is some(top) and range.first <= top.last + 1 {
+      ranges[ranges.size - 1] = Range { first: top.first, last: max(top.last, range.last) }
+    } else {
+      ranges.push(range)
+    }
+  }
+
+  CharSet { ranges }
+}
+
+pub fn CharSet.has(self, character: Char) -> Bool {
+  claim result == @ranges.any(range => range.has(Int(character)))
+
+  at = @ranges.partition_point(range => range.last < Int(character))
+  at < @ranges.size and @ranges[at].has(Int(character))
+}
+
+pub CharSet is StandIn {
+  fn stand_in(self) -> List<Range> { @ranges }
+  fn from_stand_in(take ranges: List<Range>) -> CharSet? { CharSet.of(ranges) }
+}
