@@ -52,4 +52,6 @@ pub fn accounts_for_staff(staff: Staff<Text>) -> sql.Writable<Accounts, sql.Ever
 pub type Fonts {}
 Fonts is tables.Shared { name = "font" }
 
+pub fn fonts(_: SignedIn<Text>) -> sql.Rows<Fonts> { Fonts.rows().read_only() }
+
 pub fn fonts_for_staff(_: Staff<Text>) -> sql.Writable<Fonts, sql.Everyone> { Fonts.rows() }

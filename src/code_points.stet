@@ -1,4 +1,5 @@
 // Code points and sets of them, written as CSS's unicode-range does: U+00E9, or U+0041-005A.
+import unicode
 
 pub type Number = Int where 0 <= it <= 0x10FFFF
 
@@ -50,14 +51,38 @@ pub fn CharSet.of(given: [Range]) -> CharSet {
   CharSet { ranges }
 }
 
+// Returns the range that has `code`, or else the next one above it.
+fn CharSet.range_from(self, code: Int) -> Range? {
+  @ranges.get(@ranges.partition_point(range => range.last < code))
+}
+
 pub fn CharSet.has(self, character: Char) -> Bool {
   claim result == @ranges.any(range => range.has(Int(character)))
 
-  at = @ranges.partition_point(range => range.last < Int(character))
-  at < @ranges.size and @ranges[at].has(Int(character))
+  @range_from(Int(character)) is some(range) and range.has(Int(character))
+}
+
+pub fn CharSet.has_all(self, other: CharSet) -> Bool {
+  other.ranges.all(wanted => {
+    @range_from(wanted.first) is some(range) and range.has(wanted.first) and range.has(wanted.last)
+  })
+}
+
+pub fn CharSet.has_any(self, other: CharSet) -> Bool {
+  other.ranges.any(
+    wanted => @range_from(wanted.first) is some(range) and range.first <= wanted.last
+  )
 }
 
 pub CharSet is StandIn {
   fn stand_in(self) -> List<Range> { @ranges }
   fn from_stand_in(take ranges: List<Range>) -> CharSet? { CharSet.of(ranges) }
+}
+
+// The combining marks, which are Unicode's general category M.
+pub const marks: CharSet = in_category("M")
+
+fn in_category(name: Str) -> CharSet {
+  ends = unicode.category_ranges(name) else panic("Unicode has no such category")
+  CharSet.of(ends.chunks(2).map(pair => Range { first: pair[0], last: pair[1] }))
 }

@@ -8,13 +8,26 @@ test "a range reads back from its text" (range: Range) { expect Range.read("{ran
 
 type Small = Int where 0 <= it <= 20
 
+fn ranges_between(ends: [(Small, Small)]) -> List<Range> {
+  ends.map(((a, b)) => Range { first: min(a, b), last: max(a, b) })
+}
+
 test "a set has just the characters of its ranges" (ends: List<(Small, Small)>) {
-  given = ends.map(((a, b)) => Range { first: min(a, b), last: max(a, b) })
+  given = ranges_between(ends)
   set = CharSet.of(given)
   for code in 0..=21 {
     expect set.has(Char(u8(code))) == given.any(range => range.first <= code <= range.last)
   }
 }
+
+test "sets compare as their characters do" (a: List<(Small, Small)>, b: List<(Small, Small)>) {
+  (ours, theirs) = (CharSet.of(ranges_between(a)), CharSet.of(ranges_between(b)))
+  members = List.filled_by(21, code => Char(u8(code))).filter(character => theirs.has(character))
+  expect ours.has_all(theirs) == members.all(character => ours.has(character))
+  expect ours.has_any(theirs) == members.any(character => ours.has(character))
+}
+
+expect marks.has(each('\u{301}', '\u{93e}', '\u{20dd}')) and not marks.has(each('e', '\u{b4}'))
 
 test "ranges that touch are joined" {
   set = CharSet.of([Range { first: 5, last: 9 }, Range { first: 1, last: 4 }])

@@ -1,0 +1,31 @@
+// What one font holds: its characters, and the marks that it can attach to them.
+import json { Json }
+import ./code_points { CharSet }
+
+// Each of the marks can be attached to each of the bases, like a mark class in OpenType.
+pub data AttachmentGroup is Json { bases: CharSet, marks: CharSet }
+
+pub data Font is Json { characters: CharSet, attachments: List<AttachmentGroup> = [] }
+
+pub table Flaw        | message: Literal {
+  no_characters       | "A font needs at least one character."
+  unlisted_attachment | "Each base and mark of an attachment has to be among the font's characters."
+  not_a_mark          | "Only a combining mark can be attached."
+  mark_as_base        | "A mark is attached to its letter, so another mark can't be its base."
+}
+
+// Returns why the font can't be recorded, if there's a reason.
+pub fn Font.flaw(self) -> Flaw? {
+  if @characters.ranges.is_empty() { return :no_characters }
+
+  for group in @attachments {
+    if not @characters.has_all(group.bases) or not @characters.has_all(group.marks) {
+      return :unlisted_attachment
+    }
+
+    if not code_points.marks.has_all(group.marks) { return :not_a_mark }
+    if code_points.marks.has_any(group.bases) { return :mark_as_base }
+  }
+
+  none
+}
