@@ -37,6 +37,8 @@ pub type CharSet { pub readonly ranges: List<Range> }
     every i in 0..j { @ranges[i].last + 1 < @ranges[j].first }
   }
 
+pub fn CharSet.empty() -> CharSet { CharSet { ranges: [] } }
+
 // The ranges may overlap, and come in any order.
 pub fn CharSet.of(given: [Range]) -> CharSet {
   var ranges = List<Range>()

@@ -1,6 +1,7 @@
 // What one font holds: its characters, and the marks that it can attach to them.
 import json { Json }
 import ./code_points { CharSet }
+import ./letters { Attachment, Letter, Spelling }
 
 // Each of the marks can be attached to each of the bases, like a mark class in OpenType.
 pub data AttachmentGroup is Json { bases: CharSet, marks: CharSet }
@@ -28,4 +29,25 @@ pub fn Font.flaw(self) -> Flaw? {
   }
 
   none
+}
+
+pub fn Font.has(self, character: Char) -> Bool { @characters.has(character) }
+
+pub fn Font.attaches(self, pair: Attachment) -> Bool {
+  @attachments.any(group => group.marks.has(pair.mark) and group.bases.has(pair.base))
+}
+
+pub fn Font.can_spell(self, spelling: Spelling) -> Bool {
+  // No character is left to another font, and no mark is left floating.
+  claim result == every at, character in spelling.characters {
+    @has(character)
+      and if letters.attachment_at(spelling.characters, at) is some(pair) { @attaches(pair) }
+  }
+
+  spelling.characters.all(character => @has(character))
+    and spelling.attachments.all(pair => @attaches(pair))
+}
+
+pub fn Font.draws(self, letter: Letter) -> Bool {
+  @can_spell(letter.written) or letter.equivalents.any(spelling => @can_spell(spelling))
 }

@@ -1,0 +1,32 @@
+// Short ways to write fonts and families in tests.
+import ./code_points { CharSet, Range }
+import ./families { Family }
+import ./fonts { AttachmentGroup, Font }
+import ./letters { Letter }
+import ./names { Name }
+
+pub fn name(text: Str) -> Name { Name.read(text) else panic("that isn't a name") }
+
+fn set_of(characters: [Char]) -> CharSet {
+  CharSet.of(characters.map(character => Range { first: Int(character), last: Int(character) }))
+}
+
+// Each text of `attached` is a base and then the marks that it takes.
+pub fn font(characters: Str, attached: [Text] = []) -> Font {
+  Font {
+    characters: set_of(characters.char_list()),
+    attachments: attached.map(text => {
+      group = text.char_list()
+      AttachmentGroup { bases: set_of(group[..1]), marks: set_of(group[1..]) }
+    }),
+  }
+}
+
+// The fonts are its regular and, if there's a second, its bold.
+pub fn family(called: Str, faces: [Font]) -> Family {
+  styles = [name("regular"), name("bold")]
+  recorded = Map.of_pairs(List.filled_by(faces.size, at => (styles[at], faces[at])))
+  Family.in_styles(name(called), styles[..faces.size], recorded)
+}
+
+pub fn e_acute() -> Letter { Letter.of("\u{e9}", ["e\u{301}"]) }

@@ -1,0 +1,74 @@
+// Letters, and the sequences of characters that spell them.
+import unicode
+
+pub fn is_mark(character: Char) -> Bool {
+  unicode.category(character) is :nonspacing_mark | :spacing_mark | :enclosing_mark
+}
+
+// A mark looks past an invisible character, such as a joiner, to the letter before it.
+pub fn is_base(character: Char) -> Bool {
+  not is_mark(character) and unicode.category(character) is not :format
+}
+
+pub data Attachment { base: Char, mark: Char }
+
+// The attachment that the character at `at` needs, if it's a mark and has a base before it.
+pub spec fn attachment_at(characters: [Char], at: Int) -> Attachment? {
+  if not (0 <= at < characters.size and is_mark(characters[at])) { return none }
+  Attachment { base: try last_base(characters[..at]), mark: characters[at] }
+}
+
+pub spec fn last_base(characters: [Char]) -> Char? {
+  last = try characters.last()
+  if is_base(last) { last } else { last_base(characters[..characters.size - 1]) }
+}
+
+// The characters are kept exactly as they were written, in no normal form.
+pub type Spelling {
+  pub readonly characters: List<Char>,
+  pub readonly attachments: List<Attachment>,
+}
+  claim @characters.size >= 1
+  claim every at in 0..@characters.size {
+    if attachment_at(@characters, at) is some(pair) { @attachments.has(pair) }
+  }
+  claim every pair in @attachments {
+    any at in 0..@characters.size { attachment_at(@characters, at) == pair }
+  }
+
+pub fn Spelling.of(characters: [Char]) -> Spelling {
+  require characters.size >= 1
+  claim result.characters == characters
+
+  var attachments = List<Attachment>(), latest: Char? = none
+  for at, character in characters {
+    invariant latest == last_base(characters[..at])
+    invariant every done in 0..at {
+      if attachment_at(characters, done) is some(pair) { attachments.has(pair) }
+    }
+
+    invariant every pair in attachments {
+      any done in 0..at { attachment_at(characters, done) == pair }
+    }
+
+    if is_base(character) {
+      latest = character
+    } else if is_mark(character) and latest is some(base) {
+      attachments.push(Attachment { base, mark: character })
+    }
+  }
+
+  Spelling { characters: copy characters, attachments }
+}
+
+pub fn Spelling.text(self) -> Text { Text.from_chars(@characters) }
+
+// A font may draw the letter as it was written, or by any one of its equivalents.
+pub data Letter { written: Spelling, equivalents: List<Spelling> = [] }
+
+pub fn Letter.of(written: Str, equivalents: [Text] = []) -> Letter {
+  Letter {
+    written: Spelling.of(written.char_list()),
+    equivalents: equivalents.map(text => Spelling.of(text.char_list())),
+  }
+}

@@ -1,0 +1,11 @@
+fn attached(text: Str) -> List<Text> {
+  Spelling.of(text.char_list()).attachments.map(pair => "{pair.base}{pair.mark}")
+}
+
+expect attached(each("e", "\u{e9}", "ch", "\u{301}", "\u{301}e")).is_empty()
+expect attached("e\u{323}\u{302}") == ["e\u{323}", "e\u{302}"]
+expect attached("i\u{301}j\u{301}") == ["i\u{301}", "j\u{301}"]
+
+// Devanagari's vowel sign i takes up space, and Bengali has a joiner between ra and its virama.
+expect attached("\u{915}\u{93f}") == ["\u{915}\u{93f}"]
+expect attached("\u{9b0}\u{200d}\u{9cd}") == ["\u{9b0}\u{9cd}"]
