@@ -1,17 +1,19 @@
 // Who is calling, and which rows they may reach. A statement takes each table from one of these
 // functions, so a handler can't write to one without a caller who may.
 
+import error
 import json { Json }
 import keys
 import sql { Row }
 import server/auth
 import server/http { MaybeStaff, SignedIn, Staff }
 import server/tables
+import server/verbs
 
 // ## Callers
 
-// In order of rank, since the library knows a role by its number.
-pub type Role = customer | staff
+// The library knows a role by its number, and takes the last for staff.
+pub type Role = customer | specialist | staff
 pub Role is Json
 pub Role is Row
 
@@ -36,6 +38,24 @@ pub fn sign_in(request: http.SignInRequest, admin_token: keys.Key) -> auth.SignI
   })
 }
 
+// Staff may do whatever another role may.
+fn require_role(caller: SignedIn<Text>, role: Role) {
+  claim succeeds == (caller.role == Int(role) or caller.role == Int(Role.staff))
+
+  if caller.role != Int(role) and caller.role != Int(Role.staff) { fail error.forbidden() }
+}
+
+pub check Specialist {}
+
+pub Specialist is verbs.Caller<Text> {
+  checks = ["specialist"]
+
+  fn admit(take by: SignedIn<Text>, _: (), edit _tx: verbs.NoDatabase) -> Specialist {
+    require_role(by, :specialist)
+    Specialist {}
+  }
+}
+
 // ## Tables
 
 pub type Accounts {}
@@ -55,3 +75,12 @@ Fonts is tables.Shared { name = "font" }
 pub fn fonts(_: SignedIn<Text>) -> sql.Rows<Fonts> { Fonts.rows().read_only() }
 
 pub fn fonts_for_staff(_: Staff<Text>) -> sql.Writable<Fonts, sql.Everyone> { Fonts.rows() }
+
+pub type Languages {}
+Languages is tables.Shared { name = "language" }
+
+pub fn languages(_: SignedIn<Text>) -> sql.Rows<Languages> { Languages.rows().read_only() }
+
+pub fn languages_for_specialist(_: Specialist) -> sql.Writable<Languages, sql.Everyone> {
+  Languages.rows()
+}

@@ -33,5 +33,13 @@ pub Migrations is db.Schema {
           primary key (family, style))
         """,
     ),
+    db.step(
+      "create_language",
+      """
+        create table language (
+          tag text collate "C" primary key,
+          definition json not null)
+        """,
+    ),
   ]
 }

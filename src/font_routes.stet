@@ -30,11 +30,10 @@ fn list_families(caller: SignedIn<Text>, paging: owned.Wanted<100>) -> Page<Fami
 }
 
 fn show_font(caller: SignedIn<Text>, family: Name, style: Name) -> Font {
-  error.found(
-    db.one<json.AsText<Font>>(
-      "select glyphs from {access.fonts(caller)} where family = {family} and style = {style}"
-    )
-  ).value
+  stored = db.one<json.AsText<Font>>(
+    "select glyphs from {access.fonts(caller)} where family = {family} and style = {style}"
+  )
+  error.found(stored).value
 }
 
 fn put_font(staff: Staff<Text>, edit tx: Tx, family: Name, style: Name, font: Font) {

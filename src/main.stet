@@ -13,10 +13,12 @@ import ./access { Role }
 import ./accounts
 import ./database
 import ./font_routes
+import ./language_routes
 
 fn add_routes(edit router: http.Router<Text>) {
   accounts.add_routes(edit router)
   font_routes.add_routes(edit router)
+  language_routes.add_routes(edit router)
   router.health("/healthz", () => true)
 }
 

@@ -109,3 +109,30 @@ test "a font only attaches its own marks to its own letters" {
     }
   })
 }
+
+const french: Str = `{"name":"French","letters":["a","é"],"equivalents":[["é","e\u0301"]]}`
+
+test "a specialist records and removes languages, but not fonts" {
+  with_server(() => {
+    (ann, sam) = (add_account("ann", "customer"), add_account("sam", "specialist"))
+    expect ann.put("/languages/fr", french).status() == 403
+    expect sam.put("/families/alder/fonts/regular", ascii_font).status() == 403
+    expect sam.put("/languages/fr-CA", french).status() == 204
+
+    expect ann.get("/languages").json_at("items") == `[{"tag":"fr-ca","name":"French"}]`
+    expect ann.get("/languages/fr-ca").text_at("equivalents.0.1") == "e\u{301}"
+
+    expect ann.delete("/languages/fr-ca").status() == 403
+    expect sam.delete("/languages/fr-ca").status() == 204
+    expect ann.get("/languages/fr-ca").status() == 404
+  })
+}
+
+test "a language needs letters, and each needs a character that can be drawn" {
+  with_server(() => {
+    for letters in [`[]`, `[""]`, `["\u0000"]`, `["\n"]`, `["a","a"]`] {
+      body = "\{\"name\":\"X\",\"letters\":{letters}}"
+      expect admin().put("/languages/xx", body).status() == 400
+    }
+  })
+}
