@@ -1,0 +1,140 @@
+// What a family would need in order to draw some letters.
+import ./families { Family }
+import ./fonts { Font }
+import ./letters { Attachment, Letter }
+
+pub data Missing { characters: List<Char>, attachments: List<Attachment> }
+
+pub fn written_characters(wanted: [Letter]) -> List<Char> {
+  wanted.flat_map(letter => letter.written.characters)
+}
+
+// Each of `items` is in `text`, once, and they're in the order in which they first appear there.
+pub spec fn follows<T: Exact + Equal>(items: [T], text: [T]) -> Bool {
+  every j in 0..items.size {
+    text.has(items[j])
+      and every i in 0..j { (text.find(items[i]) else 0) < (text.find(items[j]) else 0) }
+  }
+}
+
+pub fn first_appearances<T: Key + Copy>(text: [T], chosen: Set<T>) -> List<T> {
+  claim follows(result, text)
+  claim every item in result { chosen.has(item) }
+  claim every item in text {
+    if chosen.has(item) { result.has(item) }
+  }
+
+  var found = List<T>(), seen = Set<T>()
+  for at, item in text {
+    invariant follows(found, text)
+    invariant every done in found { chosen.has(done) and seen.has(done) and text[..at].has(done) }
+    invariant every done in seen { found.has(done) }
+    invariant every done in text[..at] {
+      if chosen.has(done) { found.has(done) }
+    }
+
+    if chosen.has(item) and seen.add(item) { found.push(item) }
+  }
+
+  found
+}
+
+// A letter that a font draws by an equivalent spelling lacks nothing there. Any other lacks what
+// its written spelling does.
+spec fn lacks(font: Font, letter: Letter, character: Char) -> Bool {
+  not font.draws(letter) and letter.written.characters.has(character) and not font.has(character)
+}
+
+spec fn floats(font: Font, letter: Letter, pair: Attachment) -> Bool {
+  not font.draws(letter) and letter.written.attachments.has(pair) and not font.attaches(pair)
+}
+
+fn absent_characters(font: Font, wanted: [Letter]) -> List<Char> {
+  claim every character in result {
+    any letter in wanted { lacks(font, letter, character) }
+  }
+
+  claim every letter in wanted {
+    every character in letter.written.characters {
+      if lacks(font, letter, character) { result.has(character) }
+    }
+  }
+
+  wanted.flat_map(letter => if font.draws(letter) {
+    []
+  } else {
+    letter.written.characters.filter(character => not font.has(character))
+  })
+}
+
+fn absent_attachments(font: Font, wanted: [Letter]) -> List<Attachment> {
+  claim every pair in result {
+    any letter in wanted { floats(font, letter, pair) }
+  }
+
+  claim every letter in wanted {
+    every pair in letter.written.attachments {
+      if floats(font, letter, pair) { result.has(pair) }
+    }
+  }
+
+  wanted.flat_map(letter => if font.draws(letter) {
+    []
+  } else {
+    letter.written.attachments.filter(pair => not font.attaches(pair))
+  })
+}
+
+spec fn has_just_what_is_lacking(found: [Char], family: Family, wanted: [Letter]) -> Bool {
+  found.all(character => any face in family.faces {
+    any letter in wanted { lacks(face.font, letter, character) }
+  })
+    and every face in family.faces {
+      every letter in wanted {
+        every character in letter.written.characters {
+          if lacks(face.font, letter, character) { found.has(character) }
+        }
+      }
+    }
+}
+
+spec fn has_just_what_floats(found: [Attachment], family: Family, wanted: [Letter]) -> Bool {
+  found.all(pair => any face in family.faces {
+    any letter in wanted { floats(face.font, letter, pair) }
+  })
+    and every face in family.faces {
+      every letter in wanted {
+        every pair in letter.written.attachments {
+          if floats(face.font, letter, pair) { found.has(pair) }
+        }
+      }
+    }
+}
+
+pub fn in_family(family: Family, wanted: [Letter]) -> Missing {
+  claim has_just_what_is_lacking(result.characters, family, wanted)
+  claim has_just_what_floats(result.attachments, family, wanted)
+  claim follows(result.characters, written_characters(wanted))
+  claim every j in 0..result.characters.size {
+    every i in 0..j { result.characters[i] != result.characters[j] }
+  }
+
+  characters = family.faces.flat_map(face => absent_characters(face.font, wanted))
+  attachments = family.faces.flat_map(face => absent_attachments(face.font, wanted))
+  Missing {
+    characters: first_appearances(written_characters(wanted), Set.of(characters)),
+    attachments: first_appearances(
+      wanted.flat_map(letter => letter.written.attachments),
+      Set.of(attachments),
+    ),
+  }
+}
+
+// Nobody is turned away without a reason, or sent to draw what isn't needed.
+pub proof fn is_empty_just_when_supported(family: Family, wanted: [Letter]) {
+  spec found = in_family(family, wanted)
+  claim family.supports(wanted) == (found.characters.is_empty() and found.attachments.is_empty())
+
+  if not found.characters.is_empty() { prove found.characters.has(found.characters[0]) }
+  if not found.attachments.is_empty() { prove found.attachments.has(found.attachments[0]) }
+}
