@@ -9,6 +9,8 @@ pub fn Range.has(self, code: Int) -> Bool { @first <= code <= @last }
 
 fn digits(code: Int) -> Text { code.hex(4).upper_ascii() }
 
+pub fn label(character: Char) -> Text { "U+{digits(Int(character))}" }
+
 fn read_digits(text: Str) -> Number? {
   if text.size > 6 { return none }
   Number.of(Int(try text.parse_digits(16)))

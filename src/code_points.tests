@@ -4,6 +4,8 @@ expect "{Range { first: 0x41, last: 0x1F600 }}" == "U+0041-1F600"
 expect Range.read(each("", "U+", "0041", "U+110000", "U+42-41", "U+41-", "U+-41", "U+1-2-3"))
   is none
 
+expect label('\u{e9}') == "U+00E9" and label('\u{1f600}') == "U+1F600"
+
 test "a range reads back from its text" (range: Range) { expect Range.read("{range}") == range }
 
 type Small = Int where 0 <= it <= 20

@@ -11,6 +11,7 @@ import server/db { Db, Tx }
 import server/http
 import ./access { Role }
 import ./accounts
+import ./coverage_routes
 import ./database
 import ./font_routes
 import ./language_routes
@@ -19,6 +20,7 @@ fn add_routes(edit router: http.Router<Text>) {
   accounts.add_routes(edit router)
   font_routes.add_routes(edit router)
   language_routes.add_routes(edit router)
+  coverage_routes.add_routes(edit router)
   router.health("/healthz", () => true)
 }
 

@@ -136,3 +136,65 @@ test "a language needs letters, and each needs a character that can be drawn" {
     }
   })
 }
+
+// Alder's regular has French and German, and its bold only French, by attaching the accent. Birch
+// has Greek in both styles, and Cedar has Greek and German in regular alone.
+fn stock_catalog() {
+  for (tag, body) in [
+    ("fr", french),
+    ("de", `{"name":"German","letters":["a","ü","ß","ä"]}`),
+    ("el", `{"name":"Greek","letters":["α","β"]}`),
+  ] {
+    expect admin().put("/languages/{tag}", body).status() == 204
+  }
+
+  put_font("alder", "regular", `{"characters":["U+0020-007E","U+00C0-00FF"]}`)
+  put_font("alder", "bold", accented_font)
+  for style in ["regular", "bold"] { put_font("birch", style, `{"characters":["U+03B1-03C9"]}`) }
+  put_font("cedar", "regular", `{"characters":["U+0061","U+00DF","U+00E4","U+00FC","U+03B1-03C9"]}`)
+}
+
+test "a check says which languages a family supports in every style, and what's missing" {
+  with_server(() => {
+    stock_catalog()
+    ann = add_account("ann", "customer")
+    body = `{"styles":["regular","bold"],"languages":["fr","el","de"]}`
+    report = ann.post("/families/alder/check", body)
+    expect report.json_at("is_covered") == "false"
+    expect report.json_at("missing.characters") == `["U+03B1","U+03B2","U+00FC","U+00DF","U+00E4"]`
+    expect report.json_at("languages.0.is_supported") == "true"
+    expect report.json_at("languages.2.is_supported") == "false"
+    expect report.json_at("languages.2.failing_styles") == `["bold"]`
+    expect report.json_at("languages.2.missing.characters") == `["U+00FC","U+00DF","U+00E4"]`
+
+    regular = ann.post("/families/alder/check", `{"styles":["regular"],"languages":["fr","de"]}`)
+    expect regular.json_at("is_covered") == "true"
+  })
+}
+
+test "a family doesn't cover a style that it lacks" {
+  with_server(() => {
+    stock_catalog()
+    for styles in [`["regular","bold"]`, `["bold"]`] {
+      report =
+        admin().post("/families/cedar/check", "\{\"styles\":{styles},\"languages\":[\"el\"]}")
+      expect report.json_at("is_covered") == "false"
+        and report.json_at("missing_styles") == `["bold"]`
+    }
+  })
+}
+
+test "a check needs a family, a style and languages that are known" {
+  with_server(() => {
+    stock_catalog()
+    for (family, body, status) in [
+      ("oak", `{"styles":["regular"],"languages":["fr"]}`, 404),
+      ("alder", `{"styles":["regular"],"languages":["fr","xx"]}`, 422),
+      ("alder", `{"styles":[],"languages":["fr"]}`, 400),
+      ("alder", `{"styles":["bold","Bold"],"languages":["fr"]}`, 400),
+      ("alder", `{"styles":["regular"]}`, 400),
+    ] {
+      expect admin().post("/families/{family}/check", body).status() == status
+    }
+  })
+}

@@ -1,0 +1,52 @@
+// Reads the fonts and languages that a request needs. They're read as text and decoded later, so
+// that a large catalog holds neither a core nor a connection while that's done.
+import error
+import json
+import sql { Row }
+import server/db { Tx }
+import server/http { SignedIn }
+import ./access
+import ./families { Family }
+import ./fonts { Font }
+import ./languages { Language }
+import ./names { Name }
+
+pub data StoredFont is Row { family: Name, style: Name, glyphs: Text }
+pub data StoredLanguage is Row { tag: Name, definition: Text }
+
+// Fails with 404 if the family has no font in any style.
+pub fn fonts_of(
+  caller: SignedIn<Text>,
+  edit tx: Tx,
+  family: Name,
+  styles: [Name],
+) -> List<StoredFont> {
+  rows = access.fonts(caller).where("family = {family}")
+  _ = error.found(tx.one<Name>("select style from {rows} limit 1"))
+  tx.all<StoredFont>("select family, style, glyphs from {rows} where style = any({styles})")
+}
+
+pub fn languages_tagged(caller: SignedIn<Text>, edit tx: Tx, tags: [Name]) -> List<StoredLanguage> {
+  tx.all<StoredLanguage>(
+    "select tag, definition from {access.languages(caller)} where tag = any({tags})"
+  )
+}
+
+pub fn decode_family(name: Name, styles: [Name], stored: [StoredFont]) -> Family {
+  var recorded = Map<Name, Font>()
+  for row in stored {
+    recorded[row.style] = json.try_decode<Font>(row.glyphs) else panic("a stored font is damaged")
+  }
+
+  Family.in_styles(name, styles, recorded)
+}
+
+pub fn decode_languages(stored: [StoredLanguage]) -> Map<Name, Language> {
+  Map.of(
+    stored,
+    row => (
+      row.tag,
+      json.try_decode<Language>(row.definition) else panic("a stored language is damaged"),
+    ),
+  )
+}

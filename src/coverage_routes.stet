@@ -1,0 +1,31 @@
+// The questions that are asked of the catalog. Each reads one snapshot of it, and saves nothing.
+import server/db
+import server/http { SignedIn }
+import server/verbs { Verbs }
+import ./catalog
+import ./jobs { Job, Request }
+import ./names { Name }
+import ./reports { Report }
+
+pub fn add_routes(edit router: http.Router<Text>) {
+  router.read("POST /families/:family/check", check_family)
+}
+
+fn check_family(
+  caller: SignedIn<Text>,
+  call: http.Request,
+  family: Name,
+  request: Request,
+) -> Report {
+  (fonts, languages) = db.snapshot(
+    tx => (
+      catalog.fonts_of(caller, edit tx, family, request.styles),
+      catalog.languages_tagged(caller, edit tx, request.languages),
+    )
+  )
+
+  call.compute(() => {
+    job = Job.of(request, catalog.decode_languages(languages))
+    reports.check(catalog.decode_family(family, request.styles, fonts), job)
+  })
+}
