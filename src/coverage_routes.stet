@@ -20,7 +20,7 @@ fn check_family(
   (fonts, languages) = db.snapshot(
     tx => (
       catalog.fonts_of(caller, edit tx, family, request.styles),
-      catalog.languages_tagged(caller, edit tx, request.languages),
+      catalog.languages_tagged(caller, edit tx, request.tags()),
     )
   )
 

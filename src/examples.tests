@@ -2,7 +2,7 @@
 import ./code_points { CharSet, Range }
 import ./families { Family }
 import ./fonts { AttachmentGroup, Font }
-import ./letters { Letter }
+import ./letters { Letter, Spelling }
 import ./names { Name }
 
 pub fn name(text: Str) -> Name { Name.read(text) else panic("that isn't a name") }
@@ -29,4 +29,11 @@ pub fn family(called: Str, faces: [Font]) -> Family {
   Family.in_styles(name(called), styles[..faces.size], recorded)
 }
 
-pub fn e_acute() -> Letter { Letter.of("\u{e9}", ["e\u{301}"]) }
+pub fn letter(written: Str, equivalents: [Text] = []) -> Letter {
+  Letter {
+    written: Spelling.of(written.char_list()),
+    equivalents: equivalents.map(text => Spelling.of(text.char_list())),
+  }
+}
+
+pub fn e_acute() -> Letter { letter("\u{e9}", ["e\u{301}"]) }

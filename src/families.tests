@@ -1,4 +1,4 @@
-import ./examples { e_acute, family, font, name }
+import ./examples { e_acute, family, font, letter, name }
 
 test "a letter is drawn by any one whole spelling" {
   expect font("\u{e9}").draws(e_acute())
@@ -16,11 +16,11 @@ test "each style may use a spelling of its own" {
 
 test "one style that lacks a letter is enough to lose the language" {
   alder = family("alder", [font("ab"), font("a")])
-  expect alder.supports([Letter.of("a")]) and not alder.supports([Letter.of("a"), Letter.of("b")])
+  expect alder.supports([letter("a")]) and not alder.supports([letter("a"), letter("b")])
 }
 
 test "a style that the family lacks supports nothing" {
   recorded = Map.of_pairs([(name("regular"), font("a"))])
   alder = Family.in_styles(name("alder"), [name("regular"), name("bold")], recorded)
-  expect not alder.supports([Letter.of("a")]) and alder.missing_styles() == [name("bold")]
+  expect not alder.supports([letter("a")]) and alder.missing_styles() == [name("bold")]
 }

@@ -1,9 +1,10 @@
 // A customer's request, and the letters that it comes to.
 import error
 import json { Json }
-import ./languages { Language }
+import ./languages { Language, Speller }
 import ./letters { Letter }
 import ./names { Name }
+import ./samples { Sample, SampleText }
 
 pub type Styles = List<Name>
   where 1 <= it.size <= 20, "must list 1 to 20 styles",
@@ -13,27 +14,51 @@ type Tags = List<Name>
   where it.size <= 100, "can list up to 100 languages",
     Set.of(it).size == it.size, "can't repeat a language"
 
-pub data Request is Json { styles: Styles, languages: Tags = [] }
+data GivenSample is Json { text: SampleText, language: Name? = none }
+type GivenSamples = List<GivenSample> where it.size <= 100, "can list up to 100 samples"
+
+pub data Request is Json { styles: Styles, languages: Tags = [], samples: GivenSamples = [] }
+
+// A sample may be in a language that the request doesn't otherwise ask for.
+pub fn Request.tags(self) -> List<Name> {
+  @languages + @samples.filter_map(sample => sample.language)
+}
 
 pub data Alphabet { tag: Name, letters: List<Letter> }
 
-pub data Job { alphabets: List<Alphabet> }
+pub data Job { alphabets: List<Alphabet>, samples: List<Sample> }
 
 // `known` has whichever of the request's languages are recorded.
 pub fn Job.of(request: Request, known: Map<Name, Language>) -> Job {
-  if request.languages.is_empty() {
-    fail error.bad_request("Ask for at least one language.", code: "nothing_to_check")
+  if request.languages.is_empty() and request.samples.is_empty() {
+    fail error.bad_request("Give at least one language or sample.", code: "nothing_to_check")
   }
 
   var alphabets = List<Alphabet>()
   for at, tag in request.languages {
-    language = known.get(tag)
-      else fail error.new(422, "languages[{at}] isn't a known language.", code: "unknown_language")
+    language = known.get(tag) else fail unknown_language("languages[{at}] isn't a known language.")
     alphabets.push(Alphabet { tag, letters: language.required() })
   }
 
-  Job { alphabets }
+  var spellers = Map<Name, Speller>(), samples = List<Sample>()
+  for at, given in request.samples {
+    if given.language is some(tag) {
+      language =
+        known.get(tag) else fail unknown_language("samples[{at}] isn't in a known language.")
+      samples.push(Sample.of(given.text, spellers.get_or_insert_by(tag, () => language.speller())))
+    } else {
+      samples.push(Sample.of(given.text, Speller.empty()))
+    }
+  }
+
+  Job { alphabets, samples }
 }
 
-// In the order of the request.
-pub fn Job.letters(self) -> List<Letter> { @alphabets.flat_map(alphabet => alphabet.letters) }
+fn unknown_language(take reason: error.Sentence) -> error.Error {
+  error.new(422, reason, code: "unknown_language")
+}
+
+// In the order of the request, with its languages before its samples.
+pub fn Job.letters(self) -> List<Letter> {
+  @alphabets.flat_map(alphabet => alphabet.letters) + @samples.flat_map(sample => sample.letters())
+}

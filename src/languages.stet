@@ -1,6 +1,6 @@
 // A language, as its specialist records it.
 import json { Json }
-import ./letters { Letter }
+import ./letters { Letter, Spelling }
 
 pub const max_spelling_size = 32
 
@@ -30,23 +30,35 @@ pub fn Language.flaw(self) -> Flaw? {
 
 fn has_repeats(sequences: [Sequence]) -> Bool { Set.of(sequences).size < sequences.size }
 
-// Knows the other ways that one language has of writing a letter. The empty one knows none.
-pub type Speller { others: Map<Text, List<Text>> = Map() }
+// Knows one language's spellings, and the equivalents of each.
+pub type Speller { equivalents: Map<List<Char>, List<Spelling>> }
+
+// For text that's in no language.
+pub fn Speller.empty() -> Speller { Speller { equivalents: Map() } }
 
 pub fn Language.speller(self) -> Speller {
-  var others = Map<Text, List<Text>>()
+  var equivalents = Map<List<Char>, List<Spelling>>()
+  for letter in @letters { equivalents[letter.char_list()] = [] }
   for group in @equivalents {
-    for spelling in group { others[spelling] = group.filter(other => other != spelling) }
+    for spelling in group {
+      others = group.filter(other => other != spelling)
+      equivalents[spelling.char_list()] = others.map(other => Spelling.of(other.char_list()))
+    }
   }
 
-  Speller { others }
+  Speller { equivalents }
 }
 
-pub fn Speller.letter(self, written: Str) -> Letter {
-  if @others.get(written) is some(others) { Letter.of(written, others) } else { Letter.of(written) }
+pub fn Speller.knows(self, written: [Char]) -> Bool { @equivalents.has(written) }
+
+pub fn Speller.letter(self, written: [Char]) -> Letter {
+  require written.size >= 1
+  claim result.written.characters == written
+
+  Letter { written: Spelling.of(written), equivalents: @equivalents.get(written) else [] }
 }
 
 pub fn Language.required(self) -> List<Letter> {
   speller = @speller()
-  @letters.map(written => speller.letter(written))
+  @letters.map(written => speller.letter(written.char_list()))
 }

@@ -1,4 +1,4 @@
-import ./examples { e_acute }
+import ./examples { e_acute, letter }
 
 fn language(letters: Alphabet, equivalents: List<Equivalents> = []) -> Language {
   Language { name: "Test", letters, equivalents }
@@ -6,7 +6,7 @@ fn language(letters: Alphabet, equivalents: List<Equivalents> = []) -> Language 
 
 test "a required letter has its equivalents, wherever it comes among them" {
   groups: List<Equivalents> = [["e\u{301}", "\u{e9}"], ["ij", "\u{133}"]]
-  expect language(["a", "\u{e9}"], groups).required() == [Letter.of("a"), e_acute()]
+  expect language(["a", "\u{e9}"], groups).required() == [letter("a"), e_acute()]
 }
 
 expect language(["\u{e9}"]).required()[0].equivalents.is_empty()

@@ -65,10 +65,3 @@ pub fn Spelling.text(self) -> Text { Text.from_chars(@characters) }
 
 // A font may draw the letter as it was written, or by any one of its equivalents.
 pub data Letter { written: Spelling, equivalents: List<Spelling> = [] }
-
-pub fn Letter.of(written: Str, equivalents: [Text] = []) -> Letter {
-  Letter {
-    written: Spelling.of(written.char_list()),
-    equivalents: equivalents.map(text => Spelling.of(text.char_list())),
-  }
-}

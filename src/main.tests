@@ -198,3 +198,25 @@ test "a check needs a family, a style and languages that are known" {
     }
   })
 }
+
+test "a sample is checked as it's written, unless its language has an equivalent" {
+  with_server(() => {
+    stock_catalog()
+    report = admin().post(
+      "/families/alder/check",
+      """
+        \{"styles":["regular","bold"],"samples":[
+          \{"text":"caf\u{e9}\\nau lait","language":"fr"},
+          \{"text":"\u{1f600} caf\u{e9} x\u{301} \u{1f600}"}]}
+        """,
+    )
+    expect report.json_at("is_covered") == "false"
+    expect report.json_at("samples.0.is_supported") == "true"
+    expect report.json_at("samples.1.missing") == """
+      \{"characters":["U+1F600","U+00E9","U+0301"],"attachments":[\{"base":"U+0078","mark":"U+0301"}]}
+      """
+
+    unknown = `{"styles":["regular"],"samples":[{"text":"a","language":"xx"}]}`
+    expect admin().post("/families/alder/check", unknown).text_at("code") == "unknown_language"
+  })
+}

@@ -1,10 +1,10 @@
-import ./examples { e_acute, family, font }
+import ./examples { e_acute, family, font, letter }
 
 fn missing_text(faces: [Font], wanted: [Letter]) -> Text {
   Text.from_chars(in_family(family("alder", faces), wanted).characters)
 }
 
-fn plain(text: Str) -> List<Letter> { text.char_list().map(character => Letter.of("{character}")) }
+fn plain(text: Str) -> List<Letter> { text.char_list().map(character => letter("{character}")) }
 
 test "each is reported once, in the order of the text, whichever style lacks it" {
   expect missing_text([font("zm"), font("am")], plain("zmyazya")) == "zya"
@@ -12,7 +12,7 @@ test "each is reported once, in the order of the text, whichever style lacks it"
 
 test "code points are reported as they were written" {
   expect missing_text([font("e")], [e_acute()]) == "\u{e9}"
-  expect missing_text([font("\u{e9}e")], [Letter.of("e\u{301}")]) == "\u{301}"
+  expect missing_text([font("\u{e9}e")], [letter("e\u{301}")]) == "\u{301}"
   expect missing_text([font("\u{c5}")], plain("\u{212b}\u{1f600}")) == "\u{212b}\u{1f600}"
 }
 
@@ -21,7 +21,7 @@ test "a letter that's drawn by an equivalent lacks nothing" {
 }
 
 test "a mark that's there but can't be attached is a missing attachment" {
-  wanted = [Letter.of("x\u{301}"), Letter.of("x\u{301}")]
+  wanted = [letter("x\u{301}"), letter("x\u{301}")]
   expect in_family(family("alder", [font("x\u{301}")]), wanted)
     == Missing { characters: [], attachments: [Attachment { base: 'x', mark: '\u{301}' }] }
 }

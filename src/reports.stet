@@ -27,12 +27,15 @@ pub data LanguageReport is Json {
   missing: Gaps,
 }
 
+pub data SampleReport is Json { is_supported: Bool, failing_styles: List<Name>, missing: Gaps }
+
 pub data Report is Json {
   family: Name,
   is_covered: Bool,
   missing_styles: List<Name>,
   missing: Gaps,
   languages: List<LanguageReport>,
+  samples: List<SampleReport>,
 }
 
 fn failing_styles(family: Family, wanted: [Letter]) -> List<Name> {
@@ -47,7 +50,9 @@ pub fn check(family: Family, job: Job) -> Report {
     result.languages[at].is_supported == family.supports(alphabet.letters)
   }
 
-  claim result.is_covered == every alphabet in job.alphabets { family.supports(alphabet.letters) }
+  claim result.is_covered
+    == (job.alphabets.all(alphabet => family.supports(alphabet.letters))
+      and job.samples.all(sample => family.supports(sample.letters())))
 
   languages = job.alphabets.map(alphabet => LanguageReport {
     tag: alphabet.tag,
@@ -56,11 +61,22 @@ pub fn check(family: Family, job: Job) -> Report {
     missing: Gaps.of(missing.in_family(family, alphabet.letters)),
   })
 
+  samples = job.samples.map(sample => {
+    wanted = sample.letters()
+    SampleReport {
+      is_supported: family.supports(wanted),
+      failing_styles: failing_styles(family, wanted),
+      missing: Gaps.of(missing.in_family(family, wanted)),
+    }
+  })
+
   Report {
     family: family.name,
-    is_covered: languages.all(language => language.is_supported),
+    is_covered: languages.all(language => language.is_supported)
+      and samples.all(sample => sample.is_supported),
     missing_styles: family.missing_styles(),
     missing: Gaps.of(missing.in_family(family, job.letters())),
     languages,
+    samples,
   }
 }

@@ -1,0 +1,35 @@
+import ./examples { e_acute, letter }
+import ./languages { Language }
+
+fn pieces(text: Str, speller: Speller = Speller.empty()) -> List<Text> {
+  Sample.of(text, speller).letters().map(piece => piece.written.text())
+}
+
+expect pieces("ae\u{323}\u{302} b") == ["a", "e\u{323}\u{302}", " ", "b"]
+expect pieces("\u{301}\u{302}a") == ["\u{301}\u{302}", "a"]
+expect pieces("a\tb\r\n\nc") == ["a", " ", "b", "c"]
+
+test "these stay whole: Myanmar's ka with aa, Devanagari's ksha, a flag and a syllable in jamo" {
+  text = each("\u{1000}\u{102c}", "\u{915}\u{94d}\u{937}", "\u{1f1e8}\u{1f1ff}", "\u{1112}\u{1161}")
+  expect pieces("{text}a") == [text, "a"]
+}
+
+test "a language's own letters stay whole, unless that would part a mark from its base" {
+  czech = Language { name: "Czech", letters: ["c", "h", "ch"] }.speller()
+  expect pieces("cchh", czech) == ["c", "ch", "h"]
+  expect pieces("ch\u{30c}", czech) == ["c", "h\u{30c}"]
+}
+
+test "only a sample's language gives it equivalents" {
+  french = Language { name: "French", letters: ["a"], equivalents: [["e\u{301}", "\u{e9}"]] }
+  expect Sample.of("\u{e9}", french.speller()).letters() == [e_acute()]
+  expect Sample.of("\u{e9}", Speller.empty()).letters() == [letter("\u{e9}")]
+}
+
+test "any text that's accepted has a letter" (text: SampleText) {
+  expect not pieces(text).is_empty()
+}
+
+test "a byte order mark isn't text" { expect SampleText.of("\u{feff}") is none }
+
+expect SampleText.of(each("", "\n", "a\u{0}", "a\rb")) is none
