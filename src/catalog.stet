@@ -26,6 +26,14 @@ pub fn fonts_of(
   tx.all<StoredFont>("select family, style, glyphs from {rows} where style = any({styles})")
 }
 
+// In order of family.
+pub fn fonts_in(caller: SignedIn<Text>, edit tx: Tx, styles: [Name]) -> List<StoredFont> {
+  tx.all<StoredFont>("""
+    select family, style, glyphs from {access.fonts(caller)}
+    where style = any({styles}) order by family
+    """)
+}
+
 pub fn languages_tagged(caller: SignedIn<Text>, edit tx: Tx, tags: [Name]) -> List<StoredLanguage> {
   tx.all<StoredLanguage>(
     "select tag, definition from {access.languages(caller)} where tag = any({tags})"
@@ -39,6 +47,11 @@ pub fn decode_family(name: Name, styles: [Name], stored: [StoredFont]) -> Family
   }
 
   Family.in_styles(name, styles, recorded)
+}
+
+// The rows have to be in order of family.
+pub fn decode_families(styles: [Name], stored: [StoredFont]) -> List<Family> {
+  stored.chunks_by(row => row.family).map(rows => decode_family(rows[0].family, styles, rows))
 }
 
 pub fn decode_languages(stored: [StoredLanguage]) -> Map<Name, Language> {

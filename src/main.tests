@@ -220,3 +220,45 @@ test "a sample is checked as it's written, unless its language has an equivalent
     expect admin().post("/families/alder/check", unknown).text_at("code") == "unknown_language"
   })
 }
+
+test "a recommendation lists the families that cover a request alone" {
+  with_server(() => {
+    stock_catalog()
+    ann = add_account("ann", "customer")
+    answer = ann.post("/recommendations", `{"styles":["regular"],"languages":["de"]}`)
+    expect answer.json_at("covering_families") == `["alder","cedar"]`
+    expect answer.json_at("fallback") == `["alder"]` and answer.json_at("is_covered") == "true"
+  })
+}
+
+test "families are combined when none is enough, up to the customer's limit" {
+  with_server(() => {
+    stock_catalog()
+    body = `{"styles":["regular","bold"],"languages":["el","fr"]}`
+    answer = admin().post("/recommendations", body)
+    expect answer.json_at("covering_families") == "[]"
+    expect answer.json_at("fallback") == `["alder","birch"]`
+    expect answer.json_at("is_covered") == "true" and answer.text_at("search") == "shortest"
+    expect answer.json_at("languages.0")
+      == `{"tag":"el","is_covered":true,"drawn_by":["birch"],"supported_by":["birch"]}`
+
+    short = admin().post("/recommendations?max_families=1", body)
+    expect short.json_at("is_covered") == "false" and short.text_at("search") == "over_limit"
+    expect short.json_at("missing.characters") == `["U+03B1","U+03B2"]`
+    expect admin().post("/recommendations?max_families=0", body).status() == 400
+  })
+}
+
+test "letters that no family has in every style are reported, and the rest still covered" {
+  with_server(() => {
+    stock_catalog()
+    answer =
+      admin().post("/recommendations", `{"styles":["regular","bold"],"languages":["de","el"]}`)
+    expect answer.json_at("fallback") == `["birch","alder"]`
+      and answer.json_at("is_covered") == "false"
+    expect answer.json_at("missing.characters") == `["U+00FC","U+00DF","U+00E4"]`
+
+    no_style = admin().post("/recommendations", `{"styles":["italic"],"languages":["el"]}`)
+    expect no_style.json_at("fallback") == "[]" and no_style.json_at("is_covered") == "false"
+  })
+}
