@@ -262,3 +262,20 @@ test "letters that no family has in every style are reported, and the rest still
     expect no_style.json_at("fallback") == "[]" and no_style.json_at("is_covered") == "false"
   })
 }
+
+test "a recommendation shows which family sets each run of a sample" {
+  with_server(() => {
+    stock_catalog()
+    body = `{"styles":["regular","bold"],"samples":[{"text":"thé α!ж","language":"fr"}]}`
+    answer = admin().post("/recommendations", body)
+    expect answer.json_at("samples.0.lines.0")
+      == [
+        `[{"family":"alder","text":"thé "}`,
+        `{"family":"birch","text":"α"}`,
+        `{"family":"alder","text":"!"}`,
+        `{"family":null,"text":"ж"}]`,
+      ].join(",")
+    expect answer.json_at("samples.0.respellings.0.drawn_as") == `["U+0065","U+0301"]`
+    expect answer.json_at("missing.characters") == `["U+0436"]`
+  })
+}

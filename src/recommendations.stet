@@ -8,6 +8,7 @@ import ./families { Family }
 import ./jobs { Job }
 import ./letters { Letter }
 import ./names { Name }
+import ./runs { Setting }
 
 // Each is tried in every font. Chinese, Japanese and Korean together need about 22,000.
 const max_different_letters = 30_000
@@ -28,6 +29,7 @@ pub data Recommendation is Json {
   search: Ending,
   missing: Uncovered,
   languages: List<LanguageCover>,
+  samples: List<Setting>,
 }
 
 pub fn recommend(catalog: [Family], job: Job, most: Size) -> Recommendation {
@@ -58,6 +60,7 @@ pub fn recommend(catalog: [Family], job: Job, most: Size) -> Recommendation {
       drawn_by: drawing(list, alphabet.letters),
       supported_by: supporting(list.families, alphabet.letters),
     }),
+    samples: job.samples.map(sample => runs.set(list, sample)),
   }
 }
 
