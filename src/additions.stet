@@ -1,0 +1,106 @@
+// Which characters, if a designer added them to a family, would complete the most languages.
+import ./families { Family }
+import ./fonts { Font }
+import ./jobs { Alphabet }
+import ./letters { Letter, Spelling }
+import ./missing
+import ./names { Name }
+
+pub data Addition { characters: List<Char>, completes: List<Name> }
+
+// A character that's added comes with its attachments, as a base or as a mark.
+fn would_spell(font: Font, added: Set<Char>, spelling: Spelling) -> Bool {
+  spelling.characters.all(character => added.has(character) or font.has(character))
+    and spelling.attachments.all(
+      pair => added.has(pair.mark) or added.has(pair.base) or font.attaches(pair)
+    )
+}
+
+fn would_draw(font: Font, added: Set<Char>, letter: Letter) -> Bool {
+  would_spell(font, added, letter.written)
+    or letter.equivalents.any(spelling => would_spell(font, added, spelling))
+}
+
+fn would_support(family: Family, added: Set<Char>, wanted: [Letter]) -> Bool {
+  wanted.all(letter => family.faces.all(face => would_draw(face.font, added, letter)))
+}
+
+// Returns the languages that the family doesn't support, each with only the letters that it lacks.
+pub fn incomplete(family: Family, alphabets: [Alphabet]) -> List<Alphabet> {
+  alphabets.filter_map(alphabet => {
+    letters = alphabet.letters.filter(letter => not family.draws(letter))
+    if letters.is_empty() { none } else { Alphabet { tag: alphabet.tag, letters } }
+  })
+}
+
+// Returns sets of up to `most` characters that each complete a language, best first. Finding the
+// very best is NP-hard, so it tries each single character, what each language lacks, and some
+// unions of those.
+pub fn rank(family: Family, alphabets: [Alphabet], most: Size) -> List<Addition> {
+  open = incomplete(family, alphabets)
+  candidates = open.flat_map(alphabet => candidates_for(family, alphabet.letters))
+  simple = score(family, open, candidates.filter(characters => characters.size <= most))
+  best = simple.first() else return []
+
+  score(
+    family,
+    open,
+    simple.map(addition => addition.characters)
+      + unions([], simple, most)
+      + unions(best.characters, simple, most),
+  )
+}
+
+fn candidates_for(family: Family, undrawn: [Letter]) -> List<List<Char>> {
+  // A character that's enough by itself has to be in some spelling of the first letter.
+  singles: List<List<Char>> = spellings(undrawn[0])
+    .flat_map(spelling => spelling.characters)
+    .filter(character => family.faces.any(face => not face.font.has(character)))
+    .map(character => [character])
+
+  singles + [
+    missing.in_family(family, undrawn).characters,
+    missing.in_family(family, undrawn.map(letter => decomposed(letter))).characters,
+  ]
+}
+
+fn spellings(letter: Letter) -> List<Spelling> { [letter.written] + letter.equivalents }
+
+// The same letter, written in its longest spelling. A few marks can stand in for many letters.
+fn decomposed(letter: Letter) -> Letter {
+  longest_first = spellings(letter).sorted_by(spelling => -spelling.characters.size)
+  Letter { written: longest_first[0], equivalents: copy longest_first[1..] }
+}
+
+// Grows `start` one addition at a time, always by the one that brings the fewest new characters.
+fn unions(start: [Char], additions: [Addition], most: Size) -> List<List<Char>> {
+  var chosen = Set.of(start), steps = List<List<Char>>()
+  loop {
+    extras =
+      additions.map(addition => addition.characters.filter(character => not chosen.has(character)))
+    fitting = extras.filter(extra => 1 <= extra.size <= most - chosen.size)
+    chosen.extend(fitting.min_by(extra => extra.size) else return steps)
+    steps.push(chosen.keys())
+  }
+}
+
+// Those that tie stay in the order that they were given.
+fn score(family: Family, open: [Alphabet], candidates: [List<Char>]) -> List<Addition> {
+  var seen = Set<List<Char>>(), additions = List<Addition>()
+  for characters in candidates {
+    if not seen.add(characters.sorted()) { continue }
+
+    completes = completed_by(family, open, Set.of(characters))
+    if not completes.is_empty() { additions.push(Addition { characters, completes }) }
+  }
+
+  additions.sorted_by(addition => (-addition.completes.size, addition.characters.size))
+}
+
+fn completed_by(family: Family, open: [Alphabet], added: Set<Char>) -> List<Name> {
+  open.filter_map(alphabet => if would_support(family, added, alphabet.letters) {
+    alphabet.tag
+  } else {
+    none
+  })
+}

@@ -1,0 +1,93 @@
+import ./examples { e_acute, family, font, letter, name }
+
+fn alphabet(tag: Str, characters: Str) -> Alphabet {
+  Alphabet {
+    tag: name(tag),
+    letters: characters.char_list().map(character => letter("{character}")),
+  }
+}
+
+fn ranked(faces: [Font], alphabets: [Alphabet], most: Size) -> List<Text> {
+  rank(family("alder", faces), alphabets, most).map(addition => {
+    "{Text.from_chars(addition.characters)}: {addition.completes.map(tag => "{tag}").join(" ")}"
+  })
+}
+
+fn nordic() -> List<Alphabet> {
+  [alphabet("de", "aäöüß"), alphabet("en", "a"), alphabet("fi", "aäö"), alphabet("sv", "aåäö")]
+}
+
+test "the set that completes the most languages comes first, within the designer's limit" {
+  expect ranked([font("a")], nordic(), 1).is_empty()
+  expect ranked([font("a")], nordic(), 4) == ["åäö: fi sv", "äöüß: de fi", "äö: fi"]
+  expect ranked([font("a")], nordic(), 5)[0] == "äöåüß: de fi sv"
+}
+
+test "a character is only enough if it completes every style" {
+  alphabets = [alphabet("xx", "ab"), alphabet("yy", "a"), alphabet("zz", "ac")]
+  expect ranked([font("b"), font("bc")], alphabets, 1) == ["a: xx yy"]
+}
+
+test "one mark can complete languages that would need several accented letters" {
+  alphabets = [
+    Alphabet { tag: name("es"), letters: [letter("á", ["a\u{301}"]), e_acute()] },
+    Alphabet { tag: name("fr"), letters: [e_acute()] },
+  ]
+  expect ranked([font("ae")], alphabets, 1) == ["\u{301}: es fr", "é: fr"]
+}
+
+test "a mark that every style has isn't suggested, though it isn't attached" {
+  alphabets = [Alphabet { tag: name("fr"), letters: [e_acute()] }]
+  expect ranked([font("e\u{301}")], alphabets, 5) == ["é: fr"]
+}
+
+// The model draws the characters into new fonts, and asks those what they support.
+const world: List<Char> = ['a', 'e', 'é', '\u{301}']
+
+data Draft { has: [Bool; 4], accents_a: Bool, accents_e: Bool }
+
+fn Draft.font(self, added: [Char]) -> Font {
+  characters = world.filter(character => added.has(character) or @has[world.find(character) else 0])
+  var attached = List<Text>()
+  for (base, accents) in [('a', @accents_a), ('e', @accents_e)] {
+    if accents or added.has(base) or added.has('\u{301}') { attached.push("{base}\u{301}") }
+  }
+
+  font(Text.from_chars(characters), attached)
+}
+
+type Pick = Size where it < 4
+type Limit = Size where 1 <= it <= 4
+
+test "drawing a suggestion completes just its languages" (
+  drafts: [Draft; 2],
+  picks: [List<Pick>; 3],
+  most: Limit,
+) {
+  choices = [letter("a"), letter("e"), e_acute(), letter("a\u{301}")]
+  alphabets = List.filled_by(3, at => Alphabet {
+    tag: name("l{at}"),
+    letters: picks[at].map(pick => choices[pick]),
+  })
+
+  before = family("alder", drafts.map(draft => draft.font([])))
+  additions = rank(before, alphabets, most)
+  for addition in additions {
+    expect 1 <= addition.characters.size <= most
+    expect addition.completes == gained(drafts, addition.characters, alphabets)
+  }
+
+  expect additions.map(addition => -addition.completes.size).is_sorted()
+  for character in world.filter(each_one => before.faces.any(face => not face.font.has(each_one))) {
+    expect additions.any(addition => addition.characters == [character])
+      == not gained(drafts, [character], alphabets).is_empty()
+  }
+}
+
+fn gained(drafts: [Draft], added: [Char], alphabets: [Alphabet]) -> List<Name> {
+  before = family("alder", drafts.map(draft => draft.font([])))
+  after = family("alder", drafts.map(draft => draft.font(added)))
+  alphabets
+    .filter(each_one => after.supports(each_one.letters) and not before.supports(each_one.letters))
+    .map(each_one => each_one.tag)
+}
