@@ -13,7 +13,7 @@ import server/verbs
 // ## Callers
 
 // The library knows a role by its number, and takes the last for staff.
-pub type Role = customer | specialist | staff
+pub type Role = customer | designer | specialist | staff
 pub Role is Json
 pub Role is Row
 
@@ -53,6 +53,17 @@ pub Specialist is verbs.Caller<Text> {
   fn admit(take by: SignedIn<Text>, _: (), edit _tx: verbs.NoDatabase) -> Specialist {
     require_role(by, :specialist)
     Specialist {}
+  }
+}
+
+pub check Designer { pub caller: SignedIn<Text> }
+
+pub Designer is verbs.Caller<Text> {
+  checks = ["designer"]
+
+  fn admit(take by: SignedIn<Text>, _: (), edit _tx: verbs.NoDatabase) -> Designer {
+    require_role(by, :designer)
+    Designer { caller: by }
   }
 }
 

@@ -40,6 +40,10 @@ pub fn languages_tagged(caller: SignedIn<Text>, edit tx: Tx, tags: [Name]) -> Li
   )
 }
 
+pub fn all_languages(caller: SignedIn<Text>, edit tx: Tx) -> List<StoredLanguage> {
+  tx.all<StoredLanguage>("select tag, definition from {access.languages(caller)} order by tag")
+}
+
 pub fn decode_family(name: Name, styles: [Name], stored: [StoredFont]) -> Family {
   var recorded = Map<Name, Font>()
   for row in stored {

@@ -2,15 +2,18 @@
 import server/db
 import server/http { SignedIn }
 import server/verbs { Verbs }
+import ./access { Designer }
 import ./catalog
-import ./jobs { Job, Request }
+import ./jobs { Alphabet, Job, Request, Styles }
 import ./names { Name }
 import ./recommendations { Recommendation }
 import ./reports { Report }
+import ./suggestions { Advice }
 
 pub fn add_routes(edit router: http.Router<Text>) {
   router.read("POST /families/:family/check", check_family)
   router.read("POST /recommendations", recommend)
+  router.read("GET /families/:family/suggestions", suggest)
 }
 
 fn check_family(
@@ -54,6 +57,29 @@ fn recommend(
       catalog.decode_families(request.styles, fonts),
       job,
       limit.max_families,
+    )
+  })
+}
+
+type UpTo100 = Size where 1 <= it <= 100
+data Brief is http.Query { style: Styles, max_characters: UpTo100 = 10, limit: UpTo100 = 20 }
+
+fn suggest(designer: Designer, call: http.Request, family: Name, brief: Brief) -> Advice {
+  (fonts, languages) = db.snapshot(
+    tx => (
+      catalog.fonts_of(designer.caller, edit tx, family, brief.style),
+      catalog.all_languages(designer.caller, edit tx),
+    )
+  )
+
+  call.compute(() => {
+    alphabets = catalog.decode_languages(languages)
+      .map((tag, language) => Alphabet { tag, letters: language.required() })
+    suggestions.advise(
+      catalog.decode_family(family, brief.style, fonts),
+      alphabets,
+      brief.max_characters,
+      brief.limit,
     )
   })
 }

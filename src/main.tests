@@ -279,3 +279,52 @@ test "a recommendation shows which family sets each run of a sample" {
     expect answer.json_at("missing.characters") == `["U+0436"]`
   })
 }
+
+test "a designer sees what to draw, and drawing it completes the language" {
+  with_server(() => {
+    stock_catalog()
+    dee = add_account("dee", "designer")
+    path = "/families/alder/suggestions?style=regular&style=bold"
+    advice = dee.get("{path}&max_characters=3")
+    expect advice.json_at("supported") == `["fr"]` and advice.text_at("unsupported.0.tag") == "el"
+    expect advice.int_at("suggestions.size") == 2
+    expect advice.json_at("suggestions.1")
+      == `{"characters":["U+00FC","U+00DF","U+00E4"],"completes":["de"]}`
+    expect dee.get("{path}&limit=1").json_at("suggestions.0.completes") == `["de","el"]`
+
+    put_font("alder", "bold", accented_font.replace(`007E"`, `007E","U+00FC","U+00DF","U+00E4"`))
+    expect dee.get(path).json_at("supported") == `["de","fr"]`
+
+    expect dee.get("/families/alder/suggestions").status() == 400
+    expect dee.get("/families/oak/suggestions?style=bold").status() == 404
+  })
+}
+
+test "each role reaches just its own routes" {
+  with_server(() => {
+    stock_catalog()
+    request = `{"styles":["regular"],"languages":["de"]}`
+    expect anonymous().post("/recommendations", request).status() == 401
+    expect anonymous().post("/families/alder/check", request).status() == 401
+
+    for role in ["customer", "designer", "specialist", "staff"] {
+      client = add_account(role, role)
+      for (reply, allowed) in [
+        (client.post("/recommendations", request), role),
+        (client.post("/families/alder/check", request), role),
+        (client.get("/families/alder/suggestions?style=bold"), "designer"),
+        (client.put("/languages/xx", french), "specialist"),
+        (client.delete("/languages/xx"), "specialist"),
+        (client.put("/families/oak/fonts/bold", ascii_font), "staff"),
+        (client.delete("/families/oak/fonts/bold"), "staff"),
+        (client.post("/accounts", `{"name":"eve","role":"staff"}`), "staff"),
+      ] {
+        expect if role == allowed or role == "staff" {
+          reply.status() < 300
+        } else {
+          reply.status() == 403
+        }
+      }
+    }
+  })
+}
