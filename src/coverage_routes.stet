@@ -11,9 +11,12 @@ import ./reports { Report }
 import ./suggestions { Advice }
 
 pub fn add_routes(edit router: http.Router<Text>) {
-  router.read("POST /families/:family/check", check_family)
-  router.read("POST /recommendations", recommend)
-  router.read("GET /families/:family/suggestions", suggest)
+  // These are enough for a catalog that fills its quotas.
+  router.with(http.Options { memory: 1 << 30, time_limit: 60s }, group => {
+    group.read("POST /families/:family/check", check_family)
+    group.read("POST /recommendations", recommend)
+    group.read("GET /families/:family/suggestions", suggest)
+  })
 }
 
 fn check_family(

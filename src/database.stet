@@ -41,5 +41,14 @@ pub Migrations is db.Schema {
           definition json not null)
         """,
     ),
+    db.step(
+      "add_sizes",
+      """
+        alter table font add column bytes integer not null
+          generated always as (octet_length(glyphs::text)) stored;
+        alter table language add column bytes integer not null
+          generated always as (octet_length(definition::text)) stored
+        """,
+    ),
   ]
 }

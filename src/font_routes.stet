@@ -9,6 +9,7 @@ import server/verbs { Verbs }
 import ./access
 import ./fonts { Font }
 import ./names { Name }
+import ./quotas
 
 pub fn add_routes(edit router: http.Router<Text>) {
   router.read("GET /families", list_families)
@@ -39,11 +40,13 @@ fn show_font(caller: SignedIn<Text>, family: Name, style: Name) -> Font {
 fn put_font(staff: Staff<Text>, edit tx: Tx, family: Name, style: Name, font: Font) {
   if font.flaw() is some(flaw) { fail error.bad_request("{flaw.message}", code: "{flaw}") }
 
+  rows = access.fonts_for_staff(staff)
   tx.execute("""
-    insert into {access.fonts_for_staff(staff)} (family, style, glyphs)
+    insert into {rows} (family, style, glyphs)
     values ({family}, {style}, {json.AsText(font)})
     on conflict (family, style) do update set glyphs = excluded.glyphs
     """)
+  quotas.check_fonts(edit tx, rows.read_only())
 }
 
 fn remove_font(staff: Staff<Text>, edit tx: Tx, family: Name, style: Name) {

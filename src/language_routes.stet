@@ -9,6 +9,7 @@ import server/verbs { Verbs }
 import ./access { Specialist }
 import ./languages { Language }
 import ./names { Name }
+import ./quotas
 
 pub fn add_routes(edit router: http.Router<Text>) {
   router.read("GET /languages", list_languages)
@@ -37,11 +38,13 @@ fn show_language(caller: SignedIn<Text>, tag: Name) -> Language {
 fn put_language(specialist: Specialist, edit tx: Tx, tag: Name, language: Language) {
   if language.flaw() is some(flaw) { fail error.bad_request("{flaw.message}", code: "{flaw}") }
 
+  rows = access.languages_for_specialist(specialist)
   tx.execute("""
-    insert into {access.languages_for_specialist(specialist)} (tag, definition)
+    insert into {rows} (tag, definition)
     values ({tag}, {json.AsText(language)})
     on conflict (tag) do update set definition = excluded.definition
     """)
+  quotas.check_languages(edit tx, rows.read_only())
 }
 
 fn remove_language(specialist: Specialist, edit tx: Tx, tag: Name) {

@@ -1,6 +1,7 @@
 // These tests run the real server beside an empty database, on a simulated network and clock.
 import json
 import keys { FakeKeys }
+import sql
 import tasks
 import server/db { Schema }
 import server/scenarios {
@@ -326,5 +327,45 @@ test "each role reaches just its own routes" {
         }
       }
     }
+  })
+}
+
+const one_place_left: Sql = """
+  insert into language (tag, definition)
+  select 'x' || n, '\{"name":"X","letters":["a"]}' from generate_series(1, 1999) n
+  """
+
+test "when several specialists want the catalog's last place at once, one gets it" {
+  test_db.run(main, database.Migrations.steps, inserts: [one_place_left], () => {
+    specialists = ["sam", "sue", "sid"].map(name => add_account(name, "specialist"))
+    statuses = tasks.map_index(3, at => specialists[at].put("/languages/new{at}", french).status())
+    expect statuses.sorted() == [204, 409, 409]
+    expect admin().put("/languages/x1", french).status() == 204
+  })
+}
+
+test "a check sees a font as it was before a replacement or after it, and never a mixture" {
+  with_server(() => {
+    stock_catalog()
+    body = `{"styles":["bold"],"languages":["fr"]}`
+    replies = tasks.map_index(4, at => match at {
+      0 => admin().put("/families/alder/fonts/bold", `{"characters":["U+0061","U+00E9"]}`)
+      1 => admin().put("/families/alder/fonts/bold", accented_font)
+      else => admin().post("/families/alder/check", body)
+    })
+
+    expect replies[..2].all(reply => reply.status() == 204)
+    expect replies[2..].all(reply => reply.json_at("is_covered") == "true")
+  })
+}
+
+test "an upload whose reply was lost can be sent again" {
+  with_server(() => {
+    _ = simulate(
+      only: [:lost_reply],
+      () => admin().put("/families/alder/fonts/bold", accented_font),
+    )
+    put_font("alder", "bold", accented_font)
+    expect admin().get("/families").json_at("items") == `[{"family":"alder","styles":["bold"]}]`
   })
 }
