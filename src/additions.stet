@@ -39,16 +39,18 @@ pub fn incomplete(family: Family, alphabets: [Alphabet]) -> List<Alphabet> {
 pub fn rank(family: Family, alphabets: [Alphabet], most: Size) -> List<Addition> {
   open = incomplete(family, alphabets)
   candidates = open.flat_map(alphabet => candidates_for(family, alphabet.letters))
-  simple = score(family, open, candidates.filter(characters => characters.size <= most))
+  var tried = Set<List<Char>>()
+  simple = best_first(
+    score(family, open, candidates.filter(characters => characters.size <= most), edit tried)
+  )
   best = simple.first() else return []
 
-  score(
-    family,
-    open,
-    simple.map(addition => addition.characters)
-      + unions([], simple, most)
-      + unions(best.characters, simple, most),
-  )
+  grown = unions([], simple, most) + unions(best.characters, simple, most)
+  best_first(simple + score(family, open, grown, edit tried))
+}
+
+fn best_first(additions: [Addition]) -> List<Addition> {
+  additions.sorted_by(addition => (-addition.completes.size, addition.characters.size))
 }
 
 fn candidates_for(family: Family, undrawn: [Letter]) -> List<List<Char>> {
@@ -84,17 +86,22 @@ fn unions(start: [Char], additions: [Addition], most: Size) -> List<List<Char>> 
   }
 }
 
-// Those that tie stay in the order that they were given.
-fn score(family: Family, open: [Alphabet], candidates: [List<Char>]) -> List<Addition> {
-  var seen = Set<List<Char>>(), additions = List<Addition>()
+// Leaves out the candidates that complete nothing, and those that were already tried.
+fn score(
+  family: Family,
+  open: [Alphabet],
+  candidates: [List<Char>],
+  edit tried: Set<List<Char>>,
+) -> List<Addition> {
+  var additions = List<Addition>()
   for characters in candidates {
-    if not seen.add(characters.sorted()) { continue }
+    if not tried.add(characters.sorted()) { continue }
 
     completes = completed_by(family, open, Set.of(characters))
     if not completes.is_empty() { additions.push(Addition { characters, completes }) }
   }
 
-  additions.sorted_by(addition => (-addition.completes.size, addition.characters.size))
+  additions
 }
 
 fn completed_by(family: Family, open: [Alphabet], added: Set<Char>) -> List<Name> {

@@ -1,0 +1,83 @@
+#!/usr/bin/env python3
+"""Fills the catalog to its quotas, from several clients at once, and asks the largest questions."""
+import os, random, time
+from concurrent.futures import ThreadPoolExecutor
+from service import call, running
+
+FONTS = int(os.environ.get("FONTS", 1000))  # The quota of bytes is shared among this many.
+STYLES = ["regular", "bold"]
+HAN = [chr(0x20000 + n) for n in range(30_000)]
+
+
+def ask(what, method, path, body=None):
+    began = time.time()
+    status, answer = call(method, path, body)
+    print(f"{what}: {status} in {time.time() - began:.1f} s", flush=True)
+    assert status == 200, answer
+    return answer
+
+
+def put_all(items):
+    with ThreadPoolExecutor(4) as clients:
+        for status, answer in clients.map(lambda item: call("PUT", *item), items):
+            assert status == 204, (status, answer)
+
+
+def scattered_font(family):
+    """Has ASCII and about half of HAN, with no pattern for the search to make use of."""
+    ranges = ((64 << 20) // FONTS - 60) // len('"U+20000-20001",')
+    ends = sorted(random.Random(family).sample(range(len(HAN)), 2 * ranges))
+    pairs = zip(ends[::2], ends[1::2])
+    return {"characters": ["U+0020-007E"] + [f"U+{0x20000 + a:X}-{0x20000 + b - 1:X}" for a, b in pairs]}
+
+
+def fill_fonts():
+    put_all((f"/families/f{n // 2}/fonts/{STYLES[n % 2]}", scattered_font(n // 2)) for n in range(FONTS))
+    largest = {"characters": [f"U+{0x10000 + 2 * n:X}" for n in range(100_000)]}
+    for n in range(64):
+        status, answer = call("PUT", f"/families/large{n}/fonts/regular", largest)
+        if status != 204:
+            break
+    assert status == 409 and answer["code"] == "catalog_full", (status, answer)
+    assert call("GET", f"/families/large{n}/fonts/regular")[0] == 404
+
+
+def fill_languages():
+    draw = random.Random(1)
+    put_all((f"/languages/large{n}", {"name": "Large", "letters": HAN[n * 400:][:20_000]}) for n in range(26))
+    put_all((f"/languages/small{n}", {"name": "Small", "letters": draw.sample(HAN, 30)}) for n in range(1974))
+    assert call("PUT", "/languages/extra", {"name": "Extra", "letters": ["a"]})[0] == 409
+
+
+def ask_the_largest():
+    tags = [f"large{n}" for n in range(26)] + [f"small{n}" for n in range(74)]
+    many_styles = STYLES + [f"style{n}" for n in range(18)]
+    request = {"styles": STYLES, "languages": tags, "samples": [{"text": "".join(HAN[:15_000]), "language": "large0"}]}
+
+    report = ask("check", "POST", "/families/f0/check", {**request, "styles": many_styles})
+    assert report["missing"]["characters"] == [f"U+{ord(letter):X}" for letter in HAN]
+
+    answer = ask("recommendation", "POST", "/recommendations?max_families=12", request)
+    assert answer["search"] == "cut_short" and 1 <= len(answer["fallback"]) <= 12
+    assert "".join(run["text"] for run in answer["samples"][0]["lines"][0]) == request["samples"][0]["text"]
+
+    too_many = {**request, "samples": [{"text": "a"}]}
+    assert call("POST", "/recommendations", too_many)[1]["code"] == "too_many_letters"
+
+    twelve = {"styles": STYLES, "languages": tags[-12:]}
+    with ThreadPoolExecutor(3) as clients:
+        answers = list(clients.map(lambda _: ask("twelve languages", "POST", "/recommendations", twelve), range(3)))
+    assert all(other == answers[0] for other in answers)
+
+    stacked = {"styles": many_styles, "samples": [{"text": "e" + "\u0301" * 32_000}]}
+    assert ask("a stack of marks", "POST", "/families/f0/check", stacked)["missing"]["characters"] == ["U+0065", "U+0301"]
+
+    styles = "".join(f"&style={style}" for style in many_styles)
+    advice = ask("suggestions", "GET", f"/families/f0/suggestions?max_characters=100&limit=100{styles}")
+    assert len(advice["unsupported"]) == 2000 and len(advice["suggestions"]) == 100
+
+
+with running():
+    fill_fonts()
+    fill_languages()
+    ask_the_largest()
