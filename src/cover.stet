@@ -2,6 +2,8 @@
 // the set of letters that a family draws.
 import bitset { BitSet }
 
+part proofs/cover
+
 // How the search ended.
 // - shortest: the list draws every letter that any family does, and no shorter one would.
 // - over_limit: that would take more families than were allowed.
@@ -9,6 +11,42 @@ import bitset { BitSet }
 pub type Ending = shortest | over_limit | cut_short
 
 pub data Choice { families: List<Size>, ending: Ending }
+
+pub spec fn draws(drawn: [BitSet], family: Int, letter: Int) -> Bool {
+  0 <= family < drawn.size and drawn[family].has(letter)
+}
+
+// The families draw every letter that any family does.
+pub spec fn is_complete(drawn: [BitSet], families: [Size]) -> Bool {
+  every letter: Int {
+    if drawn.any(letters => letters.has(letter)) {
+      any family in families { draws(drawn, family, letter) }
+    }
+  }
+}
+
+// What each ending promises about any other list that's complete.
+pub spec fn is_no_better(rival: [Size], choice: Choice, most: Int) -> Bool {
+  match choice.ending {
+    :shortest => rival.size >= choice.families.size
+    :over_limit => rival.size > most
+    :cut_short => true
+  }
+}
+
+spec fn covers(drawn: [BitSet], families: [Size], open: BitSet) -> Bool {
+  every letter: Int {
+    if open.has(letter) {
+      any family in families { draws(drawn, family, letter) }
+    }
+  }
+}
+
+spec fn needs_more_than(drawn: [BitSet], open: BitSet, room: Int) -> Bool {
+  every rival: List<Size> {
+    if rival.size <= room { not covers(drawn, rival, open) }
+  }
+}
 
 // The problem is NP-hard, so the work is limited. A step is about one word of a set.
 type Budget { steps: Int }
@@ -20,12 +58,19 @@ fn Budget.spend(edit self, steps: Int) {
 }
 
 pub fn choose(drawn: [BitSet], most: Size, steps: Size) -> Choice {
-  var wanted = BitSet.new()
-  for letters in drawn { wanted.add_all(letters) }
+  claim result.families.size <= most
+  claim if result.ending is :shortest { is_complete(drawn, result.families) }
+  claim every rival: List<Size> {
+    if is_complete(drawn, rival) { is_no_better(rival, result, most) }
+  }
 
+  wanted = union(drawn)
+  prove every list: List<Size> { is_complete(drawn, list) == covers(drawn, list, wanted) }
   rarity = count_drawers(drawn, wanted)
   var budget = Budget { steps }
   for room in 0..most + 1 {
+    invariant needs_more_than(drawn, wanted, room - 1)
+
     found = search(drawn, rarity, wanted, room, edit budget) catch OutOfSteps(_) {
       return Choice { families: greedy(drawn, wanted, most), ending: :cut_short }
     }
@@ -34,6 +79,21 @@ pub fn choose(drawn: [BitSet], most: Size, steps: Size) -> Choice {
   }
 
   Choice { families: greedy(drawn, wanted, most), ending: :over_limit }
+}
+
+fn union(drawn: [BitSet]) -> BitSet {
+  claim every letter: Int {
+    result.has(letter) == drawn.any(letters => letters.has(letter))
+  }
+
+  var all = BitSet.new()
+  for at, letters in drawn {
+    invariant every letter: Int { all.has(letter) == drawn[..at].any(done => done.has(letter)) }
+
+    all.add_all(letters)
+  }
+
+  all
 }
 
 // For each letter, how many families draw it.
@@ -54,6 +114,7 @@ fn without(open: BitSet, letters: BitSet) -> BitSet {
 
 // Returns up to `room` families that draw the `open` letters, or none if there are no such
 // families. One of them has to draw the rarest letter, so only those that do are tried.
+// allow(deep-input): each call has less room, and a request allows a dozen families at most.
 fn search(
   drawn: [BitSet],
   rarity: [Int],
@@ -61,6 +122,14 @@ fn search(
   room: Size,
   edit budget: Budget,
 ) -> List<Size>? {
+  claim if succeeds and result is some(families) {
+    families.size <= room and covers(drawn, families, open)
+  }
+
+  claim if succeeds and result is none { needs_more_than(drawn, open, room) }
+  claim terminates
+  decreases room
+
   open_letters = open.list()
   rarest = open_letters.min_by(letter => rarity[letter]) else return []
   if room == 0 { return none }
@@ -73,20 +142,31 @@ fn search(
   }
 
   var dead_ends = List<BitSet>()
-  for family in candidates.sorted_by(each_family => -drawn[each_family].count_shared(open)) {
+  promising = candidates.sorted_by(family => -drawn[family].count_shared(open))
+  for at, family in promising {
+    invariant every dead_end in dead_ends { needs_more_than(drawn, dead_end, room - 1) }
+    invariant every tried in promising[..at] { is_ruled_out(drawn, open, room, tried) }
+
     // Many families draw much the same letters. One that leaves all that a dead end did is another.
     left = without(open, drawn[family])
     budget.spend((dead_ends.size + 1) * words)
-    if dead_ends.any(dead_end => left.has_all(dead_end)) { continue }
+    if dead_ends.first_where(dead_end => left.has_all(dead_end)) is some(known) {
+      proof rule_out(drawn, open, room, family, known)
+      continue
+    }
 
     if search(drawn, rarity, left, room - 1, edit budget) is some(rest) { return [family] + rest }
+    proof rule_out(drawn, open, room, family, left)
     dead_ends.push(left)
   }
 
+  proof exhaust(drawn, open, room, rarest)
   none
 }
 
 fn drawers(drawn: [BitSet], letter: Size) -> List<Size> {
+  claim every family: Size { result.has(family) == draws(drawn, family, letter) }
+
   var families = List<Size>()
   for family, letters in drawn {
     if letters.has(letter) { families.push(family) }
@@ -97,6 +177,8 @@ fn drawers(drawn: [BitSet], letter: Size) -> List<Size> {
 
 // Keeps taking the family that adds the most letters, and drops any that's then of no use.
 fn greedy(drawn: [BitSet], wanted: BitSet, most: Size) -> List<Size> {
+  claim result.size <= most
+
   var families = List<Size>(), open = copy wanted
   while families.size < most and not open.is_empty() {
     best = drawn.find_max_by(letters => letters.count_shared(open)) else break

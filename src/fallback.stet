@@ -5,17 +5,69 @@ import ./families { Family }
 import ./letters { Letter }
 import ./missing
 
-// About a second of searching.
+// A second or two of searching.
 const search_steps = 1_000_000_000
+
+// One of the families at these positions draws the letter in every style.
+pub spec fn is_drawn(catalog: [Family], positions: [Size], letter: Letter) -> Bool {
+  any at in positions { at < catalog.size and catalog[at].draws(letter) }
+}
+
+// They draw each of the letters that any family in the catalog does.
+pub spec fn draw_all_they_can(catalog: [Family], positions: [Size], wanted: [Letter]) -> Bool {
+  every letter in wanted {
+    if catalog.any(family => family.draws(letter)) { is_drawn(catalog, positions, letter) }
+  }
+}
 
 // The choice is of positions in `catalog`.
 pub fn choose(catalog: [Family], wanted: [Letter], most: Size) -> Choice {
-  cover.choose(catalog.map(family => drawn_by(family, wanted)), most, search_steps)
+  claim result.families.size <= most
+  claim if result.ending is :shortest { draw_all_they_can(catalog, result.families, wanted) }
+  claim every rival: List<Size> {
+    if draw_all_they_can(catalog, rival, wanted) { cover.is_no_better(rival, result, most) }
+  }
+
+  drawn = catalog.map(family => drawn_by(family, wanted))
+  prove every list: List<Size> {
+    cover.is_complete(drawn, list) == draw_all_they_can(catalog, list, wanted)
+  } by {
+    same_problem(catalog, wanted, drawn, list)
+  }
+
+  cover.choose(drawn, most, search_steps)
+}
+
+proof fn same_problem(catalog: [Family], wanted: [Letter], drawn: [BitSet], list: [Size]) {
+  require drawn.size == catalog.size
+  require every family in 0..catalog.size {
+    every at: Int {
+      drawn[family].has(at) == (0 <= at < wanted.size and catalog[family].draws(wanted[at]))
+    }
+  }
+
+  claim cover.is_complete(drawn, list) == draw_all_they_can(catalog, list, wanted)
+
+  prove every at, letter in wanted {
+    drawn.any(letters => letters.has(at)) == catalog.any(family => family.draws(letter))
+  }
+
+  prove every at, letter in wanted {
+    (any family in list { cover.draws(drawn, family, at) }) == is_drawn(catalog, list, letter)
+  }
 }
 
 fn drawn_by(family: Family, wanted: [Letter]) -> BitSet {
+  claim every at: Int {
+    result.has(at) == (0 <= at < wanted.size and family.draws(wanted[at]))
+  }
+
   var drawn = BitSet.new()
   for at, letter in wanted {
+    invariant every done: Int {
+      drawn.has(done) == (0 <= done < at and family.draws(wanted[done]))
+    }
+
     if family.draws(letter) { drawn.add(at) }
   }
 

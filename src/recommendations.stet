@@ -33,6 +33,15 @@ pub data Recommendation is Json {
 }
 
 pub fn recommend(catalog: [Family], job: Job, most: Size) -> Recommendation {
+  // A customer who's told that the list is enough can set every letter with it.
+  claim if succeeds and result.is_covered {
+    every letter in job.letters() {
+      any family in catalog { result.fallback.has(family.name) and family.draws(letter) }
+    }
+  }
+
+  claim if succeeds { result.fallback.size <= most }
+
   wanted = Set.of(job.letters()).into_list()
   if wanted.size > max_different_letters {
     fail error.new(
@@ -44,11 +53,30 @@ pub fn recommend(catalog: [Family], job: Job, most: Size) -> Recommendation {
 
   choice = fallback.choose(catalog, wanted, most)
   list = in_order(choice.families.map(at => catalog[at]), job, wanted)
+  names = list.families.map(family => family.name)
+  is_covered = list.covers(wanted)
+  prove every letter in job.letters() { wanted.has(letter) }
+  prove every family in list.families {
+    names.has(family.name) and any same in catalog { identical(same, family) }
+  }
+
+  prove if is_covered {
+    every letter in wanted {
+      any family in list.families { family.draws(letter) }
+    }
+  }
+
+  prove if is_covered {
+    every letter in wanted {
+      any family in catalog { names.has(family.name) and family.draws(letter) }
+    }
+  }
+
   uncovered = list.uncovered(wanted)
   Recommendation {
     covering_families: supporting(catalog, wanted),
-    fallback: list.families.map(family => family.name),
-    is_covered: list.covers(wanted),
+    fallback: names,
+    is_covered,
     search: choice.ending,
     missing: Uncovered {
       letters: uncovered.letters.map(letter => letter.map(character => label(character))),
@@ -66,6 +94,8 @@ pub fn recommend(catalog: [Family], job: Job, most: Size) -> Recommendation {
 
 // The family that supports the most languages leads, so that they're set in it alone.
 fn in_order(chosen: [Family], job: Job, wanted: [Letter]) -> Fallback {
+  claim is_permutation(result.families, chosen)
+
   families = chosen.sorted_by(
     family => (
       -job.alphabets.count(alphabet => family.supports(alphabet.letters)),
@@ -77,6 +107,14 @@ fn in_order(chosen: [Family], job: Job, wanted: [Letter]) -> Fallback {
 }
 
 fn supporting(families: [Family], wanted: [Letter]) -> List<Name> {
+  claim every name in result {
+    any family in families { family.name == name and family.supports(wanted) }
+  }
+
+  claim every family in families {
+    if family.supports(wanted) { result.has(family.name) }
+  }
+
   families.filter_map(family => if family.supports(wanted) { family.name } else { none })
 }
 
