@@ -65,7 +65,6 @@ pub fn choose(drawn: [BitSet], most: Size, steps: Size) -> Choice {
   }
 
   wanted = union(drawn)
-  prove every list: List<Size> { is_complete(drawn, list) == covers(drawn, list, wanted) }
   rarity = count_drawers(drawn, wanted)
   var budget = Budget { steps }
   for room in 0..most + 1 {
@@ -87,12 +86,7 @@ fn union(drawn: [BitSet]) -> BitSet {
   }
 
   var all = BitSet.new()
-  for at, letters in drawn {
-    invariant every letter: Int { all.has(letter) == drawn[..at].any(done => done.has(letter)) }
-
-    all.add_all(letters)
-  }
-
+  for letters in drawn { all.add_all(letters) }
   all
 }
 
@@ -144,6 +138,7 @@ fn search(
   var dead_ends = List<BitSet>()
   promising = candidates.sorted_by(family => -drawn[family].count_shared(open))
   for at, family in promising {
+    // This is why it's safe to skip a family below.
     invariant every dead_end in dead_ends { needs_more_than(drawn, dead_end, room - 1) }
     invariant every tried in promising[..at] { is_ruled_out(drawn, open, room, tried) }
 

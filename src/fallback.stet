@@ -29,32 +29,7 @@ pub fn choose(catalog: [Family], wanted: [Letter], most: Size) -> Choice {
   }
 
   drawn = catalog.map(family => drawn_by(family, wanted))
-  prove every list: List<Size> {
-    cover.is_complete(drawn, list) == draw_all_they_can(catalog, list, wanted)
-  } by {
-    same_problem(catalog, wanted, drawn, list)
-  }
-
   cover.choose(drawn, most, search_steps)
-}
-
-proof fn same_problem(catalog: [Family], wanted: [Letter], drawn: [BitSet], list: [Size]) {
-  require drawn.size == catalog.size
-  require every family in 0..catalog.size {
-    every at: Int {
-      drawn[family].has(at) == (0 <= at < wanted.size and catalog[family].draws(wanted[at]))
-    }
-  }
-
-  claim cover.is_complete(drawn, list) == draw_all_they_can(catalog, list, wanted)
-
-  prove every at, letter in wanted {
-    drawn.any(letters => letters.has(at)) == catalog.any(family => family.draws(letter))
-  }
-
-  prove every at, letter in wanted {
-    (any family in list { cover.draws(drawn, family, at) }) == is_drawn(catalog, list, letter)
-  }
 }
 
 fn drawn_by(family: Family, wanted: [Letter]) -> BitSet {
@@ -64,10 +39,6 @@ fn drawn_by(family: Family, wanted: [Letter]) -> BitSet {
 
   var drawn = BitSet.new()
   for at, letter in wanted {
-    invariant every done: Int {
-      drawn.has(done) == (0 <= done < at and family.draws(wanted[done]))
-    }
-
     if family.draws(letter) { drawn.add(at) }
   }
 

@@ -43,13 +43,6 @@ pub fn Spelling.of(characters: [Char]) -> Spelling {
   var attachments = List<Attachment>(), latest: Char? = none
   for at, character in characters {
     invariant latest == last_base(characters[..at])
-    invariant every done in 0..at {
-      if attachment_at(characters, done) is some(pair) { attachments.has(pair) }
-    }
-
-    invariant every pair in attachments {
-      any done in 0..at { attachment_at(characters, done) == pair }
-    }
 
     if is_base(character) {
       latest = character

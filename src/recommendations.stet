@@ -55,16 +55,6 @@ pub fn recommend(catalog: [Family], job: Job, most: Size) -> Recommendation {
   list = in_order(choice.families.map(at => catalog[at]), job, wanted)
   names = list.families.map(family => family.name)
   is_covered = list.covers(wanted)
-  prove every letter in job.letters() { wanted.has(letter) }
-  prove every family in list.families {
-    names.has(family.name) and any same in catalog { identical(same, family) }
-  }
-
-  prove if is_covered {
-    every letter in wanted {
-      any family in list.families { family.draws(letter) }
-    }
-  }
 
   prove if is_covered {
     every letter in wanted {

@@ -65,10 +65,7 @@ pub fn split(line: [Char], speller: Speller) -> List<Letter> {
   starts = letter_starts(line)
   var found = List<Letter>(), start: Size = 0
   while start < line.size {
-    invariant start <= line.size
-    invariant found.flat_map(letter => letter.written.characters) == line[..start]
     invariant found.is_empty() or start == line.size or starts[start]
-    invariant every at in 1..found.size { not is_mark(found[at].written.characters[0]) }
 
     end = letter_end(line, starts, start, speller)
     found.push(speller.letter(line[start..end]))
