@@ -12,6 +12,24 @@ SPEC.md is a short brief. These are the readings that were chosen where it's sil
 1. A letter and its attached marks always come from the same font, and that font can attach them.
 2. A family supports a language only if every style that I asked for does.
 3. Missing characters are reported as exact code points, once each, in order of first appearance.
-4. If I'm told that a fallback list covers my request, it does, and I'm not sold more families than I need.
+4. If I'm told that a fallback list covers my request, it does. If I'm told that it's the shortest, no fewer families would do.
 5. If I draw the characters that were suggested, the languages that they were to complete are supported.
 6. Only foundry staff change fonts, and only specialists and staff change languages.
+
+## Other rules
+- A family, a style or a language is named by 1 to 64 ASCII letters, digits or hyphens, and case is ignored. A family exists for as long as it has a font.
+- A style that a family lacks draws nothing, so it's listed in `missing_styles` and every character is missing from it.
+- A mark is a character of Unicode's category M. Its base is the nearest character before it in its letter that's neither a mark nor a format character, such as a joiner. A mark with no base only has to be in the font.
+- A font's attachments may only name its own characters, with marks as `marks` and none as `bases`.
+- A font that has a letter and a mark but can't attach them lacks an attachment, and not a character.
+- Nothing is implied about case, so a specialist lists capitals too. A language can't list a letter twice, or a spelling twice among its equivalents.
+- In a sample, a letter is the longest spelling that its language knows, or else a grapheme with any marks that follow. Spaces, joiners and other invisible characters have to be in the font.
+- A line break or an opening byte order mark needs no glyph, a tab is set as a space, and other control characters are refused. So is a blank sample.
+- First appearance goes by the request: its languages in order, each in the order of its letters, and then its samples.
+- A fallback list leaves a character missing if it's in an undrawn letter, and none of the list's families has it in every style. So a letter can be undrawn with no character missing.
+- A fallback list leads with the family that supports the most of the languages, and then goes by the most letters, and by name. Covering families are in order of name.
+- Suggestions that complete as many languages go by the fewest characters. Samples and answers aren't saved.
+- An unknown language gets 422, and so does a recommendation for over 30,000 different letters.
+- A request has up to 20 styles, 100 languages and 100 samples, in 64 KiB. A font or a language is sent in up to 1 MiB. A language has up to 20,000 letters, a spelling 32 characters, and a group of equivalents 8 spellings.
+- The catalog holds up to 10,000 fonts in 64 MiB, and 2,000 languages in 4 MiB. A write past that gets 409.
+- Checks, recommendations and suggestions take turns. One that has waited for 30 s gets 503, and each has 60 s in all.
