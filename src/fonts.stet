@@ -6,7 +6,8 @@ import ./letters { Attachment, Letter, Spelling }
 // Each of the marks can be attached to each of the bases, like a mark class in OpenType.
 pub data AttachmentGroup is Json { bases: CharSet, marks: CharSet }
 
-pub data Font is Json { characters: CharSet, attachments: List<AttachmentGroup> = [] }
+pub data Font { characters: CharSet, attachments: List<AttachmentGroup> = [] }
+pub Font is Json { is_saved = true }
 
 pub table Flaw        | message: Literal {
   no_characters       | "A font needs at least one character."

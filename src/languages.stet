@@ -14,7 +14,8 @@ type Alphabet = List<Sequence> where 1 <= it.size <= 20_000
 // Any one of these spellings may stand for another.
 type Equivalents = List<Sequence> where 2 <= it.size <= 8
 
-pub data Language is Json { name: Title, letters: Alphabet, equivalents: List<Equivalents> = [] }
+pub data Language { name: Title, letters: Alphabet, equivalents: List<Equivalents> = [] }
+pub Language is Json { is_saved = true }
 
 pub table Flaw        | message: Literal {
   repeated_letter     | "A letter is listed twice."
