@@ -301,6 +301,61 @@ test "a designer sees what to draw, and drawing it completes the language" {
   })
 }
 
+fn put_language(tag: Str, letters: [Text]) {
+  body = json.object().put("name", tag).put("letters", letters).finish()
+  expect admin().put("/languages/{tag}", body).status() == 204
+}
+
+fn advice_for(family: Str, styles: [Text]) -> Reply {
+  admin().get("/families/{family}/suggestions?style={styles.join("&style=")}")
+}
+
+// Lingala needs U+0301 on U+025B. Alder's regular has both, and attaches the mark to `base` alone.
+fn stock_lingala(base: Str, bold: Str) {
+  put_language("ln", ["a", "\u{25b}", "\u{25b}\u{301}"])
+  put_font("alder", "regular", accenting(base))
+  put_font("alder", "bold", bold)
+}
+
+fn accenting(base: Str) -> Text {
+  """
+    \{"characters":["U+0061","U+025B","U+0301"],
+      "attachments":[\{"bases":["{base}"],"marks":["U+0301"]}]}
+    """
+}
+
+test "a mark that's drawn in bold doesn't attach it in regular" {
+  with_server(() => {
+    stock_lingala("U+0061", bold: `{"characters":["U+0061","U+025B"]}`)
+    advice = advice_for("alder", ["regular", "bold"])
+    expect advice.json_at("suggestions") == "[]"
+    expect advice.text_at("unsupported.0.tag") == "ln"
+    expect advice.json_at("unsupported.0.missing")
+      == `{"characters":["U+0301"],"attachments":[{"base":"U+025B","mark":"U+0301"}]}`
+  })
+}
+
+test "nor does a base that's drawn in bold, or a whole new style" {
+  with_server(() => {
+    stock_lingala("U+0061", bold: `{"characters":["U+0061","U+0301"]}`)
+    for other in ["bold", "italic"] {
+      expect advice_for("alder", ["regular", other]).json_at("suggestions") == "[]"
+    }
+  })
+}
+
+test "a mark completes a language if the styles that have it already attach it" {
+  with_server(() => {
+    stock_lingala("U+025B", bold: `{"characters":["U+0061","U+025B"]}`)
+    expect advice_for("alder", ["regular", "bold"]).json_at("suggestions")
+      == `[{"characters":["U+0301"],"completes":["ln"]}]`
+
+    put_font("alder", "bold", accenting("U+025B"))
+    body = `{"styles":["regular","bold"],"languages":["ln"]}`
+    expect admin().post("/families/alder/check", body).json_at("is_covered") == "true"
+  })
+}
+
 test "each role reaches just its own routes" {
   with_server(() => {
     stock_catalog()
