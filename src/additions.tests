@@ -46,14 +46,19 @@ const world: List<Char> = ['a', 'e', 'é', '\u{301}']
 
 data Draft { has: [Bool; 4], accents_a: Bool, accents_e: Bool }
 
+// The designer only draws what this style lacks, so a pair that it already had stays as it was.
 fn Draft.font(self, added: [Char]) -> Font {
-  characters = world.filter(character => added.has(character) or @has[world.find(character) else 0])
+  had = world.filter(character => @has[world.find(character) else 0])
+  characters = Set.of(had + added)
   var attached = List<Text>()
   for (base, accents) in [('a', @accents_a), ('e', @accents_e)] {
-    if accents or added.has(base) or added.has('\u{301}') { attached.push("{base}\u{301}") }
+    pair = Set.of([base, '\u{301}'])
+    if characters.has_all(pair) and (accents or not Set.of(had).has_all(pair)) {
+      attached.push("{base}\u{301}")
+    }
   }
 
-  font(Text.from_chars(characters), attached)
+  font(Text.from_chars(characters.keys()), attached)
 }
 
 type Pick = Size where it < 4
@@ -78,7 +83,7 @@ test "drawing a suggestion completes just its languages" (
   }
 
   expect additions.map(addition => -addition.completes.size).is_sorted()
-  for character in world.filter(each_one => before.faces.any(face => not face.font.has(each_one))) {
+  for character in world {
     expect additions.any(addition => addition.characters == [character])
       == not gained(drafts, [character], alphabets).is_empty()
   }
