@@ -8,11 +8,18 @@ import ./names { Name }
 
 pub data Addition { characters: List<Char>, completes: List<Name> }
 
-// A character that's added comes with its attachments, as a base or as a mark.
+// A character is only drawn in a font that lacks it, and only there does it come with its
+// attachments, as a base or as a mark.
+fn is_new(font: Font, added: Set<Char>, character: Char) -> Bool {
+  added.has(character) and not font.has(character)
+}
+
 fn would_spell(font: Font, added: Set<Char>, spelling: Spelling) -> Bool {
   spelling.characters.all(character => added.has(character) or font.has(character))
     and spelling.attachments.all(
-      pair => added.has(pair.mark) or added.has(pair.base) or font.attaches(pair)
+      pair => is_new(font, added, pair.mark)
+        or is_new(font, added, pair.base)
+        or font.attaches(pair)
     )
 }
 
