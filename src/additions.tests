@@ -36,6 +36,15 @@ test "one mark can complete languages that would need several accented letters" 
   expect ranked([font("ae")], alphabets, 1) == ["\u{301}: es fr", "é: fr"]
 }
 
+test "an accented letter isn't suggested along with a mark that stands in for it" {
+  alphabets = [
+    Alphabet { tag: name("es"), letters: [letter("á", ["a\u{301}"]), e_acute(), letter("ñ")] },
+    Alphabet { tag: name("fr"), letters: [e_acute()] },
+  ]
+  expect ranked([font("ae")], alphabets, 9)
+    == ["\u{301}ñ: es fr", "áéñ: es fr", "\u{301}: fr", "é: fr"]
+}
+
 test "a mark that every style has isn't suggested, though it isn't attached" {
   alphabets = [Alphabet { tag: name("fr"), letters: [e_acute()] }]
   expect ranked([font("e\u{301}")], alphabets, 5) == ["é: fr"]

@@ -356,6 +356,16 @@ test "a mark completes a language if the styles that have it already attach it" 
   })
 }
 
+test "a character isn't suggested for a language that it doesn't complete" {
+  with_server(() => {
+    put_language("ee", ["\u{256}", "\u{14b}", "\u{25b}\u{301}"])
+    put_language("wo", ["a", "\u{14b}"])
+    put_font("cedar", "regular", `{"characters":["U+0061","U+025B","U+0301"]}`)
+    expect advice_for("cedar", ["regular"]).json_at("suggestions")
+      == `[{"characters":["U+014B"],"completes":["wo"]}]`
+  })
+}
+
 test "each role reaches just its own routes" {
   with_server(() => {
     stock_catalog()
