@@ -73,34 +73,56 @@ fn Draft.font(self, added: [Char]) -> Font {
 type Pick = Size where it < 4
 type Limit = Size where 1 <= it <= 4
 
+fn picked(picks: [List<Pick>]) -> List<Alphabet> {
+  choices = [letter("a"), letter("e"), e_acute(), letter("a\u{301}")]
+  List.filled_by(picks.size, at => Alphabet {
+    tag: name("l{at}"),
+    letters: picks[at].map(pick => choices[pick]),
+  })
+}
+
+fn drafted(drafts: [Draft], added: [Char] = []) -> Family {
+  family("alder", drafts.map(draft => draft.font(added)))
+}
+
 test "drawing a suggestion completes just its languages" (
   drafts: [Draft; 2],
   picks: [List<Pick>; 3],
   most: Limit,
 ) {
-  choices = [letter("a"), letter("e"), e_acute(), letter("a\u{301}")]
-  alphabets = List.filled_by(3, at => Alphabet {
-    tag: name("l{at}"),
-    letters: picks[at].map(pick => choices[pick]),
-  })
-
-  before = family("alder", drafts.map(draft => draft.font([])))
-  additions = rank(before, alphabets, most)
+  alphabets = picked(picks)
+  additions = rank(drafted(drafts), alphabets, most)
   for addition in additions {
     expect 1 <= addition.characters.size <= most
     expect addition.completes == gained(drafts, addition.characters, alphabets)
   }
 
-  expect additions.map(addition => -addition.completes.size).is_sorted()
+  expect additions.map(addition => (-addition.completes.size, addition.characters.size)).is_sorted()
   for character in world {
     expect additions.any(addition => addition.characters == [character])
       == not gained(drafts, [character], alphabets).is_empty()
   }
 }
 
+test "a suggestion needs each of its characters, and is listed once" (
+  drafts: [Draft; 2],
+  picks: [List<Pick>; 3],
+  most: Limit,
+) {
+  alphabets = picked(picks)
+  additions = rank(drafted(drafts), alphabets, most)
+  for addition in additions {
+    for left_out in addition.characters {
+      rest = addition.characters.filter(character => character != left_out)
+      expect gained(drafts, rest, alphabets) != addition.completes
+    }
+
+    expect additions.count(other => Set.of(other.characters) == Set.of(addition.characters)) == 1
+  }
+}
+
 fn gained(drafts: [Draft], added: [Char], alphabets: [Alphabet]) -> List<Name> {
-  before = family("alder", drafts.map(draft => draft.font([])))
-  after = family("alder", drafts.map(draft => draft.font(added)))
+  (before, after) = (drafted(drafts), drafted(drafts, added))
   alphabets
     .filter(each_one => after.supports(each_one.letters) and not before.supports(each_one.letters))
     .map(each_one => each_one.tag)
