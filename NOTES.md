@@ -13,7 +13,7 @@ SPEC.md is a short brief. These are the readings that were chosen where it's sil
 2. A family supports a language only if every style that I asked for does.
 3. Missing characters are reported as exact code points, once each, in order of first appearance.
 4. If I'm told that a fallback list covers my request, it does. If I'm told that it's the shortest, no fewer families would do.
-5. If I draw a suggestion's characters in the styles that lack them, I gain exactly the languages that it named.
+5. If I draw a suggestion's characters in the styles that lack them, I gain exactly the languages that it named, and I needed every one of those characters.
 6. Only foundry staff change fonts, and only specialists and staff change languages.
 
 ## Other rules
@@ -28,7 +28,7 @@ SPEC.md is a short brief. These are the readings that were chosen where it's sil
 - First appearance goes by the request: its languages in order, each in the order of its letters, and then its samples.
 - A fallback list leaves a character missing if it's in an undrawn letter, and none of the list's families has it in every style. So a letter can be undrawn with no character missing.
 - A fallback list leads with the family that supports the most of the languages, and then goes by the most letters, and by name. Covering families are in order of name.
-- Suggestions that complete as many languages go by the fewest characters. Samples and answers aren't saved.
+- Suggestions that complete as many languages go by the fewest characters, and no set is listed twice. Samples and answers aren't saved.
 - An unknown language gets 422, and so does a recommendation for over 30,000 different letters.
 - A request has up to 20 styles, 100 languages and 100 samples, in 64 KiB. A font or a language is sent in up to 1 MiB. A language has up to 20,000 letters, a spelling 32 characters, and a group of equivalents 8 spellings.
 - The catalog holds up to 10,000 fonts in 64 MiB, and 2,000 languages in 4 MiB. A write past that gets 409.

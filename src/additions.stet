@@ -23,13 +23,15 @@ fn would_spell(font: Font, added: Set<Char>, spelling: Spelling) -> Bool {
     )
 }
 
-fn would_draw(font: Font, added: Set<Char>, letter: Letter) -> Bool {
-  would_spell(font, added, letter.written)
-    or letter.equivalents.any(spelling => would_spell(font, added, spelling))
+fn would_draw(family: Family, added: Set<Char>, letter: Letter) -> Bool {
+  family.faces.all(face => {
+    would_spell(face.font, added, letter.written)
+      or letter.equivalents.any(spelling => would_spell(face.font, added, spelling))
+  })
 }
 
 fn would_support(family: Family, added: Set<Char>, wanted: [Letter]) -> Bool {
-  wanted.all(letter => family.faces.all(face => would_draw(face.font, added, letter)))
+  wanted.all(letter => would_draw(family, added, letter))
 }
 
 // Returns the languages that the family doesn't support, each with only the letters that it lacks.
@@ -62,8 +64,7 @@ fn best_first(additions: [Addition]) -> List<Addition> {
 
 fn candidates_for(family: Family, undrawn: [Letter]) -> List<List<Char>> {
   // A character that's enough by itself has to be in some spelling of the first letter.
-  singles: List<List<Char>> = spellings(undrawn[0])
-    .flat_map(spelling => spelling.characters)
+  singles: List<List<Char>> = characters_of(undrawn[0])
     .filter(character => family.faces.any(face => not face.font.has(character)))
     .map(character => [character])
 
@@ -74,6 +75,10 @@ fn candidates_for(family: Family, undrawn: [Letter]) -> List<List<Char>> {
 }
 
 fn spellings(letter: Letter) -> List<Spelling> { [letter.written] + letter.equivalents }
+
+fn characters_of(letter: Letter) -> List<Char> {
+  letter.written.characters + letter.equivalents.flat_map(spelling => spelling.characters)
+}
 
 // The same letter, written in its longest spelling. A few marks can stand in for many letters.
 fn decomposed(letter: Letter) -> Letter {
@@ -93,7 +98,8 @@ fn unions(start: [Char], additions: [Addition], most: Size) -> List<List<Char>> 
   }
 }
 
-// Leaves out the candidates that complete nothing, and those that were already tried.
+// Cuts each candidate down to the characters that it needs. Leaves out those that complete nothing,
+// and those that were already tried.
 fn score(
   family: Family,
   open: [Alphabet],
@@ -101,20 +107,50 @@ fn score(
   edit tried: Set<List<Char>>,
 ) -> List<Addition> {
   var additions = List<Addition>()
-  for characters in candidates {
-    if not tried.add(characters.sorted()) { continue }
+  for candidate in candidates {
+    if not tried.add(candidate.sorted()) { continue }
 
-    completes = completed_by(family, open, Set.of(characters))
-    if not completes.is_empty() { additions.push(Addition { characters, completes }) }
+    completed = completed_by(family, open, Set.of(candidate))
+    if completed.is_empty() { continue }
+
+    characters = needed(family, completed, candidate)
+    if characters.size == candidate.size or tried.add(characters.sorted()) {
+      additions.push(Addition { characters, completes: completed.map(alphabet => alphabet.tag) })
+    }
   }
 
   additions
 }
 
-fn completed_by(family: Family, open: [Alphabet], added: Set<Char>) -> List<Name> {
-  open.filter_map(alphabet => if would_support(family, added, alphabet.letters) {
-    alphabet.tag
-  } else {
-    none
-  })
+fn completed_by(family: Family, open: [Alphabet], added: Set<Char>) -> List<read Alphabet> {
+  from open
+
+  var completed = List<read Alphabet>()
+  for alphabet in open {
+    if would_support(family, added, alphabet.letters) { completed.push(alphabet) }
+  }
+
+  completed
+}
+
+// Returns part of `candidate` that completes the same languages, with no character to spare. One
+// pass is enough, since leaving a character out never makes another less needed.
+fn needed(family: Family, completed: [read Alphabet], candidate: [Char]) -> List<Char> {
+  var users = Map.of(candidate, character => (character, List<read Letter>()))
+  for alphabet in completed {
+    for letter in alphabet.letters {
+      for character in characters_of(letter) {
+        if edit users.get(character) is some(letters) { letters.push(letter) }
+      }
+    }
+  }
+
+  // The least used go first, so that a mark is kept in place of the letters that it stands in for.
+  var kept = Set.of(candidate)
+  for character in candidate.sorted_by(each_one => users[each_one].size) {
+    kept.swap_remove(character)
+    if not users[character].all(letter => would_draw(family, kept, letter)) { kept.add(character) }
+  }
+
+  candidate.filter(character => kept.has(character))
 }
