@@ -19,8 +19,8 @@ fn nordic() -> List<Alphabet> {
 
 test "the set that completes the most languages comes first, within the designer's limit" {
   expect ranked([font("a")], nordic(), 1).is_empty()
-  expect ranked([font("a")], nordic(), 4) == ["åäö: fi sv", "äöüß: de fi", "äö: fi"]
-  expect ranked([font("a")], nordic(), 5)[0] == "äöåüß: de fi sv"
+  expect ranked([font("a")], nordic(), 4) == ["äöå: fi sv", "äöüß: de fi", "äö: fi"]
+  expect ranked([font("a")], nordic(), 5)[0] == "äöüßå: de fi sv"
 }
 
 test "a character is only enough if it completes every style" {

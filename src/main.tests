@@ -366,6 +366,37 @@ test "a character isn't suggested for a language that it doesn't complete" {
   })
 }
 
+test "a suggestion's characters go by its languages in order of tag, as a check's would" {
+  with_server(() => {
+    put_language("sv", ["a", "å", "ä", "ö"])
+    put_language("de", ["a", "ä", "ö", "ü", "ß"])
+    put_language("fi", ["a", "ä", "ö"])
+    put_font("birch", "regular", ascii_font)
+    advice = advice_for("birch", ["regular"])
+    expect advice.json_at("suggestions")
+      == [
+        `[{"characters":["U+00E4","U+00F6","U+00FC","U+00DF","U+00E5"],"completes":["de","fi","sv"]}`,
+        `{"characters":["U+00E4","U+00F6","U+00E5"],"completes":["fi","sv"]}`,
+        `{"characters":["U+00E4","U+00F6","U+00FC","U+00DF"],"completes":["de","fi"]}`,
+        `{"characters":["U+00E4","U+00F6"],"completes":["fi"]}]`,
+      ].join(",")
+
+    body = `{"styles":["regular"],"languages":["de","fi","sv"]}`
+    expect admin().post("/families/birch/check", body).json_at("missing.characters")
+      == advice.json_at("suggestions.0.characters")
+  })
+}
+
+test "a character first appears in the equivalents of a letter that's already drawn" {
+  with_server(() => {
+    language = `{"name":"X","letters":["a","ŋ","ɖɛ"],"equivalents":[["ɛ","a","ɖ"]]}`
+    expect admin().put("/languages/xx", language).status() == 204
+    put_font("birch", "regular", ascii_font)
+    expect advice_for("birch", ["regular"]).json_at("suggestions")
+      == `[{"characters":["U+025B","U+0256","U+014B"],"completes":["xx"]}]`
+  })
+}
+
 test "each role reaches just its own routes" {
   with_server(() => {
     stock_catalog()
