@@ -70,11 +70,18 @@ fn Draft.font(self, added: [Char]) -> Font {
   font(Text.from_chars(characters.keys()), attached)
 }
 
-type Pick = Size where it < 4
+type Pick = Size where it < 6
 type Limit = Size where 1 <= it <= 4
 
 fn picked(picks: [List<Pick>]) -> List<Alphabet> {
-  choices = [letter("a"), letter("e"), e_acute(), letter("a\u{301}")]
+  choices = [
+    letter("a"),
+    letter("e"),
+    e_acute(),
+    letter("a\u{301}"),
+    letter("e\u{301}", ["é"]),
+    letter("a", ["é", "e\u{301}"]),
+  ]
   List.filled_by(picks.size, at => Alphabet {
     tag: name("l{at}"),
     letters: picks[at].map(pick => choices[pick]),
@@ -118,6 +125,28 @@ test "a suggestion needs each of its characters, and is listed once" (
     }
 
     expect additions.count(other => Set.of(other.characters) == Set.of(addition.characters)) == 1
+  }
+}
+
+test "a suggestion's characters come once each, in order of first appearance" (
+  drafts: [Draft; 2],
+  picks: [List<Pick>; 3],
+  most: Limit,
+) {
+  alphabets = picked(picks)
+  for addition in rank(drafted(drafts), alphabets, most) {
+    var text = List<Char>()
+    for language in alphabets.filter(each_one => addition.completes.has(each_one.tag)) {
+      for required in language.letters {
+        text.extend(required.written.characters)
+        for spelling in required.equivalents { text.extend(spelling.characters) }
+      }
+    }
+
+    expect addition.characters
+      == world
+        .filter(character => addition.characters.has(character) and text.has(character))
+        .sorted_by(character => text.find(character) else panic("it's in the text"))
   }
 }
 
