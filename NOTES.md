@@ -11,7 +11,7 @@ SPEC.md is a short brief. These are the readings that were chosen where it's sil
 ## Rules that must always hold
 1. A letter and its attached marks always come from the same font, and that font can attach them.
 2. A family supports a language only if every style that I asked for does.
-3. Missing characters are reported as exact code points, once each, in order of first appearance.
+3. Missing characters, and a suggestion's characters, are reported as exact code points, once each, in order of first appearance.
 4. If I'm told that a fallback list covers my request, it does. If I'm told that it's the shortest, no fewer families would do.
 5. If I draw a suggestion's characters in the styles that lack them, I gain exactly the languages that it named, and I needed every one of those characters.
 6. Only foundry staff change fonts, and only specialists and staff change languages.
@@ -26,6 +26,7 @@ SPEC.md is a short brief. These are the readings that were chosen where it's sil
 - In a sample, a letter is the longest spelling that its language knows, or else a grapheme with any marks that follow. Spaces, joiners and other invisible characters have to be in the font.
 - A line break or an opening byte order mark needs no glyph, a tab is set as a space, and other control characters are refused. So is a blank sample.
 - First appearance goes by the request: its languages in order, each in the order of its letters, and then its samples.
+- For a suggestion, first appearance goes by the languages that it completes, in order of tag, each in the order of all its letters. A letter is read as its written spelling and then its equivalents, in the order recorded.
 - A fallback list leaves a character missing if it's in an undrawn letter, and none of the list's families has it in every style. So a letter can be undrawn with no character missing.
 - A fallback list leads with the family that supports the most of the languages, and then goes by the most letters, and by name. Covering families are in order of name.
 - Suggestions that complete as many languages go by the fewest characters, and no set is listed twice. Samples and answers aren't saved.

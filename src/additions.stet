@@ -42,11 +42,30 @@ pub fn incomplete(family: Family, alphabets: [Alphabet]) -> List<Alphabet> {
   })
 }
 
-// Returns sets of up to `most` characters that each complete a language, best first. Finding the
-// very best is NP-hard, so it tries each single character, what each language lacks, and some
-// unions of those.
-pub fn rank(family: Family, alphabets: [Alphabet], most: Size) -> List<Addition> {
-  open = incomplete(family, alphabets)
+// Returns up to `limit` sets of up to `most` characters that each complete a language, best first.
+// A set's characters are in order of first appearance in the languages that it completes, which
+// keep the order of `alphabets`.
+pub fn rank(family: Family, alphabets: [Alphabet], most: Size, limit: Size) -> List<Addition> {
+  // A character may first appear in a letter that the family already draws.
+  repertoires = Map.of(alphabets, alphabet => (alphabet.tag, repertoire(alphabet)))
+  found = search(family, incomplete(family, alphabets), most)
+  found.first_items(limit).map(addition => {
+    text = addition.completes.flat_map(tag => repertoires[tag])
+    Addition {
+      ..addition,
+      characters: missing.first_appearances(text, Set.of(addition.characters)),
+    }
+  })
+}
+
+// Each of the language's characters, once, in order of first appearance.
+fn repertoire(alphabet: Alphabet) -> List<Char> {
+  Set.of(alphabet.letters.flat_map(letter => characters_of(letter))).into_list()
+}
+
+// Finding the very best is NP-hard, so this tries each single character, what each language lacks,
+// and some unions of those.
+fn search(family: Family, open: [Alphabet], most: Size) -> List<Addition> {
   candidates = open.flat_map(alphabet => candidates_for(family, alphabet.letters))
   var tried = Set<List<Char>>()
   simple = best_first(

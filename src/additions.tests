@@ -8,7 +8,7 @@ fn alphabet(tag: Str, characters: Str) -> Alphabet {
 }
 
 fn ranked(faces: [Font], alphabets: [Alphabet], most: Size) -> List<Text> {
-  rank(family("alder", faces), alphabets, most).map(addition => {
+  rank(family("alder", faces), alphabets, most, limit: 100).map(addition => {
     "{Text.from_chars(addition.characters)}: {addition.completes.map(tag => "{tag}").join(" ")}"
   })
 }
@@ -98,7 +98,7 @@ test "drawing a suggestion completes just its languages" (
   most: Limit,
 ) {
   alphabets = picked(picks)
-  additions = rank(drafted(drafts), alphabets, most)
+  additions = rank(drafted(drafts), alphabets, most, limit: 100)
   for addition in additions {
     expect 1 <= addition.characters.size <= most
     expect addition.completes == gained(drafts, addition.characters, alphabets)
@@ -117,7 +117,7 @@ test "a suggestion needs each of its characters, and is listed once" (
   most: Limit,
 ) {
   alphabets = picked(picks)
-  additions = rank(drafted(drafts), alphabets, most)
+  additions = rank(drafted(drafts), alphabets, most, limit: 100)
   for addition in additions {
     for left_out in addition.characters {
       rest = addition.characters.filter(character => character != left_out)
@@ -134,7 +134,7 @@ test "a suggestion's characters come once each, in order of first appearance" (
   most: Limit,
 ) {
   alphabets = picked(picks)
-  for addition in rank(drafted(drafts), alphabets, most) {
+  for addition in rank(drafted(drafts), alphabets, most, limit: 100) {
     var text = List<Char>()
     for language in alphabets.filter(each_one => addition.completes.has(each_one.tag)) {
       for required in language.letters {

@@ -20,7 +20,7 @@ pub data Advice is Json {
 }
 
 pub fn advise(family: Family, alphabets: [Alphabet], max_characters: Size, limit: Size) -> Advice {
-  ranked = additions.rank(family, alphabets, max_characters)
+  ranked = additions.rank(family, alphabets, max_characters, limit)
   var supported = List<Name>(), unsupported = List<Unsupported>()
   for alphabet in alphabets {
     if family.supports(alphabet.letters) {
@@ -35,7 +35,7 @@ pub fn advise(family: Family, alphabets: [Alphabet], max_characters: Size, limit
   Advice {
     family: family.name,
     missing_styles: family.missing_styles(),
-    suggestions: ranked.first_items(limit).map(addition => Suggestion {
+    suggestions: ranked.map(addition => Suggestion {
       characters: addition.characters.map(character => label(character)),
       completes: addition.completes,
     }),
