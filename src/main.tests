@@ -281,6 +281,56 @@ test "a recommendation shows which family sets each run of a sample" {
   })
 }
 
+fn with_sample(text: Str) -> Text {
+  "\{\"styles\":[\"regular\"],\"samples\":[\{\"text\":{json.quote(text)}}]}"
+}
+
+fn in_birch(lines: [Text]) -> Text {
+  runs = lines.map(line => if line.is_empty() {
+    "[]"
+  } else {
+    "[\{\"family\":\"birch\",\"text\":\"{line}\"}]"
+  })
+
+  "[{runs.join(",")}]"
+}
+
+test "no kind of line break needs a glyph" {
+  with_server(() => {
+    put_font("birch", "regular", ascii_font)
+    pasted = with_sample("Net\u{2028}wt\u{2029}Salt\rOil\r\nEgg")
+    report = admin().post("/families/birch/check", pasted)
+    expect report.json_at("is_covered") == "true"
+    expect report.json_at("missing") == `{"characters":[],"attachments":[]}`
+
+    answer = admin().post("/recommendations", pasted)
+    expect answer.json_at("is_covered") == "true"
+    expect answer.json_at("samples.0.lines") == in_birch(["Net", "wt", "Salt", "Oil", "Egg"])
+
+    spaced = admin().post("/recommendations", with_sample("a\r\r\nb\u{b}c\u{85}"))
+    expect spaced.json_at("samples.0.lines") == in_birch(["a", "", "b", "c"])
+  })
+}
+
+test "a mark that begins a line isn't attached to the line before" {
+  with_server(() => {
+    put_font("birch", "regular", ascii_font)
+    expect admin().post("/families/birch/check", with_sample("a\u{2028}\u{301}")).json_at("missing")
+      == `{"characters":["U+0301"],"attachments":[]}`
+  })
+}
+
+test "a sample can't be just line breaks, or have another control character" {
+  with_server(() => {
+    put_font("birch", "regular", ascii_font)
+    for path in ["/families/birch/check", "/recommendations"] {
+      for text in ["\u{2028}\r", "a\u{7}b"] {
+        expect admin().post(path, with_sample(text)).status() == 400
+      }
+    }
+  })
+}
+
 test "a designer sees what to draw, and drawing it completes the language" {
   with_server(() => {
     stock_catalog()

@@ -32,4 +32,5 @@ test "any text that's accepted has a letter" (text: SampleText) {
 
 test "a byte order mark isn't text" { expect SampleText.of("\u{feff}") is none }
 
-expect SampleText.of(each("", "\n", "a\u{0}", "a\rb")) is none
+expect SampleText.of(each("", "\n", "a\u{0}")) is none
+expect SampleText.of("a\rb") is not none
