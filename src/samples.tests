@@ -34,3 +34,51 @@ test "a byte order mark isn't text" { expect SampleText.of("\u{feff}") is none }
 
 expect SampleText.of(each("", "\n", "a\u{0}")) is none
 expect SampleText.of("a\rb") is not none
+
+const line_breaks: List<Text> = [
+  "\n",
+  "\u{b}",
+  "\u{c}",
+  "\r",
+  "\r\n",
+  "\u{85}",
+  "\u{2028}",
+  "\u{2029}",
+]
+
+const other_parts: List<Text> = ["a", "c", "h", "\u{301}", " ", "\t", "\u{feff}", "\u{7}"]
+
+type Pick = Size where it < 8
+type Part = line_break(Pick) | other(Pick)
+
+// Checks and recommendations see nothing of a sample but this.
+fn read_sample(text: Str) -> Sample? {
+  czech = Language { name: "Czech", letters: ["c", "h", "ch"] }.speller()
+  Sample.of(try SampleText.of(text), czech)
+}
+
+test "the kind of line break never changes how a sample is read" (parts: List<Part>) {
+  var pasted = "", plain = ""
+  for part in parts {
+    match part {
+      :line_break(pick) => {
+        ends_cr_lf = pasted.ends_with("\r") and line_breaks[pick] == "\n"
+        pasted.add(line_breaks[pick])
+        if not ends_cr_lf { plain.add("\n") }
+      }
+      :other(pick) => {
+        pasted.add(other_parts[pick])
+        plain.add(other_parts[pick])
+      }
+    }
+  }
+
+  expect read_sample(pasted) == read_sample(plain)
+}
+
+test "the only control characters that a sample may have are tabs and line breaks" {
+  for code in List.filled_by(0xa0, at => at).filter(at => at < 0x20 or at >= 0x7f) {
+    control = "{Char(u8(code))}"
+    expect (read_sample("a{control}b") is not none) == (control == "\t" or line_breaks.has(control))
+  }
+}
