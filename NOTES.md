@@ -15,6 +15,7 @@ SPEC.md is a short brief. These are the readings that were chosen where it's sil
 4. If I'm told that a fallback list covers my request, it does. If I'm told that it's the shortest, no fewer families would do.
 5. If I draw a suggestion's characters in the styles that lack them, I gain exactly the languages that it named, and I needed every one of those characters.
 6. Only foundry staff change fonts, and only specialists and staff change languages.
+7. The kind of line break in my sample never changes the answer.
 
 ## Other rules
 - A family, a style or a language is named by 1 to 64 ASCII letters, digits or hyphens, and case is ignored. A family exists for as long as it has a font.
@@ -24,6 +25,7 @@ SPEC.md is a short brief. These are the readings that were chosen where it's sil
 - A font that has a letter and a mark but can't attach them lacks an attachment, and not a character.
 - Nothing is implied about case, so a specialist lists capitals too. A language can't list a letter twice, or a spelling twice among its equivalents.
 - In a sample, a letter is the longest spelling that its language knows, or else a grapheme with any marks that follow. Spaces, joiners and other invisible characters have to be in the font.
+- In a sample, a line break is any of U+000A, U+000B, U+000C, U+000D, U+0085, U+2028 and U+2029, and U+000D followed by U+000A is one break. A break at the very end doesn't begin another line.
 - A line break or an opening byte order mark needs no glyph, a tab is set as a space, and other control characters are refused. So is a blank sample.
 - First appearance goes by the request: its languages in order, each in the order of its letters, and then its samples.
 - For a suggestion, first appearance goes by the languages that it completes, in order of tag, each in the order of all its letters. A letter is read as its written spelling and then its equivalents, in the order recorded.

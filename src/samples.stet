@@ -5,19 +5,25 @@ import ./letters { Letter, is_mark }
 
 pub type SampleText = Text
   where not it.trim_prefix("\u{feff}").is_blank(), "can't be blank",
-    not without_breaks(it).has_controls(),
+    not plain(it).replace("\n", "").has_controls(),
     "can't have a control character, apart from tabs and line breaks"
 
-fn without_breaks(text: Str) -> Text {
-  text.replace("\r\n", "").replace("\n", "").replace("\t", "")
+// Writes each line break as a line feed, and each tab as a space.
+fn plain(text: Str) -> Text {
+  characters = text.replace("\r\n", "\n").char_list().map(character => match character {
+    '\u{b}' | '\u{c}' | '\r' | '\u{85}' | '\u{2028}' | '\u{2029}' => '\n'
+    '\t' => ' '
+    else => character
+  })
+
+  Text.from_chars(characters)
 }
 
 pub data Sample { lines: List<List<Letter>> }
 
 // A line break needs no glyph, and a tab is set as a space.
 pub fn Sample.of(text: Str, speller: Speller) -> Sample {
-  spaced = text.replace("\t", " ")
-  Sample { lines: spaced.lines().map(line => split(line.char_list(), speller)) }
+  Sample { lines: plain(text).lines().map(line => split(line.char_list(), speller)) }
 }
 
 pub fn Sample.letters(self) -> List<Letter> { @lines.flatten() }
