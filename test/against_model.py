@@ -66,6 +66,29 @@ def compare_recommendation(catalog, tags, letters):
     return answer["search"], answer["is_covered"], len(answer["fallback"]) > 1
 
 
+def with_drawn(font, characters):
+    """The designer draws those that the font lacks, each with its attachments."""
+    new = set(characters) - font
+    needed = {(s[0], mark) for letter in "".join(ALPHABETS.values()) for s in spellings(letter) for mark in s[1:]}
+    return font | new | {pair for pair in needed if set(pair) & new and set(pair) <= font | new}
+
+
+def compare_suggestions(name, fonts):
+    supported = lambda faces: {tag for tag in ALPHABETS if all(draws(faces, letter) for letter in ALPHABETS[tag])}
+    gained = lambda characters: sorted(supported([with_drawn(font, characters) for font in fonts]) - supported(fonts))
+    text = lambda tags: "".join(s for tag in tags for letter in ALPHABETS[tag] for s in spellings(letter))
+
+    advice = call("GET", f"/families/{name}/suggestions?style=regular&style=bold&limit=100")[1]
+    offered = [([chr(int(c[2:], 16)) for c in s["characters"]], s["completes"]) for s in advice["suggestions"]]
+    for characters, completes in offered:
+        assert completes and completes == gained(characters)
+        assert all(gained(set(characters) - {c}) != completes for c in characters)
+        assert characters == sorted(set(characters), key=text(completes).index)
+    assert len({frozenset(characters) for characters, _ in offered}) == len(offered)
+    assert offered == sorted(offered, key=lambda s: (-len(s[1]), len(s[0])))
+    assert {s[0][0] for s in offered if len(s[0]) == 1} == {c for c in set(text(ALPHABETS)) if gained(c)}
+
+
 with running():
     for tag, letters in ALPHABETS.items():
         equivalents = [spellings(letter) for letter in letters if len(spellings(letter)) > 1]
@@ -85,6 +108,7 @@ with running():
         tags = draw.sample(list(ALPHABETS), draw.choice([1, 3, 12]))
         letters = list(dict.fromkeys("".join(ALPHABETS[tag] for tag in tags)))
         compare_check("a", catalog["a"], tags, letters)
+        compare_suggestions("a", catalog["a"])
         outcomes.add(compare_recommendation(catalog, tags, letters))
 
     # The catalogs have to reach each kind of answer, or agreeing would show little.

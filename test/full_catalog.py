@@ -72,6 +72,9 @@ def ask_the_largest():
     stacked = {"styles": many_styles, "samples": [{"text": "e" + "\u0301" * 32_000}]}
     assert ask("a stack of marks", "POST", "/families/f0/check", stacked)["missing"]["characters"] == ["U+0065", "U+0301"]
 
+    breaks = {"styles": STYLES, "samples": [{"text": "a" + "\x85" * 32_000}]}
+    assert len(ask("line breaks", "POST", "/recommendations", breaks)["samples"][0]["lines"]) == 32_000
+
     styles = "".join(f"&style={style}" for style in many_styles)
     advice = ask("suggestions", "GET", f"/families/f0/suggestions?max_characters=100&limit=100{styles}")
     assert len(advice["unsupported"]) == 2000 and len(advice["suggestions"]) == 100
