@@ -1,12 +1,7 @@
 # Notes
 
 ## Open questions
-SPEC.md is a short brief. These are the readings that were chosen where it's silent.
-- **May one language be split among the families of a fallback list?** Yes, letter by letter. Each letter still comes from one family in every requested style, so that bold matches regular.
-- **Is Unicode's own equivalence used?** No. "é" and "e" + U+0301 are the same letter only in a language whose specialist says so. A sample uses the equivalents of the one language that it names, so Romanian's ş for ș never reaches a Turkish text.
-- **Which spelling's characters are reported as missing?** The one that was written, in the language's letters or in the sample.
-- **What does a second mark attach to?** The letter, like the first. Attaching a mark to a mark isn't recorded.
-- **Does a character that a designer adds come with its attachments?** Yes, but it's only drawn in the requested styles that lack it. There, a new mark is attached to the letters that need it, and a new letter takes its marks. A style that already has it gains nothing.
+None.
 
 ## Rules that must always hold
 1. A letter and its attached marks always come from the same font, and that font can attach them.
@@ -18,6 +13,11 @@ SPEC.md is a short brief. These are the readings that were chosen where it's sil
 7. The kind of line break in my sample never changes the answer.
 
 ## Other rules
+- One language may be split among the families of a fallback list, letter by letter. Each letter still comes from one family in every requested style, so that bold matches regular.
+- Unicode's own equivalence isn't used. "é" and "e" + U+0301 are the same letter only in a language whose specialist says so. A sample uses the equivalents of the one language that it names, so Romanian's ş for ș never reaches a Turkish text.
+- The characters that are reported as missing are those of the spelling that was written, in the language's letters or in the sample.
+- A second mark attaches to the letter, like the first. Attaching a mark to a mark isn't recorded.
+- A designer draws a suggested character only in the requested styles that lack it, and only there does it come with its attachments: a new mark is attached to the letters that need it, and a new letter takes its marks. A style that already has it gains nothing, and an attachment that's lacking there shows under `unsupported`.
 - A family, a style or a language is named by 1 to 64 ASCII letters, digits or hyphens, and case is ignored. A family exists for as long as it has a font.
 - A style that a family lacks draws nothing, so it's listed in `missing_styles` and every character is missing from it.
 - A mark is a character of Unicode's category M. Its base is the nearest character before it in its letter that's neither a mark nor a format character, such as a joiner. A mark with no base only has to be in the font.

@@ -44,7 +44,7 @@ Each but `GET /healthz` needs a bearer token. The roles are `customer`, `designe
 | `GET` of either, `GET /families`, `GET /languages` | any role | Shows what's recorded. A list takes `limit`, and `after` with the last page's `next` |
 | `POST /families/:family/check` | any role | Says whether the family covers a request, and what's `missing` in all, for each language and for each sample |
 | `POST /recommendations?max_families=4` | any role | Lists the `covering_families`, each enough alone, and a `fallback` list of up to that many (at most 12) |
-| `GET /families/:family/suggestions?style=…&max_characters=10&limit=20` | designer | Ranks sets of up to that many characters by the languages that each `completes` |
+| `GET /families/:family/suggestions?style=…&max_characters=10&limit=20` | designer | Ranks sets of up to that many characters by the languages that each `completes`, once it's drawn in the styles that lack it |
 | `POST /accounts`, `POST /accounts/:id/token` | staff | Adds an account, or gives it a token and ends its last one |
 
 A request has `styles`, and `languages` or `samples` or both. In a recommendation, `is_covered` says whether the fallback list draws all of it, and `missing` has what's left. Each sample comes back as `lines` of runs, with the family of each, and with the `respellings` that a style needs. `search` is one of these:
@@ -63,8 +63,9 @@ These are about fonts, languages and letters once they've been read, and calls t
 
 ## What's only tested
 - Storing and loading the catalog, reading ranges, telling which characters are marks, finding a letter's equivalents, splitting a sample into lines, and writing answers as JSON with `U+` labels.
-- That a recommendation passes on the search's list, and says that it covers the request whenever it does. Also the list of covering families, the order of a fallback list, best-effort lists, what a list leaves missing, and a sample's runs. test/against_model.py compares checks and recommendations with a plain model.
-- Designers' suggestions, against a model that draws the characters and asks again. Every single character is tried, but larger sets are chosen by a heuristic, so a better one may exist.
+- That a recommendation passes on the search's list, and says that it covers the request whenever it does. Also the list of covering families, the order of a fallback list, best-effort lists, what a list leaves missing, and a sample's runs. test/against_model.py compares checks, recommendations and suggestions with a plain model.
+- That the kind of line break in a sample never changes the answer.
+- Designers' suggestions, against models that draw the characters in the styles that lack them and ask again: a set completes just the languages that it names, needs each of its characters, has them in order of first appearance, and is listed once. Every single character is tried, but larger sets are chosen by a heuristic, so a better one may exist.
 - Roles, quotas and writers that act at once. test/full_catalog.py fills the catalog and asks the largest questions, which take some seconds each.
 
 NOTES.md has the rules, the limits and how the brief was read.
