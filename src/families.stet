@@ -13,6 +13,15 @@ pub type Family { pub readonly name: Name, pub readonly faces: List<Face> }
 // A style that the family lacks gets a font with no characters, which draws nothing.
 pub fn Family.in_styles(name: Name, styles: [Name], recorded: Map<Name, Font>) -> Family {
   require styles.size >= 1
+  claim result.name == name and result.faces.map(face => face.style) == styles
+  claim every face in result.faces {
+    if recorded.get(face.style) is some(font) {
+      face.font == font
+    } else {
+      face.font.characters.ranges.is_empty()
+    }
+  }
+
   claim every letter: Letter {
     result.draws(letter)
       == every style in styles { recorded.get(style) is some(font) and font.draws(letter) }

@@ -1,6 +1,7 @@
 // A customer's request, and the letters that it comes to.
 import error
 import json { Json }
+import ./families { Family }
 import ./languages { Language, Speller }
 import ./letters { Letter }
 import ./names { Name }
@@ -60,5 +61,29 @@ fn unknown_language(take reason: error.Sentence) -> error.Error {
 
 // In the order of the request, with its languages before its samples.
 pub fn Job.letters(self) -> List<Letter> {
+  claim result
+    == @alphabets.flat_map(alphabet => alphabet.letters)
+      + @samples.flat_map(sample => sample.lines.flat_map(line => line))
+
   @alphabets.flat_map(alphabet => alphabet.letters) + @samples.flat_map(sample => sample.letters())
+}
+
+pub proof fn is_supported_in_parts(job: Job, family: Family) {
+  require every sample in job.samples { sample.letters() returns _ }
+  claim family.supports(job.letters())
+    == (job.alphabets.all(alphabet => family.supports(alphabet.letters))
+      and job.samples.all(sample => family.supports(sample.letters())))
+
+  spec in_languages = job.alphabets.flat_map(alphabet => alphabet.letters)
+  spec in_samples = job.samples.flat_map(sample => sample.lines.flat_map(line => line))
+  spec all = job.letters()
+  prove every letter in in_languages { all.has(letter) }
+  prove every letter in in_samples { all.has(letter) }
+  prove every alphabet in job.alphabets {
+    every letter in alphabet.letters { in_languages.has(letter) }
+  }
+
+  prove every sample in job.samples {
+    every letter in sample.letters() { in_samples.has(letter) }
+  }
 }

@@ -23,6 +23,15 @@ pub spec fn last_base(characters: [Char]) -> Char? {
   if is_base(last) { last } else { last_base(characters[..characters.size - 1]) }
 }
 
+// The attachments that the characters need, in the order of their marks.
+pub spec fn attachments_in(characters: [Char]) -> [Attachment] {
+  if characters.is_empty() { return [] }
+
+  last = characters.size - 1
+  attachments_in(characters[..last])
+    + if attachment_at(characters, last) is some(pair) { [pair] } else { [] }
+}
+
 // The characters are kept exactly as they were written, in no normal form.
 pub type Spelling {
   pub readonly characters: List<Char>,
@@ -35,6 +44,7 @@ pub type Spelling {
   claim every pair in @attachments {
     any at in 0..@characters.size { attachment_at(@characters, at) == pair }
   }
+  claim @attachments == attachments_in(@characters)
 
 pub fn Spelling.of(characters: [Char]) -> Spelling {
   require characters.size >= 1
@@ -43,6 +53,7 @@ pub fn Spelling.of(characters: [Char]) -> Spelling {
   var attachments = List<Attachment>(), latest: Char? = none
   for at, character in characters {
     invariant latest == last_base(characters[..at])
+    invariant attachments == attachments_in(characters[..at])
 
     if is_base(character) {
       latest = character

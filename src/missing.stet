@@ -6,7 +6,18 @@ import ./letters { Attachment, Letter }
 pub data Missing { characters: List<Char>, attachments: List<Attachment> }
 
 pub fn written_characters(wanted: [Letter]) -> List<Char> {
+  claim result == characters_in(wanted)
+
   wanted.flat_map(letter => letter.written.characters)
+}
+
+// First appearance goes by these two.
+pub spec fn characters_in(wanted: [Letter]) -> [Char] {
+  wanted.flat_map(letter => letter.written.characters)
+}
+
+pub spec fn attachments_in(wanted: [Letter]) -> [Attachment] {
+  wanted.flat_map(letter => letter.written.attachments)
 }
 
 // Each of `items` is in `text`, once, and they're in the order in which they first appear there.
@@ -114,7 +125,8 @@ spec fn has_just_what_floats(found: [Attachment], family: Family, wanted: [Lette
 pub fn in_family(family: Family, wanted: [Letter]) -> Missing {
   claim has_just_what_is_lacking(result.characters, family, wanted)
   claim has_just_what_floats(result.attachments, family, wanted)
-  claim follows(result.characters, written_characters(wanted))
+  claim follows(result.characters, characters_in(wanted))
+  claim follows(result.attachments, attachments_in(wanted))
   claim every j in 0..result.characters.size {
     every i in 0..j { result.characters[i] != result.characters[j] }
   }

@@ -25,3 +25,11 @@ test "a mark that's there but can't be attached is a missing attachment" {
   expect in_family(family("alder", [font("x\u{301}")]), wanted)
     == Missing { characters: [], attachments: [Attachment { base: 'x', mark: '\u{301}' }] }
 }
+
+test "missing attachments are in the order of the text, whichever style lacks them" {
+  regular = font("ax\u{301}\u{323}", ["x\u{323}"])
+  bold = font("ax\u{301}\u{323}", ["x\u{301}", "a\u{301}"])
+  wanted = [letter("x\u{323}\u{301}"), letter("a\u{301}"), letter("x\u{301}")]
+  found = in_family(family("alder", [regular, bold]), wanted).attachments
+  expect found.map(pair => "{pair.base}{pair.mark}") == ["x\u{323}", "x\u{301}", "a\u{301}"]
+}
