@@ -1,4 +1,5 @@
 // Which characters, if a designer added them to a family, would complete the most languages.
+import ./appearances { distinct, first_appearances }
 import ./families { Family }
 import ./fonts { Font }
 import ./jobs { Alphabet }
@@ -51,16 +52,13 @@ pub fn rank(family: Family, alphabets: [Alphabet], most: Size, limit: Size) -> L
   found = search(family, incomplete(family, alphabets), most)
   found.first_items(limit).map(addition => {
     text = addition.completes.flat_map(tag => repertoires[tag])
-    Addition {
-      ..addition,
-      characters: missing.first_appearances(text, Set.of(addition.characters)),
-    }
+    Addition { ..addition, characters: first_appearances(text, Set.of(addition.characters)) }
   })
 }
 
 // Each of the language's characters, once, in order of first appearance.
 fn repertoire(alphabet: Alphabet) -> List<Char> {
-  Set.of(alphabet.letters.flat_map(letter => characters_of(letter))).into_list()
+  distinct(alphabet.letters.flat_map(letter => characters_of(letter)))
 }
 
 // Finding the very best is NP-hard, so this tries each single character, what each language lacks,

@@ -1,5 +1,6 @@
 // A fallback list: each letter is set in the first family that draws it in every style.
 import bitset { BitSet }
+import ./appearances { distinct, first_appearances, follows }
 import ./cover { Choice }
 import ./families { Family }
 import ./letters { Letter }
@@ -69,14 +70,14 @@ pub fn Fallback.covers(self, wanted: [Letter]) -> Bool {
 pub data Uncovered { letters: List<List<Char>>, characters: List<Char> }
 
 pub fn Fallback.uncovered(self, wanted: [Letter]) -> Uncovered {
-  claim missing.follows(result.characters, missing.written_characters(wanted))
+  claim follows(result.characters, missing.written_characters(wanted))
   claim result.letters.is_empty() == @covers(wanted)
 
   undrawn = wanted.filter(letter => @family_for(letter) is none)
   absent = missing.written_characters(undrawn).filter(character => not @has(character))
   Uncovered {
-    letters: Set.of(undrawn.map(letter => letter.written.characters)).into_list(),
-    characters: missing.first_appearances(missing.written_characters(wanted), Set.of(absent)),
+    letters: distinct(undrawn.map(letter => letter.written.characters)),
+    characters: first_appearances(missing.written_characters(wanted), Set.of(absent)),
   }
 }
 

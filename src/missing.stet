@@ -1,4 +1,5 @@
 // What a family would need in order to draw some letters.
+import ./appearances { first_appearances, follows }
 import ./families { Family }
 import ./fonts { Font }
 import ./letters { Attachment, Letter }
@@ -18,36 +19,6 @@ pub spec fn characters_in(wanted: [Letter]) -> [Char] {
 
 pub spec fn attachments_in(wanted: [Letter]) -> [Attachment] {
   wanted.flat_map(letter => letter.written.attachments)
-}
-
-// Each of `items` is in `text`, once, and they're in the order in which they first appear there.
-pub spec fn follows<T: Exact + Equal>(items: [T], text: [T]) -> Bool {
-  every j in 0..items.size {
-    text.has(items[j])
-      and every i in 0..j { (text.find(items[i]) else 0) < (text.find(items[j]) else 0) }
-  }
-}
-
-pub fn first_appearances<T: Key + Copy>(text: [T], chosen: Set<T>) -> List<T> {
-  claim follows(result, text)
-  claim every item in result { chosen.has(item) }
-  claim every item in text {
-    if chosen.has(item) { result.has(item) }
-  }
-
-  var found = List<T>(), seen = Set<T>()
-  for at, item in text {
-    invariant follows(found, text)
-    invariant every done in found { chosen.has(done) and seen.has(done) and text[..at].has(done) }
-    invariant every done in seen { found.has(done) }
-    invariant every done in text[..at] {
-      if chosen.has(done) { found.has(done) }
-    }
-
-    if chosen.has(item) and seen.add(item) { found.push(item) }
-  }
-
-  found
 }
 
 // A letter that a font draws by an equivalent spelling lacks nothing there. Any other lacks what

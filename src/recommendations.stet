@@ -1,6 +1,7 @@
 // The families that cover a request, and a fallback list for it, as the customer is told them.
 import error
 import json { Json }
+import ./appearances { distinct }
 import ./code_points { label }
 import ./cover { Ending }
 import ./fallback { Fallback }
@@ -42,7 +43,7 @@ pub fn recommend(catalog: [Family], job: Job, most: Size) -> Recommendation {
 
   claim if succeeds { result.fallback.size <= most }
 
-  wanted = Set.of(job.letters()).into_list()
+  wanted = distinct(job.letters())
   if wanted.size > max_different_letters {
     fail error.new(
       422,

@@ -1,5 +1,6 @@
 // How a fallback list sets a sample: which family each stretch of the text goes to.
 import json { Json }
+import ./appearances { distinct }
 import ./code_points { label }
 import ./fallback { Fallback }
 import ./letters { Letter }
@@ -16,7 +17,7 @@ pub data Respelling is Json { style: Name, written: List<Text>, drawn_as: List<T
 pub data Setting is Json { is_covered: Bool, lines: List<List<Run>>, respellings: List<Respelling> }
 
 pub fn set(list: Fallback, sample: Sample) -> Setting {
-  different = Set.of(sample.letters()).into_list()
+  different = distinct(sample.letters())
   Setting {
     is_covered: list.covers(different),
     lines: sample.lines.map(line => runs_of(list, line)),
