@@ -68,9 +68,23 @@ pub proof fn follows_either<T: Exact + Equal>(items: [T], a: [T], b: [T]) {
   claim follows(items, b)
 }
 
+proof fn find_in_join<T: Exact + Equal>(front: [T], back: [T]) {
+  claim every item in front + back {
+    ((front + back).find(item) else 0)
+      == if front.has(item) {
+        front.find(item) else 0
+      } else {
+        front.size + (back.find(item) else 0)
+      }
+  }
+}
+
 proof fn join_keeps_order<T: Exact + Equal>(a: [T], b: [T], c: [T], d: [T]) {
   require have_same_order(a, b), have_same_order(c, d)
   claim have_same_order(a + c, b + d)
+
+  find_in_join(a, c)
+  find_in_join(b, d)
 }
 
 proof fn repeats_keep_order<T: Exact + Equal>(a: [T], b: [T], repeats: [T]) {
