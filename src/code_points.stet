@@ -11,6 +11,17 @@ fn digits(code: Int) -> Text { code.hex(4).upper_ascii() }
 
 pub fn label(character: Char) -> Text { "U+{digits(Int(character))}" }
 
+pub spec fn are_labels(texts: [Text], characters: [Char]) -> Bool {
+  texts.size == characters.size
+    and every at, character in characters { texts[at] == label(character) }
+}
+
+pub fn labels(characters: [Char]) -> List<Text> {
+  claim are_labels(result, characters)
+
+  characters.map(character => label(character))
+}
+
 fn read_digits(text: Str) -> Number? {
   if text.size > 6 { return none }
   Number.of(Int(try text.parse_digits(16)))

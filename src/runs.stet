@@ -1,8 +1,9 @@
 // How a fallback list sets a sample: which family each stretch of the text goes to.
 import json { Json }
 import ./appearances { distinct }
-import ./code_points { label }
+import ./code_points { are_labels, labels }
 import ./fallback { Fallback }
+import ./families { Face }
 import ./letters { Letter }
 import ./names { Name }
 import ./samples { Sample }
@@ -16,19 +17,91 @@ pub data Respelling is Json { style: Name, written: List<Text>, drawn_as: List<T
 
 pub data Setting is Json { is_covered: Bool, lines: List<List<Run>>, respellings: List<Respelling> }
 
+// The first family that draws the whole letter in every style.
+spec fn setter(list: Fallback, letter: Letter) -> Name? {
+  (try list.families.first_where(family => family.draws(letter))).name
+}
+
+// Each code point of the runs, with the family of its run.
+spec fn as_set(runs: [Run]) -> [(Name?, Int)] {
+  runs.flat_map(run => utf8_chars(run.text).map(code => (run.family, code)))
+}
+
+// Each code point of the line, with the family of its letter.
+spec fn as_due(list: Fallback, line: [Letter]) -> [(Name?, Int)] {
+  line.flat_map(
+    letter => letter.written.characters.map(character => (setter(list, letter), Int(character)))
+  )
+}
+
+// The runs spell the line, and give each character to its letter's family. A run only ends where
+// the family changes, so never inside a letter.
+spec fn sets_line(runs: [Run], list: Fallback, line: [Letter]) -> Bool {
+  as_set(runs) == as_due(list, line)
+    and (every run in runs { not run.text.is_empty() })
+    and every at in 1..runs.size { runs[at - 1].family != runs[at].family }
+}
+
+// The face can't spell the letter as it's written, and can as the respelling has it.
+spec fn respells(respelling: Respelling, face: Face, letter: Letter) -> Bool {
+  respelling.style == face.style
+    and not face.font.can_spell(letter.written)
+    and are_labels(respelling.written, letter.written.characters)
+    and any spelling in letter.equivalents {
+      face.font.can_spell(spelling) and are_labels(respelling.drawn_as, spelling.characters)
+    }
+}
+
+spec fn is_due(respelling: Respelling, list: Fallback, letter: Letter) -> Bool {
+  list.family_for(letter) is some(at)
+    and any face in list.families[at].faces { respells(respelling, face, letter) }
+}
+
+spec fn names_each_due(respellings: [Respelling], list: Fallback, letter: Letter) -> Bool {
+  if list.family_for(letter) is some(at) {
+    every face in list.families[at].faces {
+      face.font.can_spell(letter.written)
+        or any respelling in respellings { respells(respelling, face, letter) }
+    }
+  }
+}
+
 pub fn set(list: Fallback, sample: Sample) -> Setting {
+  claim result.is_covered == every letter in sample.letters() { list.draws(letter) }
+  claim result.lines.size == sample.lines.size
+  claim every at, line in sample.lines { sets_line(result.lines[at], list, line) }
+
+  // A font is only asked for a spelling that it has whole, and always told which.
+  claim every respelling in result.respellings {
+    any letter in sample.letters() { is_due(respelling, list, letter) }
+  }
+
+  claim every letter in sample.letters() { names_each_due(result.respellings, list, letter) }
+
   different = distinct(sample.letters())
+  respellings = different.flat_map(letter => respellings_of(list, letter))
+  prove every letter in different { names_each_due(respellings, list, letter) } by {
+    spec own = respellings_of(list, letter)
+    prove every respelling in own { respellings.has(respelling) }
+    prove names_each_due(own, list, letter)
+  }
+
   Setting {
     is_covered: list.covers(different),
     lines: sample.lines.map(line => runs_of(list, line)),
-    respellings: different.flat_map(letter => respellings_of(list, letter)),
+    respellings,
   }
 }
 
 fn runs_of(list: Fallback, line: [Letter]) -> List<Run> {
+  claim sets_line(result, list, line)
+
   var runs = List<Run>()
-  for letter in line {
+  for done, letter in line {
+    invariant sets_line(runs, list, line[..done])
+
     family = list.family_for(letter).map(at => list.families[at].name)
+    prove family == setter(list, letter)
     if runs.last() is some(last) and last.family == family {
       runs[runs.size - 1].text.add(letter.written.text())
     } else {
@@ -40,6 +113,9 @@ fn runs_of(list: Fallback, line: [Letter]) -> List<Run> {
 }
 
 fn respellings_of(list: Fallback, letter: Letter) -> List<Respelling> {
+  claim every respelling in result { is_due(respelling, list, letter) }
+  claim names_each_due(result, list, letter)
+
   at = list.family_for(letter) else return []
   list.families[at].faces.filter_map(face => {
     if face.font.can_spell(letter.written) { return none }
@@ -48,8 +124,8 @@ fn respellings_of(list: Fallback, letter: Letter) -> List<Respelling> {
       else panic("a letter's family draws it in every style")
     Respelling {
       style: face.style,
-      written: letter.written.characters.map(character => label(character)),
-      drawn_as: used.characters.map(character => label(character)),
+      written: labels(letter.written.characters),
+      drawn_as: labels(used.characters),
     }
   })
 }
