@@ -33,6 +33,23 @@ pub data Recommendation is Json {
   samples: List<Setting>,
 }
 
+// The names of those that draw every letter, in the order given.
+spec fn enough_alone(families: [Family], wanted: [Letter]) -> [Name] {
+  families
+    .filter(family => every letter in wanted { family.draws(letter) })
+    .map(family => family.name)
+}
+
+spec fn draw_all(catalog: [Family], positions: [Size], wanted: [Letter]) -> Bool {
+  every letter in wanted { fallback.is_drawn(catalog, positions, letter) }
+}
+
+proof fn enough_for_either(families: [Family], a: [Letter], b: [Letter]) {
+  require every letter in a { b.has(letter) }
+  require every letter in b { a.has(letter) }
+  claim enough_alone(families, a) == enough_alone(families, b)
+}
+
 pub fn recommend(catalog: [Family], job: Job, most: Size) -> Recommendation {
   // A customer who's told that the list is enough can set every letter with it.
   claim if succeeds and result.is_covered {
@@ -42,6 +59,39 @@ pub fn recommend(catalog: [Family], job: Job, most: Size) -> Recommendation {
   }
 
   claim if succeeds { result.fallback.size <= most }
+  claim fails == (appearances.without_repeats(job.letters()).size > 30_000)
+  claim if succeeds {
+    result.covering_families == enough_alone(catalog, job.letters())
+  }
+
+  // `search` is true of the list, whichever other families of the catalog one tries.
+  claim if succeeds and result.search is :shortest {
+    every letter in job.letters() {
+      if catalog.any(family => family.draws(letter)) {
+        any family in catalog { result.fallback.has(family.name) and family.draws(letter) }
+      }
+    }
+  }
+
+  claim every rival: List<Size> {
+    if succeeds and fallback.draw_all_they_can(catalog, rival, job.letters()) {
+      match result.search {
+        :shortest => rival.size >= result.fallback.size
+        :over_limit => rival.size > most
+        :cut_short => true
+      }
+    }
+  }
+
+  // Unless the search was cut short, nobody is turned away if a list within the limit would do.
+  claim every rival: List<Size> {
+    if succeeds
+        and result.search is not :cut_short
+        and rival.size <= most
+        and draw_all(catalog, rival, job.letters()) {
+      result.is_covered
+    }
+  }
 
   wanted = distinct(job.letters())
   if wanted.size > max_different_letters {
@@ -61,6 +111,30 @@ pub fn recommend(catalog: [Family], job: Job, most: Size) -> Recommendation {
     every letter in wanted {
       any family in catalog { names.has(family.name) and family.draws(letter) }
     }
+  }
+
+  proof enough_for_either(catalog, wanted, job.letters())
+  prove every letter in wanted {
+    list.draws(letter) == fallback.is_drawn(catalog, choice.families, letter)
+  }
+
+  prove every letter in wanted {
+    if list.draws(letter) {
+      any family in catalog { names.has(family.name) and family.draws(letter) }
+    }
+  }
+
+  prove every rival: List<Size> {
+    if draw_all(catalog, rival, job.letters())
+        and choice.ending is not :cut_short
+        and rival.size <= most {
+      is_covered
+    }
+  } by {
+    prove draw_all(catalog, rival, wanted)
+    prove fallback.draw_all_they_can(catalog, rival, wanted)
+    prove choice.ending is :shortest
+    prove every letter in wanted { catalog.any(family => family.draws(letter)) }
   }
 
   uncovered = list.uncovered(wanted)
@@ -98,6 +172,7 @@ fn in_order(chosen: [Family], job: Job, wanted: [Letter]) -> Fallback {
 }
 
 fn supporting(families: [Family], wanted: [Letter]) -> List<Name> {
+  claim result == enough_alone(families, wanted)
   claim every name in result {
     any family in families { family.name == name and family.supports(wanted) }
   }
