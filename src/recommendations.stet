@@ -2,11 +2,11 @@
 import error
 import json { Json }
 import ./appearances { distinct }
-import ./code_points { label }
+import ./code_points { are_labels, labels }
 import ./cover { Ending }
 import ./fallback { Fallback }
 import ./families { Family }
-import ./jobs { Job }
+import ./jobs { Alphabet, Job }
 import ./letters { Letter }
 import ./names { Name }
 import ./runs { Setting }
@@ -50,6 +50,45 @@ proof fn enough_for_either(families: [Family], a: [Letter], b: [Letter]) {
   claim enough_alone(families, a) == enough_alone(families, b)
 }
 
+spec fn tells_missing(told: Uncovered, left: fallback.Uncovered) -> Bool {
+  are_labels(told.characters, left.characters)
+    and told.letters.size == left.letters.size
+    and every at, written in left.letters { are_labels(told.letters[at], written) }
+}
+
+spec fn tells_language(told: LanguageCover, list: Fallback, alphabet: Alphabet) -> Bool {
+  told.tag == alphabet.tag
+    and told.is_covered == (every letter in alphabet.letters { list.draws(letter) })
+    and told.supported_by == enough_alone(list.families, alphabet.letters)
+    and names_those_used(told.drawn_by, list, alphabet.letters)
+}
+
+spec fn names_those_used(names: [Name], list: Fallback, wanted: [Letter]) -> Bool {
+  (every name in names {
+    any letter in wanted {
+      list.family_for(letter) is some(at) and list.families[at].name == name
+    }
+  })
+    and every letter in wanted {
+      if list.family_for(letter) is some(at) { names.has(list.families[at].name) }
+    }
+}
+
+// Every part of the reply is true of this one list.
+spec fn tells_of(told: Recommendation, list: Fallback, job: Job, wanted: [Letter]) -> Bool {
+  told.fallback == list.families.map(family => family.name)
+    and told.is_covered == (every letter in wanted { list.draws(letter) })
+    and (any left: fallback.Uncovered {
+      list.leaves_letters(left.letters, wanted)
+        and list.leaves_characters(left.characters, wanted)
+        and tells_missing(told.missing, left)
+    })
+    and told.languages.size == job.alphabets.size
+    and (every at, alphabet in job.alphabets { tells_language(told.languages[at], list, alphabet) })
+    and told.samples.size == job.samples.size
+    and every at, sample in job.samples { runs.sets_sample(told.samples[at], list, sample) }
+}
+
 pub fn recommend(catalog: [Family], job: Job, most: Size) -> Recommendation {
   // A customer who's told that the list is enough can set every letter with it.
   claim if succeeds and result.is_covered {
@@ -59,6 +98,13 @@ pub fn recommend(catalog: [Family], job: Job, most: Size) -> Recommendation {
   }
 
   claim if succeeds { result.fallback.size <= most }
+  claim if succeeds {
+    any list: Fallback {
+      list.families.all(family => catalog.has(family))
+        and tells_of(result, list, job, job.letters())
+    }
+  }
+
   claim fails == (appearances.without_repeats(job.letters()).size > 30_000)
   claim if succeeds {
     result.covering_families == enough_alone(catalog, job.letters())
@@ -137,23 +183,41 @@ pub fn recommend(catalog: [Family], job: Job, most: Size) -> Recommendation {
     prove every letter in wanted { catalog.any(family => family.draws(letter)) }
   }
 
-  uncovered = list.uncovered(wanted)
-  Recommendation {
+  left = list.uncovered(wanted)
+  proof fallback.leaves_the_same(list, left, job.letters())
+  told = Recommendation {
     covering_families: supporting(catalog, wanted),
     fallback: names,
     is_covered,
     search: choice.ending,
-    missing: Uncovered {
-      letters: uncovered.letters.map(letter => letter.map(character => label(character))),
-      characters: uncovered.characters.map(character => label(character)),
-    },
-    languages: job.alphabets.map(alphabet => LanguageCover {
-      tag: alphabet.tag,
-      is_covered: list.covers(alphabet.letters),
-      drawn_by: drawing(list, alphabet.letters),
-      supported_by: supporting(list.families, alphabet.letters),
-    }),
+    missing: Uncovered.of(left),
+    languages: job.alphabets.map(alphabet => LanguageCover.of(list, alphabet)),
     samples: job.samples.map(sample => runs.set(list, sample)),
+  }
+
+  prove every at, sample in job.samples { runs.sets_sample(told.samples[at], list, sample) }
+  prove list.families.all(family => catalog.has(family))
+  prove tells_of(told, list, job, job.letters())
+  told
+}
+
+fn Uncovered.of(left: fallback.Uncovered) -> Uncovered {
+  claim tells_missing(result, left)
+
+  Uncovered {
+    letters: left.letters.map(written => labels(written)),
+    characters: labels(left.characters),
+  }
+}
+
+fn LanguageCover.of(list: Fallback, alphabet: Alphabet) -> LanguageCover {
+  claim tells_language(result, list, alphabet)
+
+  LanguageCover {
+    tag: alphabet.tag,
+    is_covered: list.covers(alphabet.letters),
+    drawn_by: drawing(list, alphabet.letters),
+    supported_by: supporting(list.families, alphabet.letters),
   }
 }
 
@@ -185,6 +249,20 @@ fn supporting(families: [Family], wanted: [Letter]) -> List<Name> {
 }
 
 fn drawing(list: Fallback, wanted: [Letter]) -> List<Name> {
+  claim names_those_used(result, list, wanted)
+
   used = Set.of(wanted.filter_map(letter => list.family_for(letter)))
-  used.keys().sorted().map(at => list.families[at].name)
+  positions = used.keys().sorted()
+  prove every letter in wanted {
+    if list.family_for(letter) is some(at) { used.has(at) }
+  }
+
+  prove every at in used { positions.has(at) }
+  names = positions.map(at => list.families[at].name)
+  prove every at in positions { names.has(list.families[at].name) }
+  prove every letter in wanted {
+    if list.family_for(letter) is some(at) { positions.has(at) }
+  }
+
+  names
 }

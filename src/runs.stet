@@ -44,6 +44,8 @@ spec fn sets_line(runs: [Run], list: Fallback, line: [Letter]) -> Bool {
 
 // The face can't spell the letter as it's written, and can as the respelling has it.
 spec fn respells(respelling: Respelling, face: Face, letter: Letter) -> Bool {
+  opaque
+
   respelling.style == face.style
     and not face.font.can_spell(letter.written)
     and are_labels(respelling.written, letter.written.characters)
@@ -66,26 +68,28 @@ spec fn names_each_due(respellings: [Respelling], list: Fallback, letter: Letter
   }
 }
 
+spec fn has_just_those_due(respellings: [Respelling], list: Fallback, wanted: [Letter]) -> Bool {
+  (every respelling in respellings {
+    any letter in wanted { is_due(respelling, list, letter) }
+  }) and every letter in wanted { names_each_due(respellings, list, letter) }
+}
+
+pub spec fn sets_sample(setting: Setting, list: Fallback, sample: Sample) -> Bool {
+  opaque
+
+  spec wanted = sample.lines.flat_map(line => line)
+  setting.is_covered == (every letter in wanted { list.draws(letter) })
+    and setting.lines.size == sample.lines.size
+    and (every at, line in sample.lines { sets_line(setting.lines[at], list, line) })
+    and has_just_those_due(setting.respellings, list, wanted)
+}
+
 pub fn set(list: Fallback, sample: Sample) -> Setting {
-  claim result.is_covered == every letter in sample.letters() { list.draws(letter) }
-  claim result.lines.size == sample.lines.size
-  claim every at, line in sample.lines { sets_line(result.lines[at], list, line) }
-
-  // A font is only asked for a spelling that it has whole, and always told which.
-  claim every respelling in result.respellings {
-    any letter in sample.letters() { is_due(respelling, list, letter) }
-  }
-
-  claim every letter in sample.letters() { names_each_due(result.respellings, list, letter) }
+  claim sets_sample(result, list, sample)
 
   different = distinct(sample.letters())
-  respellings = different.flat_map(letter => respellings_of(list, letter))
-  prove every letter in different { names_each_due(respellings, list, letter) } by {
-    spec own = respellings_of(list, letter)
-    prove every respelling in own { respellings.has(respelling) }
-    prove names_each_due(own, list, letter)
-  }
-
+  respellings = respellings_in(list, different)
+  proof due_for_either(respellings, list, different, sample.lines.flat_map(line => line))
   Setting {
     is_covered: list.covers(different),
     lines: sample.lines.map(line => runs_of(list, line)),
@@ -112,20 +116,45 @@ fn runs_of(list: Fallback, line: [Letter]) -> List<Run> {
   runs
 }
 
+proof fn due_for_either(respellings: [Respelling], list: Fallback, a: [Letter], b: [Letter]) {
+  require has_just_those_due(respellings, list, a)
+  require (every letter in a { b.has(letter) }) and every letter in b { a.has(letter) }
+  claim has_just_those_due(respellings, list, b)
+}
+
+fn respellings_in(list: Fallback, wanted: [Letter]) -> List<Respelling> {
+  claim has_just_those_due(result, list, wanted)
+
+  respellings = wanted.flat_map(letter => respellings_of(list, letter))
+  prove every letter in wanted { names_each_due(respellings, list, letter) } by {
+    spec own = respellings_of(list, letter)
+    prove every respelling in own { respellings.has(respelling) }
+    prove names_each_due(own, list, letter)
+  }
+
+  respellings
+}
+
 fn respellings_of(list: Fallback, letter: Letter) -> List<Respelling> {
   claim every respelling in result { is_due(respelling, list, letter) }
   claim names_each_due(result, list, letter)
 
   at = list.family_for(letter) else return []
-  list.families[at].faces.filter_map(face => {
-    if face.font.can_spell(letter.written) { return none }
+  list.families[at].faces.filter_map(face => respelling_for(face, letter))
+}
 
-    used = letter.equivalents.first_where(spelling => face.font.can_spell(spelling))
-      else panic("a letter's family draws it in every style")
-    Respelling {
-      style: face.style,
-      written: labels(letter.written.characters),
-      drawn_as: labels(used.characters),
-    }
-  })
+fn respelling_for(face: Face, letter: Letter) -> Respelling? {
+  proved require face.font.draws(letter)
+  claim (result is none) == face.font.can_spell(letter.written)
+  claim if result is some(respelling) { respells(respelling, face, letter) }
+
+  if face.font.can_spell(letter.written) { return none }
+
+  used = letter.equivalents.first_where(spelling => face.font.can_spell(spelling))
+    else panic("a letter's family draws it in every style")
+  Respelling {
+    style: face.style,
+    written: labels(letter.written.characters),
+    drawn_as: labels(used.characters),
+  }
 }
