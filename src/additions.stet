@@ -2,6 +2,7 @@
 import ./appearances { distinct, first_appearances }
 import ./families { Family }
 import ./fonts { Font }
+import ./gains { draws_with, spells_with, supports_with }
 import ./jobs { Alphabet }
 import ./letters { Letter, Spelling }
 import ./missing
@@ -16,6 +17,8 @@ fn is_new(font: Font, added: Set<Char>, character: Char) -> Bool {
 }
 
 fn would_spell(font: Font, added: Set<Char>, spelling: Spelling) -> Bool {
+  claim result == spells_with(font, added.keys(), spelling)
+
   spelling.characters.all(character => added.has(character) or font.has(character))
     and spelling.attachments.all(
       pair => is_new(font, added, pair.mark)
@@ -25,6 +28,8 @@ fn would_spell(font: Font, added: Set<Char>, spelling: Spelling) -> Bool {
 }
 
 fn would_draw(family: Family, added: Set<Char>, letter: Letter) -> Bool {
+  claim result == draws_with(family, added.keys(), letter)
+
   family.faces.all(face => {
     would_spell(face.font, added, letter.written)
       or letter.equivalents.any(spelling => would_spell(face.font, added, spelling))
@@ -32,6 +37,8 @@ fn would_draw(family: Family, added: Set<Char>, letter: Letter) -> Bool {
 }
 
 fn would_support(family: Family, added: Set<Char>, wanted: [Letter]) -> Bool {
+  claim result == supports_with(family, added.keys(), wanted)
+
   wanted.all(letter => would_draw(family, added, letter))
 }
 

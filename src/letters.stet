@@ -19,6 +19,8 @@ pub spec fn attachment_at(characters: [Char], at: Int) -> Attachment? {
 }
 
 pub spec fn last_base(characters: [Char]) -> Char? {
+  claim if result is some(base) { characters.has(base) }
+
   last = try characters.last()
   if is_base(last) { last } else { last_base(characters[..characters.size - 1]) }
 }
@@ -44,6 +46,7 @@ pub type Spelling {
   claim every pair in @attachments {
     any at in 0..@characters.size { attachment_at(@characters, at) == pair }
   }
+  claim every pair in @attachments { @characters.has(pair.base) and @characters.has(pair.mark) }
   claim @attachments == attachments_in(@characters)
 
 pub fn Spelling.of(characters: [Char]) -> Spelling {
