@@ -2,11 +2,16 @@
 import ./appearances { distinct, first_appearances }
 import ./families { Family }
 import ./fonts { Font }
-import ./gains { draws_with, spells_with, supports_with }
+import ./gains {
+  draws_with, tags_gained, has_character, is_gained, is_part_of, spells_with, supports_with,
+  without,
+}
 import ./jobs { Alphabet }
 import ./letters { Letter, Spelling }
 import ./missing
 import ./names { Name }
+
+part proofs/additions
 
 pub data Addition { characters: List<Char>, completes: List<Name> }
 
@@ -101,6 +106,8 @@ fn candidates_for(family: Family, undrawn: [Letter]) -> List<List<Char>> {
 fn spellings(letter: Letter) -> List<Spelling> { [letter.written] + letter.equivalents }
 
 fn characters_of(letter: Letter) -> List<Char> {
+  claim every character: Char { result.has(character) == has_character(letter, character) }
+
   letter.written.characters + letter.equivalents.flat_map(spelling => spelling.characters)
 }
 
@@ -160,21 +167,136 @@ fn completed_by(family: Family, open: [Alphabet], added: Set<Char>) -> List<read
 // Returns part of `candidate` that completes the same languages, with no character to spare. One
 // pass is enough, since leaving a character out never makes another less needed.
 fn needed(family: Family, completed: [read Alphabet], candidate: [Char]) -> List<Char> {
-  var users = Map.of(candidate, character => (character, List<read Letter>()))
-  for alphabet in completed {
-    for letter in alphabet.letters {
-      for character in characters_of(letter) {
-        if edit users.get(character) is some(letters) { letters.push(letter) }
-      }
-    }
-  }
+  proved require completes_all(family, candidate, completed)
+  claim is_part_of(result, candidate) and completes_all(family, result, completed)
+  claim every character in result { is_needed(family, result, character, completed) }
+
+  users = users_of(candidate, completed)
 
   // The least used go first, so that a mark is kept in place of the letters that it stands in for.
   var kept = Set.of(candidate)
-  for character in candidate.sorted_by(each_one => users[each_one].size) {
+  order = candidate.sorted_by(each_one => users[each_one].size)
+  proof with_fewer(family, candidate, kept.keys(), completed)
+  for at, character in order {
+    invariant is_part_of(kept.keys(), candidate) and completes_all(family, kept.keys(), completed)
+    invariant every tried in order[..at] {
+      if kept.has(tried) { is_needed(family, kept.keys(), tried, completed) }
+    }
+
+    spec before = kept.keys()
     kept.swap_remove(character)
-    if not users[character].all(letter => would_draw(family, kept, letter)) { kept.add(character) }
+    spec rest = kept.keys()
+    prove every other: Char {
+      rest.has(other) == (before.has(other) and other != character)
+    }
+
+    proof users_decide(family, before, rest, character, users[character], completed)
+    if not users[character].all(letter => would_draw(family, kept, letter)) {
+      kept.add(character)
+      proof with_fewer(family, before, kept.keys(), completed)
+      proof with_fewer(family, without(before, character), rest, completed)
+    }
+
+    proof with_fewer(family, kept.keys(), before, completed)
   }
 
-  candidate.filter(character => kept.has(character))
+  found = candidate.filter(character => kept.has(character))
+  proof with_fewer(family, kept.keys(), found, completed)
+  proof with_fewer(family, found, kept.keys(), completed)
+  prove every character in found { order.has(character) }
+  found
+}
+
+spec fn completes_all(family: Family, added: [Char], alphabets: [read Alphabet]) -> Bool {
+  opaque
+
+  every alphabet in alphabets { supports_with(family, added, alphabet.letters) }
+}
+
+spec fn is_needed(
+  family: Family,
+  added: [Char],
+  character: Char,
+  alphabets: [read Alphabet],
+) -> Bool {
+  not completes_all(family, without(added, character), alphabets)
+}
+
+// `users` are the alphabets' letters that have the character.
+spec fn are_users(users: [read Letter], character: Char, alphabets: [read Alphabet]) -> Bool {
+  (every letter in users {
+    any alphabet in alphabets { alphabet.letters.has(letter) }
+  })
+    and every alphabet in alphabets {
+      every letter in alphabet.letters {
+        if has_character(letter, character) { users.has(letter) }
+      }
+    }
+}
+
+// For each of the characters, the letters that have it in some spelling.
+fn users_of(characters: [Char], alphabets: [read Alphabet]) -> Map<Char, List<read Letter>> {
+  from alphabets
+  claim every character in characters {
+    result.get(character) is some(letters) and are_users(letters, character, alphabets)
+  }
+
+  var users = Map.of(characters, character => (character, List<read Letter>()))
+  for done, alphabet in alphabets {
+    invariant every character in characters { users.has(character) }
+    invariant every _, letters in users {
+      every letter in letters {
+        any other in alphabets { other.letters.has(letter) }
+      }
+    }
+
+    invariant every other in alphabets[..done] {
+      every letter in other.letters { is_listed(users, letter) }
+    }
+
+    for at, letter in alphabet.letters {
+      invariant every character in characters { users.has(character) }
+      invariant every _, letters in users {
+        every one in letters {
+          any other in alphabets { other.letters.has(one) }
+        }
+      }
+
+      invariant every other in alphabets[..done] {
+        every one in other.letters { is_listed(users, one) }
+      }
+
+      invariant every one in alphabet.letters[..at] { is_listed(users, one) }
+
+      add_user(edit users, letter)
+    }
+  }
+
+  users
+}
+
+spec fn is_listed(users: Map<Char, List<read Letter>>, letter: Letter) -> Bool {
+  every character, letters in users {
+    if has_character(letter, character) { letters.has(letter) }
+  }
+}
+
+fn add_user(edit users: Map<Char, List<read Letter>>, letter: read Letter) {
+  from letter
+
+  claim every character: Char { users.has(character) == (old users).has(character) }
+  claim is_listed(users, letter)
+  claim every character, letters in users {
+    (every one in (old users)[character] { letters.has(one) })
+      and every one in letters { one == letter or (old users)[character].has(one) }
+  }
+
+  own = characters_of(letter)
+  for at, character in own {
+    invariant every done in own[..at] {
+      if users.get(done) is some(letters) { letters.has(letter) }
+    }
+
+    if edit users.get(character) is some(letters) { letters.push(letter) }
+  }
 }

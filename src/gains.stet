@@ -1,5 +1,6 @@
 // What a designer gains by drawing some characters. It's all for claims: the search for suggestions
-// is proved to agree with `gained`, and `gained` to agree with the fonts once they're redrawn.
+// is proved to agree with `tags_gained`, and `tags_gained` to agree with the fonts once they're
+// redrawn.
 import ./families { Family }
 import ./fonts { Font }
 import ./jobs { Alphabet }
@@ -53,11 +54,11 @@ pub spec fn is_gained(family: Family, added: [Char], alphabet: Alphabet) -> Bool
   supports_with(family, added, alphabet.letters) and not family.supports(alphabet.letters)
 }
 
-pub spec fn gained(family: Family, added: [Char], alphabets: [Alphabet]) -> [Name] {
+pub spec fn tags_gained(family: Family, added: [Char], alphabets: [Alphabet]) -> [Name] {
   alphabets.filter(alphabet => is_gained(family, added, alphabet)).map(alphabet => alphabet.tag)
 }
 
-// `gained` has just the languages that a check would find newly supported, and none is lost.
+// `tags_gained` has just the languages that a check would find newly supported, and none is lost.
 pub proof fn is_what_a_check_finds(
   before: Family,
   added: [Char],
@@ -68,7 +69,7 @@ pub proof fn is_what_a_check_finds(
     every letter in alphabet.letters { is_redrawn(letter, before, added, after) }
   }
 
-  claim gained(before, added, alphabets)
+  claim tags_gained(before, added, alphabets)
     == alphabets
       .filter(
         alphabet => after.supports(alphabet.letters) and not before.supports(alphabet.letters)
@@ -115,4 +116,43 @@ proof fn draws_once_redrawn(letter: Letter, before: Family, added: [Char], after
 
 pub proof fn nothing_is_lost(family: Family, added: [Char], letter: Letter) {
   claim if family.draws(letter) { draws_with(family, added, letter) }
+}
+
+pub spec fn is_part_of(few: [Char], many: [Char]) -> Bool {
+  every character in few { many.has(character) }
+}
+
+pub spec fn without(added: [Char], left_out: Char) -> [Char] {
+  claim every character in result { added.has(character) and character != left_out }
+  claim every character in added { character == left_out or result.has(character) }
+
+  added.filter(character => character != left_out)
+}
+
+pub spec fn has_character(letter: Letter, character: Char) -> Bool {
+  letter.written.characters.has(character)
+    or any spelling in letter.equivalents { spelling.characters.has(character) }
+}
+
+// Only a letter's own characters matter to it, and more of them never hurt.
+pub proof fn still_draws(family: Family, added: [Char], others: [Char], letter: Letter) {
+  require draws_with(family, added, letter)
+  require every character in added {
+    if has_character(letter, character) { others.has(character) }
+  }
+
+  claim draws_with(family, others, letter)
+}
+
+pub proof fn more_draws_more(family: Family, few: [Char], many: [Char]) {
+  require is_part_of(few, many)
+  claim every letter: Letter {
+    if draws_with(family, few, letter) { draws_with(family, many, letter) }
+  }
+
+  prove every letter: Letter {
+    if draws_with(family, few, letter) { draws_with(family, many, letter) }
+  } by {
+    still_draws(family, few, many, letter)
+  }
 }
