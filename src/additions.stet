@@ -15,6 +15,32 @@ part proofs/additions
 
 pub data Addition { characters: List<Char>, completes: List<Name> }
 
+// Drawing the characters gains just the languages that it names, and leaving any out gains fewer.
+pub spec fn keeps_promise(
+  family: Family,
+  alphabets: [Alphabet],
+  characters: [Char],
+  completes: [Name],
+) -> Bool {
+  opaque
+
+  not completes.is_empty()
+    and completes == tags_gained(family, characters, alphabets)
+    and every character in characters {
+      tags_gained(family, without(characters, character), alphabets).size < completes.size
+    }
+}
+
+spec fn all_keep_promise(family: Family, alphabets: [Alphabet], additions: [Addition]) -> Bool {
+  every addition in additions {
+    keeps_promise(family, alphabets, addition.characters, addition.completes)
+  }
+}
+
+spec fn are_open(family: Family, alphabets: [Alphabet]) -> Bool {
+  every alphabet in alphabets { not family.supports(alphabet.letters) }
+}
+
 // A character is only drawn in a font that lacks it, and only there does it come with its
 // attachments, as a base or as a mark.
 fn is_new(font: Font, added: Set<Char>, character: Char) -> Bool {
@@ -49,10 +75,30 @@ fn would_support(family: Family, added: Set<Char>, wanted: [Letter]) -> Bool {
 
 // Returns the languages that the family doesn't support, each with only the letters that it lacks.
 pub fn incomplete(family: Family, alphabets: [Alphabet]) -> List<Alphabet> {
-  alphabets.filter_map(alphabet => {
+  claim are_open(family, result)
+  claim gain_alike(family, result, alphabets)
+
+  var open = List<Alphabet>()
+  for at, alphabet in alphabets {
+    invariant are_open(family, open) and gain_alike(family, open, alphabets[..at])
+
     letters = alphabet.letters.filter(letter => not family.draws(letter))
-    if letters.is_empty() { none } else { Alphabet { tag: alphabet.tag, letters } }
-  })
+    proof only_the_undrawn_matter(family, open, alphabets[..at], alphabet, Alphabet {
+      tag: alphabet.tag,
+      letters,
+    })
+
+    prove alphabets[..at + 1] == alphabets[..at] + [alphabet]
+    if not letters.is_empty() { open.push(Alphabet { tag: alphabet.tag, letters }) }
+  }
+
+  open
+}
+
+spec fn gain_alike(family: Family, a: [Alphabet], b: [Alphabet]) -> Bool {
+  every added: List<Char> {
+    tags_gained(family, added, a) == tags_gained(family, added, b)
+  }
 }
 
 // Returns up to `limit` sets of up to `most` characters that each complete a language, best first.
@@ -76,6 +122,9 @@ fn repertoire(alphabet: Alphabet) -> List<Char> {
 // Finding the very best is NP-hard, so this tries each single character, what each language lacks,
 // and some unions of those.
 fn search(family: Family, open: [Alphabet], most: Size) -> List<Addition> {
+  proved require are_open(family, open)
+  claim all_keep_promise(family, open, result)
+
   candidates = open.flat_map(alphabet => candidates_for(family, alphabet.letters))
   var tried = Set<List<Char>>()
   simple = best_first(
@@ -88,6 +137,8 @@ fn search(family: Family, open: [Alphabet], most: Size) -> List<Addition> {
 }
 
 fn best_first(additions: [Addition]) -> List<Addition> {
+  claim is_permutation(result, additions)
+
   additions.sorted_by(addition => (-addition.completes.size, addition.characters.size))
 }
 
@@ -137,27 +188,41 @@ fn score(
   candidates: [List<Char>],
   edit tried: Set<List<Char>>,
 ) -> List<Addition> {
+  proved require are_open(family, open)
+  claim all_keep_promise(family, open, result)
+
   var additions = List<Addition>()
   for candidate in candidates {
+    invariant all_keep_promise(family, open, additions)
+
     if not tried.add(candidate.sorted()) { continue }
 
-    completed = completed_by(family, open, Set.of(candidate))
+    completed = completed_by(family, open, candidate)
     if completed.is_empty() { continue }
 
     characters = needed(family, completed, candidate)
     if characters.size == candidate.size or tried.add(characters.sorted()) {
-      additions.push(Addition { characters, completes: completed.map(alphabet => alphabet.tag) })
+      completes = completed.map(alphabet => alphabet.tag)
+      proof cut_down_keeps_promise(family, open, candidate, completed, characters)
+      additions.push(Addition { characters, completes })
     }
   }
 
   additions
 }
 
-fn completed_by(family: Family, open: [Alphabet], added: Set<Char>) -> List<read Alphabet> {
+fn completed_by(family: Family, open: [Alphabet], candidate: [Char]) -> List<read Alphabet> {
   from open
+  proved require are_open(family, open)
+  claim result == open.filter(alphabet => is_gained(family, candidate, alphabet))
 
+  added = Set.of(candidate)
+  proof gains.more_draws_more(family, candidate, added.keys())
+  proof gains.more_draws_more(family, added.keys(), candidate)
   var completed = List<read Alphabet>()
-  for alphabet in open {
+  for at, alphabet in open {
+    invariant completed == open[..at].filter(done => is_gained(family, candidate, done))
+
     if would_support(family, added, alphabet.letters) { completed.push(alphabet) }
   }
 

@@ -156,3 +156,20 @@ pub proof fn more_draws_more(family: Family, few: [Char], many: [Char]) {
     still_draws(family, few, many, letter)
   }
 }
+
+pub proof fn gains_fewer(family: Family, few: [Char], many: [Char], alphabets: [Alphabet]) {
+  require is_part_of(few, many)
+  require any alphabet in alphabets {
+    is_gained(family, many, alphabet) and not is_gained(family, few, alphabet)
+  }
+
+  claim tags_gained(family, few, alphabets).size < tags_gained(family, many, alphabets).size
+
+  more_draws_more(family, few, many)
+  prove every alphabet in alphabets {
+    if is_gained(family, few, alphabet) { is_gained(family, many, alphabet) }
+  }
+
+  prove alphabets.count(alphabet => is_gained(family, few, alphabet))
+    < alphabets.count(alphabet => is_gained(family, many, alphabet))
+}

@@ -55,3 +55,63 @@ proof fn users_decide(
     gains.still_draws(family, added, rest, letter)
   }
 }
+
+proof fn cut_down_keeps_promise(
+  family: Family,
+  open: [Alphabet],
+  candidate: [Char],
+  completed: [read Alphabet],
+  characters: [Char],
+) {
+  require completed == open.filter(alphabet => is_gained(family, candidate, alphabet)),
+    not completed.is_empty()
+  require is_part_of(characters, candidate), completes_all(family, characters, completed)
+  require every character in characters { is_needed(family, characters, character, completed) }
+  claim keeps_promise(family, open, characters, completed.map(alphabet => alphabet.tag))
+
+  gains.more_draws_more(family, characters, candidate)
+  prove every alphabet in open {
+    is_gained(family, characters, alphabet) == is_gained(family, candidate, alphabet)
+  }
+
+  prove tags_gained(family, characters, open) == completed.map(alphabet => alphabet.tag)
+  prove every character in characters {
+    tags_gained(family, without(characters, character), open).size < completed.size
+  } by {
+    prove any alphabet in completed {
+      not is_gained(family, without(characters, character), alphabet)
+    }
+
+    gains.gains_fewer(family, without(characters, character), candidate, open)
+  }
+}
+
+proof fn only_the_undrawn_matter(
+  family: Family,
+  open: [Alphabet],
+  done: [Alphabet],
+  whole: Alphabet,
+  undrawn: Alphabet,
+) {
+  require gain_alike(family, open, done)
+  require undrawn.tag == whole.tag,
+    undrawn.letters == whole.letters.filter(letter => not family.draws(letter))
+  claim gain_alike(
+    family,
+    if undrawn.letters.is_empty() { open } else { open + [undrawn] },
+    done + [whole],
+  )
+  claim family.supports(undrawn.letters) == undrawn.letters.is_empty()
+
+  prove family.supports(whole.letters) == undrawn.letters.is_empty()
+  prove family.supports(undrawn.letters) == undrawn.letters.is_empty()
+  prove every added: List<Char> {
+    is_gained(family, added, whole) == is_gained(family, added, undrawn)
+  } by {
+    prove every letter in whole.letters {
+      if family.draws(letter) { draws_with(family, added, letter) }
+    } by {
+      gains.nothing_is_lost(family, added, letter)
+    }
+  }
+}
