@@ -1,5 +1,5 @@
 // Which characters, if a designer added them to a family, would complete the most languages.
-import ./appearances { distinct, first_appearances }
+import ./appearances { distinct, first_appearances, follows, have_same_order }
 import ./families { Family }
 import ./fonts { Font }
 import ./gains {
@@ -101,22 +101,92 @@ spec fn gain_alike(family: Family, a: [Alphabet], b: [Alphabet]) -> Bool {
   }
 }
 
+// Each letter as it's written, and then its equivalents.
+spec fn spelled(letter: Letter) -> [Char] {
+  letter.written.characters + letter.equivalents.flat_map(spelling => spelling.characters)
+}
+
+spec fn all_spellings(wanted: [Letter]) -> [Char] { wanted.flat_map(letter => spelled(letter)) }
+
+// A suggestion's characters are in order of first appearance here.
+pub spec fn text_of(alphabets: [Alphabet], tags: [Name]) -> [Char] {
+  alphabets.flat_map(alphabet => if tags.has(alphabet.tag) {
+    all_spellings(alphabet.letters)
+  } else {
+    []
+  })
+}
+
 // Returns up to `limit` sets of up to `most` characters that each complete a language, best first.
 // A set's characters are in order of first appearance in the languages that it completes, which
 // keep the order of `alphabets`.
 pub fn rank(family: Family, alphabets: [Alphabet], most: Size, limit: Size) -> List<Addition> {
+  claim all_keep_promise(family, alphabets, result)
+  claim every addition in result {
+    follows(addition.characters, text_of(alphabets, addition.completes))
+  }
+
+  claim result.size <= limit
+
   // A character may first appear in a letter that the family already draws.
-  repertoires = Map.of(alphabets, alphabet => (alphabet.tag, repertoire(alphabet)))
-  found = search(family, incomplete(family, alphabets), most)
+  repertoires = alphabets.map(alphabet => repertoire(alphabet))
+  open = incomplete(family, alphabets)
+  found = search(family, open, most)
   found.first_items(limit).map(addition => {
-    text = addition.completes.flat_map(tag => repertoires[tag])
-    Addition { ..addition, characters: first_appearances(text, Set.of(addition.characters)) }
+    characters = in_order(addition, alphabets, repertoires)
+    proof promise_carries_over(family, open, alphabets, addition, characters)
+    Addition { ..addition, characters }
   })
 }
 
 // Each of the language's characters, once, in order of first appearance.
 fn repertoire(alphabet: Alphabet) -> List<Char> {
-  distinct(alphabet.letters.flat_map(letter => characters_of(letter)))
+  claim have_same_order(result, all_spellings(alphabet.letters))
+
+  text = alphabet.letters.flat_map(letter => characters_of(letter))
+  prove text == all_spellings(alphabet.letters)
+  proof appearances.dropping_repeats_keeps_order(text)
+  distinct(text)
+}
+
+spec fn puts_in_order(ordered: [Char], characters: [Char], text: [Char]) -> Bool {
+  follows(ordered, text) and is_part_of(ordered, characters) and every character in characters {
+    if text.has(character) { ordered.has(character) }
+  }
+}
+
+fn in_order(addition: Addition, alphabets: [Alphabet], repertoires: [List<Char>]) -> List<Char> {
+  require repertoires.size == alphabets.size
+  proved require every at, alphabet in alphabets {
+    have_same_order(repertoires[at], all_spellings(alphabet.letters))
+  }
+
+  claim puts_in_order(result, addition.characters, text_of(alphabets, addition.completes))
+
+  named = Set.of(addition.completes)
+  var text = List<Char>()
+  for at, alphabet in alphabets {
+    invariant have_same_order(text, text_of(alphabets[..at], addition.completes))
+
+    spec done = text_of(alphabets[..at], addition.completes)
+    if named.has(alphabet.tag) {
+      prove text_of(alphabets[..at + 1], addition.completes)
+        == done + all_spellings(alphabet.letters)
+      proof appearances.join_keeps_order(
+        text,
+        done,
+        repertoires[at],
+        all_spellings(alphabet.letters),
+      )
+      text.extend(repertoires[at])
+    } else {
+      prove text_of(alphabets[..at + 1], addition.completes) == done
+    }
+  }
+
+  ordered = first_appearances(text, Set.of(addition.characters))
+  proof appearances.follows_either(ordered, text, text_of(alphabets, addition.completes))
+  ordered
 }
 
 // Finding the very best is NP-hard, so this tries each single character, what each language lacks,
@@ -157,6 +227,7 @@ fn candidates_for(family: Family, undrawn: [Letter]) -> List<List<Char>> {
 fn spellings(letter: Letter) -> List<Spelling> { [letter.written] + letter.equivalents }
 
 fn characters_of(letter: Letter) -> List<Char> {
+  claim result == spelled(letter)
   claim every character: Char { result.has(character) == has_character(letter, character) }
 
   letter.written.characters + letter.equivalents.flat_map(spelling => spelling.characters)

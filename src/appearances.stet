@@ -79,7 +79,7 @@ proof fn find_in_join<T: Exact + Equal>(front: [T], back: [T]) {
   }
 }
 
-proof fn join_keeps_order<T: Exact + Equal>(a: [T], b: [T], c: [T], d: [T]) {
+pub proof fn join_keeps_order<T: Exact + Equal>(a: [T], b: [T], c: [T], d: [T]) {
   require have_same_order(a, b), have_same_order(c, d)
   claim have_same_order(a + c, b + d)
 
@@ -112,4 +112,12 @@ pub proof fn repeats_dont_matter<T: Exact + Equal, U: Exact + Equal>(
       join_keeps_order(short, long, parts(last), parts(last))
     }
   }
+}
+
+pub proof fn dropping_repeats_keeps_order<T: Exact + Equal>(text: [T]) {
+  claim have_same_order(without_repeats(text), text)
+
+  repeats_dont_matter(text, item => [item])
+  prove text.flat_map(item => [item]) == text
+  prove without_repeats(text).flat_map(item => [item]) == without_repeats(text)
 }

@@ -173,3 +173,27 @@ pub proof fn gains_fewer(family: Family, few: [Char], many: [Char], alphabets: [
   prove alphabets.count(alphabet => is_gained(family, few, alphabet))
     < alphabets.count(alphabet => is_gained(family, many, alphabet))
 }
+
+pub proof fn gains_no_more(family: Family, few: [Char], many: [Char], alphabets: [Alphabet]) {
+  require is_part_of(few, many)
+  claim tags_gained(family, few, alphabets).size <= tags_gained(family, many, alphabets).size
+
+  more_draws_more(family, few, many)
+  prove every alphabet in alphabets {
+    if is_gained(family, few, alphabet) { is_gained(family, many, alphabet) }
+  }
+}
+
+pub proof fn gains_the_same(family: Family, few: [Char], many: [Char], alphabets: [Alphabet]) {
+  require is_part_of(few, many)
+  require every alphabet in alphabets {
+    if is_gained(family, many, alphabet) { is_gained(family, few, alphabet) }
+  }
+
+  claim tags_gained(family, few, alphabets) == tags_gained(family, many, alphabets)
+
+  more_draws_more(family, few, many)
+  prove every alphabet in alphabets {
+    is_gained(family, few, alphabet) == is_gained(family, many, alphabet)
+  }
+}

@@ -1,7 +1,8 @@
 // What to draw next for a family, as its designer is told it.
 import json { Json }
 import ./additions
-import ./code_points { label }
+import ./appearances { follows }
+import ./code_points { are_labels, labels }
 import ./families { Family }
 import ./jobs { Alphabet }
 import ./missing
@@ -19,7 +20,30 @@ pub data Advice is Json {
   unsupported: List<Unsupported>,  // Those that lack the fewest characters come first.
 }
 
+// It keeps its promise, and has each character once, in order of first appearance.
+spec fn is_sound(suggestion: Suggestion, family: Family, alphabets: [Alphabet]) -> Bool {
+  any characters: List<Char> {
+    are_labels(suggestion.characters, characters)
+      and additions.keeps_promise(family, alphabets, characters, suggestion.completes)
+      and follows(characters, additions.text_of(alphabets, suggestion.completes))
+  }
+}
+
 pub fn advise(family: Family, alphabets: [Alphabet], max_characters: Size, limit: Size) -> Advice {
+  claim every suggestion in result.suggestions { is_sound(suggestion, family, alphabets) }
+  claim result.suggestions.size <= limit
+  claim result.family == family.name and result.missing_styles == family.missing_styles()
+  claim result.supported
+    == alphabets.filter(alphabet => family.supports(alphabet.letters)).map(alphabet => alphabet.tag)
+  claim result.unsupported.size == alphabets.size - result.supported.size
+  claim every entry in result.unsupported {
+    any alphabet in alphabets {
+      entry.tag == alphabet.tag
+        and not family.supports(alphabet.letters)
+        and entry.missing == Gaps.of(missing.in_family(family, alphabet.letters))
+    }
+  }
+
   ranked = additions.rank(family, alphabets, max_characters, limit)
   var supported = List<Name>(), unsupported = List<Unsupported>()
   for alphabet in alphabets {
@@ -36,7 +60,7 @@ pub fn advise(family: Family, alphabets: [Alphabet], max_characters: Size, limit
     family: family.name,
     missing_styles: family.missing_styles(),
     suggestions: ranked.map(addition => Suggestion {
-      characters: addition.characters.map(character => label(character)),
+      characters: labels(addition.characters),
       completes: addition.completes,
     }),
     supported,
