@@ -52,10 +52,22 @@ pub type CharSet { pub readonly ranges: List<Range> }
 
 pub fn CharSet.empty() -> CharSet { CharSet { ranges: [] } }
 
+pub spec fn is_among(code: Int, ranges: [Range]) -> Bool {
+  any range in ranges { range.first <= code <= range.last }
+}
+
 // The ranges may overlap, and come in any order.
 pub fn CharSet.of(given: [Range]) -> CharSet {
+  claim every code: Int { is_among(code, result.ranges) == is_among(code, given) }
+
   var ranges = List<Range>()
-  for range in given.sorted_by(each_range => each_range.first) {
+  sorted = given.sorted_by(each_range => each_range.first)
+  for at, range in sorted {
+    invariant every code: Int { is_among(code, ranges) == is_among(code, sorted[..at]) }
+    invariant if ranges.last() is some(top) {
+      every later in sorted[at..] { top.first <= later.first }
+    }
+
     if ranges.last() is some(top) and range.first <= top.last + 1 {
       ranges[ranges.size - 1] = Range { first: top.first, last: max(top.last, range.last) }
     } else {
@@ -72,7 +84,7 @@ fn CharSet.range_from(self, code: Int) -> Range? {
 }
 
 pub fn CharSet.has(self, character: Char) -> Bool {
-  claim result == @ranges.any(range => range.has(Int(character)))
+  claim result == is_among(Int(character), @ranges)
 
   @range_from(Int(character)) is some(range) and range.has(Int(character))
 }

@@ -35,3 +35,16 @@ test "ranges that touch are joined" {
   set = CharSet.of([Range { first: 5, last: 9 }, Range { first: 1, last: 4 }])
   expect set.ranges == [Range { first: 1, last: 9 }]
 }
+
+// The claims about replies all call `label`, and take it on trust.
+test "every character's label is its own code point, in four to six capital hex digits" {
+  set_time_limit(120s)
+  for code in 0..=0x10FFFF {
+    character = Char.of(u32(code)) else continue
+    text = label(character)
+    digits_needed = if code <= 0xFFFF { 4 } else if code <= 0xFFFFF { 5 } else { 6 }
+    expect text.starts_with("U+") and text.size == 2 + digits_needed
+    expect text[2..].bytes.all(digit => digit is '0'..='9' | 'A'..='F')
+      and text[2..].parse_digits(16) == u64(code)
+  }
+}

@@ -38,7 +38,11 @@ pub fn Family.missing_styles(self) -> List<Name> {
   @faces.filter(face => face.font.characters.ranges.is_empty()).map(face => face.style)
 }
 
-pub fn Family.draws(self, letter: Letter) -> Bool { @faces.all(face => face.font.draws(letter)) }
+pub fn Family.draws(self, letter: Letter) -> Bool {
+  claim result == every face in @faces { face.font.draws(letter) }
+
+  @faces.all(face => face.font.draws(letter))
+}
 
 pub fn Family.supports(self, required: [Letter]) -> Bool {
   claim result == every face in @faces {

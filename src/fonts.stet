@@ -1,6 +1,6 @@
 // What one font holds: its characters, and the marks that it can attach to them.
 import json { Json }
-import ./code_points { CharSet }
+import ./code_points { CharSet, is_among }
 import ./letters { Attachment, Letter, Spelling }
 
 // Each of the marks can be attached to each of the bases, like a mark class in OpenType.
@@ -32,9 +32,18 @@ pub fn Font.flaw(self) -> Flaw? {
   none
 }
 
-pub fn Font.has(self, character: Char) -> Bool { @characters.has(character) }
+pub fn Font.has(self, character: Char) -> Bool {
+  claim result == is_among(Int(character), @characters.ranges)
+
+  @characters.has(character)
+}
 
 pub fn Font.attaches(self, pair: Attachment) -> Bool {
+  // The base of one group and the mark of another aren't enough.
+  claim result == any group in @attachments {
+    is_among(Int(pair.base), group.bases.ranges) and is_among(Int(pair.mark), group.marks.ranges)
+  }
+
   @attachments.any(group => group.marks.has(pair.mark) and group.bases.has(pair.base))
 }
 
@@ -50,5 +59,7 @@ pub fn Font.can_spell(self, spelling: Spelling) -> Bool {
 }
 
 pub fn Font.draws(self, letter: Letter) -> Bool {
+  claim result == any spelling in [letter.written] + letter.equivalents { @can_spell(spelling) }
+
   @can_spell(letter.written) or letter.equivalents.any(spelling => @can_spell(spelling))
 }

@@ -1,3 +1,5 @@
+import ./code_points
+
 fn attached(text: Str) -> List<Text> {
   Spelling.of(text.char_list()).attachments.map(pair => "{pair.base}{pair.mark}")
 }
@@ -9,3 +11,12 @@ expect attached("i\u{301}j\u{301}") == ["i\u{301}", "j\u{301}"]
 // Devanagari's vowel sign i takes up space, and Bengali has a joiner between ra and its virama.
 expect attached("\u{915}\u{93f}") == ["\u{915}\u{93f}"]
 expect attached("\u{9b0}\u{200d}\u{9cd}") == ["\u{9b0}\u{9cd}"]
+
+// Otherwise a letter could need an attachment that no font is allowed to record.
+test "a font's marks and a letter's marks are the same characters" {
+  set_time_limit(120s)
+  for code in 0..=0x10FFFF {
+    character = Char.of(u32(code)) else continue
+    expect is_mark(character) == code_points.marks.has(character)
+  }
+}
