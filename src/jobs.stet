@@ -29,8 +29,48 @@ pub data Alphabet { tag: Name, letters: List<Letter> }
 
 pub data Job { alphabets: List<Alphabet>, samples: List<Sample> }
 
+// Its letters have the equivalents of the language that it names, and of no other.
+spec fn is_in_its_language(sample: Sample, tag: Name?, known: Map<Name, Language>) -> Bool {
+  every line in sample.lines {
+    every letter in line { is_spelled_in(letter, tag, known) }
+  }
+}
+
+spec fn is_spelled_in(letter: Letter, tag: Name?, known: Map<Name, Language>) -> Bool {
+  opaque
+
+  if tag is some(named) {
+    known.get(named) is some(language)
+      and language.equates(letter.written.characters, letter.equivalents)
+  } else {
+    letter.equivalents.is_empty()
+  }
+}
+
+spec fn is_recorded(alphabet: Alphabet, known: Map<Name, Language>) -> Bool {
+  known.get(alphabet.tag) is some(language) and language.requires(alphabet.letters)
+}
+
 // `known` has whichever of the request's languages are recorded.
 pub fn Job.of(request: Request, known: Map<Name, Language>) -> Job {
+  claim succeeds
+    == ((not request.languages.is_empty() or not request.samples.is_empty())
+      and (every tag in request.languages { known.has(tag) })
+      and every given in request.samples {
+        if given.language is some(tag) { known.has(tag) }
+      })
+
+  claim if succeeds {
+    result.alphabets.map(alphabet => alphabet.tag) == request.languages
+      and every alphabet in result.alphabets { is_recorded(alphabet, known) }
+  }
+
+  claim if succeeds {
+    result.samples.size == request.samples.size and every at, given in request.samples {
+      is_in_its_language(result.samples[at], given.language, known)
+    }
+  }
+
   if request.languages.is_empty() and request.samples.is_empty() {
     fail error.bad_request("Give at least one language or sample.", code: "nothing_to_check")
   }
@@ -43,6 +83,17 @@ pub fn Job.of(request: Request, known: Map<Name, Language>) -> Job {
 
   var spellers = Map<Name, Speller>(), samples = List<Sample>()
   for at, given in request.samples {
+    invariant every tag, speller in spellers {
+      every letter: Letter {
+        if speller.gives(letter) { is_spelled_in(letter, tag, known) }
+      }
+    }
+
+    invariant samples.size == at
+    invariant every done, sample in samples {
+      is_in_its_language(sample, request.samples[done].language, known)
+    }
+
     if given.language is some(tag) {
       language =
         known.get(tag) else fail unknown_language("samples[{at}] isn't in a known language.")

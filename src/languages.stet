@@ -31,35 +31,106 @@ pub fn Language.flaw(self) -> Flaw? {
 
 fn has_repeats(sequences: [Sequence]) -> Bool { Set.of(sequences).size < sequences.size }
 
+spec fn spellings_in(sequences: [Sequence]) -> [List<Char>] {
+  sequences.map(sequence => sequence.chars.remaining())
+}
+
+// `group` has the written spelling, and `others` are the rest of it, in order.
+spec fn are_the_rest(others: [Spelling], written: [Char], group: [List<Char>]) -> Bool {
+  group.has(written)
+    and others.map(other => other.characters) == group.filter(other => other != written)
+}
+
+// `others` are just the equivalents that the specialist recorded for this spelling.
+pub spec fn Language.equates(self, written: [Char], others: [Spelling]) -> Bool {
+  (any group in @equivalents { are_the_rest(others, written, spellings_in(group)) })
+    or (others.is_empty() and every group in @equivalents { not spellings_in(group).has(written) })
+}
+
 // Knows one language's spellings, and the equivalents of each.
 pub type Speller { equivalents: Map<List<Char>, List<Spelling>> }
 
+pub spec fn Speller.gives(self, letter: Letter) -> Bool {
+  letter.equivalents == (@equivalents.get(letter.written.characters) else [])
+}
+
 // For text that's in no language.
-pub fn Speller.empty() -> Speller { Speller { equivalents: Map() } }
+pub fn Speller.empty() -> Speller {
+  claim every letter: Letter {
+    if result.gives(letter) { letter.equivalents.is_empty() }
+  }
+
+  Speller { equivalents: Map() }
+}
 
 pub fn Language.speller(self) -> Speller {
+  claim every letter: Letter {
+    if result.gives(letter) { @equates(letter.written.characters, letter.equivalents) }
+  }
+
   var equivalents = Map<List<Char>, List<Spelling>>()
-  for letter in @letters { equivalents[letter.char_list()] = [] }
-  for group in @equivalents {
-    for spelling in group {
-      others = group.filter(other => other != spelling)
-      equivalents[spelling.char_list()] = others.map(other => Spelling.of(other.char_list()))
+  for letter in @letters {
+    invariant every _, others in equivalents { others.is_empty() }
+
+    equivalents[letter.char_list()] = []
+  }
+
+  for at, group in @equivalents {
+    invariant every written, others in equivalents {
+      (any done in @equivalents[..at] { are_the_rest(others, written, spellings_in(done)) })
+        or (others.is_empty()
+          and every done in @equivalents[..at] { not spellings_in(done).has(written) })
     }
+
+    invariant every done in @equivalents[..at] {
+      every written in spellings_in(done) { equivalents.has(written) }
+    }
+
+    spellings = group.map(sequence => sequence.char_list())
+    prove spellings == spellings_in(group)
+    add_group(edit equivalents, spellings)
   }
 
   Speller { equivalents }
+}
+
+fn add_group(edit equivalents: Map<List<Char>, List<Spelling>>, group: [List<Char>]) {
+  claim every written in group {
+    equivalents.get(written) is some(others) and are_the_rest(others, written, group)
+  }
+
+  claim every written: List<Char> {
+    group.has(written) or equivalents.get(written) == (old equivalents).get(written)
+  }
+
+  for at, written in group {
+    invariant every done in group[..at] {
+      equivalents.get(done) is some(others) and are_the_rest(others, done, group)
+    }
+
+    equivalents[written] = group.filter(other => other != written).map(other => Spelling.of(other))
+  }
 }
 
 pub fn Speller.knows(self, written: [Char]) -> Bool { @equivalents.has(written) }
 
 pub fn Speller.letter(self, written: [Char]) -> Letter {
   require written.size >= 1
-  claim result.written.characters == written
+  claim result.written.characters == written and @gives(result)
 
   Letter { written: Spelling.of(written), equivalents: @equivalents.get(written) else [] }
 }
 
+pub spec fn Language.requires(self, wanted: [Letter]) -> Bool {
+  wanted.size == @letters.size and every at, letter in wanted {
+    letter.written.characters == @letters[at].chars.remaining()
+      and @equates(letter.written.characters, letter.equivalents)
+  }
+}
+
 pub fn Language.required(self) -> List<Letter> {
+  claim @requires(result)
+
   speller = @speller()
   @letters.map(written => speller.letter(written.char_list()))
 }

@@ -23,6 +23,10 @@ pub data Sample { lines: List<List<Letter>> }
 
 // A line break needs no glyph, and a tab is set as a space.
 pub fn Sample.of(text: Str, speller: Speller) -> Sample {
+  claim every line in result.lines {
+    every letter in line { speller.gives(letter) }
+  }
+
   Sample { lines: plain(text).lines().map(line => split(line.char_list(), speller)) }
 }
 
@@ -67,6 +71,7 @@ pub fn split(line: [Char], speller: Speller) -> List<Letter> {
   // Nothing is lost or changed, and no mark is parted from what comes before it.
   claim result.flat_map(letter => letter.written.characters) == line
   claim every at in 1..result.size { not is_mark(result[at].written.characters[0]) }
+  claim every letter in result { speller.gives(letter) }
 
   starts = letter_starts(line)
   var found = List<Letter>(), start: Size = 0
