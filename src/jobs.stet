@@ -67,7 +67,8 @@ pub fn Job.of(request: Request, known: Map<Name, Language>) -> Job {
 
   claim if succeeds {
     result.samples.size == request.samples.size and every at, given in request.samples {
-      is_in_its_language(result.samples[at], given.language, known)
+      result.samples[at].spells(given.text)
+        and is_in_its_language(result.samples[at], given.language, known)
     }
   }
 
@@ -91,7 +92,8 @@ pub fn Job.of(request: Request, known: Map<Name, Language>) -> Job {
 
     invariant samples.size == at
     invariant every done, sample in samples {
-      is_in_its_language(sample, request.samples[done].language, known)
+      sample.spells(request.samples[done].text)
+        and is_in_its_language(sample, request.samples[done].language, known)
     }
 
     if given.language is some(tag) {

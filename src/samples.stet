@@ -8,26 +8,108 @@ pub type SampleText = Text
     not plain(it).replace("\n", "").has_controls(),
     "can't have a control character, apart from tabs and line breaks"
 
+spec fn is_line_break(characters: [Char]) -> Bool {
+  characters == ['\r', '\n']
+    or (characters.size == 1
+      and (0x0A <= Int(characters[0]) <= 0x0D or Int(characters[0]) is 0x85 | 0x2028 | 0x2029))
+}
+
+// A carriage return and the line feed after it are one break.
+spec fn would_merge(front: [Char], back: [Char]) -> Bool {
+  front.last() == '\r' and back.first() == '\n'
+}
+
+spec fn as_plain(characters: [Char]) -> [Char] {
+  last = characters.last() else return []
+  before = characters[..characters.size - 1]
+  if would_merge(before, [last]) { return as_plain(before) }
+  as_plain(before) + [if is_line_break([last]) { '\n' } else if last == '\t' { ' ' } else { last }]
+}
+
 // Writes each line break as a line feed, and each tab as a space.
 fn plain(text: Str) -> Text {
-  characters = text.replace("\r\n", "\n").char_list().map(character => match character {
-    '\u{b}' | '\u{c}' | '\r' | '\u{85}' | '\u{2028}' | '\u{2029}' => '\n'
-    '\t' => ' '
-    else => character
-  })
+  claim utf8_chars(result) == as_plain(text.chars.remaining()).map(character => Int(character))
+
+  given = text.char_list()
+  var characters = List<Char>()
+  for at, character in given {
+    invariant characters == as_plain(given[..at])
+
+    if character == '\n' and at > 0 and given[at - 1] == '\r' { continue }
+    characters.push(match character {
+      '\u{b}' | '\u{c}' | '\r' | '\u{85}' | '\u{2028}' | '\u{2029}' => '\n'
+      '\t' => ' '
+      else => character
+    })
+  }
 
   Text.from_chars(characters)
 }
 
 pub data Sample { lines: List<List<Letter>> }
 
+// It has each line of the text, and each line has all of its characters.
+pub spec fn Sample.spells(self, text: Str) -> Bool {
+  opaque
+
+  any written: Text {
+    utf8_chars(written) == as_plain(text.chars.remaining()).map(character => Int(character))
+      and @lines.size == written.lines().size
+      and every at, line in written.lines() {
+        @lines[at].flat_map(letter => letter.written.characters) == line.chars.remaining()
+      }
+  }
+}
+
 // A line break needs no glyph, and a tab is set as a space.
 pub fn Sample.of(text: Str, speller: Speller) -> Sample {
+  claim result.spells(text)
   claim every line in result.lines {
     every letter in line { speller.gives(letter) }
   }
 
   Sample { lines: plain(text).lines().map(line => split(line.char_list(), speller)) }
+}
+
+// `text` is `front`, one line break of some kind, and then `back`.
+spec fn breaks_between(text: [Char], front: [Char], kind: [Char], back: [Char]) -> Bool {
+  text == front + kind + back
+    and is_line_break(kind)
+    and not would_merge(front, kind)
+    and not would_merge(kind, back)
+}
+
+// A check or a recommendation sees nothing of a sample's text but the Sample.
+pub proof fn any_line_break_will_do(
+  a: Str,
+  b: Str,
+  front: [Char],
+  in_a: [Char],
+  in_b: [Char],
+  back: [Char],
+  speller: Speller,
+) {
+  require breaks_between(a.chars.remaining(), front, in_a, back)
+  require breaks_between(b.chars.remaining(), front, in_b, back)
+  claim Sample.of(a, speller) == Sample.of(b, speller)
+
+  is_one_line_feed(front, in_a, back)
+  is_one_line_feed(front, in_b, back)
+  utf8_back(plain(a), plain(b))
+}
+
+proof fn is_one_line_feed(front: [Char], kind: [Char], back: [Char]) {
+  require is_line_break(kind), not would_merge(front, kind), not would_merge(kind, back)
+  claim as_plain(front + kind + back) == as_plain(front) + ['\n'] + as_plain(back)
+  decreases back.size
+
+  if back.is_empty() {
+    prove as_plain(front + kind[..1]) == as_plain(front) + ['\n']
+  } else {
+    is_one_line_feed(front, kind, back[..back.size - 1])
+    prove (front + kind + back)[..front.size + kind.size + back.size - 1]
+      == front + kind + back[..back.size - 1]
+  }
 }
 
 pub fn Sample.letters(self) -> List<Letter> { @lines.flatten() }
