@@ -1,116 +1,271 @@
 #!/usr/bin/env python3
-"""Compares the built server with a plain reading of the brief, for twelve languages in two styles."""
+"""Compares the built server with a plain reading of the brief, for up to twelve languages in two styles.
+
+A letter is a tuple of its spellings, with the written one first. A font is a set of characters and
+(base, mark) pairs, and a family maps each of its styles to a font.
+"""
 import itertools, random, unicodedata
 from service import call, running
 
 STYLES = ["regular", "bold"]
 ALPHABETS = {
-    "cs": "aáčěř", "de": "aäöüß", "el": "αάβ", "es": "aáñé", "fr": "aéèç", "pl": "aąłż",
-    "pt": "aãçé", "ru": "жйё", "sv": "aåäö", "tr": "aışğ", "uk": "жйї", "vi": "aệơ",
+    "cs": "a á č ě ř ch", "de": "a ä ö ü ß", "el": "α ά β", "es": "a á ñ é", "fr": "a é è ç", "ln": "a ɛ ɛ\u0301 ɛ\u0302 é",
+    "pl": "a ą ł ż", "pt": "a ã ç é", "ru": "ж й ё", "sv": "a å ä ö", "tr": "a ı ş ğ", "uk": "ж й ї", "vi": "a ệ ơ",
+    "yo": "a ẹ ẹ\u0301 ẹ\u0300",
 }
+BREAKS = ["\n", "\v", "\f", "\r", "\r\n", "\x85", "\u2028", "\u2029"]
+reached = set()  # The kinds of answer that have been compared.
 
 
-def spellings(letter):
-    return list(dict.fromkeys([letter, unicodedata.normalize("NFD", letter)]))
+def once_each(items):
+    return list(dict.fromkeys(items))
+
+
+def is_mark(character):
+    return unicodedata.category(character).startswith("M")
+
+
+def required(tag):
+    return [tuple(once_each([written, unicodedata.normalize("NFD", written)])) for written in ALPHABETS[tag].split()]
+
+
+REQUIRED = {tag: required(tag) for tag in ALPHABETS}
+
+
+def pairs(spelling):
+    base = lambda at: next((c for c in reversed(spelling[:at]) if not is_mark(c)), None)
+    return [(base(at), c) for at, c in enumerate(spelling) if is_mark(c) and base(at)]
 
 
 def label(character):
     return f"U+{ord(character):04X}"
 
 
+def labels(characters):
+    return [label(c) for c in characters]
+
+
 def random_font(draw, tags):
-    """A set of characters and (base, mark) pairs, which has most of what these languages need."""
-    chosen = [draw.choice(spellings(letter)) for tag in tags for letter in ALPHABETS[tag]]
+    """It has most of what these languages need."""
+    chosen = [draw.choice(letter) for tag in tags for letter in REQUIRED[tag]] + [" "]
     characters = {c for spelling in chosen for c in spelling if draw.random() < 0.98}
-    pairs = {(s[0], mark) for s in chosen for mark in s[1:] if draw.random() < 0.9}
-    return characters | {pair for pair in pairs if set(pair) <= characters}
+    attached = {pair for spelling in chosen for pair in pairs(spelling) if draw.random() < 0.9}
+    return characters | {pair for pair in attached if set(pair) <= characters}
+
+
+def random_sample(draw, tags):
+    """Returns what's sent, and the letters of each of its lines."""
+    language = draw.choice(tags + [None, draw.choice(list(ALPHABETS))])
+    spellings = [s for tag in tags for letter in REQUIRED[tag] for s in letter]
+    pieces = spellings * 4 + [" ", "\t"] * 3 + ["\u0301", "\u0323", "\U0001f600"]
+    lines = [draw.choice(spellings) if n == 0 else "" for n in range(draw.randint(1, 3))]
+    lines = [line + "".join(draw.choices(pieces, k=draw.randint(0, 5))) for line in lines]
+
+    text = draw.choice(["", "\ufeff"])
+    for at, line in enumerate(lines):
+        text += line
+        if at < len(lines) - 1 or not line or draw.random() < 0.3:
+            text += draw.choice(BREAKS[1:] if text.endswith("\r") else BREAKS)
+    return {"text": text, "language": language}, [split(line.replace("\t", " "), language) for line in lines]
+
+
+def split(line, tag):
+    known = {s: (s,) + tuple(other for other in letter if other != s) for letter in REQUIRED.get(tag, []) for s in letter}
+    letters = []
+    while line:
+        ends = [end for end in range(1, len(line) + 1) if end == len(line) or not is_mark(line[end])]
+        end = max((end for end in ends if line[:end] in known), default=ends[0])
+        letters.append(known.get(line[:end], (line[:end],)))
+        line = line[end:]
+    return letters
 
 
 def upload(family, style, font):
     body = {
-        "characters": [label(c) for c in font if isinstance(c, str)],
-        "attachments": [{"bases": [label(p[0])], "marks": [label(p[1])]} for p in font if isinstance(p, tuple)],
+        "characters": sorted(label(c) for c in font if isinstance(c, str)),
+        "attachments": [{"bases": [label(b)], "marks": [label(m)]} for b, m in sorted(p for p in font if isinstance(p, tuple))],
     }
     assert call("PUT", f"/families/{family}/fonts/{style}", body)[0] == 204
 
 
+def faces(family):
+    return [family.get(style, set()) for style in STYLES]
+
+
+def can_spell(font, spelling):
+    return font >= {*spelling, *pairs(spelling)}
+
+
 def font_draws(font, letter):
-    return any(set(s) <= font and all((s[0], mark) in font for mark in s[1:]) for s in spellings(letter))
+    return any(can_spell(font, spelling) for spelling in letter)
 
 
-def draws(fonts, letter):
-    return all(font_draws(font, letter) for font in fonts)
+def supports(family, letters):
+    return all(font_draws(font, letter) for font in faces(family) for letter in letters)
 
 
-def compare_check(name, fonts, tags, letters):
-    report = call("POST", f"/families/{name}/check", {"styles": STYLES, "languages": tags})[1]
-    supported = [all(draws(fonts, letter) for letter in ALPHABETS[tag]) for tag in tags]
-    assert [language["is_supported"] for language in report["languages"]] == supported
-    assert report["missing"]["characters"] == [label(c) for c in letters if not draws(fonts, c)]
+def gaps(family, letters):
+    def lacking(parts):
+        absent = {part for font in faces(family) for letter in letters if not font_draws(font, letter) for part in parts(letter[0]) if part not in font}
+        return [part for part in once_each(part for letter in letters for part in parts(letter[0])) if part in absent]
+
+    return {"characters": labels(lacking(list)), "attachments": [{"base": label(b), "mark": label(m)} for b, m in lacking(pairs)]}
 
 
-def compare_recommendation(catalog, tags, letters):
-    drawn = {name: {c for c in letters if draws(fonts, c)} for name, fonts in catalog.items()}
+def verdict(family, letters):
+    failing = [style for style, font in zip(STYLES, faces(family)) if not all(font_draws(font, letter) for letter in letters)]
+    return {"is_supported": not failing, "failing_styles": failing, "missing": gaps(family, letters)}
+
+
+def same(answer, expected):
+    assert answer == expected, f"\n  server: {answer}\n  model:  {expected}"
+
+
+def compare_check(name, family, request, samples, letters):
+    report = call("POST", f"/families/{name}/check", request)[1]
+    same(report, {
+        "family": name,
+        "is_covered": supports(family, letters),
+        "missing_styles": [style for style in STYLES if style not in family],
+        "missing": gaps(family, letters),
+        "languages": [{"tag": tag, **verdict(family, REQUIRED[tag])} for tag in request["languages"]],
+        "samples": [verdict(family, sum(lines, [])) for lines in samples],
+    })
+
+    reached.update(("sample's failing styles", len(sample["failing_styles"])) for sample in report["samples"])
+    reached.add(("missing attachments", min(len(report["missing"]["attachments"]), 2)))
+    reached.add(("missing styles", len(report["missing_styles"])))
+
+
+def compare_recommendation(catalog, request, samples, letters):
+    tags = request["languages"]
+    drawn = {name: {letter for letter in letters if supports(family, [letter])} for name, family in catalog.items()}
     together = lambda names: set().union(*(drawn[name] for name in names))
     lists = (names for size in range(len(drawn) + 1) for names in itertools.combinations(drawn, size))
     fewest = next(len(names) for names in lists if together(names) == together(drawn))
 
-    answer = call("POST", "/recommendations", {"styles": STYLES, "languages": tags})[1]
-    assert answer["covering_families"] == [name for name in drawn if drawn[name] == set(letters)]
-    assert answer["search"] == ("shortest" if fewest <= 4 else "over_limit")
-    assert len(answer["fallback"]) == min(fewest, 4)
-    left = [c for c in letters if c not in together(answer["fallback"])]
-    assert answer["missing"]["letters"] == [[label(c)] for c in left] and answer["is_covered"] == (not left)
+    # Several lists may be as short, so the model checks the server's and goes on with that one.
+    answer = call("POST", "/recommendations", request)[1]
+    chosen = answer["fallback"]
+    assert len(set(chosen)) == min(fewest, 4)
     if fewest <= 4:
-        assert together(answer["fallback"]) == together(drawn)
-    return answer["search"], answer["is_covered"], len(answer["fallback"]) > 1
+        assert together(chosen) == together(drawn)
+
+    setter = lambda letter: next((name for name in chosen if letter in drawn[name]), None)
+    is_covered = lambda some: set(some) <= together(chosen)
+    left = [letter[0] for letter in letters if not setter(letter)]
+    is_in_list = lambda c: any(all(c in font for font in faces(catalog[name])) for name in chosen)
+    absent = {c for c in "".join(left) if not is_in_list(c)}
+
+    def runs(line):
+        return [{"family": name, "text": "".join(letter[0] for letter in run)} for name, run in itertools.groupby(line, setter)]
+
+    def respellings(some):
+        return [
+            {"style": style, "written": labels(letter[0]), "drawn_as": labels(next(s for s in letter if can_spell(font, s)))}
+            for letter in once_each(some) if setter(letter)
+            for style, font in zip(STYLES, faces(catalog[setter(letter)])) if not can_spell(font, letter[0])
+        ]
+
+    same(answer, {
+        "covering_families": [name for name in sorted(catalog) if supports(catalog[name], letters)],
+        "fallback": sorted(set(chosen), key=lambda name: (-sum(supports(catalog[name], REQUIRED[tag]) for tag in tags), -len(drawn[name]), name)),
+        "is_covered": not left,
+        "search": "shortest" if fewest <= 4 else "over_limit",
+        "missing": {
+            "letters": [labels(written) for written in once_each(left)],
+            "characters": labels(c for c in once_each("".join(letter[0] for letter in letters)) if c in absent),
+        },
+        "languages": [
+            {
+                "tag": tag,
+                "is_covered": is_covered(REQUIRED[tag]),
+                "drawn_by": [name for name in chosen if name in map(setter, REQUIRED[tag])],
+                "supported_by": [name for name in chosen if supports(catalog[name], REQUIRED[tag])],
+            }
+            for tag in tags
+        ],
+        "samples": [
+            {"is_covered": is_covered(sum(lines, [])), "lines": [runs(line) for line in lines], "respellings": respellings(sum(lines, []))}
+            for lines in samples
+        ],
+    })
+
+    reached.add((answer["search"], answer["is_covered"], len(chosen) > 1))
+    for sample in answer["samples"]:
+        reached.add(("respellings", bool(sample["respellings"])))
+        reached.update(("runs in a line", min(len(line), 3)) for line in sample["lines"])
 
 
 def with_drawn(font, characters):
     """The designer draws those that the font lacks, each with its attachments."""
     new = set(characters) - font
-    needed = {(s[0], mark) for letter in "".join(ALPHABETS.values()) for s in spellings(letter) for mark in s[1:]}
-    return font | new | {pair for pair in needed if set(pair) & new and set(pair) <= font | new}
+    return font | new | {pair for pair in NEEDED_PAIRS if set(pair) & new and set(pair) <= font | new}
 
 
-def compare_suggestions(name, fonts):
-    supported = lambda faces: {tag for tag in ALPHABETS if all(draws(faces, letter) for letter in ALPHABETS[tag])}
-    gained = lambda characters: sorted(supported([with_drawn(font, characters) for font in fonts]) - supported(fonts))
-    text = lambda tags: "".join(s for tag in tags for letter in ALPHABETS[tag] for s in spellings(letter))
+NEEDED_PAIRS = {pair for letters in REQUIRED.values() for letter in letters for s in letter for pair in pairs(s)}
+
+
+def compare_suggestions(name, family):
+    supported = lambda some: {tag for tag in ALPHABETS if supports(some, REQUIRED[tag])}
+    redrawn = lambda characters: {style: with_drawn(font, characters) for style, font in zip(STYLES, faces(family))}
+    gained = lambda characters: sorted(supported(redrawn(characters)) - supported(family))
+    text = lambda tags: "".join(s for tag in tags for letter in REQUIRED[tag] for s in letter)
 
     advice = call("GET", f"/families/{name}/suggestions?style=regular&style=bold&limit=100")[1]
     offered = [([chr(int(c[2:], 16)) for c in s["characters"]], s["completes"]) for s in advice["suggestions"]]
     for characters, completes in offered:
-        assert completes and completes == gained(characters)
+        assert completes and completes == gained(characters) and len(characters) <= 10
         assert all(gained(set(characters) - {c}) != completes for c in characters)
         assert characters == sorted(set(characters), key=text(completes).index)
     assert len({frozenset(characters) for characters, _ in offered}) == len(offered)
     assert offered == sorted(offered, key=lambda s: (-len(s[1]), len(s[0])))
     assert {s[0][0] for s in offered if len(s[0]) == 1} == {c for c in set(text(ALPHABETS)) if gained(c)}
 
+    unsupported = [{"tag": tag, "missing": gaps(family, REQUIRED[tag])} for tag in sorted(set(ALPHABETS) - supported(family))]
+    same(advice["supported"], sorted(supported(family)))
+    same(advice["unsupported"], sorted(unsupported, key=lambda language: len(language["missing"]["characters"])))
+
+
+def record_catalog(draw):
+    """Now and then a family lacks a style."""
+    catalog = {}
+    for name in "abcdefgh":
+        meant_for = draw.sample(list(ALPHABETS), draw.randint(2, 10))
+        catalog[name] = {style: random_font(draw, meant_for) for style in STYLES}
+        for style, font in catalog[name].items():
+            upload(name, style, font)
+        if draw.random() < 0.1:
+            style = draw.choice(STYLES)
+            del catalog[name][style]
+            assert call("DELETE", f"/families/{name}/fonts/{style}")[0] == 204
+    return catalog
+
 
 with running():
-    for tag, letters in ALPHABETS.items():
-        equivalents = [spellings(letter) for letter in letters if len(spellings(letter)) > 1]
-        body = {"name": tag, "letters": list(letters), "equivalents": equivalents}
+    for tag, letters in REQUIRED.items():
+        body = {"name": tag, "letters": [letter[0] for letter in letters], "equivalents": [letter for letter in letters if len(letter) > 1]}
         assert call("PUT", f"/languages/{tag}", body)[0] == 204
 
-    outcomes = set()
     for seed in range(60):
         draw = random.Random(seed)
-        catalog = {}
-        for name in "abcdefgh":
-            meant_for = draw.sample(list(ALPHABETS), draw.randint(2, 9))
-            catalog[name] = [random_font(draw, meant_for) for _ in STYLES]
-            for style, font in zip(STYLES, catalog[name]):
-                upload(name, style, font)
-
-        tags = draw.sample(list(ALPHABETS), draw.choice([1, 3, 12]))
-        letters = list(dict.fromkeys("".join(ALPHABETS[tag] for tag in tags)))
-        compare_check("a", catalog["a"], tags, letters)
+        catalog = record_catalog(draw)
         compare_suggestions("a", catalog["a"])
-        outcomes.add(compare_recommendation(catalog, tags, letters))
+        for sample_count in range(4):
+            tags = draw.sample(list(ALPHABETS), draw.choice([1, 3, 12]))
+            given = [random_sample(draw, tags) for _ in range(sample_count)]
+            if given and draw.random() < 0.2:
+                tags = []
+
+            request = {"styles": STYLES, "languages": tags, "samples": [sent for sent, _ in given]}
+            samples = [lines for _, lines in given]
+            letters = sum([REQUIRED[tag] for tag in tags] + sum(samples, []), [])
+            name = draw.choice(list(catalog))
+            compare_check(name, catalog[name], request, samples, letters)
+            compare_recommendation(catalog, request, samples, letters)
 
     # The catalogs have to reach each kind of answer, or agreeing would show little.
     kinds = {("shortest", True, False), ("shortest", True, True), ("shortest", False, True), ("over_limit", False, True)}
-    assert outcomes >= kinds, outcomes
+    kinds |= {("sample's failing styles", n) for n in range(3)} | {("missing attachments", n) for n in range(3)}
+    kinds |= {("runs in a line", n) for n in range(4)} | {("respellings", True), ("missing styles", 1)}
+    assert reached >= kinds, kinds - reached
