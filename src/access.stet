@@ -51,6 +51,8 @@ pub Specialist is verbs.Caller<Text> {
   checks = ["specialist"]
 
   fn admit(take by: SignedIn<Text>, _: (), edit _tx: verbs.NoDatabase) -> Specialist {
+    claim succeeds == (by.role == Int(Role.specialist) or by.role == Int(Role.staff))
+
     require_role(by, :specialist)
     Specialist {}
   }
@@ -62,6 +64,8 @@ pub Designer is verbs.Caller<Text> {
   checks = ["designer"]
 
   fn admit(take by: SignedIn<Text>, _: (), edit _tx: verbs.NoDatabase) -> Designer {
+    claim succeeds == (by.role == Int(Role.designer) or by.role == Int(Role.staff))
+
     require_role(by, :designer)
     Designer { caller: by }
   }

@@ -3,6 +3,7 @@ import json
 import keys { FakeKeys }
 import sql
 import tasks
+import server/access_test { Customer }
 import server/db { Schema }
 import server/scenarios {
   Reply, TestClient, anonymous, as_user, becomes_true, day, kill, start, wait,
@@ -474,6 +475,47 @@ test "each role reaches just its own routes" {
       }
     }
   })
+}
+
+// This finds the routes by itself, so it also covers one that's added later.
+test "no route lets another role change fonts, languages or accounts" {
+  set_time_limit(5m)
+  access_test.run(with_server, set_up_roles, [:shared("/*")], read_rows: test_db.rows)
+}
+
+const two_accents: Str = """
+  \{"characters":["U+0020-007E","U+0301","U+0323"],
+    "attachments":[\{"bases":["U+0061","U+0065"],"marks":["U+0301","U+0323"]}]}
+  """
+
+fn set_up_roles(name: Str) -> Customer {
+  specialist = add_account("{name} the specialist", "specialist")
+  designer = add_account("{name} the designer", "designer")
+  customer = add_account("{name} the customer", "customer")
+  for named in [name, "{name}-2"] {
+    put_font(named, "regular", two_accents)
+    expect specialist.put("/languages/{named}", french).status() == 204
+  }
+
+  for list in ["/families", "/languages"] {
+    next = customer.get("{list}?limit=1").text_at("next")
+    expect customer.get("{list}?after={next}").status() == 200
+  }
+
+  request = "\{\"styles\":[\"regular\"],\"languages\":[\"{name}\",\"{name}-2\"]}"
+  expect customer.post("/families/{name}/check", request).status() == 200
+  expect customer.post("/recommendations", request).status() == 200
+  expect designer.get("/families/{name}/suggestions?style=regular").status() == 200
+  Customer {
+    people: [specialist, designer, customer],
+    staff: [admin()],
+    staff_only: ["/accounts/*", "PUT DELETE /families/*"],
+    never_changes: [
+      ([specialist, designer, customer], "select family, style, glyphs::text from font"),
+      ([specialist, designer, customer], "select id, role, token_hash::text from account"),
+      ([designer, customer], "select tag, definition::text from language"),
+    ],
+  }
 }
 
 const one_place_left: Sql = """
