@@ -57,7 +57,7 @@ data Draft { has: [Bool; 4], accents_a: Bool, accents_e: Bool }
 
 // The designer only draws what this style lacks, so a pair that it already had stays as it was.
 fn Draft.font(self, added: [Char]) -> Font {
-  had = world.filter(character => @has[world.find(character) else 0])
+  had = among_world(@has)
   characters = Set.of(had + added)
   var attached = List<Text>()
   for (base, accents) in [('a', @accents_a), ('e', @accents_e)] {
@@ -155,4 +155,25 @@ fn gained(drafts: [Draft], added: [Char], alphabets: [Alphabet]) -> List<Name> {
   alphabets
     .filter(each_one => after.supports(each_one.letters) and not before.supports(each_one.letters))
     .map(each_one => each_one.tag)
+}
+
+// The proof of rule 5 is about fonts that are `is_redrawn`, and would say nothing if none were.
+fn redrawn(draft: Draft, draws: [Bool; 4], pick: Pick) -> Family {
+  tested claim gains.is_redrawn(
+    picked([[pick]])[0].letters[0],
+    drafted([draft]),
+    among_world(draws),
+    result,
+  )
+
+  drafted([draft], among_world(draws))
+}
+
+test "the model redraws a font as the proof supposes" (draft: Draft, draws: [Bool; 4], pick: Pick) {
+  expect among_world(draws)
+    .all(character => redrawn(draft, draws, pick).faces[0].font.has(character))
+}
+
+fn among_world(chosen: [Bool; 4]) -> List<Char> {
+  world.filter(character => chosen[world.find(character) else 0])
 }
