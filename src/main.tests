@@ -201,6 +201,43 @@ test "a check needs a family, a style and languages that are known" {
   })
 }
 
+fn numbered(prefix: Str, count: Size) -> List<Text> { List.filled_by(count, at => "{prefix}{at}") }
+
+test "a request may have 20 styles, 100 languages and 100 samples, and no more" {
+  with_server(() => {
+    put_font("alder", "s0", ascii_font)
+    for tag in numbered("l", 101) { put_language(tag, ["a"]) }
+
+    for (styles, languages, samples, status) in [
+      (20, 100, 100, 200),
+      (21, 1, 1, 400),
+      (1, 101, 1, 400),
+      (1, 1, 101, 400),
+    ] {
+      body = json.object()
+        .put("styles", numbered("s", styles))
+        .put("languages", numbered("l", languages))
+        .put("samples", numbered("text ", samples).map(text => Map.of_pairs([("text", text)])))
+        .finish()
+      for path in ["/families/alder/check", "/recommendations"] {
+        expect admin().post(path, body).status() == status
+      }
+    }
+  })
+}
+
+test "a spelling may have 32 characters, and a group of equivalents 8 spellings, and no more" {
+  with_server(() => {
+    for (characters, spellings, status) in [(32, 8, 204), (33, 2, 400), (1, 9, 400)] {
+      groups: List<List<Text>> = [numbered("a", spellings)]
+      letters: List<Text> = ["é".repeat(characters)]
+      body =
+        json.object().put("name", "X").put("letters", letters).put("equivalents", groups).finish()
+      expect admin().put("/languages/xx", body).status() == status
+    }
+  })
+}
+
 test "a sample is checked as it's written, unless its language has an equivalent" {
   with_server(() => {
     stock_catalog()
