@@ -102,15 +102,30 @@ pub fn in_family(family: Family, wanted: [Letter]) -> Missing {
     every i in 0..j { result.characters[i] != result.characters[j] }
   }
 
-  characters = family.faces.flat_map(face => absent_characters(face.font, wanted))
-  attachments = family.faces.flat_map(face => absent_attachments(face.font, wanted))
   Missing {
-    characters: first_appearances(written_characters(wanted), Set.of(characters)),
-    attachments: first_appearances(
-      wanted.flat_map(letter => letter.written.attachments),
-      Set.of(attachments),
-    ),
+    characters: missing_characters(family, wanted),
+    attachments: missing_attachments(family, wanted),
   }
+}
+
+fn missing_characters(family: Family, wanted: [Letter]) -> List<Char> {
+  claim has_just_what_is_lacking(result, family, wanted)
+  claim follows(result, characters_in(wanted))
+
+  absent = family.faces.flat_map(face => absent_characters(face.font, wanted))
+  prove has_just_what_is_lacking(absent, family, wanted)
+  prove every character in absent { characters_in(wanted).has(character) }
+  first_appearances(written_characters(wanted), Set.of(absent))
+}
+
+fn missing_attachments(family: Family, wanted: [Letter]) -> List<Attachment> {
+  claim has_just_what_floats(result, family, wanted)
+  claim follows(result, attachments_in(wanted))
+
+  absent = family.faces.flat_map(face => absent_attachments(face.font, wanted))
+  prove has_just_what_floats(absent, family, wanted)
+  prove every pair in absent { attachments_in(wanted).has(pair) }
+  first_appearances(wanted.flat_map(letter => letter.written.attachments), Set.of(absent))
 }
 
 // Nobody is turned away without a reason, or sent to draw what isn't needed.
