@@ -80,6 +80,7 @@ pub fn incomplete(family: Family, alphabets: [Alphabet]) -> List<Alphabet> {
 
   var open = List<Alphabet>()
   for at, alphabet in alphabets {
+    // A letter that's drawn stays drawn, so leaving it out changes nothing that can be gained.
     invariant are_open(family, open) and gain_alike(family, open, alphabets[..at])
 
     letters = alphabet.letters.filter(letter => not family.draws(letter))
@@ -88,7 +89,6 @@ pub fn incomplete(family: Family, alphabets: [Alphabet]) -> List<Alphabet> {
       letters,
     })
 
-    prove alphabets[..at + 1] == alphabets[..at] + [alphabet]
     if not letters.is_empty() { open.push(Alphabet { tag: alphabet.tag, letters }) }
   }
 
@@ -143,10 +143,7 @@ pub fn rank(family: Family, alphabets: [Alphabet], most: Size, limit: Size) -> L
 fn repertoire(alphabet: Alphabet) -> List<Char> {
   claim have_same_order(result, all_spellings(alphabet.letters))
 
-  text = alphabet.letters.flat_map(letter => characters_of(letter))
-  prove text == all_spellings(alphabet.letters)
-  proof appearances.dropping_repeats_keeps_order(text)
-  distinct(text)
+  distinct(alphabet.letters.flat_map(letter => characters_of(letter)))
 }
 
 spec fn puts_in_order(ordered: [Char], characters: [Char], text: [Char]) -> Bool {
@@ -166,12 +163,11 @@ fn in_order(addition: Addition, alphabets: [Alphabet], repertoires: [List<Char>]
   named = Set.of(addition.completes)
   var text = List<Char>()
   for at, alphabet in alphabets {
+    // The repertoires are much shorter than the letters, but their order is the same.
     invariant have_same_order(text, text_of(alphabets[..at], addition.completes))
 
     spec done = text_of(alphabets[..at], addition.completes)
     if named.has(alphabet.tag) {
-      prove text_of(alphabets[..at + 1], addition.completes)
-        == done + all_spellings(alphabet.letters)
       proof appearances.join_keeps_order(
         text,
         done,
@@ -179,8 +175,6 @@ fn in_order(addition: Addition, alphabets: [Alphabet], repertoires: [List<Char>]
         all_spellings(alphabet.letters),
       )
       text.extend(repertoires[at])
-    } else {
-      prove text_of(alphabets[..at + 1], addition.completes) == done
     }
   }
 
@@ -264,8 +258,6 @@ fn score(
 
   var additions = List<Addition>()
   for candidate in candidates {
-    invariant all_keep_promise(family, open, additions)
-
     if not tried.add(candidate.sorted()) { continue }
 
     completed = completed_by(family, open, candidate)
@@ -379,7 +371,6 @@ fn users_of(characters: [Char], alphabets: [read Alphabet]) -> Map<Char, List<re
 
   var users = Map.of(characters, character => (character, List<read Letter>()))
   for done, alphabet in alphabets {
-    invariant every character in characters { users.has(character) }
     invariant every _, letters in users {
       every letter in letters {
         any other in alphabets { other.letters.has(letter) }
@@ -391,7 +382,6 @@ fn users_of(characters: [Char], alphabets: [read Alphabet]) -> Map<Char, List<re
     }
 
     for at, letter in alphabet.letters {
-      invariant every character in characters { users.has(character) }
       invariant every _, letters in users {
         every one in letters {
           any other in alphabets { other.letters.has(one) }

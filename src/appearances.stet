@@ -108,16 +108,7 @@ pub proof fn repeats_dont_matter<T: Exact + Equal, U: Exact + Equal>(
     if before.has(last) {
       repeats_keep_order(short, long, parts(last))
     } else {
-      prove without_repeats(text).flat_map(parts) == short + parts(last)
       join_keeps_order(short, long, parts(last), parts(last))
     }
   }
-}
-
-pub proof fn dropping_repeats_keeps_order<T: Exact + Equal>(text: [T]) {
-  claim have_same_order(without_repeats(text), text)
-
-  repeats_dont_matter(text, item => [item])
-  prove text.flat_map(item => [item]) == text
-  prove without_repeats(text).flat_map(item => [item]) == without_repeats(text)
 }

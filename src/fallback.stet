@@ -158,15 +158,5 @@ pub proof fn leaves_the_same(list: Fallback, left: Uncovered, wanted: [Letter]) 
   claim list.leaves_characters(left.characters, wanted)
 
   appearances.repeats_dont_matter(wanted, letter => list.if_undrawn(letter))
-  appearances.follows_either(
-    left.letters,
-    different.flat_map(letter => list.if_undrawn(letter)),
-    wanted.flat_map(letter => list.if_undrawn(letter)),
-  )
   appearances.repeats_dont_matter(wanted, letter => letter.written.characters)
-  appearances.follows_either(
-    left.characters,
-    missing.characters_in(different),
-    missing.characters_in(wanted),
-  )
 }

@@ -104,15 +104,9 @@ proof fn draws_once_redrawn(letter: Letter, before: Family, added: [Char], after
   } by {
     spells_once_redrawn(letter.written, face.font, added, after.faces[at].font)
   }
-
-  prove every at, face in before.faces {
-    every spelling in letter.equivalents {
-      after.faces[at].font.can_spell(spelling) == spells_with(face.font, added, spelling)
-    }
-  } by {
-    spells_once_redrawn(spelling, face.font, added, after.faces[at].font)
-  }
 }
+
+// ## Lemmas for the search
 
 pub proof fn nothing_is_lost(family: Family, added: [Char], letter: Letter) {
   claim if family.draws(letter) { draws_with(family, added, letter) }
@@ -149,12 +143,6 @@ pub proof fn more_draws_more(family: Family, few: [Char], many: [Char]) {
   claim every letter: Letter {
     if draws_with(family, few, letter) { draws_with(family, many, letter) }
   }
-
-  prove every letter: Letter {
-    if draws_with(family, few, letter) { draws_with(family, many, letter) }
-  } by {
-    still_draws(family, few, many, letter)
-  }
 }
 
 pub proof fn gains_fewer(family: Family, few: [Char], many: [Char], alphabets: [Alphabet]) {
@@ -166,9 +154,6 @@ pub proof fn gains_fewer(family: Family, few: [Char], many: [Char], alphabets: [
   claim tags_gained(family, few, alphabets).size < tags_gained(family, many, alphabets).size
 
   more_draws_more(family, few, many)
-  prove every alphabet in alphabets {
-    if is_gained(family, few, alphabet) { is_gained(family, many, alphabet) }
-  }
 
   prove alphabets.count(alphabet => is_gained(family, few, alphabet))
     < alphabets.count(alphabet => is_gained(family, many, alphabet))

@@ -129,9 +129,6 @@ pub proof fn is_supported_in_parts(job: Job, family: Family) {
 
   spec in_languages = job.alphabets.flat_map(alphabet => alphabet.letters)
   spec in_samples = job.samples.flat_map(sample => sample.lines.flat_map(line => line))
-  spec all = job.letters()
-  prove every letter in in_languages { all.has(letter) }
-  prove every letter in in_samples { all.has(letter) }
   prove every alphabet in job.alphabets {
     every letter in alphabet.letters { in_languages.has(letter) }
   }

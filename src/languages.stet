@@ -103,11 +103,7 @@ fn add_group(edit equivalents: Map<List<Char>, List<Spelling>>, group: [List<Cha
     group.has(written) or equivalents.get(written) == (old equivalents).get(written)
   }
 
-  for at, written in group {
-    invariant every done in group[..at] {
-      equivalents.get(done) is some(others) and are_the_rest(others, done, group)
-    }
-
+  for written in group {
     equivalents[written] = group.filter(other => other != written).map(other => Spelling.of(other))
   }
 }

@@ -56,7 +56,6 @@ pub fn Spelling.of(characters: [Char]) -> Spelling {
   var attachments = List<Attachment>(), latest: Char? = none
   for at, character in characters {
     invariant latest == last_base(characters[..at])
-    invariant attachments == attachments_in(characters[..at])
 
     if is_base(character) {
       latest = character

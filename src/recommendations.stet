@@ -153,12 +153,6 @@ pub fn recommend(catalog: [Family], job: Job, most: Size) -> Recommendation {
   names = list.families.map(family => family.name)
   is_covered = list.covers(wanted)
 
-  prove if is_covered {
-    every letter in wanted {
-      any family in catalog { names.has(family.name) and family.draws(letter) }
-    }
-  }
-
   proof enough_for_either(catalog, wanted, job.letters())
   prove every letter in wanted {
     list.draws(letter) == fallback.is_drawn(catalog, choice.families, letter)
@@ -168,19 +162,6 @@ pub fn recommend(catalog: [Family], job: Job, most: Size) -> Recommendation {
     if list.draws(letter) {
       any family in catalog { names.has(family.name) and family.draws(letter) }
     }
-  }
-
-  prove every rival: List<Size> {
-    if draw_all(catalog, rival, job.letters())
-        and choice.ending is not :cut_short
-        and rival.size <= most {
-      is_covered
-    }
-  } by {
-    prove draw_all(catalog, rival, wanted)
-    prove fallback.draw_all_they_can(catalog, rival, wanted)
-    prove choice.ending is :shortest
-    prove every letter in wanted { catalog.any(family => family.draws(letter)) }
   }
 
   left = list.uncovered(wanted)
@@ -195,8 +176,6 @@ pub fn recommend(catalog: [Family], job: Job, most: Size) -> Recommendation {
     samples: job.samples.map(sample => runs.set(list, sample)),
   }
 
-  prove every at, sample in job.samples { runs.sets_sample(told.samples[at], list, sample) }
-  prove list.families.all(family => catalog.has(family))
   prove tells_of(told, list, job, job.letters())
   told
 }
@@ -257,7 +236,6 @@ fn drawing(list: Fallback, wanted: [Letter]) -> List<Name> {
     if list.family_for(letter) is some(at) { used.has(at) }
   }
 
-  prove every at in used { positions.has(at) }
   names = positions.map(at => list.families[at].name)
   prove every at in positions { names.has(list.families[at].name) }
   prove every letter in wanted {

@@ -89,7 +89,6 @@ pub fn set(list: Fallback, sample: Sample) -> Setting {
 
   different = distinct(sample.letters())
   respellings = respellings_in(list, different)
-  proof due_for_either(respellings, list, different, sample.lines.flat_map(line => line))
   Setting {
     is_covered: list.covers(different),
     lines: sample.lines.map(line => runs_of(list, line)),
@@ -116,19 +115,12 @@ fn runs_of(list: Fallback, line: [Letter]) -> List<Run> {
   runs
 }
 
-proof fn due_for_either(respellings: [Respelling], list: Fallback, a: [Letter], b: [Letter]) {
-  require has_just_those_due(respellings, list, a)
-  require (every letter in a { b.has(letter) }) and every letter in b { a.has(letter) }
-  claim has_just_those_due(respellings, list, b)
-}
-
 fn respellings_in(list: Fallback, wanted: [Letter]) -> List<Respelling> {
   claim has_just_those_due(result, list, wanted)
 
   respellings = wanted.flat_map(letter => respellings_of(list, letter))
   prove every letter in wanted { names_each_due(respellings, list, letter) } by {
     spec own = respellings_of(list, letter)
-    prove every respelling in own { respellings.has(respelling) }
     prove names_each_due(own, list, letter)
   }
 

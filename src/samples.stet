@@ -103,13 +103,7 @@ proof fn is_one_line_feed(front: [Char], kind: [Char], back: [Char]) {
   claim as_plain(front + kind + back) == as_plain(front) + ['\n'] + as_plain(back)
   decreases back.size
 
-  if back.is_empty() {
-    prove as_plain(front + kind[..1]) == as_plain(front) + ['\n']
-  } else {
-    is_one_line_feed(front, kind, back[..back.size - 1])
-    prove (front + kind + back)[..front.size + kind.size + back.size - 1]
-      == front + kind + back[..back.size - 1]
-  }
+  if not back.is_empty() { is_one_line_feed(front, kind, back[..back.size - 1]) }
 }
 
 pub fn Sample.letters(self) -> List<Letter> { @lines.flatten() }

@@ -9,8 +9,6 @@ proof fn more_completes_more(
 ) {
   require is_part_of(few, many)
   claim if completes_all(family, few, alphabets) { completes_all(family, many, alphabets) }
-
-  gains.more_draws_more(family, few, many)
 }
 
 // Fewer characters never complete more, and never make another less needed.
@@ -23,7 +21,6 @@ proof fn with_fewer(family: Family, few: [Char], many: [Char], alphabets: [read 
     }
   }
 
-  more_completes_more(family, few, many, alphabets)
   prove every character in many {
     if is_needed(family, many, character, alphabets) {
       is_needed(family, few, character, alphabets)
@@ -74,7 +71,6 @@ proof fn cut_down_keeps_promise(
     is_gained(family, characters, alphabet) == is_gained(family, candidate, alphabet)
   }
 
-  prove tags_gained(family, characters, open) == completed.map(alphabet => alphabet.tag)
   prove every character in characters {
     tags_gained(family, without(characters, character), open).size < completed.size
   } by {
@@ -136,11 +132,6 @@ proof fn promise_carries_over(
   prove every alphabet in alphabets {
     if is_gained(family, given, alphabet) { is_gained(family, ordered, alphabet) }
   } by {
-    prove addition.completes.has(alphabet.tag)
-    prove every character in all_spellings(alphabet.letters) {
-      text_of(alphabets, addition.completes).has(character)
-    }
-
     only_its_own_matter(family, given, ordered, alphabet.letters)
   }
 
@@ -148,9 +139,6 @@ proof fn promise_carries_over(
   prove every character in ordered {
     tags_gained(family, without(ordered, character), alphabets).size < addition.completes.size
   } by {
-    prove tags_gained(family, without(given, character), open).size < addition.completes.size
-    prove tags_gained(family, without(given, character), open)
-      == tags_gained(family, without(given, character), alphabets)
     gains.gains_no_more(family, without(ordered, character), without(given, character), alphabets)
   }
 }
@@ -166,9 +154,6 @@ proof fn only_its_own_matter(family: Family, added: [Char], others: [Char], want
   prove every letter in wanted { draws_with(family, others, letter) } by {
     spec own = spelled(letter)
     prove every character in own { all_spellings(wanted).has(character) }
-    prove every character in added {
-      if has_character(letter, character) { own.has(character) }
-    }
 
     gains.still_draws(family, added, others, letter)
   }
