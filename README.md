@@ -53,19 +53,47 @@ A request has `styles`, and `languages` or `samples` or both. In a recommendatio
 - `cut_short`: the search reached its limit of work, so the list is a best effort, and a better one may exist.
 
 ## What's proved
-These are about fonts, languages and letters once they've been read, and calls that return.
-- Splitting a line of text into letters loses nothing, and never parts a mark from the character before it.
-- A font draws a spelling just when it has each character and can attach each mark to its base. A fallback list gives a whole letter to the first family that draws it in every style.
-- A family supports a language just when every requested style is recorded and draws every letter. A check's verdicts on its languages, and on the whole request, say just that.
-- The missing characters that are worked out for a family are just those that some style lacks in a letter that it can't draw, once each, in order of first appearance. No character or attachment is missing just when the family supports the letters.
-- If a recommendation says that it covers the request, each letter is drawn by a family in its list, and the list is within the limit.
-- When the search ends with `shortest` or `over_limit`, that's true of the families that it chose.
+The proofs begin with a request, fonts and languages that have been read, and end with the record that's then written as JSON. They're about calls that return, so not about time or memory. The numbers are those of the rules in NOTES.md.
+
+**A request**
+- It's turned into letters whenever it asks for something and its languages are known. Each language has just its recorded letters, in order. Each letter has just the equivalents that its language records, and has none in a sample that names no language.
+- A sample keeps every character of every line, with a tab as a space, and a mark is never parted from the character before it (1).
+- Changing one kind of line break for another doesn't change the lines and letters that a sample is read as (7), unless that joins a CR to an LF.
+
+**Fonts and families**
+- A font has just the characters of its ranges. It draws a letter just when, in one of its spellings, it has each character and can attach each mark to its base (1).
+- A family supports a language just when every requested style is recorded and draws every letter (2).
+
+**A check**
+- Its verdicts and failing styles, for each language and each sample, say just that, and so does its verdict on the whole request (2).
+- Each `missing` has just the characters and attachments that some style lacks in a letter that it can't draw, once each, in order of first appearance (3). The request's is empty just when it's covered.
+
+**A recommendation**
+- It's made for any request of up to 30,000 different letters. `covering_families` has just the families that draw every letter.
+- The fallback list is within the limit, and the reply says that it covers the request, or a language or a sample, just when it does (4).
+- `shortest` and `over_limit` are true of it (4). Unless the search was cut short, the request is covered whenever a list within the limit could cover it.
+- `missing` has just the letters that the list doesn't draw, and those of their characters that none of its families has in every style, once each, in order of first appearance (3). Each language's `drawn_by` and `supported_by` name just the right families.
+- A sample's runs spell each of its lines, and give each letter, whole, to the first family that draws it in every style, or to none if none does (1). There's a respelling just where a style needs one, and that style's font can draw it.
+
+**Suggestions**
+- Drawing a suggestion's characters in the styles that lack them gains just the languages that it names, which are at least one, and loses none. Leaving out any character gains fewer (5). This supposes that each new character comes with its attachments, and that no other attachment changes.
+- Its characters come once each, in order of first appearance (3).
+- `supported` has just the languages that the family supports. Each entry of `unsupported` is a language that it doesn't, with what a check would find missing.
+
+**Roles**
+- The tests for a specialist and for a designer admit just that role and staff. The compiler also checks that a statement only gets a table from src/access.stet, which gives a writable one only for a caller who passed the right test (6).
 
 ## What's only tested
-- Storing and loading the catalog, reading ranges, telling which characters are marks, finding a letter's equivalents, splitting a sample into lines, and writing answers as JSON with `U+` labels.
-- That a recommendation passes on the search's list, and says that it covers the request whenever it does. Also the list of covering families, the order of a fallback list, best-effort lists, what a list leaves missing, and a sample's runs. test/against_model.py compares checks, recommendations and suggestions with a plain model.
-- That the kind of line break in a sample never changes the answer.
-- Designers' suggestions, against models that draw the characters in the styles that lack them and ask again: a set completes just the languages that it names, needs each of its characters, has them in order of first appearance, and is listed once. Every single character is tried, but larger sets are chosen by a heuristic, so a better one may exist.
-- Roles, quotas and writers that act at once. test/full_catalog.py fills the catalog and asks the largest questions, which take some seconds each.
+- All that's outside those proofs: reading requests and ranges, storing and loading the catalog, the routes' passing the right rows and limits to the rules, and writing JSON. test/against_model.py compares the built server's whole replies to checks and recommendations with a plain model's, with samples, attachments and missing styles, and does the same for what suggestions promise.
+- That a `U+` label is its character's code point, and that fonts and letters agree on which characters are marks. Both are tried on every code point.
+- Which samples are refused, whatever their line breaks. Also where a letter ends when no mark decides it, as with Czech's ch or a flag.
+- `missing_styles`, the order of the families in each list of a recommendation, and the order of `unsupported`.
+- That the search for a fallback list usually ends without being cut short, and how good a best-effort list is.
+- That any suggestion is made at all, that each is listed once and within `max_characters`, and their ranking. Every single character is tried, but larger sets are chosen by a heuristic, so a better one may exist. A `tested claim` checks that fonts can be redrawn as the proof supposes.
+- That a token signs in with its own role, and that no route lets another role change fonts, languages or accounts (6). That test finds the routes by itself.
+- Writers that act at once, and the limits on a request's lists, on spellings and on the catalog. test/full_catalog.py fills the catalog and asks the largest questions, which take some seconds each.
+
+## What's checked at run time
+The sizes and forms of what's sent, a font's and a language's flaws, the caller's role and the catalog's quotas are checked on every request that they apply to. A stored font or language that can't be read fails the request with 500. That, and the 503 after a 30 s wait, have no test.
 
 NOTES.md has the rules, the limits and how the brief was read.
