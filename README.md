@@ -81,7 +81,7 @@ The proofs begin with a request, fonts and languages that have been read, and en
 - `supported` has just the languages that the family supports. Each entry of `unsupported` is a language that it doesn't, with what a check would find missing.
 
 **Roles**
-- The tests for a specialist and for a designer admit just that role and staff. The compiler also checks that a statement only gets a table from src/access.stet, which gives a writable one only for a caller who passed the right test (6).
+- The tests for a specialist and for a designer admit just that role and staff. The compiler also checks that a statement only gets a table from src/access.stet. That this asks for the right role for each table is only tested (6).
 
 ## What's only tested
 - All that's outside those proofs: reading requests and ranges, storing and loading the catalog, the routes' passing the right rows and limits to the rules, and writing JSON. test/against_model.py compares the built server's whole replies to checks and recommendations with a plain model's, with samples, attachments and missing styles, and does the same for what suggestions promise.

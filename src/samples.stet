@@ -48,11 +48,16 @@ fn plain(text: Str) -> Text {
 
 pub data Sample { lines: List<List<Letter>> }
 
-// It has each line of the text, and each line has all of its characters.
+spec fn keeps_marks(line: [Letter]) -> Bool {
+  every at in 1..line.size { not is_mark(line[at].written.characters[0]) }
+}
+
+// It has each line of the text, with all of its characters, and no mark is parted from the one
+// before it.
 pub spec fn Sample.spells(self, text: Str) -> Bool {
   opaque
 
-  any written: Text {
+  (every line in @lines { keeps_marks(line) }) and any written: Text {
     utf8_chars(written) == as_plain(text.chars.remaining()).map(character => Int(character))
       and @lines.size == written.lines().size
       and every at, line in written.lines() {
