@@ -358,6 +358,19 @@ test "a mark that begins a line isn't attached to the line before" {
   })
 }
 
+test "a soft hyphen between a letter and its mark doesn't part them" {
+  with_server(() => {
+    put_font("alder", "regular", ascii_font)
+    put_font("birch", "regular", `{"characters":["U+00AD","U+0301"]}`)
+    pasted = with_sample("e\u{ad}\u{301}")
+    expect admin().post("/recommendations", pasted).json_at("is_covered") == "false"
+
+    put_font("cedar", "regular", `{"characters":["U+0065","U+00AD","U+0301"]}`)
+    expect admin().post("/families/cedar/check", pasted).json_at("missing")
+      == `{"characters":[],"attachments":[{"base":"U+0065","mark":"U+0301"}]}`
+  })
+}
+
 test "a sample can't be just line breaks, or have another control character" {
   with_server(() => {
     put_font("birch", "regular", ascii_font)
