@@ -48,12 +48,18 @@ fn plain(text: Str) -> Text {
 
 pub data Sample { lines: List<List<Letter>> }
 
-spec fn keeps_marks(line: [Letter]) -> Bool {
-  every at in 1..line.size { not is_mark(line[at].written.characters[0]) }
+spec fn has_each_base(characters: [Char]) -> Bool {
+  every at, character in characters {
+    if is_mark(character) { letters.attachment_at(characters, at) is not none }
+  }
 }
 
-// It has each line of the text, with all of its characters, and no mark is parted from the one
-// before it.
+// Each mark is in the same letter as its base. Only at the start of a line can it have none.
+spec fn keeps_marks(line: [Letter]) -> Bool {
+  every at in 1..line.size { has_each_base(line[at].written.characters) }
+}
+
+// It has each line of the text, with all of its characters, and no mark is parted from its base.
 pub spec fn Sample.spells(self, text: Str) -> Bool {
   opaque
 
@@ -149,9 +155,9 @@ fn letter_end(line: [Char], starts: [Bool], start: Size, speller: Speller) -> Si
 }
 
 pub fn split(line: [Char], speller: Speller) -> List<Letter> {
-  // Nothing is lost or changed, and no mark is parted from what comes before it.
+  // Nothing is lost or changed, and no mark is parted from its base.
   claim result.flat_map(letter => letter.written.characters) == line
-  claim every at in 1..result.size { not is_mark(result[at].written.characters[0]) }
+  claim keeps_marks(result)
   claim every letter in result { speller.gives(letter) }
 
   starts = letter_starts(line)
