@@ -24,7 +24,7 @@ None.
 - A font's attachments may only name its own characters, with marks as `marks` and none as `bases`.
 - A font that has a letter and a mark but can't attach them lacks an attachment, and not a character.
 - Nothing is implied about case, so a specialist lists capitals too. A language can't list a letter twice, or a spelling twice among its equivalents.
-- In a sample, a letter is the longest spelling that its language knows, or else a grapheme with any marks that follow. Spaces, joiners and other invisible characters have to be in the font.
+- In a sample, a letter is the longest spelling that its language knows, or else a grapheme with any marks that follow, even past a format character such as a soft hyphen. Spaces, joiners and other invisible characters have to be in the font.
 - In a sample, a line break is any of U+000A, U+000B, U+000C, U+000D, U+0085, U+2028 and U+2029, and U+000D followed by U+000A is one break. A break at the very end doesn't begin another line.
 - A line break or an opening byte order mark needs no glyph, a tab is set as a space, and other control characters are refused. So is a blank sample.
 - First appearance goes by the request: its languages in order, each in the order of its letters, and then its samples.

@@ -57,7 +57,7 @@ The proofs begin with a request, fonts and languages that have been read, and en
 
 **A request**
 - It's turned into letters whenever it asks for something and its languages are known. Each language has just its recorded letters, in order. Each letter has just the equivalents that its language records, and has none in a sample that names no language.
-- A sample keeps every character of every line, with a tab as a space, and a mark is never parted from the character before it (1).
+- A sample keeps every character of every line, with a tab as a space, and a mark is never parted from its base (1).
 - Changing one kind of line break for another doesn't change the lines and letters that a sample is read as (7), unless that joins a CR to an LF.
 
 **Fonts and families**

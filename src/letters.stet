@@ -20,6 +20,7 @@ pub spec fn attachment_at(characters: [Char], at: Int) -> Attachment? {
 
 pub spec fn last_base(characters: [Char]) -> Char? {
   claim if result is some(base) { characters.has(base) }
+  claim (result is none) == not characters.any(character => is_base(character))
 
   last = try characters.last()
   if is_base(last) { last } else { last_base(characters[..characters.size - 1]) }

@@ -1,7 +1,7 @@
 // Splits a customer's text into letters, each of which has to come from one font.
 import unicode
 import ./languages { Speller, max_spelling_size }
-import ./letters { Letter, is_mark }
+import ./letters { Letter, is_base, is_mark }
 
 pub type SampleText = Text
   where not it.trim_prefix("\u{feff}").is_blank(), "can't be blank",
@@ -119,13 +119,22 @@ proof fn is_one_line_feed(front: [Char], kind: [Char], back: [Char]) {
 
 pub fn Sample.letters(self) -> List<Letter> { @lines.flatten() }
 
+// No mark from `start` on has to look further back for its base.
+spec fn strands_no_mark(line: [Char], start: Int) -> Bool {
+  every at, character in line {
+    if start <= at and is_mark(character) {
+      any base in max(start, 0)..at { is_base(line[base]) }
+    }
+  }
+}
+
 // For each character, whether a letter may begin with it. Graphemes keep together what has no
-// marks, such as a flag or a Hangul syllable in jamo. They aren't enough, since Unicode lets some
-// marks begin one, as Myanmar's vowel signs do.
+// marks, such as a flag or a Hangul syllable in jamo. They aren't enough, since one may begin with
+// a mark, as Myanmar's vowel signs do, or with a soft hyphen that comes before a mark.
 fn letter_starts(line: [Char]) -> List<Bool> {
   claim result.size == line.size
   claim every at, may_start in result {
-    if may_start { not is_mark(line[at]) }
+    if may_start { strands_no_mark(line, at) }
   }
 
   var grapheme_starts = Set<Int>(), at = 0
@@ -135,7 +144,15 @@ fn letter_starts(line: [Char]) -> List<Bool> {
     at += grapheme.char_count()
   }
 
-  List.filled_by(line.size, index => grapheme_starts.has(index) and not is_mark(line[index]))
+  var starts = List.filled(line.size, false), needs_base = false
+  for index, character in reverse line {
+    invariant needs_base or strands_no_mark(line, index)
+
+    needs_base = is_mark(character) or (needs_base and not is_base(character))
+    starts[index] = grapheme_starts.has(index) and not needs_base
+  }
+
+  starts
 }
 
 // The letter is the longest spelling that the language knows, such as Czech's ch, or else the

@@ -7,6 +7,10 @@ fn pieces(text: Str, speller: Speller = Speller.empty()) -> List<Text> {
 
 expect pieces("ae\u{323}\u{302} b") == ["a", "e\u{323}\u{302}", " ", "b"]
 expect pieces("\u{301}\u{302}a") == ["\u{301}\u{302}", "a"]
+
+expect pieces("a\u{ad}b\u{200b}\u{ad}\u{301}\u{ad}")
+  == ["a", "\u{ad}", "b\u{200b}\u{ad}\u{301}", "\u{ad}"]
+
 expect pieces("a\tb\r\n\nc") == ["a", " ", "b", "c"]
 
 test "these stay whole: Myanmar's ka with aa, Devanagari's ksha, a flag and a syllable in jamo" {
