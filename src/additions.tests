@@ -50,6 +50,28 @@ test "a mark that every style has isn't suggested, though it isn't attached" {
   expect ranked([font("e\u{301}")], alphabets, 5) == ["é: fr"]
 }
 
+fn only(letters: [Letter]) -> List<Alphabet> { [Alphabet { tag: name("xx"), letters }] }
+
+test "accented letters are suggested where the font can't attach the marks that are written" {
+  letters = [letter("e\u{301}", ["é"]), letter("e\u{300}", ["è"])]
+  expect ranked([font("e\u{301}\u{300}")], only(letters), 10) == ["éè: xx"]
+}
+
+test "a suggestion may spell one letter whole, and others with a mark" {
+  letters = [letter("à", ["a\u{300}"]), letter("è", ["e\u{300}"]), e_acute()]
+  expect ranked([font("ae\u{301}")], only(letters), 2) == ["\u{300}é: xx"]
+}
+
+test "a set that fits the designer's limit is suggested, though the language lacks more" {
+  letters = [
+    letter("á", ["a\u{301}"]),
+    letter("ẹ", ["e\u{323}"]),
+    letter("ẹ\u{301}", ["e\u{323}\u{301}"]),
+  ]
+  most = each(2, 3)
+  expect ranked([font("ae\u{323}")], only(letters), most) == ["\u{301}ẹ: xx"]
+}
+
 // The model draws the characters into new fonts, and asks those what they support.
 const world: List<Char> = ['a', 'e', 'é', '\u{301}']
 
