@@ -172,6 +172,37 @@ test "a suggestion's characters come once each, in order of first appearance" (
   }
 }
 
+const spellings_in_world: List<Text> = ["a", "e", "é", "aé", "a\u{301}", "e\u{301}"]
+
+fn each_subset() -> List<List<Char>> {
+  List.filled_by(16, bits => among_world([
+    (bits & 1) > 0,
+    (bits & 2) > 0,
+    (bits & 4) > 0,
+    bits > 7,
+  ]))
+}
+
+test "a language is offered with as few characters as any set needs, if that's within the limit" (
+  drafts: [Draft; 2],
+  picks: [List<(Pick, Pick)>; 2],
+  most: Limit,
+) {
+  alphabets = List.filled_by(2, at => Alphabet {
+    tag: name("l{at}"),
+    letters: picks[at].map(((a, b)) => letter(spellings_in_world[a], [spellings_in_world[b]])),
+  })
+
+  additions = rank(drafted(drafts), alphabets, most, limit: 100)
+  for language in alphabets {
+    enough = each_subset()
+      .filter(added => added.size <= most and gained(drafts, added, alphabets).has(language.tag))
+    offered = additions.filter(addition => addition.completes.has(language.tag))
+    expect offered.map(addition => addition.characters.size).min()
+      == enough.map(added => added.size).min()
+  }
+}
+
 fn gained(drafts: [Draft], added: [Char], alphabets: [Alphabet]) -> List<Name> {
   (before, after) = (drafted(drafts), drafted(drafts, added))
   alphabets
