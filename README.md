@@ -89,7 +89,7 @@ The proofs begin with a request, fonts and languages that have been read, and en
 - Which samples are refused, whatever their line breaks. Also where a letter ends when no mark decides it, as with Czech's ch or a flag.
 - `missing_styles`, the order of the families in each list of a recommendation, and the order of `unsupported`.
 - That the search for a fallback list usually ends without being cut short, and how good a best-effort list is.
-- That any suggestion is made at all, that each is listed once and within `max_characters`, and their ranking. Every single character is tried, but larger sets are chosen by a heuristic, so a better one may exist. A `tested claim` checks that fonts can be redrawn as the proof supposes.
+- That any suggestion is made at all, that each is listed once and within `max_characters`, and their ranking. Every single character is tried, and so is the smallest set for each language that a short search finds. Sets for several languages are chosen by a heuristic, so a better one may exist. A `tested claim` checks that fonts can be redrawn as the proof supposes.
 - That a token signs in with its own role, and that no route lets another role change fonts, languages or accounts (6). That test finds the routes by itself.
 - Writers that act at once, and the limits on a request's lists, on spellings and on the catalog. test/full_catalog.py fills the catalog and asks the largest questions, which take some seconds each.
 

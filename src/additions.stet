@@ -58,13 +58,15 @@ fn would_spell(font: Font, added: Set<Char>, spelling: Spelling) -> Bool {
     )
 }
 
+fn would_spell_any(font: Font, added: Set<Char>, letter: Letter) -> Bool {
+  would_spell(font, added, letter.written)
+    or letter.equivalents.any(spelling => would_spell(font, added, spelling))
+}
+
 fn would_draw(family: Family, added: Set<Char>, letter: Letter) -> Bool {
   claim result == draws_with(family, added.keys(), letter)
 
-  family.faces.all(face => {
-    would_spell(face.font, added, letter.written)
-      or letter.equivalents.any(spelling => would_spell(face.font, added, spelling))
-  })
+  family.faces.all(face => would_spell_any(face.font, added, letter))
 }
 
 fn would_support(family: Family, added: Set<Char>, wanted: [Letter]) -> Bool {
@@ -184,12 +186,12 @@ fn in_order(addition: Addition, alphabets: [Alphabet], repertoires: [List<Char>]
 }
 
 // Finding the very best is NP-hard, so this tries each single character, what each language lacks,
-// and some unions of those.
+// the fewest characters that would complete it, and some unions of those.
 fn search(family: Family, open: [Alphabet], most: Size) -> List<Addition> {
   proved require are_open(family, open)
   claim all_keep_promise(family, open, result)
 
-  candidates = open.flat_map(alphabet => candidates_for(family, alphabet.letters))
+  candidates = open.flat_map(alphabet => candidates_for(family, alphabet.letters, most))
   var tried = Set<List<Char>>()
   simple = best_first(
     score(family, open, candidates.filter(characters => characters.size <= most), edit tried)
@@ -206,16 +208,63 @@ fn best_first(additions: [Addition]) -> List<Addition> {
   additions.sorted_by(addition => (-addition.completes.size, addition.characters.size))
 }
 
-fn candidates_for(family: Family, undrawn: [Letter]) -> List<List<Char>> {
+fn candidates_for(family: Family, undrawn: [Letter], most: Size) -> List<List<Char>> {
   // A character that's enough by itself has to be in some spelling of the first letter.
   singles: List<List<Char>> = characters_of(undrawn[0])
     .filter(character => family.faces.any(face => not face.font.has(character)))
     .map(character => [character])
 
+  // Letters that leave no choice go first, and each letter's marks before its accented form.
+  choices = undrawn.map(letter => decomposed(letter))
+  var steps = steps_per_language
+  least =
+    fewest(family, choices.sorted_by(letter => letter.equivalents.size), Set(), most, edit steps)
+
   singles + [
     missing.in_family(family, undrawn).characters,
-    missing.in_family(family, undrawn.map(letter => decomposed(letter))).characters,
+    missing.in_family(family, choices).characters,
+    least else [],
   ]
+}
+
+// A few milliseconds of searching. A step is about one lookup in a font.
+const steps_per_language = 100_000
+
+// Returns `chosen` and as few more characters as will draw the letters, if that's `most` or fewer
+// in all. Once the steps run out, it returns the best that it has found.
+// allow(may-not-terminate): each call chooses another character, and a request allows 100 at most.
+fn fewest(
+  family: Family,
+  wanted: [Letter],
+  chosen: Set<Char>,
+  most: Int,
+  edit steps: Int,
+) -> List<Char>? {
+  at = wanted.find_where(letter => {
+    steps -= family.faces.size
+    not would_draw(family, chosen, letter)
+  }) else return chosen.keys()
+
+  face = family.faces.first_where(
+    each_one => not would_spell_any(each_one.font, chosen, wanted[at])
+  ) else panic("some style doesn't draw this letter")
+
+  var best: List<Char>? = none, room = most
+  for spelling in spellings(wanted[at]) {
+    var grown = copy chosen
+    grown.extend(spelling.characters.filter(character => not face.font.has(character)))
+    steps -= grown.size
+    if grown.size > room or not would_spell(face.font, grown, spelling) { continue }
+
+    if fewest(family, wanted[at..], grown, room, edit steps) is some(found) {
+      room = found.size - 1
+      best = found
+    }
+
+    if steps <= 0 { break }
+  }
+
+  best
 }
 
 fn spellings(letter: Letter) -> List<Spelling> { [letter.written] + letter.equivalents }

@@ -1,3 +1,4 @@
+import unicode
 import ./examples { e_acute, family, font, letter, name }
 
 fn alphabet(tag: Str, characters: Str) -> Alphabet {
@@ -70,6 +71,24 @@ test "a set that fits the designer's limit is suggested, though the language lac
   ]
   most = each(2, 3)
   expect ranked([font("ae\u{323}")], only(letters), most) == ["\u{301}ẹ: xx"]
+}
+
+// Its 12 vowels in 5 tones, and đ, in both cases. Each may also be spelled with marks.
+fn vietnamese() -> List<Letter> {
+  var letters: List<Letter> = [letter("đ"), letter("Đ")]
+  for vowel in "aăâeêioôơuưyAĂÂEÊIOÔƠUƯY".chars {
+    for tone in ["", "\u{300}", "\u{301}", "\u{303}", "\u{309}", "\u{323}"] {
+      letters.push(letter(unicode.nfc("{vowel}{tone}"), [unicode.nfd("{vowel}{tone}")]))
+    }
+  }
+
+  letters
+}
+
+test "a language is still offered when it has too many ways to be spelled to try them all" {
+  // The 36 letters with a circumflex are drawn whole. The rest take 7 marks, and đ and Đ.
+  unattached = family("alder", [font("aeiouyAEIOUY\u{302}")])
+  expect rank(unattached, only(vietnamese()), most: 100, limit: 1)[0].characters.size == 45
 }
 
 // The model draws the characters into new fonts, and asks those what they support.
