@@ -1,20 +1,12 @@
 #!/usr/bin/env python3
 """Fills the catalog to its quotas, from several clients at once, and asks the largest questions."""
-import os, random, time
+import os, random
 from concurrent.futures import ThreadPoolExecutor
-from service import call, running
+from service import ask, call, running
 
 FONTS = int(os.environ.get("FONTS", 1000))  # The quota of bytes is shared among this many.
 STYLES = ["regular", "bold"]
 HAN = [chr(0x20000 + n) for n in range(30_000)]
-
-
-def ask(what, method, path, body=None):
-    began = time.time()
-    status, answer = call(method, path, body)
-    print(f"{what}: {status} in {time.time() - began:.1f} s", flush=True)
-    assert status == 200, answer
-    return answer
 
 
 def put_all(items):

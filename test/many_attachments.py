@@ -1,7 +1,7 @@
 #!/usr/bin/env python3
-"""Asks about a long sample in a family whose fonts have as many groups of attachments as will fit."""
-import random, time
-from service import call, running
+"""However fonts group their attachments, each question gets the same answer, within the server's time limit."""
+import random
+from service import ask, call, running
 
 STYLES = [f"style{n}" for n in range(20)]
 BASES = [*range(0x61, 0x7B), *range(0x100, 0x240), *range(0x400, 0x480)]
@@ -19,17 +19,31 @@ def record(groups):
         assert call("PUT", f"/families/alder/fonts/{style}", font)[0] == 204
 
 
-def ask(what, method, path, body=None):
-    began = time.time()
-    status, answer = call(method, path, body)
-    print(f"{what}: {status} in {time.time() - began:.1f} s", flush=True)
-    assert status == 200, answer
-    return answer
+def groupings(draw, pairs):
+    singly = [([base], [mark]) for base, mark in sorted(pairs)]
+    yield "by mark", [([base for base in BASES if (base, mark) in pairs], [mark]) for mark in MARKS]
+    yield "by base", [([base], [mark for mark in MARKS if (base, mark) in pairs]) for base in BASES]
+    yield "by pair", singly
+    yield "by pair, shuffled", draw.sample(singly, len(singly))
 
 
 with running():
     draw = random.Random(1)
-    record(([base], [mark]) for base in BASES for mark in MARKS)
-    text = "".join(chr(draw.choice(BASES)) + chr(draw.choice(MARKS)) for _ in range(15_000))
-    request = {"styles": STYLES, "samples": [{"text": text}]}
-    assert ask("check", "POST", "/families/alder/check", request)["is_covered"]
+    every_pair = [(base, mark) for base in BASES for mark in MARKS]
+    wanted = draw.sample(every_pair, 15_000)
+    floating = wanted[-500:]  # They come last, so no question can stop early.
+    letters = [chr(base) + chr(mark) for base, mark in wanted]
+    assert call("PUT", "/languages/xx", {"name": "X", "letters": letters})[0] == 204
+
+    request = {"styles": STYLES, "samples": [{"text": "".join(letters)}]}
+    query = "&".join(f"style={style}" for style in STYLES)
+    missing = {"characters": [], "attachments": [dict(zip(["base", "mark"], labels(pair))) for pair in floating]}
+    for how, groups in groupings(draw, set(every_pair) - set(floating)):
+        record(groups)
+        assert ask(f"check, {how}", "POST", "/families/alder/check", request)["missing"] == missing
+
+        answer = ask(f"recommendation, {how}", "POST", "/recommendations", request)
+        assert answer["missing"] == {"letters": [labels(pair) for pair in floating], "characters": []}
+
+        advice = ask(f"suggestions, {how}", "GET", f"/families/alder/suggestions?{query}")
+        assert advice["unsupported"] == [{"tag": "xx", "missing": missing}]

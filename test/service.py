@@ -15,6 +15,14 @@ def call(method, path, body=None):
         return refusal.code, json.loads(refusal.read())
 
 
+def ask(what, method, path, body=None):
+    began = time.time()
+    status, answer = call(method, path, body)
+    print(f"{what}: {status} in {time.time() - began:.1f} s", flush=True)
+    assert status == 200, answer
+    return answer
+
+
 def wait_until_up():
     for _ in range(600):
         try:
