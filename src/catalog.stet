@@ -7,7 +7,7 @@ import server/db { Tx }
 import server/http { SignedIn }
 import ./access
 import ./families { Family }
-import ./fonts { Font }
+import ./fonts { Font, Glyphs }
 import ./languages { Language }
 import ./names { Name }
 
@@ -47,7 +47,8 @@ pub fn all_languages(caller: SignedIn<Text>, edit tx: Tx) -> List<StoredLanguage
 pub fn decode_family(name: Name, styles: [Name], stored: [StoredFont]) -> Family {
   var recorded = Map<Name, Font>()
   for row in stored {
-    recorded[row.style] = json.try_decode<Font>(row.glyphs) else panic("a stored font is damaged")
+    glyphs = json.try_decode<Glyphs>(row.glyphs) else panic("a stored font is damaged")
+    recorded[row.style] = Font.of(glyphs)
   }
 
   Family.in_styles(name, styles, recorded)

@@ -1,7 +1,8 @@
 // Short ways to write fonts and families in tests.
+import ./attachments { AttachmentGroup }
 import ./code_points { CharSet, Range }
 import ./families { Family }
-import ./fonts { AttachmentGroup, Font }
+import ./fonts { Font, Glyphs }
 import ./letters { Letter, Spelling }
 import ./names { Name }
 
@@ -13,13 +14,13 @@ fn set_of(characters: [Char]) -> CharSet {
 
 // Each text of `attached` is a base and then the marks that it takes.
 pub fn font(characters: Str, attached: [Text] = []) -> Font {
-  Font {
+  Font.of(Glyphs {
     characters: set_of(characters.char_list()),
     attachments: attached.map(text => {
       group = text.char_list()
       AttachmentGroup { bases: set_of(group[..1]), marks: set_of(group[1..]) }
     }),
-  }
+  })
 }
 
 // The fonts are its regular and, if there's a second, its bold.

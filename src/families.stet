@@ -1,6 +1,6 @@
 // A family, as a request sees it: one font for each style that was asked for.
 import ./code_points { CharSet }
-import ./fonts { Font }
+import ./fonts { Font, Glyphs }
 import ./letters { Letter }
 import ./names { Name }
 
@@ -31,7 +31,7 @@ pub fn Family.in_styles(name: Name, styles: [Name], recorded: Map<Name, Font>) -
   Family { name, faces }
 }
 
-fn blank_font() -> Font { Font { characters: CharSet.empty() } }
+fn blank_font() -> Font { Font.of(Glyphs { characters: CharSet.empty() }) }
 
 // A font that was recorded always has a character.
 pub fn Family.missing_styles(self) -> List<Name> {

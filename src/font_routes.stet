@@ -7,7 +7,7 @@ import server/http { SignedIn, Staff }
 import server/owned
 import server/verbs { Verbs }
 import ./access
-import ./fonts { Font }
+import ./fonts { Glyphs }
 import ./names { Name }
 import ./quotas
 
@@ -30,14 +30,14 @@ fn list_families(caller: SignedIn<Text>, paging: owned.Wanted<100>) -> Page<Fami
   db.page<FamilyEntry>(rows, "family", paging.page())
 }
 
-fn show_font(caller: SignedIn<Text>, family: Name, style: Name) -> Font {
-  stored = db.one<json.AsText<Font>>(
+fn show_font(caller: SignedIn<Text>, family: Name, style: Name) -> Glyphs {
+  stored = db.one<json.AsText<Glyphs>>(
     "select glyphs from {access.fonts(caller)} where family = {family} and style = {style}"
   )
   error.found(stored).value
 }
 
-fn put_font(staff: Staff<Text>, edit tx: Tx, family: Name, style: Name, font: Font) {
+fn put_font(staff: Staff<Text>, edit tx: Tx, family: Name, style: Name, font: Glyphs) {
   if font.flaw() is some(flaw) { fail error.bad_request("{flaw.message}", code: "{flaw}") }
 
   rows = access.fonts_for_staff(staff)

@@ -1,13 +1,12 @@
 // What one font holds: its characters, and the marks that it can attach to them.
 import json { Json }
+import ./attachments { AttachmentGroup, Attachments, is_listed }
 import ./code_points { CharSet, is_among }
 import ./letters { Attachment, Letter, Spelling }
 
-// Each of the marks can be attached to each of the bases, like a mark class in OpenType.
-pub data AttachmentGroup is Json { bases: CharSet, marks: CharSet }
-
-pub data Font { characters: CharSet, attachments: List<AttachmentGroup> = [] }
-pub Font is Json { is_saved = true }
+// A font as staff record it.
+pub data Glyphs { characters: CharSet, attachments: List<AttachmentGroup> = [] }
+pub Glyphs is Json { is_saved = true }
 
 pub table Flaw        | message: Literal {
   no_characters       | "A font needs at least one character."
@@ -17,7 +16,7 @@ pub table Flaw        | message: Literal {
 }
 
 // Returns why the font can't be recorded, if there's a reason.
-pub fn Font.flaw(self) -> Flaw? {
+pub fn Glyphs.flaw(self) -> Flaw? {
   if @characters.ranges.is_empty() { return :no_characters }
 
   for group in @attachments {
@@ -32,6 +31,17 @@ pub fn Font.flaw(self) -> Flaw? {
   none
 }
 
+pub data Font { characters: CharSet, attachments: Attachments }
+
+pub fn Font.of(take glyphs: Glyphs) -> Font {
+  claim result.characters == old glyphs.characters
+  claim every pair: Attachment {
+    result.attaches(pair) == is_listed(pair, old glyphs.attachments)
+  }
+
+  Font { attachments: Attachments.of(glyphs.attachments), characters: take glyphs.characters }
+}
+
 pub fn Font.has(self, character: Char) -> Bool {
   claim result == is_among(Int(character), @characters.ranges)
 
@@ -39,12 +49,9 @@ pub fn Font.has(self, character: Char) -> Bool {
 }
 
 pub fn Font.attaches(self, pair: Attachment) -> Bool {
-  // The base of one group and the mark of another aren't enough.
-  claim result == any group in @attachments {
-    is_among(Int(pair.base), group.bases.ranges) and is_among(Int(pair.mark), group.marks.ranges)
-  }
+  claim result == @attachments.holds(pair)
 
-  @attachments.any(group => group.marks.has(pair.mark) and group.bases.has(pair.base))
+  @attachments.has(pair)
 }
 
 pub fn Font.can_spell(self, spelling: Spelling) -> Bool {
