@@ -1,4 +1,5 @@
 // Which characters, if a designer added them to a family, would complete the most languages.
+import bitset { BitSet }
 import ./appearances { distinct, first_appearances, follows, have_same_order }
 import ./families { Family }
 import ./fonts { Font }
@@ -10,6 +11,7 @@ import ./jobs { Alphabet }
 import ./letters { Letter, Spelling }
 import ./missing
 import ./names { Name }
+import ./numbering { Numbering }
 
 part proofs/additions
 
@@ -67,12 +69,6 @@ fn would_draw(family: Family, added: Set<Char>, letter: Letter) -> Bool {
   claim result == draws_with(family, added.keys(), letter)
 
   family.faces.all(face => would_spell_any(face.font, added, letter))
-}
-
-fn would_support(family: Family, added: Set<Char>, wanted: [Letter]) -> Bool {
-  claim result == supports_with(family, added.keys(), wanted)
-
-  wanted.all(letter => would_draw(family, added, letter))
 }
 
 // Returns the languages that the family doesn't support, each with only the letters that it lacks.
@@ -192,14 +188,21 @@ fn search(family: Family, open: [Alphabet], most: Size) -> List<Addition> {
   claim all_keep_promise(family, open, result)
 
   candidates = open.flat_map(alphabet => candidates_for(family, alphabet.letters, most))
+  numbered = Numbering.of(open)
   var tried = Set<List<Char>>()
   simple = best_first(
-    score(family, open, candidates.filter(characters => characters.size <= most), edit tried)
+    score(
+      family,
+      open,
+      numbered,
+      candidates.filter(characters => characters.size <= most),
+      edit tried,
+    )
   )
   best = simple.first() else return []
 
   grown = unions([], simple, most) + unions(best.characters, simple, most)
-  best_first(simple + score(family, open, grown, edit tried))
+  best_first(simple + score(family, open, numbered, grown, edit tried))
 }
 
 fn best_first(additions: [Addition]) -> List<Addition> {
@@ -299,23 +302,26 @@ fn unions(start: [Char], additions: [Addition], most: Size) -> List<List<Char>> 
 fn score(
   family: Family,
   open: [Alphabet],
+  numbered: Numbering,
   candidates: [List<Char>],
   edit tried: Set<List<Char>>,
 ) -> List<Addition> {
-  proved require are_open(family, open)
+  proved require are_open(family, open), numbered.is_of(open)
   claim all_keep_promise(family, open, result)
 
   var additions = List<Addition>()
   for candidate in candidates {
     if not tried.add(candidate.sorted()) { continue }
 
-    completed = completed_by(family, open, candidate)
+    completed = completed_by(family, open, numbered, candidate)
     if completed.is_empty() { continue }
 
-    characters = needed(family, completed, candidate)
+    wanted = numbered.letters_of(completed)
+    proof gathers_the_letters(family, open, numbered, candidate, completed, wanted)
+    characters = needed(family, wanted, candidate)
     if characters.size == candidate.size or tried.add(characters.sorted()) {
-      completes = completed.map(alphabet => alphabet.tag)
-      proof cut_down_keeps_promise(family, open, candidate, completed, characters)
+      completes = completed.map(at => open[at].tag)
+      proof cut_down_keeps_promise(family, open, candidate, wanted, characters)
       additions.push(Addition { characters, completes })
     }
   }
@@ -323,41 +329,88 @@ fn score(
   additions
 }
 
-fn completed_by(family: Family, open: [Alphabet], candidate: [Char]) -> List<read Alphabet> {
-  from open
-  proved require are_open(family, open)
-  claim result == open.filter(alphabet => is_gained(family, candidate, alphabet))
+spec fn are_gained(positions: [Size], family: Family, added: [Char], open: [Alphabet]) -> Bool {
+  (every at in positions { at < open.size and is_gained(family, added, open[at]) })
+    and every at, alphabet in open {
+      if is_gained(family, added, alphabet) { positions.has(at) }
+    }
+}
+
+// Returns the positions of the alphabets that the candidate completes.
+fn completed_by(
+  family: Family,
+  open: [Alphabet],
+  numbered: Numbering,
+  candidate: [Char],
+) -> List<Size> {
+  proved require are_open(family, open), numbered.is_of(open)
+  claim are_gained(result, family, candidate, open)
+  claim result.map(at => open[at].tag) == tags_gained(family, candidate, open)
 
   added = Set.of(candidate)
   proof gains.more_draws_more(family, candidate, added.keys())
   proof gains.more_draws_more(family, added.keys(), candidate)
-  var completed = List<read Alphabet>()
-  for at, alphabet in open {
-    invariant completed == open[..at].filter(done => is_gained(family, candidate, done))
+  var completed = List<Size>(), drawn = BitSet.new()
+  for at in 0..open.size {
+    invariant are_drawn(drawn, family, added.keys(), numbered.letters)
+    invariant are_gained(completed, family, candidate, open[..at])
+    invariant completed.map(done => open[done].tag) == tags_gained(family, candidate, open[..at])
 
-    if would_support(family, added, alphabet.letters) { completed.push(alphabet) }
+    is_complete = would_draw_all(family, added, numbered.letters, numbered.numbers[at], edit drawn)
+    prove is_complete == is_gained(family, candidate, open[at])
+    if is_complete { completed.push(at) }
   }
 
   completed
 }
 
-// Returns part of `candidate` that completes the same languages, with no character to spare. One
-// pass is enough, since leaving a character out never makes another less needed.
-fn needed(family: Family, completed: [read Alphabet], candidate: [Char]) -> List<Char> {
-  proved require completes_all(family, candidate, completed)
-  claim is_part_of(result, candidate) and completes_all(family, result, completed)
-  claim every character in result { is_needed(family, result, character, completed) }
+spec fn are_drawn(drawn: BitSet, family: Family, added: [Char], letters: [Letter]) -> Bool {
+  every number, letter in letters {
+    if drawn.has(number) { draws_with(family, added, letter) }
+  }
+}
 
-  users = users_of(candidate, completed)
+// `drawn` has the numbers of the letters that have already passed, which aren't tested again.
+fn would_draw_all(
+  family: Family,
+  added: Set<Char>,
+  letters: [Letter],
+  numbers: [Size],
+  edit drawn: BitSet,
+) -> Bool {
+  proved require every number in numbers { number < letters.size }
+  proved require are_drawn(drawn, family, added.keys(), letters)
+  claim are_drawn(drawn, family, added.keys(), letters)
+  claim result == every number in numbers { draws_with(family, added.keys(), letters[number]) }
+
+  for number in numbers {
+    invariant are_drawn(drawn, family, added.keys(), letters)
+
+    if drawn.has(number) { continue }
+    if not would_draw(family, added, letters[number]) { return false }
+    drawn.add(number)
+  }
+
+  true
+}
+
+// Returns part of `candidate` that draws the same letters, with no character to spare. One pass is
+// enough, since leaving a character out never makes another less needed.
+fn needed(family: Family, wanted: [read Letter], candidate: [Char]) -> List<Char> {
+  proved require draws_all(family, candidate, wanted)
+  claim is_part_of(result, candidate) and draws_all(family, result, wanted)
+  claim every character in result { is_needed(family, result, character, wanted) }
+
+  users = users_of(candidate, wanted)
 
   // The least used go first, so that a mark is kept in place of the letters that it stands in for.
   var kept = Set.of(candidate)
   order = candidate.sorted_by(each_one => users[each_one].size)
-  proof with_fewer(family, candidate, kept.keys(), completed)
+  proof with_fewer(family, candidate, kept.keys(), wanted)
   for at, character in order {
-    invariant is_part_of(kept.keys(), candidate) and completes_all(family, kept.keys(), completed)
+    invariant is_part_of(kept.keys(), candidate) and draws_all(family, kept.keys(), wanted)
     invariant every tried in order[..at] {
-      if kept.has(tried) { is_needed(family, kept.keys(), tried, completed) }
+      if kept.has(tried) { is_needed(family, kept.keys(), tried, wanted) }
     }
 
     spec before = kept.keys()
@@ -367,84 +420,56 @@ fn needed(family: Family, completed: [read Alphabet], candidate: [Char]) -> List
       rest.has(other) == (before.has(other) and other != character)
     }
 
-    proof users_decide(family, before, rest, character, users[character], completed)
+    proof users_decide(family, before, rest, character, users[character], wanted)
     if not users[character].all(letter => would_draw(family, kept, letter)) {
       kept.add(character)
-      proof with_fewer(family, before, kept.keys(), completed)
-      proof with_fewer(family, without(before, character), rest, completed)
+      proof with_fewer(family, before, kept.keys(), wanted)
+      proof with_fewer(family, without(before, character), rest, wanted)
     }
 
-    proof with_fewer(family, kept.keys(), before, completed)
+    proof with_fewer(family, kept.keys(), before, wanted)
   }
 
   found = candidate.filter(character => kept.has(character))
-  proof with_fewer(family, kept.keys(), found, completed)
-  proof with_fewer(family, found, kept.keys(), completed)
+  proof with_fewer(family, kept.keys(), found, wanted)
+  proof with_fewer(family, found, kept.keys(), wanted)
   prove every character in found { order.has(character) }
   found
 }
 
-spec fn completes_all(family: Family, added: [Char], alphabets: [read Alphabet]) -> Bool {
+spec fn draws_all(family: Family, added: [Char], wanted: [read Letter]) -> Bool {
   opaque
 
-  every alphabet in alphabets { supports_with(family, added, alphabet.letters) }
+  every letter in wanted { draws_with(family, added, letter) }
 }
 
-spec fn is_needed(
-  family: Family,
-  added: [Char],
-  character: Char,
-  alphabets: [read Alphabet],
-) -> Bool {
-  not completes_all(family, without(added, character), alphabets)
+spec fn is_needed(family: Family, added: [Char], character: Char, wanted: [read Letter]) -> Bool {
+  not draws_all(family, without(added, character), wanted)
 }
 
-// `users` are the alphabets' letters that have the character.
-spec fn are_users(users: [read Letter], character: Char, alphabets: [read Alphabet]) -> Bool {
-  (every letter in users {
-    any alphabet in alphabets { alphabet.letters.has(letter) }
-  })
-    and every alphabet in alphabets {
-      every letter in alphabet.letters {
-        if has_character(letter, character) { users.has(letter) }
-      }
-    }
+// `users` are those of the letters that have the character.
+spec fn are_users(users: [read Letter], character: Char, wanted: [read Letter]) -> Bool {
+  (every letter in users { wanted.has(letter) }) and every letter in wanted {
+    if has_character(letter, character) { users.has(letter) }
+  }
 }
 
 // For each of the characters, the letters that have it in some spelling.
-fn users_of(characters: [Char], alphabets: [read Alphabet]) -> Map<Char, List<read Letter>> {
-  from alphabets
+fn users_of(characters: [Char], wanted: [read Letter]) -> Map<Char, List<read Letter>> {
+  from wanted
   claim every character in characters {
-    result.get(character) is some(letters) and are_users(letters, character, alphabets)
+    result.get(character) is some(letters) and are_users(letters, character, wanted)
   }
 
   var users = Map.of(characters, character => (character, List<read Letter>()))
-  for done, alphabet in alphabets {
+  for at, letter in wanted {
     invariant every _, letters in users {
-      every letter in letters {
-        any other in alphabets { other.letters.has(letter) }
-      }
+      every one in letters { wanted.has(one) }
     }
 
-    invariant every other in alphabets[..done] {
-      every letter in other.letters { is_listed(users, letter) }
-    }
+    invariant every one in wanted[..at] { is_listed(users, one) }
 
-    for at, letter in alphabet.letters {
-      invariant every _, letters in users {
-        every one in letters {
-          any other in alphabets { other.letters.has(one) }
-        }
-      }
-
-      invariant every other in alphabets[..done] {
-        every one in other.letters { is_listed(users, one) }
-      }
-
-      invariant every one in alphabet.letters[..at] { is_listed(users, one) }
-
-      add_user(edit users, letter)
-    }
+    add_user(edit users, letter)
   }
 
   users

@@ -1,32 +1,23 @@
 // Why the search in additions.stet keeps a suggestion's promise.
 part of additions
 
-proof fn more_completes_more(
-  family: Family,
-  few: [Char],
-  many: [Char],
-  alphabets: [read Alphabet],
-) {
+proof fn more_draws_all(family: Family, few: [Char], many: [Char], wanted: [read Letter]) {
   require is_part_of(few, many)
-  claim if completes_all(family, few, alphabets) { completes_all(family, many, alphabets) }
+  claim if draws_all(family, few, wanted) { draws_all(family, many, wanted) }
 }
 
-// Fewer characters never complete more, and never make another less needed.
-proof fn with_fewer(family: Family, few: [Char], many: [Char], alphabets: [read Alphabet]) {
+// Fewer characters never draw more, and never make another less needed.
+proof fn with_fewer(family: Family, few: [Char], many: [Char], wanted: [read Letter]) {
   require is_part_of(few, many)
-  claim if completes_all(family, few, alphabets) { completes_all(family, many, alphabets) }
+  claim if draws_all(family, few, wanted) { draws_all(family, many, wanted) }
   claim every character in many {
-    if is_needed(family, many, character, alphabets) {
-      is_needed(family, few, character, alphabets)
-    }
+    if is_needed(family, many, character, wanted) { is_needed(family, few, character, wanted) }
   }
 
   prove every character in many {
-    if is_needed(family, many, character, alphabets) {
-      is_needed(family, few, character, alphabets)
-    }
+    if is_needed(family, many, character, wanted) { is_needed(family, few, character, wanted) }
   } by {
-    more_completes_more(family, without(few, character), without(many, character), alphabets)
+    more_draws_all(family, without(few, character), without(many, character), wanted)
   }
 }
 
@@ -37,45 +28,74 @@ proof fn users_decide(
   rest: [Char],
   character: Char,
   users: [read Letter],
-  alphabets: [read Alphabet],
+  wanted: [read Letter],
 ) {
-  require completes_all(family, added, alphabets), are_users(users, character, alphabets)
+  require draws_all(family, added, wanted), are_users(users, character, wanted)
   require every other in added { other == character or rest.has(other) }
-  claim completes_all(family, rest, alphabets)
+  claim draws_all(family, rest, wanted)
     == every letter in users { draws_with(family, rest, letter) }
 
-  prove every alphabet in alphabets {
-    every letter in alphabet.letters {
-      if not has_character(letter, character) { draws_with(family, rest, letter) }
-    }
+  prove every letter in wanted {
+    if not has_character(letter, character) { draws_with(family, rest, letter) }
   } by {
     gains.still_draws(family, added, rest, letter)
   }
+}
+
+// `wanted` has just the letters of the languages that the characters gain.
+spec fn are_their_letters(
+  wanted: [read Letter],
+  family: Family,
+  added: [Char],
+  open: [Alphabet],
+) -> Bool {
+  (every letter in wanted {
+    any alphabet in open {
+      is_gained(family, added, alphabet) and alphabet.letters.has(letter)
+    }
+  })
+    and every alphabet in open {
+      if is_gained(family, added, alphabet) {
+        every letter in alphabet.letters { wanted.has(letter) }
+      }
+    }
+}
+
+proof fn gathers_the_letters(
+  family: Family,
+  open: [Alphabet],
+  numbered: Numbering,
+  candidate: [Char],
+  completed: [Size],
+  wanted: [read Letter],
+) {
+  require numbered.is_of(open), are_gained(completed, family, candidate, open)
+  require numbered.gathers(wanted, completed)
+  claim are_their_letters(wanted, family, candidate, open)
+  claim draws_all(family, candidate, wanted)
 }
 
 proof fn cut_down_keeps_promise(
   family: Family,
   open: [Alphabet],
   candidate: [Char],
-  completed: [read Alphabet],
+  wanted: [read Letter],
   characters: [Char],
 ) {
-  require completed == open.filter(alphabet => is_gained(family, candidate, alphabet)),
-    not completed.is_empty()
-  require is_part_of(characters, candidate), completes_all(family, characters, completed)
-  require every character in characters { is_needed(family, characters, character, completed) }
-  claim keeps_promise(family, open, characters, completed.map(alphabet => alphabet.tag))
+  spec completes = tags_gained(family, candidate, open)
 
-  gains.more_draws_more(family, characters, candidate)
-  prove every alphabet in open {
-    is_gained(family, characters, alphabet) == is_gained(family, candidate, alphabet)
-  }
+  require are_their_letters(wanted, family, candidate, open), not completes.is_empty()
+  require is_part_of(characters, candidate), draws_all(family, characters, wanted)
+  require every character in characters { is_needed(family, characters, character, wanted) }
 
+  claim keeps_promise(family, open, characters, completes)
+
+  gains.gains_the_same(family, characters, candidate, open)
   prove every character in characters {
-    tags_gained(family, without(characters, character), open).size < completed.size
+    tags_gained(family, without(characters, character), open).size < completes.size
   } by {
-    prove any alphabet in completed {
-      not is_gained(family, without(characters, character), alphabet)
+    prove any letter in wanted {
+      not draws_with(family, without(characters, character), letter)
     }
 
     gains.gains_fewer(family, without(characters, character), candidate, open)
