@@ -1,12 +1,13 @@
 // These tests run the real server beside an empty database, on a simulated network and clock.
 import json
 import keys { FakeKeys }
+import sim
 import sql
 import tasks
 import server/access_test { Customer }
 import server/db { Schema }
 import server/scenarios {
-  Reply, TestClient, anonymous, as_user, becomes_true, day, kill, start, wait,
+  Reply, TestClient, anonymous, as_user, becomes_true, day, kill, set_peer, start, wait,
 }
 import server/test_db
 
@@ -605,5 +606,37 @@ test "an upload whose reply was lost can be sent again" {
     )
     put_font("alder", "bold", accented_font)
     expect admin().get("/families").json_at("items") == `[{"family":"alder","styles":["bold"]}]`
+  })
+}
+
+const damaged_rows: List<Sql> = [
+  `insert into font (family, style, glyphs) values ('oak', 'bold', '{"characters":["?"]}')`,
+  `insert into language (tag, definition) values ('xx', '{"name":"X","letters":[]}')`,
+]
+
+test "a stored font or language that can't be read fails a question, until it's recorded again" {
+  sim.allow_panics(2)  // One for each row, which ends just that request.
+  test_db.run(main, database.Migrations.steps, inserts: damaged_rows, () => {
+    body = `{"styles":["bold"],"languages":["xx"]}`
+    expect admin().post("/recommendations", body).status() == 500
+    put_language("xx", ["a"])
+    expect admin().post("/recommendations", body).status() == 500
+    put_font("oak", "bold", ascii_font)
+    expect admin().post("/recommendations", body).json_at("is_covered") == "true"
+  })
+}
+
+test "while the database is down nobody gets an answer, or is told that their token is wrong" {
+  with_server(() => {
+    stock_catalog()
+    (ann, body) = (add_account("ann", "customer"), `{"styles":["regular"],"languages":["de"]}`)
+    set_peer("sql", :down)
+    for client in [ann, admin()] {
+      expect client.post("/recommendations", body).status() == 503
+      expect client.post("/families/alder/check", body).status() == 503
+    }
+
+    set_peer("sql", :ok)
+    expect becomes_true(1m, () => ann.post("/recommendations", body).status() == 200)
   })
 }
