@@ -1,7 +1,11 @@
 # Notes
 
 ## Open questions
-None.
+- **Should a mark that a language lists alone have to come with that language's letters?** Today it needn't. If Hindi lists क and the vowel sign ि separately, a family that has both supports Hindi though it attaches nothing, and a fallback list may take the consonants from one family and the signs from another. Only a sample, or a listed letter such as कि, is held to rule 1. The alternative is to refuse such a letter, or to have the specialist name its bases.
+- **Should the first suggestion be the very best?** Today a set for several languages is a best effort, and the reply doesn't say so. With 49 real alphabets, a better set existed for 45 of 210 questions, at worst one that completes 20 languages in place of 14. The alternative is an exact search with a limit of work, and a `search` field like a recommendation's.
+- **Should a best-effort fallback list go for languages or for letters?** Today it's letters. With room for one family, French, German, Spanish and Chinese get a Chinese family that completes none of them, though a Latin one would complete three.
+- **Should an equivalent apply when more marks follow it?** Today only a whole letter is respelled. If U+0958 may be क + U+093C, a font that draws it that way is still said to lack U+0958 in a sample where a vowel sign follows it.
+- **Is a variation selector a mark that has to be attached?** Today it is, since it's in category M. So a font that has U+2764 and U+FE0F only draws ❤️ once staff record that pair as an attachment.
 
 ## Rules that must always hold
 1. A letter and its attached marks always come from the same font, and that font can attach them.
@@ -35,4 +39,4 @@ None.
 - An unknown language gets 422, and so does a recommendation for over 30,000 different letters.
 - A request has up to 20 styles, 100 languages and 100 samples, in 64 KiB. A font or a language is sent in up to 1 MiB. A language has up to 20,000 letters, a spelling 32 characters, and a group of equivalents 8 spellings.
 - The catalog holds up to 10,000 fonts in 64 MiB, and 2,000 languages in 4 MiB. A write past that gets 409.
-- Checks, recommendations and suggestions take turns. One that has waited for 30 s gets 503, and each has 60 s in all.
+- Checks, recommendations and suggestions take turns. One that has waited for 30 s gets 503, and one that's still computing after 60 s in all gets 500.

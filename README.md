@@ -61,7 +61,7 @@ The proofs begin with a request, fonts and languages that have been read, and en
 - Changing one kind of line break for another doesn't change the lines and letters that a sample is read as (7), unless that joins a CR to an LF.
 
 **Fonts and families**
-- A font has just the characters of its ranges. It draws a letter just when, in one of its spellings, it has each character and can attach each mark to its base (1).
+- A font has just the characters of its ranges, and the attachments of its groups. It draws a letter just when, in one of its spellings, it has each character and can attach each mark to its base (1).
 - A family supports a language just when every requested style is recorded and draws every letter (2).
 
 **A check**
@@ -89,11 +89,12 @@ The proofs begin with a request, fonts and languages that have been read, and en
 - Which samples are refused, whatever their line breaks. Also where a letter ends when no mark decides it, as with Czech's ch or a flag.
 - `missing_styles`, the order of the families in each list of a recommendation, and the order of `unsupported`.
 - That the search for a fallback list usually ends without being cut short, and how good a best-effort list is.
-- That any suggestion is made at all, that each is listed once and within `max_characters`, and their ranking. Every single character is tried, and so is the smallest set for each language that a short search finds. Sets for several languages are chosen by a heuristic, so a better one may exist. A `tested claim` checks that fonts can be redrawn as the proof supposes.
+- That a language is offered with as few characters as any set needs, that each suggestion is listed once and within `max_characters`, and their ranking. Every single character is tried. The search for each language's smallest set has a limit of work, and sets for several languages are chosen by a heuristic, so a better one may exist. A `tested claim` checks that fonts can be redrawn as the proof supposes.
 - That a token signs in with its own role, and that no route lets another role change fonts, languages or accounts (6). That test finds the routes by itself.
-- Writers that act at once, and the limits on a request's lists, on spellings and on the catalog. test/full_catalog.py fills the catalog and asks the largest questions, which take some seconds each.
+- Writers that act at once, and the limits on a request's lists, on spellings and on the catalog. That a database that's down gives 503, and a damaged row 500.
+- Time. The scripts in test/ ask large questions of a full catalog, of fonts with thousands of groups of attachments, and of languages that overlap, and each takes some seconds. One with thousands of marks, asked of thousands of fonts that all attach them, can use up its 60 s and get 500.
 
 ## What's checked at run time
-The sizes and forms of what's sent, a font's and a language's flaws, the caller's role and the catalog's quotas are checked on every request that they apply to. A stored font or language that can't be read fails the request with 500. That, and the 503 after a 30 s wait, have no test.
+The sizes and forms of what's sent, a font's and a language's flaws, the caller's role and the catalog's quotas are checked on every request that they apply to. A stored font or language that can't be read fails the request with 500. The 503 after a 30 s wait has no test.
 
 NOTES.md has the rules, the limits and how the brief was read.
