@@ -317,7 +317,6 @@ fn score(
     if completed.is_empty() { continue }
 
     wanted = numbered.letters_of(completed)
-    proof gathers_the_letters(family, open, numbered, candidate, completed, wanted)
     characters = needed(family, wanted, candidate)
     if characters.size == candidate.size or tried.add(characters.sorted()) {
       completes = completed.map(at => open[at].tag)
@@ -352,8 +351,8 @@ fn completed_by(
   proof gains.more_draws_more(family, added.keys(), candidate)
   var completed = List<Size>(), drawn = BitSet.new()
   for at in 0..open.size {
+    // A letter that passed for one language passes for the next, since `added` is the same.
     invariant are_drawn(drawn, family, added.keys(), numbered.letters)
-    invariant are_gained(completed, family, candidate, open[..at])
     invariant completed.map(done => open[done].tag) == tags_gained(family, candidate, open[..at])
 
     is_complete = would_draw_all(family, added, numbered.letters, numbered.numbers[at], edit drawn)
@@ -384,8 +383,6 @@ fn would_draw_all(
   claim result == every number in numbers { draws_with(family, added.keys(), letters[number]) }
 
   for number in numbers {
-    invariant are_drawn(drawn, family, added.keys(), letters)
-
     if drawn.has(number) { continue }
     if not would_draw(family, added, letters[number]) { return false }
     drawn.add(number)

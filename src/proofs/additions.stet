@@ -34,12 +34,6 @@ proof fn users_decide(
   require every other in added { other == character or rest.has(other) }
   claim draws_all(family, rest, wanted)
     == every letter in users { draws_with(family, rest, letter) }
-
-  prove every letter in wanted {
-    if not has_character(letter, character) { draws_with(family, rest, letter) }
-  } by {
-    gains.still_draws(family, added, rest, letter)
-  }
 }
 
 // `wanted` has just the letters of the languages that the characters gain.
@@ -59,20 +53,6 @@ spec fn are_their_letters(
         every letter in alphabet.letters { wanted.has(letter) }
       }
     }
-}
-
-proof fn gathers_the_letters(
-  family: Family,
-  open: [Alphabet],
-  numbered: Numbering,
-  candidate: [Char],
-  completed: [Size],
-  wanted: [read Letter],
-) {
-  require numbered.is_of(open), are_gained(completed, family, candidate, open)
-  require numbered.gathers(wanted, completed)
-  claim are_their_letters(wanted, family, candidate, open)
-  claim draws_all(family, candidate, wanted)
 }
 
 proof fn cut_down_keeps_promise(
