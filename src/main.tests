@@ -320,6 +320,60 @@ test "a recommendation shows which family sets each run of a sample" {
   })
 }
 
+fn put_characters(family: Str, characters: Str, style: Str = "regular") {
+  labels = characters.char_list().map(character => "U+{Int(character).hex(4)}")
+  put_font(family, style, json.object().put("characters", labels).finish())
+}
+
+fn for_languages(tags: [Text], styles: [Text] = ["regular"]) -> Text {
+  json.object().put("styles", styles).put("languages", tags).finish()
+}
+
+test "a language's consonants in one family and its vowel signs in another don't cover it" {
+  with_server(() => {
+    put_language("hi", ["क", "म", "\u{93f}"])
+    put_characters("alder", "कम")
+    put_characters("birch", "\u{93f}")
+    answer = admin().post("/recommendations", for_languages(["hi"]))
+    expect answer.json_at("is_covered") == "false" and answer.text_at("search") == "shortest"
+    expect answer.json_at("fallback") == `["alder"]`
+    expect answer.json_at("missing") == `{"letters":[["U+093F"]],"characters":["U+093F"]}`
+  })
+}
+
+test "a list takes one more family, to have all of a language with lone marks in one" {
+  with_server(() => {
+    put_language("hi", ["क", "म", "\u{93f}"])
+    put_language("en", ["a", "b"])
+    put_language("el", ["α"])
+    put_characters("alder", "abकम")
+    put_characters("birch", "α\u{93f}")
+    put_characters("cedar", "कम\u{93f}")
+    answer = admin().post("/recommendations", for_languages(["en", "el", "hi"]))
+    expect answer.json_at("fallback") == `["alder","cedar","birch"]`
+    expect answer.json_at("is_covered") == "true" and answer.text_at("search") == "shortest"
+    expect answer.json_at("languages.2")
+      == `{"tag":"hi","is_covered":true,"drawn_by":["alder","cedar"],"supported_by":["cedar"]}`
+
+    report = admin().post("/families/cedar/check", for_languages(["hi"]))
+    expect report.json_at("is_covered") == "true"
+  })
+}
+
+test "a style that lacks one lone mark leaves all of the language's lone marks undrawn" {
+  with_server(() => {
+    put_language("hi", ["क", "\u{93f}", "\u{902}"])
+    put_characters("alder", "क\u{93f}\u{902}")
+    put_characters("alder", "क\u{93f}", style: "bold")
+    answer = admin().post("/recommendations", for_languages(["hi"], ["regular", "bold"]))
+    expect answer.json_at("fallback") == `["alder"]`
+    expect answer.json_at("is_covered") == "false" and answer.text_at("search") == "shortest"
+    expect answer.json_at("missing")
+      == `{"letters":[["U+093F"],["U+0902"]],"characters":["U+0902"]}`
+    expect admin().post("/recommendations", for_languages(["hi"])).json_at("is_covered") == "true"
+  })
+}
+
 fn with_sample(text: Str) -> Text {
   "\{\"styles\":[\"regular\"],\"samples\":[\{\"text\":{json.quote(text)}}]}"
 }
