@@ -72,3 +72,14 @@ pub fn Spelling.text(self) -> Text { Text.from_chars(@characters) }
 
 // A font may draw the letter as it was written, or by any one of its equivalents.
 pub data Letter { written: Spelling, equivalents: List<Spelling> = [] }
+
+// In a language's list, such a letter stands for a mark on any of the language's other letters.
+pub fn Letter.is_lone_mark(self) -> Bool {
+  claim result == any at, character in @written.characters {
+    is_mark(character) and last_base(@written.characters[..at]) is none
+  }
+
+  @written.characters.first_where(character => is_base(character) or is_mark(character))
+      is some(first)
+    and is_mark(first)
+}

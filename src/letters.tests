@@ -12,6 +12,13 @@ expect attached("i\u{301}j\u{301}") == ["i\u{301}", "j\u{301}"]
 expect attached("\u{915}\u{93f}") == ["\u{915}\u{93f}"]
 expect attached("\u{9b0}\u{200d}\u{9cd}") == ["\u{9b0}\u{9cd}"]
 
+fn is_lone(text: Str) -> Bool {
+  Letter { written: Spelling.of(text.char_list()) }.is_lone_mark()
+}
+
+expect is_lone(each("\u{93f}", "\u{301}e", "\u{200d}\u{94d}"))
+expect not is_lone(each("e", "\u{200d}", "\u{915}\u{93f}", "e\u{200d}\u{301}"))
+
 // Otherwise a letter could need an attachment that no font is allowed to record.
 test "a font's marks and a letter's marks are the same characters" {
   set_time_limit(120s)

@@ -97,6 +97,17 @@ pub fn recommend(catalog: [Family], job: Job, most: Size) -> Recommendation {
     }
   }
 
+  // A language's lone marks are never parted from its letters.
+  claim every at, alphabet in job.alphabets {
+    if succeeds
+        and (result.is_covered or result.languages[at].is_covered)
+        and alphabet.letters.any(letter => letter.is_lone_mark()) {
+      any family in catalog {
+        result.fallback.has(family.name) and family.supports(alphabet.letters)
+      }
+    }
+  }
+
   claim if succeeds { result.fallback.size <= most }
   claim if succeeds {
     any list: Fallback {

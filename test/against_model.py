@@ -11,7 +11,7 @@ STYLES = ["regular", "bold"]
 ALPHABETS = {
     "cs": "a á č ě ř ch", "de": "a ä ö ü ß", "el": "α ά β", "es": "a á ñ é", "fr": "a é è ç", "ln": "a ɛ ɛ\u0301 ɛ\u0302 é",
     "pl": "a ą ł ż", "pt": "a ã ç é", "ru": "ж й ё", "sv": "a å ä ö", "tr": "a ı ş ğ", "uk": "ж й ї", "vi": "a ệ ơ",
-    "yo": "a ẹ ẹ\u0301 ẹ\u0300",
+    "yo": "a ẹ ẹ\u0301 ẹ\u0300", "hi": "क म \u093f \u0902", "mr": "क ळ \u093f", "yi": "א \u05b7 \u0301 a",
 }
 BREAKS = ["\n", "\v", "\f", "\r", "\r\n", "\x85", "\u2028", "\u2029"]
 reached = set()  # The kinds of answer that have been compared.
@@ -137,10 +137,21 @@ def compare_check(name, family, request, samples, letters):
     reached.add(("missing styles", len(report["missing_styles"])))
 
 
+def needs_of(tag):
+    """Each letter, with what a family has to support to draw it. For a lone mark, that's its whole language."""
+    return [(letter, tuple(REQUIRED[tag]) if is_mark(letter[0][0]) else (letter,)) for letter in REQUIRED[tag]]
+
+
+def sample_needs(letters):
+    return [(letter, (letter,)) for letter in letters]
+
+
 def compare_recommendation(catalog, request, samples, letters):
     tags = request["languages"]
-    drawn = {name: {letter for letter in letters if supports(family, [letter])} for name, family in catalog.items()}
+    needs = sum(map(needs_of, tags), []) + sample_needs(sum(sum(samples, []), []))
+    drawn = {name: {need for need in needs if supports(family, need[1])} for name, family in catalog.items()}
     together = lambda names: set().union(*(drawn[name] for name in names))
+    letter_count = lambda names: len({letter for letter, _ in together(names)})
     lists = (names for size in range(len(drawn) + 1) for names in itertools.combinations(drawn, size))
     fewest = next(len(names) for names in lists if together(names) == together(drawn))
 
@@ -151,9 +162,10 @@ def compare_recommendation(catalog, request, samples, letters):
     if fewest <= 4:
         assert together(chosen) == together(drawn)
 
-    setter = lambda letter: next((name for name in chosen if letter in drawn[name]), None)
+    drawer = lambda need: next((name for name in chosen if need in drawn[name]), None)
+    setter = lambda letter: drawer((letter, (letter,)))
     is_covered = lambda some: set(some) <= together(chosen)
-    left = [letter[0] for letter in letters if not setter(letter)]
+    left = [need[0][0] for need in needs if not drawer(need)]
     is_in_list = lambda c: any(all(c in font for font in faces(catalog[name])) for name in chosen)
     absent = {c for c in "".join(left) if not is_in_list(c)}
 
@@ -169,7 +181,7 @@ def compare_recommendation(catalog, request, samples, letters):
 
     same(answer, {
         "covering_families": [name for name in sorted(catalog) if supports(catalog[name], letters)],
-        "fallback": sorted(set(chosen), key=lambda name: (-sum(supports(catalog[name], REQUIRED[tag]) for tag in tags), -len(drawn[name]), name)),
+        "fallback": sorted(set(chosen), key=lambda name: (-sum(supports(catalog[name], REQUIRED[tag]) for tag in tags), -letter_count([name]), name)),
         "is_covered": not left,
         "search": "shortest" if fewest <= 4 else "over_limit",
         "missing": {
@@ -179,19 +191,20 @@ def compare_recommendation(catalog, request, samples, letters):
         "languages": [
             {
                 "tag": tag,
-                "is_covered": is_covered(REQUIRED[tag]),
-                "drawn_by": [name for name in chosen if name in map(setter, REQUIRED[tag])],
+                "is_covered": is_covered(needs_of(tag)),
+                "drawn_by": [name for name in chosen if name in map(drawer, needs_of(tag))],
                 "supported_by": [name for name in chosen if supports(catalog[name], REQUIRED[tag])],
             }
             for tag in tags
         ],
         "samples": [
-            {"is_covered": is_covered(sum(lines, [])), "lines": [runs(line) for line in lines], "respellings": respellings(sum(lines, []))}
+            {"is_covered": is_covered(sample_needs(sum(lines, []))), "lines": [runs(line) for line in lines], "respellings": respellings(sum(lines, []))}
             for lines in samples
         ],
     })
 
     reached.add((answer["search"], answer["is_covered"], len(chosen) > 1))
+    reached.add(("a lone mark that the list has is undrawn", any(is_mark(s[0]) and is_in_list(s[0]) for s in left)))
     for sample in answer["samples"]:
         reached.add(("respellings", bool(sample["respellings"])))
         reached.update(("runs in a line", min(len(line), 3)) for line in sample["lines"])
@@ -268,4 +281,5 @@ with running():
     kinds = {("shortest", True, False), ("shortest", True, True), ("shortest", False, True), ("over_limit", False, True)}
     kinds |= {("sample's failing styles", n) for n in range(3)} | {("missing attachments", n) for n in range(3)}
     kinds |= {("runs in a line", n) for n in range(4)} | {("respellings", True), ("missing styles", 1)}
+    kinds |= {("a lone mark that the list has is undrawn", True)}
     assert reached >= kinds, kinds - reached
