@@ -1,7 +1,6 @@
 # Notes
 
 ## Open questions
-- **Should a mark that a language lists alone have to come with that language's letters?** Today it needn't. If Hindi lists क and the vowel sign ि separately, a family that has both supports Hindi though it attaches nothing, and a fallback list may take the consonants from one family and the signs from another. Only a sample, or a listed letter such as कि, is held to rule 1. The alternative is to refuse such a letter, or to have the specialist name its bases.
 - **Should the first suggestion be the very best?** Today a set for several languages is a best effort, and the reply doesn't say so. With 49 real alphabets, a better set existed for 45 of 210 questions, at worst one that completes 20 languages in place of 14. The alternative is an exact search with a limit of work, and a `search` field like a recommendation's.
 - **Should a best-effort fallback list go for languages or for letters?** Today it's letters. With room for one family, French, German, Spanish and Chinese get a Chinese family that completes none of them, though a Latin one would complete three.
 - **Should an equivalent apply when more marks follow it?** Today only a whole letter is respelled. If U+0958 may be क + U+093C, a font that draws it that way is still said to lack U+0958 in a sample where a vowel sign follows it.
@@ -15,9 +14,12 @@
 5. If I draw a suggestion's characters in the styles that lack them, I gain exactly the languages that it named, and I needed every one of those characters.
 6. Only foundry staff change fonts, and only specialists and staff change languages.
 7. The kind of line break in my sample never changes the answer.
+8. If I'm told that a list covers a language with lone marks, one of its families has all of that language, in every style that I asked for.
 
 ## Other rules
 - One language may be split among the families of a fallback list, letter by letter. Each letter still comes from one family in every requested style, so that bold matches regular.
+- A lone mark is a letter in a language's list whose written spelling has a mark with no base. In a recommendation, a family draws it for that language only if it supports the whole language. `missing`, `search`, `drawn_by` and the list's order go by that. Samples, checks and suggestions take it as any other letter.
+- A lone mark that several languages list is one letter. It counts for a list that draws it for any of them, or for a sample, and it's missing if it's undrawn for any.
 - Unicode's own equivalence isn't used. "é" and "e" + U+0301 are the same letter only in a language whose specialist says so. A sample uses the equivalents of the one language that it names, so Romanian's ş for ș never reaches a Turkish text.
 - The characters that are reported as missing are those of the spelling that was written, in the language's letters or in the sample.
 - A second mark attaches to the letter, like the first. Attaching a mark to a mark isn't recorded.

@@ -52,6 +52,11 @@ A request has `styles`, and `languages` or `samples` or both. In a recommendatio
 - `over_limit`: that would take more than `max_families`, so the list is a best effort.
 - `cut_short`: the search reached its limit of work, so the list is a best effort, and a better one may exist.
 
+### Marks that a language lists alone
+A language may list a mark with no base, as Hindi does its vowel signs. A fallback list only covers such a language if one of its families supports it alone. Otherwise those marks are `missing` letters.
+
+A lone mark needs no attachment, since nothing says which letters take it. So a font that has क and U+093F supports a language of just those two, even if it can't attach one to the other. **Specialists should list the pairs too,** such as कि, so that their attachments are checked.
+
 ## What's proved
 The proofs begin with a request, fonts and languages that have been read, and end with the record that's then written as JSON. They're about calls that return, so not about time or memory. The numbers are those of the rules in NOTES.md.
 
@@ -71,6 +76,7 @@ The proofs begin with a request, fonts and languages that have been read, and en
 **A recommendation**
 - It's made for any request of up to 30,000 different letters. `covering_families` has just the families that draw every letter.
 - The fallback list is within the limit, and the reply says that it covers the request, or a language or a sample, just when it does (4).
+- If it says that a language with lone marks is covered, one of the list's families supports that language (8). Throughout, a language's lone mark is only drawn by such a family.
 - `shortest` and `over_limit` are true of it (4). Unless the search was cut short, the request is covered whenever a list within the limit could cover it.
 - `missing` has just the letters that the list doesn't draw, and those of their characters that none of its families has in every style, once each, in order of first appearance (3). Each language's `drawn_by` and `supported_by` name just the right families.
 - A sample's runs spell each of its lines, and give each letter, whole, to the first family that draws it in every style, or to none if none does (1). There's a respelling just where a style needs one, and that style's font can draw it.
@@ -84,7 +90,7 @@ The proofs begin with a request, fonts and languages that have been read, and en
 - The tests for a specialist and for a designer admit just that role and staff. The compiler also checks that a statement only gets a table from src/access.stet. That this asks for the right role for each table is only tested (6).
 
 ## What's only tested
-- All that's outside those proofs: reading requests and ranges, storing and loading the catalog, the routes' passing the right rows and limits to the rules, and writing JSON. test/against_model.py compares the built server's whole replies to checks and recommendations with a plain model's, with samples, attachments and missing styles, and does the same for what suggestions promise.
+- All that's outside those proofs: reading requests and ranges, storing and loading the catalog, the routes' passing the right rows and limits to the rules, and writing JSON. test/against_model.py compares the built server's whole replies to checks and recommendations with a plain model's, with samples, attachments, lone marks and missing styles, and does the same for what suggestions promise.
 - That a `U+` label is its character's code point, and that fonts and letters agree on which characters are marks. Both are tried on every code point.
 - Which samples are refused, whatever their line breaks. Also where a letter ends when no mark decides it, as with Czech's ch or a flag.
 - `missing_styles`, the order of the families in each list of a recommendation, and the order of `unsupported`.

@@ -86,29 +86,3 @@ pub proof fn join_keeps_order<T: Exact + Equal>(a: [T], b: [T], c: [T], d: [T]) 
   find_in_join(a, c)
   find_in_join(b, d)
 }
-
-proof fn repeats_keep_order<T: Exact + Equal>(a: [T], b: [T], repeats: [T]) {
-  require have_same_order(a, b), every item in repeats { b.has(item) }
-  claim have_same_order(a, b + repeats)
-}
-
-// Leaving out repeated letters doesn't change the order in which their characters first appear.
-pub proof fn repeats_dont_matter<T: Exact + Equal, U: Exact + Equal>(
-  text: [T],
-  parts: fn(T) -> List<U>,
-) {
-  claim have_same_order(without_repeats(text).flat_map(parts), text.flat_map(parts))
-  decreases text.size
-
-  if text.last() is some(last) {
-    spec before = text[..text.size - 1]
-    spec (short, long) = (without_repeats(before).flat_map(parts), before.flat_map(parts))
-    repeats_dont_matter(before, parts)
-    prove text.flat_map(parts) == long + parts(last)
-    if before.has(last) {
-      repeats_keep_order(short, long, parts(last))
-    } else {
-      join_keeps_order(short, long, parts(last), parts(last))
-    }
-  }
-}

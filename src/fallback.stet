@@ -1,49 +1,65 @@
-// A fallback list: each letter is set in the first family that draws it in every style.
+// A fallback list: each letter is set in the first family that draws it in every style. For a
+// language's lone mark, that's the first that supports the language.
 import bitset { BitSet }
-import ./appearances { distinct, first_appearances, follows }
+import ./appearances { distinct, first_appearances, follows, without_repeats }
 import ./cover { Choice }
+import ./demands { Demands, draws_somewhere, stands_for }
 import ./families { Family }
+import ./jobs { Alphabet, Job }
 import ./letters { Letter }
 import ./missing
+
+part proofs/fallback
 
 // A second or two of searching.
 const search_steps = 1_000_000_000
 
-// One of the families at these positions draws the letter in every style.
-pub spec fn is_drawn(catalog: [Family], positions: [Size], letter: Letter) -> Bool {
-  any at in positions { at < catalog.size and catalog[at].draws(letter) }
+// The families at these positions draw each of the letters that any family in the catalog does.
+pub spec fn draw_all_they_can(catalog: [Family], positions: [Size], job: Job) -> Bool {
+  (every alphabet in job.alphabets {
+    every letter in alphabet.letters {
+      if catalog.any(family => alphabet.takes_from(family, letter)) {
+        any at in positions {
+          at < catalog.size and alphabet.takes_from(catalog[at], letter)
+        }
+      }
+    }
+  })
+    and every letter in job.in_samples() {
+      if catalog.any(family => family.draws(letter)) {
+        any at in positions { at < catalog.size and catalog[at].draws(letter) }
+      }
+    }
 }
 
-// They draw each of the letters that any family in the catalog does.
-pub spec fn draw_all_they_can(catalog: [Family], positions: [Size], wanted: [Letter]) -> Bool {
-  every letter in wanted {
-    if catalog.any(family => family.draws(letter)) { is_drawn(catalog, positions, letter) }
-  }
-}
-
-// The choice is of positions in `catalog`.
-pub fn choose(catalog: [Family], wanted: [Letter], most: Size) -> Choice {
+// The choice is of positions in `catalog`. `wanted` has each different letter of the request.
+pub fn choose(catalog: [Family], job: Job, wanted: [Letter], most: Size) -> Choice {
+  proved require job.has_just(wanted)
   claim result.families.size <= most
-  claim if result.ending is :shortest { draw_all_they_can(catalog, result.families, wanted) }
+  claim if result.ending is :shortest { draw_all_they_can(catalog, result.families, job) }
   claim every rival: List<Size> {
-    if draw_all_they_can(catalog, rival, wanted) { cover.is_no_better(rival, result, most) }
+    if draw_all_they_can(catalog, rival, job) { cover.is_no_better(rival, result, most) }
   }
 
-  drawn = catalog.map(family => drawn_by(family, wanted))
-  cover.choose(drawn, most, search_steps)
+  demands = Demands.of(job, wanted)
+  held = catalog.map(family => demands.held_by(family))
+  drawn = held.map(letters => demands.met_by(letters))
+  prove every at, family in catalog { stands_for(drawn[at], family, job, wanted) } by {
+    demands.stand_for(job, family, held[at], drawn[at])
+  }
+
+  proof is_complete_alike(catalog, job, wanted, drawn)
+  choice = cover.choose(drawn, most, search_steps)
+  Choice { families: in_order(choice.families, demands, drawn, catalog), ending: choice.ending }
 }
 
-fn drawn_by(family: Family, wanted: [Letter]) -> BitSet {
-  claim every at: Int {
-    result.has(at) == (0 <= at < wanted.size and family.draws(wanted[at]))
-  }
+// The family that supports the most languages leads, so that they're set in it alone.
+fn in_order(chosen: [Size], demands: Demands, drawn: [BitSet], catalog: [Family]) -> List<Size> {
+  claim is_permutation(result, chosen)
 
-  var drawn = BitSet.new()
-  for at, letter in wanted {
-    if family.draws(letter) { drawn.add(at) }
-  }
-
-  drawn
+  chosen.sorted_by(
+    at => (-demands.language_count(drawn[at]), -demands.letter_count(drawn[at]), catalog[at].name)
+  )
 }
 
 pub data Fallback { families: List<Family> }
@@ -71,92 +87,104 @@ pub fn Fallback.covers(self, wanted: [Letter]) -> Bool {
   wanted.all(letter => @family_for(letter) is not none)
 }
 
+pub spec fn Fallback.family_in(self, alphabet: Alphabet, letter: Letter) -> Int? {
+  @families.find_where(family => alphabet.takes_from(family, letter))
+}
+
+pub spec fn Fallback.draws_in(self, alphabet: Alphabet, letter: Letter) -> Bool {
+  any family in @families { alphabet.takes_from(family, letter) }
+}
+
+// For each of the language's letters, the position of the family that sets it.
+pub fn Fallback.families_for(self, alphabet: Alphabet) -> List<Int?> {
+  claim result.size == alphabet.letters.size
+  claim every at, letter in alphabet.letters { result[at] == @family_in(alphabet, letter) }
+
+  whole = @families.find_where(family => family.supports(alphabet.letters))
+  alphabet.letters.map(letter => if letter.is_lone_mark() { whole } else { @family_for(letter) })
+}
+
+pub fn Fallback.undrawn_in(self, alphabet: Alphabet) -> List<Letter> {
+  claim result == alphabet.letters.filter(letter => not @draws_in(alphabet, letter))
+
+  if @families.any(family => family.supports(alphabet.letters)) { return [] }
+  alphabet.letters.filter(letter => letter.is_lone_mark() or @family_for(letter) is none)
+}
+
+pub spec fn Fallback.draws_all(self, job: Job) -> Bool {
+  (every alphabet in job.alphabets {
+    every letter in alphabet.letters { @draws_in(alphabet, letter) }
+  }) and every letter in job.in_samples() { @draws(letter) }
+}
+
+// The letters that the list doesn't draw, in the order of the request.
+spec fn Fallback.undrawn(self, job: Job) -> [Letter] {
+  job.alphabets.flat_map(
+    alphabet => alphabet.letters.filter(letter => not @draws_in(alphabet, letter))
+  ) + job.in_samples().filter(letter => not @draws(letter))
+}
+
 // A letter can be left undrawn though none of its characters is missing, as when one family has
 // the base and another the mark.
 pub data Uncovered { letters: List<List<Char>>, characters: List<Char> }
 
-spec fn Fallback.if_undrawn(self, letter: Letter) -> List<List<Char>> {
-  if @draws(letter) { [] } else { [letter.written.characters] }
-}
-
-// `found` has just the letters that aren't drawn, once each, in order of first appearance.
-pub spec fn Fallback.leaves_letters(self, found: [List<Char>], wanted: [Letter]) -> Bool {
-  follows(found, wanted.flat_map(letter => @if_undrawn(letter)))
-    and every letter in wanted { @draws(letter) or found.has(letter.written.characters) }
-}
-
-// The character is in a letter that isn't drawn, and no family has it in every style.
-spec fn Fallback.lacks(self, letter: Letter, character: Char) -> Bool {
-  not @draws(letter) and letter.written.characters.has(character) and every family in @families {
+// No family has the character in every style.
+spec fn Fallback.lacks(self, character: Char) -> Bool {
+  every family in @families {
     any face in family.faces { not face.font.has(character) }
   }
 }
 
-// `found` has just the characters that are lacking, once each, in order of first appearance.
-pub spec fn Fallback.leaves_characters(self, found: [Char], wanted: [Letter]) -> Bool {
-  follows(found, missing.characters_in(wanted))
-    and (every character in found {
-      any letter in wanted { @lacks(letter, character) }
-    })
-    and every letter in wanted {
+spec fn Fallback.lacks_just(self, found: [Char], undrawn: [Letter]) -> Bool {
+  (every character in found {
+    @lacks(character) and any letter in undrawn { letter.written.characters.has(character) }
+  })
+    and every letter in undrawn {
       every character in letter.written.characters {
-        if @lacks(letter, character) { found.has(character) }
+        if @lacks(character) { found.has(character) }
       }
     }
 }
 
-pub fn Fallback.uncovered(self, wanted: [Letter]) -> Uncovered {
-  claim @leaves_letters(result.letters, wanted)
-  claim @leaves_characters(result.characters, wanted)
-  claim result.letters.is_empty() == @covers(wanted)
+// `left` has just the letters that aren't drawn, and those of their characters that are lacking,
+// once each, in order of first appearance.
+pub spec fn Fallback.leaves(self, left: Uncovered, job: Job) -> Bool {
+  opaque
 
-  undrawn = wanted.filter(letter => @family_for(letter) is none)
+  left.letters == without_repeats(@undrawn(job).map(letter => letter.written.characters))
+    and follows(left.characters, missing.characters_in(job.letters()))
+    and @lacks_just(left.characters, @undrawn(job))
+}
+
+pub fn Fallback.uncovered(self, job: Job) -> Uncovered {
+  claim @leaves(result, job)
+  claim result.letters.is_empty() == @draws_all(job)
+
+  undrawn = @undrawn_letters(job)
   absent = @absent_characters(undrawn)
-  prove undrawn.map(letter => letter.written.characters)
-    == wanted.flat_map(letter => @if_undrawn(letter))
-  characters = first_appearances(missing.written_characters(wanted), Set.of(absent))
-  prove every letter in wanted {
-    every character in letter.written.characters {
-      if @lacks(letter, character) { characters.has(character) }
-    }
-  } by {
-    prove undrawn.has(letter)
-    prove missing.characters_in(wanted).has(character)
-    prove absent.has(character)
-  }
-
+  characters = first_appearances(missing.written_characters(job.letters()), Set.of(absent))
+  prove every character in absent { missing.characters_in(job.letters()).has(character) }
+  prove @lacks_just(characters, undrawn)
   Uncovered { letters: distinct(undrawn.map(letter => letter.written.characters)), characters }
 }
 
+fn Fallback.undrawn_letters(self, job: Job) -> List<Letter> {
+  claim result == @undrawn(job)
+  claim result.is_empty() == @draws_all(job)
+  claim every letter in result { job.letters().has(letter) }
+
+  undrawn = job.alphabets.flat_map(alphabet => @undrawn_in(alphabet))
+    + job.sample_letters().filter(letter => @family_for(letter) is none)
+  prove if not undrawn.is_empty() { undrawn.has(undrawn[0]) }
+  undrawn
+}
+
 fn Fallback.absent_characters(self, undrawn: [Letter]) -> List<Char> {
-  proved require every letter in undrawn { not @draws(letter) }
-  claim every character in result {
-    any letter in undrawn { @lacks(letter, character) }
-  }
+  claim @lacks_just(result, undrawn)
 
-  claim every letter in undrawn {
-    every character in letter.written.characters {
-      if @lacks(letter, character) { result.has(character) }
-    }
-  }
-
-  undrawn.flat_map(letter => letter.written.characters.filter(character => not @has(character)))
+  distinct(missing.written_characters(undrawn)).filter(character => not @has(character))
 }
 
 fn Fallback.has(self, character: Char) -> Bool {
   @families.any(family => family.faces.all(face => face.font.has(character)))
-}
-
-// It's enough to look at each different letter once.
-pub proof fn leaves_the_same(list: Fallback, left: Uncovered, wanted: [Letter]) {
-  spec different = appearances.without_repeats(wanted)
-
-  require list.leaves_letters(left.letters, different)
-  require list.leaves_characters(left.characters, different)
-
-  claim list.leaves_letters(left.letters, wanted)
-  claim list.leaves_characters(left.characters, wanted)
-
-  appearances.repeats_dont_matter(wanted, letter => list.if_undrawn(letter))
-  appearances.repeats_dont_matter(wanted, letter => letter.written.characters)
 }

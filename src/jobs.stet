@@ -27,6 +27,13 @@ pub fn Request.tags(self) -> List<Name> {
 
 pub data Alphabet { tag: Name, letters: List<Letter> }
 
+pub fn Alphabet.has_lone_mark(self) -> Bool { @letters.any(letter => letter.is_lone_mark()) }
+
+// In a recommendation, a family draws a language's lone mark only if it supports the language.
+pub spec fn Alphabet.takes_from(self, family: Family, letter: Letter) -> Bool {
+  family.draws(letter) and if letter.is_lone_mark() { family.supports(@letters) }
+}
+
 pub data Job { alphabets: List<Alphabet>, samples: List<Sample> }
 
 // Its letters have the equivalents of the language that it names, and of no other.
@@ -118,7 +125,28 @@ pub fn Job.letters(self) -> List<Letter> {
     == @alphabets.flat_map(alphabet => alphabet.letters)
       + @samples.flat_map(sample => sample.lines.flat_map(line => line))
 
-  @alphabets.flat_map(alphabet => alphabet.letters) + @samples.flat_map(sample => sample.letters())
+  @alphabets.flat_map(alphabet => alphabet.letters) + @sample_letters()
+}
+
+pub spec fn Job.in_samples(self) -> [Letter] {
+  @samples.flat_map(sample => sample.lines.flat_map(line => line))
+}
+
+pub fn Job.sample_letters(self) -> List<Letter> {
+  claim result == @in_samples()
+
+  @samples.flat_map(sample => sample.letters())
+}
+
+// `letters` are those of the request, in any order and however often.
+pub spec fn Job.has_just(self, letters: [Letter]) -> Bool {
+  (every alphabet in @alphabets {
+    every letter in alphabet.letters { letters.has(letter) }
+  })
+    and (every letter in @in_samples() { letters.has(letter) })
+    and every letter in letters {
+      @in_samples().has(letter) or any alphabet in @alphabets { alphabet.letters.has(letter) }
+    }
 }
 
 pub proof fn is_supported_in_parts(job: Job, family: Family) {

@@ -40,8 +40,18 @@ spec fn enough_alone(families: [Family], wanted: [Letter]) -> [Name] {
     .map(family => family.name)
 }
 
-spec fn draw_all(catalog: [Family], positions: [Size], wanted: [Letter]) -> Bool {
-  every letter in wanted { fallback.is_drawn(catalog, positions, letter) }
+// The families at these positions draw every letter of the request.
+spec fn draw_all(catalog: [Family], positions: [Size], job: Job) -> Bool {
+  (every alphabet in job.alphabets {
+    every letter in alphabet.letters {
+      any at in positions {
+        at < catalog.size and alphabet.takes_from(catalog[at], letter)
+      }
+    }
+  })
+    and every letter in job.in_samples() {
+      any at in positions { at < catalog.size and catalog[at].draws(letter) }
+    }
 }
 
 proof fn enough_for_either(families: [Family], a: [Letter], b: [Letter]) {
@@ -58,30 +68,28 @@ spec fn tells_missing(told: Uncovered, left: fallback.Uncovered) -> Bool {
 
 spec fn tells_language(told: LanguageCover, list: Fallback, alphabet: Alphabet) -> Bool {
   told.tag == alphabet.tag
-    and told.is_covered == (every letter in alphabet.letters { list.draws(letter) })
+    and told.is_covered == (every letter in alphabet.letters { list.draws_in(alphabet, letter) })
     and told.supported_by == enough_alone(list.families, alphabet.letters)
-    and names_those_used(told.drawn_by, list, alphabet.letters)
+    and names_those_used(told.drawn_by, list, alphabet)
 }
 
-spec fn names_those_used(names: [Name], list: Fallback, wanted: [Letter]) -> Bool {
+spec fn names_those_used(names: [Name], list: Fallback, alphabet: Alphabet) -> Bool {
   (every name in names {
-    any letter in wanted {
-      list.family_for(letter) is some(at) and list.families[at].name == name
+    any letter in alphabet.letters {
+      list.family_in(alphabet, letter) is some(at) and list.families[at].name == name
     }
   })
-    and every letter in wanted {
-      if list.family_for(letter) is some(at) { names.has(list.families[at].name) }
+    and every letter in alphabet.letters {
+      if list.family_in(alphabet, letter) is some(at) { names.has(list.families[at].name) }
     }
 }
 
 // Every part of the reply is true of this one list.
-spec fn tells_of(told: Recommendation, list: Fallback, job: Job, wanted: [Letter]) -> Bool {
+spec fn tells_of(told: Recommendation, list: Fallback, job: Job) -> Bool {
   told.fallback == list.families.map(family => family.name)
-    and told.is_covered == (every letter in wanted { list.draws(letter) })
+    and told.is_covered == list.draws_all(job)
     and (any left: fallback.Uncovered {
-      list.leaves_letters(left.letters, wanted)
-        and list.leaves_characters(left.characters, wanted)
-        and tells_missing(told.missing, left)
+      list.leaves(left, job) and tells_missing(told.missing, left)
     })
     and told.languages.size == job.alphabets.size
     and (every at, alphabet in job.alphabets { tells_language(told.languages[at], list, alphabet) })
@@ -111,8 +119,7 @@ pub fn recommend(catalog: [Family], job: Job, most: Size) -> Recommendation {
   claim if succeeds { result.fallback.size <= most }
   claim if succeeds {
     any list: Fallback {
-      list.families.all(family => catalog.has(family))
-        and tells_of(result, list, job, job.letters())
+      list.families.all(family => catalog.has(family)) and tells_of(result, list, job)
     }
   }
 
@@ -123,15 +130,15 @@ pub fn recommend(catalog: [Family], job: Job, most: Size) -> Recommendation {
 
   // `search` is true of the list, whichever other families of the catalog one tries.
   claim if succeeds and result.search is :shortest {
-    every letter in job.letters() {
-      if catalog.any(family => family.draws(letter)) {
-        any family in catalog { result.fallback.has(family.name) and family.draws(letter) }
-      }
+    any positions: List<Size> {
+      positions.all(at => at < catalog.size)
+        and result.fallback == positions.map(at => catalog[at].name)
+        and fallback.draw_all_they_can(catalog, positions, job)
     }
   }
 
   claim every rival: List<Size> {
-    if succeeds and fallback.draw_all_they_can(catalog, rival, job.letters()) {
+    if succeeds and fallback.draw_all_they_can(catalog, rival, job) {
       match result.search {
         :shortest => rival.size >= result.fallback.size
         :over_limit => rival.size > most
@@ -145,7 +152,7 @@ pub fn recommend(catalog: [Family], job: Job, most: Size) -> Recommendation {
     if succeeds
         and result.search is not :cut_short
         and rival.size <= most
-        and draw_all(catalog, rival, job.letters()) {
+        and draw_all(catalog, rival, job) {
       result.is_covered
     }
   }
@@ -159,35 +166,26 @@ pub fn recommend(catalog: [Family], job: Job, most: Size) -> Recommendation {
     )
   }
 
-  choice = fallback.choose(catalog, wanted, most)
-  list = in_order(choice.families.map(at => catalog[at]), job, wanted)
-  names = list.families.map(family => family.name)
-  is_covered = list.covers(wanted)
+  choice = fallback.choose(catalog, job, wanted, most)
+  list = Fallback { families: choice.families.map(at => catalog[at]) }
+  left = list.uncovered(job)
 
   proof enough_for_either(catalog, wanted, job.letters())
-  prove every letter in wanted {
-    list.draws(letter) == fallback.is_drawn(catalog, choice.families, letter)
+  prove every letter in job.letters() {
+    if list.draws_all(job) { list.draws(letter) }
   }
 
-  prove every letter in wanted {
-    if list.draws(letter) {
-      any family in catalog { names.has(family.name) and family.draws(letter) }
-    }
-  }
-
-  left = list.uncovered(wanted)
-  proof fallback.leaves_the_same(list, left, job.letters())
   told = Recommendation {
     covering_families: supporting(catalog, wanted),
-    fallback: names,
-    is_covered,
+    fallback: list.families.map(family => family.name),
+    is_covered: left.letters.is_empty(),
     search: choice.ending,
     missing: Uncovered.of(left),
     languages: job.alphabets.map(alphabet => LanguageCover.of(list, alphabet)),
     samples: job.samples.map(sample => runs.set(list, sample)),
   }
 
-  prove tells_of(told, list, job, job.letters())
+  prove tells_of(told, list, job)
   told
 }
 
@@ -205,24 +203,10 @@ fn LanguageCover.of(list: Fallback, alphabet: Alphabet) -> LanguageCover {
 
   LanguageCover {
     tag: alphabet.tag,
-    is_covered: list.covers(alphabet.letters),
-    drawn_by: drawing(list, alphabet.letters),
+    is_covered: list.undrawn_in(alphabet).is_empty(),
+    drawn_by: drawing(list, alphabet),
     supported_by: supporting(list.families, alphabet.letters),
   }
-}
-
-// The family that supports the most languages leads, so that they're set in it alone.
-fn in_order(chosen: [Family], job: Job, wanted: [Letter]) -> Fallback {
-  claim is_permutation(result.families, chosen)
-
-  families = chosen.sorted_by(
-    family => (
-      -job.alphabets.count(alphabet => family.supports(alphabet.letters)),
-      -wanted.count(letter => family.draws(letter)),
-      family.name,
-    )
-  )
-  Fallback { families }
 }
 
 fn supporting(families: [Family], wanted: [Letter]) -> List<Name> {
@@ -238,19 +222,19 @@ fn supporting(families: [Family], wanted: [Letter]) -> List<Name> {
   families.filter_map(family => if family.supports(wanted) { family.name } else { none })
 }
 
-fn drawing(list: Fallback, wanted: [Letter]) -> List<Name> {
-  claim names_those_used(result, list, wanted)
+fn drawing(list: Fallback, alphabet: Alphabet) -> List<Name> {
+  claim names_those_used(result, list, alphabet)
 
-  used = Set.of(wanted.filter_map(letter => list.family_for(letter)))
+  used = Set.of(list.families_for(alphabet).filter_map(at => at))
   positions = used.keys().sorted()
-  prove every letter in wanted {
-    if list.family_for(letter) is some(at) { used.has(at) }
+  prove every letter in alphabet.letters {
+    if list.family_in(alphabet, letter) is some(at) { used.has(at) }
   }
 
   names = positions.map(at => list.families[at].name)
   prove every at in positions { names.has(list.families[at].name) }
-  prove every letter in wanted {
-    if list.family_for(letter) is some(at) { positions.has(at) }
+  prove every letter in alphabet.letters {
+    if list.family_in(alphabet, letter) is some(at) { positions.has(at) }
   }
 
   names

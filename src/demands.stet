@@ -1,0 +1,158 @@
+// What a request asks of a fallback list, as numbers for the search. Each different letter has a
+// number. After those, a language with lone marks has one for being all in one family.
+import bitset { BitSet }
+import ./families { Family }
+import ./jobs { Alphabet, Job }
+import ./letters { Letter }
+
+pub type Demands {
+  pub readonly letters: List<Letter>,
+  loose: BitSet,            // The letters that a family may draw, whatever else it has.
+  languages: List<Wanted>,  // In the order of the request.
+}
+
+data Wanted { letters: BitSet, has_lone_mark: Bool }
+
+spec fn are_numbers(numbers: BitSet, some_of: [Letter], letters: [Letter]) -> Bool {
+  every at: Int {
+    numbers.has(at) == (0 <= at < letters.size and some_of.has(letters[at]))
+  }
+}
+
+fn numbers_of(some_of: [Letter], letters: [Letter]) -> BitSet {
+  claim are_numbers(result, some_of, letters)
+
+  chosen = Set.of(some_of)
+  positions_where(letters, letter => chosen.has(letter))
+}
+
+fn positions_where(letters: [Letter], passes: pure fn(Letter) -> Bool) -> BitSet {
+  claim every at: Int {
+    result.has(at) == (0 <= at < letters.size and passes(letters[at]))
+  }
+
+  var positions = BitSet.new()
+  for at, letter in letters {
+    if passes(letter) { positions.add(at) }
+  }
+
+  positions
+}
+
+pub spec fn Demands.are_of(self, job: Job) -> Bool {
+  opaque
+
+  job.has_just(@letters)
+    and (every at: Int {
+      @loose.has(at)
+        == (0 <= at < @letters.size
+          and (not @letters[at].is_lone_mark() or job.in_samples().has(@letters[at])))
+    })
+    and @languages.size == job.alphabets.size
+    and every at, alphabet in job.alphabets {
+      are_numbers(@languages[at].letters, alphabet.letters, @letters)
+        and @languages[at].has_lone_mark == alphabet.has_lone_mark()
+    }
+}
+
+pub fn Demands.of(job: Job, letters: [Letter]) -> Demands {
+  proved require job.has_just(letters)
+  claim result.are_of(job) and result.letters == letters
+
+  in_samples = Set.of(job.sample_letters())
+  Demands {
+    letters: copy letters,
+    loose: positions_where(letters, letter => not letter.is_lone_mark() or in_samples.has(letter)),
+    languages: job.alphabets.map(alphabet => Wanted {
+      letters: numbers_of(alphabet.letters, letters),
+      has_lone_mark: alphabet.has_lone_mark(),
+    }),
+  }
+}
+
+spec fn Demands.is_held(self, held: BitSet, family: Family) -> Bool {
+  every at: Int {
+    held.has(at) == (0 <= at < @letters.size and family.draws(@letters[at]))
+  }
+}
+
+// The letters that the family draws in every style, taking each by itself.
+pub fn Demands.held_by(self, family: Family) -> BitSet {
+  claim @is_held(result, family)
+
+  positions_where(@letters, letter => family.draws(letter))
+}
+
+// What a family that holds these letters draws in a recommendation.
+pub fn Demands.met_by(self, held: BitSet) -> BitSet {
+  claim every number: Int { result.has(number) == @is_met(number, held) }
+
+  var met = copy held
+  met.retain_all(@loose)
+  for at, language in @languages {
+    if language.has_lone_mark and held.has_all(language.letters) {
+      met.add_all(language.letters)
+      met.add(@letters.size + at)
+    }
+  }
+
+  met
+}
+
+spec fn Demands.is_met(self, number: Int, held: BitSet) -> Bool {
+  (held.has(number) and @loose.has(number)) or any at, language in @languages {
+    language.has_lone_mark
+      and held.has_all(language.letters)
+      and (language.letters.has(number) or number == @letters.size + at)
+  }
+}
+
+// The family draws the letter for a sample, or for some language that lists it.
+pub spec fn draws_somewhere(family: Family, letter: Letter, job: Job) -> Bool {
+  (job.in_samples().has(letter) and family.draws(letter)) or any alphabet in job.alphabets {
+    alphabet.letters.has(letter) and alphabet.takes_from(family, letter)
+  }
+}
+
+// `met` has the numbers of just what the family draws of the request.
+pub spec fn stands_for(met: BitSet, family: Family, job: Job, letters: [Letter]) -> Bool {
+  opaque
+
+  (every number: Int {
+    if met.has(number) { 0 <= number < letters.size + job.alphabets.size }
+  })
+    and (every at, letter in letters { met.has(at) == draws_somewhere(family, letter, job) })
+    and every at, alphabet in job.alphabets {
+      met.has(letters.size + at) == (alphabet.has_lone_mark() and family.supports(alphabet.letters))
+    }
+}
+
+pub proof fn Demands.stand_for(self, job: Job, family: Family, held: BitSet, met: BitSet) {
+  require @are_of(job), @is_held(held, family)
+  require every number: Int { met.has(number) == @is_met(number, held) }
+  claim stands_for(met, family, job, @letters)
+
+  prove every at, alphabet in job.alphabets {
+    held.has_all(@languages[at].letters) == family.supports(alphabet.letters)
+  }
+
+  prove every at, letter in @letters { met.has(at) == draws_somewhere(family, letter, job) }
+}
+
+// How many of the languages are covered by a list that meets these demands.
+pub fn Demands.language_count(self, met: BitSet) -> Int {
+  var count = 0
+  for at, language in @languages {
+    is_covered = if language.has_lone_mark {
+      met.has(@letters.size + at)
+    } else {
+      met.has_all(language.letters)
+    }
+
+    if is_covered { count += 1 }
+  }
+
+  count
+}
+
+pub fn Demands.letter_count(self, met: BitSet) -> Int { met.count_in(0, @letters.size) }

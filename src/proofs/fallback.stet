@@ -1,0 +1,83 @@
+// Why a list that's complete in the search's numbers is one that draws all that it can.
+part of fallback
+
+spec fn stand_for(drawn: [BitSet], catalog: [Family], job: Job, letters: [Letter]) -> Bool {
+  job.has_just(letters)
+    and drawn.size == catalog.size
+    and every at, family in catalog { stands_for(drawn[at], family, job, letters) }
+}
+
+proof fn is_complete_alike(catalog: [Family], job: Job, letters: [Letter], drawn: [BitSet]) {
+  require stand_for(drawn, catalog, job, letters)
+  claim every list: List<Size> {
+    cover.is_complete(drawn, list) == draw_all_they_can(catalog, list, job)
+  } by {
+    if cover.is_complete(drawn, list) { draws_its_letters(catalog, job, letters, drawn, list) }
+    if draw_all_they_can(catalog, list, job) { has_its_numbers(catalog, job, letters, drawn, list) }
+  }
+}
+
+proof fn draws_its_letters(
+  catalog: [Family],
+  job: Job,
+  letters: [Letter],
+  drawn: [BitSet],
+  list: [Size],
+) {
+  require stand_for(drawn, catalog, job, letters), cover.is_complete(drawn, list)
+  claim draw_all_they_can(catalog, list, job)
+
+  prove every number, letter in letters {
+    if catalog.any(family => draws_somewhere(family, letter, job)) {
+      any at in list { at < catalog.size and catalog[at].draws(letter) }
+    }
+  } by {
+    prove if catalog.any(family => draws_somewhere(family, letter, job)) {
+      drawn.any(met => met.has(number))
+    }
+  }
+
+  prove every number, alphabet in job.alphabets {
+    if alphabet.has_lone_mark() and catalog.any(family => family.supports(alphabet.letters)) {
+      any at in list { at < catalog.size and catalog[at].supports(alphabet.letters) }
+    }
+  } by {
+    prove if alphabet.has_lone_mark() and catalog.any(family => family.supports(alphabet.letters)) {
+      drawn.any(met => met.has(letters.size + number))
+    }
+  }
+}
+
+proof fn has_its_numbers(
+  catalog: [Family],
+  job: Job,
+  letters: [Letter],
+  drawn: [BitSet],
+  list: [Size],
+) {
+  require stand_for(drawn, catalog, job, letters), draw_all_they_can(catalog, list, job)
+  claim cover.is_complete(drawn, list)
+
+  prove every alphabet in job.alphabets {
+    if alphabet.has_lone_mark() and catalog.any(family => family.supports(alphabet.letters)) {
+      any at in list { at < catalog.size and catalog[at].supports(alphabet.letters) }
+    }
+  }
+
+  prove every number: Int {
+    if drawn.any(met => met.has(number)) {
+      any at in list { cover.draws(drawn, at, number) }
+    }
+  } by {
+    if 0 <= number < letters.size {
+      prove every at, family in catalog {
+        drawn[at].has(number) == draws_somewhere(family, letters[number], job)
+      }
+    } else if letters.size <= number < letters.size + job.alphabets.size {
+      spec alphabet = job.alphabets[number - letters.size]
+      prove every at, family in catalog {
+        drawn[at].has(number) == (alphabet.has_lone_mark() and family.supports(alphabet.letters))
+      }
+    }
+  }
+}
