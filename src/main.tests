@@ -374,6 +374,21 @@ test "a style that lacks one lone mark leaves all of the language's lone marks u
   })
 }
 
+test "with too little room, the list goes for languages and not for letters" {
+  with_server(() => {
+    put_language("fr", ["a", "é"])
+    put_language("de", ["a", "ä"])
+    put_language("zh", ["\u{4e00}", "\u{4e01}", "\u{4e02}", "\u{4e03}", "\u{4e04}"])
+    put_characters("alder", "aéä")
+    put_font("birch", "regular", `{"characters":["U+4E00-4E04"]}`)
+    answer = admin().post("/recommendations?max_families=1", for_languages(["fr", "de", "zh"]))
+    expect answer.json_at("fallback") == `["alder"]` and answer.text_at("search") == "over_limit"
+    expect [0, 1, 2].map(at => answer.json_at("languages.{at}.is_covered"))
+      == ["true", "true", "false"]
+    expect answer.json_at("missing.characters") == `["U+4E00","U+4E01","U+4E02","U+4E03","U+4E04"]`
+  })
+}
+
 fn with_sample(text: Str) -> Text {
   "\{\"styles\":[\"regular\"],\"samples\":[\{\"text\":{json.quote(text)}}]}"
 }
