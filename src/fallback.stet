@@ -33,7 +33,13 @@ pub spec fn draw_all_they_can(catalog: [Family], positions: [Size], job: Job) ->
 }
 
 // The choice is of positions in `catalog`. `wanted` has each different letter of the request.
-pub fn choose(catalog: [Family], job: Job, wanted: [Letter], most: Size) -> Choice {
+pub fn choose(
+  catalog: [Family],
+  job: Job,
+  wanted: [Letter],
+  most: Size,
+  steps: Size = search_steps,
+) -> Choice {
   proved require job.has_just(wanted)
   claim result.families.size <= most
   claim if result.ending is :shortest { draw_all_they_can(catalog, result.families, job) }
@@ -49,7 +55,7 @@ pub fn choose(catalog: [Family], job: Job, wanted: [Letter], most: Size) -> Choi
   }
 
   proof is_complete_alike(catalog, job, wanted, drawn)
-  choice = cover.choose(drawn, most, search_steps)
+  choice = cover.choose(drawn, most, steps)
   Choice { families: in_order(choice.families, demands, drawn, catalog), ending: choice.ending }
 }
 

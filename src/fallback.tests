@@ -38,3 +38,75 @@ test "a lone mark may be drawn for one language and for a sample, and not for an
   expect list.uncovered(Job { ..in_sample([sign]), alphabets: [hindi, marathi] })
     == Uncovered { letters: [['\u{93f}']], characters: [] }
 }
+
+// In this model, a family or a language is a byte, with a bit for each of these that it has.
+const world: List<Char> = ['a', 'b', 'c', 'd', 'e', 'f', '\u{301}', '\u{302}']
+const lone_marks: u8 = 0b1100_0000
+
+fn characters_in(bits: u8) -> List<Char> {
+  List.filled_by(8, at => at).filter(at => ((bits >> at) & 1) == 1).map(at => world[at])
+}
+
+fn letters_in(bits: u8) -> List<Letter> { characters_in(bits).map(one => letter("{one}")) }
+
+// How many of the languages the families cover, and how many different letters they draw.
+fn served(families: [u8], languages: [u8], sample: u8) -> (Int, Int) {
+  var held: u8 = 0
+  for one in families { held |= one }
+
+  var covered = 0, drawn = held & sample
+  for language in languages {
+    is_whole = families.any(one => (one & language) == language)
+    own = if is_whole { language } else { held & language & ~lone_marks }
+    if own == language { covered += 1 }
+    drawn |= own
+  }
+
+  (covered, characters_in(drawn).size)
+}
+
+type Room = Size where 1 <= it <= 3
+
+fn expect_a_good_effort(families: [u8], languages: [u8], sample: u8, most: Room, steps: Size) {
+  catalog = List.filled_by(families.size, at => {
+    family("f{at}", [font(Text.from_chars(characters_in(families[at])))])
+  })
+
+  alphabets = List.filled_by(languages.size, at => {
+    Alphabet { tag: name("l{at}"), letters: letters_in(languages[at]) }
+  })
+
+  job = Job { ..in_sample(letters_in(sample)), alphabets }
+  wanted = distinct(job.letters())
+  choice = choose(catalog, job, wanted, most, steps)
+  if choice.ending is :shortest { return }
+
+  chosen = served(choice.families.map(at => families[at]), languages, sample)
+  for at, one in families {
+    alone = served([one], languages, sample)
+    expect chosen >= alone
+    if most == 1 and at < choice.families[0] { expect chosen > alone }
+  }
+
+  // Nor does it do worse than a list that goes by single letters.
+  held = catalog.map(one => Demands.of(job, wanted).held_by(one))
+  by_letters = cover.choose(held, most, steps).families
+  expect chosen >= served(by_letters.map(at => families[at]), languages, sample)
+  expect choice.families.size <= most and distinct(choice.families) == choice.families
+}
+
+test "a best effort goes for the most languages, then the most letters, and then by name" (
+  families: [(u8, u8); 5],
+  languages: [(u8, u8); 4],
+  sample: u8,
+  most: Room,
+  is_hurried: Bool,
+) {
+  expect_a_good_effort(
+    families.map(((a, b)) => a ^ b),
+    languages.map(((a, b)) => a & b).filter(language => language != 0),
+    sample,
+    most,
+    steps: if is_hurried { 0 } else { 1_000_000 },
+  )
+}

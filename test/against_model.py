@@ -146,7 +146,7 @@ def sample_needs(letters):
     return [(letter, (letter,)) for letter in letters]
 
 
-def compare_recommendation(catalog, request, samples, letters):
+def compare_recommendation(catalog, request, samples, letters, most):
     tags = request["languages"]
     needs = sum(map(needs_of, tags), []) + sample_needs(sum(sum(samples, []), []))
     drawn = {name: {need for need in needs if supports(family, need[1])} for name, family in catalog.items()}
@@ -156,11 +156,15 @@ def compare_recommendation(catalog, request, samples, letters):
     fewest = next(len(names) for names in lists if together(names) == together(drawn))
 
     # Several lists may be as short, so the model checks the server's and goes on with that one.
-    answer = call("POST", "/recommendations", request)[1]
+    answer = call("POST", f"/recommendations?max_families={most}", request)[1]
     chosen = answer["fallback"]
-    assert len(set(chosen)) == min(fewest, 4)
-    if fewest <= 4:
+    assert len(set(chosen)) == min(fewest, most)
+    if fewest <= most:
         assert together(chosen) == together(drawn)
+    else:
+        worth = lambda names: (sum(set(needs_of(tag)) <= together(names) for tag in tags), letter_count(names))
+        best_alone = max(sorted(catalog), key=lambda name: worth([name]))
+        assert chosen == [best_alone] if most == 1 else worth(chosen) >= worth([best_alone])
 
     drawer = lambda need: next((name for name in chosen if need in drawn[name]), None)
     setter = lambda letter: drawer((letter, (letter,)))
@@ -183,7 +187,7 @@ def compare_recommendation(catalog, request, samples, letters):
         "covering_families": [name for name in sorted(catalog) if supports(catalog[name], letters)],
         "fallback": sorted(set(chosen), key=lambda name: (-sum(supports(catalog[name], REQUIRED[tag]) for tag in tags), -letter_count([name]), name)),
         "is_covered": not left,
-        "search": "shortest" if fewest <= 4 else "over_limit",
+        "search": "shortest" if fewest <= most else "over_limit",
         "missing": {
             "letters": [labels(written) for written in once_each(left)],
             "characters": labels(c for c in once_each("".join(letter[0] for letter in letters)) if c in absent),
@@ -275,7 +279,8 @@ with running():
             letters = sum([REQUIRED[tag] for tag in tags] + sum(samples, []), [])
             name = draw.choice(list(catalog))
             compare_check(name, catalog[name], request, samples, letters)
-            compare_recommendation(catalog, request, samples, letters)
+            for most in [1, 2, 4]:
+                compare_recommendation(catalog, request, samples, letters, most)
 
     # The catalogs have to reach each kind of answer, or agreeing would show little.
     kinds = {("shortest", True, False), ("shortest", True, True), ("shortest", False, True), ("over_limit", False, True)}
