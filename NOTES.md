@@ -2,7 +2,6 @@
 
 ## Open questions
 - **Should the first suggestion be the very best?** Today a set for several languages is a best effort, and the reply doesn't say so. With 49 real alphabets, a better set existed for 45 of 210 questions, at worst one that completes 20 languages in place of 14. The alternative is an exact search with a limit of work, and a `search` field like a recommendation's.
-- **Should a best-effort fallback list go for languages or for letters?** Today it's letters. With room for one family, French, German, Spanish and Chinese get a Chinese family that completes none of them, though a Latin one would complete three.
 - **Should an equivalent apply when more marks follow it?** Today only a whole letter is respelled. If U+0958 may be क + U+093C, a font that draws it that way is still said to lack U+0958 in a sample where a vowel sign follows it.
 - **Is a variation selector a mark that has to be attached?** Today it is, since it's in category M. So a font that has U+2764 and U+FE0F only draws ❤️ once staff record that pair as an attachment.
 

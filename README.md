@@ -52,6 +52,8 @@ A request has `styles`, and `languages` or `samples` or both. In a recommendatio
 - `over_limit`: that would take more than `max_families`, so the list is a best effort.
 - `cut_short`: the search reached its limit of work, so the list is a best effort, and a better one may exist.
 
+A best effort goes first for the most requested languages covered, and then for the most different letters drawn. With room for one family it's exactly the best, with ties going by name. With more room, it covers at least as many languages as any one family supports, and as a list chosen by letters alone would.
+
 ### Marks that a language lists alone
 A language may list a mark with no base, as Hindi does its vowel signs. A fallback list only covers such a language if one of its families supports it alone. Otherwise those marks are `missing` letters.
 
@@ -94,7 +96,7 @@ The proofs begin with a request, fonts and languages that have been read, and en
 - That a `U+` label is its character's code point, and that fonts and letters agree on which characters are marks. Both are tried on every code point.
 - Which samples are refused, whatever their line breaks. Also where a letter ends when no mark decides it, as with Czech's ch or a flag.
 - `missing_styles`, the order of the families in each list of a recommendation, and the order of `unsupported`.
-- That the search for a fallback list usually ends without being cut short, and how good a best-effort list is.
+- That the search for a fallback list usually ends without being cut short, and how good a best-effort list is. That's compared with every single family, and with a list chosen by letters.
 - That a language is offered with as few characters as any set needs, that each suggestion is listed once and within `max_characters`, and their ranking. Every single character is tried. The search for each language's smallest set has a limit of work, and sets for several languages are chosen by a heuristic, so a better one may exist. A `tested claim` checks that fonts can be redrawn as the proof supposes.
 - That a token signs in with its own role, and that no route lets another role change fonts, languages or accounts (6). That test finds the routes by itself.
 - Writers that act at once, and the limits on a request's lists, on spellings and on the catalog. That a database that's down gives 503, and a damaged row 500.

@@ -179,12 +179,19 @@ fn greedy(drawn: [BitSet], wanted: BitSet, most: Size) -> List<Size> {
     best = drawn.find_max_by(letters => letters.count_shared(open)) else break
     families.push(best)
     open.remove_all(drawn[best])
-    while families.find_where(family => is_spare(drawn, families, family)) is some(at) {
-      _ = families.remove(at)
-    }
+    drop_spares(drawn, edit families)
   }
 
   families
+}
+
+// Leaves out families whose letters the others draw.
+pub fn drop_spares(drawn: [BitSet], edit families: List<Size>) {
+  claim families.size <= old families.size
+
+  while families.find_where(family => is_spare(drawn, families, family)) is some(at) {
+    _ = families.remove(at)
+  }
 }
 
 fn is_spare(drawn: [BitSet], families: [Size], family: Size) -> Bool {

@@ -139,20 +139,15 @@ pub proof fn Demands.stand_for(self, job: Job, family: Family, held: BitSet, met
   prove every at, letter in @letters { met.has(at) == draws_somewhere(family, letter, job) }
 }
 
-// How many of the languages are covered by a list that meets these demands.
-pub fn Demands.language_count(self, met: BitSet) -> Int {
-  var count = 0
+// How many languages a list covers by meeting these demands, and how many letters it draws.
+pub fn Demands.worth(self, met: BitSet) -> (Int, Int) {
+  var covered = 0
   for at, language in @languages {
-    is_covered = if language.has_lone_mark {
-      met.has(@letters.size + at)
-    } else {
-      met.has_all(language.letters)
+    if met.has_all(language.letters)
+        and (not language.has_lone_mark or met.has(@letters.size + at)) {
+      covered += 1
     }
-
-    if is_covered { count += 1 }
   }
 
-  count
+  (covered, met.count_in(0, @letters.size))
 }
-
-pub fn Demands.letter_count(self, met: BitSet) -> Int { met.count_in(0, @letters.size) }

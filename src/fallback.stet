@@ -2,6 +2,7 @@
 // language's lone mark, that's the first that supports the language.
 import bitset { BitSet }
 import ./appearances { distinct, first_appearances, follows, without_repeats }
+import ./best_effort
 import ./cover { Choice }
 import ./demands { Demands, draws_somewhere, stands_for }
 import ./families { Family }
@@ -55,17 +56,26 @@ pub fn choose(
   }
 
   proof is_complete_alike(catalog, job, wanted, drawn)
-  choice = cover.choose(drawn, most, steps)
-  Choice { families: in_order(choice.families, demands, drawn, catalog), ending: choice.ending }
+  var choice = cover.choose(drawn, most, steps)
+  if choice.ending is not :shortest {
+    // Going by letters alone can find a language that takes several families. Lone marks change
+    // which letters count, so that's tried both with their rule and without it.
+    var rivals: List<List<Size>> = [choice.families]
+    if most > 1 and held != drawn { rivals.push(cover.choose(held, most, steps).families) }
+    choice.families = best_effort.choose(demands, drawn, rivals, most)
+  }
+
+  Choice { ..choice, families: in_order(choice.families, demands, drawn, catalog) }
 }
 
 // The family that supports the most languages leads, so that they're set in it alone.
 fn in_order(chosen: [Size], demands: Demands, drawn: [BitSet], catalog: [Family]) -> List<Size> {
   claim is_permutation(result, chosen)
 
-  chosen.sorted_by(
-    at => (-demands.language_count(drawn[at]), -demands.letter_count(drawn[at]), catalog[at].name)
-  )
+  chosen.sorted_by(at => {
+    (languages, letters) = demands.worth(drawn[at])
+    (-languages, -letters, catalog[at].name)
+  })
 }
 
 pub data Fallback { families: List<Family> }

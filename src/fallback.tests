@@ -110,3 +110,8 @@ test "a best effort goes for the most languages, then the most letters, and then
     steps: if is_hurried { 0 } else { 1_000_000 },
   )
 }
+
+test "two families that share a language are chosen over two that each look better alone" {
+  families: List<u8> = [0b00_0111, 0b11_1000, 0b01_1001, 0b100_0000]
+  expect_a_good_effort(families, [0b11_0110, 0b1001], sample: 0b100_0000, most: 2, steps: 1_000_000)
+}
