@@ -481,6 +481,23 @@ fn advice_for(family: Str, styles: [Text]) -> Reply {
   admin().get("/families/{family}/suggestions?style={styles.join("&style=")}")
 }
 
+test "the first suggestion is the set that completes the most languages, and the reply says so" {
+  with_server(() => {
+    put_language("xa", ["ñ", "é"])
+    put_language("xb", ["ä", "ö"])
+    put_language("xc", ["ö", "ü"])
+    put_font("birch", "regular", ascii_font)
+    path = "/families/birch/suggestions?style=regular"
+    three = admin().get("{path}&max_characters=3")
+    expect three.json_at("suggestions.0")
+      == `{"characters":["U+00E4","U+00F6","U+00FC"],"completes":["xb","xc"]}`
+    expect three.text_at("search") == "best"
+
+    one = admin().get("{path}&max_characters=1")
+    expect one.json_at("suggestions") == "[]" and one.text_at("search") == "best"
+  })
+}
+
 // Lingala needs U+0301 on U+025B. Alder's regular has both, and attaches the mark to `base` alone.
 fn stock_lingala(base: Str, bold: Str) {
   put_language("ln", ["a", "\u{25b}", "\u{25b}\u{301}"])
