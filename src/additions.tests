@@ -222,6 +222,57 @@ test "a language is offered with as few characters as any set needs, if that's w
   }
 }
 
+const wide_world: List<Char> = ['a', 'b', 'c', 'd', 'e', 'f', 'g']
+
+type Wide = Size where it < 7
+
+// A letter is one character, and may have an equivalent of two.
+data WideLetter { written: Wide, other: (Wide, Wide)? }
+
+fn WideLetter.letter(self) -> Letter {
+  others: List<Text> = if @other is some((a, b)) { ["{wide_world[a]}{wide_world[b]}"] } else { [] }
+  letter("{wide_world[@written]}", others)
+}
+
+// How many languages the best set completes, and how many characters it has, by trying every set.
+fn best_of_all(faces: [Text], alphabets: [Alphabet], most: Size) -> (Int, Int) {
+  var best = (0, 0)
+  already = supported_count(faces, "", alphabets)
+  for bits in 0..1 << wide_world.size {
+    added =
+      List.filled_by(7, at => at).filter(at => ((bits >> at) & 1) == 1).map(at => wide_world[at])
+    if added.size > most { continue }
+
+    count = supported_count(faces, Text.from_chars(added), alphabets) - already
+    if (count, -added.size) > (best.0, -best.1) { best = (count, added.size) }
+  }
+
+  best
+}
+
+fn supported_count(faces: [Text], added: Str, alphabets: [Alphabet]) -> Int {
+  redrawn_family = family("alder", faces.map(characters => font("{characters}{added}")))
+  alphabets.count(each_one => redrawn_family.supports(each_one.letters))
+}
+
+test "no set completes more languages than the first suggestion, or as many with fewer" (
+  has: [Wide?; 2],
+  picks: [[WideLetter; 2]; 6],
+  most: Limit,
+) {
+  set_time_limit(120s)
+  faces = has.map(own => if own is some(at) { "z{wide_world[at]}" } else { "z" })
+  alphabets = List.filled_by(6, at => Alphabet {
+    tag: name("l{at}"),
+    letters: picks[at].map(pick => pick.letter()),
+  })
+
+  additions =
+    rank(family("alder", faces.map(characters => font(characters))), alphabets, most, limit: 1)
+  expect (additions.first().map(first => (first.completes.size, first.characters.size)) else (0, 0))
+    == best_of_all(faces, alphabets, most)
+}
+
 fn gained(drafts: [Draft], added: [Char], alphabets: [Alphabet]) -> List<Name> {
   (before, after) = (drafted(drafts), drafted(drafts, added))
   alphabets
