@@ -1,7 +1,6 @@
 # Notes
 
 ## Open questions
-- **Should the first suggestion be the very best?** Today a set for several languages is a best effort, and the reply doesn't say so. With 49 real alphabets, a better set existed for 45 of 210 questions, at worst one that completes 20 languages in place of 14. The alternative is an exact search with a limit of work, and a `search` field like a recommendation's.
 - **Should an equivalent apply when more marks follow it?** Today only a whole letter is respelled. If U+0958 may be क + U+093C, a font that draws it that way is still said to lack U+0958 in a sample where a vowel sign follows it.
 - **Is a variation selector a mark that has to be attached?** Today it is, since it's in category M. So a font that has U+2764 and U+FE0F only draws ❤️ once staff record that pair as an attachment.
 
@@ -14,6 +13,7 @@
 6. Only foundry staff change fonts, and only specialists and staff change languages.
 7. The kind of line break in my sample never changes the answer.
 8. If I'm told that a list covers a language with lone marks, one of its families has all of that language, in every style that I asked for.
+9. If I'm told that a suggestion is the best, no set within my limit completes more languages.
 
 ## Other rules
 - One language may be split among the families of a fallback list, letter by letter. Each letter still comes from one family in every requested style, so that bold matches regular.
@@ -36,7 +36,7 @@
 - For a suggestion, first appearance goes by the languages that it completes, in order of tag, each in the order of all its letters. A letter is read as its written spelling and then its equivalents, in the order recorded.
 - A fallback list leaves a character missing if it's in an undrawn letter, and none of the list's families has it in every style. So a letter can be undrawn with no character missing.
 - A fallback list leads with the family that supports the most of the languages, and then goes by the most letters, and by name. Covering families are in order of name.
-- Suggestions that complete as many languages go by the fewest characters, and no set is listed twice. Samples and answers aren't saved.
+- Suggestions that complete as many languages go by the fewest characters, and no set is listed twice. The same question of the same catalog gets the same reply. Samples and answers aren't saved.
 - An unknown language gets 422, and so does a recommendation for over 30,000 different letters.
 - A request has up to 20 styles, 100 languages and 100 samples, in 64 KiB. A font or a language is sent in up to 1 MiB. A language has up to 20,000 letters, a spelling 32 characters, and a group of equivalents 8 spellings.
 - The catalog holds up to 10,000 fonts in 64 MiB, and 2,000 languages in 4 MiB. A write past that gets 409.

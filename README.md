@@ -54,6 +54,10 @@ A request has `styles`, and `languages` or `samples` or both. In a recommendatio
 
 A best effort goes first for the most requested languages covered, and then for the most different letters drawn. With room for one family it's exactly the best, with ties going by name. With more room, it covers at least as many languages as any one family supports, and as a list chosen by letters alone would.
 
+Suggestions have a `search` too, which is about the first one:
+- `best`: no set within `max_characters` completes more languages, and no smaller set completes as many. If none is offered, no such set completes any.
+- `cut_short`: the search reached its limit of work, so a better set may exist.
+
 ### Marks that a language lists alone
 A language may list a mark with no base, as Hindi does its vowel signs. A fallback list only covers such a language if one of its families supports it alone. Otherwise those marks are `missing` letters.
 
@@ -85,7 +89,8 @@ The proofs begin with a request, fonts and languages that have been read, and en
 
 **Suggestions**
 - Drawing a suggestion's characters in the styles that lack them gains just the languages that it names, which are at least one, and loses none. Leaving out any character gains fewer (5). This supposes that each new character comes with its attachments, and that no other attachment changes.
-- Its characters come once each, in order of first appearance (3).
+- Its characters come once each, in order of first appearance (3), and are within `max_characters`.
+- When `search` is `best`, no set within `max_characters` gains more languages than the first suggestion, and no smaller set gains as many. If there's no suggestion, no such set gains any (9).
 - `supported` has just the languages that the family supports. Each entry of `unsupported` is a language that it doesn't, with what a check would find missing.
 
 **Roles**
@@ -97,7 +102,8 @@ The proofs begin with a request, fonts and languages that have been read, and en
 - Which samples are refused, whatever their line breaks. Also where a letter ends when no mark decides it, as with Czech's ch or a flag.
 - `missing_styles`, the order of the families in each list of a recommendation, and the order of `unsupported`.
 - That the search for a fallback list usually ends without being cut short, and how good a best-effort list is. That's compared with every single family, and with a list chosen by letters.
-- That a language is offered with as few characters as any set needs, that each suggestion is listed once and within `max_characters`, and their ranking. Every single character is tried. The search for each language's smallest set has a limit of work, and sets for several languages are chosen by a heuristic, so a better one may exist. A `tested claim` checks that fonts can be redrawn as the proof supposes.
+- That the search for the first suggestion ends `best` on small catalogs, and on real alphabets with ten characters.
+- That a language is offered with as few characters as any set needs, that each suggestion is listed once, and their ranking. Every single character is tried. The search for each language's smallest set has a limit of work, and later suggestions for several languages are chosen by a heuristic. The first is no worse than any of those, even when it's `cut_short`. A `tested claim` checks that fonts can be redrawn as the proof supposes.
 - That a token signs in with its own role, and that no route lets another role change fonts, languages or accounts (6). That test finds the routes by itself.
 - Writers that act at once, and the limits on a request's lists, on spellings and on the catalog. That a database that's down gives 503, and a damaged row 500.
 - Time. The scripts in test/ ask large questions of a full catalog, of fonts with thousands of groups of attachments, and of languages that overlap, and each takes some seconds. One with thousands of marks, asked of thousands of fonts that all attach them, can use up its 60 s and get 500.

@@ -1,21 +1,28 @@
 // Which characters, if a designer added them to a family, would complete the most languages.
 import bitset { BitSet }
 import ./appearances { distinct, first_appearances, follows, have_same_order }
+import ./budget { Budget, OutOfSteps }
 import ./families { Family }
 import ./fonts { Font }
 import ./gains {
   draws_with, tags_gained, has_character, is_gained, is_part_of, spells_with, supports_with,
   without,
 }
+import ./goals { Ending, Goal, Outcome }
 import ./jobs { Alphabet }
 import ./letters { Letter, Spelling }
 import ./missing
 import ./names { Name }
 import ./numbering { Numbering }
+import ./ways
 
 part proofs/additions
 
 pub data Addition { characters: List<Char>, completes: List<Name> }
+pub data Ranking { additions: List<Addition>, ending: Ending }
+
+// A few seconds of searching for the very best set.
+const search_steps = 100_000_000
 
 // Drawing the characters gains just the languages that it names, and leaving any out gains fewer.
 pub spec fn keeps_promise(
@@ -36,6 +43,40 @@ pub spec fn keeps_promise(
 spec fn all_keep_promise(family: Family, alphabets: [Alphabet], additions: [Addition]) -> Bool {
   every addition in additions {
     keeps_promise(family, alphabets, addition.characters, addition.completes)
+  }
+}
+
+spec fn all_fit(additions: [Addition], most: Int) -> Bool {
+  every addition in additions { addition.characters.size <= most }
+}
+
+// No set within the limit gains over `count` languages, and none of under `size` characters gains
+// as many.
+pub spec fn is_unbeaten(
+  family: Family,
+  alphabets: [Alphabet],
+  most: Int,
+  count: Int,
+  size: Int,
+) -> Bool {
+  every rival: List<Char> {
+    if rival.size <= most {
+      tags_gained(family, rival, alphabets).size <= count
+        and if rival.size < size { tags_gained(family, rival, alphabets).size < count }
+    }
+  }
+}
+
+spec fn leads_with_best(
+  ranking: Ranking,
+  family: Family,
+  alphabets: [Alphabet],
+  most: Int,
+) -> Bool {
+  if ranking.additions.first() is some(first) {
+    is_unbeaten(family, alphabets, most, first.completes.size, first.characters.size)
+  } else {
+    is_unbeaten(family, alphabets, most, 0, 0)
   }
 }
 
@@ -118,23 +159,33 @@ pub spec fn text_of(alphabets: [Alphabet], tags: [Name]) -> [Char] {
 // Returns up to `limit` sets of up to `most` characters that each complete a language, best first.
 // A set's characters are in order of first appearance in the languages that it completes, which
 // keep the order of `alphabets`.
-pub fn rank(family: Family, alphabets: [Alphabet], most: Size, limit: Size) -> List<Addition> {
-  claim all_keep_promise(family, alphabets, result)
-  claim every addition in result {
+pub fn rank(
+  family: Family,
+  alphabets: [Alphabet],
+  most: Size,
+  limit: Size,
+  steps: Size = search_steps,
+) -> Ranking {
+  require limit >= 1
+  claim all_keep_promise(family, alphabets, result.additions)
+  claim every addition in result.additions {
     follows(addition.characters, text_of(alphabets, addition.completes))
   }
 
-  claim result.size <= limit
+  claim result.additions.size <= limit and all_fit(result.additions, most)
+  claim if result.ending is :best { leads_with_best(result, family, alphabets, most) }
 
   // A character may first appear in a letter that the family already draws.
   repertoires = alphabets.map(alphabet => repertoire(alphabet))
   open = incomplete(family, alphabets)
-  found = search(family, open, most)
-  found.first_items(limit).map(addition => {
+  found = search(family, open, most, steps)
+  additions = found.additions.first_items(limit).map(addition => {
     characters = in_order(addition, alphabets, repertoires)
     proof promise_carries_over(family, open, alphabets, addition, characters)
     Addition { ..addition, characters }
   })
+
+  Ranking { additions, ending: found.ending }
 }
 
 // Each of the language's characters, once, in order of first appearance.
@@ -157,6 +208,7 @@ fn in_order(addition: Addition, alphabets: [Alphabet], repertoires: [List<Char>]
   }
 
   claim puts_in_order(result, addition.characters, text_of(alphabets, addition.completes))
+  claim result.size <= addition.characters.size
 
   named = Set.of(addition.completes)
   var text = List<Char>()
@@ -178,38 +230,79 @@ fn in_order(addition: Addition, alphabets: [Alphabet], repertoires: [List<Char>]
 
   ordered = first_appearances(text, Set.of(addition.characters))
   proof appearances.follows_either(ordered, text, text_of(alphabets, addition.completes))
+  proof pigeonhole(ordered, one => one, addition.characters)
   ordered
 }
 
-// Finding the very best is NP-hard, so this tries each single character, what each language lacks,
-// the fewest characters that would complete it, and some unions of those.
-fn search(family: Family, open: [Alphabet], most: Size) -> List<Addition> {
+// The sets that are quick to find, led by a better one if a full search finds it.
+fn search(family: Family, open: [Alphabet], most: Size, steps: Size) -> Ranking {
   proved require are_open(family, open)
-  claim all_keep_promise(family, open, result)
+  claim all_keep_promise(family, open, result.additions) and all_fit(result.additions, most)
+  claim if result.ending is :best { leads_with_best(result, family, open, most) }
 
-  candidates = open.flat_map(alphabet => candidates_for(family, alphabet.letters, most))
   numbered = Numbering.of(open)
-  var tried = Set<List<Char>>()
-  simple = best_first(
-    score(
+  var additions = quick_sets(family, open, numbered, most)
+  outcome = best_set(family, open, additions.first()?.characters else [], most, steps)
+  if cut_down(family, open, numbered, outcome.characters) is some(best)
+      and (additions.is_empty() or best.place() < additions[0].place()) {
+    additions.insert(0, best)
+  }
+
+  Ranking { additions, ending: outcome.ending }
+}
+
+fn best_set(family: Family, open: [Alphabet], start: [Char], most: Size, steps: Size) -> Outcome {
+  proved require are_open(family, open), start.size <= most
+  claim result.characters.size <= most
+  claim if result.ending is :best {
+    is_unbeaten(
       family,
       open,
-      numbered,
-      candidates.filter(characters => characters.size <= most),
-      edit tried,
+      most,
+      tags_gained(family, result.characters, open).size,
+      result.characters.size,
     )
-  )
+  }
+
+  var budget = Budget { steps }, wanted = List<Goal>()
+  for at, alphabet in open {
+    invariant every added: List<Char> {
+      if added.size <= most {
+        goals.met_count(wanted, added) == tags_gained(family, added, open[..at]).size
+      }
+    }
+
+    wanted.push(ways.to_support(family, alphabet.letters, most, edit budget) catch OutOfSteps(_) {
+      return Outcome { characters: copy start, ending: :cut_short }
+    })
+  }
+
+  goals.improve(wanted, start, most, edit budget)
+}
+
+// Tries each single character, what each language lacks, the fewest characters that would complete
+// it, and some unions of those.
+fn quick_sets(family: Family, open: [Alphabet], numbered: Numbering, most: Size) -> List<Addition> {
+  proved require are_open(family, open), numbered.is_of(open)
+  claim all_keep_promise(family, open, result) and all_fit(result, most)
+
+  candidates = open.flat_map(alphabet => candidates_for(family, alphabet.letters, most))
+  var tried = Set<List<Char>>()
+  simple = best_first(score(family, open, numbered, candidates, most, edit tried))
   best = simple.first() else return []
 
   grown = unions([], simple, most) + unions(best.characters, simple, most)
-  best_first(simple + score(family, open, numbered, grown, edit tried))
+  best_first(simple + score(family, open, numbered, grown, most, edit tried))
 }
 
 fn best_first(additions: [Addition]) -> List<Addition> {
   claim is_permutation(result, additions)
 
-  additions.sorted_by(addition => (-addition.completes.size, addition.characters.size))
+  additions.sorted_by(addition => addition.place())
 }
+
+// The better of two has the lower place.
+fn Addition.place(self) -> (Int, Int) { (-@completes.size, @characters.size) }
 
 fn candidates_for(family: Family, undrawn: [Letter], most: Size) -> List<List<Char>> {
   // A character that's enough by itself has to be in some spelling of the first letter.
@@ -297,35 +390,49 @@ fn unions(start: [Char], additions: [Addition], most: Size) -> List<List<Char>> 
   }
 }
 
-// Cuts each candidate down to the characters that it needs. Leaves out those that complete nothing,
-// and those that were already tried.
+// Cuts each candidate down. Leaves out those that are too large, those that complete nothing, and
+// those that were already tried.
 fn score(
   family: Family,
   open: [Alphabet],
   numbered: Numbering,
   candidates: [List<Char>],
+  most: Size,
   edit tried: Set<List<Char>>,
 ) -> List<Addition> {
   proved require are_open(family, open), numbered.is_of(open)
-  claim all_keep_promise(family, open, result)
+  claim all_keep_promise(family, open, result) and all_fit(result, most)
 
   var additions = List<Addition>()
   for candidate in candidates {
-    if not tried.add(candidate.sorted()) { continue }
+    if candidate.size > most or not tried.add(candidate.sorted()) { continue }
 
-    completed = completed_by(family, open, numbered, candidate)
-    if completed.is_empty() { continue }
-
-    wanted = numbered.letters_of(completed)
-    characters = needed(family, wanted, candidate)
-    if characters.size == candidate.size or tried.add(characters.sorted()) {
-      completes = completed.map(at => open[at].tag)
-      proof cut_down_keeps_promise(family, open, candidate, wanted, characters)
-      additions.push(Addition { characters, completes })
+    addition = cut_down(family, open, numbered, candidate) else continue
+    if addition.characters.size == candidate.size or tried.add(addition.characters.sorted()) {
+      additions.push(addition)
     }
   }
 
   additions
+}
+
+// Returns the candidate with only the characters that it needs, or none if it completes nothing.
+fn cut_down(family: Family, open: [Alphabet], numbered: Numbering, candidate: [Char]) -> Addition? {
+  proved require are_open(family, open), numbered.is_of(open)
+  claim (result is none) == tags_gained(family, candidate, open).is_empty()
+  claim if result is some(addition) {
+    keeps_promise(family, open, addition.characters, addition.completes)
+      and addition.completes == tags_gained(family, candidate, open)
+      and addition.characters.size <= candidate.size
+  }
+
+  completed = completed_by(family, open, numbered, candidate)
+  if completed.is_empty() { return none }
+
+  wanted = numbered.letters_of(completed)
+  characters = needed(family, wanted, candidate)
+  proof cut_down_keeps_promise(family, open, candidate, wanted, characters)
+  Addition { characters, completes: completed.map(at => open[at].tag) }
 }
 
 spec fn are_gained(positions: [Size], family: Family, added: [Char], open: [Alphabet]) -> Bool {
@@ -397,6 +504,7 @@ fn needed(family: Family, wanted: [read Letter], candidate: [Char]) -> List<Char
   proved require draws_all(family, candidate, wanted)
   claim is_part_of(result, candidate) and draws_all(family, result, wanted)
   claim every character in result { is_needed(family, result, character, wanted) }
+  claim result.size <= candidate.size
 
   users = users_of(candidate, wanted)
 

@@ -9,7 +9,7 @@ fn alphabet(tag: Str, characters: Str) -> Alphabet {
 }
 
 fn ranked(faces: [Font], alphabets: [Alphabet], most: Size) -> List<Text> {
-  rank(family("alder", faces), alphabets, most, limit: 100).map(addition => {
+  rank(family("alder", faces), alphabets, most, limit: 100).additions.map(addition => {
     "{Text.from_chars(addition.characters)}: {addition.completes.map(tag => "{tag}").join(" ")}"
   })
 }
@@ -88,7 +88,8 @@ fn vietnamese() -> List<Letter> {
 test "a language is still offered when it has too many ways to be spelled to try them all" {
   // The 36 letters with a circumflex are drawn whole. The rest take 7 marks, and đ and Đ.
   unattached = family("alder", [font("aeiouyAEIOUY\u{302}")])
-  expect rank(unattached, only(vietnamese()), most: 100, limit: 1)[0].characters.size == 45
+  expect rank(unattached, only(vietnamese()), most: 100, limit: 1).additions[0].characters.size
+    == 45
 }
 
 // The model draws the characters into new fonts, and asks those what they support.
@@ -139,7 +140,7 @@ test "drawing a suggestion completes just its languages" (
   most: Limit,
 ) {
   alphabets = picked(picks)
-  additions = rank(drafted(drafts), alphabets, most, limit: 100)
+  additions = rank(drafted(drafts), alphabets, most, limit: 100).additions
   for addition in additions {
     expect 1 <= addition.characters.size <= most
     expect addition.completes == gained(drafts, addition.characters, alphabets)
@@ -158,7 +159,7 @@ test "a suggestion needs each of its characters, and is listed once" (
   most: Limit,
 ) {
   alphabets = picked(picks)
-  additions = rank(drafted(drafts), alphabets, most, limit: 100)
+  additions = rank(drafted(drafts), alphabets, most, limit: 100).additions
   for addition in additions {
     for left_out in addition.characters {
       rest = addition.characters.filter(character => character != left_out)
@@ -175,7 +176,7 @@ test "a suggestion's characters come once each, in order of first appearance" (
   most: Limit,
 ) {
   alphabets = picked(picks)
-  for addition in rank(drafted(drafts), alphabets, most, limit: 100) {
+  for addition in rank(drafted(drafts), alphabets, most, limit: 100).additions {
     var text = List<Char>()
     for language in alphabets.filter(each_one => addition.completes.has(each_one.tag)) {
       for required in language.letters {
@@ -212,7 +213,9 @@ test "a language is offered with as few characters as any set needs, if that's w
     letters: picks[at].map(((a, b)) => letter(spellings_in_world[a], [spellings_in_world[b]])),
   })
 
-  additions = rank(drafted(drafts), alphabets, most, limit: 100)
+  ranking = rank(drafted(drafts), alphabets, most, limit: 100)
+  additions = ranking.additions
+  expect ranking.ending == :best
   for language in alphabets {
     enough = each_subset()
       .filter(added => added.size <= most and gained(drafts, added, alphabets).has(language.tag))
@@ -267,10 +270,18 @@ test "no set completes more languages than the first suggestion, or as many with
     letters: picks[at].map(pick => pick.letter()),
   })
 
-  additions =
-    rank(family("alder", faces.map(characters => font(characters))), alphabets, most, limit: 1)
-  expect (additions.first().map(first => (first.completes.size, first.characters.size)) else (0, 0))
+  alder = family("alder", faces.map(characters => font(characters)))
+  ranking = rank(alder, alphabets, most, limit: 100)
+  expect ranking.ending == :best
+  expect (ranking.additions.first().map(first => (first.completes.size, first.characters.size))
+      else (0, 0))
     == best_of_all(faces, alphabets, most)
+
+  // A search that's cut short offers the quick sets, and a full one only puts a better one first.
+  quick = rank(alder, alphabets, most, limit: 100, steps: 0)
+  expect (quick.ending is :cut_short)
+    == alphabets.any(each_one => not alder.supports(each_one.letters))
+  expect ranking.additions == quick.additions or ranking.additions[1..] == quick.additions
 }
 
 fn gained(drafts: [Draft], added: [Char], alphabets: [Alphabet]) -> List<Name> {

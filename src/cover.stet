@@ -1,6 +1,7 @@
 // Finds the fewest families that draw some letters. Here both are only numbers: `drawn[family]` is
 // the set of letters that a family draws.
 import bitset { BitSet }
+import ./budget { Budget, OutOfSteps }
 
 part proofs/cover
 
@@ -49,14 +50,6 @@ spec fn needs_more_than(drawn: [BitSet], open: BitSet, room: Int) -> Bool {
 }
 
 // The problem is NP-hard, so the work is limited. A step is about one word of a set.
-type Budget { steps: Int }
-type OutOfSteps {}
-
-fn Budget.spend(edit self, steps: Int) {
-  if steps > @steps { fail OutOfSteps {} }
-  @steps -= steps
-}
-
 pub fn choose(drawn: [BitSet], most: Size, steps: Size) -> Choice {
   claim result.families.size <= most
   claim if result.ending is :shortest { is_complete(drawn, result.families) }

@@ -4,6 +4,8 @@ import ./additions
 import ./appearances { follows }
 import ./code_points { are_labels, labels }
 import ./families { Family }
+import ./gains { tags_gained }
+import ./goals { Ending }
 import ./jobs { Alphabet }
 import ./missing
 import ./names { Name }
@@ -16,6 +18,7 @@ pub data Advice is Json {
   family: Name,
   missing_styles: List<Name>,
   suggestions: List<Suggestion>,
+  search: Ending,
   supported: List<Name>,
   unsupported: List<Unsupported>,  // Those that lack the fewest characters come first.
 }
@@ -29,9 +32,32 @@ spec fn is_sound(suggestion: Suggestion, family: Family, alphabets: [Alphabet]) 
   }
 }
 
+// It completes no more languages than the first suggestion, and fewer if it's smaller.
+spec fn is_no_better(
+  rival: [Char],
+  first: Suggestion?,
+  family: Family,
+  alphabets: [Alphabet],
+) -> Bool {
+  count = tags_gained(family, rival, alphabets).size
+  offered = first else return count == 0
+  count <= offered.completes.size
+    and if rival.size < offered.characters.size { count < offered.completes.size }
+}
+
 pub fn advise(family: Family, alphabets: [Alphabet], max_characters: Size, limit: Size) -> Advice {
+  require limit >= 1
   claim every suggestion in result.suggestions { is_sound(suggestion, family, alphabets) }
   claim result.suggestions.size <= limit
+  claim every suggestion in result.suggestions { suggestion.characters.size <= max_characters }
+
+  // A designer who's told that it's the best can't do better within their limit.
+  claim every rival: List<Char> {
+    if result.search is :best and rival.size <= max_characters {
+      is_no_better(rival, result.suggestions.first(), family, alphabets)
+    }
+  }
+
   claim result.family == family.name and result.missing_styles == family.missing_styles()
   claim result.supported
     == alphabets.filter(alphabet => family.supports(alphabet.letters)).map(alphabet => alphabet.tag)
@@ -59,10 +85,11 @@ pub fn advise(family: Family, alphabets: [Alphabet], max_characters: Size, limit
   Advice {
     family: family.name,
     missing_styles: family.missing_styles(),
-    suggestions: ranked.map(addition => Suggestion {
+    suggestions: ranked.additions.map(addition => Suggestion {
       characters: labels(addition.characters),
       completes: addition.completes,
     }),
+    search: ranked.ending,
     supported,
     unsupported,
   }

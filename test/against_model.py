@@ -239,6 +239,12 @@ def compare_suggestions(name, family):
     assert offered == sorted(offered, key=lambda s: (-len(s[1]), len(s[0])))
     assert {s[0][0] for s in offered if len(s[0]) == 1} == {c for c in set(text(ALPHABETS)) if gained(c)}
 
+    pool = [c for c in sorted(set(text(ALPHABETS))) if not all(c in font for font in faces(family))]
+    count, size = max((len(gained(rival)), -n) for n in range(3) for rival in itertools.combinations(pool, n))
+    two = call("GET", f"/families/{name}/suggestions?style=regular&style=bold&max_characters=2&limit=1")[1]
+    same([(len(s["completes"]), len(s["characters"])) for s in two["suggestions"]], [(count, -size)] if count else [])
+    assert advice["search"] == two["search"] == "best"
+
     unsupported = [{"tag": tag, "missing": gaps(family, REQUIRED[tag])} for tag in sorted(set(ALPHABETS) - supported(family))]
     same(advice["supported"], sorted(supported(family)))
     same(advice["unsupported"], sorted(unsupported, key=lambda language: len(language["missing"]["characters"])))

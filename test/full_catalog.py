@@ -69,7 +69,7 @@ def ask_the_largest():
 
     styles = "".join(f"&style={style}" for style in many_styles)
     advice = ask("suggestions", "GET", f"/families/f0/suggestions?max_characters=100&limit=100{styles}")
-    assert len(advice["unsupported"]) == 2000 and len(advice["suggestions"]) == 100
+    assert len(advice["unsupported"]) == 2000 and len(advice["suggestions"]) == 100 and advice["search"] == "cut_short"
 
 
 with running():
