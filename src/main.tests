@@ -441,6 +441,30 @@ test "a soft hyphen between a letter and its mark doesn't part them" {
   })
 }
 
+test "a font that has a character and its variation selector draws them, with no attachment" {
+  with_server(() => {
+    put_characters("alder", "\u{2764}\u{fe0f}")
+    put_characters("birch", "\u{2764}")
+    put_characters("cedar", "\u{fe0f}")
+    heart = with_sample("\u{2764}\u{fe0f}")
+    expect admin().post("/families/alder/check", heart).json_at("is_covered") == "true"
+    expect admin().post("/families/birch/check", heart).json_at("missing")
+      == `{"characters":["U+FE0F"],"attachments":[]}`
+
+    answer = admin().post("/recommendations", heart)
+    expect answer.json_at("is_covered") == "true"
+    expect answer.json_at("samples.0.lines")
+      == "[[\{\"family\":\"alder\",\"text\":\"\u{2764}\u{fe0f}\"}]]"
+
+    expect admin().delete("/families/alder/fonts/regular").status() == 204
+    parted = admin().post("/recommendations", heart)
+    expect parted.json_at("is_covered") == "false" and parted.json_at("fallback") == "[]"
+
+    // A font may still record the pair as an attachment.
+    put_font("oak", "regular", accented_font.replace("U+0301", "U+FE0F"))
+  })
+}
+
 test "a sample can't be just line breaks, or have another control character" {
   with_server(() => {
     put_font("birch", "regular", ascii_font)
