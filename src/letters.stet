@@ -10,6 +10,11 @@ pub fn is_base(character: Char) -> Bool {
   not is_mark(character) and unicode.category(character) is not :format
 }
 
+// It's a mark that picks a form of its letter, and has no shape of its own to attach.
+pub fn is_variation_selector(character: Char) -> Bool {
+  Int(character) is 0x180B..=0x180D | 0x180F | 0xFE00..=0xFE0F | 0xE0100..=0xE01EF
+}
+
 pub data Attachment { base: Char, mark: Char }
 
 // The attachment that the character at `at` needs, if it's a mark and has a base before it.
@@ -49,6 +54,8 @@ pub type Spelling {
   }
   claim every pair in @attachments { @characters.has(pair.base) and @characters.has(pair.mark) }
   claim @attachments == attachments_in(@characters)
+  // So no font is ever asked to attach one, or said to lack that attachment.
+  claim every pair in @attachments { not is_variation_selector(pair.mark) }
 
 pub fn Spelling.of(characters: [Char]) -> Spelling {
   require characters.size >= 1

@@ -27,3 +27,23 @@ test "a font's marks and a letter's marks are the same characters" {
     expect is_mark(character) == code_points.marks.has(character)
   }
 }
+
+test "each variation selector is a mark, and no other mark goes without an attachment" {
+  set_time_limit(120s)
+  var unattached = List<Int>()
+  for range in code_points.marks.ranges {
+    for code in range.first..=range.last {
+      mark = Char.of(u32(code)) else panic("a mark is a character")
+      if attached("a{mark}").is_empty() { unattached.push(code) }
+    }
+  }
+
+  expect unattached
+    == [0x180B, 0x180C, 0x180D, 0x180F]
+      + List.filled_by(16, at => 0xFE00 + at)
+      + List.filled_by(240, at => 0xE0100 + at)
+}
+
+// A keycap's frame is attached to its digit, past the selector.
+expect attached("1\u{fe0f}\u{20e3}") == ["1\u{20e3}"]
+expect is_lone("\u{fe0f}") and not is_lone("\u{2764}\u{fe0f}")

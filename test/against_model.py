@@ -12,8 +12,10 @@ ALPHABETS = {
     "cs": "a á č ě ř ch", "de": "a ä ö ü ß", "el": "α ά β", "es": "a á ñ é", "fr": "a é è ç", "ln": "a ɛ ɛ\u0301 ɛ\u0302 é",
     "pl": "a ą ł ż", "pt": "a ã ç é", "ru": "ж й ё", "sv": "a å ä ö", "tr": "a ı ş ğ", "uk": "ж й ї", "vi": "a ệ ơ",
     "yo": "a ẹ ẹ\u0301 ẹ\u0300", "hi": "क म \u093f \u0902", "mr": "क ळ \u093f", "yi": "א \u05b7 \u0301 a",
+    "ja": "葛 葛\U000e0100 ®\ufe0f",
 }
 BREAKS = ["\n", "\v", "\f", "\r", "\r\n", "\x85", "\u2028", "\u2029"]
+SELECTORS = {chr(c) for c in [0x180B, 0x180C, 0x180D, 0x180F, *range(0xFE00, 0xFE10), *range(0xE0100, 0xE01F0)]}
 reached = set()  # The kinds of answer that have been compared.
 
 
@@ -34,7 +36,7 @@ REQUIRED = {tag: required(tag) for tag in ALPHABETS}
 
 def pairs(spelling):
     base = lambda at: next((c for c in reversed(spelling[:at]) if not is_mark(c)), None)
-    return [(base(at), c) for at, c in enumerate(spelling) if is_mark(c) and base(at)]
+    return [(base(at), c) for at, c in enumerate(spelling) if is_mark(c) and base(at) and c not in SELECTORS]
 
 
 def label(character):
@@ -57,7 +59,7 @@ def random_sample(draw, tags):
     """Returns what's sent, and the letters of each of its lines."""
     language = draw.choice(tags + [None, draw.choice(list(ALPHABETS))])
     spellings = [s for tag in tags for letter in REQUIRED[tag] for s in letter]
-    pieces = spellings * 4 + [" ", "\t"] * 3 + ["\u0301", "\u0323", "\U0001f600"]
+    pieces = spellings * 4 + [" ", "\t"] * 3 + ["\u0301", "\u0323", "\ufe0f", "\U0001f600"]
     lines = [draw.choice(spellings) if n == 0 else "" for n in range(draw.randint(1, 3))]
     lines = [line + "".join(draw.choices(pieces, k=draw.randint(0, 5))) for line in lines]
 
