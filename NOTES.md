@@ -2,10 +2,9 @@
 
 ## Open questions
 - **Should an equivalent apply when more marks follow it?** Today only a whole letter is respelled. If U+0958 may be क + U+093C, a font that draws it that way is still said to lack U+0958 in a sample where a vowel sign follows it.
-- **Is a variation selector a mark that has to be attached?** Today it is, since it's in category M. So a font that has U+2764 and U+FE0F only draws ❤️ once staff record that pair as an attachment.
 
 ## Rules that must always hold
-1. A letter and its attached marks always come from the same font, and that font can attach them.
+1. A letter and its attached marks always come from the same font, and that font can attach each that isn't a variation selector.
 2. A family supports a language only if every style that I asked for does.
 3. Missing characters, and a suggestion's characters, are reported as exact code points, once each, in order of first appearance.
 4. If I'm told that a fallback list covers my request, it does. If I'm told that it's the shortest, no fewer families would do.
@@ -26,6 +25,7 @@
 - A family, a style or a language is named by 1 to 64 ASCII letters, digits or hyphens, and case is ignored. A family exists for as long as it has a font.
 - A style that a family lacks draws nothing, so it's listed in `missing_styles` and every character is missing from it.
 - A mark is a character of Unicode's category M. Its base is the nearest character before it in its letter that's neither a mark nor a format character, such as a joiner. A mark with no base only has to be in the font.
+- A variation selector is any of U+180B to U+180D, U+180F, U+FE00 to U+FE0F and U+E0100 to U+E01EF. It never needs an attachment, though a font may record one. In every other way it's a mark.
 - A font's attachments may only name its own characters, with marks as `marks` and none as `bases`.
 - A font that has a letter and a mark but can't attach them lacks an attachment, and not a character.
 - Nothing is implied about case, so a specialist lists capitals too. A language can't list a letter twice, or a spelling twice among its equivalents.

@@ -72,7 +72,7 @@ The proofs begin with a request, fonts and languages that have been read, and en
 - Changing one kind of line break for another doesn't change the lines and letters that a sample is read as (7), unless that joins a CR to an LF.
 
 **Fonts and families**
-- A font has just the characters of its ranges, and the attachments of its groups. It draws a letter just when, in one of its spellings, it has each character and can attach each mark to its base (1).
+- A font has just the characters of its ranges, and the attachments of its groups. It draws a letter just when, in one of its spellings, it has each character and can attach each mark to its base (1). A variation selector needs no attachment, and none is reported missing for it.
 - A family supports a language just when every requested style is recorded and draws every letter (2).
 
 **A check**
@@ -98,7 +98,7 @@ The proofs begin with a request, fonts and languages that have been read, and en
 
 ## What's only tested
 - All that's outside those proofs: reading requests and ranges, storing and loading the catalog, the routes' passing the right rows and limits to the rules, and writing JSON. test/against_model.py compares the built server's whole replies to checks and recommendations with a plain model's, with samples, attachments, lone marks and missing styles, and does the same for what suggestions promise.
-- That a `U+` label is its character's code point, and that fonts and letters agree on which characters are marks. Both are tried on every code point.
+- That a `U+` label is its character's code point, that fonts and letters agree on which characters are marks, and which marks are variation selectors. Each is tried on every code point.
 - Which samples are refused, whatever their line breaks. Also where a letter ends when no mark decides it, as with Czech's ch or a flag.
 - `missing_styles`, the order of the families in each list of a recommendation, and the order of `unsupported`.
 - That the search for a fallback list usually ends without being cut short, and how good a best-effort list is. That's compared with every single family, and with a list chosen by letters.

@@ -17,9 +17,11 @@ pub fn is_variation_selector(character: Char) -> Bool {
 
 pub data Attachment { base: Char, mark: Char }
 
-// The attachment that the character at `at` needs, if it's a mark and has a base before it.
+// The attachment that the character at `at` needs, if it's a mark and has a base before it. A
+// variation selector needs none.
 pub spec fn attachment_at(characters: [Char], at: Int) -> Attachment? {
   if not (0 <= at < characters.size and is_mark(characters[at])) { return none }
+  if is_variation_selector(characters[at]) { return none }
   Attachment { base: try last_base(characters[..at]), mark: characters[at] }
 }
 
@@ -67,7 +69,7 @@ pub fn Spelling.of(characters: [Char]) -> Spelling {
 
     if is_base(character) {
       latest = character
-    } else if is_mark(character) and latest is some(base) {
+    } else if is_mark(character) and not is_variation_selector(character) and latest is some(base) {
       attachments.push(Attachment { base, mark: character })
     }
   }

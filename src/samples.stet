@@ -50,7 +50,7 @@ pub data Sample { lines: List<List<Letter>> }
 
 spec fn has_each_base(characters: [Char]) -> Bool {
   every at, character in characters {
-    if is_mark(character) { letters.attachment_at(characters, at) is not none }
+    if is_mark(character) { letters.last_base(characters[..at]) is not none }
   }
 }
 
