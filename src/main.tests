@@ -465,6 +465,19 @@ test "a font that has a character and its variation selector draws them, with no
   })
 }
 
+test "a recommendation's samples may have 8,000 marks, and a check's any number" {
+  set_time_limit(120s)
+  with_server(() => {
+    put_characters("alder", "a\u{301}")
+    (most, over) =
+      (with_sample("a" + "\u{301}".repeat(8_000)), with_sample("a" + "\u{301}".repeat(8_001)))
+    expect admin().post("/recommendations", most).status() == 200
+    expect admin().post("/recommendations", over).status() == 422
+    expect admin().post("/families/alder/check", over).status() == 200
+    expect admin().post("/recommendations", with_sample("a\u{301}".repeat(9_000))).status() == 200
+  })
+}
+
 test "a sample can't be just line breaks, or have another control character" {
   with_server(() => {
     put_font("birch", "regular", ascii_font)
