@@ -7,7 +7,7 @@ import ./cover { Ending }
 import ./fallback { Fallback }
 import ./families { Family }
 import ./jobs { Alphabet, Job }
-import ./letters { Letter }
+import ./letters { Letter, is_mark }
 import ./names { Name }
 import ./runs { Setting }
 
@@ -97,6 +97,12 @@ spec fn tells_of(told: Recommendation, list: Fallback, job: Job) -> Bool {
     and every at, sample in job.samples { runs.sets_sample(told.samples[at], list, sample) }
 }
 
+// A letter's marks count as it's written, and once however often it's used.
+spec fn marks_in_samples(job: Job) -> Int {
+  appearances.without_repeats(job.in_samples().map(letter => letter.written.characters))
+    .sum(characters => characters.count(character => is_mark(character)))
+}
+
 pub fn recommend(catalog: [Family], job: Job, most: Size) -> Recommendation {
   // A customer who's told that the list is enough can set every letter with it.
   claim if succeeds and result.is_covered {
@@ -123,7 +129,8 @@ pub fn recommend(catalog: [Family], job: Job, most: Size) -> Recommendation {
     }
   }
 
-  claim fails == (appearances.without_repeats(job.letters()).size > 30_000)
+  claim fails
+    == (appearances.without_repeats(job.letters()).size > 30_000 or marks_in_samples(job) > 8_000)
   claim if succeeds {
     result.covering_families == enough_alone(catalog, job.letters())
   }
