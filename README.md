@@ -80,7 +80,7 @@ The proofs begin with a request, fonts and languages that have been read, and en
 - Each `missing` has just the characters and attachments that some style lacks in a letter that it can't draw, once each, in order of first appearance (3). The request's is empty just when it's covered.
 
 **A recommendation**
-- It's made for any request of up to 30,000 different letters. `covering_families` has just the families that draw every letter.
+- It's made just when the request has up to 30,000 different letters, and its samples' different letters have up to 8,000 marks. `covering_families` has just the families that draw every letter.
 - The fallback list is within the limit, and the reply says that it covers the request, or a language or a sample, just when it does (4).
 - If it says that a language with lone marks is covered, one of the list's families supports that language (8). Throughout, a language's lone mark is only drawn by such a family.
 - `shortest` and `over_limit` are true of it (4). Unless the search was cut short, the request is covered whenever a list within the limit could cover it.

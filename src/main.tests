@@ -478,6 +478,27 @@ test "a recommendation's samples may have 8,000 marks, and a check's any number"
   })
 }
 
+test "the limit on marks leaves out the requested languages, and the samples' equivalents" {
+  set_time_limit(120s)
+  with_server(() => {
+    put_characters("alder", "a\u{301}")
+    put_language("xx", numbered("a", 400).map(base => base + "\u{301}".repeat(25)))
+    expect admin().put("/languages/fr", french).status() == 204
+    stack = "a" + "\u{301}".repeat(8_000)
+    body = """
+      \{"styles":["regular"],"languages":["xx"],
+        "samples":[\{"text":"{stack}"},\{"text":"é{stack}","language":"fr"}]}
+      """
+    expect admin().post("/recommendations", body).status() == 200
+
+    // A mark with no base counts, and so does a variation selector.
+    for more in ["\u{301}", "a\u{fe0f}"] {
+      expect admin().post("/recommendations", body.replace("é", more)).text_at("code")
+        == "too_many_marks"
+    }
+  })
+}
+
 test "a sample can't be just line breaks, or have another control character" {
   with_server(() => {
     put_font("birch", "regular", ascii_font)

@@ -14,6 +14,9 @@ import ./runs { Setting }
 // Each is tried in every font. Chinese, Japanese and Korean together need about 22,000.
 const max_different_letters = 30_000
 
+// So is each of their marks, and a sample's letter may have any number of those.
+const max_sample_marks = 8_000
+
 pub data LanguageCover is Json {
   tag: Name,
   is_covered: Bool,
@@ -103,6 +106,13 @@ spec fn marks_in_samples(job: Job) -> Int {
     .sum(characters => characters.count(character => is_mark(character)))
 }
 
+fn count_marks(job: Job) -> Int {
+  claim result == marks_in_samples(job)
+
+  spellings = distinct(job.sample_letters().map(letter => letter.written.characters))
+  spellings.sum(characters => characters.count(character => is_mark(character)))
+}
+
 pub fn recommend(catalog: [Family], job: Job, most: Size) -> Recommendation {
   // A customer who's told that the list is enough can set every letter with it.
   claim if succeeds and result.is_covered {
@@ -170,6 +180,14 @@ pub fn recommend(catalog: [Family], job: Job, most: Size) -> Recommendation {
       422,
       "Ask for up to {max_different_letters} different letters.",
       code: "too_many_letters",
+    )
+  }
+
+  if count_marks(job) > max_sample_marks {
+    fail error.new(
+      422,
+      "The samples' different letters may have up to {max_sample_marks} marks in all.",
+      code: "too_many_marks",
     )
   }
 
