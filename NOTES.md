@@ -1,7 +1,8 @@
 # Notes
 
 ## Open questions
-- **Should an equivalent apply when more marks follow it?** Today only a whole letter is respelled. If U+0958 may be क + U+093C, a font that draws it that way is still said to lack U+0958 in a sample where a vowel sign follows it.
+- **Should a language with lone marks be set wholly in the family that supports it?** Today only its lone marks are, and its other letters go to the first family that draws them. So `drawn_by` may name one family for Hindi's consonants and another for its signs. That second family can set all of it, and is named in `supported_by`.
+- **Should the marks of the requested languages be limited too?** Today only a sample's are. Languages with hundreds of thousands of marks, asked of thousands of fonts that attach them all, could use up a question's 60 s.
 
 ## Rules that must always hold
 1. A letter and its attached marks always come from the same font, and that font can attach each that isn't a variation selector.
@@ -19,6 +20,7 @@
 - A lone mark is a letter in a language's list whose written spelling has a mark with no base. In a recommendation, a family draws it for that language only if it supports the whole language. `missing`, `search`, `drawn_by` and the list's order go by that. Samples, checks and suggestions take it as any other letter.
 - A lone mark that several languages list is one letter. It counts for a list that draws it for any of them, or for a sample, and it's missing if it's undrawn for any.
 - Unicode's own equivalence isn't used. "é" and "e" + U+0301 are the same letter only in a language whose specialist says so. A sample uses the equivalents of the one language that it names, so Romanian's ş for ș never reaches a Turkish text.
+- An equivalent respells only a whole letter, so a specialist lists any longer spelling. If U+0958 may be क + U+093C, that says nothing of U+0958 with a vowel sign after it.
 - The characters that are reported as missing are those of the spelling that was written, in the language's letters or in the sample.
 - A second mark attaches to the letter, like the first. Attaching a mark to a mark isn't recorded.
 - A designer draws a suggested character only in the requested styles that lack it, and only there does it come with its attachments: a new mark is attached to the letters that need it, and a new letter takes its marks. A style that already has it gains nothing, and an attachment that's lacking there shows under `unsupported`.

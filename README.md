@@ -106,7 +106,7 @@ The proofs begin with a request, fonts and languages that have been read, and en
 - That a language is offered with as few characters as any set needs, that each suggestion is listed once, and their ranking. Every single character is tried. The search for each language's smallest set has a limit of work, and later suggestions for several languages are chosen by a heuristic. The first is no worse than any of those, even when it's `cut_short`. A `tested claim` checks that fonts can be redrawn as the proof supposes.
 - That a token signs in with its own role, and that no route lets another role change fonts, languages or accounts (6). That test finds the routes by itself.
 - Writers that act at once, and the limits on a request's lists, on spellings and on the catalog. That a database that's down gives 503, and a damaged row 500.
-- Time. The scripts in test/ ask large questions of a full catalog, of fonts with thousands of groups of attachments, and of languages that overlap, and each takes some seconds. One with thousands of marks, asked of thousands of fonts that all attach them, can use up its 60 s and get 500.
+- Time. The scripts in test/ ask large questions of a full catalog, of fonts with thousands of groups of attachments, of languages that overlap, and of samples with the most marks allowed, and each takes some seconds. The marks of the requested languages have no limit of their own, so a question with very many of those could use up its 60 s and get 500.
 
 ## What's checked at run time
 The sizes and forms of what's sent, a font's and a language's flaws, the caller's role and the catalog's quotas are checked on every request that they apply to. A stored font or language that can't be read fails the request with 500. The 503 after a 30 s wait has no test.
