@@ -64,8 +64,6 @@ pub fn improve(goals: [Goal], start: [Char], most: Size, edit budget: Budget) ->
 
   var characters = copy start
   loop {
-    invariant characters.size <= most
-
     better = reach(goals, most, count_met(goals, characters) + 1, edit budget) catch OutOfSteps(_) {
       return Outcome { characters, ending: :cut_short }
     }
@@ -106,11 +104,12 @@ fn reach(take goals: List<Goal>, room: Size, target: Int, edit budget: Budget) -
 
   spec open = goals
   loop {
-    invariant are_open(goals)
     invariant every added: List<Char> { met_count(goals, added) <= met_count(open, added) }
     invariant if is_out_of_reach(goals, room, needed) { is_out_of_reach(open, room, needed) }
 
     budget.spend(goals.sum(goal => goal.size()))
+
+    // If even the heaviest characters that fit weigh less than the goals needed, no set will do.
     weights = weigh(goals)
     limit = heaviest_total(weights, room)
     proof too_light(goals, weights, limit, room, needed)
@@ -158,13 +157,7 @@ fn once_drawn(goals: [Goal], character: Char, room: Size) -> List<Goal> {
   }
 
   var left = List<Goal>()
-  for at, goal in goals {
-    invariant every added: List<Char> {
-      if added.size <= room {
-        met_count(left, added) == met_count(goals[..at], [character] + added)
-      }
-    }
-
+  for goal in goals {
     rest = goal.once_drawn(character, room)
     if not rest.ways.is_empty() { left.push(rest) }
   }
@@ -232,6 +225,7 @@ fn weigh(goals: [Goal]) -> Map<Char, Size> {
 
   var weights = Map<Char, Size>()
   for at, goal in goals {
+    // Characters that meet a goal have all the shares of one of its ways, which make a whole.
     invariant are_enough(weights, goals[..at])
 
     spec before = weights

@@ -210,7 +210,6 @@ pub fn recommend(catalog: [Family], job: Job, most: Size) -> Recommendation {
     samples: job.samples.map(sample => runs.set(list, sample)),
   }
 
-  prove tells_of(told, list, job)
   told
 }
 
@@ -257,7 +256,6 @@ fn drawing(list: Fallback, alphabet: Alphabet) -> List<Name> {
   }
 
   names = positions.map(at => list.families[at].name)
-  prove every at in positions { names.has(list.families[at].name) }
   prove every letter in alphabet.letters {
     if list.family_in(alphabet, letter) is some(at) { positions.has(at) }
   }

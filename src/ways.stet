@@ -16,13 +16,7 @@ pub fn to_support(family: Family, wanted: [Letter], most: Size, edit budget: Bud
   }
 
   var goal = Goal { ways: [Set()] }
-  for at, letter in wanted {
-    invariant every added: List<Char> {
-      if added.size <= most {
-        goal.is_met(added) == supports_with(family, added, wanted[..at])
-      }
-    }
-
+  for letter in wanted {
     if goal.ways.is_empty() { break }
     require_letter(edit goal, family, letter, most, edit budget)
   }
@@ -44,16 +38,7 @@ fn require_letter(
     }
   }
 
-  spec before = goal
-  for at, face in family.faces {
-    invariant every added: List<Char> {
-      if added.size <= most {
-        goal.is_met(added)
-          == (before.is_met(added)
-            and every done in family.faces[..at] { spells_any(done.font, added, letter) })
-      }
-    }
-
+  for face in family.faces {
     require_too(edit goal, to_draw(face.font, letter), most, edit budget)
   }
 }
@@ -135,9 +120,6 @@ fn add_unions(edit ways: List<Set<Char>>, way: Set<Char>, other: Goal, most: Siz
 
     union = way.union(more)
     proof goals.needs_its_size(union)
-    prove every added: List<Char> {
-      is_within(union, added) == (is_within(way, added) and is_within(more, added))
-    }
 
     if union.size <= most { ways.push(union) }
   }

@@ -58,12 +58,6 @@ proof fn has_its_numbers(
   require stand_for(drawn, catalog, job, letters), draw_all_they_can(catalog, list, job)
   claim cover.is_complete(drawn, list)
 
-  prove every alphabet in job.alphabets {
-    if alphabet.has_lone_mark() and catalog.any(family => family.supports(alphabet.letters)) {
-      any at in list { at < catalog.size and catalog[at].supports(alphabet.letters) }
-    }
-  }
-
   prove every number: Int {
     if drawn.any(met => met.has(number)) {
       any at in list { cover.draws(drawn, at, number) }

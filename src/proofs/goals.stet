@@ -20,7 +20,6 @@ proof fn part_weighs_less(few: [Char], many: [Char], weight: fn(Char) -> Int) {
   if few.last() is some(last) {
     spec before = few[..few.size - 1]
     if many.find(last) is some(at) {
-      sum_without(many, at, weight)
       part_weighs_less(before, many.without(at), weight)
     } else {
       part_weighs_less(before, many, weight)
@@ -65,19 +64,10 @@ proof fn one_more_goal(
     met_count(done + [goal], added) * whole <= total_weight(after, added)
   } by {
     weights_add(before, shares, after, added)
-    prove total_weight(shares, added) >= 0
     if goal.ways.first_where(way => is_within(way, added)) is some(way) {
       weighs_a_whole(way, shares, added)
     }
   }
-}
-
-proof fn under_the_floor(weights: Map<Char, Size>, added: [Char], floor: Int) {
-  claim total_weight(weights, added)
-    <= added.size * floor + added.sum(one => excess(weights, one, floor))
-  decreases added.size
-
-  if not added.is_empty() { under_the_floor(weights, added[..added.size - 1], floor) }
 }
 
 proof fn floor_limits(weights: Map<Char, Size>, room: Int, floor: Int) {
@@ -92,9 +82,7 @@ proof fn floor_limits(weights: Map<Char, Size>, room: Int, floor: Int) {
       total_weight(weights, added) <= limit
     }
   } by {
-    under_the_floor(weights, added, floor)
     part_weighs_less(added, weights.keys(), one => excess(weights, one, floor))
-    prove added.size * floor <= room * floor
   }
 }
 
@@ -114,8 +102,6 @@ proof fn count_apart(goals: [Goal], added: [Char]) {
 proof fn meet_alike(goals: [Goal], a: [Char], b: [Char]) {
   require every one: Char { a.has(one) == b.has(one) }
   claim met_count(goals, a) == met_count(goals, b)
-
-  count_same(goals, goal => goal.is_met(a), goal => goal.is_met(b))
 }
 
 proof fn too_light(goals: [Goal], weights: Map<Char, Size>, limit: Int, room: Int, needed: Int) {
