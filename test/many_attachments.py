@@ -36,13 +36,16 @@ with running():
     assert call("PUT", "/languages/xx", {"name": "X", "letters": letters})[0] == 204
 
     request = {"styles": STYLES, "samples": [{"text": "".join(letters)}]}
+
+    # A recommendation's samples may only have 8,000 marks, so it asks for the rest by their language.
+    within_limit = {"styles": STYLES, "languages": ["xx"], "samples": [{"text": "".join(letters[-8_000:])}]}
     query = "&".join(f"style={style}" for style in STYLES)
     missing = {"characters": [], "attachments": [dict(zip(["base", "mark"], labels(pair))) for pair in floating]}
     for how, groups in groupings(draw, set(every_pair) - set(floating)):
         record(groups)
         assert ask(f"check, {how}", "POST", "/families/alder/check", request)["missing"] == missing
 
-        answer = ask(f"recommendation, {how}", "POST", "/recommendations", request)
+        answer = ask(f"recommendation, {how}", "POST", "/recommendations", within_limit)
         assert answer["missing"] == {"letters": [labels(pair) for pair in floating], "characters": []}
 
         advice = ask(f"suggestions, {how}", "GET", f"/families/alder/suggestions?{query}")
