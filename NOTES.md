@@ -1,24 +1,27 @@
 # Notes
 
 ## Open questions
-- **Should a language with lone marks be set wholly in the family that supports it?** Today only its lone marks are, and its other letters go to the first family that draws them. So `drawn_by` may name one family for Hindi's consonants and another for its signs. That second family can set all of it, and is named in `supported_by`.
-- **Should the marks of the requested languages be limited too?** Today only a sample's are. Languages with hundreds of thousands of marks, asked of thousands of fonts that attach them all, could use up a question's 60 s.
+- **Should a soft hyphen or an apostrophe end a word?** Today it does, since it's in neither of Unicode's categories L and M. So the two halves of "l'été", or of a word with a soft hyphen in it, may be set in different families.
 
 ## Rules that must always hold
 1. A letter and its attached marks always come from the same font, and that font can attach each that isn't a variation selector.
 2. A family supports a language only if every style that I asked for does.
 3. Missing characters, and a suggestion's characters, are reported as exact code points, once each, in order of first appearance.
-4. If I'm told that a fallback list covers my request, it does. If I'm told that it's the shortest, no fewer families would do.
+4. If I'm told that a fallback list covers my request, it does. If I'm told that it's the shortest, no fewer families would do, in a list that has all of my leads.
 5. If I draw a suggestion's characters in the styles that lack them, I gain exactly the languages that it named, and I needed every one of those characters.
 6. Only foundry staff change fonts, and only specialists and staff change languages.
 7. The kind of line break in my sample never changes the answer.
 8. If I'm told that a list covers a language with lone marks, one of its families has all of that language, in every style that I asked for.
 9. If I'm told that a suggestion is the best, no set within my limit completes more languages.
+10. If I ask to keep languages whole and am told that I'm covered, each has one listed family that draws all of it, in every style that I asked for.
+11. A word in my sample is never split between families if one in my list can draw all of it.
+12. My leads always begin the list, and a family that I exclude is nowhere in the reply.
 
 ## Other rules
-- One language may be split among the families of a fallback list, letter by letter. Each letter still comes from one family in every requested style, so that bold matches regular.
+- A language is set wholly in the first listed family that supports it. If none does, it may be split among the list's families, letter by letter. Each letter still comes from one family in every requested style, so that bold matches regular.
 - A lone mark is a letter in a language's list whose written spelling has a mark with no base. In a recommendation, a family draws it for that language only if it supports the whole language. `missing`, `search`, `drawn_by` and the list's order go by that. Samples, checks and suggestions take it as any other letter.
-- A lone mark that several languages list is one letter. It counts for a list that draws it for any of them, or for a sample, and it's missing if it's undrawn for any.
+- With `keep_whole`, every letter of a requested language is drawn as a lone mark is. Samples still count letter by letter, even in a requested language.
+- A letter that several languages list is one letter. It counts for a list that draws it for any of them, or for a sample, and it's missing if it's undrawn for any.
 - Unicode's own equivalence isn't used. "é" and "e" + U+0301 are the same letter only in a language whose specialist says so. A sample uses the equivalents of the one language that it names, so Romanian's ş for ș never reaches a Turkish text.
 - An equivalent respells only a whole letter, so a specialist lists any longer spelling. If U+0958 may be क + U+093C, that says nothing of U+0958 with a vowel sign after it.
 - The characters that are reported as missing are those of the spelling that was written, in the language's letters or in the sample.
@@ -37,10 +40,15 @@
 - First appearance goes by the request: its languages in order, each in the order of its letters, and then its samples.
 - For a suggestion, first appearance goes by the languages that it completes, in order of tag, each in the order of all its letters. A letter is read as its written spelling and then its equivalents, in the order recorded.
 - A fallback list leaves a character missing if it's in an undrawn letter, and none of the list's families has it in every style. So a letter can be undrawn with no character missing.
-- A fallback list leads with the family that supports the most of the languages, and then goes by the most letters, and by name. Covering families are in order of name.
+- A fallback list begins with the leads, in the order given, even if they draw nothing. The rest go by the most languages supported, then by the most letters, and by name, whatever the leads draw. Covering families are in order of name.
+- A language's `nearest` goes by the letters that a family draws in every style, as a check judges them, so neither lone marks nor `keep_whole` change the count. Ties go by the list's order, with unlisted families last, and then by name.
+- A sample tries the first listed family that supports the language that it names, requested or not, and then the others in the list's order. That never changes which families are chosen.
+- A word is a longest stretch of a line's letters that each begin, as written, with a character of Unicode's category L or M. It goes whole to the first family tried that draws all of it. Any other letter goes to the first tried that draws it.
+- A sample's respellings come once for each letter, family and style. They go by where the letter is first set in that family, and then by the request's order of styles.
 - Suggestions that complete as many languages go by the fewest characters, and no set is listed twice. The same question of the same catalog gets the same reply. Samples and answers aren't saved.
 - An unknown language gets 422, and so does a recommendation for over 30,000 different letters.
+- A recommendation gets 422 if a family that it names is unknown, is both a lead and excluded, or leads without every requested style, or if it has more leads than `max_families`. A family with none of the requested styles is still known, so it can be excluded. A repeat within `lead` or `exclude` gets 400.
 - A recommendation also gets 422 if its samples have over 8,000 marks, as written, counting each different letter once. Letters that are written alike are the same for this, whatever their samples' languages. Requested languages don't count, and checks have no such limit.
-- A request has up to 20 styles, 100 languages and 100 samples, in 64 KiB. A font or a language is sent in up to 1 MiB. A language has up to 20,000 letters, a spelling 32 characters, and a group of equivalents 8 spellings.
+- A request has up to 20 styles, 100 languages, 100 samples and 100 excluded families, in 64 KiB. A font or a language is sent in up to 1 MiB. A language has up to 20,000 letters, a spelling 32 characters, and a group of equivalents 8 spellings.
 - The catalog holds up to 10,000 fonts in 64 MiB, and 2,000 languages in 4 MiB. A write past that gets 409.
 - Checks, recommendations and suggestions take turns. One that has waited for 30 s gets 503, and one that's still computing after 60 s in all gets 500.
