@@ -58,6 +58,10 @@ Suggestions have a `search` too, which is about the first one:
 - `best`: no set within `max_characters` completes more languages, and no smaller set completes as many. If none is offered, no such set completes any.
 - `cut_short`: the search reached its limit of work, so a better set may exist.
 
+### Choosing the families
+A recommendation's request may also have these fields, which a check refuses:
+- `exclude` names up to 100 families. The reply is as if they weren't in the catalog.
+
 ### Marks that a language lists alone
 A language may list a mark with no base, as Hindi does its vowel signs. A fallback list only covers such a language if one of its families supports it alone. Otherwise those marks are `missing` letters.
 

@@ -34,6 +34,11 @@ pub fn fonts_in(caller: SignedIn<Text>, edit tx: Tx, styles: [Name]) -> List<Sto
     """)
 }
 
+// Those of the families that have a font in any style.
+pub fn families_among(caller: SignedIn<Text>, edit tx: Tx, names: [Name]) -> List<Name> {
+  tx.all<Name>("select distinct family from {access.fonts(caller)} where family = any({names})")
+}
+
 pub fn languages_tagged(caller: SignedIn<Text>, edit tx: Tx, tags: [Name]) -> List<StoredLanguage> {
   tx.all<StoredLanguage>(
     "select tag, definition from {access.languages(caller)} where tag = any({tags})"

@@ -6,6 +6,7 @@ import server/slots
 import server/verbs { Verbs }
 import ./access { Designer }
 import ./catalog
+import ./inquiries { Inquiry }
 import ./jobs { Alphabet, Job, Request, Styles }
 import ./names { Name }
 import ./recommendations { Recommendation }
@@ -56,24 +57,26 @@ fn recommend(
   caller: SignedIn<Text>,
   call: http.Request,
   limit: ListLimit,
-  request: Request,
+  inquiry: Inquiry,
 ) -> Recommendation {
+  request = inquiry.request.value
   in_turn(() => {
-    (fonts, languages) = db.snapshot(
+    (fonts, recorded, languages) = db.snapshot(
       tx => (
         catalog.fonts_in(caller, edit tx, request.styles),
+        catalog.families_among(caller, edit tx, inquiry.named_families()),
         catalog.languages_tagged(caller, edit tx, request.tags()),
       )
     )
 
-    call.compute(() => {
-      job = Job.of(request, catalog.decode_languages(languages))
-      recommendations.recommend(
+    call.compute(
+      () => inquiry.answer(
         catalog.decode_families(request.styles, fonts),
-        job,
+        recorded,
+        catalog.decode_languages(languages),
         limit.max_families,
       )
-    })
+    )
   })
 }
 

@@ -389,6 +389,52 @@ test "with too little room, the list goes for languages and not for letters" {
   })
 }
 
+// `fields` are the request's other members, as JSON.
+fn recommend(tags: [Text], fields: Str = "", most: Int = 4) -> Reply {
+  body = for_languages(tags)
+  more = if fields.is_empty() { "" } else { ",{fields}" }
+  admin().post("/recommendations?max_families={most}", "{body.trim_suffix("}")}{more}}")
+}
+
+// Alder has English and Greek, Birch has English, and Cedar has neither.
+fn stock_brand_faces() {
+  put_language("en", ["a", "b"])
+  put_language("el", ["α"])
+  put_characters("alder", "abα")
+  put_characters("birch", "ab")
+  put_characters("cedar", "z")
+}
+
+test "a reply is as if the excluded families weren't in the catalog" {
+  with_server(() => {
+    stock_brand_faces()
+    answer = recommend(["en", "el"], `"exclude":["Alder"]`)
+    expect answer.json_at("fallback") == `["birch"]` and answer.text_at("search") == "shortest"
+    expect answer.json_at("covering_families") == "[]"
+
+    expect admin().delete("/families/alder/fonts/regular").status() == 204
+    expect recommend(["en", "el"]).body == answer.body
+  })
+}
+
+test "up to 100 known families may be excluded, once each, whatever their styles" {
+  with_server(() => {
+    stock_brand_faces()
+    for name in numbered("f", 101) { put_characters(name, "ab", style: "italic") }
+
+    for (names, status) in [
+      (json.encode(numbered("f", 100)), 200),
+      (json.encode(numbered("f", 101)), 400),
+      (`["birch","BIRCH"]`, 400),
+      (`["birch","oak"]`, 422),
+    ] {
+      expect recommend(["en", "el"], "\"exclude\":{names}").status() == status
+    }
+
+    expect recommend(["en"], `"excluded":["birch"]`).status() == 400
+  })
+}
+
 fn with_sample(text: Str) -> Text {
   "\{\"styles\":[\"regular\"],\"samples\":[\{\"text\":{json.quote(text)}}]}"
 }

@@ -36,6 +36,18 @@ pub data Recommendation is Json {
   samples: List<Setting>,
 }
 
+// The name is anywhere in the reply.
+pub spec fn Recommendation.mentions(self, name: Name) -> Bool {
+  @covering_families.has(name)
+    or @fallback.has(name)
+    or (any language in @languages { language.mentions(name) })
+    or any setting in @samples { setting.mentions(name) }
+}
+
+spec fn LanguageCover.mentions(self, name: Name) -> Bool {
+  @drawn_by.has(name) or @supported_by.has(name)
+}
+
 // The names of those that draw every letter, in the order given.
 spec fn enough_alone(families: [Family], wanted: [Letter]) -> [Name] {
   families
@@ -129,6 +141,12 @@ pub fn recommend(catalog: [Family], job: Job, most: Size) -> Recommendation {
       any family in catalog {
         result.fallback.has(family.name) and family.supports(alphabet.letters)
       }
+    }
+  }
+
+  claim every name: Name {
+    if succeeds and result.mentions(name) {
+      any family in catalog { family.name == name }
     }
   }
 

@@ -17,6 +17,12 @@ pub data Respelling is Json { style: Name, written: List<Text>, drawn_as: List<T
 
 pub data Setting is Json { is_covered: Bool, lines: List<List<Run>>, respellings: List<Respelling> }
 
+pub spec fn Setting.mentions(self, name: Name) -> Bool {
+  any line in @lines {
+    any run in line { run.family == name }
+  }
+}
+
 // The first family that draws the whole letter in every style.
 spec fn setter(list: Fallback, letter: Letter) -> Name? {
   (try list.families.first_where(family => family.draws(letter))).name

@@ -4,7 +4,7 @@
 A letter is a tuple of its spellings, with the written one first. A font is a set of characters and
 (base, mark) pairs, and a family maps each of its styles to a font.
 """
-import itertools, random, unicodedata
+import functools, itertools, random, unicodedata
 from service import call, running
 
 STYLES = ["regular", "bold"]
@@ -34,6 +34,7 @@ def required(tag):
 REQUIRED = {tag: required(tag) for tag in ALPHABETS}
 
 
+@functools.cache
 def pairs(spelling):
     base = lambda at: next((c for c in reversed(spelling[:at]) if not is_mark(c)), None)
     return [(base(at), c) for at, c in enumerate(spelling) if is_mark(c) and base(at) and c not in SELECTORS]
@@ -150,6 +151,7 @@ def sample_needs(letters):
 
 def compare_recommendation(catalog, request, samples, letters, most):
     tags = request["languages"]
+    catalog = {name: family for name, family in catalog.items() if name not in request.get("exclude", [])}
     needs = sum(map(needs_of, tags), []) + sample_needs(sum(sum(samples, []), []))
     drawn = {name: {need for need in needs if supports(family, need[1])} for name, family in catalog.items()}
     together = lambda names: set().union(*(drawn[name] for name in names))
@@ -252,6 +254,11 @@ def compare_suggestions(name, family):
     same(advice["unsupported"], sorted(unsupported, key=lambda language: len(language["missing"]["characters"])))
 
 
+def random_wishes(draw, catalog):
+    """Returns the fields that only a recommendation has."""
+    return {"exclude": draw.sample(list(catalog), draw.choice([0, 1, 3]))}
+
+
 def record_catalog(draw):
     """Now and then a family lacks a style."""
     catalog = {}
@@ -276,6 +283,7 @@ with running():
         draw = random.Random(seed)
         catalog = record_catalog(draw)
         compare_suggestions("a", catalog["a"])
+        wish = random.Random(f"wishes {seed}")
         for sample_count in range(4):
             tags = draw.sample(list(ALPHABETS), draw.choice([1, 3, 12]))
             given = [random_sample(draw, tags) for _ in range(sample_count)]
@@ -289,6 +297,7 @@ with running():
             compare_check(name, catalog[name], request, samples, letters)
             for most in [1, 2, 4]:
                 compare_recommendation(catalog, request, samples, letters, most)
+                compare_recommendation(catalog, {**request, **random_wishes(wish, catalog)}, samples, letters, most)
 
     # The catalogs have to reach each kind of answer, or agreeing would show little.
     kinds = {("shortest", True, False), ("shortest", True, True), ("shortest", False, True), ("over_limit", False, True)}
