@@ -61,6 +61,7 @@ Suggestions have a `search` too, which is about the first one:
 ### Choosing the families
 A recommendation's request may also have these fields, which a check refuses:
 - `exclude` names up to 100 families. The reply is as if they weren't in the catalog.
+- `lead` names families that have every requested style. They begin the list in that order, even if they draw nothing, and count toward `max_families`. `shortest` and `over_limit` are then about lists that have every lead. With room for one more family, a best effort adds exactly the best, and with more room it's no worse.
 
 ### Marks that a language lists alone
 A language may list a mark with no base, as Hindi does its vowel signs. A fallback list only covers such a language if one of its families supports it alone. Otherwise those marks are `missing` letters.

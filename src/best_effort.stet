@@ -1,41 +1,42 @@
-// The list to give when none was found that draws all that it can. It goes first for the most
-// languages, and then for the most letters. `drawn[family]` has the demands that a family meets.
+// The families to add to the leads when no list was found that draws all that it can. It goes first
+// for the most languages, and then for the most letters. `led` has the demands that the leads meet,
+// and `added[family]` has the others that a family does.
 import bitset { BitSet }
-import ./cover
+import ./cover { together }
 import ./demands { Demands }
 
 // It's no worse than any one family, or than any of the `rivals`. Ties go to the earlier family.
-pub fn choose(demands: Demands, drawn: [BitSet], rivals: [List<Size>], most: Size) -> List<Size> {
+pub fn choose(
+  demands: Demands,
+  led: BitSet,
+  added: [BitSet],
+  rivals: [List<Size>],
+  most: Size,
+) -> List<Size> {
   proved require every rival in rivals { rival.size <= most }
   claim result.size <= most
 
-  lists =
-    [grown(demands, drawn, [], most)] + rivals.map(rival => grown(demands, drawn, rival, most))
-  lists.max_by(list => (demands.worth(together(drawn, list)), -list.size))
+  lists = [grown(demands, led, added, [], most)]
+    + rivals.map(rival => grown(demands, led, added, rival, most))
+  lists.max_by(list => (demands.worth(joined(led, together(added, list))), -list.size))
     else panic("there's at least one list")
 }
 
 // Keeps taking the family that adds the most worth, and drops any that's then of no use.
-fn grown(demands: Demands, drawn: [BitSet], start: [Size], most: Size) -> List<Size> {
+fn grown(demands: Demands, led: BitSet, added: [BitSet], start: [Size], most: Size) -> List<Size> {
   proved require start.size <= most
   claim result.size <= most
 
   var families = copy start
   loop {
-    cover.drop_spares(drawn, edit families)
+    cover.drop_spares(added, edit families)
     if families.size == most { return families }
 
-    met = together(drawn, families)
-    best = drawn.find_max_by(own => demands.worth(joined(met, own))) else return families
-    if met.has_all(drawn[best]) { return families }
+    met = joined(led, together(added, families))
+    best = added.find_max_by(own => demands.worth(joined(met, own))) else return families
+    if met.has_all(added[best]) { return families }
     families.push(best)
   }
-}
-
-fn together(drawn: [BitSet], families: [Size]) -> BitSet {
-  var met = BitSet.new()
-  for family in families { met.add_all(drawn[family]) }
-  met
 }
 
 fn joined(met: BitSet, more: BitSet) -> BitSet {

@@ -73,6 +73,27 @@ pub fn choose(drawn: [BitSet], most: Size, steps: Size) -> Choice {
   Choice { families: greedy(drawn, wanted, most), ending: :over_limit }
 }
 
+// The letters that these families draw.
+pub fn together(drawn: [BitSet], families: [Size]) -> BitSet {
+  claim every letter: Int {
+    result.has(letter) == any family in families { draws(drawn, family, letter) }
+  }
+
+  var letters = BitSet.new()
+  for family in families { letters.add_all(drawn[family]) }
+  letters
+}
+
+// What each family would add to a list that has the `leads`.
+pub fn beyond(drawn: [BitSet], leads: [Size]) -> List<BitSet> {
+  claim every others: List<Size> {
+    is_complete(result, others) == is_complete(drawn, leads + others)
+  }
+
+  led = together(drawn, leads)
+  drawn.map(letters => without(letters, led))
+}
+
 fn union(drawn: [BitSet]) -> BitSet {
   claim every letter: Int {
     result.has(letter) == drawn.any(letters => letters.has(letter))

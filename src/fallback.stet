@@ -33,19 +33,24 @@ pub spec fn draw_all_they_can(catalog: [Family], positions: [Size], job: Job) ->
     }
 }
 
-// The choice is of positions in `catalog`. `wanted` has each different letter of the request.
+// The choice is of positions in `catalog`, as the `leads` that begin it are. `wanted` has each
+// different letter of the request.
 pub fn choose(
   catalog: [Family],
   job: Job,
   wanted: [Letter],
+  leads: [Size],
   most: Size,
   steps: Size = search_steps,
 ) -> Choice {
   proved require job.has_just(wanted)
-  claim result.families.size <= most
+  proved require leads.size <= most and every lead in leads { lead < catalog.size }
+  claim leads.size <= result.families.size <= most and result.families[..leads.size] == leads
   claim if result.ending is :shortest { draw_all_they_can(catalog, result.families, job) }
-  claim every rival: List<Size> {
-    if draw_all_they_can(catalog, rival, job) { cover.is_no_better(rival, result, most) }
+  claim every others: List<Size> {
+    if draw_all_they_can(catalog, leads + others, job) {
+      cover.is_no_better(leads + others, result, most)
+    }
   }
 
   demands = Demands.of(job, wanted)
@@ -56,19 +61,24 @@ pub fn choose(
   }
 
   proof is_complete_alike(catalog, job, wanted, drawn)
-  var choice = cover.choose(drawn, most, steps)
+  room = most - leads.size
+  added = cover.beyond(drawn, leads)
+  var choice = cover.choose(added, room, steps)
   if choice.ending is not :shortest {
     // Going by letters alone can find a language that takes several families. Lone marks change
     // which letters count, so that's tried both with their rule and without it.
     var rivals: List<List<Size>> = [choice.families]
-    if most > 1 and held != drawn { rivals.push(cover.choose(held, most, steps).families) }
-    choice.families = best_effort.choose(demands, drawn, rivals, most)
+    if room > 1 and held != drawn {
+      rivals.push(cover.choose(cover.beyond(held, leads), room, steps).families)
+    }
+
+    choice.families = best_effort.choose(demands, cover.together(drawn, leads), added, rivals, room)
   }
 
-  Choice { ..choice, families: in_order(choice.families, demands, drawn, catalog) }
+  Choice { ..choice, families: leads + in_order(choice.families, demands, drawn, catalog) }
 }
 
-// The family that supports the most languages leads, so that they're set in it alone.
+// The family that supports the most languages comes first, so that they're set in it alone.
 fn in_order(chosen: [Size], demands: Demands, drawn: [BitSet], catalog: [Family]) -> List<Size> {
   claim is_permutation(result, chosen)
 

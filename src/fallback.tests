@@ -67,7 +67,17 @@ fn served(families: [u8], languages: [u8], sample: u8) -> (Int, Int) {
 
 type Room = Size where 1 <= it <= 3
 
-fn expect_a_good_effort(families: [u8], languages: [u8], sample: u8, most: Room, steps: Size) {
+type LeadCount = Size where it <= 2
+
+// The last `lead_count` families lead, and the list has `room` for others.
+fn expect_a_good_effort(
+  families: [u8],
+  languages: [u8],
+  sample: u8,
+  lead_count: LeadCount,
+  room: Room,
+  steps: Size,
+) {
   catalog = List.filled_by(families.size, at => {
     family("f{at}", [font(Text.from_chars(characters_in(families[at])))])
   })
@@ -78,40 +88,53 @@ fn expect_a_good_effort(families: [u8], languages: [u8], sample: u8, most: Room,
 
   job = Job { ..in_sample(letters_in(sample)), alphabets }
   wanted = distinct(job.letters())
-  choice = choose(catalog, job, wanted, most, steps)
+  leads: List<Size> = List.filled_by(lead_count, at => families.size - 1 - at)
+  choice = choose(catalog, job, wanted, leads, lead_count + room, steps)
+  expect choice.families[..lead_count] == leads
+  expect choice.families.size <= lead_count + room and distinct(choice.families) == choice.families
   if choice.ending is :shortest { return }
 
+  led = leads.map(at => families[at])
   chosen = served(choice.families.map(at => families[at]), languages, sample)
   for at, one in families {
-    alone = served([one], languages, sample)
+    alone = served(led + [one], languages, sample)
     expect chosen >= alone
-    if most == 1 and at < choice.families[0] { expect chosen > alone }
+    if room == 1 and at < choice.families[lead_count] { expect chosen > alone }
   }
 
   // Nor does it do worse than a list that goes by single letters.
   held = catalog.map(one => Demands.of(job, wanted).held_by(one))
-  by_letters = cover.choose(held, most, steps).families
-  expect chosen >= served(by_letters.map(at => families[at]), languages, sample)
-  expect choice.families.size <= most and distinct(choice.families) == choice.families
+  by_letters = cover.choose(cover.beyond(held, leads), room, steps).families
+  expect chosen >= served(led + by_letters.map(at => families[at]), languages, sample)
 }
 
 test "a best effort goes for the most languages, then the most letters, and then by name" (
   families: [(u8, u8); 5],
   languages: [(u8, u8); 4],
   sample: u8,
-  most: Room,
+  room: Room,
   is_hurried: Bool,
 ) {
-  expect_a_good_effort(
-    families.map(((a, b)) => a ^ b),
-    languages.map(((a, b)) => a & b).filter(language => language != 0),
-    sample,
-    most,
-    steps: if is_hurried { 0 } else { 1_000_000 },
-  )
+  for lead_count in 0..3 {
+    expect_a_good_effort(
+      families.map(((a, b)) => a ^ b),
+      languages.map(((a, b)) => a & b).filter(language => language != 0),
+      sample,
+      lead_count,
+      room,
+      steps: if is_hurried { 0 } else { 1_000_000 },
+    )
+  }
 }
 
 test "two families that share a language are chosen over two that each look better alone" {
   families: List<u8> = [0b00_0111, 0b11_1000, 0b01_1001, 0b100_0000]
-  expect_a_good_effort(families, [0b11_0110, 0b1001], sample: 0b100_0000, most: 2, steps: 1_000_000)
+  expect_a_good_effort(
+    families,
+    [0b11_0110, 0b1001],
+    sample: 0b100_0000,
+    lead_count: 0,
+    room: 2,
+    steps: 1_000_000,
+  )
 }

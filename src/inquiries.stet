@@ -1,4 +1,5 @@
-// A request for a recommendation, which may also say which families the customer won't have.
+// A request for a recommendation, which may also say which families the customer already uses, and
+// which they won't have.
 import error
 import format
 import json { Json }
@@ -8,13 +9,15 @@ import ./languages { Language }
 import ./names { Name }
 import ./recommendations { Recommendation }
 
+type Leads = List<Name> where Set.of(it).size == it.size, "can't repeat a family"
+
 type Excluded = List<Name>
   where it.size <= 100, "can list up to 100 families",
     Set.of(it).size == it.size, "can't repeat a family"
 
-pub data Inquiry is Json { request: format.Flat<Request>, exclude: Excluded = [] }
+pub data Inquiry is Json { request: format.Flat<Request>, lead: Leads = [], exclude: Excluded = [] }
 
-pub fn Inquiry.named_families(self) -> List<Name> { @exclude }
+pub fn Inquiry.named_families(self) -> List<Name> { @lead + @exclude }
 
 // `catalog` has the families with a font in any requested style. `recorded` has whichever of the
 // named families have a font at all.
@@ -25,13 +28,15 @@ pub fn Inquiry.answer(
   known: Map<Name, Language>,
   most: Size,
 ) -> Recommendation {
+  claim if succeeds { result.fallback.first_items(@lead.size) == @lead }
   claim every name in @exclude {
     if succeeds { not result.mentions(name) }
   }
 
   job = Job.of(@request.value, known)
   offered = @offered(catalog, recorded)
-  recommendations.recommend(offered, job, most)
+  leads = @find_leads(offered, recorded, most)
+  recommendations.recommend(offered, job, leads, most)
 }
 
 fn Inquiry.offered(self, take catalog: List<Family>, recorded: [Name]) -> List<Family> {
@@ -46,4 +51,44 @@ fn Inquiry.offered(self, take catalog: List<Family>, recorded: [Name]) -> List<F
 
   catalog.retain(family => not @exclude.has(family.name))
   catalog
+}
+
+// Returns the position of each lead among the families that are offered.
+fn Inquiry.find_leads(self, offered: [Family], recorded: [Name], most: Size) -> List<Size> {
+  claim succeeds
+    == (@lead.size <= most and every name in @lead {
+      recorded.has(name)
+        and not @exclude.has(name)
+        and offered.first_where(family => family.name == name) is some(found)
+        and found.missing_styles().is_empty()
+    })
+
+  claim if succeeds {
+    result.size == @lead.size
+      and every at, lead in result { lead < offered.size and offered[lead].name == @lead[at] }
+  }
+
+  if @lead.size > most {
+    fail error.new(422, "There are more leads than max_families.", code: "too_many_leads")
+  }
+
+  var leads = List<Size>()
+  for at, name in @lead {
+    if not recorded.has(name) {
+      fail error.new(422, "lead[{at}] isn't a known family.", code: "unknown_family")
+    }
+
+    if @exclude.has(name) {
+      fail error.new(422, "lead[{at}] is also excluded.", code: "lead_excluded")
+    }
+
+    if offered.find_where(family => family.name == name) is some(lead)
+        and offered[lead].missing_styles().is_empty() {
+      leads.push(lead)
+    } else {
+      fail error.new(422, "lead[{at}] lacks a requested style.", code: "lead_lacks_style")
+    }
+  }
+
+  leads
 }

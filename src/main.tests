@@ -435,6 +435,48 @@ test "up to 100 known families may be excluded, once each, whatever their styles
   })
 }
 
+test "leads begin the list in their order, even if they draw nothing, and count toward its limit" {
+  with_server(() => {
+    stock_brand_faces()
+    answer = recommend(["en", "el"], `"lead":["Birch"]`)
+    expect answer.json_at("fallback") == `["birch","alder"]`
+      and answer.text_at("search") == "shortest"
+    expect answer.json_at("covering_families") == `["alder"]`
+
+    expect recommend(["en", "el"], `"lead":["cedar","birch"]`).json_at("fallback")
+      == `["cedar","birch","alder"]`
+
+    full = recommend(["en", "el"], `"lead":["birch"]`, most: 1)
+    expect full.json_at("fallback") == `["birch"]` and full.text_at("search") == "over_limit"
+
+    enough = recommend(["en", "el"], `"lead":["alder","birch"]`, most: 2)
+    expect enough.json_at("fallback") == `["alder","birch"]`
+      and enough.text_at("search") == "shortest"
+  })
+}
+
+test "a lead has to be known, not excluded, in every style, within the limit and named once" {
+  with_server(() => {
+    stock_brand_faces()
+    put_characters("elm", "ab", style: "italic")
+    tags: List<Text> = ["en", "el"]
+    in_bold = `{"styles":["regular","bold"],"languages":["en","el"],"lead":["birch"]}`
+    for (reply, code) in [
+      (recommend(tags, `"lead":["oak"]`), "unknown_family"),
+      (recommend(tags, `"lead":["birch"],"exclude":["BIRCH"]`), "lead_excluded"),
+      (admin().post("/recommendations", in_bold), "lead_lacks_style"),
+      (recommend(tags, `"lead":["elm"]`), "lead_lacks_style"),
+      (recommend(tags, `"lead":["birch","cedar"]`, most: 1), "too_many_leads"),
+      (recommend(tags, "\"lead\":{json.encode(numbered("f", 101))}", most: 12), "too_many_leads"),
+    ] {
+      expect reply.status() == 422 and reply.text_at("code") == code
+    }
+
+    expect recommend(tags, `"lead":["birch","Birch"]`).status() == 400
+    expect admin().post("/families/birch/check", in_bold).status() == 400
+  })
+}
+
 fn with_sample(text: Str) -> Text {
   "\{\"styles\":[\"regular\"],\"samples\":[\{\"text\":{json.quote(text)}}]}"
 }

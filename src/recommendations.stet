@@ -125,7 +125,10 @@ fn count_marks(job: Job) -> Int {
   spellings.sum(characters => characters.count(character => is_mark(character)))
 }
 
-pub fn recommend(catalog: [Family], job: Job, most: Size) -> Recommendation {
+// `leads` are the positions in `catalog` of the families that have to begin the list.
+pub fn recommend(catalog: [Family], job: Job, leads: [Size], most: Size) -> Recommendation {
+  proved require leads.size <= most and every lead in leads { lead < catalog.size }
+
   // A customer who's told that the list is enough can set every letter with it.
   claim if succeeds and result.is_covered {
     every letter in job.letters() {
@@ -150,7 +153,11 @@ pub fn recommend(catalog: [Family], job: Job, most: Size) -> Recommendation {
     }
   }
 
-  claim if succeeds { result.fallback.size <= most }
+  claim if succeeds { leads.size <= result.fallback.size <= most }
+  claim every at, lead in leads {
+    if succeeds { result.fallback[at] == catalog[lead].name }
+  }
+
   claim if succeeds {
     any list: Fallback {
       list.families.all(family => catalog.has(family)) and tells_of(result, list, job)
@@ -163,7 +170,7 @@ pub fn recommend(catalog: [Family], job: Job, most: Size) -> Recommendation {
     result.covering_families == enough_alone(catalog, job.letters())
   }
 
-  // `search` is true of the list, whichever other families of the catalog one tries.
+  // `search` is true of the list, whichever families of the catalog one tries after the leads.
   claim if succeeds and result.search is :shortest {
     any positions: List<Size> {
       positions.all(at => at < catalog.size)
@@ -172,22 +179,22 @@ pub fn recommend(catalog: [Family], job: Job, most: Size) -> Recommendation {
     }
   }
 
-  claim every rival: List<Size> {
-    if succeeds and fallback.draw_all_they_can(catalog, rival, job) {
+  claim every others: List<Size> {
+    if succeeds and fallback.draw_all_they_can(catalog, leads + others, job) {
       match result.search {
-        :shortest => rival.size >= result.fallback.size
-        :over_limit => rival.size > most
+        :shortest => leads.size + others.size >= result.fallback.size
+        :over_limit => leads.size + others.size > most
         :cut_short => true
       }
     }
   }
 
   // Unless the search was cut short, nobody is turned away if a list within the limit would do.
-  claim every rival: List<Size> {
+  claim every others: List<Size> {
     if succeeds
         and result.search is not :cut_short
-        and rival.size <= most
-        and draw_all(catalog, rival, job) {
+        and leads.size + others.size <= most
+        and draw_all(catalog, leads + others, job) {
       result.is_covered
     }
   }
@@ -209,7 +216,7 @@ pub fn recommend(catalog: [Family], job: Job, most: Size) -> Recommendation {
     )
   }
 
-  choice = fallback.choose(catalog, job, wanted, most)
+  choice = fallback.choose(catalog, job, wanted, leads, most)
   list = Fallback { families: choice.families.map(at => catalog[at]) }
   left = list.uncovered(job)
 

@@ -150,13 +150,14 @@ def sample_needs(letters):
 
 
 def compare_recommendation(catalog, request, samples, letters, most):
-    tags = request["languages"]
+    tags, leads = request["languages"], request.get("lead", [])
     catalog = {name: family for name, family in catalog.items() if name not in request.get("exclude", [])}
     needs = sum(map(needs_of, tags), []) + sample_needs(sum(sum(samples, []), []))
     drawn = {name: {need for need in needs if supports(family, need[1])} for name, family in catalog.items()}
     together = lambda names: set().union(*(drawn[name] for name in names))
     letter_count = lambda names: len({letter for letter, _ in together(names)})
-    lists = (names for size in range(len(drawn) + 1) for names in itertools.combinations(drawn, size))
+    others = sorted(set(catalog) - set(leads))
+    lists = (leads + list(names) for size in range(len(others) + 1) for names in itertools.combinations(others, size))
     fewest = next(len(names) for names in lists if together(names) == together(drawn))
 
     # Several lists may be as short, so the model checks the server's and goes on with that one.
@@ -165,10 +166,10 @@ def compare_recommendation(catalog, request, samples, letters, most):
     assert len(set(chosen)) == min(fewest, most)
     if fewest <= most:
         assert together(chosen) == together(drawn)
-    else:
+    elif len(leads) < most:
         worth = lambda names: (sum(set(needs_of(tag)) <= together(names) for tag in tags), letter_count(names))
-        best_alone = max(sorted(catalog), key=lambda name: worth([name]))
-        assert chosen == [best_alone] if most == 1 else worth(chosen) >= worth([best_alone])
+        one_more = max((leads + [name] for name in others), key=worth)
+        assert chosen == one_more if len(one_more) == most else worth(chosen) >= worth(one_more)
 
     drawer = lambda need: next((name for name in chosen if need in drawn[name]), None)
     setter = lambda letter: drawer((letter, (letter,)))
@@ -189,7 +190,7 @@ def compare_recommendation(catalog, request, samples, letters, most):
 
     same(answer, {
         "covering_families": [name for name in sorted(catalog) if supports(catalog[name], letters)],
-        "fallback": sorted(set(chosen), key=lambda name: (-sum(supports(catalog[name], REQUIRED[tag]) for tag in tags), -letter_count([name]), name)),
+        "fallback": leads + sorted(set(chosen) - set(leads), key=lambda name: (-sum(supports(catalog[name], REQUIRED[tag]) for tag in tags), -letter_count([name]), name)),
         "is_covered": not left,
         "search": "shortest" if fewest <= most else "over_limit",
         "missing": {
@@ -212,6 +213,7 @@ def compare_recommendation(catalog, request, samples, letters, most):
     })
 
     reached.add((answer["search"], answer["is_covered"], len(chosen) > 1))
+    reached.add((answer["search"], "room after the leads", min(most - len(leads), 2) if leads else None))
     reached.add(("a lone mark that the list has is undrawn", any(is_mark(s[0]) and is_in_list(s[0]) for s in left)))
     for sample in answer["samples"]:
         reached.add(("respellings", bool(sample["respellings"])))
@@ -254,9 +256,11 @@ def compare_suggestions(name, family):
     same(advice["unsupported"], sorted(unsupported, key=lambda language: len(language["missing"]["characters"])))
 
 
-def random_wishes(draw, catalog):
+def random_wishes(draw, catalog, most):
     """Returns the fields that only a recommendation has."""
-    return {"exclude": draw.sample(list(catalog), draw.choice([0, 1, 3]))}
+    exclude = draw.sample(list(catalog), draw.choice([0, 1, 3]))
+    may_lead = [name for name, family in catalog.items() if name not in exclude and len(family) == len(STYLES)]
+    return {"exclude": exclude, "lead": draw.sample(may_lead, draw.randint(0, min(most, 2, len(may_lead))))}
 
 
 def record_catalog(draw):
@@ -297,11 +301,12 @@ with running():
             compare_check(name, catalog[name], request, samples, letters)
             for most in [1, 2, 4]:
                 compare_recommendation(catalog, request, samples, letters, most)
-                compare_recommendation(catalog, {**request, **random_wishes(wish, catalog)}, samples, letters, most)
+                compare_recommendation(catalog, {**request, **random_wishes(wish, catalog, most)}, samples, letters, most)
 
     # The catalogs have to reach each kind of answer, or agreeing would show little.
     kinds = {("shortest", True, False), ("shortest", True, True), ("shortest", False, True), ("over_limit", False, True)}
     kinds |= {("sample's failing styles", n) for n in range(3)} | {("missing attachments", n) for n in range(3)}
     kinds |= {("runs in a line", n) for n in range(4)} | {("respellings", True), ("missing styles", 1)}
     kinds |= {("a lone mark that the list has is undrawn", True)}
+    kinds |= {(search, "room after the leads", n) for search in ["shortest", "over_limit"] for n in range(3)}
     assert reached >= kinds, kinds - reached
