@@ -1,5 +1,5 @@
 // What a request asks of a fallback list, as numbers for the search. Each different letter has a
-// number. After those, a language with lone marks has one for being all in one family.
+// number. After those, a language that needs one family has one for being all in one.
 import bitset { BitSet }
 import ./families { Family }
 import ./jobs { Alphabet, Job }
@@ -11,7 +11,7 @@ pub type Demands {
   languages: List<Wanted>,  // In the order of the request.
 }
 
-data Wanted { letters: BitSet, has_lone_mark: Bool }
+data Wanted { letters: BitSet, needs_one_family: Bool }
 
 spec fn are_numbers(numbers: BitSet, some_of: [Letter], letters: [Letter]) -> Bool {
   every at: Int {
@@ -39,19 +39,22 @@ fn positions_where(letters: [Letter], passes: pure fn(Letter) -> Bool) -> BitSet
   positions
 }
 
+spec fn is_loose(letter: Letter, job: Job) -> Bool {
+  job.in_samples().has(letter)
+    or any alphabet in job.alphabets { alphabet.letters.has(letter) and not alphabet.binds(letter) }
+}
+
 pub spec fn Demands.are_of(self, job: Job) -> Bool {
   opaque
 
   job.has_just(@letters)
     and (every at: Int {
-      @loose.has(at)
-        == (0 <= at < @letters.size
-          and (not @letters[at].is_lone_mark() or job.in_samples().has(@letters[at])))
+      @loose.has(at) == (0 <= at < @letters.size and is_loose(@letters[at], job))
     })
     and @languages.size == job.alphabets.size
     and every at, alphabet in job.alphabets {
       are_numbers(@languages[at].letters, alphabet.letters, @letters)
-        and @languages[at].has_lone_mark == alphabet.has_lone_mark()
+        and @languages[at].needs_one_family == alphabet.needs_one_family()
     }
 }
 
@@ -59,15 +62,19 @@ pub fn Demands.of(job: Job, letters: [Letter]) -> Demands {
   proved require job.has_just(letters)
   claim result.are_of(job) and result.letters == letters
 
-  in_samples = Set.of(job.sample_letters())
-  Demands {
-    letters: copy letters,
-    loose: positions_where(letters, letter => not letter.is_lone_mark() or in_samples.has(letter)),
-    languages: job.alphabets.map(alphabet => Wanted {
-      letters: numbers_of(alphabet.letters, letters),
-      has_lone_mark: alphabet.has_lone_mark(),
-    }),
+  languages = job.alphabets.map(alphabet => Wanted {
+    letters: numbers_of(alphabet.letters, letters),
+    needs_one_family: alphabet.needs_one_family(),
+  })
+
+  var loose = BitSet.new()
+  for at, alphabet in job.alphabets {
+    if not alphabet.is_kept_whole { loose.add_all(languages[at].letters) }
   }
+
+  loose.retain_all(positions_where(letters, letter => not letter.is_lone_mark()))
+  loose.add_all(numbers_of(job.sample_letters(), letters))
+  Demands { letters: copy letters, loose, languages }
 }
 
 spec fn Demands.is_held(self, held: BitSet, family: Family) -> Bool {
@@ -90,7 +97,7 @@ pub fn Demands.met_by(self, held: BitSet) -> BitSet {
   var met = copy held
   met.retain_all(@loose)
   for at, language in @languages {
-    if language.has_lone_mark and held.has_all(language.letters) {
+    if language.needs_one_family and held.has_all(language.letters) {
       met.add_all(language.letters)
       met.add(@letters.size + at)
     }
@@ -101,7 +108,7 @@ pub fn Demands.met_by(self, held: BitSet) -> BitSet {
 
 spec fn Demands.is_met(self, number: Int, held: BitSet) -> Bool {
   (held.has(number) and @loose.has(number)) or any at, language in @languages {
-    language.has_lone_mark
+    language.needs_one_family
       and held.has_all(language.letters)
       and (language.letters.has(number) or number == @letters.size + at)
   }
@@ -123,7 +130,8 @@ pub spec fn stands_for(met: BitSet, family: Family, job: Job, letters: [Letter])
   })
     and (every at, letter in letters { met.has(at) == draws_somewhere(family, letter, job) })
     and every at, alphabet in job.alphabets {
-      met.has(letters.size + at) == (alphabet.has_lone_mark() and family.supports(alphabet.letters))
+      met.has(letters.size + at)
+        == (alphabet.needs_one_family() and family.supports(alphabet.letters))
     }
 }
 
@@ -144,7 +152,7 @@ pub fn Demands.worth(self, met: BitSet) -> (Int, Int) {
   var covered = 0
   for at, language in @languages {
     if met.has_all(language.letters)
-        and (not language.has_lone_mark or met.has(@letters.size + at)) {
+        and (not language.needs_one_family or met.has(@letters.size + at)) {
       covered += 1
     }
   }

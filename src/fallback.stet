@@ -1,5 +1,5 @@
 // A fallback list: each letter is set in the first family that draws it in every style. For a
-// language's lone mark, that's the first that supports the language.
+// lone mark, or any letter of a language that's kept whole, that's the first that supports it all.
 import bitset { BitSet }
 import ./appearances { distinct, first_appearances, follows, without_repeats }
 import ./best_effort
@@ -65,8 +65,8 @@ pub fn choose(
   added = cover.beyond(drawn, leads)
   var choice = cover.choose(added, room, steps)
   if choice.ending is not :shortest {
-    // Going by letters alone can find a language that takes several families. Lone marks change
-    // which letters count, so that's tried both with their rule and without it.
+    // Going by letters alone can find a language that takes several families. Lone marks and whole
+    // languages change which letters count, so that's tried both with their rule and without it.
     var rivals: List<List<Size>> = [choice.families]
     if room > 1 and held != drawn {
       rivals.push(cover.choose(cover.beyond(held, leads), room, steps).families)
@@ -127,14 +127,14 @@ pub fn Fallback.families_for(self, alphabet: Alphabet) -> List<Int?> {
   claim every at, letter in alphabet.letters { result[at] == @family_in(alphabet, letter) }
 
   whole = @families.find_where(family => family.supports(alphabet.letters))
-  alphabet.letters.map(letter => if letter.is_lone_mark() { whole } else { @family_for(letter) })
+  alphabet.letters.map(letter => if alphabet.binds(letter) { whole } else { @family_for(letter) })
 }
 
 pub fn Fallback.undrawn_in(self, alphabet: Alphabet) -> List<Letter> {
   claim result == alphabet.letters.filter(letter => not @draws_in(alphabet, letter))
 
   if @families.any(family => family.supports(alphabet.letters)) { return [] }
-  alphabet.letters.filter(letter => letter.is_lone_mark() or @family_for(letter) is none)
+  alphabet.letters.filter(letter => alphabet.binds(letter) or @family_for(letter) is none)
 }
 
 pub spec fn Fallback.draws_all(self, job: Job) -> Bool {

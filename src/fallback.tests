@@ -50,14 +50,14 @@ fn characters_in(bits: u8) -> List<Char> {
 fn letters_in(bits: u8) -> List<Letter> { characters_in(bits).map(one => letter("{one}")) }
 
 // How many of the languages the families cover, and how many different letters they draw.
-fn served(families: [u8], languages: [u8], sample: u8) -> (Int, Int) {
+fn served(families: [u8], languages: [u8], sample: u8, keep_whole: Bool) -> (Int, Int) {
   var held: u8 = 0
   for one in families { held |= one }
 
   var covered = 0, drawn = held & sample
   for language in languages {
     is_whole = families.any(one => (one & language) == language)
-    own = if is_whole { language } else { held & language & ~lone_marks }
+    own = if is_whole { language } else if keep_whole { 0 } else { held & language & ~lone_marks }
     if own == language { covered += 1 }
     drawn |= own
   }
@@ -74,6 +74,7 @@ fn expect_a_good_effort(
   families: [u8],
   languages: [u8],
   sample: u8,
+  keep_whole: Bool,
   lead_count: LeadCount,
   room: Room,
   steps: Size,
@@ -83,7 +84,7 @@ fn expect_a_good_effort(
   })
 
   alphabets = List.filled_by(languages.size, at => {
-    Alphabet { tag: name("l{at}"), letters: letters_in(languages[at]) }
+    Alphabet { tag: name("l{at}"), letters: letters_in(languages[at]), is_kept_whole: keep_whole }
   })
 
   job = Job { ..in_sample(letters_in(sample)), alphabets }
@@ -95,9 +96,9 @@ fn expect_a_good_effort(
   if choice.ending is :shortest { return }
 
   led = leads.map(at => families[at])
-  chosen = served(choice.families.map(at => families[at]), languages, sample)
+  chosen = served(choice.families.map(at => families[at]), languages, sample, keep_whole)
   for at, one in families {
-    alone = served(led + [one], languages, sample)
+    alone = served(led + [one], languages, sample, keep_whole)
     expect chosen >= alone
     if room == 1 and at < choice.families[lead_count] { expect chosen > alone }
   }
@@ -105,7 +106,7 @@ fn expect_a_good_effort(
   // Nor does it do worse than a list that goes by single letters.
   held = catalog.map(one => Demands.of(job, wanted).held_by(one))
   by_letters = cover.choose(cover.beyond(held, leads), room, steps).families
-  expect chosen >= served(led + by_letters.map(at => families[at]), languages, sample)
+  expect chosen >= served(led + by_letters.map(at => families[at]), languages, sample, keep_whole)
 }
 
 test "a best effort goes for the most languages, then the most letters, and then by name" (
@@ -115,11 +116,12 @@ test "a best effort goes for the most languages, then the most letters, and then
   room: Room,
   is_hurried: Bool,
 ) {
-  for lead_count in 0..3 {
+  for (keep_whole, lead_count) in [(false, 0), (false, 1), (false, 2), (true, 0), (true, 1)] {
     expect_a_good_effort(
       families.map(((a, b)) => a ^ b),
       languages.map(((a, b)) => a & b).filter(language => language != 0),
       sample,
+      keep_whole,
       lead_count,
       room,
       steps: if is_hurried { 0 } else { 1_000_000 },
@@ -133,6 +135,7 @@ test "two families that share a language are chosen over two that each look bett
     families,
     [0b11_0110, 0b1001],
     sample: 0b100_0000,
+    keep_whole: false,
     lead_count: 0,
     room: 2,
     steps: 1_000_000,

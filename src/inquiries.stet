@@ -1,11 +1,12 @@
-// A request for a recommendation, which may also say which families the customer already uses, and
-// which they won't have.
+// A request for a recommendation, which may also say which families the customer already uses,
+// which they won't have, and whether each language has to be in one.
 import error
 import format
 import json { Json }
 import ./families { Family }
 import ./jobs { Job, Request }
 import ./languages { Language }
+import ./letters { Letter }
 import ./names { Name }
 import ./recommendations { Recommendation }
 
@@ -15,9 +16,18 @@ type Excluded = List<Name>
   where it.size <= 100, "can list up to 100 families",
     Set.of(it).size == it.size, "can't repeat a family"
 
-pub data Inquiry is Json { request: format.Flat<Request>, lead: Leads = [], exclude: Excluded = [] }
+pub data Inquiry is Json {
+  request: format.Flat<Request>,
+  lead: Leads = [],
+  exclude: Excluded = [],
+  keep_whole: Bool = false,
+}
 
 pub fn Inquiry.named_families(self) -> List<Name> { @lead + @exclude }
+
+spec fn has_all_of(family: Family, language: Language) -> Bool {
+  any letters: List<Letter> { language.requires(letters) and family.supports(letters) }
+}
 
 // `catalog` has the families with a font in any requested style. `recorded` has whichever of the
 // named families have a font at all.
@@ -33,7 +43,16 @@ pub fn Inquiry.answer(
     if succeeds { not result.mentions(name) }
   }
 
-  job = Job.of(@request.value, known)
+  // Whoever asked for whole languages, and is told that they're covered, has a family for each.
+  claim every tag in @request.value.languages {
+    if succeeds and @keep_whole and result.is_covered {
+      any family in catalog {
+        result.fallback.has(family.name) and has_all_of(family, known[tag])
+      }
+    }
+  }
+
+  job = Job.of(@request.value, known, @keep_whole)
   offered = @offered(catalog, recorded)
   leads = @find_leads(offered, recorded, most)
   recommendations.recommend(offered, job, leads, most)

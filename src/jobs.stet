@@ -25,14 +25,18 @@ pub fn Request.tags(self) -> List<Name> {
   @languages + @samples.filter_map(sample => sample.language)
 }
 
-pub data Alphabet { tag: Name, letters: List<Letter> }
+pub data Alphabet { tag: Name, letters: List<Letter>, is_kept_whole: Bool = false }
 
-pub fn Alphabet.has_lone_mark(self) -> Bool { @letters.any(letter => letter.is_lone_mark()) }
-
-// In a recommendation, a family draws a language's lone mark only if it supports the language.
+// In a recommendation, a family draws a language's lone mark only if it supports the language. If
+// the language is kept whole, that goes for each of its letters.
 pub spec fn Alphabet.takes_from(self, family: Family, letter: Letter) -> Bool {
-  family.draws(letter) and if letter.is_lone_mark() { family.supports(@letters) }
+  family.draws(letter) and if @is_kept_whole or letter.is_lone_mark() { family.supports(@letters) }
 }
+
+// The letter can only come from a family that supports the language.
+pub fn Alphabet.binds(self, letter: Letter) -> Bool { @is_kept_whole or letter.is_lone_mark() }
+
+pub fn Alphabet.needs_one_family(self) -> Bool { @letters.any(letter => @binds(letter)) }
 
 pub data Job { alphabets: List<Alphabet>, samples: List<Sample> }
 
@@ -59,7 +63,7 @@ spec fn is_recorded(alphabet: Alphabet, known: Map<Name, Language>) -> Bool {
 }
 
 // `known` has whichever of the request's languages are recorded.
-pub fn Job.of(request: Request, known: Map<Name, Language>) -> Job {
+pub fn Job.of(request: Request, known: Map<Name, Language>, keep_whole: Bool = false) -> Job {
   claim succeeds
     == ((not request.languages.is_empty() or not request.samples.is_empty())
       and (every tag in request.languages { known.has(tag) })
@@ -69,7 +73,9 @@ pub fn Job.of(request: Request, known: Map<Name, Language>) -> Job {
 
   claim if succeeds {
     result.alphabets.map(alphabet => alphabet.tag) == request.languages
-      and every alphabet in result.alphabets { is_recorded(alphabet, known) }
+      and every alphabet in result.alphabets {
+        is_recorded(alphabet, known) and alphabet.is_kept_whole == keep_whole
+      }
   }
 
   claim if succeeds {
@@ -86,7 +92,7 @@ pub fn Job.of(request: Request, known: Map<Name, Language>) -> Job {
   var alphabets = List<Alphabet>()
   for at, tag in request.languages {
     language = known.get(tag) else fail unknown_language("languages[{at}] isn't a known language.")
-    alphabets.push(Alphabet { tag, letters: language.required() })
+    alphabets.push(Alphabet { tag, letters: language.required(), is_kept_whole: keep_whole })
   }
 
   var spellers = Map<Name, Speller>(), samples = List<Sample>()

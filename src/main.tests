@@ -477,6 +477,58 @@ test "a lead has to be known, not excluded, in every style, within the limit and
   })
 }
 
+// Alder and Birch have the letters of xx between them, and Cedar has both.
+fn stock_a_split_language() {
+  put_language("en", ["a", "b"])
+  put_language("el", ["α", "β"])
+  put_language("xx", ["a", "α"])
+  put_characters("alder", "ab")
+  put_characters("birch", "αβ")
+  put_characters("cedar", "aα")
+}
+
+test "a list takes one more family, to keep each language whole" {
+  with_server(() => {
+    stock_a_split_language()
+    tags: List<Text> = ["en", "el", "xx"]
+    split = recommend(tags)
+    expect split.json_at("fallback") == `["alder","birch"]`
+      and split.json_at("is_covered") == "true"
+    expect split.json_at("languages.2.drawn_by") == `["alder","birch"]`
+    expect recommend(tags, `"keep_whole":false`).body == split.body
+
+    whole = recommend(tags, `"keep_whole":true`)
+    expect whole.json_at("fallback") == `["alder","birch","cedar"]`
+    expect whole.json_at("is_covered") == "true" and whole.text_at("search") == "shortest"
+    expect whole.json_at("languages.2.drawn_by") == `["cedar"]`
+
+    short = recommend(tags, `"keep_whole":true`, most: 2)
+    expect short.json_at("is_covered") == "false" and short.text_at("search") == "over_limit"
+  })
+}
+
+test "a whole language that no family supports adds nothing, though a sample's letters do" {
+  with_server(() => {
+    stock_a_split_language()
+    fields = `"keep_whole":true,"exclude":["cedar"]`
+    answer = recommend(["en", "el", "xx"], fields)
+    expect answer.json_at("fallback") == `["alder","birch"]`
+    expect answer.json_at("is_covered") == "false" and answer.text_at("search") == "shortest"
+    expect answer.json_at("missing") == `{"letters":[["U+0061"],["U+03B1"]],"characters":[]}`
+    expect answer.json_at("languages.2.drawn_by") == "[]"
+
+    led = recommend(["en", "el", "xx"], fields + `,"lead":["birch"]`)
+    expect led.json_at("fallback") == `["birch","alder"]`
+
+    expect recommend(["xx"], fields).json_at("fallback") == "[]"
+
+    sampled = recommend(["xx"], fields + `,"samples":[{"text":"α","language":"xx"}]`)
+    expect sampled.json_at("fallback") == `["birch"]`
+    expect sampled.json_at("samples.0.is_covered") == "true"
+    expect sampled.json_at("languages.0.is_covered") == "false"
+  })
+}
+
 fn with_sample(text: Str) -> Text {
   "\{\"styles\":[\"regular\"],\"samples\":[\{\"text\":{json.quote(text)}}]}"
 }

@@ -136,11 +136,11 @@ pub fn recommend(catalog: [Family], job: Job, leads: [Size], most: Size) -> Reco
     }
   }
 
-  // A language's lone marks are never parted from its letters.
+  // A language's lone marks are never parted from its letters, nor is one that's kept whole split.
   claim every at, alphabet in job.alphabets {
     if succeeds
         and (result.is_covered or result.languages[at].is_covered)
-        and alphabet.letters.any(letter => letter.is_lone_mark()) {
+        and alphabet.letters.any(letter => alphabet.is_kept_whole or letter.is_lone_mark()) {
       any family in catalog {
         result.fallback.has(family.name) and family.supports(alphabet.letters)
       }

@@ -140,9 +140,9 @@ def compare_check(name, family, request, samples, letters):
     reached.add(("missing styles", len(report["missing_styles"])))
 
 
-def needs_of(tag):
-    """Each letter, with what a family has to support to draw it. For a lone mark, that's its whole language."""
-    return [(letter, tuple(REQUIRED[tag]) if is_mark(letter[0][0]) else (letter,)) for letter in REQUIRED[tag]]
+def language_needs(tag, keep_whole):
+    """Each letter, with what a family has to support to draw it. For a lone mark, or with keep_whole, that's its whole language."""
+    return [(letter, tuple(REQUIRED[tag]) if keep_whole or is_mark(letter[0][0]) else (letter,)) for letter in REQUIRED[tag]]
 
 
 def sample_needs(letters):
@@ -152,6 +152,7 @@ def sample_needs(letters):
 def compare_recommendation(catalog, request, samples, letters, most):
     tags, leads = request["languages"], request.get("lead", [])
     catalog = {name: family for name, family in catalog.items() if name not in request.get("exclude", [])}
+    needs_of = lambda tag: language_needs(tag, request.get("keep_whole"))
     needs = sum(map(needs_of, tags), []) + sample_needs(sum(sum(samples, []), []))
     drawn = {name: {need for need in needs if supports(family, need[1])} for name, family in catalog.items()}
     together = lambda names: set().union(*(drawn[name] for name in names))
@@ -215,6 +216,7 @@ def compare_recommendation(catalog, request, samples, letters, most):
     reached.add((answer["search"], answer["is_covered"], len(chosen) > 1))
     reached.add((answer["search"], "room after the leads", min(most - len(leads), 2) if leads else None))
     reached.add(("a lone mark that the list has is undrawn", any(is_mark(s[0]) and is_in_list(s[0]) for s in left)))
+    reached.add((answer["search"], answer["is_covered"], "kept whole" if tags and request.get("keep_whole") else None))
     for sample in answer["samples"]:
         reached.add(("respellings", bool(sample["respellings"])))
         reached.update(("runs in a line", min(len(line), 3)) for line in sample["lines"])
@@ -260,7 +262,8 @@ def random_wishes(draw, catalog, most):
     """Returns the fields that only a recommendation has."""
     exclude = draw.sample(list(catalog), draw.choice([0, 1, 3]))
     may_lead = [name for name, family in catalog.items() if name not in exclude and len(family) == len(STYLES)]
-    return {"exclude": exclude, "lead": draw.sample(may_lead, draw.randint(0, min(most, 2, len(may_lead))))}
+    leads = draw.sample(may_lead, draw.randint(0, min(most, 2, len(may_lead))))
+    return {"exclude": exclude, "lead": leads, "keep_whole": draw.random() < 0.5}
 
 
 def record_catalog(draw):
@@ -309,4 +312,5 @@ with running():
     kinds |= {("runs in a line", n) for n in range(4)} | {("respellings", True), ("missing styles", 1)}
     kinds |= {("a lone mark that the list has is undrawn", True)}
     kinds |= {(search, "room after the leads", n) for search in ["shortest", "over_limit"] for n in range(3)}
+    kinds |= {("shortest", True, "kept whole"), ("shortest", False, "kept whole"), ("over_limit", False, "kept whole")}
     assert reached >= kinds, kinds - reached

@@ -38,11 +38,12 @@ proof fn draws_its_letters(
   }
 
   prove every number, alphabet in job.alphabets {
-    if alphabet.has_lone_mark() and catalog.any(family => family.supports(alphabet.letters)) {
+    if alphabet.needs_one_family() and catalog.any(family => family.supports(alphabet.letters)) {
       any at in list { at < catalog.size and catalog[at].supports(alphabet.letters) }
     }
   } by {
-    prove if alphabet.has_lone_mark() and catalog.any(family => family.supports(alphabet.letters)) {
+    prove if alphabet.needs_one_family()
+        and catalog.any(family => family.supports(alphabet.letters)) {
       drawn.any(met => met.has(letters.size + number))
     }
   }
@@ -70,7 +71,7 @@ proof fn has_its_numbers(
     } else if letters.size <= number < letters.size + job.alphabets.size {
       spec alphabet = job.alphabets[number - letters.size]
       prove every at, family in catalog {
-        drawn[at].has(number) == (alphabet.has_lone_mark() and family.supports(alphabet.letters))
+        drawn[at].has(number) == (alphabet.needs_one_family() and family.supports(alphabet.letters))
       }
     }
   }
