@@ -64,6 +64,9 @@ A recommendation's request may also have these fields, which a check refuses:
 - `lead` names families that have every requested style. They begin the list in that order, even if they draw nothing, and count toward `max_families`. `shortest` and `over_limit` are then about lists that have every lead. With room for one more family, a best effort adds exactly the best, and with more room it's no worse.
 - `keep_whole`, when it's true, has a family draw any letter of a requested language only if it supports that language. So a language that no family supports adds nothing to the list, and all of its letters are `missing`. Samples still count letter by letter.
 
+### Which family sets what
+Each of a recommendation's `languages` has a `family`: the first in the list that supports it, or null. That family sets all of it, and is its whole `drawn_by`. Without one, each drawn letter goes to the first family that draws it.
+
 ### Marks that a language lists alone
 A language may list a mark with no base, as Hindi does its vowel signs. A fallback list only covers such a language if one of its families supports it alone. Otherwise those marks are `missing` letters.
 

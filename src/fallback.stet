@@ -1,5 +1,6 @@
-// A fallback list: each letter is set in the first family that draws it in every style. For a
-// lone mark, or any letter of a language that's kept whole, that's the first that supports it all.
+// A fallback list. A language is set in the first family that supports it. If none does, each
+// letter is set in the first that draws it in every style, unless it's a lone mark or is to be kept
+// whole.
 import bitset { BitSet }
 import ./appearances { distinct, first_appearances, follows, without_repeats }
 import ./best_effort
@@ -121,13 +122,13 @@ pub spec fn Fallback.draws_in(self, alphabet: Alphabet, letter: Letter) -> Bool 
   any family in @families { alphabet.takes_from(family, letter) }
 }
 
-// For each of the language's letters, the position of the family that sets it.
+// For each letter of a language that no family supports, the position of the family that sets it.
 pub fn Fallback.families_for(self, alphabet: Alphabet) -> List<Int?> {
+  proved require not @families.any(family => family.supports(alphabet.letters))
   claim result.size == alphabet.letters.size
   claim every at, letter in alphabet.letters { result[at] == @family_in(alphabet, letter) }
 
-  whole = @families.find_where(family => family.supports(alphabet.letters))
-  alphabet.letters.map(letter => if alphabet.binds(letter) { whole } else { @family_for(letter) })
+  alphabet.letters.map(letter => if alphabet.binds(letter) { none } else { @family_for(letter) })
 }
 
 pub fn Fallback.undrawn_in(self, alphabet: Alphabet) -> List<Letter> {

@@ -280,7 +280,7 @@ test "families are combined when none is enough, up to the customer's limit" {
     expect answer.json_at("fallback") == `["alder","birch"]`
     expect answer.json_at("is_covered") == "true" and answer.text_at("search") == "shortest"
     expect answer.json_at("languages.0")
-      == `{"tag":"el","is_covered":true,"drawn_by":["birch"],"supported_by":["birch"]}`
+      == `{"tag":"el","is_covered":true,"family":"birch","drawn_by":["birch"],"supported_by":["birch"]}`
 
     short = admin().post("/recommendations?max_families=1", body)
     expect short.json_at("is_covered") == "false" and short.text_at("search") == "over_limit"
@@ -353,7 +353,7 @@ test "a list takes one more family, to have all of a language with lone marks in
     expect answer.json_at("fallback") == `["alder","cedar","birch"]`
     expect answer.json_at("is_covered") == "true" and answer.text_at("search") == "shortest"
     expect answer.json_at("languages.2")
-      == `{"tag":"hi","is_covered":true,"drawn_by":["alder","cedar"],"supported_by":["cedar"]}`
+      == `{"tag":"hi","is_covered":true,"family":"cedar","drawn_by":["cedar"],"supported_by":["cedar"]}`
 
     report = admin().post("/families/cedar/check", for_languages(["hi"]))
     expect report.json_at("is_covered") == "true"
@@ -411,6 +411,7 @@ test "a reply is as if the excluded families weren't in the catalog" {
     answer = recommend(["en", "el"], `"exclude":["Alder"]`)
     expect answer.json_at("fallback") == `["birch"]` and answer.text_at("search") == "shortest"
     expect answer.json_at("covering_families") == "[]"
+    expect answer.json_at("languages.1.family") == "null"
 
     expect admin().delete("/families/alder/fonts/regular").status() == 204
     expect recommend(["en", "el"]).body == answer.body
@@ -442,6 +443,7 @@ test "leads begin the list in their order, even if they draw nothing, and count 
     expect answer.json_at("fallback") == `["birch","alder"]`
       and answer.text_at("search") == "shortest"
     expect answer.json_at("covering_families") == `["alder"]`
+    expect [0, 1].map(at => answer.text_at("languages.{at}.family")) == ["birch", "alder"]
 
     expect recommend(["en", "el"], `"lead":["cedar","birch"]`).json_at("fallback")
       == `["cedar","birch","alder"]`
@@ -494,12 +496,14 @@ test "a list takes one more family, to keep each language whole" {
     split = recommend(tags)
     expect split.json_at("fallback") == `["alder","birch"]`
       and split.json_at("is_covered") == "true"
+    expect split.json_at("languages.2.family") == "null"
     expect split.json_at("languages.2.drawn_by") == `["alder","birch"]`
     expect recommend(tags, `"keep_whole":false`).body == split.body
 
     whole = recommend(tags, `"keep_whole":true`)
     expect whole.json_at("fallback") == `["alder","birch","cedar"]`
     expect whole.json_at("is_covered") == "true" and whole.text_at("search") == "shortest"
+    expect whole.text_at("languages.2.family") == "cedar"
     expect whole.json_at("languages.2.drawn_by") == `["cedar"]`
 
     short = recommend(tags, `"keep_whole":true`, most: 2)
@@ -526,6 +530,26 @@ test "a whole language that no family supports adds nothing, though a sample's l
     expect sampled.json_at("fallback") == `["birch"]`
     expect sampled.json_at("samples.0.is_covered") == "true"
     expect sampled.json_at("languages.0.is_covered") == "false"
+  })
+}
+
+// Alder has English and Greek, and Birch has English and Vietnamese.
+fn stock_vietnamese() {
+  put_language("en", ["a", "n"])
+  put_language("el", ["α"])
+  put_language("vi", ["a", "n", "ệ"])
+  put_characters("alder", "anα ")
+  put_characters("birch", "anệ ")
+}
+
+test "a language is set wholly in the first listed family that supports it" {
+  with_server(() => {
+    stock_vietnamese()
+    answer = recommend(["en", "el", "vi"])
+    expect answer.json_at("fallback") == `["alder","birch"]`
+    expect [0, 1, 2].map(at => answer.text_at("languages.{at}.family"))
+      == ["alder", "alder", "birch"]
+    expect answer.json_at("languages.2.drawn_by") == `["birch"]`
   })
 }
 

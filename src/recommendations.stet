@@ -17,12 +17,15 @@ const max_different_letters = 30_000
 // So is each of their marks, and a sample's letter may have any number of those.
 const max_sample_marks = 8_000
 
-pub data LanguageCover is Json {
+pub data LanguageCover {
   tag: Name,
   is_covered: Bool,
+  family: Name?,             // The first of the list that supports it, which sets all of it.
   drawn_by: List<Name>,      // The families that the list sets its letters in.
   supported_by: List<Name>,  // Those of the list that could set it alone.
 }
+
+pub LanguageCover is Json { writes_null = true }
 
 pub data Uncovered is Json { letters: List<List<Text>>, characters: List<Text> }
 
@@ -45,7 +48,7 @@ pub spec fn Recommendation.mentions(self, name: Name) -> Bool {
 }
 
 spec fn LanguageCover.mentions(self, name: Name) -> Bool {
-  @drawn_by.has(name) or @supported_by.has(name)
+  @family == name or @drawn_by.has(name) or @supported_by.has(name)
 }
 
 // The names of those that draw every letter, in the order given.
@@ -85,7 +88,12 @@ spec fn tells_language(told: LanguageCover, list: Fallback, alphabet: Alphabet) 
   told.tag == alphabet.tag
     and told.is_covered == (every letter in alphabet.letters { list.draws_in(alphabet, letter) })
     and told.supported_by == enough_alone(list.families, alphabet.letters)
-    and names_those_used(told.drawn_by, list, alphabet)
+    and told.family == told.supported_by.first()
+    and if told.family is some(name) {
+      told.drawn_by == [name]
+    } else {
+      names_those_used(told.drawn_by, list, alphabet)
+    }
 }
 
 spec fn names_those_used(names: [Name], list: Fallback, alphabet: Alphabet) -> Bool {
@@ -250,11 +258,14 @@ fn Uncovered.of(left: fallback.Uncovered) -> Uncovered {
 fn LanguageCover.of(list: Fallback, alphabet: Alphabet) -> LanguageCover {
   claim tells_language(result, list, alphabet)
 
+  supported_by = supporting(list.families, alphabet.letters)
+  family = supported_by.first()
   LanguageCover {
     tag: alphabet.tag,
     is_covered: list.undrawn_in(alphabet).is_empty(),
-    drawn_by: drawing(list, alphabet),
-    supported_by: supporting(list.families, alphabet.letters),
+    family,
+    drawn_by: if family is some(name) { [name] } else { drawing(list, alphabet) },
+    supported_by,
   }
 }
 
@@ -272,6 +283,7 @@ fn supporting(families: [Family], wanted: [Letter]) -> List<Name> {
 }
 
 fn drawing(list: Fallback, alphabet: Alphabet) -> List<Name> {
+  proved require not list.families.any(family => family.supports(alphabet.letters))
   claim names_those_used(result, list, alphabet)
 
   used = Set.of(list.families_for(alphabet).filter_map(at => at))

@@ -178,6 +178,17 @@ def compare_recommendation(catalog, request, samples, letters, most):
     left = [need[0][0] for need in needs if not drawer(need)]
     is_in_list = lambda c: any(all(c in font for font in faces(catalog[name])) for name in chosen)
     absent = {c for c in "".join(left) if not is_in_list(c)}
+    supporters = lambda tag: [name for name in chosen if supports(catalog[name], REQUIRED[tag])]
+
+    def language(tag):
+        family = next(iter(supporters(tag)), None)
+        return {
+            "tag": tag,
+            "is_covered": is_covered(needs_of(tag)),
+            "family": family,
+            "drawn_by": [family] if family else [name for name in chosen if name in map(drawer, needs_of(tag))],
+            "supported_by": supporters(tag),
+        }
 
     def runs(line):
         return [{"family": name, "text": "".join(letter[0] for letter in run)} for name, run in itertools.groupby(line, setter)]
@@ -198,15 +209,7 @@ def compare_recommendation(catalog, request, samples, letters, most):
             "letters": [labels(written) for written in once_each(left)],
             "characters": labels(c for c in once_each("".join(letter[0] for letter in letters)) if c in absent),
         },
-        "languages": [
-            {
-                "tag": tag,
-                "is_covered": is_covered(needs_of(tag)),
-                "drawn_by": [name for name in chosen if name in map(drawer, needs_of(tag))],
-                "supported_by": [name for name in chosen if supports(catalog[name], REQUIRED[tag])],
-            }
-            for tag in tags
-        ],
+        "languages": [language(tag) for tag in tags],
         "samples": [
             {"is_covered": is_covered(sample_needs(sum(lines, []))), "lines": [runs(line) for line in lines], "respellings": respellings(sum(lines, []))}
             for lines in samples
