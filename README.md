@@ -67,6 +67,8 @@ A recommendation's request may also have these fields, which a check refuses:
 ### Which family sets what
 Each of a recommendation's `languages` has a `family`: the first in the list that supports it, or null. That family sets all of it, and is its whole `drawn_by`. Without one, each drawn letter goes to the first family that draws it.
 
+A language with no `family` has a `nearest`, unless no family draws any of its letters. That's the `family` in the catalog that draws the most of them in every style, with what a check of it would find `missing`. Ties go by the list's order, with unlisted families last, and then by name.
+
 ### Marks that a language lists alone
 A language may list a mark with no base, as Hindi does its vowel signs. A fallback list only covers such a language if one of its families supports it alone. Otherwise those marks are `missing` letters.
 

@@ -7,11 +7,11 @@ import ./letters { Letter }
 
 pub type Demands {
   pub readonly letters: List<Letter>,
-  loose: BitSet,            // The letters that a family may draw, whatever else it has.
-  languages: List<Wanted>,  // In the order of the request.
+  loose: BitSet,  // The letters that a family may draw, whatever else it has.
+  pub readonly languages: List<Wanted>,  // In the order of the request.
 }
 
-data Wanted { letters: BitSet, needs_one_family: Bool }
+pub data Wanted { letters: BitSet, needs_one_family: Bool }
 
 spec fn are_numbers(numbers: BitSet, some_of: [Letter], letters: [Letter]) -> Bool {
   every at: Int {
@@ -77,7 +77,7 @@ pub fn Demands.of(job: Job, letters: [Letter]) -> Demands {
   Demands { letters: copy letters, loose, languages }
 }
 
-spec fn Demands.is_held(self, held: BitSet, family: Family) -> Bool {
+pub spec fn Demands.is_held(self, held: BitSet, family: Family) -> Bool {
   every at: Int {
     held.has(at) == (0 <= at < @letters.size and family.draws(@letters[at]))
   }
@@ -88,6 +88,32 @@ pub fn Demands.held_by(self, family: Family) -> BitSet {
   claim @is_held(result, family)
 
   positions_where(@letters, letter => family.draws(letter))
+}
+
+pub proof fn Demands.holds_some(self, job: Job, language: Size, family: Family, held: BitSet) {
+  require @are_of(job), @is_held(held, family), language < job.alphabets.size
+  claim held.has_any(@languages[language].letters)
+    == any letter in job.alphabets[language].letters { family.draws(letter) }
+}
+
+// Each letter is tried in each font only once, for the search and for the nearest families.
+pub data Survey { demands: Demands, held: List<BitSet> }
+
+pub spec fn Survey.is_of(self, catalog: [Family], job: Job) -> Bool {
+  @demands.are_of(job)
+    and job.has_just(@demands.letters)
+    and @demands.languages.size == job.alphabets.size
+    and @held.size == catalog.size
+    and every at, family in catalog { @demands.is_held(@held[at], family) }
+}
+
+// `wanted` has each different letter of the request.
+pub fn Survey.of(catalog: [Family], job: Job, wanted: [Letter]) -> Survey {
+  proved require job.has_just(wanted)
+  claim result.is_of(catalog, job)
+
+  demands = Demands.of(job, wanted)
+  Survey { held: catalog.map(family => demands.held_by(family)), demands }
 }
 
 // What a family that holds these letters draws in a recommendation.

@@ -5,7 +5,7 @@ import bitset { BitSet }
 import ./appearances { distinct, first_appearances, follows, without_repeats }
 import ./best_effort
 import ./cover { Choice }
-import ./demands { Demands, draws_somewhere, stands_for }
+import ./demands { Demands, Survey, draws_somewhere, stands_for }
 import ./families { Family }
 import ./jobs { Alphabet, Job }
 import ./letters { Letter }
@@ -34,17 +34,16 @@ pub spec fn draw_all_they_can(catalog: [Family], positions: [Size], job: Job) ->
     }
 }
 
-// The choice is of positions in `catalog`, as the `leads` that begin it are. `wanted` has each
-// different letter of the request.
+// The choice is of positions in `catalog`, as the `leads` that begin it are.
 pub fn choose(
   catalog: [Family],
   job: Job,
-  wanted: [Letter],
+  survey: Survey,
   leads: [Size],
   most: Size,
   steps: Size = search_steps,
 ) -> Choice {
-  proved require job.has_just(wanted)
+  proved require survey.is_of(catalog, job)
   proved require leads.size <= most and every lead in leads { lead < catalog.size }
   claim leads.size <= result.families.size <= most and result.families[..leads.size] == leads
   claim if result.ending is :shortest { draw_all_they_can(catalog, result.families, job) }
@@ -54,14 +53,14 @@ pub fn choose(
     }
   }
 
-  demands = Demands.of(job, wanted)
-  held = catalog.map(family => demands.held_by(family))
+  demands = survey.demands
+  held = survey.held
   drawn = held.map(letters => demands.met_by(letters))
-  prove every at, family in catalog { stands_for(drawn[at], family, job, wanted) } by {
+  prove every at, family in catalog { stands_for(drawn[at], family, job, demands.letters) } by {
     demands.stand_for(job, family, held[at], drawn[at])
   }
 
-  proof is_complete_alike(catalog, job, wanted, drawn)
+  proof is_complete_alike(catalog, job, demands.letters, drawn)
   room = most - leads.size
   added = cover.beyond(drawn, leads)
   var choice = cover.choose(added, room, steps)

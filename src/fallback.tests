@@ -88,9 +88,9 @@ fn expect_a_good_effort(
   })
 
   job = Job { ..in_sample(letters_in(sample)), alphabets }
-  wanted = distinct(job.letters())
+  survey = Survey.of(catalog, job, distinct(job.letters()))
   leads: List<Size> = List.filled_by(lead_count, at => families.size - 1 - at)
-  choice = choose(catalog, job, wanted, leads, lead_count + room, steps)
+  choice = choose(catalog, job, survey, leads, lead_count + room, steps)
   expect choice.families[..lead_count] == leads
   expect choice.families.size <= lead_count + room and distinct(choice.families) == choice.families
   if choice.ending is :shortest { return }
@@ -104,8 +104,7 @@ fn expect_a_good_effort(
   }
 
   // Nor does it do worse than a list that goes by single letters.
-  held = catalog.map(one => Demands.of(job, wanted).held_by(one))
-  by_letters = cover.choose(cover.beyond(held, leads), room, steps).families
+  by_letters = cover.choose(cover.beyond(survey.held, leads), room, steps).families
   expect chosen >= served(led + by_letters.map(at => families[at]), languages, sample, keep_whole)
 }
 

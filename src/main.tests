@@ -280,7 +280,7 @@ test "families are combined when none is enough, up to the customer's limit" {
     expect answer.json_at("fallback") == `["alder","birch"]`
     expect answer.json_at("is_covered") == "true" and answer.text_at("search") == "shortest"
     expect answer.json_at("languages.0")
-      == `{"tag":"el","is_covered":true,"family":"birch","drawn_by":["birch"],"supported_by":["birch"]}`
+      == `{"tag":"el","is_covered":true,"family":"birch","drawn_by":["birch"],"supported_by":["birch"],"nearest":null}`
 
     short = admin().post("/recommendations?max_families=1", body)
     expect short.json_at("is_covered") == "false" and short.text_at("search") == "over_limit"
@@ -353,7 +353,7 @@ test "a list takes one more family, to have all of a language with lone marks in
     expect answer.json_at("fallback") == `["alder","cedar","birch"]`
     expect answer.json_at("is_covered") == "true" and answer.text_at("search") == "shortest"
     expect answer.json_at("languages.2")
-      == `{"tag":"hi","is_covered":true,"family":"cedar","drawn_by":["cedar"],"supported_by":["cedar"]}`
+      == `{"tag":"hi","is_covered":true,"family":"cedar","drawn_by":["cedar"],"supported_by":["cedar"],"nearest":null}`
 
     report = admin().post("/families/cedar/check", for_languages(["hi"]))
     expect report.json_at("is_covered") == "true"
@@ -396,6 +396,10 @@ fn recommend(tags: [Text], fields: Str = "", most: Int = 4) -> Reply {
   admin().post("/recommendations?max_families={most}", "{body.trim_suffix("}")}{more}}")
 }
 
+fn nearest(family: Str, lacking: [Text]) -> Text {
+  "\{\"family\":\"{family}\",\"missing\":\{\"characters\":{json.encode(lacking)},\"attachments\":[]}}"
+}
+
 // Alder has English and Greek, Birch has English, and Cedar has neither.
 fn stock_brand_faces() {
   put_language("en", ["a", "b"])
@@ -412,6 +416,7 @@ test "a reply is as if the excluded families weren't in the catalog" {
     expect answer.json_at("fallback") == `["birch"]` and answer.text_at("search") == "shortest"
     expect answer.json_at("covering_families") == "[]"
     expect answer.json_at("languages.1.family") == "null"
+    expect answer.json_at("languages.1.nearest") == "null"
 
     expect admin().delete("/families/alder/fonts/regular").status() == 204
     expect recommend(["en", "el"]).body == answer.body
@@ -450,6 +455,7 @@ test "leads begin the list in their order, even if they draw nothing, and count 
 
     full = recommend(["en", "el"], `"lead":["birch"]`, most: 1)
     expect full.json_at("fallback") == `["birch"]` and full.text_at("search") == "over_limit"
+    expect full.json_at("languages.1.nearest") == nearest("alder", lacking: [])
 
     enough = recommend(["en", "el"], `"lead":["alder","birch"]`, most: 2)
     expect enough.json_at("fallback") == `["alder","birch"]`
@@ -498,6 +504,8 @@ test "a list takes one more family, to keep each language whole" {
       and split.json_at("is_covered") == "true"
     expect split.json_at("languages.2.family") == "null"
     expect split.json_at("languages.2.drawn_by") == `["alder","birch"]`
+    expect split.json_at("languages.2.nearest")
+      == `{"family":"cedar","missing":{"characters":[],"attachments":[]}}`
     expect recommend(tags, `"keep_whole":false`).body == split.body
 
     whole = recommend(tags, `"keep_whole":true`)
@@ -520,11 +528,15 @@ test "a whole language that no family supports adds nothing, though a sample's l
     expect answer.json_at("is_covered") == "false" and answer.text_at("search") == "shortest"
     expect answer.json_at("missing") == `{"letters":[["U+0061"],["U+03B1"]],"characters":[]}`
     expect answer.json_at("languages.2.drawn_by") == "[]"
+    expect answer.json_at("languages.2.nearest") == nearest("alder", lacking: ["U+03B1"])
 
     led = recommend(["en", "el", "xx"], fields + `,"lead":["birch"]`)
     expect led.json_at("fallback") == `["birch","alder"]`
+    expect led.json_at("languages.2.nearest") == nearest("birch", lacking: ["U+0061"])
 
-    expect recommend(["xx"], fields).json_at("fallback") == "[]"
+    alone = recommend(["xx"], fields)
+    expect alone.json_at("fallback") == "[]"
+      and alone.text_at("languages.0.nearest.family") == "alder"
 
     sampled = recommend(["xx"], fields + `,"samples":[{"text":"α","language":"xx"}]`)
     expect sampled.json_at("fallback") == `["birch"]`
@@ -550,6 +562,7 @@ test "a language is set wholly in the first listed family that supports it" {
     expect [0, 1, 2].map(at => answer.text_at("languages.{at}.family"))
       == ["alder", "alder", "birch"]
     expect answer.json_at("languages.2.drawn_by") == `["birch"]`
+    expect [0, 1, 2].all(at => answer.json_at("languages.{at}.nearest") == "null")
   })
 }
 

@@ -4,11 +4,13 @@ import json { Json }
 import ./appearances { distinct }
 import ./code_points { are_labels, labels }
 import ./cover { Ending }
+import ./demands { Survey }
 import ./fallback { Fallback }
 import ./families { Family }
 import ./jobs { Alphabet, Job }
 import ./letters { Letter, is_mark }
 import ./names { Name }
+import ./nearest { Nearest }
 import ./runs { Setting }
 
 // Each is tried in every font. Chinese, Japanese and Korean together need about 22,000.
@@ -23,6 +25,7 @@ pub data LanguageCover {
   family: Name?,             // The first of the list that supports it, which sets all of it.
   drawn_by: List<Name>,      // The families that the list sets its letters in.
   supported_by: List<Name>,  // Those of the list that could set it alone.
+  nearest: Nearest?,         // It only has one if it has no `family`.
 }
 
 pub LanguageCover is Json { writes_null = true }
@@ -48,7 +51,10 @@ pub spec fn Recommendation.mentions(self, name: Name) -> Bool {
 }
 
 spec fn LanguageCover.mentions(self, name: Name) -> Bool {
-  @family == name or @drawn_by.has(name) or @supported_by.has(name)
+  @family == name
+    or @drawn_by.has(name)
+    or @supported_by.has(name)
+    or (@nearest is some(found) and found.family == name)
 }
 
 // The names of those that draw every letter, in the order given.
@@ -105,6 +111,14 @@ spec fn names_those_used(names: [Name], list: Fallback, alphabet: Alphabet) -> B
     and every letter in alphabet.letters {
       if list.family_in(alphabet, letter) is some(at) { names.has(list.families[at].name) }
     }
+}
+
+spec fn tells_nearest(told: LanguageCover, catalog: [Family], alphabet: Alphabet) -> Bool {
+  if told.family is none {
+    nearest.is_fair(told.nearest, catalog, alphabet)
+  } else {
+    told.nearest is none
+  }
 }
 
 // Every part of the reply is true of this one list.
@@ -178,6 +192,10 @@ pub fn recommend(catalog: [Family], job: Job, leads: [Size], most: Size) -> Reco
     result.covering_families == enough_alone(catalog, job.letters())
   }
 
+  claim every at, alphabet in job.alphabets {
+    if succeeds { tells_nearest(result.languages[at], catalog, alphabet) }
+  }
+
   // `search` is true of the list, whichever families of the catalog one tries after the leads.
   claim if succeeds and result.search is :shortest {
     any positions: List<Size> {
@@ -224,7 +242,8 @@ pub fn recommend(catalog: [Family], job: Job, leads: [Size], most: Size) -> Reco
     )
   }
 
-  choice = fallback.choose(catalog, job, wanted, leads, most)
+  survey = Survey.of(catalog, job, wanted)
+  choice = fallback.choose(catalog, job, survey, leads, most)
   list = Fallback { families: choice.families.map(at => catalog[at]) }
   left = list.uncovered(job)
 
@@ -239,7 +258,7 @@ pub fn recommend(catalog: [Family], job: Job, leads: [Size], most: Size) -> Reco
     is_covered: left.letters.is_empty(),
     search: choice.ending,
     missing: Uncovered.of(left),
-    languages: job.alphabets.map(alphabet => LanguageCover.of(list, alphabet)),
+    languages: language_covers(catalog, job, survey, list, choice.families),
     samples: job.samples.map(sample => runs.set(list, sample)),
   }
 
@@ -255,8 +274,35 @@ fn Uncovered.of(left: fallback.Uncovered) -> Uncovered {
   }
 }
 
+// `listed` has the list's positions in `catalog`.
+fn language_covers(
+  catalog: [Family],
+  job: Job,
+  survey: Survey,
+  list: Fallback,
+  listed: [Size],
+) -> List<LanguageCover> {
+  proved require survey.is_of(catalog, job)
+  claim result.size == job.alphabets.size
+  claim every at, alphabet in job.alphabets {
+    tells_language(result[at], list, alphabet) and tells_nearest(result[at], catalog, alphabet)
+  }
+
+  var covers = List<LanguageCover>()
+  for at, alphabet in job.alphabets {
+    var told = LanguageCover.of(list, alphabet)
+    if told.family is none {
+      told.nearest = nearest.find(catalog, job, survey, at, listed)
+    }
+
+    covers.push(told)
+  }
+
+  covers
+}
+
 fn LanguageCover.of(list: Fallback, alphabet: Alphabet) -> LanguageCover {
-  claim tells_language(result, list, alphabet)
+  claim tells_language(result, list, alphabet) and result.nearest is none
 
   supported_by = supporting(list.families, alphabet.letters)
   family = supported_by.first()
@@ -266,6 +312,7 @@ fn LanguageCover.of(list: Fallback, alphabet: Alphabet) -> LanguageCover {
     family,
     drawn_by: if family is some(name) { [name] } else { drawing(list, alphabet) },
     supported_by,
+    nearest: none,
   }
 }
 

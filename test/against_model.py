@@ -180,6 +180,12 @@ def compare_recommendation(catalog, request, samples, letters, most):
     absent = {c for c in "".join(left) if not is_in_list(c)}
     supporters = lambda tag: [name for name in chosen if supports(catalog[name], REQUIRED[tag])]
 
+    def nearest(tag):
+        count = lambda name: sum(supports(catalog[name], [letter]) for letter in REQUIRED[tag])
+        name = max(chosen + sorted(catalog), key=count)
+        reached.add(("nearest is listed", name in chosen if count(name) else None))
+        return {"family": name, "missing": gaps(catalog[name], REQUIRED[tag])} if count(name) else None
+
     def language(tag):
         family = next(iter(supporters(tag)), None)
         return {
@@ -188,6 +194,7 @@ def compare_recommendation(catalog, request, samples, letters, most):
             "family": family,
             "drawn_by": [family] if family else [name for name in chosen if name in map(drawer, needs_of(tag))],
             "supported_by": supporters(tag),
+            "nearest": None if family else nearest(tag),
         }
 
     def runs(line):
@@ -316,4 +323,5 @@ with running():
     kinds |= {("a lone mark that the list has is undrawn", True)}
     kinds |= {(search, "room after the leads", n) for search in ["shortest", "over_limit"] for n in range(3)}
     kinds |= {("shortest", True, "kept whole"), ("shortest", False, "kept whole"), ("over_limit", False, "kept whole")}
+    kinds |= {("nearest is listed", is_listed) for is_listed in [True, False, None]}
     assert reached >= kinds, kinds - reached
