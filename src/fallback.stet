@@ -90,7 +90,7 @@ fn in_order(chosen: [Size], demands: Demands, drawn: [BitSet], catalog: [Family]
 
 pub data Fallback { families: List<Family> }
 
-// Returns the position of the family that sets the letter, with all of its marks.
+// Returns the position of the first family that draws the letter, with all of its marks.
 pub fn Fallback.family_for(self, letter: Letter) -> Int? {
   claim if result is some(at) {
     0 <= at < @families.size
@@ -101,6 +101,13 @@ pub fn Fallback.family_for(self, letter: Letter) -> Int? {
   claim (result is none) == not @families.any(family => family.draws(letter))
 
   @families.find_where(family => family.draws(letter))
+}
+
+// Returns the position of the first family that draws all of a sample's word, or of a letter.
+pub fn Fallback.first_tried(self, wanted: [Letter]) -> Int? {
+  claim result == @families.find_where(family => every letter in wanted { family.draws(letter) })
+
+  @families.find_where(family => family.supports(wanted))
 }
 
 pub spec fn Fallback.draws(self, letter: Letter) -> Bool {

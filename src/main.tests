@@ -566,6 +566,59 @@ test "a language is set wholly in the first listed family that supports it" {
   })
 }
 
+fn sample(text: Str, language: Str? = none) -> Text {
+  "\"samples\":[\{\"text\":{json.quote(text)},\"language\":{language.map(tag => json.quote(tag)) else "null"}}]"
+}
+
+// Each run is a text and its family.
+fn one_line(runs: [(Text, Text)]) -> Text {
+  "[[{runs.map(((text, family)) => "\{\"family\":\"{family}\",\"text\":\"{text}\"}").join(",")}]]"
+}
+
+test "a word goes whole to the first family that draws it, or else letter by letter" {
+  with_server(() => {
+    stock_vietnamese()
+    tags: List<Text> = ["en", "el", "vi"]
+    expect recommend(tags, sample("an nệ")).json_at("samples.0.lines")
+      == one_line([("an ", "alder"), ("nệ", "birch")])
+    expect recommend(tags, sample("αệ")).json_at("samples.0.lines")
+      == one_line([("α", "alder"), ("ệ", "birch")])
+  })
+}
+
+test "a sign or a space isn't part of a word" {
+  with_server(() => {
+    put_characters("alder", "Acme ")
+    put_characters("birch", "Acme ®é")
+    led = recommend([], sample("Acme® mé") + `,"lead":["alder"]`)
+    expect led.json_at("samples.0.lines")
+      == one_line([("Acme", "alder"), ("®", "birch"), (" ", "alder"), ("mé", "birch")])
+
+    unled = recommend([], sample("Acme® mé"))
+    expect unled.json_at("fallback") == `["birch"]`
+    expect unled.json_at("samples.0.lines") == one_line([("Acme® mé", "birch")])
+  })
+}
+
+test "a letter is respelled once for each family that sets it" {
+  with_server(() => {
+    body = `{"name":"French","letters":["é","ç","œ"],"equivalents":[["é","e\u0301"]]}`
+    expect admin().put("/languages/fr", body).status() == 204
+    attached = `"attachments":[{"bases":["U+0065"],"marks":["U+0301"]}]}`
+    put_font("alder", "regular", `{"characters":["U+0065","U+0301","U+00E7","U+0020"],` + attached)
+    put_font("birch", "regular", `{"characters":["U+0065","U+0301","U+0153"],` + attached)
+
+    answer = recommend([], sample("çé œé çé", language: "fr"))
+    expect answer.json_at("fallback") == `["alder","birch"]`
+    expect answer.json_at("samples.0.lines")
+      == one_line([("çé ", "alder"), ("œé", "birch"), (" çé", "alder")])
+
+    rest = `"style":"regular","written":["U+00E9"],"drawn_as":["U+0065","U+0301"]}`
+    expect answer.json_at("samples.0.respellings")
+      == `[{"family":"alder",` + rest + `,{"family":"birch",` + rest + "]"
+  })
+}
+
 fn with_sample(text: Str) -> Text {
   "\{\"styles\":[\"regular\"],\"samples\":[\{\"text\":{json.quote(text)}}]}"
 }

@@ -9,7 +9,7 @@ fn two_families() -> Fallback {
 
 fn run(called: Str, text: Str) -> Run { Run { family: name(called), text } }
 
-test "a marked letter leaves its run along with its mark" {
+test "in a word that no family has all of, a marked letter leaves its run along with its mark" {
   setting = set(two_families(), Sample.of("baa\u{301}cb\n\nb\u{301}", Speller.empty()))
   expect setting.lines == [
     [run("alder", "ba"), run("birch", "a\u{301}c"), run("alder", "b")],
@@ -24,8 +24,36 @@ test "a respelling is named once, for just the style that needs it" {
   list = Fallback { families: [family("alder", [font("\u{e9}"), font("e\u{301}", ["e\u{301}"])])] }
   setting = set(list, Sample.of("\u{e9}\u{e9}", french.speller()))
   expect setting.lines == [[run("alder", "\u{e9}\u{e9}")]]
-  expect setting.respellings
-    == [Respelling { style: name("bold"), written: ["U+00E9"], drawn_as: ["U+0065", "U+0301"] }]
+  expect setting.respellings == [
+    Respelling {
+      family: name("alder"),
+      style: name("bold"),
+      written: ["U+00E9"],
+      drawn_as: ["U+0065", "U+0301"],
+    },
+  ]
+}
+
+fn lines_of(list: Fallback, text: Str) -> List<List<Run>> {
+  set(list, Sample.of(text, Speller.empty())).lines
+}
+
+test "a word is of letters that begin with a letter or a mark, as written, and ends with its line" {
+  list = Fallback {
+    families: [
+      family("alder", [font("a1'\u{ad}\u{301}")]),
+      family("birch", [font("ab1'\u{ad}\u{301}", ["1\u{301}"])]),
+    ],
+  }
+
+  for outside in ["1", "'", "\u{ad}"] {
+    expect lines_of(list, "a{outside}ab{outside}")
+      == [[run("alder", "a{outside}"), run("birch", "ab"), run("alder", outside)]]
+  }
+
+  expect lines_of(list, "\u{301}b") == [[run("birch", "\u{301}b")]]
+  expect lines_of(list, "a1\u{301}") == [[run("alder", "a"), run("birch", "1\u{301}")]]
+  expect lines_of(list, "a\nb") == [[run("alder", "a")], [run("birch", "b")]]
 }
 
 type Pick = Size where it < 5

@@ -173,7 +173,6 @@ def compare_recommendation(catalog, request, samples, letters, most):
         assert chosen == one_more if len(one_more) == most else worth(chosen) >= worth(one_more)
 
     drawer = lambda need: next((name for name in chosen if need in drawn[name]), None)
-    setter = lambda letter: drawer((letter, (letter,)))
     is_covered = lambda some: set(some) <= together(chosen)
     left = [need[0][0] for need in needs if not drawer(need)]
     is_in_list = lambda c: any(all(c in font for font in faces(catalog[name])) for name in chosen)
@@ -197,15 +196,30 @@ def compare_recommendation(catalog, request, samples, letters, most):
             "nearest": None if family else nearest(tag),
         }
 
-    def runs(line):
-        return [{"family": name, "text": "".join(letter[0] for letter in run)} for name, run in itertools.groupby(line, setter)]
+    def place(line):
+        """Returns each letter with its family."""
+        first_with = lambda some: next((name for name in chosen if supports(catalog[name], some)), None)
+        placed = []
+        for is_word, stretch in itertools.groupby(line, lambda letter: unicodedata.category(letter[0][0])[0] in "LM"):
+            stretch = list(stretch)
+            whole = is_word and first_with(stretch)
+            placed += [(letter, whole or first_with([letter])) for letter in stretch]
+            reached.add(("a word takes a letter to a later family", bool(whole) and first_with(stretch[:1]) != whole))
+        return placed
 
-    def respellings(some):
+    def runs(placed):
+        return [{"family": name, "text": "".join(letter[0] for letter, _ in run)} for name, run in itertools.groupby(placed, lambda one: one[1])]
+
+    def respellings(placed):
         return [
-            {"style": style, "written": labels(letter[0]), "drawn_as": labels(next(s for s in letter if can_spell(font, s)))}
-            for letter in once_each(some) if setter(letter)
-            for style, font in zip(STYLES, faces(catalog[setter(letter)])) if not can_spell(font, letter[0])
+            {"family": name, "style": style, "written": labels(letter[0]), "drawn_as": labels(next(s for s in letter if can_spell(font, s)))}
+            for letter, name in once_each(placed) if name
+            for style, font in zip(STYLES, faces(catalog[name])) if not can_spell(font, letter[0])
         ]
+
+    def setting(lines):
+        placed = [place(line) for line in lines]
+        return {"is_covered": is_covered(sample_needs(sum(lines, []))), "lines": [runs(line) for line in placed], "respellings": respellings(sum(placed, []))}
 
     same(answer, {
         "covering_families": [name for name in sorted(catalog) if supports(catalog[name], letters)],
@@ -217,10 +231,7 @@ def compare_recommendation(catalog, request, samples, letters, most):
             "characters": labels(c for c in once_each("".join(letter[0] for letter in letters)) if c in absent),
         },
         "languages": [language(tag) for tag in tags],
-        "samples": [
-            {"is_covered": is_covered(sample_needs(sum(lines, []))), "lines": [runs(line) for line in lines], "respellings": respellings(sum(lines, []))}
-            for lines in samples
-        ],
+        "samples": [setting(lines) for lines in samples],
     })
 
     reached.add((answer["search"], answer["is_covered"], len(chosen) > 1))
@@ -324,4 +335,5 @@ with running():
     kinds |= {(search, "room after the leads", n) for search in ["shortest", "over_limit"] for n in range(3)}
     kinds |= {("shortest", True, "kept whole"), ("shortest", False, "kept whole"), ("over_limit", False, "kept whole")}
     kinds |= {("nearest is listed", is_listed) for is_listed in [True, False, None]}
+    kinds |= {("a word takes a letter to a later family", True)}
     assert reached >= kinds, kinds - reached
