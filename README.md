@@ -69,7 +69,7 @@ Each of a recommendation's `languages` has a `family`: the first in the list tha
 
 A language with no `family` has a `nearest`, unless no family draws any of its letters. That's the `family` in the catalog that draws the most of them in every style, with what a check of it would find `missing`. Ties go by the list's order, with unlisted families last, and then by name.
 
-In a sample, a word is a longest stretch of a line's letters that each begin with a character of Unicode's category L or M. It goes whole to the first family that draws all of it. If none does, each of its letters goes to the first that draws it, as a space or a digit does. A respelling comes once for each `family` and style that needs it.
+A sample first tries the first listed family that supports the language that it names, requested or not, and then the others in order. A word is a longest stretch of a line's letters that each begin with a character of Unicode's category L or M. It goes whole to the first family tried that draws all of it. If none does, each of its letters goes to the first tried that draws it, as a space or a digit does. A respelling comes once for each `family` and style that needs it.
 
 ### Marks that a language lists alone
 A language may list a mark with no base, as Hindi does its vowel signs. A fallback list only covers such a language if one of its families supports it alone. Otherwise those marks are `missing` letters.

@@ -103,9 +103,19 @@ pub fn Fallback.family_for(self, letter: Letter) -> Int? {
   @families.find_where(family => family.draws(letter))
 }
 
-// Returns the position of the first family that draws all of a sample's word, or of a letter.
-pub fn Fallback.first_tried(self, wanted: [Letter]) -> Int? {
-  claim result == @families.find_where(family => every letter in wanted { family.draws(letter) })
+// Returns the position of the family for a sample's word, or for one letter. The family at
+// `preferred` is tried first, and then the others in order.
+pub fn Fallback.first_tried(self, preferred: Int?, wanted: [Letter]) -> Int? {
+  claim result
+    == if preferred is some(at) and 0 <= at < @families.size and @families[at].supports(wanted) {
+      at
+    } else {
+      @families.find_where(family => every letter in wanted { family.draws(letter) })
+    }
+
+  if preferred is some(at) and @families.get(at) is some(family) and family.supports(wanted) {
+    return at
+  }
 
   @families.find_where(family => family.supports(wanted))
 }

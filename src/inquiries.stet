@@ -55,7 +55,7 @@ pub fn Inquiry.answer(
   job = Job.of(@request.value, known, @keep_whole)
   offered = @offered(catalog, recorded)
   leads = @find_leads(offered, recorded, most)
-  recommendations.recommend(offered, job, leads, most)
+  recommendations.recommend(offered, job, known, leads, most)
 }
 
 fn Inquiry.offered(self, take catalog: List<Family>, recorded: [Name]) -> List<Family> {

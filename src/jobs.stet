@@ -42,7 +42,7 @@ pub data Job { alphabets: List<Alphabet>, samples: List<Sample> }
 
 // Its letters have the equivalents of the language that it names, and of no other.
 spec fn is_in_its_language(sample: Sample, tag: Name?, known: Map<Name, Language>) -> Bool {
-  every line in sample.lines {
+  sample.language == tag and every line in sample.lines {
     every letter in line { is_spelled_in(letter, tag, known) }
   }
 }
@@ -112,7 +112,9 @@ pub fn Job.of(request: Request, known: Map<Name, Language>, keep_whole: Bool = f
     if given.language is some(tag) {
       language =
         known.get(tag) else fail unknown_language("samples[{at}] isn't in a known language.")
-      samples.push(Sample.of(given.text, spellers.get_or_insert_by(tag, () => language.speller())))
+      samples.push(
+        Sample.of(given.text, spellers.get_or_insert_by(tag, () => language.speller()), tag)
+      )
     } else {
       samples.push(Sample.of(given.text, Speller.empty()))
     }

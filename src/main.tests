@@ -619,6 +619,38 @@ test "a letter is respelled once for each family that sets it" {
   })
 }
 
+test "a sample first tries the family that supports its language, requested or not" {
+  with_server(() => {
+    stock_vietnamese()
+    tags: List<Text> = ["en", "el", "vi"]
+    for count in [3, 2] {
+      answer = recommend(tags[..count], sample("an nệ", language: "vi"))
+      expect answer.json_at("fallback") == `["alder","birch"]`
+      expect answer.json_at("samples.0.lines") == one_line([("an nệ", "birch")])
+    }
+
+    expect recommend(tags, sample("aα αệa", language: "vi")).json_at("samples.0.lines")
+      == one_line([("aα", "alder"), (" ", "birch"), ("α", "alder"), ("ệa", "birch")])
+
+    // No family joins the list just to support it.
+    expect recommend(["el"], sample("an", language: "vi")).json_at("fallback") == `["alder"]`
+  })
+}
+
+test "Hindi's consonants stay in the family that has its vowel signs" {
+  with_server(() => {
+    put_language("en", ["a", "b"])
+    put_language("hi", ["क", "म", "\u{93f}"])
+    put_characters("alder", "abकम")
+    put_characters("cedar", "कम\u{93f}")
+    answer = recommend(["en", "hi"], sample("कम", language: "hi"))
+    expect answer.json_at("fallback") == `["alder","cedar"]`
+    expect answer.text_at("languages.1.family") == "cedar"
+    expect answer.json_at("languages.1.drawn_by") == `["cedar"]`
+    expect answer.json_at("samples.0.lines") == one_line([("कम", "cedar")])
+  })
+}
+
 fn with_sample(text: Str) -> Text {
   "\{\"styles\":[\"regular\"],\"samples\":[\{\"text\":{json.quote(text)}}]}"
 }

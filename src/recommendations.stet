@@ -8,6 +8,7 @@ import ./demands { Survey }
 import ./fallback { Fallback }
 import ./families { Family }
 import ./jobs { Alphabet, Job }
+import ./languages { Language }
 import ./letters { Letter, is_mark }
 import ./names { Name }
 import ./nearest { Nearest }
@@ -122,7 +123,12 @@ spec fn tells_nearest(told: LanguageCover, catalog: [Family], alphabet: Alphabet
 }
 
 // Every part of the reply is true of this one list.
-spec fn tells_of(told: Recommendation, list: Fallback, job: Job) -> Bool {
+spec fn tells_of(
+  told: Recommendation,
+  list: Fallback,
+  job: Job,
+  known: Map<Name, Language>,
+) -> Bool {
   told.fallback == list.families.map(family => family.name)
     and told.is_covered == list.draws_all(job)
     and (any left: fallback.Uncovered {
@@ -131,7 +137,14 @@ spec fn tells_of(told: Recommendation, list: Fallback, job: Job) -> Bool {
     and told.languages.size == job.alphabets.size
     and (every at, alphabet in job.alphabets { tells_language(told.languages[at], list, alphabet) })
     and told.samples.size == job.samples.size
-    and every at, sample in job.samples { runs.sets_sample(told.samples[at], list, sample) }
+    and every at, sample in job.samples {
+      runs.sets_sample(
+        told.samples[at],
+        list,
+        runs.preferred_for(list, sample.language, known),
+        sample,
+      )
+    }
 }
 
 // A letter's marks count as it's written, and once however often it's used.
@@ -147,8 +160,15 @@ fn count_marks(job: Job) -> Int {
   spellings.sum(characters => characters.count(character => is_mark(character)))
 }
 
-// `leads` are the positions in `catalog` of the families that have to begin the list.
-pub fn recommend(catalog: [Family], job: Job, leads: [Size], most: Size) -> Recommendation {
+// `known` has the samples' languages. `leads` are the positions in `catalog` of the families that
+// have to begin the list.
+pub fn recommend(
+  catalog: [Family],
+  job: Job,
+  known: Map<Name, Language>,
+  leads: [Size],
+  most: Size,
+) -> Recommendation {
   proved require leads.size <= most and every lead in leads { lead < catalog.size }
 
   // A customer who's told that the list is enough can set every letter with it.
@@ -182,7 +202,7 @@ pub fn recommend(catalog: [Family], job: Job, leads: [Size], most: Size) -> Reco
 
   claim if succeeds {
     any list: Fallback {
-      list.families.all(family => catalog.has(family)) and tells_of(result, list, job)
+      list.families.all(family => catalog.has(family)) and tells_of(result, list, job, known)
     }
   }
 
@@ -259,7 +279,7 @@ pub fn recommend(catalog: [Family], job: Job, leads: [Size], most: Size) -> Reco
     search: choice.ending,
     missing: Uncovered.of(left),
     languages: language_covers(catalog, job, survey, list, choice.families),
-    samples: job.samples.map(sample => runs.set(list, sample)),
+    samples: runs.set_each(list, job.samples, known),
   }
 
   told

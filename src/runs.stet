@@ -4,6 +4,7 @@ import ./appearances { distinct }
 import ./code_points { are_labels, labels }
 import ./fallback { Fallback }
 import ./families { Face, Family }
+import ./languages { Language }
 import ./letters { Letter }
 import ./names { Name }
 import ./samples { Sample }
@@ -84,20 +85,38 @@ spec fn has_just_those_due(respellings: [Respelling], list: Fallback, wanted: [P
   }) and every placed in wanted { names_each_due(respellings, list, placed) }
 }
 
-pub spec fn sets_sample(setting: Setting, list: Fallback, sample: Sample) -> Bool {
+pub spec fn sets_sample(setting: Setting, list: Fallback, preferred: Int?, sample: Sample) -> Bool {
   opaque
 
-  spec lines = sample.lines.map(line => words.place(list, line))
+  spec lines = sample.lines.map(line => words.place(list, preferred, line))
   setting.is_covered == (every letter in sample.lines.flat_map(line => line) { list.draws(letter) })
     and setting.lines.size == lines.size
     and (every at, line in lines { sets_line(setting.lines[at], list, line) })
     and has_just_those_due(setting.respellings, list, lines.flat_map(line => line))
 }
 
-pub fn set(list: Fallback, sample: Sample) -> Setting {
-  claim sets_sample(result, list, sample)
+// The position of the first listed family that supports the language that a sample names.
+pub fn preferred_for(list: Fallback, tag: Name?, known: Map<Name, Language>) -> Int? {
+  required = (try known.get(try tag)).required()
+  list.families.find_where(family => family.supports(required))
+}
 
-  lines = sample.lines.map(line => words.place(list, line))
+pub fn set_each(list: Fallback, samples: [Sample], known: Map<Name, Language>) -> List<Setting> {
+  claim result.size == samples.size
+  claim every at, sample in samples {
+    sets_sample(result[at], list, preferred_for(list, sample.language, known), sample)
+  }
+
+  // Many samples may name one large language.
+  tags = distinct(samples.map(sample => sample.language))
+  preferred = Map.of(tags, tag => (tag, preferred_for(list, tag, known)))
+  samples.map(sample => set(list, preferred[sample.language], sample))
+}
+
+fn set(list: Fallback, preferred: Int?, sample: Sample) -> Setting {
+  claim sets_sample(result, list, preferred, sample)
+
+  lines = sample.lines.map(line => words.place(list, preferred, line))
   Setting {
     is_covered: list.covers(distinct(sample.letters())),
     lines: lines.map(line => runs_of(list, line)),

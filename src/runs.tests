@@ -1,5 +1,5 @@
 import ./examples { family, font, name }
-import ./languages { Language, Speller }
+import ./languages { Speller }
 
 fn two_families() -> Fallback {
   Fallback {
@@ -10,7 +10,7 @@ fn two_families() -> Fallback {
 fn run(called: Str, text: Str) -> Run { Run { family: name(called), text } }
 
 test "in a word that no family has all of, a marked letter leaves its run along with its mark" {
-  setting = set(two_families(), Sample.of("baa\u{301}cb\n\nb\u{301}", Speller.empty()))
+  setting = set(two_families(), none, Sample.of("baa\u{301}cb\n\nb\u{301}", Speller.empty()))
   expect setting.lines == [
     [run("alder", "ba"), run("birch", "a\u{301}c"), run("alder", "b")],
     [],
@@ -22,7 +22,7 @@ test "in a word that no family has all of, a marked letter leaves its run along 
 test "a respelling is named once, for just the style that needs it" {
   french = Language { name: "French", letters: ["a"], equivalents: [["\u{e9}", "e\u{301}"]] }
   list = Fallback { families: [family("alder", [font("\u{e9}"), font("e\u{301}", ["e\u{301}"])])] }
-  setting = set(list, Sample.of("\u{e9}\u{e9}", french.speller()))
+  setting = set(list, none, Sample.of("\u{e9}\u{e9}", french.speller()))
   expect setting.lines == [[run("alder", "\u{e9}\u{e9}")]]
   expect setting.respellings == [
     Respelling {
@@ -35,7 +35,7 @@ test "a respelling is named once, for just the style that needs it" {
 }
 
 fn lines_of(list: Fallback, text: Str) -> List<List<Run>> {
-  set(list, Sample.of(text, Speller.empty())).lines
+  set(list, none, Sample.of(text, Speller.empty())).lines
 }
 
 test "a word is of letters that begin with a letter or a mark, as written, and ends with its line" {
@@ -60,7 +60,7 @@ type Pick = Size where it < 5
 
 test "runs join up to the text, and none begins with a mark" (picks: List<Pick>) {
   text = "a" + Text.from_chars(picks.map(pick => ['a', 'b', 'c', 'z', '\u{301}'][pick]))
-  runs = set(two_families(), Sample.of(text, Speller.empty())).lines[0]
+  runs = set(two_families(), none, Sample.of(text, Speller.empty())).lines[0]
   expect runs.map(each_run => each_run.text).join("") == text
   expect not runs.any(each_run => each_run.text.starts_with("\u{301}"))
 }

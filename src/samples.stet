@@ -2,6 +2,7 @@
 import unicode
 import ./languages { Speller, max_spelling_size }
 import ./letters { Letter, is_base, is_mark }
+import ./names { Name }
 
 pub type SampleText = Text
   where not it.trim_prefix("\u{feff}").is_blank(), "can't be blank",
@@ -46,7 +47,7 @@ fn plain(text: Str) -> Text {
   Text.from_chars(characters)
 }
 
-pub data Sample { lines: List<List<Letter>> }
+pub data Sample { lines: List<List<Letter>>, language: Name? = none }
 
 spec fn has_each_base(characters: [Char]) -> Bool {
   every at, character in characters {
@@ -73,13 +74,13 @@ pub spec fn Sample.spells(self, text: Str) -> Bool {
 }
 
 // A line break needs no glyph, and a tab is set as a space.
-pub fn Sample.of(text: Str, speller: Speller) -> Sample {
-  claim result.spells(text)
+pub fn Sample.of(text: Str, speller: Speller, language: Name? = none) -> Sample {
+  claim result.spells(text) and result.language == language
   claim every line in result.lines {
     every letter in line { speller.gives(letter) }
   }
 
-  Sample { lines: plain(text).lines().map(line => split(line.char_list(), speller)) }
+  Sample { lines: plain(text).lines().map(line => split(line.char_list(), speller)), language }
 }
 
 // `text` is `front`, one line break of some kind, and then `back`.
@@ -99,10 +100,11 @@ pub proof fn any_line_break_will_do(
   in_b: [Char],
   back: [Char],
   speller: Speller,
+  language: Name?,
 ) {
   require breaks_between(a.chars.remaining(), front, in_a, back)
   require breaks_between(b.chars.remaining(), front, in_b, back)
-  claim Sample.of(a, speller) == Sample.of(b, speller)
+  claim Sample.of(a, speller, language) == Sample.of(b, speller, language)
 
   is_one_line_feed(front, in_a, back)
   is_one_line_feed(front, in_b, back)

@@ -27,17 +27,20 @@ pub spec fn Placed.is_sound(self, list: Fallback) -> Bool {
   }
 }
 
-pub fn place(list: Fallback, line: [Letter]) -> List<Placed> {
+// `preferred` is the position of a family to try before the others.
+pub fn place(list: Fallback, preferred: Int?, line: [Letter]) -> List<Placed> {
   claim result.size == line.size
   claim every at, placed in result { placed.letter == line[at] and placed.is_sound(list) }
   claim every at, letter in line {
-    is_in_words(letter) or result[at].family == list.first_tried([letter])
+    is_in_words(letter) or result[at].family == list.first_tried(preferred, [letter])
   }
 
   claim every start: Int, end: Int {
     if is_word(line, start, end) {
       every at in start..end {
-        result[at].family == (list.first_tried(line[start..end]) else list.first_tried([line[at]]))
+        result[at].family
+          == (list.first_tried(preferred, line[start..end])
+            else list.first_tried(preferred, [line[at]]))
       }
     }
   }
@@ -53,7 +56,7 @@ pub fn place(list: Fallback, line: [Letter]) -> List<Placed> {
   var placed = List<Placed>()
   while placed.size < line.size {
     start = placed.size
-    placed += place_together(list, line[start..piece_end(line, start)])
+    placed += place_together(list, preferred, line[start..piece_end(line, start)])
   }
 
   placed
@@ -70,7 +73,7 @@ fn piece_end(line: [Letter], start: Size) -> Size {
   end
 }
 
-fn place_together(list: Fallback, piece: [Letter]) -> List<Placed> {
-  whole = list.first_tried(piece)
-  piece.map(letter => Placed { letter, family: whole else list.first_tried([letter]) })
+fn place_together(list: Fallback, preferred: Int?, piece: [Letter]) -> List<Placed> {
+  whole = list.first_tried(preferred, piece)
+  piece.map(letter => Placed { letter, family: whole else list.first_tried(preferred, [letter]) })
 }

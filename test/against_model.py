@@ -196,9 +196,9 @@ def compare_recommendation(catalog, request, samples, letters, most):
             "nearest": None if family else nearest(tag),
         }
 
-    def place(line):
+    def place(line, tried):
         """Returns each letter with its family."""
-        first_with = lambda some: next((name for name in chosen if supports(catalog[name], some)), None)
+        first_with = lambda some: next((name for name in tried if supports(catalog[name], some)), None)
         placed = []
         for is_word, stretch in itertools.groupby(line, lambda letter: unicodedata.category(letter[0][0])[0] in "LM"):
             stretch = list(stretch)
@@ -217,8 +217,10 @@ def compare_recommendation(catalog, request, samples, letters, most):
             for style, font in zip(STYLES, faces(catalog[name])) if not can_spell(font, letter[0])
         ]
 
-    def setting(lines):
-        placed = [place(line) for line in lines]
+    def setting(lines, tag):
+        tried = (supporters(tag)[:1] if tag else []) + chosen
+        reached.add(("a later family is tried first, for a requested language", tag in tags if tried[:1] != chosen[:1] else None))
+        placed = [place(line, tried) for line in lines]
         return {"is_covered": is_covered(sample_needs(sum(lines, []))), "lines": [runs(line) for line in placed], "respellings": respellings(sum(placed, []))}
 
     same(answer, {
@@ -231,7 +233,7 @@ def compare_recommendation(catalog, request, samples, letters, most):
             "characters": labels(c for c in once_each("".join(letter[0] for letter in letters)) if c in absent),
         },
         "languages": [language(tag) for tag in tags],
-        "samples": [setting(lines) for lines in samples],
+        "samples": [setting(lines, given["language"]) for lines, given in zip(samples, request["samples"])],
     })
 
     reached.add((answer["search"], answer["is_covered"], len(chosen) > 1))
@@ -336,4 +338,5 @@ with running():
     kinds |= {("shortest", True, "kept whole"), ("shortest", False, "kept whole"), ("over_limit", False, "kept whole")}
     kinds |= {("nearest is listed", is_listed) for is_listed in [True, False, None]}
     kinds |= {("a word takes a letter to a later family", True)}
+    kinds |= {("a later family is tried first, for a requested language", is_requested) for is_requested in [True, False]}
     assert reached >= kinds, kinds - reached
