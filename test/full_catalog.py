@@ -53,6 +53,14 @@ def ask_the_largest():
     assert answer["search"] == "cut_short" and 1 <= len(answer["fallback"]) <= 12
     assert "".join(run["text"] for run in answer["samples"][0]["lines"][0]) == request["samples"][0]["text"]
 
+    # Each of these languages gets a nearest family, and each sample names a different one.
+    leads, excluded = [f"f{n}" for n in range(10)], [f"f{n}" for n in range(10, 110)]
+    samples = [{"text": "".join(HAN[n * 120:][:120]), "language": tag} for n, tag in enumerate(tags)]
+    wishes = {**request, "samples": samples, "lead": leads, "exclude": excluded, "keep_whole": True}
+    answer = ask("every wish", "POST", "/recommendations?max_families=12", wishes)
+    assert answer["fallback"][:10] == leads and not answer["is_covered"]
+    assert all(language["nearest"]["family"] not in excluded for language in answer["languages"] if not language["family"])
+
     too_many = {**request, "samples": [{"text": "a"}]}
     assert call("POST", "/recommendations", too_many)[1]["code"] == "too_many_letters"
 
