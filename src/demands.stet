@@ -67,14 +67,32 @@ pub fn Demands.of(job: Job, letters: [Letter]) -> Demands {
     needs_one_family: alphabet.needs_one_family(),
   })
 
+  Demands { letters: copy letters, loose: loose_among(letters, job, languages), languages }
+}
+
+fn loose_among(letters: [Letter], job: Job, languages: [Wanted]) -> BitSet {
+  proved require languages.size == job.alphabets.size and every at, alphabet in job.alphabets {
+    are_numbers(languages[at].letters, alphabet.letters, letters)
+  }
+
+  claim every at: Int {
+    result.has(at) == (0 <= at < letters.size and is_loose(letters[at], job))
+  }
+
   var loose = BitSet.new()
   for at, alphabet in job.alphabets {
+    invariant every number: Int {
+      loose.has(number) == any done in 0..at {
+        not job.alphabets[done].is_kept_whole and languages[done].letters.has(number)
+      }
+    }
+
     if not alphabet.is_kept_whole { loose.add_all(languages[at].letters) }
   }
 
   loose.retain_all(positions_where(letters, letter => not letter.is_lone_mark()))
   loose.add_all(numbers_of(job.sample_letters(), letters))
-  Demands { letters: copy letters, loose, languages }
+  loose
 }
 
 pub spec fn Demands.is_held(self, held: BitSet, family: Family) -> Bool {

@@ -10,6 +10,7 @@ import ./families { Family }
 import ./jobs { Alphabet, Job }
 import ./letters { Letter }
 import ./missing
+import ./names { Name }
 
 part proofs/fallback
 
@@ -89,6 +90,10 @@ fn in_order(chosen: [Size], demands: Demands, drawn: [BitSet], catalog: [Family]
 }
 
 pub data Fallback { families: List<Family> }
+
+pub spec fn Fallback.lists(self, name: Name) -> Bool {
+  any family in @families { family.name == name }
+}
 
 // Returns the position of the first family that draws the letter, with all of its marks.
 pub fn Fallback.family_for(self, letter: Letter) -> Int? {

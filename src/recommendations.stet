@@ -282,7 +282,35 @@ pub fn recommend(
     samples: runs.set_each(list, job.samples, known),
   }
 
+  prove every name: Name {
+    if list.lists(name) { catalog.any(family => family.name == name) }
+  }
+
+  prove every at, alphabet in job.alphabets {
+    every name: Name {
+      if told.languages[at].mentions(name) { catalog.any(family => family.name == name) }
+    }
+  } by {
+    names_no_stranger(told.languages[at], catalog, list, alphabet)
+  }
+
   told
+}
+
+proof fn names_no_stranger(
+  told: LanguageCover,
+  catalog: [Family],
+  list: Fallback,
+  alphabet: Alphabet,
+) {
+  require tells_language(told, list, alphabet), tells_nearest(told, catalog, alphabet)
+  claim every name: Name {
+    if told.mentions(name) {
+      list.lists(name) or catalog.any(family => family.name == name)
+    }
+  }
+
+  prove every name in told.supported_by { list.lists(name) }
 }
 
 fn Uncovered.of(left: fallback.Uncovered) -> Uncovered {

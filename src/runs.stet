@@ -97,6 +97,16 @@ pub spec fn sets_sample(setting: Setting, list: Fallback, preferred: Int?, sampl
 
 // The position of the first listed family that supports the language that a sample names.
 pub fn preferred_for(list: Fallback, tag: Name?, known: Map<Name, Language>) -> Int? {
+  claim if tag is some(named) and known.get(named) is some(language) {
+    every at, family in list.families {
+      (result == at)
+        == (family.supports(language.required())
+          and not list.families[..at].any(earlier => earlier.supports(language.required())))
+    }
+  } else {
+    result is none
+  }
+
   required = (try known.get(try tag)).required()
   list.families.find_where(family => family.supports(required))
 }
@@ -107,6 +117,12 @@ pub fn set_each(list: Fallback, samples: [Sample], known: Map<Name, Language>) -
     sets_sample(result[at], list, preferred_for(list, sample.language, known), sample)
   }
 
+  claim every setting in result {
+    every name: Name {
+      if setting.mentions(name) { list.lists(name) }
+    }
+  }
+
   // Many samples may name one large language.
   tags = distinct(samples.map(sample => sample.language))
   preferred = Map.of(tags, tag => (tag, preferred_for(list, tag, known)))
@@ -115,6 +131,9 @@ pub fn set_each(list: Fallback, samples: [Sample], known: Map<Name, Language>) -
 
 fn set(list: Fallback, preferred: Int?, sample: Sample) -> Setting {
   claim sets_sample(result, list, preferred, sample)
+  claim every name: Name {
+    if result.mentions(name) { list.lists(name) }
+  }
 
   lines = sample.lines.map(line => words.place(list, preferred, line))
   Setting {
@@ -127,6 +146,9 @@ fn set(list: Fallback, preferred: Int?, sample: Sample) -> Setting {
 fn runs_of(list: Fallback, line: [Placed]) -> List<Run> {
   proved require every placed in line { placed.is_sound(list) }
   claim sets_line(result, list, line)
+  claim every run in result {
+    if run.family is some(name) { list.lists(name) }
+  }
 
   var runs = List<Run>()
   for done, placed in line {

@@ -27,23 +27,24 @@ pub spec fn Placed.is_sound(self, list: Fallback) -> Bool {
   }
 }
 
+// The letter at `at` goes with its word, if any family draws all of that, and otherwise by itself.
+spec fn is_due(family: Int?, list: Fallback, preferred: Int?, line: [Letter], at: Size) -> Bool {
+  require at < line.size
+
+  alone = list.first_tried(preferred, [line[at]])
+  if not is_in_words(line[at]) { return family == alone }
+  every start: Int, end: Int {
+    if is_word(line, start, end) and start <= at < end {
+      family == (list.first_tried(preferred, line[start..end]) else alone)
+    }
+  }
+}
+
 // `preferred` is the position of a family to try before the others.
 pub fn place(list: Fallback, preferred: Int?, line: [Letter]) -> List<Placed> {
   claim result.size == line.size
   claim every at, placed in result { placed.letter == line[at] and placed.is_sound(list) }
-  claim every at, letter in line {
-    is_in_words(letter) or result[at].family == list.first_tried(preferred, [letter])
-  }
-
-  claim every start: Int, end: Int {
-    if is_word(line, start, end) {
-      every at in start..end {
-        result[at].family
-          == (list.first_tried(preferred, line[start..end])
-            else list.first_tried(preferred, [line[at]]))
-      }
-    }
-  }
+  claim every at, placed in result { is_due(placed.family, list, preferred, line, at) }
 
   // A word is never split between families if one in the list can draw all of it.
   claim every start: Int, end: Int {
@@ -55,25 +56,38 @@ pub fn place(list: Fallback, preferred: Int?, line: [Letter]) -> List<Placed> {
 
   var placed = List<Placed>()
   while placed.size < line.size {
-    start = placed.size
-    placed += place_together(list, preferred, line[start..piece_end(line, start)])
+    invariant placed.size <= line.size and not is_inside_word(line, placed.size)
+    invariant every at, done in placed { done.letter == line[at] and done.is_sound(list) }
+    invariant every at, done in placed { is_due(done.family, list, preferred, line, at) }
+
+    placed += place_next(list, preferred, line, placed.size)
   }
 
   placed
 }
 
-// The piece is the rest of a word, or one letter outside any.
+spec fn is_inside_word(line: [Letter], at: Int) -> Bool {
+  0 < at < line.size and is_in_words(line[at - 1]) and is_in_words(line[at])
+}
+
+// Places the word that begins at `start`, or the one letter there if it's outside any.
+fn place_next(list: Fallback, preferred: Int?, line: [Letter], start: Size) -> List<Placed> {
+  proved require start < line.size and not is_inside_word(line, start)
+  claim 1 <= result.size <= line.size - start and not is_inside_word(line, start + result.size)
+  claim every at, placed in result { placed.letter == line[start + at] and placed.is_sound(list) }
+  claim every at, placed in result { is_due(placed.family, list, preferred, line, start + at) }
+
+  piece = line[start..piece_end(line, start)]
+  whole = list.first_tried(preferred, piece)
+  piece.map(letter => Placed { letter, family: whole else list.first_tried(preferred, [letter]) })
+}
+
 fn piece_end(line: [Letter], start: Size) -> Size {
-  proved require start < line.size
-  claim start < result <= line.size
+  proved require start < line.size and not is_inside_word(line, start)
+  claim if is_in_words(line[start]) { is_word(line, start, result) } else { result == start + 1 }
 
   var end = start + 1
   if not is_in_words(line[start]) { return end }
   while end < line.size and is_in_words(line[end]) { end += 1 }
   end
-}
-
-fn place_together(list: Fallback, preferred: Int?, piece: [Letter]) -> List<Placed> {
-  whole = list.first_tried(preferred, piece)
-  piece.map(letter => Placed { letter, family: whole else list.first_tried(preferred, [letter]) })
 }
