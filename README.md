@@ -93,12 +93,18 @@ The proofs begin with a request, fonts and languages that have been read, and en
 - Each `missing` has just the characters and attachments that some style lacks in a letter that it can't draw, once each, in order of first appearance (3). The request's is empty just when it's covered.
 
 **A recommendation**
-- It's made just when the request has up to 30,000 different letters, and its samples' different letters have up to 8,000 marks. `covering_families` has just the families that draw every letter.
+- Its leads and excluded families are accepted just when each is known, none is both, and the leads have every requested style and are within the limit. It's then made just when the request has up to 30,000 different letters, and its samples' different letters have up to 8,000 marks.
+- The leads begin the list in their order, and an excluded family is nowhere in the reply (12). Below, the catalog is just the families that aren't excluded.
+- `covering_families` has just the families that draw every letter.
 - The fallback list is within the limit, and the reply says that it covers the request, or a language or a sample, just when it does (4).
 - If it says that a language with lone marks is covered, one of the list's families supports that language (8). Throughout, a language's lone mark is only drawn by such a family.
-- `shortest` and `over_limit` are true of it (4). Unless the search was cut short, the request is covered whenever a list within the limit could cover it.
-- `missing` has just the letters that the list doesn't draw, and those of their characters that none of its families has in every style, once each, in order of first appearance (3). Each language's `drawn_by` and `supported_by` name just the right families.
-- A sample's runs spell each of its lines, and give each letter, whole, to the first family that draws it in every style, or to none if none does (1). There's a respelling just where a style needs one, and that style's font can draw it.
+- With `keep_whole`, that goes for every letter of a requested language. If the reply says that the request is covered, each language has a listed family that draws all of it, in every style (10).
+- `shortest` and `over_limit` are true of it, among the lists that have every lead (4). Unless the search was cut short, the request is covered whenever such a list within the limit could cover it.
+- `missing` has just the letters that the list doesn't draw, and those of their characters that none of its families has in every style, once each, in order of first appearance (3). Each language's `family`, `drawn_by` and `supported_by` name just the right families.
+- A language has a `nearest` just when it has no `family` and some family draws any of its letters. That's such a family, with what a check of it finds missing. That it draws the most is only tested.
+- A sample's runs spell each of its lines, and give each letter, whole, to a family that draws it in every style, or to none if none does (1). That's the first family tried that draws all of its word, or else the first that draws the letter. The first listed family that supports the sample's language is tried before the others.
+- A word is never split between families if one in the list draws all of it (11). Which letters make up words is only tested.
+- There's a respelling just where a style of a letter's family needs one, and that font can draw it.
 
 **Suggestions**
 - Drawing a suggestion's characters in the styles that lack them gains just the languages that it names, which are at least one, and loses none. Leaving out any character gains fewer (5). This supposes that each new character comes with its attachments, and that no other attachment changes.
@@ -110,16 +116,16 @@ The proofs begin with a request, fonts and languages that have been read, and en
 - The tests for a specialist and for a designer admit just that role and staff. The compiler also checks that a statement only gets a table from src/access.stet. That this asks for the right role for each table is only tested (6).
 
 ## What's only tested
-- All that's outside those proofs: reading requests and ranges, storing and loading the catalog, the routes' passing the right rows and limits to the rules, and writing JSON. test/against_model.py compares the built server's whole replies to checks and recommendations with a plain model's, with samples, attachments, lone marks and missing styles, and does the same for what suggestions promise.
+- All that's outside those proofs: reading requests and ranges, storing and loading the catalog, the routes' passing the right rows and limits to the rules, and writing JSON. test/against_model.py compares the built server's whole replies to checks and recommendations with a plain model's, with samples, attachments, lone marks, missing styles, leads, excluded families and whole languages, and does the same for what suggestions promise.
 - That a `U+` label is its character's code point, that fonts and letters agree on which characters are marks, and which marks are variation selectors. Each is tried on every code point.
 - Which samples are refused, whatever their line breaks. Also where a letter ends when no mark decides it, as with Czech's ch or a flag.
-- `missing_styles`, the order of the families in each list of a recommendation, and the order of `unsupported`.
-- That the search for a fallback list usually ends without being cut short, and how good a best-effort list is. That's compared with every single family, and with a list chosen by letters.
+- `missing_styles`, the order of the families in each list of a recommendation, apart from its leads, and the order of `unsupported`. How ties for `nearest` go, and that respellings come once each, in order.
+- That the search for a fallback list usually ends without being cut short, and how good a best-effort list is. That's compared with every single family after the leads, and with a list chosen by letters.
 - That the search for the first suggestion ends `best` on small catalogs, and on real alphabets with ten characters.
 - That a language is offered with as few characters as any set needs, that each suggestion is listed once, and their ranking. Every single character is tried. The search for each language's smallest set has a limit of work, and later suggestions for several languages are chosen by a heuristic. The first is no worse than any of those, even when it's `cut_short`. A `tested claim` checks that fonts can be redrawn as the proof supposes.
 - That a token signs in with its own role, and that no route lets another role change fonts, languages or accounts (6). That test finds the routes by itself.
 - Writers that act at once, and the limits on a request's lists, on spellings and on the catalog. That a database that's down gives 503, and a damaged row 500.
-- Time. The scripts in test/ ask large questions of a full catalog, of fonts with thousands of groups of attachments, of languages that overlap, and of samples with the most marks allowed, and each takes some seconds. The marks of the requested languages have no limit of their own, so a question with very many of those could use up its 60 s and get 500.
+- Time. The scripts in test/ ask large questions of a full catalog, of fonts with thousands of groups of attachments, of languages that overlap, and of samples with the most marks allowed, and each takes some seconds. The marks of the requested languages have no limit of their own, nor do those of a language that a sample names, so a question with very many of those could use up its 60 s and get 500.
 
 ## What's checked at run time
 The sizes and forms of what's sent, a font's and a language's flaws, the caller's role and the catalog's quotas are checked on every request that they apply to. A stored font or language that can't be read fails the request with 500. The 503 after a 30 s wait has no test.
