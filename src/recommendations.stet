@@ -309,8 +309,6 @@ proof fn names_no_stranger(
       list.lists(name) or catalog.any(family => family.name == name)
     }
   }
-
-  prove every name in told.supported_by { list.lists(name) }
 }
 
 fn Uncovered.of(left: fallback.Uncovered) -> Uncovered {

@@ -170,13 +170,7 @@ fn respellings_in(list: Fallback, wanted: [Placed]) -> List<Respelling> {
   proved require every placed in wanted { placed.is_sound(list) }
   claim has_just_those_due(result, list, wanted)
 
-  respellings = wanted.flat_map(placed => respellings_of(list, placed))
-  prove every placed in wanted { names_each_due(respellings, list, placed) } by {
-    spec own = respellings_of(list, placed)
-    prove names_each_due(own, list, placed)
-  }
-
-  respellings
+  wanted.flat_map(placed => respellings_of(list, placed))
 }
 
 fn respellings_of(list: Fallback, placed: Placed) -> List<Respelling> {
