@@ -1,7 +1,8 @@
 # Notes
 
 ## Open questions
-- **Should a soft hyphen or an apostrophe end a word?** Today it does, since it's in neither of Unicode's categories L and M. So the two halves of "l'été", or of a word with a soft hyphen in it, may be set in different families.
+- **Where do words go that only invisible characters stand between, if no family draws them all?** The ticket doesn't say. Each still goes whole to the first family tried that draws it, as rule 11 requires, so the typeface may then change at a soft hyphen.
+- **Does U+200C end a word?** It never has, but the ticket lists it with the characters that may stand between words. So rule 11 is kept on both readings: the word stays whole if a family draws it, and if none does, each of its parts does.
 
 ## Rules that must always hold
 1. A letter and its attached marks always come from the same font, and that font can attach each that isn't a variation selector.
@@ -16,6 +17,8 @@
 10. If I ask to keep languages whole and am told that I'm covered, each has one listed family that draws all of it, in every style that I asked for.
 11. A word in my sample is never split between families if one in my list can draw all of it.
 12. My leads always begin the list, and a family that I exclude is nowhere in the reply.
+13. Invisible characters in my sample never change whether it's covered, what's missing or which families are listed.
+14. My runs spell each line exactly, invisible characters included.
 
 ## Other rules
 - A language is set wholly in the first listed family that supports it. If none does, it may be split among the list's families, letter by letter. Each letter still comes from one family in every requested style, so that bold matches regular.
@@ -34,16 +37,19 @@
 - A font's attachments may only name its own characters, with marks as `marks` and none as `bases`.
 - A font that has a letter and a mark but can't attach them lacks an attachment, and not a character.
 - Nothing is implied about case, so a specialist lists capitals too. A language can't list a letter twice, or a spelling twice among its equivalents.
-- In a sample, a letter is the longest spelling that its language knows, or else a grapheme with any marks that follow, even past a format character such as a soft hyphen. Spaces, joiners and other invisible characters have to be in the font.
-- In a sample, a line break is any of U+000A, U+000B, U+000C, U+000D, U+0085, U+2028 and U+2029, and U+000D followed by U+000A is one break. A break at the very end doesn't begin another line.
-- A line break or an opening byte order mark needs no glyph, a tab is set as a space, and other control characters are refused. So is a blank sample.
+- The invisible characters are U+00AD, U+061C, U+200B, U+200C, U+200E, U+200F, U+202A to U+202E, U+2060, U+2066 to U+2069 and U+FEFF. A sample's lines are split into letters as if they weren't there, so they're in no respelling's `written`, and don't count toward the limits on letters and marks. A language's recorded letters and equivalents need every character, invisible or not.
+- In a sample, a letter is the longest spelling that its language knows, or else a grapheme with any marks that follow, even past a format character. Spaces, U+200D and the format characters that aren't listed as invisible have to be in the font.
+- An invisible character goes in the run of the character before it, even a run with no family. Those that begin a line go in the run of its first other character. A line with nothing else is one run, in the first family tried, or with no family if the list is empty.
+- In a sample, a line break is any of U+000A, U+000B, U+000C, U+000D, U+0085, U+2028 and U+2029, and U+000D followed by U+000A is one break. A break at the very end doesn't begin another line. Lines are found with the invisible characters still in, so one between U+000D and U+000A is a line of its own.
+- A line break needs no glyph, an opening byte order mark is dropped, a tab is set as a space, and other control characters are refused. So is a sample that's blank without its invisible characters.
 - First appearance goes by the request: its languages in order, each in the order of its letters, and then its samples.
 - For a suggestion, first appearance goes by the languages that it completes, in order of tag, each in the order of all its letters. A letter is read as its written spelling and then its equivalents, in the order recorded.
 - A fallback list leaves a character missing if it's in an undrawn letter, and none of the list's families has it in every style. So a letter can be undrawn with no character missing.
 - A fallback list begins with the leads, in the order given, even if they draw nothing. The rest go by the most languages supported, then by the most letters, and by name, whatever the leads draw. Covering families are in order of name.
 - A language's `nearest` goes by the letters that a family draws in every style, as a check judges them, so neither lone marks nor `keep_whole` change the count. Ties go by the list's order, with unlisted families last, and then by name.
 - A sample tries the first listed family that supports the language that it names, requested or not, and then the others in the list's order. That never changes which families are chosen.
-- A word is a longest stretch of a line's letters that each begin, as written, with a character of Unicode's category L or M. It goes whole to the first family tried that draws all of it. Any other letter goes to the first tried that draws it.
+- A word is a longest stretch of a line's letters that each begin, as written, with a character of Unicode's category L or M. So an apostrophe ends one. So does an invisible character between two letters, apart from U+200C, which only divides a word into parts.
+- Words with only invisible characters between them go together to the first family tried that draws them all. Failing that, each word goes whole to the first tried that draws it, and failing that, each of its parts does. Any other letter goes to the first tried that draws it.
 - A sample's respellings come once for each letter, family and style. They go by where the letter is first set in that family, and then by the request's order of styles.
 - Suggestions that complete as many languages go by the fewest characters, and no set is listed twice. The same question of the same catalog gets the same reply. Samples and answers aren't saved.
 - An unknown language gets 422, and so does a recommendation for over 30,000 different letters.
