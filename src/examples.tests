@@ -38,3 +38,8 @@ pub fn letter(written: Str, equivalents: [Text] = []) -> Letter {
 }
 
 pub fn e_acute() -> Letter { letter("\u{e9}", ["e\u{301}"]) }
+
+pub const invisible_characters: List<Char> = (
+  "\u{ad}\u{61c}\u{200b}\u{200c}\u{200e}\u{200f}\u{202a}\u{202b}\u{202c}\u{202d}\u{202e}"
+    + "\u{2060}\u{2066}\u{2067}\u{2068}\u{2069}\u{feff}"
+).char_list()

@@ -761,11 +761,11 @@ test "the limit on marks leaves out the requested languages, and the samples' eq
   })
 }
 
-test "a sample can't be just line breaks, or have another control character" {
+test "a sample can't be just line breaks or invisible characters, or have another control character" {
   with_server(() => {
     put_font("birch", "regular", ascii_font)
     for path in ["/families/birch/check", "/recommendations"] {
-      for text in ["\u{2028}\r", "a\u{7}b"] {
+      for text in ["\u{2028}\r", "\u{200b} ", "\u{200f}\u{ad}", "a\u{7}b"] {
         expect admin().post(path, with_sample(text)).status() == 400
       }
     }

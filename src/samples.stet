@@ -2,10 +2,11 @@
 import unicode
 import ./languages { Speller, max_spelling_size }
 import ./letters { Letter, is_base, is_mark }
+import ./lines { without_invisible }
 import ./names { Name }
 
 pub type SampleText = Text
-  where not it.trim_prefix("\u{feff}").is_blank(), "can't be blank",
+  where not Text.from_chars(without_invisible(it.char_list())).is_blank(), "can't be blank",
     not plain(it).replace("\n", "").has_controls(),
     "can't have a control character, apart from tabs and line breaks"
 

@@ -1,4 +1,4 @@
-import ./examples { e_acute, letter }
+import ./examples { e_acute, invisible_characters, letter }
 import ./languages { Language }
 
 fn pieces(text: Str, speller: Speller = Speller.empty()) -> List<Text> {
@@ -35,6 +35,13 @@ test "any text that's accepted has a letter" (text: SampleText) {
 }
 
 test "a byte order mark isn't text" { expect SampleText.of("\u{feff}") is none }
+
+test "nor is any other invisible character, with or without blanks" {
+  for unseen in invisible_characters {
+    expect SampleText.of("{unseen}") is none and SampleText.of(" {unseen}\n{unseen}") is none
+    expect SampleText.of("{unseen}a") is not none
+  }
+}
 
 expect SampleText.of(each("", "\n", "a\u{0}")) is none
 expect SampleText.of("a\rb") is not none
