@@ -27,24 +27,45 @@ pub spec fn Placed.is_sound(self, list: Fallback) -> Bool {
   }
 }
 
-// The letter at `at` goes with its word, if any family draws all of that, and otherwise by itself.
-spec fn is_due(family: Int?, list: Fallback, preferred: Int?, line: [Letter], at: Size) -> Bool {
+// The stretches of a line that each go to one family if they can, widest first.
+type Span = word | letter
+
+// The letter at `at` is in the same span as the one before it.
+fn continues(span: Span, line: [Letter], at: Int) -> Bool {
+  0 < at < line.size and is_in_words(line[at - 1]) and is_in_words(line[at]) and span is :word
+}
+
+spec fn start_of(span: Span, line: [Letter], at: Int) -> Int {
+  decreases at
+
+  if continues(span, line, at) { start_of(span, line, at - 1) } else { at }
+}
+
+spec fn end_of(span: Span, line: [Letter], at: Int) -> Int {
+  decreases line.size - at
+
+  if continues(span, line, at + 1) { end_of(span, line, at + 1) } else { at + 1 }
+}
+
+// The first family tried that draws all of the span that has the letter at `at`.
+spec fn taker(span: Span, list: Fallback, preferred: Int?, line: [Letter], at: Size) -> Int? {
   require at < line.size
 
-  alone = list.first_tried(preferred, [line[at]])
-  if not is_in_words(line[at]) { return family == alone }
-  every start: Int, end: Int {
-    if is_word(line, start, end) and start <= at < end {
-      family == (list.first_tried(preferred, line[start..end]) else alone)
-    }
-  }
+  list.first_tried(preferred, line[start_of(span, line, at)..end_of(span, line, at)])
+}
+
+// The letter at `at` goes with its word, if any family draws all of that, and otherwise by itself.
+spec fn due(list: Fallback, preferred: Int?, line: [Letter], at: Size) -> Int? {
+  require at < line.size
+
+  taker(:word, list, preferred, line, at) else list.first_tried(preferred, [line[at]])
 }
 
 // `preferred` is the position of a family to try before the others.
 pub fn place(list: Fallback, preferred: Int?, line: [Letter]) -> List<Placed> {
   claim result.size == line.size
   claim every at, placed in result { placed.letter == line[at] and placed.is_sound(list) }
-  claim every at, placed in result { is_due(placed.family, list, preferred, line, at) }
+  claim every at, placed in result { placed.family == due(list, preferred, line, at) }
 
   // A word is never split between families if one in the list can draw all of it.
   claim every start: Int, end: Int {
@@ -54,40 +75,28 @@ pub fn place(list: Fallback, preferred: Int?, line: [Letter]) -> List<Placed> {
     }
   }
 
-  var placed = List<Placed>()
-  while placed.size < line.size {
-    invariant placed.size <= line.size and not is_inside_word(line, placed.size)
-    invariant every at, done in placed { done.letter == line[at] and done.is_sound(list) }
-    invariant every at, done in placed { is_due(done.family, list, preferred, line, at) }
+  var families: List<Int?> = List.filled(line.size, none)
+  for span in Span.all { fill(edit families, span, list, preferred, line) }
+  List.filled_by(line.size, at => Placed { letter: line[at], family: families[at] })
+}
 
-    placed += place_next(list, preferred, line, placed.size)
+// Gives each letter that has no family yet to the first tried that draws all of its span.
+fn fill(edit families: List<Int?>, span: Span, list: Fallback, preferred: Int?, line: [Letter]) {
+  proved require families.size == line.size
+  claim families.size == line.size
+  claim every at, family in families {
+    family == ((old families)[at] else taker(span, list, preferred, line, at))
   }
 
-  placed
-}
+  var start: Size = 0
+  while start < line.size {
+    var end = start + 1
+    while continues(span, line, end) { end += 1 }
+    if families[start..end].has(none) {
+      family = list.first_tried(preferred, line[start..end])
+      for at in start..end { families[at] = families[at] else family }
+    }
 
-spec fn is_inside_word(line: [Letter], at: Int) -> Bool {
-  0 < at < line.size and is_in_words(line[at - 1]) and is_in_words(line[at])
-}
-
-// Places the word that begins at `start`, or the one letter there if it's outside any.
-fn place_next(list: Fallback, preferred: Int?, line: [Letter], start: Size) -> List<Placed> {
-  proved require start < line.size and not is_inside_word(line, start)
-  claim 1 <= result.size <= line.size - start and not is_inside_word(line, start + result.size)
-  claim every at, placed in result { placed.letter == line[start + at] and placed.is_sound(list) }
-  claim every at, placed in result { is_due(placed.family, list, preferred, line, start + at) }
-
-  piece = line[start..piece_end(line, start)]
-  whole = list.first_tried(preferred, piece)
-  piece.map(letter => Placed { letter, family: whole else list.first_tried(preferred, [letter]) })
-}
-
-fn piece_end(line: [Letter], start: Size) -> Size {
-  proved require start < line.size and not is_inside_word(line, start)
-  claim if is_in_words(line[start]) { is_word(line, start, result) } else { result == start + 1 }
-
-  var end = start + 1
-  if not is_in_words(line[start]) { return end }
-  while end < line.size and is_in_words(line[end]) { end += 1 }
-  end
+    start = end
+  }
 }
