@@ -1,8 +1,10 @@
 import ./examples { e_acute, family, font, letter, name }
+import ./lines { Line }
 import ./samples { Sample }
 
 fn in_sample(letters: [Letter]) -> Job {
-  Job { alphabets: [], samples: [Sample { lines: [letters] }] }
+  line = Line.of(letters.flat_map(one => one.written.characters), letters)
+  Job { alphabets: [], samples: [Sample { lines: [line] }] }
 }
 
 test "a base from one family and a mark from another don't make a letter" {

@@ -43,7 +43,7 @@ pub data Job { alphabets: List<Alphabet>, samples: List<Sample> }
 // Its letters have the equivalents of the language that it names, and of no other.
 spec fn is_in_its_language(sample: Sample, tag: Name?, known: Map<Name, Language>) -> Bool {
   sample.language == tag and every line in sample.lines {
-    every letter in line { is_spelled_in(letter, tag, known) }
+    every letter in line.letters { is_spelled_in(letter, tag, known) }
   }
 }
 
@@ -131,13 +131,13 @@ fn unknown_language(take reason: error.Sentence) -> error.Error {
 pub fn Job.letters(self) -> List<Letter> {
   claim result
     == @alphabets.flat_map(alphabet => alphabet.letters)
-      + @samples.flat_map(sample => sample.lines.flat_map(line => line))
+      + @samples.flat_map(sample => sample.lines.flat_map(line => line.letters))
 
   @alphabets.flat_map(alphabet => alphabet.letters) + @sample_letters()
 }
 
 pub spec fn Job.in_samples(self) -> [Letter] {
-  @samples.flat_map(sample => sample.lines.flat_map(line => line))
+  @samples.flat_map(sample => sample.lines.flat_map(line => line.letters))
 }
 
 pub fn Job.sample_letters(self) -> List<Letter> {
@@ -164,7 +164,7 @@ pub proof fn is_supported_in_parts(job: Job, family: Family) {
       and job.samples.all(sample => family.supports(sample.letters())))
 
   spec in_languages = job.alphabets.flat_map(alphabet => alphabet.letters)
-  spec in_samples = job.samples.flat_map(sample => sample.lines.flat_map(line => line))
+  spec in_samples = job.samples.flat_map(sample => sample.lines.flat_map(line => line.letters))
   prove every alphabet in job.alphabets {
     every letter in alphabet.letters { in_languages.has(letter) }
   }

@@ -1,4 +1,6 @@
-// The invisible characters that come with pasted copy. No font needs them to draw a sample.
+// A line of a sample: the letters that fonts have to draw, and the invisible characters that were
+// pasted among them, which no font needs.
+import ./letters { Letter }
 
 // U+200D isn't one, since it asks the font for a joined form.
 pub fn is_invisible(character: Char) -> Bool {
@@ -7,5 +9,62 @@ pub fn is_invisible(character: Char) -> Bool {
 }
 
 pub fn without_invisible(characters: [Char]) -> List<Char> {
+  claim result == visible(characters)
+
   characters.filter(character => not is_invisible(character))
+}
+
+pub spec fn visible(characters: [Char]) -> [Char] {
+  characters.filter(character => not is_invisible(character))
+}
+
+// `opening` has the invisible characters that begin the line. `pasted` has each letter as it was
+// pasted, with those that are inside it and after it.
+pub type Line {
+  pub readonly opening: List<Char>,
+  pub readonly letters: List<Letter>,
+  pub readonly pasted: List<List<Char>>,
+}
+  claim @pasted.size == @letters.size
+  claim every character in @opening { is_invisible(character) }
+  claim every at, characters in @pasted { is_pasted(characters, @letters[at]) }
+
+spec fn is_pasted(characters: [Char], letter: Letter) -> Bool {
+  characters.size >= 1
+    and not is_invisible(characters[0])
+    and visible(characters) == letter.written.characters
+}
+
+pub spec fn Line.characters(self) -> [Char] { @opening + @pasted.flat_map(piece => piece) }
+
+pub fn Line.of(characters: [Char], take letters: List<Letter>) -> Line {
+  proved require letters.flat_map(letter => letter.written.characters) == visible(characters)
+  claim result.characters() == characters and result.letters == old letters
+
+  var start = next_visible(characters, 0), pasted = List<List<Char>>()
+  opening = characters[..start]
+  for letter in letters {
+    var end = start
+    for _ in letter.written.characters { end = next_visible(characters, end + 1) }
+    pasted.push(characters[start..end])
+    start = end
+  }
+
+  Line { opening, letters, pasted }
+}
+
+// Returns the end of the line, if there's none from `start` on.
+fn next_visible(characters: [Char], start: Size) -> Size {
+  var at = start
+  while at < characters.size and is_invisible(characters[at]) { at += 1 }
+  at
+}
+
+// The invisible characters between the letter at `at` and the next.
+pub fn Line.gap_after(self, at: Size) -> [Char] {
+  require at < @letters.size
+
+  last = @pasted[at].find_last_where(character => not is_invisible(character))
+    else panic("a letter has a visible character")
+  @pasted[at][last + 1..]
 }

@@ -10,6 +10,7 @@ import server/scenarios {
   Reply, TestClient, anonymous, as_user, becomes_true, day, kill, set_peer, start, wait,
 }
 import server/test_db
+import ./examples { invisible_characters }
 
 with scenarios
 
@@ -571,8 +572,10 @@ fn sample(text: Str, language: Str? = none) -> Text {
 }
 
 // Each run is a text and its family.
-fn one_line(runs: [(Text, Text)]) -> Text {
-  "[[{runs.map(((text, family)) => "\{\"family\":\"{family}\",\"text\":\"{text}\"}").join(",")}]]"
+fn one_line(runs: [(Text, Text?)]) -> Text { "[{runs_json(runs)}]" }
+
+fn runs_json(runs: [(Text, Text?)]) -> Text {
+  "[{runs.map(((text, family)) => "\{\"family\":{json.encode(family)},\"text\":\"{text}\"}").join(",")}]"
 }
 
 test "a word goes whole to the first family that draws it, or else letter by letter" {
@@ -700,6 +703,118 @@ test "a soft hyphen between a letter and its mark doesn't part them" {
     put_font("cedar", "regular", `{"characters":["U+0065","U+00AD","U+0301"]}`)
     expect admin().post("/families/cedar/check", pasted).json_at("missing")
       == `{"characters":[],"attachments":[{"base":"U+0065","mark":"U+0301"}]}`
+  })
+}
+
+fn lacks_just(characters: [Text]) -> Text {
+  "\{\"characters\":{json.encode(characters)},\"attachments\":[]}"
+}
+
+test "a check needs no invisible character of a sample, but it needs a joiner" {
+  with_server(() => {
+    put_characters("alder", "ab")
+    path = "/families/alder/check"
+    for unseen in invisible_characters {
+      report = admin().post(path, with_sample("a{unseen}b"))
+      expect report.json_at("is_covered") == "true" and report.json_at("missing") == lacks_just([])
+    }
+
+    joined = admin().post(path, with_sample("a\u{200d}b"))
+    expect joined.json_at("is_covered") == "false"
+      and joined.json_at("missing") == lacks_just(["U+200D"])
+    expect admin().post(path, with_sample("\u{200f}c\u{2069}")).json_at("missing")
+      == lacks_just(["U+0063"])
+  })
+}
+
+test "no family is listed for its invisible characters" {
+  with_server(() => {
+    put_characters("alder", "\u{645}\u{6cc}\u{634}")
+    put_characters("birch", "\u{200c}\u{200f}")
+    text = "\u{200f}\u{645}\u{6cc}\u{200c}\u{634}"
+    answer = recommend([], sample(text))
+    expect answer.json_at("fallback") == `["alder"]`
+      and answer.json_at("covering_families") == `["alder"]`
+    expect answer.json_at("is_covered") == "true" and answer.text_at("search") == "shortest"
+    expect answer.json_at("samples.0.lines") == one_line([(text, "alder")])
+  })
+}
+
+fn stock_a_and_alpha() {
+  put_characters("alder", "a ")
+  put_characters("birch", "α")
+}
+
+test "an invisible character is in the run of the one before it, even a run with no family" {
+  with_server(() => {
+    stock_a_and_alpha()
+    answer = recommend([], sample("a \u{2066}α\u{2069} z\u{200c}"))
+    expect answer.json_at("fallback") == `["alder","birch"]`
+      and answer.json_at("is_covered") == "false"
+    expect answer.json_at("missing") == `{"letters":[["U+007A"]],"characters":["U+007A"]}`
+    expect answer.json_at("samples.0.lines") == one_line([
+      ("a \u{2066}", "alder"),
+      ("α\u{2069}", "birch"),
+      (" ", "alder"),
+      ("z\u{200c}", none),
+    ])
+  })
+}
+
+test "those that begin a line go with its first letter, or else to the first family tried" {
+  with_server(() => {
+    stock_a_and_alpha()
+    given = sample("α\n\u{200f}\n\u{200f}α")
+    answer = recommend([], given)
+    expect answer.json_at("fallback") == `["birch"]` and answer.json_at("is_covered") == "true"
+    expect answer.json_at("samples.0.lines") == in_birch(["α", "\u{200f}", "\u{200f}α"])
+
+    led = recommend([], given + `,"lead":["alder"]`)
+    expect led.json_at("fallback") == `["alder","birch"]`
+      and led.int_at("samples.0.lines.size") == 3
+    expect led.json_at("samples.0.lines.0") == runs_json([("α", "birch")])
+    expect led.json_at("samples.0.lines.1") == runs_json([("\u{200f}", "alder")])
+    expect led.json_at("samples.0.lines.2") == runs_json([("\u{200f}α", "birch")])
+  })
+}
+
+test "a letter before a non-joiner keeps its equivalents, and is respelled without it" {
+  with_server(() => {
+    body = `{"name":"French","letters":["é"],"equivalents":[["é","e\u0301"]]}`
+    expect admin().put("/languages/fr", body).status() == 204
+    put_font("alder", "regular", accented_font.replace(`"U+0020-007E"`, `"U+0065","U+0074"`))
+    answer = recommend([], sample("é\u{200c}t", language: "fr"))
+    expect answer.json_at("is_covered") == "true"
+    expect answer.json_at("samples.0.lines") == one_line([("é\u{200c}t", "alder")])
+    expect answer.json_at("samples.0.respellings")
+      == `[{"family":"alder","style":"regular","written":["U+00E9"],"drawn_as":["U+0065","U+0301"]}]`
+  })
+}
+
+test "a language's own letter still needs its invisible character" {
+  with_server(() => {
+    put_language("xx", ["a", "b\u{200c}"])
+    put_characters("alder", "ab")
+    report = admin().post("/families/alder/check", for_languages(["xx"]))
+    expect report.json_at("is_covered") == "false"
+      and report.json_at("missing") == lacks_just(["U+200C"])
+    expect advice_for("alder", ["regular"]).json_at("suggestions")
+      == `[{"characters":["U+200C"],"completes":["xx"]}]`
+
+    body = "\{\"styles\":[\"regular\"],{sample("b\u{200c}", language: "xx")}}"
+    expect admin().post("/families/alder/check", body).json_at("is_covered") == "true"
+  })
+}
+
+test "so does a recorded equivalent, when it's tried for a sample's letter" {
+  with_server(() => {
+    body = `{"name":"X","letters":["x"],"equivalents":[["x","b\u200c"]]}`
+    expect admin().put("/languages/xx", body).status() == 204
+    put_characters("alder", "b")
+    put_characters("birch", "b\u{200c}")
+    answer = recommend([], sample("x", language: "xx"))
+    expect answer.json_at("covering_families") == `["birch"]`
+    expect answer.json_at("samples.0.respellings.0.drawn_as") == `["U+0062","U+200C"]`
   })
 }
 

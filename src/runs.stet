@@ -6,6 +6,7 @@ import ./fallback { Fallback }
 import ./families { Face, Family }
 import ./languages { Language }
 import ./letters { Letter }
+import ./lines { Line }
 import ./names { Name }
 import ./samples { Sample }
 import ./words { Placed }
@@ -25,8 +26,8 @@ pub spec fn Setting.mentions(self, name: Name) -> Bool {
   }) or any respelling in @respellings { respelling.family == name }
 }
 
-spec fn setter(list: Fallback, placed: Placed) -> Name? {
-  (try list.families.get(try placed.family)).name
+spec fn setter(list: Fallback, position: Int?) -> Name? {
+  (try list.families.get(try position)).name
 }
 
 // Each code point of the runs, with the family of its run.
@@ -34,20 +35,30 @@ spec fn as_set(runs: [Run]) -> [(Name?, Int)] {
   runs.flat_map(run => utf8_chars(run.text).map(code => (run.family, code)))
 }
 
-// Each code point of the line, with the family of its letter.
-spec fn as_due(list: Fallback, line: [Placed]) -> [(Name?, Int)] {
-  line.flat_map(
-    placed => placed.letter.written.characters.map(
-      character => (setter(list, placed), Int(character))
+// Each code point of the line, with the family that's due to set it. An invisible one goes with the
+// character before it, or else with the line's first letter, or else to the first family tried.
+spec fn as_due(list: Fallback, preferred: Int?, line: Line, placed: [Placed]) -> [(Name?, Int)] {
+  first = if placed.first() is some(one) { one.family } else { list.first_tried(preferred, []) }
+  line.opening.map(character => (setter(list, first), Int(character)))
+    + range_list(0, min(placed.size, line.pasted.size)).flat_map(
+      at => line.pasted[at].map(character => (setter(list, placed[at].family), Int(character)))
     )
-  )
 }
 
 // The runs spell the line, and give each character to its letter's family. A run only ends where
 // the family changes, so never inside a letter.
-spec fn sets_line(runs: [Run], list: Fallback, line: [Placed]) -> Bool {
-  as_set(runs) == as_due(list, line)
-    and (every run in runs { not run.text.is_empty() })
+spec fn sets_line(
+  runs: [Run],
+  list: Fallback,
+  preferred: Int?,
+  line: Line,
+  placed: [Placed],
+) -> Bool {
+  as_set(runs) == as_due(list, preferred, line, placed) and are_longest(runs)
+}
+
+spec fn are_longest(runs: [Run]) -> Bool {
+  (every run in runs { not run.text.is_empty() })
     and every at in 1..runs.size { runs[at - 1].family != runs[at].family }
 }
 
@@ -89,9 +100,12 @@ pub spec fn sets_sample(setting: Setting, list: Fallback, preferred: Int?, sampl
   opaque
 
   spec lines = sample.lines.map(line => words.place(list, preferred, line))
-  setting.is_covered == (every letter in sample.lines.flat_map(line => line) { list.draws(letter) })
+  setting.is_covered
+      == (every letter in sample.lines.flat_map(line => line.letters) { list.draws(letter) })
     and setting.lines.size == lines.size
-    and (every at, line in lines { sets_line(setting.lines[at], list, line) })
+    and (every at, line in lines {
+      sets_line(setting.lines[at], list, preferred, sample.lines[at], line)
+    })
     and has_just_those_due(setting.respellings, list, lines.flat_map(line => line))
 }
 
@@ -138,32 +152,35 @@ fn set(list: Fallback, preferred: Int?, sample: Sample) -> Setting {
   lines = sample.lines.map(line => words.place(list, preferred, line))
   Setting {
     is_covered: list.covers(distinct(sample.letters())),
-    lines: lines.map(line => runs_of(list, line)),
+    lines: List.filled_by(lines.size, at => runs_of(list, preferred, sample.lines[at], lines[at])),
     respellings: respellings_in(list, distinct(lines.flatten())),
   }
 }
 
-fn runs_of(list: Fallback, line: [Placed]) -> List<Run> {
-  proved require every placed in line { placed.is_sound(list) }
-  claim sets_line(result, list, line)
+fn runs_of(list: Fallback, preferred: Int?, line: Line, placed: [Placed]) -> List<Run> {
+  proved require placed.size == line.letters.size and every one in placed { one.is_sound(list) }
+  claim sets_line(result, list, preferred, line, placed)
   claim every run in result {
     if run.family is some(name) { list.lists(name) }
   }
 
   var runs = List<Run>()
-  for done, placed in line {
-    invariant sets_line(runs, list, line[..done])
-
-    family = placed.family.map(at => list.families[at].name)
-    prove family == setter(list, placed)
-    if runs.last() is some(last) and last.family == family {
-      runs[runs.size - 1].text.add(placed.letter.written.text())
-    } else {
-      runs.push(Run { family, text: placed.letter.written.text() })
-    }
+  if not line.opening.is_empty() {
+    first = if placed.first() is some(one) { one.family } else { list.first_tried(preferred, []) }
+    add_to(edit runs, list, first, line.opening)
   }
 
+  for at, one in placed { add_to(edit runs, list, one.family, line.pasted[at]) }
   runs
+}
+
+fn add_to(edit runs: List<Run>, list: Fallback, position: Int?, characters: [Char]) {
+  (family, text) = (position.map(at => list.families[at].name), Text.from_chars(characters))
+  if runs.last() is some(last) and last.family == family {
+    runs[runs.size - 1].text.add(text)
+  } else {
+    runs.push(Run { family, text })
+  }
 }
 
 fn respellings_in(list: Fallback, wanted: [Placed]) -> List<Respelling> {

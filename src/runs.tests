@@ -41,12 +41,12 @@ fn lines_of(list: Fallback, text: Str) -> List<List<Run>> {
 test "a word is of letters that begin with a letter or a mark, as written, and ends with its line" {
   list = Fallback {
     families: [
-      family("alder", [font("a1'\u{ad}\u{301}")]),
-      family("birch", [font("ab1'\u{ad}\u{301}", ["1\u{301}"])]),
+      family("alder", [font("a1'\u{301}")]),
+      family("birch", [font("ab1'\u{301}", ["1\u{301}"])]),
     ],
   }
 
-  for outside in ["1", "'", "\u{ad}"] {
+  for outside in ["1", "'"] {
     expect lines_of(list, "a{outside}ab{outside}")
       == [[run("alder", "a{outside}"), run("birch", "ab"), run("alder", outside)]]
   }
@@ -56,10 +56,37 @@ test "a word is of letters that begin with a letter or a mark, as written, and e
   expect lines_of(list, "a\nb") == [[run("alder", "a")], [run("birch", "b")]]
 }
 
-type Pick = Size where it < 5
+test "an invisible character stays with the one before it, even inside a letter" {
+  expect lines_of(two_families(), "\u{200f}a\u{ad}\u{301}\u{2069}z\u{200c}b") == [
+    [
+      run("birch", "\u{200f}a\u{ad}\u{301}\u{2069}"),
+      Run { family: none, text: "z\u{200c}" },
+      run("alder", "b"),
+    ],
+  ]
+  expect lines_of(two_families(), "\u{200f}z") == [[Run { family: none, text: "\u{200f}z" }]]
+}
+
+test "a line of invisible characters is in the first family tried, if there is one" {
+  sample = Sample.of("z\r\u{200f}\u{ad}\n", Speller.empty())
+  expect set(two_families(), none, sample).lines[1] == [run("alder", "\u{200f}\u{ad}")]
+  expect set(two_families(), 1, sample).lines[1] == [run("birch", "\u{200f}\u{ad}")]
+  expect set(Fallback { families: [] }, none, sample).lines[1]
+    == [Run { family: none, text: "\u{200f}\u{ad}" }]
+}
+
+test "only a byte order mark that opens the sample is dropped" {
+  expect lines_of(two_families(), "\u{feff}\u{feff}a\n\u{feff}b")
+    == [[run("alder", "\u{feff}a")], [run("alder", "\u{feff}b")]]
+  expect lines_of(two_families(), "\u{200f}\u{feff}a") == [[run("alder", "\u{200f}\u{feff}a")]]
+}
+
+type Pick = Size where it < 7
 
 test "runs join up to the text, and none begins with a mark" (picks: List<Pick>) {
-  text = "a" + Text.from_chars(picks.map(pick => ['a', 'b', 'c', 'z', '\u{301}'][pick]))
+  text = "a" + Text.from_chars(
+    picks.map(pick => ['a', 'b', 'c', 'z', '\u{301}', '\u{ad}', '\u{200c}'][pick])
+  )
   runs = set(two_families(), none, Sample.of(text, Speller.empty())).lines[0]
   expect runs.map(each_run => each_run.text).join("") == text
   expect not runs.any(each_run => each_run.text.starts_with("\u{301}"))

@@ -2,7 +2,7 @@
 import unicode
 import ./languages { Speller, max_spelling_size }
 import ./letters { Letter, is_base, is_mark }
-import ./lines { without_invisible }
+import ./lines { Line, without_invisible }
 import ./names { Name }
 
 pub type SampleText = Text
@@ -48,7 +48,7 @@ fn plain(text: Str) -> Text {
   Text.from_chars(characters)
 }
 
-pub data Sample { lines: List<List<Letter>>, language: Name? = none }
+pub data Sample { lines: List<Line>, language: Name? = none }
 
 spec fn has_each_base(characters: [Char]) -> Bool {
   every at, character in characters {
@@ -65,12 +65,10 @@ spec fn keeps_marks(line: [Letter]) -> Bool {
 pub spec fn Sample.spells(self, text: Str) -> Bool {
   opaque
 
-  (every line in @lines { keeps_marks(line) }) and any written: Text {
+  (every line in @lines { keeps_marks(line.letters) }) and any written: Text {
     utf8_chars(written) == as_plain(text.chars.remaining()).map(character => Int(character))
       and @lines.size == written.lines().size
-      and every at, line in written.lines() {
-        @lines[at].flat_map(letter => letter.written.characters) == line.chars.remaining()
-      }
+      and every at, line in written.lines() { @lines[at].characters() == line.chars.remaining() }
   }
 }
 
@@ -78,10 +76,15 @@ pub spec fn Sample.spells(self, text: Str) -> Bool {
 pub fn Sample.of(text: Str, speller: Speller, language: Name? = none) -> Sample {
   claim result.spells(text) and result.language == language
   claim every line in result.lines {
-    every letter in line { speller.gives(letter) }
+    every letter in line.letters { speller.gives(letter) }
   }
 
-  Sample { lines: plain(text).lines().map(line => split(line.char_list(), speller)), language }
+  Sample { lines: plain(text).lines().map(line => read_line(line.char_list(), speller)), language }
+}
+
+// The letters are found as if the invisible characters weren't there.
+fn read_line(characters: [Char], speller: Speller) -> Line {
+  Line.of(characters, split(without_invisible(characters), speller))
 }
 
 // `text` is `front`, one line break of some kind, and then `back`.
@@ -120,7 +123,7 @@ proof fn is_one_line_feed(front: [Char], kind: [Char], back: [Char]) {
   if not back.is_empty() { is_one_line_feed(front, kind, back[..back.size - 1]) }
 }
 
-pub fn Sample.letters(self) -> List<Letter> { @lines.flatten() }
+pub fn Sample.letters(self) -> List<Letter> { @lines.flat_map(line => line.letters) }
 
 // No mark from `start` on has to look further back for its base.
 spec fn strands_no_mark(line: [Char], start: Int) -> Bool {
@@ -133,7 +136,7 @@ spec fn strands_no_mark(line: [Char], start: Int) -> Bool {
 
 // For each character, whether a letter may begin with it. Graphemes keep together what has no
 // marks, such as a flag or a Hangul syllable in jamo. They aren't enough, since one may begin with
-// a mark, as Myanmar's vowel signs do, or with a soft hyphen that comes before a mark.
+// a mark, as Myanmar's vowel signs do, or with a format character that comes before a mark.
 fn letter_starts(line: [Char]) -> List<Bool> {
   claim result.size == line.size
   claim every at, may_start in result {

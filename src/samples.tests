@@ -8,8 +8,11 @@ fn pieces(text: Str, speller: Speller = Speller.empty()) -> List<Text> {
 expect pieces("ae\u{323}\u{302} b") == ["a", "e\u{323}\u{302}", " ", "b"]
 expect pieces("\u{301}\u{302}a") == ["\u{301}\u{302}", "a"]
 
-expect pieces("a\u{ad}b\u{200b}\u{ad}\u{301}\u{ad}")
-  == ["a", "\u{ad}", "b\u{200b}\u{ad}\u{301}", "\u{ad}"]
+expect pieces("a\u{ad}b\u{200b}\u{ad}\u{301}\u{ad}") == ["a", "b\u{301}"]
+
+// U+2061 is a format character that isn't listed as invisible.
+expect pieces("a\u{2061}b\u{2061}\u{2061}\u{301}\u{2061}")
+  == ["a", "\u{2061}", "b\u{2061}\u{2061}\u{301}", "\u{2061}"]
 
 expect pieces("a\tb\r\n\nc") == ["a", " ", "b", "c"]
 
@@ -92,4 +95,25 @@ test "the only control characters that a sample may have are tabs and line break
     control = "{Char(u8(code))}"
     expect (read_sample("a{control}b") is not none) == (control == "\t" or line_breaks.has(control))
   }
+}
+
+// Each may make one letter with its neighbor, or one line break.
+const joining: List<Char> = ['c', 'h', 'e', '\u{301}', '\u{200d}', '\u{1f1e8}', '\r', '\n']
+
+type Unseen = Size where it < 16
+
+test "invisible characters never change a sample's letters or their equivalents" (
+  picks: List<(List<Unseen>, Pick)>,
+) {
+  speller = Language {
+    name: "X",
+    letters: ["ch", "c\u{200c}"],
+    equivalents: [["e\u{301}", "\u{e9}"], ["e\u{ad}", "x"]],
+  }.speller()
+
+  bare = Text.from_chars(picks.map(((_, pick)) => joining[pick]))
+  pasted = Text.from_chars(
+    picks.flat_map(((unseen, pick)) => unseen.map(at => invisible_characters[at]) + [joining[pick]])
+  )
+  expect Sample.of(pasted, speller).letters() == Sample.of(bare, speller).letters()
 }

@@ -2,6 +2,7 @@
 import unicode
 import ./fallback { Fallback }
 import ./letters { Letter, is_mark }
+import ./lines { Line }
 
 // `family` is a position in the list. There's none if no family draws the letter.
 pub data Placed { letter: Letter, family: Int? }
@@ -10,12 +11,21 @@ fn is_in_words(letter: Letter) -> Bool {
   unicode.is_letter(letter.written.characters[0]) or is_mark(letter.written.characters[0])
 }
 
-// The letters from `start` up to `end` are a longest stretch of those that words are made of.
-spec fn is_word(line: [Letter], start: Int, end: Int) -> Bool {
-  0 <= start < end <= line.size
-    and (every at in start..end { is_in_words(line[at]) })
-    and (start == 0 or not is_in_words(line[start - 1]))
-    and (end == line.size or not is_in_words(line[end]))
+// An invisible character between two letters ends a word, unless it's a non-joiner.
+fn ends_word(gap: [Char]) -> Bool { gap.any(character => character != '\u{200c}') }
+
+// The letters from `start` up to `end` are a longest stretch of those that words are made of, with
+// nothing between them that ends one.
+spec fn is_word(line: Line, start: Int, end: Int) -> Bool {
+  0 <= start < end <= line.letters.size
+    and (every at in start..end { is_in_words(line.letters[at]) })
+    and (every at in start..end - 1 { not ends_word(line.gap_after(at)) })
+    and (start == 0
+      or not is_in_words(line.letters[start - 1])
+      or ends_word(line.gap_after(start - 1)))
+    and (end == line.letters.size
+      or not is_in_words(line.letters[end])
+      or ends_word(line.gap_after(end - 1)))
 }
 
 // The letter has a family that draws it, unless there's none in the list.
@@ -31,69 +41,73 @@ pub spec fn Placed.is_sound(self, list: Fallback) -> Bool {
 type Span = word | letter
 
 // The letter at `at` is in the same span as the one before it.
-fn continues(span: Span, line: [Letter], at: Int) -> Bool {
-  0 < at < line.size and is_in_words(line[at - 1]) and is_in_words(line[at]) and span is :word
+fn continues(span: Span, line: Line, at: Int) -> Bool {
+  0 < at < line.letters.size
+    and is_in_words(line.letters[at - 1])
+    and is_in_words(line.letters[at])
+    and span is :word
+    and not ends_word(line.gap_after(at - 1))
 }
 
-spec fn start_of(span: Span, line: [Letter], at: Int) -> Int {
+spec fn start_of(span: Span, line: Line, at: Int) -> Int {
   decreases at
 
   if continues(span, line, at) { start_of(span, line, at - 1) } else { at }
 }
 
-spec fn end_of(span: Span, line: [Letter], at: Int) -> Int {
-  decreases line.size - at
+spec fn end_of(span: Span, line: Line, at: Int) -> Int {
+  decreases line.letters.size - at
 
   if continues(span, line, at + 1) { end_of(span, line, at + 1) } else { at + 1 }
 }
 
 // The first family tried that draws all of the span that has the letter at `at`.
-spec fn taker(span: Span, list: Fallback, preferred: Int?, line: [Letter], at: Size) -> Int? {
-  require at < line.size
+spec fn taker(span: Span, list: Fallback, preferred: Int?, line: Line, at: Size) -> Int? {
+  require at < line.letters.size
 
-  list.first_tried(preferred, line[start_of(span, line, at)..end_of(span, line, at)])
+  list.first_tried(preferred, line.letters[start_of(span, line, at)..end_of(span, line, at)])
 }
 
 // The letter at `at` goes with its word, if any family draws all of that, and otherwise by itself.
-spec fn due(list: Fallback, preferred: Int?, line: [Letter], at: Size) -> Int? {
-  require at < line.size
+spec fn due(list: Fallback, preferred: Int?, line: Line, at: Size) -> Int? {
+  require at < line.letters.size
 
-  taker(:word, list, preferred, line, at) else list.first_tried(preferred, [line[at]])
+  taker(:word, list, preferred, line, at) else list.first_tried(preferred, [line.letters[at]])
 }
 
 // `preferred` is the position of a family to try before the others.
-pub fn place(list: Fallback, preferred: Int?, line: [Letter]) -> List<Placed> {
-  claim result.size == line.size
-  claim every at, placed in result { placed.letter == line[at] and placed.is_sound(list) }
+pub fn place(list: Fallback, preferred: Int?, line: Line) -> List<Placed> {
+  claim result.size == line.letters.size
+  claim every at, placed in result { placed.letter == line.letters[at] and placed.is_sound(list) }
   claim every at, placed in result { placed.family == due(list, preferred, line, at) }
 
   // A word is never split between families if one in the list can draw all of it.
   claim every start: Int, end: Int {
     if is_word(line, start, end)
-        and list.families.any(family => family.supports(line[start..end])) {
+        and list.families.any(family => family.supports(line.letters[start..end])) {
       every at in start..end { result[at].family == result[start].family }
     }
   }
 
-  var families: List<Int?> = List.filled(line.size, none)
+  var families: List<Int?> = List.filled(line.letters.size, none)
   for span in Span.all { fill(edit families, span, list, preferred, line) }
-  List.filled_by(line.size, at => Placed { letter: line[at], family: families[at] })
+  List.filled_by(line.letters.size, at => Placed { letter: line.letters[at], family: families[at] })
 }
 
 // Gives each letter that has no family yet to the first tried that draws all of its span.
-fn fill(edit families: List<Int?>, span: Span, list: Fallback, preferred: Int?, line: [Letter]) {
-  proved require families.size == line.size
-  claim families.size == line.size
+fn fill(edit families: List<Int?>, span: Span, list: Fallback, preferred: Int?, line: Line) {
+  proved require families.size == line.letters.size
+  claim families.size == line.letters.size
   claim every at, family in families {
     family == ((old families)[at] else taker(span, list, preferred, line, at))
   }
 
   var start: Size = 0
-  while start < line.size {
+  while start < line.letters.size {
     var end = start + 1
     while continues(span, line, end) { end += 1 }
     if families[start..end].has(none) {
-      family = list.first_tried(preferred, line[start..end])
+      family = list.first_tried(preferred, line.letters[start..end])
       for at in start..end { families[at] = families[at] else family }
     }
 
