@@ -740,6 +740,17 @@ test "no family is listed for its invisible characters" {
   })
 }
 
+test "the typeface doesn't change at a soft hyphen, though it may at an apostrophe" {
+  with_server(() => {
+    put_characters("alder", "ab' ")
+    put_characters("birch", "ab'é")
+    expect recommend([], sample("ab\u{ad}é ab") + `,"lead":["alder"]`).json_at("samples.0.lines")
+      == one_line([("ab\u{ad}é", "birch"), (" ab", "alder")])
+    expect recommend([], sample("ab'é ab") + `,"lead":["alder"]`).json_at("samples.0.lines")
+      == one_line([("ab'", "alder"), ("é", "birch"), (" ab", "alder")])
+  })
+}
+
 fn stock_a_and_alpha() {
   put_characters("alder", "a ")
   put_characters("birch", "α")

@@ -1,4 +1,4 @@
-import ./examples { family, font, name }
+import ./examples { family, font, invisible_characters, name }
 import ./languages { Speller }
 
 fn two_families() -> Fallback {
@@ -54,6 +54,43 @@ test "a word is of letters that begin with a letter or a mark, as written, and e
   expect lines_of(list, "\u{301}b") == [[run("birch", "\u{301}b")]]
   expect lines_of(list, "a1\u{301}") == [[run("alder", "a"), run("birch", "1\u{301}")]]
   expect lines_of(list, "a\nb") == [[run("alder", "a")], [run("birch", "b")]]
+}
+
+// Each has one more letter than the last, and none has z.
+fn nested_families() -> Fallback {
+  Fallback {
+    families: [
+      family("alder", [font("a ")]),
+      family("birch", [font("ab")]),
+      family("cedar", [font("abc")]),
+    ],
+  }
+}
+
+test "words go together only where nothing visible stands between them" {
+  for unseen in invisible_characters {
+    expect lines_of(nested_families(), "a{unseen}ab{unseen}{unseen}c{unseen}")
+      == [[run("cedar", "a{unseen}ab{unseen}{unseen}c{unseen}")]]
+    expect lines_of(nested_families(), "a{unseen} {unseen}ab")
+      == [[run("alder", "a{unseen} {unseen}"), run("birch", "ab")]]
+  }
+}
+
+test "if no family draws them all, each word still stays whole" {
+  for unseen in invisible_characters {
+    expect lines_of(nested_families(), "ab{unseen}az")
+      == [[run("birch", "ab{unseen}"), run("alder", "a"), Run { family: none, text: "z" }]]
+  }
+}
+
+test "a non-joiner doesn't end a word, nor does an invisible character inside a letter" {
+  undrawn = Run { family: none, text: "z" }
+  expect lines_of(nested_families(), "a\u{200c}b\u{ad}z")
+    == [[run("birch", "a\u{200c}b\u{ad}"), undrawn]]
+  expect lines_of(nested_families(), "a\u{200c}\u{ad}b\u{ad}z")
+    == [[run("alder", "a\u{200c}\u{ad}"), run("birch", "b\u{ad}"), undrawn]]
+  expect lines_of(two_families(), "a\u{ad}\u{301}a\u{ad}z")
+    == [[run("birch", "a\u{ad}\u{301}a\u{ad}"), undrawn]]
 }
 
 test "an invisible character stays with the one before it, even inside a letter" {

@@ -28,6 +28,14 @@ spec fn is_word(line: Line, start: Int, end: Int) -> Bool {
       or ends_word(line.gap_after(end - 1)))
 }
 
+// The same, whatever invisible characters are between them.
+spec fn is_chain(line: Line, start: Int, end: Int) -> Bool {
+  0 <= start < end <= line.letters.size
+    and (every at in start..end { is_in_words(line.letters[at]) })
+    and (start == 0 or not is_in_words(line.letters[start - 1]))
+    and (end == line.letters.size or not is_in_words(line.letters[end]))
+}
+
 // The letter has a family that draws it, unless there's none in the list.
 pub spec fn Placed.is_sound(self, list: Fallback) -> Bool {
   if @family is some(at) {
@@ -37,16 +45,21 @@ pub spec fn Placed.is_sound(self, list: Fallback) -> Bool {
   }
 }
 
-// The stretches of a line that each go to one family if they can, widest first.
-type Span = word | letter
+// The stretches of a line that each go to one family if they can, widest first. A chain is of words
+// with only invisible characters between them, and a non-joiner divides a word into parts.
+type Span = chain | word | word_part | letter
 
 // The letter at `at` is in the same span as the one before it.
 fn continues(span: Span, line: Line, at: Int) -> Bool {
   0 < at < line.letters.size
     and is_in_words(line.letters[at - 1])
     and is_in_words(line.letters[at])
-    and span is :word
-    and not ends_word(line.gap_after(at - 1))
+    and match span {
+      :chain => true
+      :word => not ends_word(line.gap_after(at - 1))
+      :word_part => line.gap_after(at - 1).is_empty()
+      :letter => false
+    }
 }
 
 spec fn start_of(span: Span, line: Line, at: Int) -> Int {
@@ -68,11 +81,14 @@ spec fn taker(span: Span, list: Fallback, preferred: Int?, line: Line, at: Size)
   list.first_tried(preferred, line.letters[start_of(span, line, at)..end_of(span, line, at)])
 }
 
-// The letter at `at` goes with its word, if any family draws all of that, and otherwise by itself.
+// The letter at `at` goes with the widest of its spans that any family draws all of.
 spec fn due(list: Fallback, preferred: Int?, line: Line, at: Size) -> Int? {
   require at < line.letters.size
 
-  taker(:word, list, preferred, line, at) else list.first_tried(preferred, [line.letters[at]])
+  taker(:chain, list, preferred, line, at)
+    else taker(:word, list, preferred, line, at)
+    else taker(:word_part, list, preferred, line, at)
+    else list.first_tried(preferred, [line.letters[at]])
 }
 
 // `preferred` is the position of a family to try before the others.
@@ -81,9 +97,10 @@ pub fn place(list: Fallback, preferred: Int?, line: Line) -> List<Placed> {
   claim every at, placed in result { placed.letter == line.letters[at] and placed.is_sound(list) }
   claim every at, placed in result { placed.family == due(list, preferred, line, at) }
 
-  // A word is never split between families if one in the list can draw all of it.
+  // A word is never split between families if one in the list can draw all of it. Nor are words
+  // that have only invisible characters between them.
   claim every start: Int, end: Int {
-    if is_word(line, start, end)
+    if (is_word(line, start, end) or is_chain(line, start, end))
         and list.families.any(family => family.supports(line.letters[start..end])) {
       every at in start..end { result[at].family == result[start].family }
     }
