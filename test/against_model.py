@@ -4,7 +4,7 @@
 A letter is a tuple of its spellings, with the written one first. A font is a set of characters and
 (base, mark) pairs, and a family maps each of its styles to a font.
 """
-import functools, itertools, random, unicodedata
+import functools, itertools, random, re, unicodedata
 from service import call, running
 
 STYLES = ["regular", "bold"]
@@ -12,10 +12,11 @@ ALPHABETS = {
     "cs": "a á č ě ř ch", "de": "a ä ö ü ß", "el": "α ά β", "es": "a á ñ é", "fr": "a é è ç", "ln": "a ɛ ɛ\u0301 ɛ\u0302 é",
     "pl": "a ą ł ż", "pt": "a ã ç é", "ru": "ж й ё", "sv": "a å ä ö", "tr": "a ı ş ğ", "uk": "ж й ї", "vi": "a ệ ơ",
     "yo": "a ẹ ẹ\u0301 ẹ\u0300", "hi": "क म \u093f \u0902", "mr": "क ळ \u093f", "yi": "א \u05b7 \u0301 a",
-    "ja": "葛 葛\U000e0100 ®\ufe0f",
+    "ja": "葛 葛\U000e0100 ®\ufe0f", "fa": "م ی ه\u200c",
 }
 BREAKS = ["\n", "\v", "\f", "\r", "\r\n", "\x85", "\u2028", "\u2029"]
 SELECTORS = {chr(c) for c in [0x180B, 0x180C, 0x180D, 0x180F, *range(0xFE00, 0xFE10), *range(0xE0100, 0xE01F0)]}
+INVISIBLE = [chr(c) for c in [0xAD, 0x61C, 0x200B, 0x200C, 0x200E, 0x200F, *range(0x202A, 0x202F), 0x2060, *range(0x2066, 0x206A), 0xFEFF]]
 reached = set()  # The kinds of answer that have been compared.
 
 
@@ -25,6 +26,10 @@ def once_each(items):
 
 def is_mark(character):
     return unicodedata.category(character).startswith("M")
+
+
+def visible(text):
+    return "".join(c for c in text if c not in INVISIBLE)
 
 
 def required(tag):
@@ -69,7 +74,20 @@ def random_sample(draw, tags):
         text += line
         if at < len(lines) - 1 or not line or draw.random() < 0.3:
             text += draw.choice(BREAKS[1:] if text.endswith("\r") else BREAKS)
-    return {"text": text, "language": language}, [split(line.replace("\t", " "), language) for line in lines]
+    text = with_invisible(draw, text)
+    return {"text": text, "language": language}, [split(visible(line), language) for line in lines_of(text)]
+
+
+def with_invisible(draw, text):
+    """They may come anywhere, even inside a letter or a CR LF."""
+    share = draw.choice([0, 0.2, 0.5])
+    some = lambda: "".join(draw.choices(INVISIBLE + ["\u200c"] * 8, k=draw.choice([1, 1, 2]))) if draw.random() < share else ""
+    return "".join(some() + c for c in text) + some()
+
+
+def lines_of(text):
+    lines = re.split("|".join(["\r\n"] + BREAKS), text.removeprefix("\ufeff").replace("\t", " "))
+    return lines if lines[-1] else lines[:-1]
 
 
 def split(line, tag):
@@ -196,19 +214,36 @@ def compare_recommendation(catalog, request, samples, letters, most):
             "nearest": None if family else nearest(tag),
         }
 
-    def place(line, tried):
-        """Returns each letter with its family."""
+    def place(line, text, tried):
+        """Returns each letter with its family. `text` is the line as it was pasted."""
         first_with = lambda some: next((name for name in tried if supports(catalog[name], some)), None)
+        is_in_words = lambda letter: unicodedata.category(letter[0][0])[0] in "LM"
+        after_each_character = re.split(f"[^{''.join(INVISIBLE)}]", text)
+        gaps_before = [after_each_character[sum(len(letter[0]) for letter in line[:at])] for at in range(len(line))]
+
+        def around(at, may_cross):
+            joins = lambda n: 0 < n < len(line) and is_in_words(line[n - 1]) and is_in_words(line[n]) and set(gaps_before[n]) <= set(may_cross)
+            start = max(n for n in range(at + 1) if not joins(n))
+            return line[start:min(n for n in range(at + 1, len(line) + 1) if not joins(n))]
+
         placed = []
-        for is_word, stretch in itertools.groupby(line, lambda letter: unicodedata.category(letter[0][0])[0] in "LM"):
-            stretch = list(stretch)
-            whole = is_word and first_with(stretch)
-            placed += [(letter, whole or first_with([letter])) for letter in stretch]
-            reached.add(("a word takes a letter to a later family", bool(whole) and first_with(stretch[:1]) != whole))
+        for at, letter in enumerate(line):
+            together, word, part, alone = map(first_with, [around(at, INVISIBLE), around(at, "\u200c"), around(at, ""), [letter]])
+            placed.append((letter, together or word or part or alone))
+            reached.add(("words go together to a later family", bool(together) and together != word))
+            reached.add(("a word takes a letter to a later family, though no family has its neighbors too", not together and bool(word) and word != alone))
+            reached.add(("a word takes a letter to a later family", bool(word) and word != alone))
+            reached.add(("so does a part of one", not word and bool(part) and part != alone))
         return placed
 
-    def runs(placed):
-        return [{"family": name, "text": "".join(letter[0] for letter, _ in run)} for name, run in itertools.groupby(placed, lambda one: one[1])]
+    def runs(text, placed, tried):
+        waiting = [name for letter, name in placed for _ in letter[0]]
+        name, names = next(iter(waiting + tried), None), []
+        for character in text:
+            name = name if character in INVISIBLE else waiting.pop(0)
+            names.append(name)
+        reached.add(("a line has only invisible characters", bool(text) and not placed))
+        return [{"family": name, "text": "".join(c for c, _ in run)} for name, run in itertools.groupby(zip(text, names), lambda one: one[1])]
 
     def respellings(placed):
         return [
@@ -217,11 +252,11 @@ def compare_recommendation(catalog, request, samples, letters, most):
             for style, font in zip(STYLES, faces(catalog[name])) if not can_spell(font, letter[0])
         ]
 
-    def setting(lines, tag):
+    def setting(lines, texts, tag):
         tried = (supporters(tag)[:1] if tag else []) + chosen
         reached.add(("a later family is tried first, for a requested language", tag in tags if tried[:1] != chosen[:1] else None))
-        placed = [place(line, tried) for line in lines]
-        return {"is_covered": is_covered(sample_needs(sum(lines, []))), "lines": [runs(line) for line in placed], "respellings": respellings(sum(placed, []))}
+        placed = [place(line, text, tried) for line, text in zip(lines, texts)]
+        return {"is_covered": is_covered(sample_needs(sum(lines, []))), "lines": [runs(text, line, tried) for text, line in zip(texts, placed)], "respellings": respellings(sum(placed, []))}
 
     same(answer, {
         "covering_families": [name for name in sorted(catalog) if supports(catalog[name], letters)],
@@ -233,8 +268,13 @@ def compare_recommendation(catalog, request, samples, letters, most):
             "characters": labels(c for c in once_each("".join(letter[0] for letter in letters)) if c in absent),
         },
         "languages": [language(tag) for tag in tags],
-        "samples": [setting(lines, given["language"]) for lines, given in zip(samples, request["samples"])],
+        "samples": [setting(lines, lines_of(given["text"]), given["language"]) for lines, given in zip(samples, request["samples"])],
     })
+
+    # Of several lists that are as good, the same one is chosen without the invisible characters.
+    bare = {**request, "samples": [{**given, "text": visible(given["text"])} for given in request["samples"]]}
+    if bare != request:
+        same({**call("POST", f"/recommendations?max_families={most}", bare)[1], "samples": None}, {**answer, "samples": None})
 
     reached.add((answer["search"], answer["is_covered"], len(chosen) > 1))
     reached.add((answer["search"], "room after the leads", min(most - len(leads), 2) if leads else None))
@@ -337,6 +377,8 @@ with running():
     kinds |= {(search, "room after the leads", n) for search in ["shortest", "over_limit"] for n in range(3)}
     kinds |= {("shortest", True, "kept whole"), ("shortest", False, "kept whole"), ("over_limit", False, "kept whole")}
     kinds |= {("nearest is listed", is_listed) for is_listed in [True, False, None]}
-    kinds |= {("a word takes a letter to a later family", True)}
+    kinds |= {("a word takes a letter to a later family", True), ("so does a part of one", True)}
+    kinds |= {("a word takes a letter to a later family, though no family has its neighbors too", True)}
+    kinds |= {("words go together to a later family", True), ("a line has only invisible characters", True)}
     kinds |= {("a later family is tried first, for a requested language", is_requested) for is_requested in [True, False]}
     assert reached >= kinds, kinds - reached
