@@ -75,6 +75,18 @@ def ask_the_largest():
     breaks = {"styles": STYLES, "samples": [{"text": "a" + "\x85" * 32_000}]}
     assert len(ask("line breaks", "POST", "/recommendations", breaks)["samples"][0]["lines"]) == 32_000
 
+    # No family has U+00E9, so the longest of these is tried as each kind of stretch in turn.
+    for what, text in [
+        ("soft hyphens between words", "a\xad" * 21_000 + "\xe9"),
+        ("one word that no family draws", "a" * 64_000 + "\xe9"),
+        ("invisible characters after a letter", "a" + "\xad" * 32_000 + "b"),
+        ("lines of invisible characters", "a" + "\x85\xad" * 16_000),
+    ]:
+        pasted = {"styles": STYLES, "samples": [{"text": text}]}
+        assert ask(what, "POST", "/families/f0/check", pasted)["is_covered"] == ("\xe9" not in text)
+        lines = ask(what, "POST", "/recommendations?max_families=12", {**pasted, "lead": [f"f{n}" for n in range(12)]})["samples"][0]["lines"]
+        assert ["".join(run["text"] for run in line) for line in lines] == text.split("\x85")
+
     styles = "".join(f"&style={style}" for style in many_styles)
     advice = ask("suggestions", "GET", f"/families/f0/suggestions?max_characters=100&limit=100{styles}")
     assert len(advice["unsupported"]) == 2000 and len(advice["suggestions"]) == 100 and advice["search"] == "cut_short"
