@@ -41,23 +41,48 @@ pub fn Line.of(characters: [Char], take letters: List<Letter>) -> Line {
   proved require letters.flat_map(letter => letter.written.characters) == visible(characters)
   claim result.characters() == characters and result.letters == old letters
 
-  var start = next_visible(characters, 0), pasted = List<List<Char>>()
+  var start = fitting(characters, 0), pasted = List<List<Char>>()
   opening = characters[..start]
-  for letter in letters {
-    var end = start
-    for _ in letter.written.characters { end = next_visible(characters, end + 1) }
-    pasted.push(characters[start..end])
-    start = end
+  for at, letter in letters {
+    invariant start == characters.size
+      or (start < characters.size and not is_invisible(characters[start]))
+    invariant visible(characters[start..])
+      == letters[at..].flat_map(later => later.written.characters)
+    invariant opening + pasted.flat_map(piece => piece) == characters[..start]
+    invariant pasted.size == at and every done, piece in pasted { is_pasted(piece, letters[done]) }
+
+    rest = characters[start..]
+    prove letters[at..] == [letter] + letters[at + 1..]
+    prove visible(rest)
+      == letter.written.characters + letters[at + 1..].flat_map(later => later.written.characters)
+    size = fitting(rest, letter.written.characters.size)
+    prove visible(rest[..size]) == letter.written.characters
+    prove rest[size..] == characters[start + size..]
+    pasted.push(rest[..size])
+    start += size
   }
 
   Line { opening, letters, pasted }
 }
 
-// Returns the end of the line, if there's none from `start` on.
-fn next_visible(characters: [Char], start: Size) -> Size {
-  var at = start
-  while at < characters.size and is_invisible(characters[at]) { at += 1 }
-  at
+// The size of the longest beginning that has just `count` visible characters.
+fn fitting(characters: [Char], count: Size) -> Size {
+  proved require count <= visible(characters).size
+  claim result == characters.size
+    or (result < characters.size and not is_invisible(characters[result]))
+  claim visible(characters[..result]).size == count
+  claim visible(characters[..result]) + visible(characters[result..]) == visible(characters)
+
+  var seen = 0
+  for at, character in characters {
+    invariant seen == visible(characters[..at]).size <= count
+
+    if is_invisible(character) { continue }
+    if seen == count { return at }
+    seen += 1
+  }
+
+  characters.size
 }
 
 // The invisible characters between the letter at `at` and the next.

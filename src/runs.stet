@@ -39,10 +39,17 @@ spec fn as_set(runs: [Run]) -> [(Name?, Int)] {
 // character before it, or else with the line's first letter, or else to the first family tried.
 spec fn as_due(list: Fallback, preferred: Int?, line: Line, placed: [Placed]) -> [(Name?, Int)] {
   first = if placed.first() is some(one) { one.family } else { list.first_tried(preferred, []) }
-  line.opening.map(character => (setter(list, first), Int(character)))
-    + range_list(0, min(placed.size, line.pasted.size)).flat_map(
-      at => line.pasted[at].map(character => (setter(list, placed[at].family), Int(character)))
-    )
+  in_family(list, first, line.opening) + with_their_letters(list, line, placed)
+}
+
+spec fn with_their_letters(list: Fallback, line: Line, placed: [Placed]) -> [(Name?, Int)] {
+  last = placed.last() else return []
+  with_their_letters(list, line, placed[..placed.size - 1])
+    + in_family(list, last.family, line.pasted.get(placed.size - 1) else [])
+}
+
+spec fn in_family(list: Fallback, position: Int?, characters: [Char]) -> [(Name?, Int)] {
+  characters.map(character => (setter(list, position), Int(character)))
 }
 
 // The runs spell the line, and give each character to its letter's family. A run only ends where
@@ -165,16 +172,29 @@ fn runs_of(list: Fallback, preferred: Int?, line: Line, placed: [Placed]) -> Lis
   }
 
   var runs = List<Run>()
-  if not line.opening.is_empty() {
-    first = if placed.first() is some(one) { one.family } else { list.first_tried(preferred, []) }
-    add_to(edit runs, list, first, line.opening)
+  first = if placed.first() is some(one) { one.family } else { list.first_tried(preferred, []) }
+  if not line.opening.is_empty() { add_to(edit runs, list, first, line.opening) }
+  for at, one in placed {
+    invariant as_set(runs)
+      == in_family(list, first, line.opening) + with_their_letters(list, line, placed[..at])
+    invariant are_longest(runs)
+
+    add_to(edit runs, list, one.family, line.pasted[at])
   }
 
-  for at, one in placed { add_to(edit runs, list, one.family, line.pasted[at]) }
   runs
 }
 
 fn add_to(edit runs: List<Run>, list: Fallback, position: Int?, characters: [Char]) {
+  proved require not characters.is_empty() and are_longest(runs)
+  claim as_set(runs) == as_set(old runs) + in_family(list, position, characters)
+  claim are_longest(runs)
+  claim every run in runs {
+    if run.family is some(name) {
+      list.lists(name) or any earlier in old runs { earlier.family == name }
+    }
+  }
+
   (family, text) = (position.map(at => list.families[at].name), Text.from_chars(characters))
   if runs.last() is some(last) and last.family == family {
     runs[runs.size - 1].text.add(text)

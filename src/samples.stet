@@ -84,6 +84,9 @@ pub fn Sample.of(text: Str, speller: Speller, language: Name? = none) -> Sample 
 
 // The letters are found as if the invisible characters weren't there.
 fn read_line(characters: [Char], speller: Speller) -> Line {
+  claim result.characters() == characters
+  claim result.letters == split(without_invisible(characters), speller)
+
   Line.of(characters, split(without_invisible(characters), speller))
 }
 

@@ -62,13 +62,20 @@ fn continues(span: Span, line: Line, at: Int) -> Bool {
     }
 }
 
-spec fn start_of(span: Span, line: Line, at: Int) -> Int {
+spec fn start_of(span: Span, line: Line, at: Size) -> Size {
+  claim result <= at
+  claim not continues(span, line, result)
+    and every inside in result + 1..at + 1 { continues(span, line, inside) }
   decreases at
 
   if continues(span, line, at) { start_of(span, line, at - 1) } else { at }
 }
 
-spec fn end_of(span: Span, line: Line, at: Int) -> Int {
+spec fn end_of(span: Span, line: Line, at: Size) -> Size {
+  require at < line.letters.size
+  claim at < result <= line.letters.size
+  claim not continues(span, line, result)
+    and every inside in at + 1..result { continues(span, line, inside) }
   decreases line.letters.size - at
 
   if continues(span, line, at + 1) { end_of(span, line, at + 1) } else { at + 1 }
@@ -107,7 +114,10 @@ pub fn place(list: Fallback, preferred: Int?, line: Line) -> List<Placed> {
   }
 
   var families: List<Int?> = List.filled(line.letters.size, none)
-  for span in Span.all { fill(edit families, span, list, preferred, line) }
+  fill(edit families, :chain, list, preferred, line)
+  fill(edit families, :word, list, preferred, line)
+  fill(edit families, :word_part, list, preferred, line)
+  fill(edit families, :letter, list, preferred, line)
   List.filled_by(line.letters.size, at => Placed { letter: line.letters[at], family: families[at] })
 }
 
@@ -121,13 +131,32 @@ fn fill(edit families: List<Int?>, span: Span, list: Fallback, preferred: Int?, 
 
   var start: Size = 0
   while start < line.letters.size {
-    var end = start + 1
-    while continues(span, line, end) { end += 1 }
+    invariant start <= line.letters.size == families.size and not continues(span, line, start)
+    invariant every at in 0..start {
+      families[at] == ((old families)[at] else taker(span, list, preferred, line, at))
+    }
+
+    invariant every at in start..families.size { families[at] == (old families)[at] }
+
+    end = span_end(span, line, start)
     if families[start..end].has(none) {
       family = list.first_tried(preferred, line.letters[start..end])
+      prove every at in start..end { taker(span, list, preferred, line, at) == family }
       for at in start..end { families[at] = families[at] else family }
     }
 
     start = end
   }
+}
+
+fn span_end(span: Span, line: Line, start: Size) -> Size {
+  proved require start < line.letters.size and not continues(span, line, start)
+  claim start < result <= line.letters.size and not continues(span, line, result)
+  claim every at in start..result {
+    start_of(span, line, at) == start and end_of(span, line, at) == result
+  }
+
+  var end = start + 1
+  while continues(span, line, end) { end += 1 }
+  end
 }
