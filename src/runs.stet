@@ -61,8 +61,12 @@ spec fn sets_line(
   line: Line,
   placed: [Placed],
 ) -> Bool {
-  as_set(runs) == as_due(list, preferred, line, placed) and are_longest(runs)
+  spelled(runs) == line.characters().map(character => Int(character))
+    and as_set(runs) == as_due(list, preferred, line, placed)
+    and are_longest(runs)
 }
+
+spec fn spelled(runs: [Run]) -> [Int] { runs.flat_map(run => utf8_chars(run.text)) }
 
 spec fn are_longest(runs: [Run]) -> Bool {
   (every run in runs { not run.text.is_empty() })
@@ -178,6 +182,9 @@ fn runs_of(list: Fallback, preferred: Int?, line: Line, placed: [Placed]) -> Lis
     invariant as_set(runs)
       == in_family(list, first, line.opening) + with_their_letters(list, line, placed[..at])
     invariant are_longest(runs)
+    invariant spelled(runs) == (line.opening + line.pasted[..at].flat_map(piece => piece)).map(
+      character => Int(character)
+    )
 
     add_to(edit runs, list, one.family, line.pasted[at])
   }
@@ -188,6 +195,7 @@ fn runs_of(list: Fallback, preferred: Int?, line: Line, placed: [Placed]) -> Lis
 fn add_to(edit runs: List<Run>, list: Fallback, position: Int?, characters: [Char]) {
   proved require not characters.is_empty() and are_longest(runs)
   claim as_set(runs) == as_set(old runs) + in_family(list, position, characters)
+  claim spelled(runs) == spelled(old runs) + characters.map(character => Int(character))
   claim are_longest(runs)
   claim every run in runs {
     if run.family is some(name) {

@@ -2,7 +2,7 @@
 import unicode
 import ./languages { Speller, max_spelling_size }
 import ./letters { Letter, is_base, is_mark }
-import ./lines { Line, without_invisible }
+import ./lines { Line, visible, without_invisible }
 import ./names { Name }
 
 pub type SampleText = Text
@@ -116,6 +116,18 @@ pub proof fn any_line_break_will_do(
   is_one_line_feed(front, in_a, back)
   is_one_line_feed(front, in_b, back)
   utf8_back(plain(a), plain(b))
+}
+
+// A check, and the choice of a fallback list, go by a sample's letters.
+pub proof fn invisible_characters_change_no_letter(
+  a: Str,
+  b: Str,
+  speller: Speller,
+  language: Name?,
+) {
+  require plain(a).lines().map(line => visible(line.chars.remaining()))
+    == plain(b).lines().map(line => visible(line.chars.remaining()))
+  claim Sample.of(a, speller, language).letters() == Sample.of(b, speller, language).letters()
 }
 
 proof fn is_one_line_feed(front: [Char], kind: [Char], back: [Char]) {
