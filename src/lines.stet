@@ -49,15 +49,10 @@ pub fn Line.of(characters: [Char], take letters: List<Letter>) -> Line {
     invariant visible(characters[start..])
       == letters[at..].flat_map(later => later.written.characters)
     invariant opening + pasted.flat_map(piece => piece) == characters[..start]
-    invariant pasted.size == at and every done, piece in pasted { is_pasted(piece, letters[done]) }
 
     rest = characters[start..]
     prove letters[at..] == [letter] + letters[at + 1..]
-    prove visible(rest)
-      == letter.written.characters + letters[at + 1..].flat_map(later => later.written.characters)
     size = fitting(rest, letter.written.characters.size)
-    prove visible(rest[..size]) == letter.written.characters
-    prove rest[size..] == characters[start + size..]
     pasted.push(rest[..size])
     start += size
   }

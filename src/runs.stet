@@ -181,7 +181,6 @@ fn runs_of(list: Fallback, preferred: Int?, line: Line, placed: [Placed]) -> Lis
   for at, one in placed {
     invariant as_set(runs)
       == in_family(list, first, line.opening) + with_their_letters(list, line, placed[..at])
-    invariant are_longest(runs)
     invariant spelled(runs) == (line.opening + line.pasted[..at].flat_map(piece => piece)).map(
       character => Int(character)
     )

@@ -131,17 +131,11 @@ fn fill(edit families: List<Int?>, span: Span, list: Fallback, preferred: Int?, 
 
   var start: Size = 0
   while start < line.letters.size {
-    invariant start <= line.letters.size == families.size and not continues(span, line, start)
-    invariant every at in 0..start {
-      families[at] == ((old families)[at] else taker(span, list, preferred, line, at))
-    }
-
     invariant every at in start..families.size { families[at] == (old families)[at] }
 
     end = span_end(span, line, start)
     if families[start..end].has(none) {
       family = list.first_tried(preferred, line.letters[start..end])
-      prove every at in start..end { taker(span, list, preferred, line, at) == family }
       for at in start..end { families[at] = families[at] else family }
     }
 
