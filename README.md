@@ -71,6 +71,13 @@ A language with no `family` has a `nearest`, unless no family draws any of its l
 
 A sample first tries the first listed family that supports the language that it names, requested or not, and then the others in order. A word is a longest stretch of a line's letters that each begin with a character of Unicode's category L or M. It goes whole to the first family tried that draws all of it. If none does, each of its letters goes to the first tried that draws it, as a space or a digit does. A respelling comes once for each `family` and style that needs it.
 
+### Invisible characters
+Checks and recommendations judge a sample as if it had no U+00AD, U+061C, U+200B, U+200C, U+200E, U+200F, U+202A to U+202E, U+2060, U+2066 to U+2069 or U+FEFF, and one that would then be blank gets 400. U+200D still has to be in the font. So does every character of a language's recorded letters and equivalents.
+
+The runs keep them, apart from an opening byte order mark. Each is in the run of the character before it, and those that begin a line are in the run of its first letter. A line with nothing else is one run, in the first family tried, or with no family if the list is empty.
+
+Words with only invisible characters between them go together to the first family tried that draws them all. If none does, each is set as any other word. U+200C doesn't end a word, but if no family draws a word that has one, its parts are tried whole before its letters are.
+
 ### Marks that a language lists alone
 A language may list a mark with no base, as Hindi does its vowel signs. A fallback list only covers such a language if one of its families supports it alone. Otherwise those marks are `missing` letters.
 
@@ -81,7 +88,8 @@ The proofs begin with a request, fonts and languages that have been read, and en
 
 **A request**
 - It's turned into letters whenever it asks for something and its languages are known. Each language has just its recorded letters, in order. Each letter has just the equivalents that its language records, and has none in a sample that names no language.
-- A sample keeps every character of every line, with a tab as a space, and a mark is never parted from its base (1).
+- A sample keeps every character of every line, invisible ones included (14), with a tab as a space and without an opening byte order mark. A mark is never parted from its base (1).
+- No letter of a sample has an invisible character as it's written, and two samples whose lines differ only in those have the same letters and equivalents (13). All that's said below of what's covered and missing is about those letters.
 - Changing one kind of line break for another doesn't change the lines and letters that a sample is read as (7), unless that joins a CR to an LF.
 
 **Fonts and families**
@@ -102,8 +110,9 @@ The proofs begin with a request, fonts and languages that have been read, and en
 - `shortest` and `over_limit` are true of it, among the lists that have every lead (4). Unless the search was cut short, the request is covered whenever such a list within the limit could cover it.
 - `missing` has just the letters that the list doesn't draw, and those of their characters that none of its families has in every style, once each, in order of first appearance (3). Each language's `family`, `drawn_by` and `supported_by` name just the right families.
 - A language has a `nearest` just when it has no `family` and some family draws any of its letters. That's such a family, with what a check of it finds missing. That it draws the most is only tested.
-- A sample's runs spell each of its lines, and give each letter, whole, to a family that draws it in every style, or to none if none does (1). That's the first family tried that draws all of its word, or else the first that draws the letter. The first listed family that supports the sample's language is tried before the others.
-- A word is never split between families if one in the list draws all of it (11). Which letters make up words is only tested.
+- A sample's runs spell each of its lines exactly (14), and give each letter, whole, to a family that draws it in every style, or to none if none does (1). That's the first family tried that draws its word and all that only invisible characters join to it, or else its word, or else its part of that, or else the letter. The first listed family that supports the sample's language is tried before the others.
+- An invisible character is in the run of the character before it, or else of its line's first letter, or else of the first family tried.
+- A word is never split between families if one in the list draws all of it (11), and nor are words with only invisible characters between them, if one draws them all. Which letters make up words, and which invisible characters divide them, is only tested.
 - There's a respelling just where a style of a letter's family needs one, and that font can draw it.
 
 **Suggestions**
@@ -116,8 +125,9 @@ The proofs begin with a request, fonts and languages that have been read, and en
 - The tests for a specialist and for a designer admit just that role and staff. The compiler also checks that a statement only gets a table from src/access.stet. That this asks for the right role for each table is only tested (6).
 
 ## What's only tested
-- All that's outside those proofs: reading requests and ranges, storing and loading the catalog, the routes' passing the right rows and limits to the rules, and writing JSON. test/against_model.py compares the built server's whole replies to checks and recommendations with a plain model's, with samples, attachments, lone marks, missing styles, leads, excluded families and whole languages, and does the same for what suggestions promise.
-- That a `U+` label is its character's code point, that fonts and letters agree on which characters are marks, and which marks are variation selectors. Each is tried on every code point.
+- All that's outside those proofs: reading requests and ranges, storing and loading the catalog, the routes' passing the right rows and limits to the rules, and writing JSON. test/against_model.py compares the built server's whole replies to checks and recommendations with a plain model's, with samples, invisible characters, attachments, lone marks, missing styles, leads, excluded families and whole languages, and does the same for what suggestions promise.
+- That a `U+` label is its character's code point, that fonts and letters agree on which characters are marks, which marks are variation selectors, and which characters are invisible. Each is tried on every code point.
+- That invisible characters don't change which list is chosen, where several are as good or it's a best effort, and that they change no letter where they add a line, as after the last line break (13).
 - Which samples are refused, whatever their line breaks. Also where a letter ends when no mark decides it, as with Czech's ch or a flag.
 - `missing_styles`, the order of the families in each list of a recommendation, apart from its leads, and the order of `unsupported`. How ties for `nearest` go, and that respellings come once each, in order.
 - That the search for a fallback list usually ends without being cut short, and how good a best-effort list is. That's compared with every single family after the leads, and with a list chosen by letters.
