@@ -84,12 +84,12 @@ A language may list a mark with no base, as Hindi does its vowel signs. A fallba
 A lone mark needs no attachment, since nothing says which letters take it. So a font that has क and U+093F supports a language of just those two, even if it can't attach one to the other. **Specialists should list the pairs too,** such as कि, so that their attachments are checked.
 
 ## What's proved
-The proofs begin with a request, fonts and languages that have been read, and end with the record that's then written as JSON. They're about calls that return, so not about time or memory. The numbers are those of the rules in NOTES.md.
+The proofs begin with a request, fonts and languages that have been read, and end with the record that's then written as JSON. They're about calls that return, so not about time or memory. Reading a request as letters, applying its leads and exclusions, and answering it are proved separately, and handing each step's result to the next is only tested. The numbers are those of the rules in NOTES.md.
 
 **A request**
 - It's turned into letters whenever it asks for something and its languages are known. Each language has just its recorded letters, in order. Each letter has just the equivalents that its language records, and has none in a sample that names no language.
 - A sample keeps every character of every line, invisible ones included (14), with a tab as a space and without an opening byte order mark. A mark is never parted from its base (1).
-- No letter of a sample has an invisible character as it's written, and two samples whose lines differ only in those have the same letters and equivalents (13). All that's said below of what's covered and missing is about those letters.
+- A sample's letters leave out its invisible characters. Two samples whose lines differ only in those have the same letters and equivalents, and coverage is judged by these alone (13).
 - Changing one kind of line break for another doesn't change the lines and letters that a sample is read as (7), unless that joins a CR to an LF.
 
 **Fonts and families**
@@ -101,7 +101,8 @@ The proofs begin with a request, fonts and languages that have been read, and en
 - Each `missing` has just the characters and attachments that some style lacks in a letter that it can't draw, once each, in order of first appearance (3). The request's is empty just when it's covered.
 
 **A recommendation**
-- Its leads and excluded families are accepted just when each is known, none is both, and the leads have every requested style and are within the limit. It's then made just when the request has up to 30,000 different letters, and its samples' different letters have up to 8,000 marks.
+- Its leads and excluded families are accepted just when each is known, none is both, and the leads have every requested style and are within the limit. Finding which styles a lead lacks is only tested.
+- It's refused as too large just when the request has over 30,000 different letters, or its samples' different letters have over 8,000 marks. Toward the 30,000, a letter counts again for each different list of equivalents that the request's languages and samples give it, which is a bug (REVIEWS.md).
 - The leads begin the list in their order, and an excluded family is nowhere in the reply (12). Below, the catalog is just the families that aren't excluded.
 - `covering_families` has just the families that draw every letter.
 - The fallback list is within the limit, and the reply says that it covers the request, or a language or a sample, just when it does (4).
@@ -110,7 +111,8 @@ The proofs begin with a request, fonts and languages that have been read, and en
 - `shortest` and `over_limit` are true of it, among the lists that have every lead (4). Unless the search was cut short, the request is covered whenever such a list within the limit could cover it.
 - `missing` has just the letters that the list doesn't draw, and those of their characters that none of its families has in every style, once each, in order of first appearance (3). Each language's `family`, `drawn_by` and `supported_by` name just the right families.
 - A language has a `nearest` just when it has no `family` and some family draws any of its letters. That's such a family, with what a check of it finds missing. That it draws the most is only tested.
-- A sample's runs spell each of its lines exactly (14), and give each letter, whole, to a family that draws it in every style, or to none if none does (1). That's the first family tried that draws its word and all that only invisible characters join to it, or else its word, or else its part of that, or else the letter. The first listed family that supports the sample's language is tried before the others.
+- A sample's runs spell each of its lines exactly (14), and give each letter, whole, to a listed family that draws it in every style, or to none if none does (1).
+- A sample first tries the first listed family that supports its language, and then the others in order. Each letter goes to the first that draws the widest stretch around it that any can. From the widest, the stretches are words with only invisible characters between them, one word, a part of a word between non-joiners, and the letter alone.
 - An invisible character is in the run of the character before it, or else of its line's first letter, or else of the first family tried.
 - A word is never split between families if one in the list draws all of it (11), and nor are words with only invisible characters between them, if one draws them all. Which letters make up words, and which invisible characters divide them, is only tested.
 - There's a respelling just where a style of a letter's family needs one, and that font can draw it.
@@ -122,7 +124,7 @@ The proofs begin with a request, fonts and languages that have been read, and en
 - `supported` has just the languages that the family supports. Each entry of `unsupported` is a language that it doesn't, with what a check would find missing.
 
 **Roles**
-- The tests for a specialist and for a designer admit just that role and staff. The compiler also checks that a statement only gets a table from src/access.stet. That this asks for the right role for each table is only tested (6).
+- Only specialists and staff pass as a specialist, and only designers and staff as a designer. The compiler also checks that SQL reaches a table only through src/access.stet. That each table and route asks for the right role is only tested (6).
 
 ## What's only tested
 - All that's outside those proofs: reading requests and ranges, storing and loading the catalog, the routes' passing the right rows and limits to the rules, and writing JSON. test/against_model.py compares the built server's whole replies to checks and recommendations with a plain model's, with samples, invisible characters, attachments, lone marks, missing styles, leads, excluded families and whole languages, and does the same for what suggestions promise.
@@ -130,7 +132,7 @@ The proofs begin with a request, fonts and languages that have been read, and en
 - That invisible characters don't change which list is chosen, where several are as good or it's a best effort, and that they change no letter where they add a line, as after the last line break (13).
 - Which samples are refused, whatever their line breaks. Also where a letter ends when no mark decides it, as with Czech's ch or a flag.
 - `missing_styles`, the order of the families in each list of a recommendation, apart from its leads, and the order of `unsupported`. How ties for `nearest` go, and that respellings come once each, in order.
-- That the search for a fallback list usually ends without being cut short, and how good a best-effort list is. That's compared with every single family after the leads, and with a list chosen by letters.
+- That the search for a fallback list usually ends without being cut short, and how good a best-effort list is. That's compared with every single family after the leads, and with a list chosen by letters. Those tests give a letter the same equivalents in each language, and miss the bug in REVIEWS.md.
 - That the search for the first suggestion ends `best` on small catalogs, and on real alphabets with ten characters.
 - That a language is offered with as few characters as any set needs, that each suggestion is listed once, and their ranking. Every single character is tried. The search for each language's smallest set has a limit of work, and later suggestions for several languages are chosen by a heuristic. The first is no worse than any of those, even when it's `cut_short`. A `tested claim` checks that fonts can be redrawn as the proof supposes.
 - That a token signs in with its own role, and that no route lets another role change fonts, languages or accounts (6). That test finds the routes by itself.
