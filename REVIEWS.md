@@ -28,3 +28,24 @@ README.md or NOTES.md names each of these gaps. I tried them, and each could hur
 3. **Allowing more characters can give a worse first suggestion.** Take the alphabets of test/real_alphabets.py and Vietnamese, in both cases and with their decomposed equivalents, and a family with U+0020-00FF. With `max_characters=70`, the first suggestion completes all 70 unsupported languages. With 100, it completes 68. With Korean's syllables and jamo recorded too, a limit of 67 gave 60 languages, though a limit of 100 found 62 characters that complete 68. The worse replies do say `cut_short`.
 4. **Listing a digraph can take away an equivalent.** `hr` lists d and ž, which may be z, U+030C. A font has d, z and U+030C, attached to z, and covers the sample "dž" in `hr`. Once `hr` also lists dž, the same sample isn't covered, and U+017E is missing, until the specialist respells dž too.
 5. **U+034F, the combining grapheme joiner, needs an attachment,** though it has no shape, like a variation selector. A font with a, b and U+034F doesn't cover the sample "a", U+034F, "b".
+
+## 2027-01-08, a second review, of fe62221
+I ran the server on Postgres, and looked where the first review didn't:
+- Suggestions and best efforts against brute force, on 700 small catalogs with two styles, equivalents, lone marks, leads and `keep_whole`. That took in the ranking, each language's smallest set, the list's order and ties for `nearest`. I also drew each first suggestion into the fonts, and checked them again.
+- Suggestions for up to 2,000 languages in 18 styles, for Vietnamese with up to four spellings of a letter, and for Korean in 20 styles.
+- Catalogs of 50 to 63 MiB that are nearly all attachments, grouped in four ways, and a reply of about 40 MB of respellings.
+- Where letters end in ten scripts and in emoji, misspelled, null and repeated fields, and odd characters through the database and back.
+- Replacing a token 16 times at once, 24 writers racing for the last five languages, and a lead or excluded family that's removed during questions.
+- Database connections killed during 2,000 writes, 400 questions at once, and callers that hang up. No write that got 204 was lost, and the 503 after a 30 s wait works.
+
+I found no new bug. The code hasn't changed since the first review, so its bug is still open.
+
+### More for the owner to decide
+None of these breaks a rule in README.md or NOTES.md, but each could hurt a user. Each starts from an empty catalog, and all fonts and requests are regular.
+
+6. **One symbol in a sample can cost a whole language.** Six languages list one letter each: `pl` ł, `cs` ř, `hu` ő, `ro` ș, `tr` ğ and `lt` ė. Alder has łřőș, Birch łřğ, Cedar őșė, and Dings ★. With `max_families=2`, the list is Birch, Cedar, and covers all six. Add the sample "★", and it's Alder, Birch, which loses `lt` and doesn't draw ★ either. The reply says `over_limit`, and README.md only warns that a better list may exist for `cut_short`.
+7. **A language or a word can be split, though a list just as short would keep it whole.** `fr` lists a and é, and `el` lists α and β. Alder has a, α and β, Birch has é, and Cedar has a and é. For both languages the list is Alder, Birch, with French in two typefaces, where Alder, Cedar would set each in one. `keep_whole` mends that, but not words. For `el` and the sample "aé", Birch is again chosen, and the typeface changes inside the word.
+8. **A few large questions shut out small ones.** The catalog has 10,000 Latin fonts of about 200 ranges, of which 200 also have Han and 200 Hangul. A recommendation for 13,000 Han characters, Korean with its jamo equivalents and three French letters takes 17 s. With four customers asking that at once, another's check of three letters waited 16 s. With eight, it got 503 after 30 s, as did two of the eight.
+9. **A missing attachment is never suggested.** `yo` lists ẹ, and ẹ with U+0301. Alder has both characters and no attachment. Its designer gets no suggestion, with `search` as `best`, though one attachment would complete Yoruba. That only shows under `unsupported`.
+10. **An equivalent stops working once a vowel sign follows it.** `hi` lists क, U+0958 and U+093F, and U+0958 may be क, U+093C. A font has क, U+093C and U+093F, and attaches both marks to क. It supports `hi`, but for the sample U+0958, U+093F in `hi`, U+0958 is missing.
+11. **A misplaced or misspelled query parameter is ignored,** though such a field in the body gets 400. `POST /recommendations?exclude=alder` gets 200 and recommends Alder, and `?max=1` gets 200 too.
