@@ -546,6 +546,55 @@ test "a whole language that no family supports adds nothing, though a sample's l
   })
 }
 
+// Both list the same five letters, and only French has equivalents.
+fn stock_french_and_italian() {
+  put_language("it", ["a", "b", "c", "é", "è"])
+  body = """
+    \{"name":"French","letters":["a","b","c","é","è"],
+      "equivalents":[["é","e\u{301}"],["è","e\u{300}"]]}
+    """
+  expect admin().put("/languages/fr", body).status() == 204
+}
+
+test "a letter counts once, though languages and samples give it different equivalents" {
+  with_server(() => {
+    stock_french_and_italian()
+    put_characters("alder", "abc")
+    put_characters("birch", "éè")
+    for answer in [recommend(["fr", "it"], most: 1), recommend(["fr"], sample("éè"), most: 1)] {
+      expect answer.json_at("fallback") == `["alder"]` and answer.text_at("search") == "over_limit"
+      expect answer.json_at("missing.characters") == `["U+00E9","U+00E8"]`
+    }
+
+    expect recommend(["fr", "it"], most: 2).json_at("fallback") == `["alder","birch"]`
+  })
+}
+
+test "whether a letter is drawn for a language still goes by that language's equivalents" {
+  with_server(() => {
+    stock_french_and_italian()
+    put_font(
+      "cedar",
+      "regular",
+      """
+        \{"characters":["U+0061-0063","U+0065","U+0300-0301"],
+          "attachments":[\{"bases":["U+0065"],"marks":["U+0300-0301"]}]}
+        """,
+    )
+    answer = recommend(["fr", "it"])
+    expect answer.json_at("fallback") == `["cedar"]`
+    expect [0, 1].map(at => answer.json_at("languages.{at}.is_covered")) == ["true", "false"]
+    expect answer.json_at("missing.letters") == `[["U+00E9"],["U+00E8"]]`
+
+    // A family that only draws them for Italian adds no letter to the count, but is still of use.
+    put_characters("alder", "a")
+    put_characters("birch", "é")
+    put_characters("damson", "è")
+    led = recommend(["fr", "it"], `"lead":["cedar"]`, most: 2)
+    expect led.json_at("fallback") == `["cedar","birch"]` and led.text_at("search") == "over_limit"
+  })
+}
+
 // Alder has English and Greek, and Birch has English and Vietnamese.
 fn stock_vietnamese() {
   put_language("en", ["a", "n"])
