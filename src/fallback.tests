@@ -1,3 +1,4 @@
+import random
 import ./examples { e_acute, family, font, letter, name }
 import ./lines { Line }
 import ./samples { Sample }
@@ -41,30 +42,36 @@ test "a lone mark may be drawn for one language and for a sample, and not for an
     == Uncovered { letters: [['\u{93f}']], characters: [] }
 }
 
-// In this model, a family or a language is a byte, with a bit for each of these that it has.
+// In this model, a byte has a bit for each of these letters. Each has one other spelling.
 const world: List<Char> = ['a', 'b', 'c', 'd', 'e', 'f', '\u{301}', '\u{302}']
+const respellings: List<Char> = ['A', 'B', 'C', 'D', 'E', 'F', 'G', 'H']
 const lone_marks: u8 = 0b1100_0000
 
-fn characters_in(bits: u8) -> List<Char> {
-  List.filled_by(8, at => at).filter(at => ((bits >> at) & 1) == 1).map(at => world[at])
+fn positions_in(bits: u8) -> List<Size> {
+  List.filled_by(8, at => Size(at)).filter(at => ((bits >> at) & 1) == 1)
 }
 
-fn letters_in(bits: u8) -> List<Letter> { characters_in(bits).map(one => letter("{one}")) }
+// A family has its `letters`, and the other spellings of those that are `respelled`. A language or
+// a sample asks for its `letters`, and accepts those other spellings.
+data Bits { letters: u8, respelled: u8 = 0 }
 
-// How many of the languages the families cover, and how many different letters they draw.
-fn served(families: [u8], languages: [u8], sample: u8, keep_whole: Bool) -> (Int, Int) {
-  var held: u8 = 0
-  for one in families { held |= one }
+fn Bits.drawn_by(self, one: Bits) -> u8 { @letters & (one.letters | (one.respelled & @respelled)) }
 
-  var covered = 0, drawn = held & sample
-  for language in languages {
-    is_whole = families.any(one => (one & language) == language)
-    own = if is_whole { language } else if keep_whole { 0 } else { held & language & ~lone_marks }
-    if own == language { covered += 1 }
-    drawn |= own
-  }
+fn Bits.characters(self) -> Text {
+  Text.from_chars(
+    positions_in(@letters).map(at => world[at])
+      + positions_in(@respelled).map(at => respellings[at])
+  )
+}
 
-  (covered, characters_in(drawn).size)
+fn Bits.asked(self) -> List<Letter> {
+  positions_in(@letters).map(at => {
+    if positions_in(@respelled).has(at) {
+      letter("{world[at]}", ["{respellings[at]}"])
+    } else {
+      letter("{world[at]}")
+    }
+  })
 }
 
 type Room = Size where 1 <= it <= 3
@@ -72,43 +79,98 @@ type Room = Size where 1 <= it <= 3
 type LeadCount = Size where it <= 2
 
 // The last `lead_count` families lead, and the list has `room` for others.
-fn expect_a_good_effort(
-  families: [u8],
-  languages: [u8],
-  sample: u8,
-  keep_whole: Bool,
-  lead_count: LeadCount,
+data Case {
+  families: List<Bits>,
+  languages: List<Bits>,
+  samples: List<Bits>,
+  keep_whole: Bool = false,
+  lead_count: LeadCount = 0,
   room: Room,
-  steps: Size,
-) {
-  catalog = List.filled_by(families.size, at => {
-    family("f{at}", [font(Text.from_chars(characters_in(families[at])))])
-  })
+  steps: Size = 1_000_000,
+}
 
-  alphabets = List.filled_by(languages.size, at => {
-    Alphabet { tag: name("l{at}"), letters: letters_in(languages[at]), is_kept_whole: keep_whole }
-  })
+fn Case.leads(self) -> List<Size> { List.filled_by(@lead_count, at => @families.size - 1 - at) }
 
-  job = Job { ..in_sample(letters_in(sample)), alphabets }
-  survey = Survey.of(catalog, job, distinct(job.letters()))
-  leads: List<Size> = List.filled_by(lead_count, at => families.size - 1 - at)
-  choice = choose(catalog, job, survey, leads, lead_count + room, steps)
-  expect choice.families[..lead_count] == leads
-  expect choice.families.size <= lead_count + room and distinct(choice.families) == choice.families
+fn Case.catalog(self) -> List<Family> {
+  List.filled_by(@families.size, at => family("f{at}", [font(@families[at].characters())]))
+}
+
+fn Case.job(self) -> Job {
+  Job {
+    alphabets: List.filled_by(@languages.size, at => {
+      Alphabet { tag: name("l{at}"), letters: @languages[at].asked(), is_kept_whole: @keep_whole }
+    }),
+    samples: @samples.flat_map(sample => in_sample(sample.asked()).samples),
+  }
+}
+
+fn Case.survey(self) -> Survey { Survey.of(@catalog(), @job(), distinct(@job().letters())) }
+
+fn Case.choice(self) -> Choice {
+  choose(@catalog(), @job(), @survey(), @leads(), @lead_count + @room, @steps)
+}
+
+fn Case.is_whole(self, language: Bits, list: [Size]) -> Bool {
+  list.any(at => language.drawn_by(@families[at]) == language.letters)
+}
+
+// What the list draws for each language, and then for each sample.
+fn Case.drawn(self, list: [Size]) -> List<u8> {
+  @languages.map(language => {
+    if @is_whole(language, list) { return language.letters }
+    if @keep_whole {
+      0
+    } else {
+      any_of(list.map(at => language.drawn_by(@families[at]))) & ~lone_marks
+    }
+  }) + @samples.map(sample => any_of(list.map(at => sample.drawn_by(@families[at]))))
+}
+
+fn any_of(sets: [u8]) -> u8 {
+  var all: u8 = 0
+  for one in sets { all |= one }
+  all
+}
+
+// How many of the languages the list covers, and how many different letters it draws.
+fn Case.served(self, list: [Size]) -> (Int, Int) {
+  drawn = @drawn(list)
+  is_covered = List.filled_by(@languages.size, at => drawn[at] == @languages[at].letters)
+  (is_covered.count(it_is => it_is), positions_in(any_of(drawn)).size)
+}
+
+fn Case.expect_a_good_effort(self) {
+  (choice, leads) = (@choice(), @leads())
+  expect choice.families[..@lead_count] == leads
+  expect choice.families.size <= @lead_count + @room
+    and distinct(choice.families) == choice.families
+  expect choice.families[@lead_count..]
+    .map(at => (-@served([at]).0, -@served([at]).1, at))
+    .is_sorted()
   if choice.ending is :shortest { return }
 
-  led = leads.map(at => families[at])
-  chosen = served(choice.families.map(at => families[at]), languages, sample, keep_whole)
-  for at, one in families {
-    alone = served(led + [one], languages, sample, keep_whole)
+  chosen = @served(choice.families)
+  for at in 0..@families.size {
+    alone = @served(leads + [at])
     expect chosen >= alone
-    if room == 1 and at < choice.families[lead_count] { expect chosen > alone }
+    if @room == 1 and @drawn(leads + [at]) != @drawn(leads) {
+      expect chosen > alone or choice.families[@lead_count] <= at
+    }
   }
 
   // Nor does it do worse than a list that goes by single letters.
-  by_letters = cover.choose(cover.beyond(survey.held, leads), room, steps).families
-  expect chosen >= served(led + by_letters.map(at => families[at]), languages, sample, keep_whole)
+  by_letters = cover.choose(cover.beyond(@survey().held, leads), @room, @steps).families
+  expect chosen >= @served(leads + by_letters)
 }
+
+// With and without leads, and with and without keeping languages whole.
+fn Case.variations(self) -> List<Case> {
+  [(false, 0), (false, 1), (false, 2), (true, 0), (true, 1)].map(
+    ((keep_whole, lead_count)) => Case { ..self, keep_whole, lead_count }
+  )
+}
+
+fn plainly(sets: [u8]) -> List<Bits> { sets.map(letters => Bits { letters }) }
 
 test "a best effort goes for the most languages, then the most letters, and then by name" (
   families: [(u8, u8); 5],
@@ -117,28 +179,49 @@ test "a best effort goes for the most languages, then the most letters, and then
   room: Room,
   is_hurried: Bool,
 ) {
-  for (keep_whole, lead_count) in [(false, 0), (false, 1), (false, 2), (true, 0), (true, 1)] {
-    expect_a_good_effort(
-      families.map(((a, b)) => a ^ b),
-      languages.map(((a, b)) => a & b).filter(language => language != 0),
-      sample,
-      keep_whole,
-      lead_count,
-      room,
-      steps: if is_hurried { 0 } else { 1_000_000 },
-    )
+  drawn = Case {
+    families: plainly(families.map(((a, b)) => a ^ b)),
+    languages: plainly(languages.map(((a, b)) => a & b).filter(language => language != 0)),
+    samples: plainly([sample]),
+    room,
+    steps: if is_hurried { 0 } else { 1_000_000 },
+  }
+
+  for one in drawn.variations() { one.expect_a_good_effort() }
+}
+
+// Each has up to `most` letters, so that it takes several families to draw them all.
+fn random_bits(edit rng: random.Rng, count: Size, most: Size) -> List<Bits> {
+  List.filled_by(count, _ => Bits {
+    letters: any_of(List.filled_by(most, _ => u8(1 << rng.below(8)))),
+    respelled: u8(rng.below(256) & rng.below(256)),
+  })
+}
+
+fn Case.random(seed: u64, room: Room) -> Case {
+  var rng = random.new(seed)
+  Case {
+    families: random_bits(edit rng, 7, most: 3),
+    languages: random_bits(edit rng, 6, most: 2),
+    samples: random_bits(edit rng, 2, most: 2),
+    room,
   }
 }
 
+test "so it does when each language and sample has its own equivalents" (
+  seed: u64,
+  room: Room,
+  is_hurried: Bool,
+) {
+  drawn = Case { ..Case.random(seed, room), steps: if is_hurried { 0 } else { 1_000_000 } }
+  for one in drawn.variations() { one.expect_a_good_effort() }
+}
+
 test "two families that share a language are chosen over two that each look better alone" {
-  families: List<u8> = [0b00_0111, 0b11_1000, 0b01_1001, 0b100_0000]
-  expect_a_good_effort(
-    families,
-    [0b11_0110, 0b1001],
-    sample: 0b100_0000,
-    keep_whole: false,
-    lead_count: 0,
+  Case {
+    families: plainly([0b00_0111, 0b11_1000, 0b01_1001, 0b100_0000]),
+    languages: plainly([0b11_0110, 0b1001]),
+    samples: plainly([0b100_0000]),
     room: 2,
-    steps: 1_000_000,
-  )
+  }.expect_a_good_effort()
 }

@@ -147,6 +147,11 @@ spec fn tells_of(
     }
 }
 
+// Letters that are written alike are one letter, whatever their equivalents.
+spec fn different_letters(job: Job) -> Int {
+  appearances.without_repeats(job.letters().map(letter => letter.written.characters)).size
+}
+
 // A letter's marks count as it's written, and once however often it's used.
 spec fn marks_in_samples(job: Job) -> Int {
   appearances.without_repeats(job.in_samples().map(letter => letter.written.characters))
@@ -206,8 +211,7 @@ pub fn recommend(
     }
   }
 
-  claim fails
-    == (appearances.without_repeats(job.letters()).size > 30_000 or marks_in_samples(job) > 8_000)
+  claim fails == (different_letters(job) > 30_000 or marks_in_samples(job) > 8_000)
   claim if succeeds {
     result.covering_families == enough_alone(catalog, job.letters())
   }

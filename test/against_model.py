@@ -174,7 +174,7 @@ def compare_recommendation(catalog, request, samples, letters, most):
     needs = sum(map(needs_of, tags), []) + sample_needs(sum(sum(samples, []), []))
     drawn = {name: {need for need in needs if supports(family, need[1])} for name, family in catalog.items()}
     together = lambda names: set().union(*(drawn[name] for name in names))
-    letter_count = lambda names: len({letter for letter, _ in together(names)})
+    letter_count = lambda names: len({letter[0] for letter, _ in together(names)})
     others = sorted(set(catalog) - set(leads))
     lists = (leads + list(names) for size in range(len(others) + 1) for names in itertools.combinations(others, size))
     fewest = next(len(names) for names in lists if together(names) == together(drawn))
@@ -187,7 +187,7 @@ def compare_recommendation(catalog, request, samples, letters, most):
         assert together(chosen) == together(drawn)
     elif len(leads) < most:
         worth = lambda names: (sum(set(needs_of(tag)) <= together(names) for tag in tags), letter_count(names))
-        one_more = max((leads + [name] for name in others), key=worth)
+        one_more = max((leads + [name] for name in others if drawn[name] - together(leads)), key=worth)
         assert chosen == one_more if len(one_more) == most else worth(chosen) >= worth(one_more)
 
     drawer = lambda need: next((name for name in chosen if need in drawn[name]), None)
