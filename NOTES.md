@@ -19,12 +19,13 @@
 12. My leads always begin the list, and a family that I exclude is nowhere in the reply.
 13. Invisible characters in my sample never change whether it's covered, what's missing or which families are listed.
 14. My runs spell each line exactly, invisible characters included.
+15. A letter counts once, however many of my languages and samples have it.
 
 ## Other rules
 - A language is set wholly in the first listed family that supports it. If none does, it may be split among the list's families, letter by letter. Each letter still comes from one family in every requested style, so that bold matches regular.
 - A lone mark is a letter in a language's list whose written spelling has a mark with no base. In a recommendation, a family draws it for that language only if it supports the whole language. `missing`, `search`, `drawn_by` and the list's order go by that. Samples, checks and suggestions take it as any other letter.
 - With `keep_whole`, every letter of a requested language is drawn as a lone mark is. Samples still count letter by letter, even in a requested language.
-- A letter that several languages list is one letter. It counts for a list that draws it for any of them, or for a sample, and it's missing if it's undrawn for any.
+- Letters that are written alike are one letter, whatever equivalents the request's languages and samples give them. Each of those draws it by its own equivalents. It counts for a list that draws it for any of them, and it's missing if it's undrawn for any. Where a best effort can gain no language or letter, it still takes a family that draws a letter for one more of them.
 - Unicode's own equivalence isn't used. "é" and "e" + U+0301 are the same letter only in a language whose specialist says so. A sample uses the equivalents of the one language that it names, so Romanian's ş for ș never reaches a Turkish text.
 - An equivalent respells only a whole letter, so a specialist lists any longer spelling. If U+0958 may be क + U+093C, that says nothing of U+0958 with a vowel sign after it.
 - The characters that are reported as missing are those of the spelling that was written, in the language's letters or in the sample.

@@ -102,7 +102,7 @@ The proofs begin with a request, fonts and languages that have been read, and en
 
 **A recommendation**
 - Its leads and excluded families are accepted just when each is known, none is both, and the leads have every requested style and are within the limit. Finding which styles a lead lacks is only tested.
-- It's refused as too large just when the request has over 30,000 different letters, or its samples' different letters have over 8,000 marks. Toward the 30,000, a letter counts again for each different list of equivalents that the request's languages and samples give it, which is a bug (REVIEWS.md).
+- It's refused as too large just when the request has over 30,000 different letters, or its samples' different letters have over 8,000 marks. Letters that are written alike count once, whatever their equivalents (15).
 - The leads begin the list in their order, and an excluded family is nowhere in the reply (12). Below, the catalog is just the families that aren't excluded.
 - `covering_families` has just the families that draw every letter.
 - The fallback list is within the limit, and the reply says that it covers the request, or a language or a sample, just when it does (4).
@@ -132,7 +132,7 @@ The proofs begin with a request, fonts and languages that have been read, and en
 - That invisible characters don't change which list is chosen, where several are as good or it's a best effort, and that they change no letter where they add a line, as after the last line break (13).
 - Which samples are refused, whatever their line breaks. Also where a letter ends when no mark decides it, as with Czech's ch or a flag.
 - `missing_styles`, the order of the families in each list of a recommendation, apart from its leads, and the order of `unsupported`. How ties for `nearest` go, and that respellings come once each, in order.
-- That the search for a fallback list usually ends without being cut short, and how good a best-effort list is. That's compared with every single family after the leads, and with a list chosen by letters. Those tests give a letter the same equivalents in each language, and miss the bug in REVIEWS.md.
+- That the search for a fallback list usually ends without being cut short, and how good a best-effort list is. That's compared with every single family after the leads, and with a list chosen by letters. Those tests give each language and sample its own equivalents, and count a letter once, there and in the list's order (15).
 - That the search for the first suggestion ends `best` on small catalogs, and on real alphabets with ten characters.
 - That a language is offered with as few characters as any set needs, that each suggestion is listed once, and their ranking. Every single character is tried. The search for each language's smallest set has a limit of work, and later suggestions for several languages are chosen by a heuristic. The first is no worse than any of those, even when it's `cut_short`. A `tested claim` checks that fonts can be redrawn as the proof supposes.
 - That a token signs in with its own role, and that no route lets another role change fonts, languages or accounts (6). That test finds the routes by itself.

@@ -1,6 +1,6 @@
 // The families to add to the leads when no list was found that draws all that it can. It goes first
-// for the most languages, and then for the most letters. `led` has the demands that the leads meet,
-// and `added[family]` has the others that a family does.
+// for the most languages, and then for the most different letters. `drawn[family]` has the demands
+// that a family meets.
 import bitset { BitSet }
 import ./cover { together }
 import ./demands { Demands }
@@ -8,21 +8,31 @@ import ./demands { Demands }
 // It's no worse than any one family, or than any of the `rivals`. Ties go to the earlier family.
 pub fn choose(
   demands: Demands,
-  led: BitSet,
-  added: [BitSet],
+  drawn: [BitSet],
+  leads: [Size],
   rivals: [List<Size>],
   most: Size,
 ) -> List<Size> {
   proved require every rival in rivals { rival.size <= most }
   claim result.size <= most
 
+  tallies = drawn.map(met => demands.tallied(met))
+  (led, added) = (together(tallies, leads), cover.beyond(tallies, leads))
   lists = [grown(demands, led, added, [], most)]
     + rivals.map(rival => grown(demands, led, added, rival, most))
   lists.max_by(list => (demands.worth(joined(led, together(added, list))), -list.size))
     else panic("there's at least one list")
 }
 
-// Keeps taking the family that adds the most worth, and drops any that's then of no use.
+// A list that goes for the most different letters alone.
+pub fn by_letters(demands: Demands, drawn: [BitSet], leads: [Size], most: Size) -> List<Size> {
+  claim result.size <= most
+
+  cover.greedy(cover.beyond(drawn.map(met => demands.tallied(met)), leads), demands.variants, most)
+}
+
+// Keeps taking the family that adds the most worth, and drops any that's then of no use. One that
+// only draws a letter for another of its languages adds no worth, but is better than none.
 fn grown(demands: Demands, led: BitSet, added: [BitSet], start: [Size], most: Size) -> List<Size> {
   proved require start.size <= most
   claim result.size <= most
@@ -33,7 +43,8 @@ fn grown(demands: Demands, led: BitSet, added: [BitSet], start: [Size], most: Si
     if families.size == most { return families }
 
     met = joined(led, together(added, families))
-    best = added.find_max_by(own => demands.worth(joined(met, own))) else return families
+    best = added.find_max_by(own => (demands.worth(joined(met, own)), not met.has_all(own)))
+      else return families
     if met.has_all(added[best]) { return families }
     families.push(best)
   }

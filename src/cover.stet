@@ -49,7 +49,8 @@ spec fn needs_more_than(drawn: [BitSet], open: BitSet, room: Int) -> Bool {
   }
 }
 
-// The problem is NP-hard, so the work is limited. A step is about one word of a set.
+// The problem is NP-hard, so the work is limited. A step is about one word of a set. Only the
+// ending `shortest` comes with any families.
 pub fn choose(drawn: [BitSet], most: Size, steps: Size) -> Choice {
   claim result.families.size <= most
   claim if result.ending is :shortest { is_complete(drawn, result.families) }
@@ -64,13 +65,13 @@ pub fn choose(drawn: [BitSet], most: Size, steps: Size) -> Choice {
     invariant needs_more_than(drawn, wanted, room - 1)
 
     found = search(drawn, rarity, wanted, room, edit budget) catch OutOfSteps(_) {
-      return Choice { families: greedy(drawn, wanted, most), ending: :cut_short }
+      return Choice { families: [], ending: :cut_short }
     }
 
     if found is some(families) { return Choice { families, ending: :shortest } }
   }
 
-  Choice { families: greedy(drawn, wanted, most), ending: :over_limit }
+  Choice { families: [], ending: :over_limit }
 }
 
 // The letters that these families draw.
@@ -184,11 +185,12 @@ fn drawers(drawn: [BitSet], letter: Size) -> List<Size> {
   families
 }
 
-// Keeps taking the family that adds the most letters, and drops any that's then of no use.
-fn greedy(drawn: [BitSet], wanted: BitSet, most: Size) -> List<Size> {
+// Keeps taking the family that adds the most letters, apart from the `uncounted`, and drops any
+// that's then of no use.
+pub fn greedy(drawn: [BitSet], uncounted: BitSet, most: Size) -> List<Size> {
   claim result.size <= most
 
-  var families = List<Size>(), open = copy wanted
+  var families = List<Size>(), open = without(union(drawn), uncounted)
   while families.size < most and not open.is_empty() {
     best = drawn.find_max_by(letters => letters.count_shared(open)) else break
     families.push(best)

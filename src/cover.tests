@@ -6,10 +6,14 @@ fn sets(letters: [List<Size>]) -> List<BitSet> { letters.map(each_set => BitSet.
 fn trap() -> List<BitSet> { sets([[0, 1, 3, 4], [0, 1, 2], [3, 4, 5]]) }
 
 expect choose(trap(), 3, plenty) == Choice { families: [1, 2], ending: :shortest }
-expect choose(trap(), 1, plenty) == Choice { families: [0], ending: :over_limit }
-expect choose(trap(), 3, 0) == Choice { families: [1, 2], ending: :cut_short }
+expect choose(trap(), 1, plenty) == Choice { families: [], ending: :over_limit }
+expect choose(trap(), 3, 0) == Choice { families: [], ending: :cut_short }
 expect choose(sets([]), 3, plenty) == Choice { families: [], ending: :shortest }
 expect choose(sets([[], []]), 3, plenty) == Choice { families: [], ending: :shortest }
+
+expect greedy(trap(), BitSet.new(), 1) == [0]
+expect greedy(trap(), BitSet.new(), 3) == [1, 2]
+expect greedy(trap(), BitSet.of([0, 1]), 1) == [2]
 
 type Limit = Size where 1 <= it <= 5
 
@@ -37,7 +41,8 @@ test "the list is as short as trying every one finds" (pairs: [(u8, u8); 7], mos
   masks = pairs.map(((a, b)) => a & b)
   drawn = masks.map(mask => BitSet.of_words([u64(mask)]))
   (choice, fewest) = (choose(drawn, most, plenty), fewest_by_trying_all(masks))
-  expect choice.families.size == min(fewest, most)
+  families = if fewest <= most { choice.families } else { greedy(drawn, BitSet.new(), most) }
+  expect families.size == min(fewest, most)
   expect choice.ending == if fewest <= most { :shortest } else { :over_limit }
   if fewest <= most {
     expect drawn_by(masks, choice.families) == drawn_by(masks, [0, 1, 2, 3, 4, 5, 6])

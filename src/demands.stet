@@ -1,5 +1,6 @@
-// What a request asks of a fallback list, as numbers for the search. Each different letter has a
-// number. After those, a language that needs one family has one for being all in one.
+// What a request asks of a fallback list, as numbers for the search. A letter has a number for each
+// list of equivalents that the request gives it, since a family may draw it by one and not another.
+// After those, a language that needs one family has one for being all in one.
 import bitset { BitSet }
 import ./families { Family }
 import ./jobs { Alphabet, Job }
@@ -9,6 +10,8 @@ pub type Demands {
   pub readonly letters: List<Letter>,
   loose: BitSet,  // The letters that a family may draw, whatever else it has.
   pub readonly languages: List<Wanted>,  // In the order of the request.
+  alike: List<List<Size>>,  // The numbers of each letter that has several.
+  pub readonly variants: BitSet,  // All of those numbers.
 }
 
 pub data Wanted { letters: BitSet, needs_one_family: Bool }
@@ -67,7 +70,14 @@ pub fn Demands.of(job: Job, letters: [Letter]) -> Demands {
     needs_one_family: alphabet.needs_one_family(),
   })
 
-  Demands { letters: copy letters, loose: loose_among(letters, job, languages), languages }
+  loose = loose_among(letters, job, languages)
+  alike = written_alike(letters)
+  Demands { letters: copy letters, loose, languages, variants: BitSet.of(alike.flatten()), alike }
+}
+
+fn written_alike(letters: [Letter]) -> List<List<Size>> {
+  numbers: List<Size> = List.filled_by(letters.size, at => at)
+  numbers.group_by(at => letters[at].written.characters).values().filter(group => group.size > 1)
 }
 
 fn loose_among(letters: [Letter], job: Job, languages: [Wanted]) -> BitSet {
@@ -125,7 +135,7 @@ pub spec fn Survey.is_of(self, catalog: [Family], job: Job) -> Bool {
     and every at, family in catalog { @demands.is_held(@held[at], family) }
 }
 
-// `wanted` has each different letter of the request.
+// `wanted` has each letter of the request, once for each list of equivalents that it's given.
 pub fn Survey.of(catalog: [Family], job: Job, wanted: [Letter]) -> Survey {
   proved require job.has_just(wanted)
   claim result.is_of(catalog, job)
@@ -191,15 +201,28 @@ pub proof fn Demands.stand_for(self, job: Job, family: Family, held: BitSet, met
   prove every at, letter in @letters { met.has(at) == draws_somewhere(family, letter, job) }
 }
 
-// How many languages a list covers by meeting these demands, and how many letters it draws.
-pub fn Demands.worth(self, met: BitSet) -> (Int, Int) {
+// Adds a last kind of number, which stands for a letter that has several, if any of those is met.
+// That way a union of such sets can be counted quickly, with each letter once.
+pub fn Demands.tallied(self, met: BitSet) -> BitSet {
+  var tally = copy met
+  for at, numbers in @alike {
+    if numbers.any(number => met.has(number)) { tally.add(@letters.size + @languages.size + at) }
+  }
+
+  tally
+}
+
+// How many languages a list covers by meeting these demands, and how many different letters it
+// draws. They have to be `tallied`.
+pub fn Demands.worth(self, tally: BitSet) -> (Int, Int) {
   var covered = 0
   for at, language in @languages {
-    if met.has_all(language.letters)
-        and (not language.needs_one_family or met.has(@letters.size + at)) {
+    if tally.has_all(language.letters)
+        and (not language.needs_one_family or tally.has(@letters.size + at)) {
       covered += 1
     }
   }
 
-  (covered, met.count_in(0, @letters.size))
+  whole_languages = tally.count_in(@letters.size, @letters.size + @languages.size)
+  (covered, tally.count() - whole_languages - tally.count_shared(@variants))
 }

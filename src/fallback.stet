@@ -63,20 +63,26 @@ pub fn choose(
 
   proof is_complete_alike(catalog, job, demands.letters, drawn)
   room = most - leads.size
-  added = cover.beyond(drawn, leads)
-  var choice = cover.choose(added, room, steps)
+  var choice = cover.choose(cover.beyond(drawn, leads), room, steps)
   if choice.ending is not :shortest {
     // Going by letters alone can find a language that takes several families. Lone marks and whole
     // languages change which letters count, so that's tried both with their rule and without it.
-    var rivals: List<List<Size>> = [choice.families]
-    if room > 1 and held != drawn {
-      rivals.push(cover.choose(cover.beyond(held, leads), room, steps).families)
-    }
+    var rivals: List<List<Size>> = [best_effort.by_letters(demands, drawn, leads, room)]
+    if room > 1 and held != drawn { rivals.push(by_single_letters(survey, leads, room, steps)) }
 
-    choice.families = best_effort.choose(demands, cover.together(drawn, leads), added, rivals, room)
+    choice.families = best_effort.choose(demands, drawn, leads, rivals, room)
   }
 
   Choice { ..choice, families: leads + in_order(choice.families, demands, drawn, catalog) }
+}
+
+// The families to add to the leads, if any letter could come from any family that has it.
+fn by_single_letters(survey: Survey, leads: [Size], room: Size, steps: Size) -> List<Size> {
+  claim result.size <= room
+
+  choice = cover.choose(cover.beyond(survey.held, leads), room, steps)
+  if choice.ending is :shortest { return choice.families }
+  best_effort.by_letters(survey.demands, survey.held, leads, room)
 }
 
 // The family that supports the most languages comes first, so that they're set in it alone.
@@ -84,7 +90,7 @@ fn in_order(chosen: [Size], demands: Demands, drawn: [BitSet], catalog: [Family]
   claim is_permutation(result, chosen)
 
   chosen.sorted_by(at => {
-    (languages, letters) = demands.worth(drawn[at])
+    (languages, letters) = demands.worth(demands.tallied(drawn[at]))
     (-languages, -letters, catalog[at].name)
   })
 }

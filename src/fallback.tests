@@ -159,8 +159,7 @@ fn Case.expect_a_good_effort(self) {
   }
 
   // Nor does it do worse than a list that goes by single letters.
-  by_letters = cover.choose(cover.beyond(@survey().held, leads), @room, @steps).families
-  expect chosen >= @served(leads + by_letters)
+  expect chosen >= @served(leads + by_single_letters(@survey(), leads, @room, @steps))
 }
 
 // With and without leads, and with and without keeping languages whole.

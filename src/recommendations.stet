@@ -152,6 +152,12 @@ spec fn different_letters(job: Job) -> Int {
   appearances.without_repeats(job.letters().map(letter => letter.written.characters)).size
 }
 
+fn count_letters(job: Job) -> Int {
+  claim result == different_letters(job)
+
+  distinct(job.letters().map(letter => letter.written.characters)).size
+}
+
 // A letter's marks count as it's written, and once however often it's used.
 spec fn marks_in_samples(job: Job) -> Int {
   appearances.without_repeats(job.in_samples().map(letter => letter.written.characters))
@@ -249,8 +255,7 @@ pub fn recommend(
     }
   }
 
-  wanted = distinct(job.letters())
-  if wanted.size > max_different_letters {
+  if count_letters(job) > max_different_letters {
     fail error.new(
       422,
       "Ask for up to {max_different_letters} different letters.",
@@ -266,6 +271,7 @@ pub fn recommend(
     )
   }
 
+  wanted = distinct(job.letters())
   survey = Survey.of(catalog, job, wanted)
   choice = fallback.choose(catalog, job, survey, leads, most)
   list = Fallback { families: choice.families.map(at => catalog[at]) }
