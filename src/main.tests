@@ -595,6 +595,26 @@ test "whether a letter is drawn for a language still goes by that language's equ
   })
 }
 
+test "a symbol in a sample doesn't cost a language" {
+  with_server(() => {
+    tags: List<Text> = ["pl", "cs", "hu", "ro", "tr", "lt"]
+    for at, own in "łřőșğė".char_list() { put_language(tags[at], ["{own}"]) }
+    put_characters("alder", "łřőș")
+    put_characters("birch", "łřğ")
+    put_characters("cedar", "őșė")
+    put_characters("dings", "★")
+
+    two = recommend(tags, sample("★"), most: 2)
+    expect two.json_at("fallback") == `["birch","cedar"]` and two.text_at("search") == "over_limit"
+    for at in 0..tags.size { expect two.json_at("languages.{at}.is_covered") == "true" }
+    expect two.json_at("missing") == `{"letters":[["U+2605"]],"characters":["U+2605"]}`
+
+    three = recommend(tags, sample("★"), most: 3)
+    expect three.json_at("fallback") == `["birch","cedar","dings"]`
+    expect three.text_at("search") == "shortest" and three.json_at("is_covered") == "true"
+  })
+}
+
 // Alder has English and Greek, and Birch has English and Vietnamese.
 fn stock_vietnamese() {
   put_language("en", ["a", "n"])
