@@ -216,6 +216,26 @@ test "so it does when each language and sample has its own equivalents" (
   for one in drawn.variations() { one.expect_a_good_effort() }
 }
 
+// These run out anywhere from the first step of a search to the last.
+type FewSteps = Size where it <= 300
+
+test "adding a sample never lowers the number of languages that are covered" (
+  seed: u64,
+  room: Room,
+  few: FewSteps,
+) {
+  for steps in [few, 10 * few, 1_000_000] {
+    for whole in Case { ..Case.random(seed, room), steps }.variations() {
+      covered = List.filled_by(whole.samples.size + 1, count => {
+        part = Case { ..whole, samples: whole.samples[..count] }
+        part.served(part.choice().families).0
+      })
+
+      expect covered.is_sorted()
+    }
+  }
+}
+
 test "two families that share a language are chosen over two that each look better alone" {
   Case {
     families: plainly([0b00_0111, 0b11_1000, 0b01_1001, 0b100_0000]),

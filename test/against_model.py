@@ -276,6 +276,11 @@ def compare_recommendation(catalog, request, samples, letters, most):
     if bare != request:
         same({**call("POST", f"/recommendations?max_families={most}", bare)[1], "samples": None}, {**answer, "samples": None})
 
+    # Nor does the last sample cost a language.
+    if tags and samples:
+        fewer = call("POST", f"/recommendations?max_families={most}", {**request, "samples": request["samples"][:-1]})[1]
+        assert sum(is_covered(needs_of(tag)) for tag in tags) >= sum(told["is_covered"] for told in fewer["languages"])
+
     reached.add((answer["search"], answer["is_covered"], len(chosen) > 1))
     reached.add((answer["search"], "room after the leads", min(most - len(leads), 2) if leads else None))
     reached.add(("a lone mark that the list has is undrawn", any(is_mark(s[0]) and is_in_list(s[0]) for s in left)))
