@@ -1,54 +1,66 @@
 // The families to add to the leads when no list was found that draws all that it can. It goes first
-// for the most languages, and then for the most different letters. `drawn[family]` has the demands
-// that a family meets.
+// for the most languages, and then for the most different letters.
 import bitset { BitSet }
 import ./cover { together }
 import ./demands { Demands }
+import ./most_languages
 
-// It's no worse than any one family, or than any of the `rivals`. Ties go to the earlier family.
-pub fn choose(
-  demands: Demands,
-  drawn: [BitSet],
-  leads: [Size],
-  rivals: [List<Size>],
-  most: Size,
-) -> List<Size> {
-  proved require every rival in rivals { rival.size <= most }
-  claim result.size <= most
+// `led` has the tallied demands that the leads meet, and `added[family]` the others that it does.
+pub type Prospects { demands: read Demands, led: BitSet, added: List<BitSet> }
 
+// `drawn[family]` has the demands that a family meets.
+pub fn Prospects.of(demands: Demands, drawn: [BitSet], leads: [Size]) -> Prospects {
   tallies = drawn.map(met => demands.tallied(met))
-  (led, added) = (together(tallies, leads), cover.beyond(tallies, leads))
-  lists = [grown(demands, led, added, [], most)]
-    + rivals.map(rival => grown(demands, led, added, rival, most))
-  lists.max_by(list => (demands.worth(joined(led, together(added, list))), -list.size))
-    else panic("there's at least one list")
+  Prospects { demands, led: together(tallies, leads), added: cover.beyond(tallies, leads) }
 }
 
 // A list that goes for the most different letters alone.
-pub fn by_letters(demands: Demands, drawn: [BitSet], leads: [Size], most: Size) -> List<Size> {
+pub fn Prospects.by_letters(self, most: Size) -> List<Size> {
   claim result.size <= most
 
-  cover.greedy(cover.beyond(drawn.map(met => demands.tallied(met)), leads), demands.variants, most)
+  cover.greedy(@added, @demands.variants, most)
+}
+
+// It's no worse than any one family, or than any of the `rivals`, and covers the most languages
+// that any list could, unless the steps run out. Ties go to the earlier family.
+pub fn Prospects.choose(self, rivals: [List<Size>], most: Size, steps: Size) -> List<Size> {
+  proved require every rival in rivals { rival.size <= most }
+  claim result.size <= most
+
+  best = @best_of([@grown([], most)] + rivals.map(rival => @grown(rival, most)))
+  if most <= 1 { return best }
+
+  needs = @demands.needs.map(own => cover.without(own, @led))
+  @grown(most_languages.improve(best, @added, needs, most, steps), most)
+}
+
+fn Prospects.best_of(self, lists: [List<Size>]) -> List<Size> {
+  claim lists.has(result)
+
+  lists.max_by(list => (@demands.worth(@met_with(list)), -list.size))
+    else panic("there's at least one list")
 }
 
 // Keeps taking the family that adds the most worth, and drops any that's then of no use. One that
 // only draws a letter for another of its languages adds no worth, but is better than none.
-fn grown(demands: Demands, led: BitSet, added: [BitSet], start: [Size], most: Size) -> List<Size> {
+fn Prospects.grown(self, start: [Size], most: Size) -> List<Size> {
   proved require start.size <= most
   claim result.size <= most
 
   var families = copy start
   loop {
-    cover.drop_spares(added, edit families)
+    cover.drop_spares(@added, edit families)
     if families.size == most { return families }
 
-    met = joined(led, together(added, families))
-    best = added.find_max_by(own => (demands.worth(joined(met, own)), not met.has_all(own)))
+    met = @met_with(families)
+    best = @added.find_max_by(own => (@demands.worth(joined(met, own)), not met.has_all(own)))
       else return families
-    if met.has_all(added[best]) { return families }
+    if met.has_all(@added[best]) { return families }
     families.push(best)
   }
 }
+
+fn Prospects.met_with(self, families: [Size]) -> BitSet { joined(@led, together(@added, families)) }
 
 fn joined(met: BitSet, more: BitSet) -> BitSet {
   var both = copy met

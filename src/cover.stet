@@ -95,7 +95,7 @@ pub fn beyond(drawn: [BitSet], leads: [Size]) -> List<BitSet> {
   drawn.map(letters => without(letters, led))
 }
 
-fn union(drawn: [BitSet]) -> BitSet {
+pub fn union(drawn: [BitSet]) -> BitSet {
   claim every letter: Int {
     result.has(letter) == drawn.any(letters => letters.has(letter))
   }
@@ -106,7 +106,7 @@ fn union(drawn: [BitSet]) -> BitSet {
 }
 
 // For each letter, how many families draw it.
-fn count_drawers(drawn: [BitSet], wanted: BitSet) -> List<Int> {
+pub fn count_drawers(drawn: [BitSet], wanted: BitSet) -> List<Int> {
   var counts = List.filled(if wanted.last() is some(top) { top + 1 } else { 0 }, 0)
   for letters in drawn {
     for letter in letters.iter() { counts[letter] += 1 }
@@ -115,7 +115,7 @@ fn count_drawers(drawn: [BitSet], wanted: BitSet) -> List<Int> {
   counts
 }
 
-fn without(open: BitSet, letters: BitSet) -> BitSet {
+pub fn without(open: BitSet, letters: BitSet) -> BitSet {
   var left = copy open
   left.remove_all(letters)
   left

@@ -10,6 +10,7 @@ pub type Demands {
   pub readonly letters: List<Letter>,
   loose: BitSet,  // The letters that a family may draw, whatever else it has.
   pub readonly languages: List<Wanted>,  // In the order of the request.
+  pub readonly needs: List<BitSet>,  // What a list has to meet to cover each of them.
   alike: List<List<Size>>,  // The numbers of each letter that has several.
   pub readonly variants: BitSet,  // All of those numbers.
 }
@@ -70,9 +71,23 @@ pub fn Demands.of(job: Job, letters: [Letter]) -> Demands {
     needs_one_family: alphabet.needs_one_family(),
   })
 
-  loose = loose_among(letters, job, languages)
   alike = written_alike(letters)
-  Demands { letters: copy letters, loose, languages, variants: BitSet.of(alike.flatten()), alike }
+  Demands {
+    letters: copy letters,
+    loose: loose_among(letters, job, languages),
+    needs: needs_of(languages, letters.size),
+    languages,
+    variants: BitSet.of(alike.flatten()),
+    alike,
+  }
+}
+
+fn needs_of(languages: [Wanted], letter_count: Size) -> List<BitSet> {
+  List.filled_by(languages.size, at => {
+    var needs = copy languages[at].letters
+    if languages[at].needs_one_family { needs.add(letter_count + at) }
+    needs
+  })
 }
 
 fn written_alike(letters: [Letter]) -> List<List<Size>> {
@@ -201,6 +216,9 @@ pub proof fn Demands.stand_for(self, job: Job, family: Family, held: BitSet, met
   prove every at, letter in @letters { met.has(at) == draws_somewhere(family, letter, job) }
 }
 
+// How many languages a list covers by meeting these demands.
+pub fn Demands.covered(self, met: BitSet) -> Int { @needs.count(needs => met.has_all(needs)) }
+
 // Adds a last kind of number, which stands for a letter that has several, if any of those is met.
 // That way a union of such sets can be counted quickly, with each letter once.
 pub fn Demands.tallied(self, met: BitSet) -> BitSet {
@@ -212,17 +230,9 @@ pub fn Demands.tallied(self, met: BitSet) -> BitSet {
   tally
 }
 
-// How many languages a list covers by meeting these demands, and how many different letters it
-// draws. They have to be `tallied`.
+// How many languages a list covers, and how many different letters it draws, by the `tallied`
+// demands that it meets.
 pub fn Demands.worth(self, tally: BitSet) -> (Int, Int) {
-  var covered = 0
-  for at, language in @languages {
-    if tally.has_all(language.letters)
-        and (not language.needs_one_family or tally.has(@letters.size + at)) {
-      covered += 1
-    }
-  }
-
   whole_languages = tally.count_in(@letters.size, @letters.size + @languages.size)
-  (covered, tally.count() - whole_languages - tally.count_shared(@variants))
+  (@covered(tally), tally.count() - whole_languages - tally.count_shared(@variants))
 }

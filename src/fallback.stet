@@ -3,7 +3,7 @@
 // whole.
 import bitset { BitSet }
 import ./appearances { distinct, first_appearances, follows, without_repeats }
-import ./best_effort
+import ./best_effort { Prospects }
 import ./cover { Choice }
 import ./demands { Demands, Survey, draws_somewhere, stands_for }
 import ./families { Family }
@@ -67,10 +67,11 @@ pub fn choose(
   if choice.ending is not :shortest {
     // Going by letters alone can find a language that takes several families. Lone marks and whole
     // languages change which letters count, so that's tried both with their rule and without it.
-    var rivals: List<List<Size>> = [best_effort.by_letters(demands, drawn, leads, room)]
+    prospects = Prospects.of(demands, drawn, leads)
+    var rivals: List<List<Size>> = [prospects.by_letters(room)]
     if room > 1 and held != drawn { rivals.push(by_single_letters(survey, leads, room, steps)) }
 
-    choice.families = best_effort.choose(demands, drawn, leads, rivals, room)
+    choice.families = prospects.choose(rivals, room, steps / 10)
   }
 
   Choice { ..choice, families: leads + in_order(choice.families, demands, drawn, catalog) }
@@ -82,7 +83,7 @@ fn by_single_letters(survey: Survey, leads: [Size], room: Size, steps: Size) -> 
 
   choice = cover.choose(cover.beyond(survey.held, leads), room, steps)
   if choice.ending is :shortest { return choice.families }
-  best_effort.by_letters(survey.demands, survey.held, leads, room)
+  Prospects.of(survey.demands, survey.held, leads).by_letters(room)
 }
 
 // The family that supports the most languages comes first, so that they're set in it alone.

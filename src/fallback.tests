@@ -74,6 +74,8 @@ fn Bits.asked(self) -> List<Letter> {
   })
 }
 
+const plenty = 1_000_000
+
 type Room = Size where 1 <= it <= 3
 
 type LeadCount = Size where it <= 2
@@ -86,7 +88,7 @@ data Case {
   keep_whole: Bool = false,
   lead_count: LeadCount = 0,
   room: Room,
-  steps: Size = 1_000_000,
+  steps: Size = plenty,
 }
 
 fn Case.leads(self) -> List<Size> { List.filled_by(@lead_count, at => @families.size - 1 - at) }
@@ -139,6 +141,14 @@ fn Case.served(self, list: [Size]) -> (Int, Int) {
   (is_covered.count(it_is => it_is), positions_in(any_of(drawn)).size)
 }
 
+// Each list of the leads and up to `room` others.
+fn Case.lists(self, room: Size) -> List<List<Size>> {
+  List
+    .filled_by(1 << (@families.size - @lead_count), subset => positions_in(u8(subset)))
+    .filter(others => others.size <= room)
+    .map(others => @leads() + others)
+}
+
 fn Case.expect_a_good_effort(self) {
   (choice, leads) = (@choice(), @leads())
   expect choice.families[..@lead_count] == leads
@@ -156,6 +166,10 @@ fn Case.expect_a_good_effort(self) {
     if @room == 1 and @drawn(leads + [at]) != @drawn(leads) {
       expect chosen > alone or choice.families[@lead_count] <= at
     }
+  }
+
+  if @steps == plenty {
+    expect @lists(@room).all(list => @served(list).0 <= chosen.0)
   }
 
   // Nor does it do worse than a list that goes by single letters.
@@ -183,7 +197,7 @@ test "a best effort goes for the most languages, then the most letters, and then
     languages: plainly(languages.map(((a, b)) => a & b).filter(language => language != 0)),
     samples: plainly([sample]),
     room,
-    steps: if is_hurried { 0 } else { 1_000_000 },
+    steps: if is_hurried { 0 } else { plenty },
   }
 
   for one in drawn.variations() { one.expect_a_good_effort() }
@@ -212,7 +226,7 @@ test "so it does when each language and sample has its own equivalents" (
   room: Room,
   is_hurried: Bool,
 ) {
-  drawn = Case { ..Case.random(seed, room), steps: if is_hurried { 0 } else { 1_000_000 } }
+  drawn = Case { ..Case.random(seed, room), steps: if is_hurried { 0 } else { plenty } }
   for one in drawn.variations() { one.expect_a_good_effort() }
 }
 
@@ -224,7 +238,7 @@ test "adding a sample never lowers the number of languages that are covered" (
   room: Room,
   few: FewSteps,
 ) {
-  for steps in [few, 10 * few, 1_000_000] {
+  for steps in [few, 10 * few, plenty] {
     for whole in Case { ..Case.random(seed, room), steps }.variations() {
       covered = List.filled_by(whole.samples.size + 1, count => {
         part = Case { ..whole, samples: whole.samples[..count] }

@@ -189,6 +189,7 @@ def compare_recommendation(catalog, request, samples, letters, most):
         worth = lambda names: (sum(set(needs_of(tag)) <= together(names) for tag in tags), letter_count(names))
         one_more = max((leads + [name] for name in others if drawn[name] - together(leads)), key=worth)
         assert chosen == one_more if len(one_more) == most else worth(chosen) >= worth(one_more)
+        assert worth(chosen)[0] == max(worth(leads + list(names))[0] for names in itertools.combinations(others, most - len(leads)))
 
     drawer = lambda need: next((name for name in chosen if need in drawn[name]), None)
     is_covered = lambda some: set(some) <= together(chosen)
