@@ -1,6 +1,7 @@
 # Notes
 
 ## Open questions
+- **May a sample raise the number of languages covered?** As built, it can't, since a second sample could lower it again, against rule 16. So if the search for the languages alone runs out of work, a list that covers more and that only a sample led to is passed over, even one that draws everything. The reply is then `cut_short` and not `shortest`. If rule 16 only compares a request with the same one without any samples, such lists could be kept.
 - **Where do words go that only invisible characters stand between, if no family draws them all?** The ticket doesn't say. Each still goes whole to the first family tried that draws it, as rule 11 requires, so the typeface may then change at a soft hyphen.
 - **Does U+200C end a word?** It never has, but the ticket lists it with the characters that may stand between words. So rule 11 is kept on both readings: the word stays whole if a family draws it, and if none does, each of its parts does.
 
@@ -20,6 +21,7 @@
 13. Invisible characters in my sample never change whether it's covered, what's missing or which families are listed.
 14. My runs spell each line exactly, invisible characters included.
 15. A letter counts once, however many of my languages and samples have it.
+16. Adding a sample never lowers the number of my languages that are covered.
 
 ## Other rules
 - A language is set wholly in the first listed family that supports it. If none does, it may be split among the list's families, letter by letter. Each letter still comes from one family in every requested style, so that bold matches regular.

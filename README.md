@@ -49,10 +49,10 @@ Each but `GET /healthz` needs a bearer token. The roles are `customer`, `designe
 
 A request has `styles`, and `languages` or `samples` or both. In a recommendation, `is_covered` says whether the fallback list draws all of it, and `missing` has what's left. Each sample comes back as `lines` of runs, with the family of each, and with the `respellings` that a style needs. `search` is one of these:
 - `shortest`: the list draws every letter that any family could, and no shorter list would.
-- `over_limit`: that would take more than `max_families`, so the list is a best effort.
+- `over_limit`: that would take more than `max_families`, so the list is a best effort, and may not be the best possible.
 - `cut_short`: the search reached its limit of work, so the list is a best effort, and a better one may exist.
 
-A best effort goes first for the most requested languages covered, and then for the most different letters drawn. With room for one family it's exactly the best, with ties going by name. With more room, it covers at least as many languages as any one family supports, and as a list chosen by letters alone would.
+A best effort goes first for the most requested languages covered, and then for the most different letters drawn. With room for one family it's exactly the best, with ties going by name. With more room, it covers the most languages that any list could, unless the search for those reaches a limit of work, which the reply doesn't show. Even then it covers at least as many as any one family supports, and as a list chosen by the languages' letters alone would. Whatever its `search`, a list covers just as many of the requested languages as the same request would get without its samples.
 
 Suggestions have a `search` too, which is about the first one:
 - `best`: no set within `max_characters` completes more languages, and no smaller set completes as many. If none is offered, no such set completes any.

@@ -27,18 +27,43 @@ pub fn Prospects.choose(self, rivals: [List<Size>], most: Size, steps: Size) -> 
   proved require every rival in rivals { rival.size <= most }
   claim result.size <= most
 
-  best = @best_of([@grown([], most)] + rivals.map(rival => @grown(rival, most)))
+  best = @best_of(@filled(rivals, most))
   if most <= 1 { return best }
 
   needs = @demands.needs.map(own => cover.without(own, @led))
   @grown(most_languages.improve(best, @added, needs, most, steps), most)
 }
 
+// For a request with samples. It covers just as many languages as `unsampled`, the list that they'd
+// get alone. If luck with one sample could cover more, the next sample could lose them again.
+pub fn Prospects.choose_like(
+  self,
+  unsampled: [Size],
+  rivals: [List<Size>],
+  most: Size,
+) -> List<Size> {
+  proved require unsampled.size <= most and every rival in rivals { rival.size <= most }
+  claim result.size <= most
+
+  due = @covered(unsampled)
+  @best_of(@filled(rivals + [copy unsampled], most).filter(list => @covered(list) == due))
+}
+
+// The lists that grow from nothing, and from each of the `starts`.
+fn Prospects.filled(self, starts: [List<Size>], most: Size) -> List<List<Size>> {
+  proved require every start in starts { start.size <= most }
+  claim every list in result { list.size <= most }
+
+  [@grown([], most)] + starts.map(start => @grown(start, most))
+}
+
+fn Prospects.covered(self, families: [Size]) -> Int { @demands.covered(@met_with(families)) }
+
 fn Prospects.best_of(self, lists: [List<Size>]) -> List<Size> {
   claim lists.has(result)
 
   lists.max_by(list => (@demands.worth(@met_with(list)), -list.size))
-    else panic("there's at least one list")
+    else panic("one list is always fit to choose")
 }
 
 // Keeps taking the family that adds the most worth, and drops any that's then of no use. One that

@@ -2,6 +2,7 @@
 // list of equivalents that the request gives it, since a family may draw it by one and not another.
 // After those, a language that needs one family has one for being all in one.
 import bitset { BitSet }
+import ./appearances { distinct, without_repeats }
 import ./families { Family }
 import ./jobs { Alphabet, Job }
 import ./letters { Letter }
@@ -145,18 +146,30 @@ pub data Survey { demands: Demands, held: List<BitSet> }
 pub spec fn Survey.is_of(self, catalog: [Family], job: Job) -> Bool {
   @demands.are_of(job)
     and job.has_just(@demands.letters)
+    and @demands.letters == without_repeats(job.letters())
     and @demands.languages.size == job.alphabets.size
     and @held.size == catalog.size
     and every at, family in catalog { @demands.is_held(@held[at], family) }
 }
 
-// `wanted` has each letter of the request, once for each list of equivalents that it's given.
-pub fn Survey.of(catalog: [Family], job: Job, wanted: [Letter]) -> Survey {
-  proved require job.has_just(wanted)
+pub fn Survey.of(catalog: [Family], job: Job) -> Survey {
   claim result.is_of(catalog, job)
 
-  demands = Demands.of(job, wanted)
+  demands = Demands.of(job, distinct(job.letters()))
   Survey { held: catalog.map(family => demands.held_by(family)), demands }
+}
+
+// The languages' letters have the first numbers, so none has to be tried again.
+pub fn Survey.without_samples(self, catalog: [Family], job: Job) -> Survey {
+  proved require @is_of(catalog, job)
+  claim result.is_of(catalog, job.without_samples())
+
+  bare = job.without_samples()
+  demands = Demands.of(bare, distinct(bare.letters()))
+  kept = positions_where(demands.letters, _ => true)
+  var held = copy @held
+  for edit letters in held { letters.retain_all(kept) }
+  Survey { demands, held }
 }
 
 // What a family that holds these letters draws in a recommendation.

@@ -4,7 +4,7 @@
 import bitset { BitSet }
 import ./appearances { distinct, first_appearances, follows, without_repeats }
 import ./best_effort { Prospects }
-import ./cover { Choice }
+import ./cover { Choice, together }
 import ./demands { Demands, Survey, draws_somewhere, stands_for }
 import ./families { Family }
 import ./jobs { Alphabet, Job }
@@ -36,6 +36,7 @@ pub spec fn draw_all_they_can(catalog: [Family], positions: [Size], job: Job) ->
 }
 
 // The choice is of positions in `catalog`, as the `leads` that begin it are.
+// allow(may-not-terminate): it only calls itself to leave out the samples, so once at most.
 pub fn choose(
   catalog: [Family],
   job: Job,
@@ -64,6 +65,27 @@ pub fn choose(
   proof is_complete_alike(catalog, job, demands.letters, drawn)
   room = most - leads.size
   var choice = cover.choose(cover.beyond(drawn, leads), room, steps)
+
+  // The languages alone settle how many of them are covered, so that no sample can lower that. If
+  // their search was cut short, that even holds against a list that only a sample led to.
+  var unsampled: List<Size>? = none
+  if not job.samples.is_empty() {
+    alone = choose(
+      catalog,
+      job.without_samples(),
+      survey.without_samples(catalog, job),
+      leads,
+      most,
+      steps,
+    )
+    unsampled = alone.families[leads.size..]
+    if choice.ending is :shortest
+        and demands.covered(together(drawn, alone.families))
+          < demands.covered(together(drawn, leads + choice.families)) {
+      choice.ending = :cut_short
+    }
+  }
+
   if choice.ending is not :shortest {
     // Going by letters alone can find a language that takes several families. Lone marks and whole
     // languages change which letters count, so that's tried both with their rule and without it.
@@ -71,7 +93,11 @@ pub fn choose(
     var rivals: List<List<Size>> = [prospects.by_letters(room)]
     if room > 1 and held != drawn { rivals.push(by_single_letters(survey, leads, room, steps)) }
 
-    choice.families = prospects.choose(rivals, room, steps / 10)
+    choice.families = if unsampled is some(families) {
+      prospects.choose_like(families, rivals, room)
+    } else {
+      prospects.choose(rivals, room, steps / 10)
+    }
   }
 
   Choice { ..choice, families: leads + in_order(choice.families, demands, drawn, catalog) }

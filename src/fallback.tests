@@ -106,7 +106,7 @@ fn Case.job(self) -> Job {
   }
 }
 
-fn Case.survey(self) -> Survey { Survey.of(@catalog(), @job(), distinct(@job().letters())) }
+fn Case.survey(self) -> Survey { Survey.of(@catalog(), @job()) }
 
 fn Case.choice(self) -> Choice {
   choose(@catalog(), @job(), @survey(), @leads(), @lead_count + @room, @steps)
@@ -141,6 +141,8 @@ fn Case.served(self, list: [Size]) -> (Int, Int) {
   (is_covered.count(it_is => it_is), positions_in(any_of(drawn)).size)
 }
 
+fn Case.languages_covered(self) -> Int { @served(@choice().families).0 }
+
 // Each list of the leads and up to `room` others.
 fn Case.lists(self, room: Size) -> List<List<Size>> {
   List
@@ -172,8 +174,15 @@ fn Case.expect_a_good_effort(self) {
     expect @lists(@room).all(list => @served(list).0 <= chosen.0)
   }
 
-  // Nor does it do worse than a list that goes by single letters.
-  expect chosen >= @served(leads + by_single_letters(@survey(), leads, @room, @steps))
+  // Nor does it do worse than a list that goes by single letters, unless the steps ran out and that
+  // one owes a language to the samples.
+  by_letters = @served(leads + by_single_letters(@survey(), leads, @room, @steps))
+  if chosen < by_letters {
+    expect @steps < plenty and not @samples.is_empty()
+    bare = Case { ..self, samples: [] }
+    expect by_letters.0 > bare.languages_covered()
+    bare.expect_a_good_effort()
+  }
 }
 
 // With and without leads, and with and without keeping languages whole.
@@ -230,6 +239,14 @@ test "so it does when each language and sample has its own equivalents" (
   for one in drawn.variations() { one.expect_a_good_effort() }
 }
 
+// Nor may they gain a language, since a later one could lose it.
+fn Case.expect_samples_to_cost_nothing(self) {
+  due = Case { ..self, samples: [] }.languages_covered()
+  for count in 1..=@samples.size {
+    expect Case { ..self, samples: @samples[..count] }.languages_covered() == due
+  }
+}
+
 // These run out anywhere from the first step of a search to the last.
 type FewSteps = Size where it <= 300
 
@@ -239,14 +256,25 @@ test "adding a sample never lowers the number of languages that are covered" (
   few: FewSteps,
 ) {
   for steps in [few, 10 * few, plenty] {
-    for whole in Case { ..Case.random(seed, room), steps }.variations() {
-      covered = List.filled_by(whole.samples.size + 1, count => {
-        part = Case { ..whole, samples: whole.samples[..count] }
-        part.served(part.choice().families).0
-      })
-
-      expect covered.is_sorted()
+    for one in Case { ..Case.random(seed, room), steps }.variations() {
+      one.expect_samples_to_cost_nothing()
     }
+  }
+}
+
+test "nor does a sample that would lead a hurried search to more of them" {
+  families = plainly([
+    0b0101_0001, 0b0111_1010, 0b0011_1001, 0b1101_1110, 0b0101_0001, 0b1011_0000, 0b0011_1100,
+  ])
+  languages = plainly([1, 2, 4, 8, 16, 32])
+  for steps in 0..120 {
+    Case {
+      families,
+      languages,
+      samples: plainly([0b1100_0000]),
+      room: 2,
+      steps,
+    }.expect_samples_to_cost_nothing()
   }
 }
 

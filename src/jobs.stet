@@ -136,6 +136,8 @@ pub fn Job.letters(self) -> List<Letter> {
   @alphabets.flat_map(alphabet => alphabet.letters) + @sample_letters()
 }
 
+pub fn Job.without_samples(self) -> Job { Job { alphabets: @alphabets, samples: [] } }
+
 pub spec fn Job.in_samples(self) -> [Letter] {
   @samples.flat_map(sample => sample.lines.flat_map(line => line.letters))
 }

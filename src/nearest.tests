@@ -6,7 +6,7 @@ fn nearest_to(letters: [Letter], catalog: [Family], listed: [Size] = []) -> Near
   other = Alphabet { tag: name("other"), letters: [letter("x"), letter("y"), letter("z")] }
   own = Alphabet { tag: name("own"), letters, is_kept_whole: true }
   job = Job { alphabets: [other, own], samples: [] }
-  find(catalog, job, Survey.of(catalog, job, distinct(job.letters())), 1, listed)
+  find(catalog, job, Survey.of(catalog, job), 1, listed)
 }
 
 test "a letter counts as it does in a check: in every style, by any spelling, and with its marks" {

@@ -271,8 +271,8 @@ pub fn recommend(
     )
   }
 
-  wanted = distinct(job.letters())
-  survey = Survey.of(catalog, job, wanted)
+  survey = Survey.of(catalog, job)
+  wanted = survey.demands.letters
   choice = fallback.choose(catalog, job, survey, leads, most)
   list = Fallback { families: choice.families.map(at => catalog[at]) }
   left = list.uncovered(job)
