@@ -615,6 +615,54 @@ test "a symbol in a sample doesn't cost a language" {
   })
 }
 
+// Alder has Greek and half of French, Birch has the other half, and Cedar has all of French.
+fn stock_french_in_halves() {
+  put_language("fr", ["a", "é"])
+  put_language("el", ["α", "β"])
+  put_characters("alder", "aαβ")
+  put_characters("birch", "é")
+  put_characters("cedar", "aé")
+}
+
+test "a language isn't split if a list that's as short gives each a family" {
+  with_server(() => {
+    stock_french_in_halves()
+    put_language("xx", ["z"])
+    for (answer, lacking) in [
+      (recommend(["fr", "el"]), "[]"),
+      (recommend(["fr", "el", "xx"]), `["U+007A"]`),
+    ] {
+      expect answer.json_at("fallback") == `["alder","cedar"]`
+        and answer.text_at("search") == "shortest"
+      expect [0, 1].map(at => answer.text_at("languages.{at}.family")) == ["cedar", "alder"]
+      expect answer.json_at("missing.characters") == lacking
+    }
+  })
+}
+
+test "the list never gets longer for that, or takes an excluded family" {
+  with_server(() => {
+    stock_french_in_halves()
+    for (fields, list) in [
+      (`"lead":["birch"]`, `["birch","alder"]`),
+      (`"exclude":["cedar"]`, `["alder","birch"]`),
+    ] {
+      answer = recommend(["fr", "el"], fields)
+      expect answer.json_at("fallback") == list and answer.text_at("search") == "shortest"
+      expect answer.json_at("is_covered") == "true"
+        and answer.json_at("languages.0.family") == "null"
+    }
+  })
+}
+
+test "a word in a sample doesn't choose among lists that are as short" {
+  with_server(() => {
+    stock_french_in_halves()
+    expect recommend(["el"], sample("aé", language: "fr")).json_at("fallback")
+      == `["alder","birch"]`
+  })
+}
+
 // Alder has English and Greek, and Birch has English and Vietnamese.
 fn stock_vietnamese() {
   put_language("en", ["a", "n"])
