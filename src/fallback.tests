@@ -278,6 +278,33 @@ test "nor does a sample that would lead a hurried search to more of them" {
   }
 }
 
+// It has a family for each language that any family supports.
+fn Case.is_unsplit(self, list: [Size]) -> Bool {
+  everyone: List<Size> = List.filled_by(@families.size, at => at)
+  @languages.all(language => @is_whole(language, list) == @is_whole(language, everyone))
+}
+
+test "a shortest list gives each language a family, if one that's as short and draws as much does" (
+  seed: u64,
+) {
+  var rng = random.new(seed)
+  drawn = Case {
+    families: random_bits(edit rng, 7, most: 5),
+    languages: random_bits(edit rng, 3, most: 3),
+    samples: random_bits(edit rng, rng.below(2), most: 2),
+    room: 3,
+  }
+
+  for one in drawn.variations() {
+    choice = one.choice()
+    if choice.ending is not :shortest or one.is_unsplit(choice.families) { continue }
+
+    for list in one.lists(choice.families.size - one.lead_count) {
+      expect one.drawn(list) != one.drawn(choice.families) or not one.is_unsplit(list)
+    }
+  }
+}
+
 test "two families that share a language are chosen over two that each look better alone" {
   Case {
     families: plainly([0b00_0111, 0b11_1000, 0b01_1001, 0b100_0000]),

@@ -185,6 +185,11 @@ def compare_recommendation(catalog, request, samples, letters, most):
     assert len(set(chosen)) == min(fewest, most)
     if fewest <= most:
         assert together(chosen) == together(drawn)
+        given_a_family = lambda names: {tag for tag in tags for name in names if supports(catalog[name], REQUIRED[tag])}
+        as_short = [leads + list(names) for names in itertools.combinations(others, fewest - len(leads))]
+        unsplit = [given_a_family(names) == given_a_family(catalog) for names in as_short if together(names) == together(drawn)]
+        assert (given_a_family(chosen) == given_a_family(catalog)) == any(unsplit)
+        reached.add(("some shortest lists are unsplit, and all", any(unsplit), all(unsplit)))
     elif len(leads) < most:
         worth = lambda names: (sum(set(needs_of(tag)) <= together(names) for tag in tags), letter_count(names))
         one_more = max((leads + [name] for name in others if drawn[name] - together(leads)), key=worth)
@@ -387,4 +392,5 @@ with running():
     kinds |= {("a word takes a letter to a later family, though no family has its neighbors too", True)}
     kinds |= {("words go together to a later family", True), ("a line has only invisible characters", True)}
     kinds |= {("a later family is tried first, for a requested language", is_requested) for is_requested in [True, False]}
+    kinds |= {("some shortest lists are unsplit, and all", *kind) for kind in [(False, False), (True, False), (True, True)]}
     assert reached >= kinds, kinds - reached
