@@ -25,6 +25,7 @@
 
 ## Other rules
 - A language is set wholly in the first listed family that supports it. If none does, it may be split among the list's families, letter by letter. Each letter still comes from one family in every requested style, so that bold matches regular.
+- A `shortest` list only changes to give languages a `family` if it can give one to all that some family supports. A best effort doesn't look for that.
 - A lone mark is a letter in a language's list whose written spelling has a mark with no base. In a recommendation, a family draws it for that language only if it supports the whole language. `missing`, `search`, `drawn_by` and the list's order go by that. Samples, checks and suggestions take it as any other letter.
 - With `keep_whole`, every letter of a requested language is drawn as a lone mark is. Samples still count letter by letter, even in a requested language.
 - Letters that are written alike are one letter, whatever equivalents the request's languages and samples give them. Each of those draws it by its own equivalents. It counts for a list that draws it for any of them, and it's missing if it's undrawn for any. Where a best effort can gain no language or letter, it still takes a family that draws a letter for one more of them.

@@ -74,6 +74,24 @@ pub fn choose(drawn: [BitSet], most: Size, steps: Size) -> Choice {
   Choice { families: [], ending: :over_limit }
 }
 
+// Returns a complete list that's no longer than `known`, which is kept if it's complete itself.
+// Returns none if there's no such list, and fails if the steps run out.
+pub fn as_short_as(known: [Size], drawn: [BitSet], steps: Size) -> List<Size>? {
+  claim if succeeds and result is some(families) {
+    families.size <= known.size and is_complete(drawn, families)
+  }
+
+  claim every rival: List<Size> {
+    if succeeds and result is none and is_complete(drawn, rival) { rival.size > known.size }
+  }
+
+  wanted = union(drawn)
+  if together(drawn, known).has_all(wanted) { return copy known }
+
+  var budget = Budget { steps }
+  search(drawn, count_drawers(drawn, wanted), wanted, known.size, edit budget)
+}
+
 // The letters that these families draw.
 pub fn together(drawn: [BitSet], families: [Size]) -> BitSet {
   claim every letter: Int {

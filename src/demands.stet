@@ -229,6 +229,17 @@ pub proof fn Demands.stand_for(self, job: Job, family: Family, held: BitSet, met
   prove every at, letter in @letters { met.has(at) == draws_somewhere(family, letter, job) }
 }
 
+// Adds the number for being all in one family to each language that the family supports, whether
+// or not it needs that.
+pub fn Demands.with_supported(self, met: BitSet, held: BitSet) -> BitSet {
+  var more = copy met
+  for at, language in @languages {
+    if held.has_all(language.letters) { more.add(@letters.size + at) }
+  }
+
+  more
+}
+
 // How many languages a list covers by meeting these demands.
 pub fn Demands.covered(self, met: BitSet) -> Int { @needs.count(needs => met.has_all(needs)) }
 

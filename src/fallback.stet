@@ -4,6 +4,7 @@
 import bitset { BitSet }
 import ./appearances { distinct, first_appearances, follows, without_repeats }
 import ./best_effort { Prospects }
+import ./budget { OutOfSteps }
 import ./cover { Choice, together }
 import ./demands { Demands, Survey, draws_somewhere, stands_for }
 import ./families { Family }
@@ -86,7 +87,10 @@ pub fn choose(
     }
   }
 
-  if choice.ending is not :shortest {
+  if choice.ending is :shortest {
+    found = unsplit(survey, drawn, leads, choice.families, steps) catch OutOfSteps(_) { none }
+    if found is some(families) { choice.families = families }
+  } else {
     // Going by letters alone can find a language that takes several families. Lone marks and whole
     // languages change which letters count, so that's tried both with their rule and without it.
     prospects = Prospects.of(demands, drawn, leads)
@@ -101,6 +105,20 @@ pub fn choose(
   }
 
   Choice { ..choice, families: leads + in_order(choice.families, demands, drawn, catalog) }
+}
+
+// The families to add to the leads in place of the `shortest`, to draw as much and also have one
+// for each language that any family supports. Returns none if that would take more of them.
+fn unsplit(
+  survey: Survey,
+  drawn: [BitSet],
+  leads: [Size],
+  shortest: [Size],
+  steps: Size,
+) -> List<Size>? {
+  whole =
+    List.filled_by(drawn.size, at => survey.demands.with_supported(drawn[at], survey.held[at]))
+  cover.as_short_as(shortest, cover.beyond(whole, leads), steps)
 }
 
 // The families to add to the leads, if any letter could come from any family that has it.

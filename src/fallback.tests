@@ -313,3 +313,16 @@ test "two families that share a language are chosen over two that each look bett
     room: 2,
   }.expect_a_good_effort()
 }
+
+test "if the steps run out while looking for that, the list is still shortest" {
+  drawn = Case {
+    families: plainly([0b1101, 0b10, 0b11]),
+    languages: plainly(List.filled(20, u8(0b11)) + [0b1100]),  // These make it the longer search.
+    samples: [],
+    room: 3,
+  }
+
+  outcomes = distinct(List.filled_by(100, steps => Case { ..drawn, steps }.choice()))
+  expect outcomes.filter(choice => choice.ending is :shortest).map(choice => choice.families)
+    == [[0, 1], [2, 0]]
+}
