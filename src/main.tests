@@ -1148,6 +1148,33 @@ test "a character first appears in the equivalents of a letter that's already dr
   })
 }
 
+test "a question is refused for a query parameter that it doesn't take, after its caller's checks" {
+  with_server(() => {
+    put_characters("alder", "a")
+    body = with_sample("a")
+    for (path, stray) in [
+      ("/recommendations?", "exclude=alder"),
+      ("/recommendations?max_families=2&", "max=1"),
+      ("/families/alder/check?", "style=bold"),
+    ] {
+      expect_refused(admin().post("{path}{stray}", body), stray.cut('=').0)
+      expect admin().post(path[..path.size - 1], body).status() == 200
+    }
+
+    advice = "/families/alder/suggestions?style=regular"
+    expect_refused(admin().get("{advice}&styles=bold"), "styles")
+    expect admin().get(advice).status() == 200
+
+    expect anonymous().post("/recommendations?exclude=alder", body).status() == 401
+    expect add_account("ann", "customer").get("{advice}&styles=bold").status() == 403
+  })
+}
+
+fn expect_refused(reply: Reply, parameter: Str) {
+  expect reply.status() == 400 and reply.text_at("field") == parameter
+  expect reply.text_at("error").contains(parameter)
+}
+
 test "each role reaches just its own routes" {
   with_server(() => {
     stock_catalog()
