@@ -1170,6 +1170,55 @@ test "a question is refused for a query parameter that it doesn't take, after it
   })
 }
 
+// Every question's parameters and fields, and some that are nearly those.
+const option_names: List<Text> = [
+  "max_families", "style", "max_characters", "limit", "styles", "languages", "samples", "lead",
+  "exclude", "keep_whole", "family", "after", "Limit", "MAX_FAMILIES", "style[]", "max families",
+  "é", "",
+]
+
+test "each question takes just its own parameters, and names a stray one whatever else is wrong" {
+  set_time_limit(120s)
+  with_server(() => {
+    put_characters("alder", "a")
+    for (path, own) in [
+      ("/families/alder/check?", ""),
+      ("/recommendations?", "max_families"),
+      ("/families/alder/suggestions?style=regular&", "style max_characters limit"),
+    ] {
+      for name in option_names {
+        query = "{name.percent_encode()}=2"
+        if own.words().has(name) {
+          expect ask(path + query).status() == 200
+          expect ask(path + "%{Int(name[0]).hex(2)}{name[1..]}=2&").status() == 200
+          continue
+        }
+
+        for stray in [
+          query,
+          "{query}&{query}",
+          query.trim_suffix("2"),
+          "{query}&max_families=0&limit=0",
+        ] {
+          expect_refused(ask(path + stray), name)
+        }
+
+        // Here the body or the required parameter is missing too.
+        expect_refused(ask("{path.cut('?').0}?{query}", body: "\{}"), name)
+      }
+    }
+
+    expect_refused(ask("/recommendations?keep_whole"), "keep_whole")
+    for path in ["/families", "/languages", "/families/alder/fonts/regular"] {
+      expect admin().get("{path}?exclude=alder").status() == 200
+    }
+  })
+}
+
+fn ask(path: Str, body: Str = `{"styles":["regular"],"samples":[{"text":"a"}]}`) -> Reply {
+  if path.contains("/suggestions") { admin().get(path) } else { admin().post(path, body) }
+}
+
 fn expect_refused(reply: Reply, parameter: Str) {
   expect reply.status() == 400 and reply.text_at("field") == parameter
   expect reply.text_at("error").contains(parameter)
