@@ -56,6 +56,7 @@
 - Words with only invisible characters between them go together to the first family tried that draws them all. Failing that, each word goes whole to the first tried that draws it, and failing that, each of its parts does. Any other letter goes to the first tried that draws it.
 - A sample's respellings come once for each letter, family and style. They go by where the letter is first set in that family, and then by the request's order of styles.
 - Suggestions that complete as many languages go by the fewest characters, and no set is listed twice. The same question of the same catalog gets the same reply. Samples and answers aren't saved.
+- A question's first unknown query parameter is reported before any fault in its other parameters or its body. Parameters' names are case-sensitive.
 - An unknown language gets 422, and so does a recommendation for over 30,000 different letters.
 - A recommendation gets 422 if a family that it names is unknown, is both a lead and excluded, or leads without every requested style, or if it has more leads than `max_families`. A family with none of the requested styles is still known, so it can be excluded. A repeat within `lead` or `exclude` gets 400.
 - A recommendation also gets 422 if its samples have over 8,000 marks, as written, counting each different letter once. Letters that are written alike are the same for this, whatever their samples' languages. Requested languages don't count, and checks have no such limit.

@@ -47,6 +47,8 @@ Each but `GET /healthz` needs a bearer token. The roles are `customer`, `designe
 | `GET /families/:family/suggestions?style=…&max_characters=10&limit=20` | designer | Ranks sets of up to that many characters by the languages that each `completes`, once it's drawn in the styles that lack it |
 | `POST /accounts`, `POST /accounts/:id/token` | staff | Adds an account, or gives it a token and ends its last one |
 
+A check, a recommendation or a request for suggestions gets 400 for a query parameter that isn't shown here, with its name as the error's `field`. Other routes ignore one.
+
 A request has `styles`, and `languages` or `samples` or both. In a recommendation, `is_covered` says whether the fallback list draws all of it, and `missing` has what's left. Each sample comes back as `lines` of runs, with the family of each, and with the `respellings` that a style needs. `search` is one of these:
 - `shortest`: the list draws every letter that any family could, and no shorter list would. If a list that's as short, with the same leads, would also give a `family` to every requested language that some family supports, it's such a list. Words in samples don't count toward that. Looking for one has its own limit of work, past which the list is still `shortest`, but may split a language.
 - `over_limit`: that would take more than `max_families`, so the list is a best effort, and may not be the best possible.

@@ -1,7 +1,9 @@
 // The questions that are asked of the catalog. Each reads one snapshot of it, and saves nothing.
 import error
+import format
+import url
 import server/db
-import server/http { SignedIn }
+import server/http { Later, SignedIn }
 import server/slots
 import server/verbs { Verbs }
 import ./access { Designer }
@@ -29,12 +31,32 @@ fn in_turn<R>(answer: fn() -> R fails error.Error) -> R {
     else fail error.new(503, code: "busy")
 }
 
+// The library skips a parameter that `T` lacks, which would answer another question than was meant.
+// Call this before reading the body, since a misplaced option may be why that doesn't fit.
+fn read_strictly<T: http.Query + http.Input>(call: http.Request, query: Later<T>) -> T {
+  taken = format.names_of<T, http.InQuery>() catch _ { panic("a query is a plain record") }
+  for given in url.parse_query(call.target().cut('?').1 else "") {
+    if not taken.has(given.name) {
+      refusal =
+        error.bad_request("isn't a query parameter of this route", code: "unknown_parameter")
+      fail error.with_field(refusal, given.name)
+    }
+  }
+
+  query.read()
+}
+
+data NoOptions is http.Query {}
+
 fn check_family(
   caller: SignedIn<Text>,
   call: http.Request,
   family: Name,
-  request: Request,
+  query: Later<NoOptions>,
+  body: Later<Request>,
 ) -> Report {
+  _ = read_strictly(call, query)
+  request = body.read()
   in_turn(() => {
     (fonts, languages) = db.snapshot(
       tx => (
@@ -56,9 +78,11 @@ data ListLimit is http.Query { max_families: ListSize = 4 }
 fn recommend(
   caller: SignedIn<Text>,
   call: http.Request,
-  limit: ListLimit,
-  inquiry: Inquiry,
+  query: Later<ListLimit>,
+  body: Later<Inquiry>,
 ) -> Recommendation {
+  limit = read_strictly(call, query)
+  inquiry = body.read()
   request = inquiry.request.value
   in_turn(() => {
     (fonts, recorded, languages) = db.snapshot(
@@ -83,7 +107,8 @@ fn recommend(
 type UpTo100 = Size where 1 <= it <= 100
 data Brief is http.Query { style: Styles, max_characters: UpTo100 = 10, limit: UpTo100 = 20 }
 
-fn suggest(designer: Designer, call: http.Request, family: Name, brief: Brief) -> Advice {
+fn suggest(designer: Designer, call: http.Request, family: Name, query: Later<Brief>) -> Advice {
+  brief = read_strictly(call, query)
   in_turn(() => {
     (fonts, languages) = db.snapshot(
       tx => (

@@ -1174,7 +1174,7 @@ test "a question is refused for a query parameter that it doesn't take, after it
 const option_names: List<Text> = [
   "max_families", "style", "max_characters", "limit", "styles", "languages", "samples", "lead",
   "exclude", "keep_whole", "family", "after", "Limit", "MAX_FAMILIES", "style[]", "max families",
-  "é", "",
+  "é",
 ]
 
 test "each question takes just its own parameters, and names a stray one whatever else is wrong" {
@@ -1209,6 +1209,9 @@ test "each question takes just its own parameters, and names a stray one whateve
     }
 
     expect_refused(ask("/recommendations?keep_whole"), "keep_whole")
+    nameless = ask("/recommendations?=2")
+    expect nameless.status() == 400 and nameless.text_at("code") == "unknown_parameter"
+
     for path in ["/families", "/languages", "/families/alder/fonts/regular"] {
       expect admin().get("{path}?exclude=alder").status() == 200
     }
