@@ -141,6 +141,35 @@ test "a language needs letters, and each needs a character that can be drawn" {
   })
 }
 
+test "a language with a line or paragraph separator isn't recorded" {
+  with_server(() => {
+    put_language("xx", ["a"])
+    for body in [
+      `{"name":"X","letters":["a","b\u2028"]}`,
+      `{"name":"X","letters":["a"],"equivalents":[["a","b\u2029"]]}`,
+    ] {
+      expect admin().put("/languages/xx", body).status() == 400
+    }
+
+    expect admin().get("/languages/xx").body == `{"name":"xx","letters":["a"],"equivalents":[]}`
+  })
+}
+
+const recorded_with_separators: Sql = `insert into language (tag, definition) values ('xx', '{"name":"X\u2028","letters":["a","b\u2028"],"equivalents":[["a","c\u2029"]]}')`
+
+test "one that was recorded with them before still reads and answers" {
+  test_db.run(main, database.Migrations.steps, inserts: [recorded_with_separators], () => {
+    put_characters("alder", "bc\u{2029}")
+    expect admin().get("/languages/xx").text_at("letters.1") == "b\u{2028}"
+    expect admin().get("/languages").text_at("items.0.name") == "X\u{2028}"
+    expect admin().post("/families/alder/check", for_languages(["xx"])).json_at("missing")
+      == lacks_just(["U+2028"])
+    expect recommend(["xx"]).json_at("fallback") == `["alder"]`
+    expect advice_for("alder", ["regular"]).json_at("suggestions")
+      == `[{"characters":["U+2028"],"completes":["xx"]}]`
+  })
+}
+
 // Alder's regular has French and German, and its bold only French, by attaching the accent. Birch
 // has Greek in both styles, and Cedar has Greek and German in regular alone.
 fn stock_catalog() {
