@@ -36,6 +36,8 @@ fn show_language(caller: SignedIn<Text>, tag: Name) -> Language {
 }
 
 fn put_language(specialist: Specialist, edit tx: Tx, tag: Name, language: Language) {
+  claim before Tx.execute(_, _) { language.is_unbroken() }
+
   if language.flaw() is some(flaw) { fail error.bad_request("{flaw.message}", code: "{flaw}") }
 
   rows = access.languages_for_specialist(specialist)

@@ -1,6 +1,7 @@
 // A language, as its specialist records it.
 import json { Json }
 import ./letters { Letter, Spelling }
+import ./samples { is_line_break }
 
 pub const max_spelling_size = 32
 
@@ -22,8 +23,23 @@ pub table Flaw        | message: Literal {
   repeated_equivalent | "A spelling can only be listed once among the equivalents."
 }
 
+spec fn is_one_line(text: Str) -> Bool {
+  every character in text.chars.remaining() { not is_line_break([character]) }
+}
+
+// Nothing in it would break a sample's line.
+pub spec fn Language.is_unbroken(self) -> Bool {
+  is_one_line(@name)
+    and (every letter in @letters { is_one_line(letter) })
+    and every group in @equivalents {
+      every spelling in group { is_one_line(spelling) }
+    }
+}
+
 // Returns why the language can't be recorded, if there's a reason.
 pub fn Language.flaw(self) -> Flaw? {
+  claim if result is none { @is_unbroken() }
+
   if has_repeats(@letters) { return :repeated_letter }
   if has_repeats(@equivalents.flatten()) { return :repeated_equivalent }
   none

@@ -155,6 +155,20 @@ test "a language with a line or paragraph separator isn't recorded" {
   })
 }
 
+test "no kind of line break is recorded in any part of a language" {
+  with_server(() => {
+    template = `{"name":"N@","letters":["a","b@c"],"equivalents":[["a","d"],["e","f","@g"]]}`
+    parts = template.split('@').list()
+    for kind in ["000a", "000b", "000c", "000d", "0085", "2028", "2029", "2027", "202a"] {
+      for at in 1..parts.size {
+        body = parts[..at].join("") + `\u` + kind + parts[at..].join("")
+        expect admin().put("/languages/xx", body).status()
+          == if kind is "2027" | "202a" { 204 } else { 400 }
+      }
+    }
+  })
+}
+
 const recorded_with_separators: Sql = `insert into language (tag, definition) values ('xx', '{"name":"X\u2028","letters":["a","b\u2028"],"equivalents":[["a","c\u2029"]]}')`
 
 test "one that was recorded with them before still reads and answers" {

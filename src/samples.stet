@@ -10,7 +10,7 @@ pub type SampleText = Text
     not plain(it).replace("\n", "").has_controls(),
     "can't have a control character, apart from tabs and line breaks"
 
-spec fn is_line_break(characters: [Char]) -> Bool {
+pub spec fn is_line_break(characters: [Char]) -> Bool {
   characters == ['\r', '\n']
     or (characters.size == 1
       and (0x0A <= Int(characters[0]) <= 0x0D or Int(characters[0]) is 0x85 | 0x2028 | 0x2029))
