@@ -22,6 +22,7 @@
 14. My runs spell each line exactly, invisible characters included.
 15. A letter counts once, however many of my languages and samples have it.
 16. Adding a sample never lowers the number of my languages that are covered.
+17. No language can be recorded with a line break in it.
 
 ## Other rules
 - A language is set wholly in the first listed family that supports it. If none does, it may be split among the list's families, letter by letter. Each letter still comes from one family in every requested style, so that bold matches regular.
@@ -40,6 +41,7 @@
 - A variation selector is any of U+180B to U+180D, U+180F, U+FE00 to U+FE0F and U+E0100 to U+E01EF. It never needs an attachment, though a font may record one. In every other way it's a mark.
 - A font's attachments may only name its own characters, with marks as `marks` and none as `bases`.
 - A font that has a letter and a mark but can't attach them lacks an attachment, and not a character.
+- A language gets 400 if it has a control character, U+2028 or U+2029 in its letters, its equivalents or its name. One that's already stored with U+2028 or U+2029 is still read, and needs them as it does any character.
 - Nothing is implied about case, so a specialist lists capitals too. A language can't list a letter twice, or a spelling twice among its equivalents.
 - The invisible characters are U+00AD, U+061C, U+200B, U+200C, U+200E, U+200F, U+202A to U+202E, U+2060, U+2066 to U+2069 and U+FEFF. A sample's lines are split into letters as if they weren't there, so they're in no respelling's `written`, and don't count toward the limits on letters and marks. A language's recorded letters and equivalents need every character, invisible or not.
 - In a sample, a letter is the longest spelling that its language knows, or else a grapheme with any marks that follow, even past a format character. Spaces, U+200D and the format characters that aren't listed as invisible have to be in the font.

@@ -21,6 +21,7 @@ pub Language is Json { is_saved = true }
 pub table Flaw        | message: Literal {
   repeated_letter     | "A letter is listed twice."
   repeated_equivalent | "A spelling can only be listed once among the equivalents."
+  line_break          | "A language can't have a line break in its name, letters or equivalents."
 }
 
 spec fn is_one_line(text: Str) -> Bool {
@@ -42,7 +43,19 @@ pub fn Language.flaw(self) -> Flaw? {
 
   if has_repeats(@letters) { return :repeated_letter }
   if has_repeats(@equivalents.flatten()) { return :repeated_equivalent }
+  if has_separator(@name)
+      or @letters.any(letter => has_separator(letter))
+      or @equivalents.any(group => group.any(spelling => has_separator(spelling))) {
+    return :line_break
+  }
+
   none
+}
+
+// These are the line breaks that aren't control characters. `Sequence` and `Title` have to allow
+// them, since they also read stored languages, and older ones may have them.
+fn has_separator(text: Str) -> Bool {
+  text.char_list().any(character => character is '\u{2028}' | '\u{2029}')
 }
 
 fn has_repeats(sequences: [Sequence]) -> Bool { Set.of(sequences).size < sequences.size }
