@@ -72,15 +72,15 @@ fn Prospects.grown(self, start: [Size], most: Size) -> List<Size> {
   proved require start.size <= most
   claim result.size <= most
 
+  everyone: List<Size> = List.filled_by(@added.size, family => family)
   var families = copy start
   loop {
     cover.drop_spares(@added, edit families)
     if families.size == most { return families }
 
     met = @met_with(families)
-    best = @added.find_max_by(own => (@demands.worth(joined(met, own)), not met.has_all(own)))
-      else return families
-    if met.has_all(@added[best]) { return families }
+    useful = everyone.filter(family => not met.has_all(@added[family]))
+    best = useful.max_by(family => @demands.worth(joined(met, @added[family]))) else return families
     families.push(best)
   }
 }

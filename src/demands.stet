@@ -4,6 +4,7 @@
 import bitset { BitSet }
 import ./appearances { distinct, without_repeats }
 import ./families { Family }
+import ./holdings { is_held }
 import ./jobs { Alphabet, Job }
 import ./letters { Letter }
 
@@ -24,11 +25,19 @@ spec fn are_numbers(numbers: BitSet, some_of: [Letter], letters: [Letter]) -> Bo
   }
 }
 
-fn numbers_of(some_of: [Letter], letters: [Letter]) -> BitSet {
-  claim are_numbers(result, some_of, letters)
+// The numbers of each alphabet's letters.
+fn numbers_in(alphabets: [Alphabet], letters: [Letter]) -> List<BitSet> {
+  proved require every alphabet in alphabets {
+    every letter in alphabet.letters { letters.has(letter) }
+  }
 
-  chosen = Set.of(some_of)
-  positions_where(letters, letter => chosen.has(letter))
+  proved require every at, letter in letters { letters.find(letter) == at }
+  claim result.size == alphabets.size
+  claim every at, alphabet in alphabets { are_numbers(result[at], alphabet.letters, letters) }
+
+  var numbers = Map<Letter, Size>()
+  for at, letter in letters { numbers[letter] = at }
+  alphabets.map(alphabet => BitSet.of(alphabet.letters.map(letter => numbers[letter])))
 }
 
 fn positions_where(letters: [Letter], passes: pure fn(Letter) -> Bool) -> BitSet {
@@ -63,23 +72,24 @@ pub spec fn Demands.are_of(self, job: Job) -> Bool {
     }
 }
 
-pub fn Demands.of(job: Job, letters: [Letter]) -> Demands {
-  proved require job.has_just(letters)
-  claim result.are_of(job) and result.letters == letters
+fn Demands.of(job: Job) -> Demands {
+  claim result.are_of(job) and result.letters == without_repeats(job.letters())
 
-  languages = job.alphabets.map(alphabet => Wanted {
-    letters: numbers_of(alphabet.letters, letters),
-    needs_one_family: alphabet.needs_one_family(),
+  letters = distinct(job.letters())
+  numbers = numbers_in(job.alphabets, letters)
+  languages = List.filled_by(numbers.size, at => Wanted {
+    letters: numbers[at],
+    needs_one_family: job.alphabets[at].needs_one_family(),
   })
 
   alike = written_alike(letters)
   Demands {
-    letters: copy letters,
     loose: loose_among(letters, job, languages),
     needs: needs_of(languages, letters.size),
     languages,
     variants: BitSet.of(alike.flatten()),
     alike,
+    letters,
   }
 }
 
@@ -117,25 +127,13 @@ fn loose_among(letters: [Letter], job: Job, languages: [Wanted]) -> BitSet {
   }
 
   loose.retain_all(positions_where(letters, letter => not letter.is_lone_mark()))
-  loose.add_all(numbers_of(job.sample_letters(), letters))
+  sampled = Set.of(job.sample_letters())
+  loose.add_all(positions_where(letters, letter => sampled.has(letter)))
   loose
 }
 
-pub spec fn Demands.is_held(self, held: BitSet, family: Family) -> Bool {
-  every at: Int {
-    held.has(at) == (0 <= at < @letters.size and family.draws(@letters[at]))
-  }
-}
-
-// The letters that the family draws in every style, taking each by itself.
-pub fn Demands.held_by(self, family: Family) -> BitSet {
-  claim @is_held(result, family)
-
-  positions_where(@letters, letter => family.draws(letter))
-}
-
 pub proof fn Demands.holds_some(self, job: Job, language: Size, family: Family, held: BitSet) {
-  require @are_of(job), @is_held(held, family), language < job.alphabets.size
+  require @are_of(job), is_held(held, family, @letters), language < job.alphabets.size
   claim held.has_any(@languages[language].letters)
     == any letter in job.alphabets[language].letters { family.draws(letter) }
 }
@@ -149,14 +147,14 @@ pub spec fn Survey.is_of(self, catalog: [Family], job: Job) -> Bool {
     and @demands.letters == without_repeats(job.letters())
     and @demands.languages.size == job.alphabets.size
     and @held.size == catalog.size
-    and every at, family in catalog { @demands.is_held(@held[at], family) }
+    and every at, family in catalog { is_held(@held[at], family, @demands.letters) }
 }
 
 pub fn Survey.of(catalog: [Family], job: Job) -> Survey {
   claim result.is_of(catalog, job)
 
-  demands = Demands.of(job, distinct(job.letters()))
-  Survey { held: catalog.map(family => demands.held_by(family)), demands }
+  demands = Demands.of(job)
+  Survey { held: holdings.of_each(catalog, demands.letters), demands }
 }
 
 // The languages' letters have the first numbers, so none has to be tried again.
@@ -164,8 +162,7 @@ pub fn Survey.without_samples(self, catalog: [Family], job: Job) -> Survey {
   proved require @is_of(catalog, job)
   claim result.is_of(catalog, job.without_samples())
 
-  bare = job.without_samples()
-  demands = Demands.of(bare, distinct(bare.letters()))
+  demands = Demands.of(job.without_samples())
   kept = positions_where(demands.letters, _ => true)
   var held = copy @held
   for edit letters in held { letters.retain_all(kept) }
@@ -218,7 +215,7 @@ pub spec fn stands_for(met: BitSet, family: Family, job: Job, letters: [Letter])
 }
 
 pub proof fn Demands.stand_for(self, job: Job, family: Family, held: BitSet, met: BitSet) {
-  require @are_of(job), @is_held(held, family)
+  require @are_of(job), is_held(held, family, @letters)
   require every number: Int { met.has(number) == @is_met(number, held) }
   claim stands_for(met, family, job, @letters)
 
@@ -247,6 +244,8 @@ pub fn Demands.covered(self, met: BitSet) -> Int { @needs.count(needs => met.has
 // That way a union of such sets can be counted quickly, with each letter once.
 pub fn Demands.tallied(self, met: BitSet) -> BitSet {
   var tally = copy met
+  if not met.has_any(@variants) { return tally }
+
   for at, numbers in @alike {
     if numbers.any(number => met.has(number)) { tally.add(@letters.size + @languages.size + at) }
   }

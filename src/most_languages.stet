@@ -45,7 +45,7 @@ type Search {
 // Tries adding the `offered` families to those `listed`. `lacking` has what's still needed by each
 // language that hasn't been given up. Either the list gets a family that draws the rarest of those
 // letters, or it gives up the languages that need it.
-// allow(deep-input): each call lists one more family, and a request allows a dozen at most.
+// allow(may-not-terminate): each call lists one more family, and a request allows a dozen at most.
 fn Search.extend(edit self, listed: [Size], take lacking: List<BitSet>, offered: [Size]) {
   @budget.spend(lacking.sum(letters => letters.key().size + 1))
   covered = lacking.count(letters => letters.is_empty())

@@ -1,8 +1,10 @@
 #!/usr/bin/env python3
 """A letter counts once toward a recommendation's limit, however many ways its languages spell it."""
-import unicodedata
+import os, random, unicodedata
+from concurrent.futures import ThreadPoolExecutor
 from service import ask, call, running
 
+FONTS = int(os.environ.get("FONTS", 1000))
 HANGUL = [chr(code) for code in range(0xAC00, 0xD7A4)]
 HAN = [chr(code) for code in range(0x4E00, 0xA000)]
 
@@ -24,3 +26,19 @@ with running():
     record("zh", HAN[:18_829])
     status, answer = call("POST", "/recommendations", request)
     assert (status, answer["code"]) == (422, "too_many_letters")
+
+    # A hundred languages fill their quota, and each gives every letter seven equivalents of its own.
+    for path in ["/languages/ko", "/languages/ko-kp", "/languages/zh", "/families/alder/fonts/regular"]:
+        assert call("DELETE", path)[0] == 204
+    draw, tags = random.Random(1), [f"l{n}" for n in range(100)]
+    for tag in tags:
+        letters = draw.sample(HAN[:2_896], 2_896)
+        record(tag, letters, [letters[at:at + 8] for at in range(0, len(letters), 8)])
+
+    # One font in ten has some of those letters.
+    ranges = lambda n: [f"U+{0x4E00 + n % 2_800:X}-{0x4E60 + n % 2_800:X}"] if n % 10 == 0 else ["U+0020-007E"]
+    with ThreadPoolExecutor(4) as clients:
+        assert set(clients.map(lambda n: call("PUT", f"/families/f{n}/fonts/regular", {"characters": ranges(n)})[0], range(FONTS))) == {204}
+
+    answer = ask("a hundred lists of equivalents", "POST", "/recommendations?max_families=12", {**request, "languages": tags, "samples": [{"text": "a"}]})
+    assert len(answer["fallback"]) == 12 and not answer["is_covered"]
