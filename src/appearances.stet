@@ -39,6 +39,14 @@ pub spec fn without_repeats<T: Exact + Equal>(text: [T]) -> [T] {
   if before.has(last) { without_repeats(before) } else { without_repeats(before) + [last] }
 }
 
+pub proof fn first_stay_first<T: Exact + Equal>(front: [T], back: [T]) {
+  claim without_repeats(front).size <= without_repeats(front + back).size
+  claim without_repeats(front + back)[..without_repeats(front).size] == without_repeats(front)
+  decreases back.size
+
+  if not back.is_empty() { first_stay_first(front, back[..back.size - 1]) }
+}
+
 pub fn distinct<T: Key + Copy>(text: [T]) -> List<T> {
   claim result == without_repeats(text)
   claim follows(result, text)

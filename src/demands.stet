@@ -138,6 +138,13 @@ pub proof fn Demands.holds_some(self, job: Job, language: Size, family: Family, 
     == any letter in job.alphabets[language].letters { family.draws(letter) }
 }
 
+pub proof fn Demands.supports_alike(self, job: Job, family: Family, held: BitSet) {
+  require @are_of(job), is_held(held, family, @letters)
+  claim every at, alphabet in job.alphabets {
+    held.has_all(@languages[at].letters) == family.supports(alphabet.letters)
+  }
+}
+
 // Each letter is tried in each font only once, for the search and for the nearest families.
 pub data Survey { demands: Demands, held: List<BitSet> }
 
@@ -163,6 +170,7 @@ pub fn Survey.without_samples(self, catalog: [Family], job: Job) -> Survey {
   claim result.is_of(catalog, job.without_samples())
 
   demands = Demands.of(job.without_samples())
+  proof appearances.first_stay_first(job.without_samples().letters(), job.in_samples())
   kept = positions_where(demands.letters, _ => true)
   var held = copy @held
   for edit letters in held { letters.retain_all(kept) }
@@ -219,22 +227,30 @@ pub proof fn Demands.stand_for(self, job: Job, family: Family, held: BitSet, met
   require every number: Int { met.has(number) == @is_met(number, held) }
   claim stands_for(met, family, job, @letters)
 
-  prove every at, alphabet in job.alphabets {
-    held.has_all(@languages[at].letters) == family.supports(alphabet.letters)
-  }
-
+  @supports_alike(job, family, held)
   prove every at, letter in @letters { met.has(at) == draws_somewhere(family, letter, job) }
 }
 
 // Adds the number for being all in one family to each language that the family supports, whether
 // or not it needs that.
 pub fn Demands.with_supported(self, met: BitSet, held: BitSet) -> BitSet {
+  claim @adds_supported(result, met, held)
+
   var more = copy met
   for at, language in @languages {
     if held.has_all(language.letters) { more.add(@letters.size + at) }
   }
 
   more
+}
+
+pub spec fn Demands.adds_supported(self, more: BitSet, met: BitSet, held: BitSet) -> Bool {
+  every number: Int {
+    more.has(number)
+      == (met.has(number) or any at, language in @languages {
+        held.has_all(language.letters) and number == @letters.size + at
+      })
+  }
 }
 
 // How many languages a list covers by meeting these demands.

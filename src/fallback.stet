@@ -36,6 +36,16 @@ pub spec fn draw_all_they_can(catalog: [Family], positions: [Size], job: Job) ->
     }
 }
 
+// They do that, and each language that any family in the catalog supports has one of them that
+// does.
+spec fn is_unsplit(catalog: [Family], positions: [Size], job: Job) -> Bool {
+  draw_all_they_can(catalog, positions, job) and every alphabet in job.alphabets {
+    if catalog.any(family => family.supports(alphabet.letters)) {
+      any at in positions { at < catalog.size and catalog[at].supports(alphabet.letters) }
+    }
+  }
+}
+
 // The choice is of positions in `catalog`, as the `leads` that begin it are.
 // allow(may-not-terminate): it only calls itself to leave out the samples, so once at most.
 pub fn choose(
@@ -88,7 +98,12 @@ pub fn choose(
   }
 
   if choice.ending is :shortest {
-    found = unsplit(survey, drawn, leads, choice.families, steps) catch OutOfSteps(_) { none }
+    found = unsplit(
+      catalog, job, survey, drawn, leads, choice.families, steps,
+    ) catch OutOfSteps(_) {
+      none
+    }
+
     if found is some(families) { choice.families = families }
   } else {
     // Going by letters alone can find a language that takes several families. Lone marks and whole
@@ -110,15 +125,42 @@ pub fn choose(
 // The families to add to the leads in place of the `shortest`, to draw as much and also have one
 // for each language that any family supports. Returns none if that would take more of them.
 fn unsplit(
+  catalog: [Family],
+  job: Job,
   survey: Survey,
   drawn: [BitSet],
   leads: [Size],
   shortest: [Size],
   steps: Size,
 ) -> List<Size>? {
+  proved require survey.is_of(catalog, job)
+    and stand_for(drawn, catalog, job, survey.demands.letters)
+  claim if succeeds and result is some(others) {
+    others.size <= shortest.size and is_unsplit(catalog, leads + others, job)
+  }
+
+  claim every others: List<Size> {
+    if succeeds and result is none and is_unsplit(catalog, leads + others, job) {
+      others.size > shortest.size
+    }
+  }
+
   whole =
     List.filled_by(drawn.size, at => survey.demands.with_supported(drawn[at], survey.held[at]))
-  cover.as_short_as(shortest, cover.beyond(whole, leads), steps)
+  prove every at, family in catalog {
+    has_supported(whole[at], drawn[at], family, job, survey.demands.letters.size)
+  } by {
+    survey.demands.supports_alike(job, family, survey.held[at])
+  }
+
+  added = cover.beyond(whole, leads)
+  prove every others: List<Size> {
+    cover.is_complete(added, others) == is_unsplit(catalog, leads + others, job)
+  } by {
+    is_unsplit_alike(catalog, job, survey.demands.letters, drawn, whole, leads + others)
+  }
+
+  cover.as_short_as(shortest, added, steps)
 }
 
 // The families to add to the leads, if any letter could come from any family that has it.

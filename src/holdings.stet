@@ -45,7 +45,16 @@ fn Index.of(letters: [Letter]) -> Index {
     invariant index.is_of(letters[..at])
 
     index.add(letter.written, at)
-    for spelling in letter.equivalents { index.add(spelling, at) }
+    spec before = index
+    for count, spelling in letter.equivalents {
+      invariant every other: Spelling, position: Int {
+        index.lists(other, position)
+          == (before.lists(other, position)
+            or (position == at and letter.equivalents[..count].has(other)))
+      }
+
+      index.add(spelling, at)
+    }
   }
 
   index
@@ -68,9 +77,13 @@ fn Index.drawn_by(self, font: Font, letters: [Letter]) -> BitSet {
 
   var drawn = BitSet.new()
   for spelling, positions in @spelled {
-    if font.can_spell(spelling) {
-      for at in positions { drawn.add(at) }
+    invariant every at: Int {
+      drawn.has(at) == any done: Spelling {
+        not _rest.has(done) and @lists(done, at) and font.can_spell(done)
+      }
     }
+
+    if font.can_spell(spelling) { add_each(edit drawn, positions) }
   }
 
   drawn
@@ -88,4 +101,12 @@ fn Index.held_by(self, family: Family, letters: [Letter]) -> BitSet {
   }
 
   held
+}
+
+fn add_each(edit set: BitSet, positions: [Size]) {
+  claim every at: Int {
+    set.has(at) == ((old set).has(at) or any listed in positions { listed == at })
+  }
+
+  for at in positions { set.add(at) }
 }

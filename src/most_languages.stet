@@ -14,6 +14,9 @@ pub fn improve(
   room: Size,
   steps: Size,
 ) -> List<Size> {
+  proved require known.size <= room
+  claim result.size <= room
+
   (met, drawable) = (together(drawn, known), union(drawn))
   var search = Search {
     drawn,
@@ -47,6 +50,9 @@ type Search {
 // letters, or it gives up the languages that need it.
 // allow(may-not-terminate): each call lists one more family, and a request allows a dozen at most.
 fn Search.extend(edit self, listed: [Size], take lacking: List<BitSet>, offered: [Size]) {
+  proved require listed.size <= @room and @best.size <= @room
+  claim @room == old @room and @best.size <= @room
+
   @budget.spend(lacking.sum(letters => letters.key().size + 1))
   covered = lacking.count(letters => letters.is_empty())
   if covered > @record { (@best, @record) = (copy listed, covered) }

@@ -76,3 +76,62 @@ proof fn has_its_numbers(
     }
   }
 }
+
+// `more` is `met`, with a number for each language that the family supports.
+spec fn has_supported(more: BitSet, met: BitSet, family: Family, job: Job, first: Int) -> Bool {
+  every number: Int {
+    more.has(number)
+      == (met.has(number)
+        or (first <= number < first + job.alphabets.size
+          and family.supports(job.alphabets[number - first].letters)))
+  }
+}
+
+proof fn is_unsplit_alike(
+  catalog: [Family],
+  job: Job,
+  letters: [Letter],
+  drawn: [BitSet],
+  whole: [BitSet],
+  list: [Size],
+) {
+  require stand_for(drawn, catalog, job, letters), whole.size == catalog.size
+  require every at, family in catalog {
+    has_supported(whole[at], drawn[at], family, job, letters.size)
+  }
+
+  claim cover.is_complete(whole, list) == is_unsplit(catalog, list, job)
+
+  prove every number, alphabet in job.alphabets {
+    every at, family in catalog {
+      whole[at].has(letters.size + number) == family.supports(alphabet.letters)
+        and drawn[at].has(letters.size + number)
+          == (alphabet.needs_one_family() and family.supports(alphabet.letters))
+    }
+  }
+
+  if cover.is_complete(whole, list) {
+    prove every number, alphabet in job.alphabets {
+      if catalog.any(family => family.supports(alphabet.letters)) {
+        any at in list { at < catalog.size and catalog[at].supports(alphabet.letters) }
+      }
+    } by {
+      prove whole.any(more => more.has(letters.size + number))
+    }
+
+    prove every number: Int {
+      if drawn.any(met => met.has(number)) {
+        any at in list { cover.draws(drawn, at, number) }
+      }
+    } by {
+      prove whole.any(more => more.has(number))
+    }
+
+    draws_its_letters(catalog, job, letters, drawn, list)
+  }
+
+  if is_unsplit(catalog, list, job) {
+    has_its_numbers(catalog, job, letters, drawn, list)
+    prove cover.is_complete(whole, list)
+  }
+}
