@@ -2,8 +2,6 @@
 
 ## Open questions
 - **May a sample raise the number of languages covered?** As built, it can't, since a second sample could lower it again, against rule 16. So if the search for the languages alone runs out of work, a list that covers more and that only a sample led to is passed over, even one that draws everything. The reply is then `cut_short` and not `shortest`. If rule 16 only compares a request with the same one without any samples, such lists could be kept.
-- **Where do words go that only invisible characters stand between, if no family draws them all?** The ticket doesn't say. Each still goes whole to the first family tried that draws it, as rule 11 requires, so the typeface may then change at a soft hyphen.
-- **Does U+200C end a word?** It never has, but the ticket lists it with the characters that may stand between words. So rule 11 is kept on both readings: the word stays whole if a family draws it, and if none does, each of its parts does.
 
 ## Rules that must always hold
 1. A letter and its attached marks always come from the same font, and that font can attach each that isn't a variation selector.
@@ -59,7 +57,7 @@
 - A sample's respellings come once for each letter, family and style. They go by where the letter is first set in that family, and then by the request's order of styles.
 - Suggestions that complete as many languages go by the fewest characters, and no set is listed twice. The same question of the same catalog gets the same reply. Samples and answers aren't saved.
 - A question's first unknown query parameter is reported before any fault in its other parameters or its body. Parameters' names are case-sensitive.
-- An unknown language gets 422, and so does a recommendation for over 30,000 different letters.
+- An unknown language gets 422, and so does a recommendation for over 30,000 different letters, as they're written.
 - A recommendation gets 422 if a family that it names is unknown, is both a lead and excluded, or leads without every requested style, or if it has more leads than `max_families`. A family with none of the requested styles is still known, so it can be excluded. A repeat within `lead` or `exclude` gets 400.
 - A recommendation also gets 422 if its samples have over 8,000 marks, as written, counting each different letter once. Letters that are written alike are the same for this, whatever their samples' languages. Requested languages don't count, and checks have no such limit.
 - A request has up to 20 styles, 100 languages, 100 samples and 100 excluded families, in 64 KiB. A font or a language is sent in up to 1 MiB. A language has up to 20,000 letters, a spelling 32 characters, and a group of equivalents 8 spellings.

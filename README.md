@@ -111,6 +111,7 @@ The proofs begin with a request, fonts and languages that have been read, and en
 - If it says that a language with lone marks is covered, one of the list's families supports that language (8). Throughout, a language's lone mark is only drawn by such a family.
 - With `keep_whole`, that goes for every letter of a requested language. If the reply says that the request is covered, each language has a listed family that draws all of it, in every style (10).
 - `shortest` and `over_limit` are true of it, among the lists that have every lead (4). Unless the search was cut short, the request is covered whenever such a list within the limit could cover it.
+- The search for a list that's as short, draws as much and has a family for each supported language finds one just when there is one, unless it reaches its limit of work. That the reply then has that list is only tested.
 - `missing` has just the letters that the list doesn't draw, and those of their characters that none of its families has in every style, once each, in order of first appearance (3). Each language's `family`, `drawn_by` and `supported_by` name just the right families.
 - A language has a `nearest` just when it has no `family` and some family draws any of its letters. That's such a family, with what a check of it finds missing. That it draws the most is only tested.
 - A sample's runs spell each of its lines exactly (14), and give each letter, whole, to a listed family that draws it in every style, or to none if none does (1).
@@ -125,6 +126,9 @@ The proofs begin with a request, fonts and languages that have been read, and en
 - When `search` is `best`, no set within `max_characters` gains more languages than the first suggestion, and no smaller set gains as many. If there's no suggestion, no such set gains any (9).
 - `supported` has just the languages that the family supports. Each entry of `unsupported` is a language that it doesn't, with what a check would find missing.
 
+**Languages**
+- The route that records a language never writes one with any of a sample's line breaks in its name, letters or equivalents (17).
+
 **Roles**
 - Only specialists and staff pass as a specialist, and only designers and staff as a designer. The compiler also checks that SQL reaches a table only through src/access.stet. That each table and route asks for the right role is only tested (6).
 
@@ -134,12 +138,14 @@ The proofs begin with a request, fonts and languages that have been read, and en
 - That invisible characters don't change which list is chosen, where several are as good or it's a best effort, and that they change no letter where they add a line, as after the last line break (13).
 - Which samples are refused, whatever their line breaks. Also where a letter ends when no mark decides it, as with Czech's ch or a flag.
 - `missing_styles`, the order of the families in each list of a recommendation, apart from its leads, and the order of `unsupported`. How ties for `nearest` go, and that respellings come once each, in order.
-- That the search for a fallback list usually ends without being cut short, and how good a best-effort list is. That's compared with every single family after the leads, and with a list chosen by letters. Those tests give each language and sample its own equivalents, and count a letter once, there and in the list's order (15).
+- That the search for a fallback list usually ends without being cut short, and how good a best-effort list is. Its languages are compared with those of every list, on small catalogs, and its letters with every single family after the leads and with a list chosen by letters. Those tests give each language and sample its own equivalents, and count a letter once, there and in the list's order (15).
+- That samples never change how many requested languages are covered (16), wherever a search runs out of work.
+- That a question refuses the query parameters that it doesn't take, and that a language stored with U+2028 or U+2029 still reads and answers.
 - That the search for the first suggestion ends `best` on small catalogs, and on real alphabets with ten characters.
 - That a language is offered with as few characters as any set needs, that each suggestion is listed once, and their ranking. Every single character is tried. The search for each language's smallest set has a limit of work, and later suggestions for several languages are chosen by a heuristic. The first is no worse than any of those, even when it's `cut_short`. A `tested claim` checks that fonts can be redrawn as the proof supposes.
 - That a token signs in with its own role, and that no route lets another role change fonts, languages or accounts (6). That test finds the routes by itself.
 - Writers that act at once, and the limits on a request's lists, on spellings and on the catalog. That a database that's down gives 503, and a damaged row 500.
-- Time. The scripts in test/ ask large questions of a full catalog, of fonts with thousands of groups of attachments, of languages that overlap, and of samples with the most marks allowed, and each takes some seconds. The marks of the requested languages have no limit of their own, nor do those of a language that a sample names, so a question with very many of those could use up its 60 s and get 500.
+- Time. The scripts in test/ ask large questions of a full catalog, of fonts with thousands of groups of attachments, of languages that overlap, of a hundred languages that each give the same letters other equivalents, and of samples with the most marks allowed, and each takes some seconds. The marks of the requested languages have no limit of their own, nor do those of a language that a sample names, so a question with very many of those could use up its 60 s and get 500. Nor is there a limit on the lists of equivalents that a request gives its letters. With the 290,000 that the catalog has room for, a recommendation took 10 s on 1,000 fonts, and got 507 on 10,000, for lack of memory.
 
 ## What's checked at run time
 The sizes and forms of what's sent, a font's and a language's flaws, the caller's role and the catalog's quotas are checked on every request that they apply to. A stored font or language that can't be read fails the request with 500. The 503 after a 30 s wait has no test.
