@@ -42,8 +42,6 @@ fn Index.of(letters: [Letter]) -> Index {
 
   var index = Index { spelled: Map() }
   for at, letter in letters {
-    invariant index.is_of(letters[..at])
-
     index.add(letter.written, at)
     spec before = index
     for count, spelling in letter.equivalents {

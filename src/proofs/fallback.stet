@@ -115,23 +115,10 @@ proof fn is_unsplit_alike(
       if catalog.any(family => family.supports(alphabet.letters)) {
         any at in list { at < catalog.size and catalog[at].supports(alphabet.letters) }
       }
-    } by {
-      prove whole.any(more => more.has(letters.size + number))
-    }
-
-    prove every number: Int {
-      if drawn.any(met => met.has(number)) {
-        any at in list { cover.draws(drawn, at, number) }
-      }
-    } by {
-      prove whole.any(more => more.has(number))
     }
 
     draws_its_letters(catalog, job, letters, drawn, list)
   }
 
-  if is_unsplit(catalog, list, job) {
-    has_its_numbers(catalog, job, letters, drawn, list)
-    prove cover.is_complete(whole, list)
-  }
+  if is_unsplit(catalog, list, job) { has_its_numbers(catalog, job, letters, drawn, list) }
 }
