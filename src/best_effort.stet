@@ -27,7 +27,7 @@ pub fn Prospects.choose(self, rivals: [List<Size>], most: Size, steps: Size) -> 
   proved require every rival in rivals { rival.size <= most }
   claim result.size <= most
 
-  best = @best_of(@filled(rivals, most))
+  best = @best_of(starts(rivals).map(start => @grown(start, most)))
   if most <= 1 { return best }
 
   needs = @demands.needs.map(own => cover.without(own, @led))
@@ -46,16 +46,16 @@ pub fn Prospects.choose_like(
   claim result.size <= most
 
   due = @covered(unsampled)
-  @best_of(@filled(rivals + [copy unsampled], most).filter(list => @covered(list) == due))
+  lists = starts(rivals + [copy unsampled]).map(start => {
+    full = @grown(start, most)
+    if @covered(full) <= due { full } else { start }
+  })
+
+  @best_of(lists.filter(list => @covered(list) == due))
 }
 
-// The lists that grow from nothing, and from each of the `starts`.
-fn Prospects.filled(self, starts: [List<Size>], most: Size) -> List<List<Size>> {
-  proved require every start in starts { start.size <= most }
-  claim every list in result { list.size <= most }
-
-  [@grown([], most)] + starts.map(start => @grown(start, most))
-}
+// A list is grown from nothing, and from each rival.
+fn starts(rivals: [List<Size>]) -> List<List<Size>> { [List<Size>()] + rivals }
 
 fn Prospects.covered(self, families: [Size]) -> Int { @demands.covered(@met_with(families)) }
 

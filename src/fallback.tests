@@ -305,6 +305,12 @@ test "a shortest list gives each language a family, if one that's as short and d
   }
 }
 
+test "a hurried best effort keeps a rival's letters, if adding to it would gain a language" {
+  for one in Case { ..Case.random(3336914146707550780, room: 3), steps: 0 }.variations() {
+    one.expect_a_good_effort()
+  }
+}
+
 test "two families that share a language are chosen over two that each look better alone" {
   Case {
     families: plainly([0b00_0111, 0b11_1000, 0b01_1001, 0b100_0000]),
