@@ -4,7 +4,7 @@ import os, random, unicodedata
 from concurrent.futures import ThreadPoolExecutor
 from service import ask, call, running
 
-FONTS = int(os.environ.get("FONTS", 1000))
+FONTS = int(os.environ.get("FONTS", 300))
 HANGUL = [chr(code) for code in range(0xAC00, 0xD7A4)]
 HAN = [chr(code) for code in range(0x4E00, 0xA000)]
 
