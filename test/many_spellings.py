@@ -35,8 +35,9 @@ with running():
         letters = draw.sample(HAN[:2_896], 2_896)
         record(tag, letters, [letters[at:at + 8] for at in range(0, len(letters), 8)])
 
-    # One font in ten has some of those letters.
-    ranges = lambda n: [f"U+{0x4E00 + n % 2_800:X}-{0x4E60 + n % 2_800:X}"] if n % 10 == 0 else ["U+0020-007E"]
+    # One font in ten has a stretch of those letters, and it would take over twelve to have them all.
+    first = lambda n: 0x4E00 + n * 2_800 // FONTS
+    ranges = lambda n: [f"U+{first(n):X}-{first(n) + 96:X}"] if n % 10 == 0 else ["U+0020-007E"]
     with ThreadPoolExecutor(4) as clients:
         assert set(clients.map(lambda n: call("PUT", f"/families/f{n}/fonts/regular", {"characters": ranges(n)})[0], range(FONTS))) == {204}
 
