@@ -1,8 +1,5 @@
 # Notes
 
-## Open questions
-- **May a sample raise the number of languages covered?** As built, it can't, since a second sample could lower it again, against rule 16. So if the search for the languages alone runs out of work, a list that covers more and that only a sample led to is passed over, even one that draws everything. The reply is then `cut_short` and not `shortest`. If rule 16 only compares a request with the same one without any samples, such lists could be kept.
-
 ## Rules that must always hold
 1. A letter and its attached marks always come from the same font, and that font can attach each that isn't a variation selector.
 2. A family supports a language only if every style that I asked for does.
@@ -19,8 +16,8 @@
 13. Invisible characters in my sample never change whether it's covered, what's missing or which families are listed.
 14. My runs spell each line exactly, invisible characters included.
 15. A letter counts once, however many of my languages and samples have it.
-16. Adding a sample never lowers the number of my languages that are covered.
-17. No language can be recorded with a line break in it.
+16. Adding a sample neither lowers nor raises the number of my languages that are covered.
+17. No language can be recorded with a line break in its name, its letters or its equivalents.
 
 ## Other rules
 - A language is set wholly in the first listed family that supports it. If none does, it may be split among the list's families, letter by letter. Each letter still comes from one family in every requested style, so that bold matches regular.
