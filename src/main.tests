@@ -11,30 +11,23 @@ import server/scenarios {
 }
 import server/test_db
 import ./examples { invisible_characters }
+import ./scenes/helpers {
+  accented_font, add_account, admin, admin_token, ascii_font, check_family, french, lacks_just,
+  lines_json, nearest_json, numbered, one_line, put_characters, put_font, put_language, recommend,
+  request, sample, stock_catalog, suggest,
+}
 
 with scenarios
 
-const admin_token: Str = "the admin's token for tests"
-
-// The test database accepts any client, so its password is empty.
-with Keys, KeyChecks =
-  FakeKeys.with_keys([("DATABASE_URL", "".bytes), ("ADMIN_TOKEN", admin_token.bytes)])
-
-fn with_server(scene: fn()) { test_db.run(main, database.Migrations.steps, scene) }
-
-fn with_token(name: Str, token: Str) -> TestClient {
-  as_user(name).with_header("authorization", "Bearer {token}")
+// The database starts with the rows of `inserts`. It accepts any client, so its password is empty.
+fn with_rows(inserts: [Sql], scene: fn()) {
+  secrets = FakeKeys.with_keys([("DATABASE_URL", "".bytes), ("ADMIN_TOKEN", admin_token.bytes)])
+  with Keys, KeyChecks = take secrets {
+    test_db.run(main, database.Migrations.steps, inserts: inserts, scene)
+  }
 }
 
-fn admin() -> TestClient { with_token("admin", admin_token) }
-
-fn add_account(name: Str, role: Str) -> TestClient {
-  body = json.object().text("name", name).text("role", role).finish()
-  id = admin().post("/accounts", body).int_at("id")
-  with_token(name, admin().post("/accounts/{id}/token", "").text_at("token"))
-}
-
-const ascii_font: Str = `{"characters":["U+0020-007E"]}`
+fn with_server(scene: fn()) { with_rows([], scene) }
 
 test "only staff hand out tokens, and a new token ends the last one" {
   with_server(() => {
@@ -61,14 +54,6 @@ test "a font's characters have to be code points" {
     }
   })
 }
-
-fn put_font(family: Str, style: Str, body: Str) {
-  expect admin().put("/families/{family}/fonts/{style}", body).status() == 204
-}
-
-const accented_font: Str = """
-  \{"characters":["U+0020-007E","U+0301"],"attachments":[\{"bases":["U+0065"],"marks":["U+0301"]}]}
-  """
 
 test "a font is kept through a restart, until it's replaced or removed" {
   with_server(() => {
@@ -113,8 +98,6 @@ test "a font only attaches its own marks to its own letters" {
     }
   })
 }
-
-const french: Str = `{"name":"French","letters":["a","é"],"equivalents":[["é","e\u0301"]]}`
 
 test "a specialist records and removes languages, but not fonts" {
   with_server(() => {
@@ -172,40 +155,22 @@ test "no kind of line break is recorded in any part of a language" {
 const recorded_with_separators: Sql = `insert into language (tag, definition) values ('xx', '{"name":"X\u2028","letters":["a","b\u2028"],"equivalents":[["a","c\u2029"]]}')`
 
 test "one that was recorded with them before still reads and answers" {
-  test_db.run(main, database.Migrations.steps, inserts: [recorded_with_separators], () => {
+  with_rows([recorded_with_separators], () => {
     put_characters("alder", "bc\u{2029}")
     expect admin().get("/languages/xx").text_at("letters.1") == "b\u{2028}"
     expect admin().get("/languages").text_at("items.0.name") == "X\u{2028}"
-    expect admin().post("/families/alder/check", for_languages(["xx"])).json_at("missing")
-      == lacks_just(["U+2028"])
-    expect recommend(["xx"]).json_at("fallback") == `["alder"]`
-    expect advice_for("alder", ["regular"]).json_at("suggestions")
+    expect check_family("alder", request(["xx"])).json_at("missing") == lacks_just(["U+2028"])
+    expect recommend(request(["xx"])).json_at("fallback") == `["alder"]`
+    expect suggest("alder").json_at("suggestions")
       == `[{"characters":["U+2028"],"completes":["xx"]}]`
   })
-}
-
-// Alder's regular has French and German, and its bold only French, by attaching the accent. Birch
-// has Greek in both styles, and Cedar has Greek and German in regular alone.
-fn stock_catalog() {
-  for (tag, body) in [
-    ("fr", french),
-    ("de", `{"name":"German","letters":["a","ü","ß","ä"]}`),
-    ("el", `{"name":"Greek","letters":["α","β"]}`),
-  ] {
-    expect admin().put("/languages/{tag}", body).status() == 204
-  }
-
-  put_font("alder", "regular", `{"characters":["U+0020-007E","U+00C0-00FF"]}`)
-  put_font("alder", "bold", accented_font)
-  for style in ["regular", "bold"] { put_font("birch", style, `{"characters":["U+03B1-03C9"]}`) }
-  put_font("cedar", "regular", `{"characters":["U+0061","U+00DF","U+00E4","U+00FC","U+03B1-03C9"]}`)
 }
 
 test "a check says which languages a family supports in every style, and what's missing" {
   with_server(() => {
     stock_catalog()
     ann = add_account("ann", "customer")
-    body = `{"styles":["regular","bold"],"languages":["fr","el","de"]}`
+    body = request(["fr", "el", "de"], styles: ["regular", "bold"])
     report = ann.post("/families/alder/check", body)
     expect report.json_at("is_covered") == "false"
     expect report.json_at("missing.characters") == `["U+03B1","U+03B2","U+00FC","U+00DF","U+00E4"]`
@@ -214,7 +179,7 @@ test "a check says which languages a family supports in every style, and what's 
     expect report.json_at("languages.2.failing_styles") == `["bold"]`
     expect report.json_at("languages.2.missing.characters") == `["U+00FC","U+00DF","U+00E4"]`
 
-    regular = ann.post("/families/alder/check", `{"styles":["regular"],"languages":["fr","de"]}`)
+    regular = ann.post("/families/alder/check", request(["fr", "de"]))
     expect regular.json_at("is_covered") == "true"
   })
 }
@@ -222,9 +187,9 @@ test "a check says which languages a family supports in every style, and what's 
 test "a family doesn't cover a style that it lacks" {
   with_server(() => {
     stock_catalog()
-    for styles in [`["regular","bold"]`, `["bold"]`] {
-      report =
-        admin().post("/families/cedar/check", "\{\"styles\":{styles},\"languages\":[\"el\"]}")
+    all_styles: List<Text> = ["regular", "bold"]
+    for styles in [all_styles[..], all_styles[1..]] {
+      report = check_family("cedar", request(["el"], styles: styles))
       expect report.json_at("is_covered") == "false"
         and report.json_at("missing_styles") == `["bold"]`
     }
@@ -235,18 +200,25 @@ test "a check needs a family, a style and languages that are known" {
   with_server(() => {
     stock_catalog()
     for (family, body, status) in [
-      ("oak", `{"styles":["regular"],"languages":["fr"]}`, 404),
-      ("alder", `{"styles":["regular"],"languages":["fr","xx"]}`, 422),
-      ("alder", `{"styles":[],"languages":["fr"]}`, 400),
-      ("alder", `{"styles":["bold","Bold"],"languages":["fr"]}`, 400),
-      ("alder", `{"styles":["regular"]}`, 400),
+      ("oak", request(["fr"]), 404),
+      ("alder", request(["fr", "xx"]), 422),
+      ("alder", request(["fr"], styles: []), 400),
+      ("alder", request(["fr"], styles: ["bold", "Bold"]), 400),
+      ("alder", request(), 400),
     ] {
-      expect admin().post("/families/{family}/check", body).status() == status
+      expect check_family(family, body).status() == status
     }
   })
 }
 
-fn numbered(prefix: Str, count: Size) -> List<Text> { List.filled_by(count, at => "{prefix}{at}") }
+test "an empty list of languages, or a sample's null language, is as if it were left out" {
+  with_server(() => {
+    put_characters("alder", "a")
+    answer =
+      recommend(`{"styles":["regular"],"languages":[],"samples":[{"text":"a","language":null}]}`)
+    expect answer.status() == 200 and answer.body == recommend(request(samples: [sample("a")])).body
+  })
+}
 
 test "a request may have 20 styles, 100 languages and 100 samples, and no more" {
   with_server(() => {
@@ -259,14 +231,12 @@ test "a request may have 20 styles, 100 languages and 100 samples, and no more" 
       (1, 101, 1, 400),
       (1, 1, 101, 400),
     ] {
-      body = json.object()
-        .put("styles", numbered("s", styles))
-        .put("languages", numbered("l", languages))
-        .put("samples", numbered("text ", samples).map(text => Map.of_pairs([("text", text)])))
-        .finish()
-      for path in ["/families/alder/check", "/recommendations"] {
-        expect admin().post(path, body).status() == status
-      }
+      body = request(
+        numbered("l", languages),
+        numbered("text ", samples).map(text => sample(text)),
+        numbered("s", styles),
+      )
+      expect check_family("alder", body).status() == status and recommend(body).status() == status
     }
   })
 }
@@ -286,22 +256,19 @@ test "a spelling may have 32 characters, and a group of equivalents 8 spellings,
 test "a sample is checked as it's written, unless its language has an equivalent" {
   with_server(() => {
     stock_catalog()
-    report = admin().post(
-      "/families/alder/check",
-      """
-        \{"styles":["regular","bold"],"samples":[
-          \{"text":"caf\u{e9}\\nau lait","language":"fr"},
-          \{"text":"\u{1f600} caf\u{e9} x\u{301} \u{1f600}"}]}
-        """,
-    )
+    given = [
+      sample("caf\u{e9}\nau lait", language: "fr"),
+      sample("\u{1f600} caf\u{e9} x\u{301} \u{1f600}"),
+    ]
+    report = check_family("alder", request(samples: given, styles: ["regular", "bold"]))
     expect report.json_at("is_covered") == "false"
     expect report.json_at("samples.0.is_supported") == "true"
     expect report.json_at("samples.1.missing") == """
       \{"characters":["U+1F600","U+00E9","U+0301"],"attachments":[\{"base":"U+0078","mark":"U+0301"}]}
       """
 
-    unknown = `{"styles":["regular"],"samples":[{"text":"a","language":"xx"}]}`
-    expect admin().post("/families/alder/check", unknown).text_at("code") == "unknown_language"
+    unknown = request(samples: [sample("a", language: "xx")])
+    expect check_family("alder", unknown).text_at("code") == "unknown_language"
   })
 }
 
@@ -309,7 +276,7 @@ test "a recommendation lists the families that cover a request alone" {
   with_server(() => {
     stock_catalog()
     ann = add_account("ann", "customer")
-    answer = ann.post("/recommendations", `{"styles":["regular"],"languages":["de"]}`)
+    answer = ann.post("/recommendations", request(["de"]))
     expect answer.json_at("covering_families") == `["alder","cedar"]`
     expect answer.json_at("fallback") == `["alder"]` and answer.json_at("is_covered") == "true"
   })
@@ -318,31 +285,30 @@ test "a recommendation lists the families that cover a request alone" {
 test "families are combined when none is enough, up to the customer's limit" {
   with_server(() => {
     stock_catalog()
-    body = `{"styles":["regular","bold"],"languages":["el","fr"]}`
-    answer = admin().post("/recommendations", body)
+    body = request(["el", "fr"], styles: ["regular", "bold"])
+    answer = recommend(body)
     expect answer.json_at("covering_families") == "[]"
     expect answer.json_at("fallback") == `["alder","birch"]`
     expect answer.json_at("is_covered") == "true" and answer.text_at("search") == "shortest"
     expect answer.json_at("languages.0")
       == `{"tag":"el","is_covered":true,"family":"birch","drawn_by":["birch"],"supported_by":["birch"],"nearest":null}`
 
-    short = admin().post("/recommendations?max_families=1", body)
+    short = recommend(body, max_families: 1)
     expect short.json_at("is_covered") == "false" and short.text_at("search") == "over_limit"
     expect short.json_at("missing.characters") == `["U+03B1","U+03B2"]`
-    expect admin().post("/recommendations?max_families=0", body).status() == 400
+    expect recommend(body, max_families: 0).status() == 400
   })
 }
 
 test "letters that no family has in every style are reported, and the rest still covered" {
   with_server(() => {
     stock_catalog()
-    answer =
-      admin().post("/recommendations", `{"styles":["regular","bold"],"languages":["de","el"]}`)
+    answer = recommend(request(["de", "el"], styles: ["regular", "bold"]))
     expect answer.json_at("fallback") == `["birch","alder"]`
       and answer.json_at("is_covered") == "false"
     expect answer.json_at("missing.characters") == `["U+00FC","U+00DF","U+00E4"]`
 
-    no_style = admin().post("/recommendations", `{"styles":["italic"],"languages":["el"]}`)
+    no_style = recommend(request(["el"], styles: ["italic"]))
     expect no_style.json_at("fallback") == "[]" and no_style.json_at("is_covered") == "false"
   })
 }
@@ -350,8 +316,8 @@ test "letters that no family has in every style are reported, and the rest still
 test "a recommendation shows which family sets each run of a sample" {
   with_server(() => {
     stock_catalog()
-    body = `{"styles":["regular","bold"],"samples":[{"text":"thé α!ж","language":"fr"}]}`
-    answer = admin().post("/recommendations", body)
+    body = request(samples: [sample("thé α!ж", language: "fr")], styles: ["regular", "bold"])
+    answer = recommend(body)
     expect answer.json_at("samples.0.lines.0")
       == [
         `[{"family":"alder","text":"thé "}`,
@@ -364,21 +330,12 @@ test "a recommendation shows which family sets each run of a sample" {
   })
 }
 
-fn put_characters(family: Str, characters: Str, style: Str = "regular") {
-  labels = characters.char_list().map(character => "U+{Int(character).hex(4)}")
-  put_font(family, style, json.object().put("characters", labels).finish())
-}
-
-fn for_languages(tags: [Text], styles: [Text] = ["regular"]) -> Text {
-  json.object().put("styles", styles).put("languages", tags).finish()
-}
-
 test "a language's consonants in one family and its vowel signs in another don't cover it" {
   with_server(() => {
     put_language("hi", ["क", "म", "\u{93f}"])
     put_characters("alder", "कम")
     put_characters("birch", "\u{93f}")
-    answer = admin().post("/recommendations", for_languages(["hi"]))
+    answer = recommend(request(["hi"]))
     expect answer.json_at("is_covered") == "false" and answer.text_at("search") == "shortest"
     expect answer.json_at("fallback") == `["alder"]`
     expect answer.json_at("missing") == `{"letters":[["U+093F"]],"characters":["U+093F"]}`
@@ -393,13 +350,13 @@ test "a list takes one more family, to have all of a language with lone marks in
     put_characters("alder", "abकम")
     put_characters("birch", "α\u{93f}")
     put_characters("cedar", "कम\u{93f}")
-    answer = admin().post("/recommendations", for_languages(["en", "el", "hi"]))
+    answer = recommend(request(["en", "el", "hi"]))
     expect answer.json_at("fallback") == `["alder","cedar","birch"]`
     expect answer.json_at("is_covered") == "true" and answer.text_at("search") == "shortest"
     expect answer.json_at("languages.2")
       == `{"tag":"hi","is_covered":true,"family":"cedar","drawn_by":["cedar"],"supported_by":["cedar"],"nearest":null}`
 
-    report = admin().post("/families/cedar/check", for_languages(["hi"]))
+    report = check_family("cedar", request(["hi"]))
     expect report.json_at("is_covered") == "true"
   })
 }
@@ -409,12 +366,12 @@ test "a style that lacks one lone mark leaves all of the language's lone marks u
     put_language("hi", ["क", "\u{93f}", "\u{902}"])
     put_characters("alder", "क\u{93f}\u{902}")
     put_characters("alder", "क\u{93f}", style: "bold")
-    answer = admin().post("/recommendations", for_languages(["hi"], ["regular", "bold"]))
+    answer = recommend(request(["hi"], styles: ["regular", "bold"]))
     expect answer.json_at("fallback") == `["alder"]`
     expect answer.json_at("is_covered") == "false" and answer.text_at("search") == "shortest"
     expect answer.json_at("missing")
       == `{"letters":[["U+093F"],["U+0902"]],"characters":["U+0902"]}`
-    expect admin().post("/recommendations", for_languages(["hi"])).json_at("is_covered") == "true"
+    expect recommend(request(["hi"])).json_at("is_covered") == "true"
   })
 }
 
@@ -425,23 +382,12 @@ test "with too little room, the list goes for languages and not for letters" {
     put_language("zh", ["\u{4e00}", "\u{4e01}", "\u{4e02}", "\u{4e03}", "\u{4e04}"])
     put_characters("alder", "aéä")
     put_font("birch", "regular", `{"characters":["U+4E00-4E04"]}`)
-    answer = admin().post("/recommendations?max_families=1", for_languages(["fr", "de", "zh"]))
+    answer = recommend(request(["fr", "de", "zh"]), max_families: 1)
     expect answer.json_at("fallback") == `["alder"]` and answer.text_at("search") == "over_limit"
     expect [0, 1, 2].map(at => answer.json_at("languages.{at}.is_covered"))
       == ["true", "true", "false"]
     expect answer.json_at("missing.characters") == `["U+4E00","U+4E01","U+4E02","U+4E03","U+4E04"]`
   })
-}
-
-// `fields` are the request's other members, as JSON.
-fn recommend(tags: [Text], fields: Str = "", most: Int = 4) -> Reply {
-  body = for_languages(tags)
-  more = if fields.is_empty() { "" } else { ",{fields}" }
-  admin().post("/recommendations?max_families={most}", "{body.trim_suffix("}")}{more}}")
-}
-
-fn nearest(family: Str, lacking: [Text]) -> Text {
-  "\{\"family\":\"{family}\",\"missing\":\{\"characters\":{json.encode(lacking)},\"attachments\":[]}}"
 }
 
 // Alder has English and Greek, Birch has English, and Cedar has neither.
@@ -456,14 +402,14 @@ fn stock_brand_faces() {
 test "a reply is as if the excluded families weren't in the catalog" {
   with_server(() => {
     stock_brand_faces()
-    answer = recommend(["en", "el"], `"exclude":["Alder"]`)
+    answer = recommend(request(["en", "el"], exclude: ["Alder"]))
     expect answer.json_at("fallback") == `["birch"]` and answer.text_at("search") == "shortest"
     expect answer.json_at("covering_families") == "[]"
     expect answer.json_at("languages.1.family") == "null"
     expect answer.json_at("languages.1.nearest") == "null"
 
     expect admin().delete("/families/alder/fonts/regular").status() == 204
-    expect recommend(["en", "el"]).body == answer.body
+    expect recommend(request(["en", "el"])).body == answer.body
   })
 }
 
@@ -472,36 +418,33 @@ test "up to 100 known families may be excluded, once each, whatever their styles
     stock_brand_faces()
     for name in numbered("f", 101) { put_characters(name, "ab", style: "italic") }
 
-    for (names, status) in [
-      (json.encode(numbered("f", 100)), 200),
-      (json.encode(numbered("f", 101)), 400),
-      (`["birch","BIRCH"]`, 400),
-      (`["birch","oak"]`, 422),
-    ] {
-      expect recommend(["en", "el"], "\"exclude\":{names}").status() == status
-    }
+    expect recommend(request(["en", "el"], exclude: numbered("f", 100))).status() == 200
+    expect recommend(request(["en", "el"], exclude: numbered("f", 101))).status() == 400
+    expect recommend(request(["en", "el"], exclude: ["birch", "BIRCH"])).status() == 400
+    expect recommend(request(["en", "el"], exclude: ["birch", "oak"])).status() == 422
 
-    expect recommend(["en"], `"excluded":["birch"]`).status() == 400
+    misspelled = request(["en"], exclude: ["birch"]).replace("exclude", "excluded")
+    expect recommend(misspelled).status() == 400
   })
 }
 
 test "leads begin the list in their order, even if they draw nothing, and count toward its limit" {
   with_server(() => {
     stock_brand_faces()
-    answer = recommend(["en", "el"], `"lead":["Birch"]`)
+    answer = recommend(request(["en", "el"], lead: ["Birch"]))
     expect answer.json_at("fallback") == `["birch","alder"]`
       and answer.text_at("search") == "shortest"
     expect answer.json_at("covering_families") == `["alder"]`
     expect [0, 1].map(at => answer.text_at("languages.{at}.family")) == ["birch", "alder"]
 
-    expect recommend(["en", "el"], `"lead":["cedar","birch"]`).json_at("fallback")
+    expect recommend(request(["en", "el"], lead: ["cedar", "birch"])).json_at("fallback")
       == `["cedar","birch","alder"]`
 
-    full = recommend(["en", "el"], `"lead":["birch"]`, most: 1)
+    full = recommend(request(["en", "el"], lead: ["birch"]), max_families: 1)
     expect full.json_at("fallback") == `["birch"]` and full.text_at("search") == "over_limit"
-    expect full.json_at("languages.1.nearest") == nearest("alder", lacking: [])
+    expect full.json_at("languages.1.nearest") == nearest_json("alder", lacking: [])
 
-    enough = recommend(["en", "el"], `"lead":["alder","birch"]`, most: 2)
+    enough = recommend(request(["en", "el"], lead: ["alder", "birch"]), max_families: 2)
     expect enough.json_at("fallback") == `["alder","birch"]`
       and enough.text_at("search") == "shortest"
   })
@@ -512,20 +455,20 @@ test "a lead has to be known, not excluded, in every style, within the limit and
     stock_brand_faces()
     put_characters("elm", "ab", style: "italic")
     tags: List<Text> = ["en", "el"]
-    in_bold = `{"styles":["regular","bold"],"languages":["en","el"],"lead":["birch"]}`
+    in_bold = request(tags, styles: ["regular", "bold"], lead: ["birch"])
     for (reply, code) in [
-      (recommend(tags, `"lead":["oak"]`), "unknown_family"),
-      (recommend(tags, `"lead":["birch"],"exclude":["BIRCH"]`), "lead_excluded"),
-      (admin().post("/recommendations", in_bold), "lead_lacks_style"),
-      (recommend(tags, `"lead":["elm"]`), "lead_lacks_style"),
-      (recommend(tags, `"lead":["birch","cedar"]`, most: 1), "too_many_leads"),
-      (recommend(tags, "\"lead\":{json.encode(numbered("f", 101))}", most: 12), "too_many_leads"),
+      (recommend(request(tags, lead: ["oak"])), "unknown_family"),
+      (recommend(request(tags, lead: ["birch"], exclude: ["BIRCH"])), "lead_excluded"),
+      (recommend(in_bold), "lead_lacks_style"),
+      (recommend(request(tags, lead: ["elm"])), "lead_lacks_style"),
+      (recommend(request(tags, lead: ["birch", "cedar"]), max_families: 1), "too_many_leads"),
+      (recommend(request(tags, lead: numbered("f", 101)), max_families: 12), "too_many_leads"),
     ] {
       expect reply.status() == 422 and reply.text_at("code") == code
     }
 
-    expect recommend(tags, `"lead":["birch","Birch"]`).status() == 400
-    expect admin().post("/families/birch/check", in_bold).status() == 400
+    expect recommend(request(tags, lead: ["birch", "Birch"])).status() == 400
+    expect check_family("birch", in_bold).status() == 400
   })
 }
 
@@ -543,22 +486,21 @@ test "a list takes one more family, to keep each language whole" {
   with_server(() => {
     stock_a_split_language()
     tags: List<Text> = ["en", "el", "xx"]
-    split = recommend(tags)
+    split = recommend(request(tags))
     expect split.json_at("fallback") == `["alder","birch"]`
       and split.json_at("is_covered") == "true"
     expect split.json_at("languages.2.family") == "null"
     expect split.json_at("languages.2.drawn_by") == `["alder","birch"]`
-    expect split.json_at("languages.2.nearest")
-      == `{"family":"cedar","missing":{"characters":[],"attachments":[]}}`
-    expect recommend(tags, `"keep_whole":false`).body == split.body
+    expect split.json_at("languages.2.nearest") == nearest_json("cedar", lacking: [])
+    expect recommend(request(tags, keep_whole: false)).body == split.body
 
-    whole = recommend(tags, `"keep_whole":true`)
+    whole = recommend(request(tags, keep_whole: true))
     expect whole.json_at("fallback") == `["alder","birch","cedar"]`
     expect whole.json_at("is_covered") == "true" and whole.text_at("search") == "shortest"
     expect whole.text_at("languages.2.family") == "cedar"
     expect whole.json_at("languages.2.drawn_by") == `["cedar"]`
 
-    short = recommend(tags, `"keep_whole":true`, most: 2)
+    short = recommend(request(tags, keep_whole: true), max_families: 2)
     expect short.json_at("is_covered") == "false" and short.text_at("search") == "over_limit"
   })
 }
@@ -566,23 +508,24 @@ test "a list takes one more family, to keep each language whole" {
 test "a whole language that no family supports adds nothing, though a sample's letters do" {
   with_server(() => {
     stock_a_split_language()
-    fields = `"keep_whole":true,"exclude":["cedar"]`
-    answer = recommend(["en", "el", "xx"], fields)
+    tags: List<Text> = ["en", "el", "xx"]
+    answer = recommend(request(tags, exclude: ["cedar"], keep_whole: true))
     expect answer.json_at("fallback") == `["alder","birch"]`
     expect answer.json_at("is_covered") == "false" and answer.text_at("search") == "shortest"
     expect answer.json_at("missing") == `{"letters":[["U+0061"],["U+03B1"]],"characters":[]}`
     expect answer.json_at("languages.2.drawn_by") == "[]"
-    expect answer.json_at("languages.2.nearest") == nearest("alder", lacking: ["U+03B1"])
+    expect answer.json_at("languages.2.nearest") == nearest_json("alder", lacking: ["U+03B1"])
 
-    led = recommend(["en", "el", "xx"], fields + `,"lead":["birch"]`)
+    led = recommend(request(tags, lead: ["birch"], exclude: ["cedar"], keep_whole: true))
     expect led.json_at("fallback") == `["birch","alder"]`
-    expect led.json_at("languages.2.nearest") == nearest("birch", lacking: ["U+0061"])
+    expect led.json_at("languages.2.nearest") == nearest_json("birch", lacking: ["U+0061"])
 
-    alone = recommend(["xx"], fields)
+    alone = recommend(request(["xx"], exclude: ["cedar"], keep_whole: true))
     expect alone.json_at("fallback") == "[]"
       and alone.text_at("languages.0.nearest.family") == "alder"
 
-    sampled = recommend(["xx"], fields + `,"samples":[{"text":"α","language":"xx"}]`)
+    alpha = sample("α", language: "xx")
+    sampled = recommend(request(["xx"], [alpha], exclude: ["cedar"], keep_whole: true))
     expect sampled.json_at("fallback") == `["birch"]`
     expect sampled.json_at("samples.0.is_covered") == "true"
     expect sampled.json_at("languages.0.is_covered") == "false"
@@ -592,11 +535,7 @@ test "a whole language that no family supports adds nothing, though a sample's l
 // Both list the same five letters, and only French has equivalents.
 fn stock_french_and_italian() {
   put_language("it", ["a", "b", "c", "é", "è"])
-  body = """
-    \{"name":"French","letters":["a","b","c","é","è"],
-      "equivalents":[["é","e\u{301}"],["è","e\u{300}"]]}
-    """
-  expect admin().put("/languages/fr", body).status() == 204
+  put_language("fr", ["a", "b", "c", "é", "è"], [["é", "e\u{301}"], ["è", "e\u{300}"]])
 }
 
 test "a letter counts once, though languages and samples give it different equivalents" {
@@ -604,12 +543,16 @@ test "a letter counts once, though languages and samples give it different equiv
     stock_french_and_italian()
     put_characters("alder", "abc")
     put_characters("birch", "éè")
-    for answer in [recommend(["fr", "it"], most: 1), recommend(["fr"], sample("éè"), most: 1)] {
+    for answer in [
+      recommend(request(["fr", "it"]), max_families: 1),
+      recommend(request(["fr"], [sample("éè")]), max_families: 1),
+    ] {
       expect answer.json_at("fallback") == `["alder"]` and answer.text_at("search") == "over_limit"
       expect answer.json_at("missing.characters") == `["U+00E9","U+00E8"]`
     }
 
-    expect recommend(["fr", "it"], most: 2).json_at("fallback") == `["alder","birch"]`
+    expect recommend(request(["fr", "it"]), max_families: 2).json_at("fallback")
+      == `["alder","birch"]`
   })
 }
 
@@ -624,7 +567,7 @@ test "whether a letter is drawn for a language still goes by that language's equ
           "attachments":[\{"bases":["U+0065"],"marks":["U+0300-0301"]}]}
         """,
     )
-    answer = recommend(["fr", "it"])
+    answer = recommend(request(["fr", "it"]))
     expect answer.json_at("fallback") == `["cedar"]`
     expect [0, 1].map(at => answer.json_at("languages.{at}.is_covered")) == ["true", "false"]
     expect answer.json_at("missing.letters") == `[["U+00E9"],["U+00E8"]]`
@@ -633,7 +576,7 @@ test "whether a letter is drawn for a language still goes by that language's equ
     put_characters("alder", "a")
     put_characters("birch", "é")
     put_characters("damson", "è")
-    led = recommend(["fr", "it"], `"lead":["cedar"]`, most: 2)
+    led = recommend(request(["fr", "it"], lead: ["cedar"]), max_families: 2)
     expect led.json_at("fallback") == `["cedar","birch"]` and led.text_at("search") == "over_limit"
   })
 }
@@ -647,12 +590,12 @@ test "a symbol in a sample doesn't cost a language" {
     put_characters("cedar", "őșė")
     put_characters("dings", "★")
 
-    two = recommend(tags, sample("★"), most: 2)
+    two = recommend(request(tags, [sample("★")]), max_families: 2)
     expect two.json_at("fallback") == `["birch","cedar"]` and two.text_at("search") == "over_limit"
     for at in 0..tags.size { expect two.json_at("languages.{at}.is_covered") == "true" }
     expect two.json_at("missing") == `{"letters":[["U+2605"]],"characters":["U+2605"]}`
 
-    three = recommend(tags, sample("★"), most: 3)
+    three = recommend(request(tags, [sample("★")]), max_families: 3)
     expect three.json_at("fallback") == `["birch","cedar","dings"]`
     expect three.text_at("search") == "shortest" and three.json_at("is_covered") == "true"
   })
@@ -672,8 +615,8 @@ test "a language isn't split if a list that's as short gives each a family" {
     stock_french_in_halves()
     put_language("xx", ["z"])
     for (answer, lacking) in [
-      (recommend(["fr", "el"]), "[]"),
-      (recommend(["fr", "el", "xx"]), `["U+007A"]`),
+      (recommend(request(["fr", "el"])), "[]"),
+      (recommend(request(["fr", "el", "xx"])), `["U+007A"]`),
     ] {
       expect answer.json_at("fallback") == `["alder","cedar"]`
         and answer.text_at("search") == "shortest"
@@ -686,11 +629,11 @@ test "a language isn't split if a list that's as short gives each a family" {
 test "the list never gets longer for that, or takes an excluded family" {
   with_server(() => {
     stock_french_in_halves()
-    for (fields, list) in [
-      (`"lead":["birch"]`, `["birch","alder"]`),
-      (`"exclude":["cedar"]`, `["alder","birch"]`),
+    for (body, list) in [
+      (request(["fr", "el"], lead: ["birch"]), `["birch","alder"]`),
+      (request(["fr", "el"], exclude: ["cedar"]), `["alder","birch"]`),
     ] {
-      answer = recommend(["fr", "el"], fields)
+      answer = recommend(body)
       expect answer.json_at("fallback") == list and answer.text_at("search") == "shortest"
       expect answer.json_at("is_covered") == "true"
         and answer.json_at("languages.0.family") == "null"
@@ -701,7 +644,7 @@ test "the list never gets longer for that, or takes an excluded family" {
 test "a word in a sample doesn't choose among lists that are as short" {
   with_server(() => {
     stock_french_in_halves()
-    expect recommend(["el"], sample("aé", language: "fr")).json_at("fallback")
+    expect recommend(request(["el"], [sample("aé", language: "fr")])).json_at("fallback")
       == `["alder","birch"]`
   })
 }
@@ -718,7 +661,7 @@ fn stock_vietnamese() {
 test "a language is set wholly in the first listed family that supports it" {
   with_server(() => {
     stock_vietnamese()
-    answer = recommend(["en", "el", "vi"])
+    answer = recommend(request(["en", "el", "vi"]))
     expect answer.json_at("fallback") == `["alder","birch"]`
     expect [0, 1, 2].map(at => answer.text_at("languages.{at}.family"))
       == ["alder", "alder", "birch"]
@@ -727,24 +670,13 @@ test "a language is set wholly in the first listed family that supports it" {
   })
 }
 
-fn sample(text: Str, language: Str? = none) -> Text {
-  "\"samples\":[\{\"text\":{json.quote(text)},\"language\":{language.map(tag => json.quote(tag)) else "null"}}]"
-}
-
-// Each run is a text and its family.
-fn one_line(runs: [(Text, Text?)]) -> Text { "[{runs_json(runs)}]" }
-
-fn runs_json(runs: [(Text, Text?)]) -> Text {
-  "[{runs.map(((text, family)) => "\{\"family\":{json.encode(family)},\"text\":\"{text}\"}").join(",")}]"
-}
-
 test "a word goes whole to the first family that draws it, or else letter by letter" {
   with_server(() => {
     stock_vietnamese()
     tags: List<Text> = ["en", "el", "vi"]
-    expect recommend(tags, sample("an nệ")).json_at("samples.0.lines")
+    expect recommend(request(tags, [sample("an nệ")])).json_at("samples.0.lines")
       == one_line([("an ", "alder"), ("nệ", "birch")])
-    expect recommend(tags, sample("αệ")).json_at("samples.0.lines")
+    expect recommend(request(tags, [sample("αệ")])).json_at("samples.0.lines")
       == one_line([("α", "alder"), ("ệ", "birch")])
   })
 }
@@ -753,11 +685,11 @@ test "a sign or a space isn't part of a word" {
   with_server(() => {
     put_characters("alder", "Acme ")
     put_characters("birch", "Acme ®é")
-    led = recommend([], sample("Acme® mé") + `,"lead":["alder"]`)
+    led = recommend(request(samples: [sample("Acme® mé")], lead: ["alder"]))
     expect led.json_at("samples.0.lines")
       == one_line([("Acme", "alder"), ("®", "birch"), (" ", "alder"), ("mé", "birch")])
 
-    unled = recommend([], sample("Acme® mé"))
+    unled = recommend(request(samples: [sample("Acme® mé")]))
     expect unled.json_at("fallback") == `["birch"]`
     expect unled.json_at("samples.0.lines") == one_line([("Acme® mé", "birch")])
   })
@@ -765,13 +697,12 @@ test "a sign or a space isn't part of a word" {
 
 test "a letter is respelled once for each family that sets it" {
   with_server(() => {
-    body = `{"name":"French","letters":["é","ç","œ"],"equivalents":[["é","e\u0301"]]}`
-    expect admin().put("/languages/fr", body).status() == 204
+    put_language("fr", ["é", "ç", "œ"], [["é", "e\u{301}"]])
     attached = `"attachments":[{"bases":["U+0065"],"marks":["U+0301"]}]}`
     put_font("alder", "regular", `{"characters":["U+0065","U+0301","U+00E7","U+0020"],` + attached)
     put_font("birch", "regular", `{"characters":["U+0065","U+0301","U+0153"],` + attached)
 
-    answer = recommend([], sample("çé œé çé", language: "fr"))
+    answer = recommend(request(samples: [sample("çé œé çé", language: "fr")]))
     expect answer.json_at("fallback") == `["alder","birch"]`
     expect answer.json_at("samples.0.lines")
       == one_line([("çé ", "alder"), ("œé", "birch"), (" çé", "alder")])
@@ -787,16 +718,17 @@ test "a sample first tries the family that supports its language, requested or n
     stock_vietnamese()
     tags: List<Text> = ["en", "el", "vi"]
     for count in [3, 2] {
-      answer = recommend(tags[..count], sample("an nệ", language: "vi"))
+      answer = recommend(request(tags[..count], [sample("an nệ", language: "vi")]))
       expect answer.json_at("fallback") == `["alder","birch"]`
       expect answer.json_at("samples.0.lines") == one_line([("an nệ", "birch")])
     }
 
-    expect recommend(tags, sample("aα αệa", language: "vi")).json_at("samples.0.lines")
+    expect recommend(request(tags, [sample("aα αệa", language: "vi")])).json_at("samples.0.lines")
       == one_line([("aα", "alder"), (" ", "birch"), ("α", "alder"), ("ệa", "birch")])
 
     // No family joins the list just to support it.
-    expect recommend(["el"], sample("an", language: "vi")).json_at("fallback") == `["alder"]`
+    expect recommend(request(["el"], [sample("an", language: "vi")])).json_at("fallback")
+      == `["alder"]`
   })
 }
 
@@ -806,7 +738,7 @@ test "Hindi's consonants stay in the family that has its vowel signs" {
     put_language("hi", ["क", "म", "\u{93f}"])
     put_characters("alder", "abकम")
     put_characters("cedar", "कम\u{93f}")
-    answer = recommend(["en", "hi"], sample("कम", language: "hi"))
+    answer = recommend(request(["en", "hi"], [sample("कम", language: "hi")]))
     expect answer.json_at("fallback") == `["alder","cedar"]`
     expect answer.text_at("languages.1.family") == "cedar"
     expect answer.json_at("languages.1.drawn_by") == `["cedar"]`
@@ -814,42 +746,35 @@ test "Hindi's consonants stay in the family that has its vowel signs" {
   })
 }
 
-fn with_sample(text: Str) -> Text {
-  "\{\"styles\":[\"regular\"],\"samples\":[\{\"text\":{json.quote(text)}}]}"
-}
-
-fn in_birch(lines: [Text]) -> Text {
-  runs = lines.map(line => if line.is_empty() {
-    "[]"
-  } else {
-    "[\{\"family\":\"birch\",\"text\":\"{line}\"}]"
-  })
-
-  "[{runs.join(",")}]"
-}
-
 test "no kind of line break needs a glyph" {
   with_server(() => {
     put_font("birch", "regular", ascii_font)
-    pasted = with_sample("Net\u{2028}wt\u{2029}Salt\rOil\r\nEgg")
-    report = admin().post("/families/birch/check", pasted)
+    pasted = request(samples: [sample("Net\u{2028}wt\u{2029}Salt\rOil\r\nEgg")])
+    report = check_family("birch", pasted)
     expect report.json_at("is_covered") == "true"
-    expect report.json_at("missing") == `{"characters":[],"attachments":[]}`
+    expect report.json_at("missing") == lacks_just([])
 
-    answer = admin().post("/recommendations", pasted)
+    answer = recommend(pasted)
     expect answer.json_at("is_covered") == "true"
-    expect answer.json_at("samples.0.lines") == in_birch(["Net", "wt", "Salt", "Oil", "Egg"])
+    expect answer.json_at("samples.0.lines") == lines_json([
+      [("Net", "birch")],
+      [("wt", "birch")],
+      [("Salt", "birch")],
+      [("Oil", "birch")],
+      [("Egg", "birch")],
+    ])
 
-    spaced = admin().post("/recommendations", with_sample("a\r\r\nb\u{b}c\u{85}"))
-    expect spaced.json_at("samples.0.lines") == in_birch(["a", "", "b", "c"])
+    spaced = recommend(request(samples: [sample("a\r\r\nb\u{b}c\u{85}")]))
+    expect spaced.json_at("samples.0.lines")
+      == lines_json([[("a", "birch")], [], [("b", "birch")], [("c", "birch")]])
   })
 }
 
 test "a mark that begins a line isn't attached to the line before" {
   with_server(() => {
     put_font("birch", "regular", ascii_font)
-    expect admin().post("/families/birch/check", with_sample("a\u{2028}\u{301}")).json_at("missing")
-      == `{"characters":["U+0301"],"attachments":[]}`
+    expect check_family("birch", request(samples: [sample("a\u{2028}\u{301}")])).json_at("missing")
+      == lacks_just(["U+0301"])
   })
 }
 
@@ -857,32 +782,27 @@ test "a soft hyphen between a letter and its mark doesn't part them" {
   with_server(() => {
     put_font("alder", "regular", ascii_font)
     put_font("birch", "regular", `{"characters":["U+00AD","U+0301"]}`)
-    pasted = with_sample("e\u{ad}\u{301}")
-    expect admin().post("/recommendations", pasted).json_at("is_covered") == "false"
+    pasted = request(samples: [sample("e\u{ad}\u{301}")])
+    expect recommend(pasted).json_at("is_covered") == "false"
 
     put_font("cedar", "regular", `{"characters":["U+0065","U+00AD","U+0301"]}`)
-    expect admin().post("/families/cedar/check", pasted).json_at("missing")
+    expect check_family("cedar", pasted).json_at("missing")
       == `{"characters":[],"attachments":[{"base":"U+0065","mark":"U+0301"}]}`
   })
-}
-
-fn lacks_just(characters: [Text]) -> Text {
-  "\{\"characters\":{json.encode(characters)},\"attachments\":[]}"
 }
 
 test "a check needs no invisible character of a sample, but it needs a joiner" {
   with_server(() => {
     put_characters("alder", "ab")
-    path = "/families/alder/check"
     for unseen in invisible_characters {
-      report = admin().post(path, with_sample("a{unseen}b"))
+      report = check_family("alder", request(samples: [sample("a{unseen}b")]))
       expect report.json_at("is_covered") == "true" and report.json_at("missing") == lacks_just([])
     }
 
-    joined = admin().post(path, with_sample("a\u{200d}b"))
+    joined = check_family("alder", request(samples: [sample("a\u{200d}b")]))
     expect joined.json_at("is_covered") == "false"
       and joined.json_at("missing") == lacks_just(["U+200D"])
-    expect admin().post(path, with_sample("\u{200f}c\u{2069}")).json_at("missing")
+    expect check_family("alder", request(samples: [sample("\u{200f}c\u{2069}")])).json_at("missing")
       == lacks_just(["U+0063"])
   })
 }
@@ -892,7 +812,7 @@ test "no family is listed for its invisible characters" {
     put_characters("alder", "\u{645}\u{6cc}\u{634}")
     put_characters("birch", "\u{200c}\u{200f}")
     text = "\u{200f}\u{645}\u{6cc}\u{200c}\u{634}"
-    answer = recommend([], sample(text))
+    answer = recommend(request(samples: [sample(text)]))
     expect answer.json_at("fallback") == `["alder"]`
       and answer.json_at("covering_families") == `["alder"]`
     expect answer.json_at("is_covered") == "true" and answer.text_at("search") == "shortest"
@@ -904,9 +824,12 @@ test "the typeface doesn't change at a soft hyphen, though it may at an apostrop
   with_server(() => {
     put_characters("alder", "ab' ")
     put_characters("birch", "ab'é")
-    expect recommend([], sample("ab\u{ad}é ab") + `,"lead":["alder"]`).json_at("samples.0.lines")
+    hyphenated = recommend(request(samples: [sample("ab\u{ad}é ab")], lead: ["alder"]))
+    expect hyphenated.json_at("samples.0.lines")
       == one_line([("ab\u{ad}é", "birch"), (" ab", "alder")])
-    expect recommend([], sample("ab'é ab") + `,"lead":["alder"]`).json_at("samples.0.lines")
+
+    elided = recommend(request(samples: [sample("ab'é ab")], lead: ["alder"]))
+    expect elided.json_at("samples.0.lines")
       == one_line([("ab'", "alder"), ("é", "birch"), (" ab", "alder")])
   })
 }
@@ -919,7 +842,7 @@ fn stock_a_and_alpha() {
 test "an invisible character is in the run of the one before it, even a run with no family" {
   with_server(() => {
     stock_a_and_alpha()
-    answer = recommend([], sample("a \u{2066}α\u{2069} z\u{200c}"))
+    answer = recommend(request(samples: [sample("a \u{2066}α\u{2069} z\u{200c}")]))
     expect answer.json_at("fallback") == `["alder","birch"]`
       and answer.json_at("is_covered") == "false"
     expect answer.json_at("missing") == `{"letters":[["U+007A"]],"characters":["U+007A"]}`
@@ -936,25 +859,23 @@ test "those that begin a line go with its first letter, or else to the first fam
   with_server(() => {
     stock_a_and_alpha()
     given = sample("α\n\u{200f}\n\u{200f}α")
-    answer = recommend([], given)
+    answer = recommend(request(samples: [given]))
     expect answer.json_at("fallback") == `["birch"]` and answer.json_at("is_covered") == "true"
-    expect answer.json_at("samples.0.lines") == in_birch(["α", "\u{200f}", "\u{200f}α"])
+    expect answer.json_at("samples.0.lines")
+      == lines_json([[("α", "birch")], [("\u{200f}", "birch")], [("\u{200f}α", "birch")]])
 
-    led = recommend([], given + `,"lead":["alder"]`)
+    led = recommend(request(samples: [given], lead: ["alder"]))
     expect led.json_at("fallback") == `["alder","birch"]`
-      and led.int_at("samples.0.lines.size") == 3
-    expect led.json_at("samples.0.lines.0") == runs_json([("α", "birch")])
-    expect led.json_at("samples.0.lines.1") == runs_json([("\u{200f}", "alder")])
-    expect led.json_at("samples.0.lines.2") == runs_json([("\u{200f}α", "birch")])
+    expect led.json_at("samples.0.lines")
+      == lines_json([[("α", "birch")], [("\u{200f}", "alder")], [("\u{200f}α", "birch")]])
   })
 }
 
 test "a letter before a non-joiner keeps its equivalents, and is respelled without it" {
   with_server(() => {
-    body = `{"name":"French","letters":["é"],"equivalents":[["é","e\u0301"]]}`
-    expect admin().put("/languages/fr", body).status() == 204
+    put_language("fr", ["é"], [["é", "e\u{301}"]])
     put_font("alder", "regular", accented_font.replace(`"U+0020-007E"`, `"U+0065","U+0074"`))
-    answer = recommend([], sample("é\u{200c}t", language: "fr"))
+    answer = recommend(request(samples: [sample("é\u{200c}t", language: "fr")]))
     expect answer.json_at("is_covered") == "true"
     expect answer.json_at("samples.0.lines") == one_line([("é\u{200c}t", "alder")])
     expect answer.json_at("samples.0.respellings")
@@ -966,24 +887,23 @@ test "a language's own letter still needs its invisible character" {
   with_server(() => {
     put_language("xx", ["a", "b\u{200c}"])
     put_characters("alder", "ab")
-    report = admin().post("/families/alder/check", for_languages(["xx"]))
+    report = check_family("alder", request(["xx"]))
     expect report.json_at("is_covered") == "false"
       and report.json_at("missing") == lacks_just(["U+200C"])
-    expect advice_for("alder", ["regular"]).json_at("suggestions")
+    expect suggest("alder").json_at("suggestions")
       == `[{"characters":["U+200C"],"completes":["xx"]}]`
 
-    body = "\{\"styles\":[\"regular\"],{sample("b\u{200c}", language: "xx")}}"
-    expect admin().post("/families/alder/check", body).json_at("is_covered") == "true"
+    body = request(samples: [sample("b\u{200c}", language: "xx")])
+    expect check_family("alder", body).json_at("is_covered") == "true"
   })
 }
 
 test "so does a recorded equivalent, when it's tried for a sample's letter" {
   with_server(() => {
-    body = `{"name":"X","letters":["x"],"equivalents":[["x","b\u200c"]]}`
-    expect admin().put("/languages/xx", body).status() == 204
+    put_language("xx", ["x"], [["x", "b\u{200c}"]])
     put_characters("alder", "b")
     put_characters("birch", "b\u{200c}")
-    answer = recommend([], sample("x", language: "xx"))
+    answer = recommend(request(samples: [sample("x", language: "xx")]))
     expect answer.json_at("covering_families") == `["birch"]`
     expect answer.json_at("samples.0.respellings.0.drawn_as") == `["U+0062","U+200C"]`
   })
@@ -994,18 +914,16 @@ test "a font that has a character and its variation selector draws them, with no
     put_characters("alder", "\u{2764}\u{fe0f}")
     put_characters("birch", "\u{2764}")
     put_characters("cedar", "\u{fe0f}")
-    heart = with_sample("\u{2764}\u{fe0f}")
-    expect admin().post("/families/alder/check", heart).json_at("is_covered") == "true"
-    expect admin().post("/families/birch/check", heart).json_at("missing")
-      == `{"characters":["U+FE0F"],"attachments":[]}`
+    heart = request(samples: [sample("\u{2764}\u{fe0f}")])
+    expect check_family("alder", heart).json_at("is_covered") == "true"
+    expect check_family("birch", heart).json_at("missing") == lacks_just(["U+FE0F"])
 
-    answer = admin().post("/recommendations", heart)
+    answer = recommend(heart)
     expect answer.json_at("is_covered") == "true"
-    expect answer.json_at("samples.0.lines")
-      == "[[\{\"family\":\"alder\",\"text\":\"\u{2764}\u{fe0f}\"}]]"
+    expect answer.json_at("samples.0.lines") == one_line([("\u{2764}\u{fe0f}", "alder")])
 
     expect admin().delete("/families/alder/fonts/regular").status() == 204
-    parted = admin().post("/recommendations", heart)
+    parted = recommend(heart)
     expect parted.json_at("is_covered") == "false" and parted.json_at("fallback") == "[]"
 
     // A font may still record the pair as an attachment.
@@ -1017,12 +935,12 @@ test "a recommendation's samples may have 8,000 marks, and a check's any number"
   set_time_limit(120s)
   with_server(() => {
     put_characters("alder", "a\u{301}")
-    (most, over) =
-      (with_sample("a" + "\u{301}".repeat(8_000)), with_sample("a" + "\u{301}".repeat(8_001)))
-    expect admin().post("/recommendations", most).status() == 200
-    expect admin().post("/recommendations", over).status() == 422
-    expect admin().post("/families/alder/check", over).status() == 200
-    expect admin().post("/recommendations", with_sample("a\u{301}".repeat(9_000))).status() == 200
+    most = request(samples: [sample("a" + "\u{301}".repeat(8_000))])
+    over = request(samples: [sample("a" + "\u{301}".repeat(8_001))])
+    expect recommend(most).status() == 200
+    expect recommend(over).status() == 422
+    expect check_family("alder", over).status() == 200
+    expect recommend(request(samples: [sample("a\u{301}".repeat(9_000))])).status() == 200
   })
 }
 
@@ -1031,18 +949,14 @@ test "the limit on marks leaves out the requested languages, and the samples' eq
   with_server(() => {
     put_characters("alder", "a\u{301}")
     put_language("xx", numbered("a", 400).map(base => base + "\u{301}".repeat(25)))
-    expect admin().put("/languages/fr", french).status() == 204
+    put_language("fr", ["a", "é"], [["é", "e\u{301}"]])
     stack = "a" + "\u{301}".repeat(8_000)
-    body = """
-      \{"styles":["regular"],"languages":["xx"],
-        "samples":[\{"text":"{stack}"},\{"text":"é{stack}","language":"fr"}]}
-      """
-    expect admin().post("/recommendations", body).status() == 200
+    body = request(["xx"], [sample(stack), sample("é{stack}", language: "fr")])
+    expect recommend(body).status() == 200
 
     // A mark with no base counts, and so does a variation selector.
     for more in ["\u{301}", "a\u{fe0f}"] {
-      expect admin().post("/recommendations", body.replace("é", more)).text_at("code")
-        == "too_many_marks"
+      expect recommend(body.replace("é", more)).text_at("code") == "too_many_marks"
     }
   })
 }
@@ -1050,10 +964,9 @@ test "the limit on marks leaves out the requested languages, and the samples' eq
 test "a sample can't be just line breaks or invisible characters, or have another control character" {
   with_server(() => {
     put_font("birch", "regular", ascii_font)
-    for path in ["/families/birch/check", "/recommendations"] {
-      for text in ["\u{2028}\r", "\u{200b} ", "\u{200f}\u{ad}", "a\u{7}b"] {
-        expect admin().post(path, with_sample(text)).status() == 400
-      }
+    for text in ["\u{2028}\r", "\u{200b} ", "\u{200f}\u{ad}", "a\u{7}b"] {
+      body = request(samples: [sample(text)])
+      expect check_family("birch", body).status() == 400 and recommend(body).status() == 400
     }
   })
 }
@@ -1076,15 +989,6 @@ test "a designer sees what to draw, and drawing it completes the language" {
     expect dee.get("/families/alder/suggestions").status() == 400
     expect dee.get("/families/oak/suggestions?style=bold").status() == 404
   })
-}
-
-fn put_language(tag: Str, letters: [Text]) {
-  body = json.object().put("name", tag).put("letters", letters).finish()
-  expect admin().put("/languages/{tag}", body).status() == 204
-}
-
-fn advice_for(family: Str, styles: [Text]) -> Reply {
-  admin().get("/families/{family}/suggestions?style={styles.join("&style=")}")
 }
 
 test "the first suggestion is the set that completes the most languages, and the reply says so" {
@@ -1121,7 +1025,7 @@ fn accenting(base: Str) -> Text {
 test "a mark that's drawn in bold doesn't attach it in regular" {
   with_server(() => {
     stock_lingala("U+0061", bold: `{"characters":["U+0061","U+025B"]}`)
-    advice = advice_for("alder", ["regular", "bold"])
+    advice = suggest("alder", ["regular", "bold"])
     expect advice.json_at("suggestions") == "[]"
     expect advice.text_at("unsupported.0.tag") == "ln"
     expect advice.json_at("unsupported.0.missing")
@@ -1133,7 +1037,7 @@ test "nor does a base that's drawn in bold, or a whole new style" {
   with_server(() => {
     stock_lingala("U+0061", bold: `{"characters":["U+0061","U+0301"]}`)
     for other in ["bold", "italic"] {
-      expect advice_for("alder", ["regular", other]).json_at("suggestions") == "[]"
+      expect suggest("alder", ["regular", other]).json_at("suggestions") == "[]"
     }
   })
 }
@@ -1141,12 +1045,12 @@ test "nor does a base that's drawn in bold, or a whole new style" {
 test "a mark completes a language if the styles that have it already attach it" {
   with_server(() => {
     stock_lingala("U+025B", bold: `{"characters":["U+0061","U+025B"]}`)
-    expect advice_for("alder", ["regular", "bold"]).json_at("suggestions")
+    expect suggest("alder", ["regular", "bold"]).json_at("suggestions")
       == `[{"characters":["U+0301"],"completes":["ln"]}]`
 
     put_font("alder", "bold", accenting("U+025B"))
-    body = `{"styles":["regular","bold"],"languages":["ln"]}`
-    expect admin().post("/families/alder/check", body).json_at("is_covered") == "true"
+    body = request(["ln"], styles: ["regular", "bold"])
+    expect check_family("alder", body).json_at("is_covered") == "true"
   })
 }
 
@@ -1155,7 +1059,7 @@ test "a character isn't suggested for a language that it doesn't complete" {
     put_language("ee", ["\u{256}", "\u{14b}", "\u{25b}\u{301}"])
     put_language("wo", ["a", "\u{14b}"])
     put_font("cedar", "regular", `{"characters":["U+0061","U+025B","U+0301"]}`)
-    expect advice_for("cedar", ["regular"]).json_at("suggestions")
+    expect suggest("cedar").json_at("suggestions")
       == `[{"characters":["U+014B"],"completes":["wo"]}]`
   })
 }
@@ -1166,7 +1070,7 @@ test "a suggestion's characters go by its languages in order of tag, as a check'
     put_language("de", ["a", "ä", "ö", "ü", "ß"])
     put_language("fi", ["a", "ä", "ö"])
     put_font("birch", "regular", ascii_font)
-    advice = advice_for("birch", ["regular"])
+    advice = suggest("birch")
     expect advice.json_at("suggestions")
       == [
         `[{"characters":["U+00E4","U+00F6","U+00FC","U+00DF","U+00E5"],"completes":["de","fi","sv"]}`,
@@ -1175,18 +1079,17 @@ test "a suggestion's characters go by its languages in order of tag, as a check'
         `{"characters":["U+00E4","U+00F6"],"completes":["fi"]}]`,
       ].join(",")
 
-    body = `{"styles":["regular"],"languages":["de","fi","sv"]}`
-    expect admin().post("/families/birch/check", body).json_at("missing.characters")
+    body = request(["de", "fi", "sv"])
+    expect check_family("birch", body).json_at("missing.characters")
       == advice.json_at("suggestions.0.characters")
   })
 }
 
 test "a character first appears in the equivalents of a letter that's already drawn" {
   with_server(() => {
-    language = `{"name":"X","letters":["a","ŋ","ɖɛ"],"equivalents":[["ɛ","a","ɖ"]]}`
-    expect admin().put("/languages/xx", language).status() == 204
+    put_language("xx", ["a", "ŋ", "ɖɛ"], [["ɛ", "a", "ɖ"]])
     put_font("birch", "regular", ascii_font)
-    expect advice_for("birch", ["regular"]).json_at("suggestions")
+    expect suggest("birch").json_at("suggestions")
       == `[{"characters":["U+025B","U+0256","U+014B"],"completes":["xx"]}]`
   })
 }
@@ -1194,7 +1097,7 @@ test "a character first appears in the equivalents of a letter that's already dr
 test "a question is refused for a query parameter that it doesn't take, after its caller's checks" {
   with_server(() => {
     put_characters("alder", "a")
-    body = with_sample("a")
+    body = request(samples: [sample("a")])
     for (path, stray) in [
       ("/recommendations?", "exclude=alder"),
       ("/recommendations?max_families=2&", "max=1"),
@@ -1224,16 +1127,18 @@ test "each question takes just its own parameters, and names a stray one whateve
   set_time_limit(120s)
   with_server(() => {
     put_characters("alder", "a")
-    for (path, own) in [
-      ("/families/alder/check?", ""),
-      ("/recommendations?", "max_families"),
-      ("/families/alder/suggestions?style=regular&", "style max_characters limit"),
+    given = request(samples: [sample("a")])
+    for (method, path, body, own) in [
+      ("POST", "/families/alder/check?", given[..], ""),
+      ("POST", "/recommendations?", given[..], "max_families"),
+      ("GET", "/families/alder/suggestions?style=regular&", "", "style max_characters limit"),
     ] {
       for name in option_names {
         query = "{name.percent_encode()}=2"
         if own.words().has(name) {
-          expect ask(path + query).status() == 200
-          expect ask(path + "%{Int(name[0]).hex(2)}{name[1..]}=2&").status() == 200
+          expect admin().call(method, path + query, body).status() == 200
+          escaped = "%{Int(name[0]).hex(2)}{name[1..]}=2&"
+          expect admin().call(method, path + escaped, body).status() == 200
           continue
         }
 
@@ -1243,26 +1148,23 @@ test "each question takes just its own parameters, and names a stray one whateve
           query.trim_suffix("2"),
           "{query}&max_families=0&limit=0",
         ] {
-          expect_refused(ask(path + stray), name)
+          expect_refused(admin().call(method, path + stray, body), name)
         }
 
         // Here the body or the required parameter is missing too.
-        expect_refused(ask("{path.cut('?').0}?{query}", body: "\{}"), name)
+        empty = if method == "POST" { "\{}" } else { "" }
+        expect_refused(admin().call(method, "{path.cut('?').0}?{query}", empty), name)
       }
     }
 
-    expect_refused(ask("/recommendations?keep_whole"), "keep_whole")
-    nameless = ask("/recommendations?=2")
+    expect_refused(admin().post("/recommendations?keep_whole", given), "keep_whole")
+    nameless = admin().post("/recommendations?=2", given)
     expect nameless.status() == 400 and nameless.text_at("code") == "unknown_parameter"
 
     for path in ["/families", "/languages", "/families/alder/fonts/regular"] {
       expect admin().get("{path}?exclude=alder").status() == 200
     }
   })
-}
-
-fn ask(path: Str, body: Str = `{"styles":["regular"],"samples":[{"text":"a"}]}`) -> Reply {
-  if path.contains("/suggestions") { admin().get(path) } else { admin().post(path, body) }
 }
 
 fn expect_refused(reply: Reply, parameter: Str) {
@@ -1273,15 +1175,15 @@ fn expect_refused(reply: Reply, parameter: Str) {
 test "each role reaches just its own routes" {
   with_server(() => {
     stock_catalog()
-    request = `{"styles":["regular"],"languages":["de"]}`
-    expect anonymous().post("/recommendations", request).status() == 401
-    expect anonymous().post("/families/alder/check", request).status() == 401
+    body = request(["de"])
+    expect anonymous().post("/recommendations", body).status() == 401
+    expect anonymous().post("/families/alder/check", body).status() == 401
 
     for role in ["customer", "designer", "specialist", "staff"] {
       client = add_account(role, role)
       for (reply, allowed) in [
-        (client.post("/recommendations", request), role),
-        (client.post("/families/alder/check", request), role),
+        (client.post("/recommendations", body), role),
+        (client.post("/families/alder/check", body), role),
         (client.get("/families/alder/suggestions?style=bold"), "designer"),
         (client.put("/languages/xx", french), "specialist"),
         (client.delete("/languages/xx"), "specialist"),
@@ -1324,9 +1226,9 @@ fn set_up_roles(name: Str) -> Customer {
     expect customer.get("{list}?after={next}").status() == 200
   }
 
-  request = "\{\"styles\":[\"regular\"],\"languages\":[\"{name}\",\"{name}-2\"]}"
-  expect customer.post("/families/{name}/check", request).status() == 200
-  expect customer.post("/recommendations", request).status() == 200
+  body = request([name, "{name}-2"])
+  expect customer.post("/families/{name}/check", body).status() == 200
+  expect customer.post("/recommendations", body).status() == 200
   expect designer.get("/families/{name}/suggestions?style=regular").status() == 200
   Customer {
     people: [specialist, designer, customer],
@@ -1346,7 +1248,7 @@ const one_place_left: Sql = """
   """
 
 test "when several specialists want the catalog's last place at once, one gets it" {
-  test_db.run(main, database.Migrations.steps, inserts: [one_place_left], () => {
+  with_rows([one_place_left], () => {
     specialists = ["sam", "sue", "sid"].map(name => add_account(name, "specialist"))
     statuses = tasks.map_index(3, at => specialists[at].put("/languages/new{at}", french).status())
     expect statuses.sorted() == [204, 409, 409]
@@ -1357,11 +1259,11 @@ test "when several specialists want the catalog's last place at once, one gets i
 test "a check sees a font as it was before a replacement or after it, and never a mixture" {
   with_server(() => {
     stock_catalog()
-    body = `{"styles":["bold"],"languages":["fr"]}`
+    body = request(["fr"], styles: ["bold"])
     replies = tasks.map_index(4, at => match at {
       0 => admin().put("/families/alder/fonts/bold", `{"characters":["U+0061","U+00E9"]}`)
       1 => admin().put("/families/alder/fonts/bold", accented_font)
-      else => admin().post("/families/alder/check", body)
+      else => check_family("alder", body)
     })
 
     expect replies[..2].all(reply => reply.status() == 204)
@@ -1387,20 +1289,20 @@ const damaged_rows: List<Sql> = [
 
 test "a stored font or language that can't be read fails a question, until it's recorded again" {
   sim.allow_panics(2)  // One for each row, which ends just that request.
-  test_db.run(main, database.Migrations.steps, inserts: damaged_rows, () => {
-    body = `{"styles":["bold"],"languages":["xx"]}`
-    expect admin().post("/recommendations", body).status() == 500
+  with_rows(damaged_rows, () => {
+    body = request(["xx"], styles: ["bold"])
+    expect recommend(body).status() == 500
     put_language("xx", ["a"])
-    expect admin().post("/recommendations", body).status() == 500
+    expect recommend(body).status() == 500
     put_font("oak", "bold", ascii_font)
-    expect admin().post("/recommendations", body).json_at("is_covered") == "true"
+    expect recommend(body).json_at("is_covered") == "true"
   })
 }
 
 test "while the database is down nobody gets an answer, or is told that their token is wrong" {
   with_server(() => {
     stock_catalog()
-    (ann, body) = (add_account("ann", "customer"), `{"styles":["regular"],"languages":["de"]}`)
+    (ann, body) = (add_account("ann", "customer"), request(["de"]))
     set_peer("sql", :down)
     for client in [ann, admin()] {
       expect client.post("/recommendations", body).status() == 503
