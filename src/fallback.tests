@@ -230,7 +230,7 @@ fn Case.random(seed: u64, room: Room) -> Case {
   }
 }
 
-test "so it does when each language and sample has its own equivalents" (
+test "a best effort counts a letter once, though each language and sample has its own equivalents" (
   seed: u64,
   room: Room,
   is_hurried: Bool,
@@ -250,7 +250,7 @@ fn Case.expect_samples_to_cost_nothing(self) {
 // These run out anywhere from the first step of a search to the last.
 type FewSteps = Size where it <= 300
 
-test "adding a sample never lowers the number of languages that are covered" (
+test "adding a sample never changes the number of languages that are covered" (
   seed: u64,
   room: Room,
   few: FewSteps,
@@ -262,7 +262,7 @@ test "adding a sample never lowers the number of languages that are covered" (
   }
 }
 
-test "nor does a sample that would lead a hurried search to more of them" {
+test "a sample that would lead a hurried search to more languages doesn't raise their number" {
   families = plainly([
     0b0101_0001, 0b0111_1010, 0b0011_1001, 0b1101_1110, 0b0101_0001, 0b1011_0000, 0b0011_1100,
   ])
@@ -305,6 +305,19 @@ test "a shortest list gives each language a family, if one that's as short and d
   }
 }
 
+test "a list is still shortest if the steps run out while looking for an unsplit one" {
+  drawn = Case {
+    families: plainly([0b1101, 0b10, 0b11]),
+    languages: plainly(List.filled(20, u8(0b11)) + [0b1100]),  // These make it the longer search.
+    samples: [],
+    room: 3,
+  }
+
+  outcomes = distinct(List.filled_by(100, steps => Case { ..drawn, steps }.choice()))
+  expect outcomes.filter(choice => choice.ending is :shortest).map(choice => choice.families)
+    == [[0, 1], [2, 0]]
+}
+
 test "a hurried best effort keeps a rival's letters, if adding to it would gain a language" {
   for one in Case { ..Case.random(3336914146707550780, room: 3), steps: 0 }.variations() {
     one.expect_a_good_effort()
@@ -318,17 +331,4 @@ test "two families that share a language are chosen over two that each look bett
     samples: plainly([0b100_0000]),
     room: 2,
   }.expect_a_good_effort()
-}
-
-test "if the steps run out while looking for that, the list is still shortest" {
-  drawn = Case {
-    families: plainly([0b1101, 0b10, 0b11]),
-    languages: plainly(List.filled(20, u8(0b11)) + [0b1100]),  // These make it the longer search.
-    samples: [],
-    room: 3,
-  }
-
-  outcomes = distinct(List.filled_by(100, steps => Case { ..drawn, steps }.choice()))
-  expect outcomes.filter(choice => choice.ending is :shortest).map(choice => choice.families)
-    == [[0, 1], [2, 0]]
 }

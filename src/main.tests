@@ -154,7 +154,7 @@ test "no kind of line break is recorded in any part of a language" {
 
 const recorded_with_separators: Sql = `insert into language (tag, definition) values ('xx', '{"name":"X\u2028","letters":["a","b\u2028"],"equivalents":[["a","c\u2029"]]}')`
 
-test "one that was recorded with them before still reads and answers" {
+test "a language that's already stored with U+2028 or U+2029 still reads and answers" {
   with_rows([recorded_with_separators], () => {
     put_characters("alder", "bc\u{2029}")
     expect admin().get("/languages/xx").text_at("letters.1") == "b\u{2028}"
@@ -626,7 +626,7 @@ test "a language isn't split if a list that's as short gives each a family" {
   })
 }
 
-test "the list never gets longer for that, or takes an excluded family" {
+test "a list never gets longer, or takes an excluded family, just to give a language a family" {
   with_server(() => {
     stock_french_in_halves()
     for (body, list) in [
@@ -855,7 +855,7 @@ test "an invisible character is in the run of the one before it, even a run with
   })
 }
 
-test "those that begin a line go with its first letter, or else to the first family tried" {
+test "a line's opening invisible characters go with its first letter, or the first family tried" {
   with_server(() => {
     stock_a_and_alpha()
     given = sample("α\n\u{200f}\n\u{200f}α")
@@ -883,7 +883,7 @@ test "a letter before a non-joiner keeps its equivalents, and is respelled witho
   })
 }
 
-test "a language's own letter still needs its invisible character" {
+test "a language's own letter needs its invisible character" {
   with_server(() => {
     put_language("xx", ["a", "b\u{200c}"])
     put_characters("alder", "ab")
@@ -898,7 +898,7 @@ test "a language's own letter still needs its invisible character" {
   })
 }
 
-test "so does a recorded equivalent, when it's tried for a sample's letter" {
+test "a recorded equivalent needs its invisible character, even for a sample's letter" {
   with_server(() => {
     put_language("xx", ["x"], [["x", "b\u{200c}"]])
     put_characters("alder", "b")
@@ -1022,7 +1022,7 @@ fn accenting(base: Str) -> Text {
     """
 }
 
-test "a mark that's drawn in bold doesn't attach it in regular" {
+test "drawing a mark in bold doesn't attach it in regular" {
   with_server(() => {
     stock_lingala("U+0061", bold: `{"characters":["U+0061","U+025B"]}`)
     advice = suggest("alder", ["regular", "bold"])
@@ -1033,7 +1033,7 @@ test "a mark that's drawn in bold doesn't attach it in regular" {
   })
 }
 
-test "nor does a base that's drawn in bold, or a whole new style" {
+test "a base that's drawn in bold, or in a whole new style, doesn't attach its mark in regular" {
   with_server(() => {
     stock_lingala("U+0061", bold: `{"characters":["U+0061","U+0301"]}`)
     for other in ["bold", "italic"] {

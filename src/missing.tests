@@ -6,7 +6,7 @@ fn missing_text(faces: [Font], wanted: [Letter]) -> Text {
 
 fn plain(text: Str) -> List<Letter> { text.char_list().map(character => letter("{character}")) }
 
-test "each is reported once, in the order of the text, whichever style lacks it" {
+test "a missing character is reported once, in the order of the text, whichever style lacks it" {
   expect missing_text([font("zm"), font("am")], plain("zmyazya")) == "zya"
 }
 

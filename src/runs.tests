@@ -76,7 +76,7 @@ test "words go together only where nothing visible stands between them" {
   }
 }
 
-test "if no family draws them all, each word still stays whole" {
+test "each word of a chain stays whole, though no family draws all of the chain" {
   for unseen in invisible_characters {
     expect lines_of(nested_families(), "ab{unseen}az")
       == [[run("birch", "ab{unseen}"), run("alder", "a"), Run { family: none, text: "z" }]]

@@ -39,7 +39,7 @@ test "any text that's accepted has a letter" (text: SampleText) {
 
 test "a byte order mark isn't text" { expect SampleText.of("\u{feff}") is none }
 
-test "nor is any other invisible character, with or without blanks" {
+test "invisible characters alone aren't text, with or without blanks" {
   for unseen in invisible_characters {
     expect SampleText.of("{unseen}") is none and SampleText.of(" {unseen}\n{unseen}") is none
     expect SampleText.of("{unseen}a") is not none
