@@ -1,10 +1,8 @@
 // These tests run the real server beside an empty database, on a simulated network and clock.
-import json
 import keys { FakeKeys }
 import sim
 import sql
 import tasks
-import server/access_test { Customer }
 import server/db { Schema }
 import server/scenarios {
   Reply, TestClient, anonymous, as_user, becomes_true, day, kill, set_peer, start, wait,
@@ -20,151 +18,14 @@ import ./scenes/helpers {
 with scenarios
 
 // The database starts with the rows of `inserts`. It accepts any client, so its password is empty.
-fn with_rows(inserts: [Sql], scene: fn()) {
+pub fn with_rows(inserts: [Sql], scene: fn()) {
   secrets = FakeKeys.with_keys([("DATABASE_URL", "".bytes), ("ADMIN_TOKEN", admin_token.bytes)])
   with Keys, KeyChecks = take secrets {
     test_db.run(main, database.Migrations.steps, inserts: inserts, scene)
   }
 }
 
-fn with_server(scene: fn()) { with_rows([], scene) }
-
-test "only staff hand out tokens, and a new token ends the last one" {
-  with_server(() => {
-    ann = add_account("ann", "customer")
-    expect ann.post("/accounts/2/token", "").status() == 403
-    expect admin().post("/accounts/2/token", "").status() == 201
-    expect ann.post("/accounts/2/token", "").status() == 401
-  })
-}
-
-test "only staff record a font" {
-  with_server(() => {
-    path = "/families/alder/fonts/regular"
-    expect anonymous().put(path, ascii_font).status() == 401
-    expect add_account("ann", "customer").put(path, ascii_font).status() == 403
-    expect admin().put(path, ascii_font).status() == 204
-  })
-}
-
-test "a font's characters have to be code points" {
-  with_server(() => {
-    for body in [`{"characters":["a"]}`, `{"characters":["U+110000"]}`, `{"characters":[]}`] {
-      expect admin().put("/families/alder/fonts/regular", body).status() == 400
-    }
-  })
-}
-
-test "a font is kept through a restart, until it's replaced or removed" {
-  with_server(() => {
-    (ann, path) = (add_account("ann", "customer"), "/families/alder/fonts/regular")
-    put_font("Alder", "Regular", accented_font)
-    kill()
-    start([])
-    expect ann.get(path).body == accented_font
-
-    put_font("alder", "regular", `{"characters":["U+62-63","U+61"]}`)
-    expect ann.get(path).body == `{"characters":["U+0061-0063"],"attachments":[]}`
-
-    expect ann.delete(path).status() == 403 and admin().delete(path).status() == 204
-    expect ann.get(path).status() == 404 and admin().delete(path).status() == 404
-  })
-}
-
-test "families are listed with their styles, a page at a time" {
-  with_server(() => {
-    put_font("birch", "regular", ascii_font)
-    for style in ["regular", "bold"] { put_font("alder", style, ascii_font) }
-
-    first = admin().get("/families?limit=1")
-    expect first.json_at("items") == `[{"family":"alder","styles":["bold","regular"]}]`
-    expect admin().get("/families?after={first.text_at("next")}").text_at("items.0.family")
-      == "birch"
-    expect anonymous().get("/families").status() == 401
-  })
-}
-
-test "a font only attaches its own marks to its own letters" {
-  with_server(() => {
-    for (base, mark, code) in [
-      ("U+00E6", "U+0301", "unlisted_attachment"),
-      ("U+0065", "U+0300", "unlisted_attachment"),
-      ("U+0065", "U+0060", "not_a_mark"),
-      ("U+0301", "U+0301", "mark_as_base"),
-    ] {
-      body = accented_font.replace(`["U+0301"]`, "[\"{mark}\"]").replace("U+0065", base)
-      reply = admin().put("/families/alder/fonts/regular", body)
-      expect reply.status() == 400 and reply.text_at("code") == code
-    }
-  })
-}
-
-test "a specialist records and removes languages, but not fonts" {
-  with_server(() => {
-    (ann, sam) = (add_account("ann", "customer"), add_account("sam", "specialist"))
-    expect ann.put("/languages/fr", french).status() == 403
-    expect sam.put("/families/alder/fonts/regular", ascii_font).status() == 403
-    expect sam.put("/languages/fr-CA", french).status() == 204
-
-    expect ann.get("/languages").json_at("items") == `[{"tag":"fr-ca","name":"French"}]`
-    expect ann.get("/languages/fr-ca").text_at("equivalents.0.1") == "e\u{301}"
-
-    expect ann.delete("/languages/fr-ca").status() == 403
-    expect sam.delete("/languages/fr-ca").status() == 204
-    expect ann.get("/languages/fr-ca").status() == 404
-  })
-}
-
-test "a language needs letters, and each needs a character that can be drawn" {
-  with_server(() => {
-    for letters in [`[]`, `[""]`, `["\u0000"]`, `["\n"]`, `["a","a"]`] {
-      body = "\{\"name\":\"X\",\"letters\":{letters}}"
-      expect admin().put("/languages/xx", body).status() == 400
-    }
-  })
-}
-
-test "a language with a line or paragraph separator isn't recorded" {
-  with_server(() => {
-    put_language("xx", ["a"])
-    for body in [
-      `{"name":"X","letters":["a","b\u2028"]}`,
-      `{"name":"X","letters":["a"],"equivalents":[["a","b\u2029"]]}`,
-    ] {
-      expect admin().put("/languages/xx", body).status() == 400
-    }
-
-    expect admin().get("/languages/xx").body == `{"name":"xx","letters":["a"],"equivalents":[]}`
-  })
-}
-
-test "no kind of line break is recorded in any part of a language" {
-  with_server(() => {
-    template = `{"name":"N@","letters":["a","b@c"],"equivalents":[["a","d"],["e","f","@g"]]}`
-    parts = template.split('@').list()
-    for kind in ["000a", "000b", "000c", "000d", "0085", "2028", "2029", "2027", "202a"] {
-      for at in 1..parts.size {
-        body = parts[..at].join("") + `\u` + kind + parts[at..].join("")
-        expect admin().put("/languages/xx", body).status()
-          == if kind is "2027" | "202a" { 204 } else { 400 }
-      }
-    }
-  })
-}
-
-const recorded_with_separators: Sql = `insert into language (tag, definition) values ('xx', '{"name":"X\u2028","letters":["a","b\u2028"],"equivalents":[["a","c\u2029"]]}')`
-
-test "a language that's already stored with U+2028 or U+2029 still reads and answers" {
-  with_rows([recorded_with_separators], () => {
-    put_characters("alder", "bc\u{2029}")
-    expect admin().get("/languages/xx").text_at("letters.1") == "b\u{2028}"
-    expect admin().get("/languages").text_at("items.0.name") == "X\u{2028}"
-    expect check_family("alder", request(["xx"])).json_at("missing") == lacks_just(["U+2028"])
-    expect recommend(request(["xx"])).json_at("fallback") == `["alder"]`
-    expect suggest("alder").json_at("suggestions")
-      == `[{"characters":["U+2028"],"completes":["xx"]}]`
-  })
-}
+pub fn with_server(scene: fn()) { with_rows([], scene) }
 
 test "a check says which languages a family supports in every style, and what's missing" {
   with_server(() => {
@@ -237,18 +98,6 @@ test "a request may have 20 styles, 100 languages and 100 samples, and no more" 
         numbered("s", styles),
       )
       expect check_family("alder", body).status() == status and recommend(body).status() == status
-    }
-  })
-}
-
-test "a spelling may have 32 characters, and a group of equivalents 8 spellings, and no more" {
-  with_server(() => {
-    for (characters, spellings, status) in [(32, 8, 204), (33, 2, 400), (1, 9, 400)] {
-      groups: List<List<Text>> = [numbered("a", spellings)]
-      letters: List<Text> = ["é".repeat(characters)]
-      body =
-        json.object().put("name", "X").put("letters", letters).put("equivalents", groups).finish()
-      expect admin().put("/languages/xx", body).status() == status
     }
   })
 }
@@ -1170,76 +1019,6 @@ test "each question takes just its own parameters, and names a stray one whateve
 fn expect_refused(reply: Reply, parameter: Str) {
   expect reply.status() == 400 and reply.text_at("field") == parameter
   expect reply.text_at("error").contains(parameter)
-}
-
-test "each role reaches just its own routes" {
-  with_server(() => {
-    stock_catalog()
-    body = request(["de"])
-    expect anonymous().post("/recommendations", body).status() == 401
-    expect anonymous().post("/families/alder/check", body).status() == 401
-
-    for role in ["customer", "designer", "specialist", "staff"] {
-      client = add_account(role, role)
-      for (reply, allowed) in [
-        (client.post("/recommendations", body), role),
-        (client.post("/families/alder/check", body), role),
-        (client.get("/families/alder/suggestions?style=bold"), "designer"),
-        (client.put("/languages/xx", french), "specialist"),
-        (client.delete("/languages/xx"), "specialist"),
-        (client.put("/families/oak/fonts/bold", ascii_font), "staff"),
-        (client.delete("/families/oak/fonts/bold"), "staff"),
-        (client.post("/accounts", `{"name":"eve","role":"staff"}`), "staff"),
-      ] {
-        expect if role == allowed or role == "staff" {
-          reply.status() < 300
-        } else {
-          reply.status() == 403
-        }
-      }
-    }
-  })
-}
-
-// This finds the routes by itself, so it also covers one that's added later.
-test "no route lets another role change fonts, languages or accounts" {
-  set_time_limit(5m)
-  access_test.run(with_server, set_up_roles, [:shared("/*")], read_rows: test_db.rows)
-}
-
-const two_accents: Str = """
-  \{"characters":["U+0020-007E","U+0301","U+0323"],
-    "attachments":[\{"bases":["U+0061","U+0065"],"marks":["U+0301","U+0323"]}]}
-  """
-
-fn set_up_roles(name: Str) -> Customer {
-  specialist = add_account("{name} the specialist", "specialist")
-  designer = add_account("{name} the designer", "designer")
-  customer = add_account("{name} the customer", "customer")
-  for named in [name, "{name}-2"] {
-    put_font(named, "regular", two_accents)
-    expect specialist.put("/languages/{named}", french).status() == 204
-  }
-
-  for list in ["/families", "/languages"] {
-    next = customer.get("{list}?limit=1").text_at("next")
-    expect customer.get("{list}?after={next}").status() == 200
-  }
-
-  body = request([name, "{name}-2"])
-  expect customer.post("/families/{name}/check", body).status() == 200
-  expect customer.post("/recommendations", body).status() == 200
-  expect designer.get("/families/{name}/suggestions?style=regular").status() == 200
-  Customer {
-    people: [specialist, designer, customer],
-    staff: [admin()],
-    staff_only: ["/accounts/*", "PUT DELETE /families/*"],
-    never_changes: [
-      ([specialist, designer, customer], "select family, style, glyphs::text from font"),
-      ([specialist, designer, customer], "select id, role, token_hash::text from account"),
-      ([designer, customer], "select tag, definition::text from language"),
-    ],
-  }
 }
 
 const one_place_left: Sql = """
