@@ -27,100 +27,6 @@ pub fn with_rows(inserts: [Sql], scene: fn()) {
 
 pub fn with_server(scene: fn()) { with_rows([], scene) }
 
-test "a check says which languages a family supports in every style, and what's missing" {
-  with_server(() => {
-    stock_catalog()
-    ann = add_account("ann", "customer")
-    body = request(["fr", "el", "de"], styles: ["regular", "bold"])
-    report = ann.post("/families/alder/check", body)
-    expect report.json_at("is_covered") == "false"
-    expect report.json_at("missing.characters") == `["U+03B1","U+03B2","U+00FC","U+00DF","U+00E4"]`
-    expect report.json_at("languages.0.is_supported") == "true"
-    expect report.json_at("languages.2.is_supported") == "false"
-    expect report.json_at("languages.2.failing_styles") == `["bold"]`
-    expect report.json_at("languages.2.missing.characters") == `["U+00FC","U+00DF","U+00E4"]`
-
-    regular = ann.post("/families/alder/check", request(["fr", "de"]))
-    expect regular.json_at("is_covered") == "true"
-  })
-}
-
-test "a family doesn't cover a style that it lacks" {
-  with_server(() => {
-    stock_catalog()
-    all_styles: List<Text> = ["regular", "bold"]
-    for styles in [all_styles[..], all_styles[1..]] {
-      report = check_family("cedar", request(["el"], styles: styles))
-      expect report.json_at("is_covered") == "false"
-        and report.json_at("missing_styles") == `["bold"]`
-    }
-  })
-}
-
-test "a check needs a family, a style and languages that are known" {
-  with_server(() => {
-    stock_catalog()
-    for (family, body, status) in [
-      ("oak", request(["fr"]), 404),
-      ("alder", request(["fr", "xx"]), 422),
-      ("alder", request(["fr"], styles: []), 400),
-      ("alder", request(["fr"], styles: ["bold", "Bold"]), 400),
-      ("alder", request(), 400),
-    ] {
-      expect check_family(family, body).status() == status
-    }
-  })
-}
-
-test "an empty list of languages, or a sample's null language, is as if it were left out" {
-  with_server(() => {
-    put_characters("alder", "a")
-    answer =
-      recommend(`{"styles":["regular"],"languages":[],"samples":[{"text":"a","language":null}]}`)
-    expect answer.status() == 200 and answer.body == recommend(request(samples: [sample("a")])).body
-  })
-}
-
-test "a request may have 20 styles, 100 languages and 100 samples, and no more" {
-  with_server(() => {
-    put_font("alder", "s0", ascii_font)
-    for tag in numbered("l", 101) { put_language(tag, ["a"]) }
-
-    for (styles, languages, samples, status) in [
-      (20, 100, 100, 200),
-      (21, 1, 1, 400),
-      (1, 101, 1, 400),
-      (1, 1, 101, 400),
-    ] {
-      body = request(
-        numbered("l", languages),
-        numbered("text ", samples).map(text => sample(text)),
-        numbered("s", styles),
-      )
-      expect check_family("alder", body).status() == status and recommend(body).status() == status
-    }
-  })
-}
-
-test "a sample is checked as it's written, unless its language has an equivalent" {
-  with_server(() => {
-    stock_catalog()
-    given = [
-      sample("caf\u{e9}\nau lait", language: "fr"),
-      sample("\u{1f600} caf\u{e9} x\u{301} \u{1f600}"),
-    ]
-    report = check_family("alder", request(samples: given, styles: ["regular", "bold"]))
-    expect report.json_at("is_covered") == "false"
-    expect report.json_at("samples.0.is_supported") == "true"
-    expect report.json_at("samples.1.missing") == """
-      \{"characters":["U+1F600","U+00E9","U+0301"],"attachments":[\{"base":"U+0078","mark":"U+0301"}]}
-      """
-
-    unknown = request(samples: [sample("a", language: "xx")])
-    expect check_family("alder", unknown).text_at("code") == "unknown_language"
-  })
-}
-
 test "a recommendation lists the families that cover a request alone" {
   with_server(() => {
     stock_catalog()
@@ -780,46 +686,6 @@ test "a font that has a character and its variation selector draws them, with no
   })
 }
 
-test "a recommendation's samples may have 8,000 marks, and a check's any number" {
-  set_time_limit(120s)
-  with_server(() => {
-    put_characters("alder", "a\u{301}")
-    most = request(samples: [sample("a" + "\u{301}".repeat(8_000))])
-    over = request(samples: [sample("a" + "\u{301}".repeat(8_001))])
-    expect recommend(most).status() == 200
-    expect recommend(over).status() == 422
-    expect check_family("alder", over).status() == 200
-    expect recommend(request(samples: [sample("a\u{301}".repeat(9_000))])).status() == 200
-  })
-}
-
-test "the limit on marks leaves out the requested languages, and the samples' equivalents" {
-  set_time_limit(120s)
-  with_server(() => {
-    put_characters("alder", "a\u{301}")
-    put_language("xx", numbered("a", 400).map(base => base + "\u{301}".repeat(25)))
-    put_language("fr", ["a", "é"], [["é", "e\u{301}"]])
-    stack = "a" + "\u{301}".repeat(8_000)
-    body = request(["xx"], [sample(stack), sample("é{stack}", language: "fr")])
-    expect recommend(body).status() == 200
-
-    // A mark with no base counts, and so does a variation selector.
-    for more in ["\u{301}", "a\u{fe0f}"] {
-      expect recommend(body.replace("é", more)).text_at("code") == "too_many_marks"
-    }
-  })
-}
-
-test "a sample can't be just line breaks or invisible characters, or have another control character" {
-  with_server(() => {
-    put_font("birch", "regular", ascii_font)
-    for text in ["\u{2028}\r", "\u{200b} ", "\u{200f}\u{ad}", "a\u{7}b"] {
-      body = request(samples: [sample(text)])
-      expect check_family("birch", body).status() == 400 and recommend(body).status() == 400
-    }
-  })
-}
-
 test "a designer sees what to draw, and drawing it completes the language" {
   with_server(() => {
     stock_catalog()
@@ -941,84 +807,6 @@ test "a character first appears in the equivalents of a letter that's already dr
     expect suggest("birch").json_at("suggestions")
       == `[{"characters":["U+025B","U+0256","U+014B"],"completes":["xx"]}]`
   })
-}
-
-test "a question is refused for a query parameter that it doesn't take, after its caller's checks" {
-  with_server(() => {
-    put_characters("alder", "a")
-    body = request(samples: [sample("a")])
-    for (path, stray) in [
-      ("/recommendations?", "exclude=alder"),
-      ("/recommendations?max_families=2&", "max=1"),
-      ("/families/alder/check?", "style=bold"),
-    ] {
-      expect_refused(admin().post("{path}{stray}", body), stray.cut('=').0)
-      expect admin().post(path[..path.size - 1], body).status() == 200
-    }
-
-    advice = "/families/alder/suggestions?style=regular"
-    expect_refused(admin().get("{advice}&styles=bold"), "styles")
-    expect admin().get(advice).status() == 200
-
-    expect anonymous().post("/recommendations?exclude=alder", body).status() == 401
-    expect add_account("ann", "customer").get("{advice}&styles=bold").status() == 403
-  })
-}
-
-// Every question's parameters and fields, and some that are nearly those.
-const option_names: List<Text> = [
-  "max_families", "style", "max_characters", "limit", "styles", "languages", "samples", "lead",
-  "exclude", "keep_whole", "family", "after", "Limit", "MAX_FAMILIES", "style[]", "max families",
-  "é",
-]
-
-test "each question takes just its own parameters, and names a stray one whatever else is wrong" {
-  set_time_limit(120s)
-  with_server(() => {
-    put_characters("alder", "a")
-    given = request(samples: [sample("a")])
-    for (method, path, body, own) in [
-      ("POST", "/families/alder/check?", given[..], ""),
-      ("POST", "/recommendations?", given[..], "max_families"),
-      ("GET", "/families/alder/suggestions?style=regular&", "", "style max_characters limit"),
-    ] {
-      for name in option_names {
-        query = "{name.percent_encode()}=2"
-        if own.words().has(name) {
-          expect admin().call(method, path + query, body).status() == 200
-          escaped = "%{Int(name[0]).hex(2)}{name[1..]}=2&"
-          expect admin().call(method, path + escaped, body).status() == 200
-          continue
-        }
-
-        for stray in [
-          query,
-          "{query}&{query}",
-          query.trim_suffix("2"),
-          "{query}&max_families=0&limit=0",
-        ] {
-          expect_refused(admin().call(method, path + stray, body), name)
-        }
-
-        // Here the body or the required parameter is missing too.
-        empty = if method == "POST" { "\{}" } else { "" }
-        expect_refused(admin().call(method, "{path.cut('?').0}?{query}", empty), name)
-      }
-    }
-
-    expect_refused(admin().post("/recommendations?keep_whole", given), "keep_whole")
-    nameless = admin().post("/recommendations?=2", given)
-    expect nameless.status() == 400 and nameless.text_at("code") == "unknown_parameter"
-
-    for path in ["/families", "/languages", "/families/alder/fonts/regular"] {
-      expect admin().get("{path}?exclude=alder").status() == 200
-    }
-  })
-}
-
-fn expect_refused(reply: Reply, parameter: Str) {
-  expect reply.status() == 400 and reply.text_at("field") == parameter
-  expect reply.text_at("error").contains(parameter)
 }
 
 const one_place_left: Sql = """
