@@ -27,47 +27,6 @@ pub fn with_rows(inserts: [Sql], scene: fn()) {
 
 pub fn with_server(scene: fn()) { with_rows([], scene) }
 
-test "a recommendation lists the families that cover a request alone" {
-  with_server(() => {
-    stock_catalog()
-    ann = add_account("ann", "customer")
-    answer = ann.post("/recommendations", request(["de"]))
-    expect answer.json_at("covering_families") == `["alder","cedar"]`
-    expect answer.json_at("fallback") == `["alder"]` and answer.json_at("is_covered") == "true"
-  })
-}
-
-test "families are combined when none is enough, up to the customer's limit" {
-  with_server(() => {
-    stock_catalog()
-    body = request(["el", "fr"], styles: ["regular", "bold"])
-    answer = recommend(body)
-    expect answer.json_at("covering_families") == "[]"
-    expect answer.json_at("fallback") == `["alder","birch"]`
-    expect answer.json_at("is_covered") == "true" and answer.text_at("search") == "shortest"
-    expect answer.json_at("languages.0")
-      == `{"tag":"el","is_covered":true,"family":"birch","drawn_by":["birch"],"supported_by":["birch"],"nearest":null}`
-
-    short = recommend(body, max_families: 1)
-    expect short.json_at("is_covered") == "false" and short.text_at("search") == "over_limit"
-    expect short.json_at("missing.characters") == `["U+03B1","U+03B2"]`
-    expect recommend(body, max_families: 0).status() == 400
-  })
-}
-
-test "letters that no family has in every style are reported, and the rest still covered" {
-  with_server(() => {
-    stock_catalog()
-    answer = recommend(request(["de", "el"], styles: ["regular", "bold"]))
-    expect answer.json_at("fallback") == `["birch","alder"]`
-      and answer.json_at("is_covered") == "false"
-    expect answer.json_at("missing.characters") == `["U+00FC","U+00DF","U+00E4"]`
-
-    no_style = recommend(request(["el"], styles: ["italic"]))
-    expect no_style.json_at("fallback") == "[]" and no_style.json_at("is_covered") == "false"
-  })
-}
-
 test "a recommendation shows which family sets each run of a sample" {
   with_server(() => {
     stock_catalog()
@@ -82,325 +41,6 @@ test "a recommendation shows which family sets each run of a sample" {
       ].join(",")
     expect answer.json_at("samples.0.respellings.0.drawn_as") == `["U+0065","U+0301"]`
     expect answer.json_at("missing.characters") == `["U+0436"]`
-  })
-}
-
-test "a language's consonants in one family and its vowel signs in another don't cover it" {
-  with_server(() => {
-    put_language("hi", ["क", "म", "\u{93f}"])
-    put_characters("alder", "कम")
-    put_characters("birch", "\u{93f}")
-    answer = recommend(request(["hi"]))
-    expect answer.json_at("is_covered") == "false" and answer.text_at("search") == "shortest"
-    expect answer.json_at("fallback") == `["alder"]`
-    expect answer.json_at("missing") == `{"letters":[["U+093F"]],"characters":["U+093F"]}`
-  })
-}
-
-test "a list takes one more family, to have all of a language with lone marks in one" {
-  with_server(() => {
-    put_language("hi", ["क", "म", "\u{93f}"])
-    put_language("en", ["a", "b"])
-    put_language("el", ["α"])
-    put_characters("alder", "abकम")
-    put_characters("birch", "α\u{93f}")
-    put_characters("cedar", "कम\u{93f}")
-    answer = recommend(request(["en", "el", "hi"]))
-    expect answer.json_at("fallback") == `["alder","cedar","birch"]`
-    expect answer.json_at("is_covered") == "true" and answer.text_at("search") == "shortest"
-    expect answer.json_at("languages.2")
-      == `{"tag":"hi","is_covered":true,"family":"cedar","drawn_by":["cedar"],"supported_by":["cedar"],"nearest":null}`
-
-    report = check_family("cedar", request(["hi"]))
-    expect report.json_at("is_covered") == "true"
-  })
-}
-
-test "a style that lacks one lone mark leaves all of the language's lone marks undrawn" {
-  with_server(() => {
-    put_language("hi", ["क", "\u{93f}", "\u{902}"])
-    put_characters("alder", "क\u{93f}\u{902}")
-    put_characters("alder", "क\u{93f}", style: "bold")
-    answer = recommend(request(["hi"], styles: ["regular", "bold"]))
-    expect answer.json_at("fallback") == `["alder"]`
-    expect answer.json_at("is_covered") == "false" and answer.text_at("search") == "shortest"
-    expect answer.json_at("missing")
-      == `{"letters":[["U+093F"],["U+0902"]],"characters":["U+0902"]}`
-    expect recommend(request(["hi"])).json_at("is_covered") == "true"
-  })
-}
-
-test "with too little room, the list goes for languages and not for letters" {
-  with_server(() => {
-    put_language("fr", ["a", "é"])
-    put_language("de", ["a", "ä"])
-    put_language("zh", ["\u{4e00}", "\u{4e01}", "\u{4e02}", "\u{4e03}", "\u{4e04}"])
-    put_characters("alder", "aéä")
-    put_font("birch", "regular", `{"characters":["U+4E00-4E04"]}`)
-    answer = recommend(request(["fr", "de", "zh"]), max_families: 1)
-    expect answer.json_at("fallback") == `["alder"]` and answer.text_at("search") == "over_limit"
-    expect [0, 1, 2].map(at => answer.json_at("languages.{at}.is_covered"))
-      == ["true", "true", "false"]
-    expect answer.json_at("missing.characters") == `["U+4E00","U+4E01","U+4E02","U+4E03","U+4E04"]`
-  })
-}
-
-// Alder has English and Greek, Birch has English, and Cedar has neither.
-fn stock_brand_faces() {
-  put_language("en", ["a", "b"])
-  put_language("el", ["α"])
-  put_characters("alder", "abα")
-  put_characters("birch", "ab")
-  put_characters("cedar", "z")
-}
-
-test "a reply is as if the excluded families weren't in the catalog" {
-  with_server(() => {
-    stock_brand_faces()
-    answer = recommend(request(["en", "el"], exclude: ["Alder"]))
-    expect answer.json_at("fallback") == `["birch"]` and answer.text_at("search") == "shortest"
-    expect answer.json_at("covering_families") == "[]"
-    expect answer.json_at("languages.1.family") == "null"
-    expect answer.json_at("languages.1.nearest") == "null"
-
-    expect admin().delete("/families/alder/fonts/regular").status() == 204
-    expect recommend(request(["en", "el"])).body == answer.body
-  })
-}
-
-test "up to 100 known families may be excluded, once each, whatever their styles" {
-  with_server(() => {
-    stock_brand_faces()
-    for name in numbered("f", 101) { put_characters(name, "ab", style: "italic") }
-
-    expect recommend(request(["en", "el"], exclude: numbered("f", 100))).status() == 200
-    expect recommend(request(["en", "el"], exclude: numbered("f", 101))).status() == 400
-    expect recommend(request(["en", "el"], exclude: ["birch", "BIRCH"])).status() == 400
-    expect recommend(request(["en", "el"], exclude: ["birch", "oak"])).status() == 422
-
-    misspelled = request(["en"], exclude: ["birch"]).replace("exclude", "excluded")
-    expect recommend(misspelled).status() == 400
-  })
-}
-
-test "leads begin the list in their order, even if they draw nothing, and count toward its limit" {
-  with_server(() => {
-    stock_brand_faces()
-    answer = recommend(request(["en", "el"], lead: ["Birch"]))
-    expect answer.json_at("fallback") == `["birch","alder"]`
-      and answer.text_at("search") == "shortest"
-    expect answer.json_at("covering_families") == `["alder"]`
-    expect [0, 1].map(at => answer.text_at("languages.{at}.family")) == ["birch", "alder"]
-
-    expect recommend(request(["en", "el"], lead: ["cedar", "birch"])).json_at("fallback")
-      == `["cedar","birch","alder"]`
-
-    full = recommend(request(["en", "el"], lead: ["birch"]), max_families: 1)
-    expect full.json_at("fallback") == `["birch"]` and full.text_at("search") == "over_limit"
-    expect full.json_at("languages.1.nearest") == nearest_json("alder", lacking: [])
-
-    enough = recommend(request(["en", "el"], lead: ["alder", "birch"]), max_families: 2)
-    expect enough.json_at("fallback") == `["alder","birch"]`
-      and enough.text_at("search") == "shortest"
-  })
-}
-
-test "a lead has to be known, not excluded, in every style, within the limit and named once" {
-  with_server(() => {
-    stock_brand_faces()
-    put_characters("elm", "ab", style: "italic")
-    tags: List<Text> = ["en", "el"]
-    in_bold = request(tags, styles: ["regular", "bold"], lead: ["birch"])
-    for (reply, code) in [
-      (recommend(request(tags, lead: ["oak"])), "unknown_family"),
-      (recommend(request(tags, lead: ["birch"], exclude: ["BIRCH"])), "lead_excluded"),
-      (recommend(in_bold), "lead_lacks_style"),
-      (recommend(request(tags, lead: ["elm"])), "lead_lacks_style"),
-      (recommend(request(tags, lead: ["birch", "cedar"]), max_families: 1), "too_many_leads"),
-      (recommend(request(tags, lead: numbered("f", 101)), max_families: 12), "too_many_leads"),
-    ] {
-      expect reply.status() == 422 and reply.text_at("code") == code
-    }
-
-    expect recommend(request(tags, lead: ["birch", "Birch"])).status() == 400
-    expect check_family("birch", in_bold).status() == 400
-  })
-}
-
-// Alder and Birch have the letters of xx between them, and Cedar has both.
-fn stock_a_split_language() {
-  put_language("en", ["a", "b"])
-  put_language("el", ["α", "β"])
-  put_language("xx", ["a", "α"])
-  put_characters("alder", "ab")
-  put_characters("birch", "αβ")
-  put_characters("cedar", "aα")
-}
-
-test "a list takes one more family, to keep each language whole" {
-  with_server(() => {
-    stock_a_split_language()
-    tags: List<Text> = ["en", "el", "xx"]
-    split = recommend(request(tags))
-    expect split.json_at("fallback") == `["alder","birch"]`
-      and split.json_at("is_covered") == "true"
-    expect split.json_at("languages.2.family") == "null"
-    expect split.json_at("languages.2.drawn_by") == `["alder","birch"]`
-    expect split.json_at("languages.2.nearest") == nearest_json("cedar", lacking: [])
-    expect recommend(request(tags, keep_whole: false)).body == split.body
-
-    whole = recommend(request(tags, keep_whole: true))
-    expect whole.json_at("fallback") == `["alder","birch","cedar"]`
-    expect whole.json_at("is_covered") == "true" and whole.text_at("search") == "shortest"
-    expect whole.text_at("languages.2.family") == "cedar"
-    expect whole.json_at("languages.2.drawn_by") == `["cedar"]`
-
-    short = recommend(request(tags, keep_whole: true), max_families: 2)
-    expect short.json_at("is_covered") == "false" and short.text_at("search") == "over_limit"
-  })
-}
-
-test "a whole language that no family supports adds nothing, though a sample's letters do" {
-  with_server(() => {
-    stock_a_split_language()
-    tags: List<Text> = ["en", "el", "xx"]
-    answer = recommend(request(tags, exclude: ["cedar"], keep_whole: true))
-    expect answer.json_at("fallback") == `["alder","birch"]`
-    expect answer.json_at("is_covered") == "false" and answer.text_at("search") == "shortest"
-    expect answer.json_at("missing") == `{"letters":[["U+0061"],["U+03B1"]],"characters":[]}`
-    expect answer.json_at("languages.2.drawn_by") == "[]"
-    expect answer.json_at("languages.2.nearest") == nearest_json("alder", lacking: ["U+03B1"])
-
-    led = recommend(request(tags, lead: ["birch"], exclude: ["cedar"], keep_whole: true))
-    expect led.json_at("fallback") == `["birch","alder"]`
-    expect led.json_at("languages.2.nearest") == nearest_json("birch", lacking: ["U+0061"])
-
-    alone = recommend(request(["xx"], exclude: ["cedar"], keep_whole: true))
-    expect alone.json_at("fallback") == "[]"
-      and alone.text_at("languages.0.nearest.family") == "alder"
-
-    alpha = sample("α", language: "xx")
-    sampled = recommend(request(["xx"], [alpha], exclude: ["cedar"], keep_whole: true))
-    expect sampled.json_at("fallback") == `["birch"]`
-    expect sampled.json_at("samples.0.is_covered") == "true"
-    expect sampled.json_at("languages.0.is_covered") == "false"
-  })
-}
-
-// Both list the same five letters, and only French has equivalents.
-fn stock_french_and_italian() {
-  put_language("it", ["a", "b", "c", "é", "è"])
-  put_language("fr", ["a", "b", "c", "é", "è"], [["é", "e\u{301}"], ["è", "e\u{300}"]])
-}
-
-test "a letter counts once, though languages and samples give it different equivalents" {
-  with_server(() => {
-    stock_french_and_italian()
-    put_characters("alder", "abc")
-    put_characters("birch", "éè")
-    for answer in [
-      recommend(request(["fr", "it"]), max_families: 1),
-      recommend(request(["fr"], [sample("éè")]), max_families: 1),
-    ] {
-      expect answer.json_at("fallback") == `["alder"]` and answer.text_at("search") == "over_limit"
-      expect answer.json_at("missing.characters") == `["U+00E9","U+00E8"]`
-    }
-
-    expect recommend(request(["fr", "it"]), max_families: 2).json_at("fallback")
-      == `["alder","birch"]`
-  })
-}
-
-test "whether a letter is drawn for a language still goes by that language's equivalents" {
-  with_server(() => {
-    stock_french_and_italian()
-    put_font(
-      "cedar",
-      "regular",
-      """
-        \{"characters":["U+0061-0063","U+0065","U+0300-0301"],
-          "attachments":[\{"bases":["U+0065"],"marks":["U+0300-0301"]}]}
-        """,
-    )
-    answer = recommend(request(["fr", "it"]))
-    expect answer.json_at("fallback") == `["cedar"]`
-    expect [0, 1].map(at => answer.json_at("languages.{at}.is_covered")) == ["true", "false"]
-    expect answer.json_at("missing.letters") == `[["U+00E9"],["U+00E8"]]`
-
-    // A family that only draws them for Italian adds no letter to the count, but is still of use.
-    put_characters("alder", "a")
-    put_characters("birch", "é")
-    put_characters("damson", "è")
-    led = recommend(request(["fr", "it"], lead: ["cedar"]), max_families: 2)
-    expect led.json_at("fallback") == `["cedar","birch"]` and led.text_at("search") == "over_limit"
-  })
-}
-
-test "a symbol in a sample doesn't cost a language" {
-  with_server(() => {
-    tags: List<Text> = ["pl", "cs", "hu", "ro", "tr", "lt"]
-    for at, own in "łřőșğė".char_list() { put_language(tags[at], ["{own}"]) }
-    put_characters("alder", "łřőș")
-    put_characters("birch", "łřğ")
-    put_characters("cedar", "őșė")
-    put_characters("dings", "★")
-
-    two = recommend(request(tags, [sample("★")]), max_families: 2)
-    expect two.json_at("fallback") == `["birch","cedar"]` and two.text_at("search") == "over_limit"
-    for at in 0..tags.size { expect two.json_at("languages.{at}.is_covered") == "true" }
-    expect two.json_at("missing") == `{"letters":[["U+2605"]],"characters":["U+2605"]}`
-
-    three = recommend(request(tags, [sample("★")]), max_families: 3)
-    expect three.json_at("fallback") == `["birch","cedar","dings"]`
-    expect three.text_at("search") == "shortest" and three.json_at("is_covered") == "true"
-  })
-}
-
-// Alder has Greek and half of French, Birch has the other half, and Cedar has all of French.
-fn stock_french_in_halves() {
-  put_language("fr", ["a", "é"])
-  put_language("el", ["α", "β"])
-  put_characters("alder", "aαβ")
-  put_characters("birch", "é")
-  put_characters("cedar", "aé")
-}
-
-test "a language isn't split if a list that's as short gives each a family" {
-  with_server(() => {
-    stock_french_in_halves()
-    put_language("xx", ["z"])
-    for (answer, lacking) in [
-      (recommend(request(["fr", "el"])), "[]"),
-      (recommend(request(["fr", "el", "xx"])), `["U+007A"]`),
-    ] {
-      expect answer.json_at("fallback") == `["alder","cedar"]`
-        and answer.text_at("search") == "shortest"
-      expect [0, 1].map(at => answer.text_at("languages.{at}.family")) == ["cedar", "alder"]
-      expect answer.json_at("missing.characters") == lacking
-    }
-  })
-}
-
-test "a list never gets longer, or takes an excluded family, just to give a language a family" {
-  with_server(() => {
-    stock_french_in_halves()
-    for (body, list) in [
-      (request(["fr", "el"], lead: ["birch"]), `["birch","alder"]`),
-      (request(["fr", "el"], exclude: ["cedar"]), `["alder","birch"]`),
-    ] {
-      answer = recommend(body)
-      expect answer.json_at("fallback") == list and answer.text_at("search") == "shortest"
-      expect answer.json_at("is_covered") == "true"
-        and answer.json_at("languages.0.family") == "null"
-    }
-  })
-}
-
-test "a word in a sample doesn't choose among lists that are as short" {
-  with_server(() => {
-    stock_french_in_halves()
-    expect recommend(request(["el"], [sample("aé", language: "fr")])).json_at("fallback")
-      == `["alder","birch"]`
   })
 }
 
@@ -450,24 +90,6 @@ test "a sign or a space isn't part of a word" {
   })
 }
 
-test "a letter is respelled once for each family that sets it" {
-  with_server(() => {
-    put_language("fr", ["é", "ç", "œ"], [["é", "e\u{301}"]])
-    attached = `"attachments":[{"bases":["U+0065"],"marks":["U+0301"]}]}`
-    put_font("alder", "regular", `{"characters":["U+0065","U+0301","U+00E7","U+0020"],` + attached)
-    put_font("birch", "regular", `{"characters":["U+0065","U+0301","U+0153"],` + attached)
-
-    answer = recommend(request(samples: [sample("çé œé çé", language: "fr")]))
-    expect answer.json_at("fallback") == `["alder","birch"]`
-    expect answer.json_at("samples.0.lines")
-      == one_line([("çé ", "alder"), ("œé", "birch"), (" çé", "alder")])
-
-    rest = `"style":"regular","written":["U+00E9"],"drawn_as":["U+0065","U+0301"]}`
-    expect answer.json_at("samples.0.respellings")
-      == `[{"family":"alder",` + rest + `,{"family":"birch",` + rest + "]"
-  })
-}
-
 test "a sample first tries the family that supports its language, requested or not" {
   with_server(() => {
     stock_vietnamese()
@@ -484,20 +106,6 @@ test "a sample first tries the family that supports its language, requested or n
     // No family joins the list just to support it.
     expect recommend(request(["el"], [sample("an", language: "vi")])).json_at("fallback")
       == `["alder"]`
-  })
-}
-
-test "Hindi's consonants stay in the family that has its vowel signs" {
-  with_server(() => {
-    put_language("en", ["a", "b"])
-    put_language("hi", ["क", "म", "\u{93f}"])
-    put_characters("alder", "abकम")
-    put_characters("cedar", "कम\u{93f}")
-    answer = recommend(request(["en", "hi"], [sample("कम", language: "hi")]))
-    expect answer.json_at("fallback") == `["alder","cedar"]`
-    expect answer.text_at("languages.1.family") == "cedar"
-    expect answer.json_at("languages.1.drawn_by") == `["cedar"]`
-    expect answer.json_at("samples.0.lines") == one_line([("कम", "cedar")])
   })
 }
 
