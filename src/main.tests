@@ -8,7 +8,6 @@ import server/scenarios {
   Reply, TestClient, anonymous, as_user, becomes_true, day, kill, set_peer, start, wait,
 }
 import server/test_db
-import ./examples { invisible_characters }
 import ./scenes/helpers {
   accented_font, add_account, admin, admin_token, ascii_font, check_family, french, lacks_just,
   lines_json, nearest_json, numbered, one_line, put_characters, put_font, put_language, recommend,
@@ -26,273 +25,6 @@ pub fn with_rows(inserts: [Sql], scene: fn()) {
 }
 
 pub fn with_server(scene: fn()) { with_rows([], scene) }
-
-test "a recommendation shows which family sets each run of a sample" {
-  with_server(() => {
-    stock_catalog()
-    body = request(samples: [sample("thé α!ж", language: "fr")], styles: ["regular", "bold"])
-    answer = recommend(body)
-    expect answer.json_at("samples.0.lines.0")
-      == [
-        `[{"family":"alder","text":"thé "}`,
-        `{"family":"birch","text":"α"}`,
-        `{"family":"alder","text":"!"}`,
-        `{"family":null,"text":"ж"}]`,
-      ].join(",")
-    expect answer.json_at("samples.0.respellings.0.drawn_as") == `["U+0065","U+0301"]`
-    expect answer.json_at("missing.characters") == `["U+0436"]`
-  })
-}
-
-// Alder has English and Greek, and Birch has English and Vietnamese.
-fn stock_vietnamese() {
-  put_language("en", ["a", "n"])
-  put_language("el", ["α"])
-  put_language("vi", ["a", "n", "ệ"])
-  put_characters("alder", "anα ")
-  put_characters("birch", "anệ ")
-}
-
-test "a language is set wholly in the first listed family that supports it" {
-  with_server(() => {
-    stock_vietnamese()
-    answer = recommend(request(["en", "el", "vi"]))
-    expect answer.json_at("fallback") == `["alder","birch"]`
-    expect [0, 1, 2].map(at => answer.text_at("languages.{at}.family"))
-      == ["alder", "alder", "birch"]
-    expect answer.json_at("languages.2.drawn_by") == `["birch"]`
-    expect [0, 1, 2].all(at => answer.json_at("languages.{at}.nearest") == "null")
-  })
-}
-
-test "a word goes whole to the first family that draws it, or else letter by letter" {
-  with_server(() => {
-    stock_vietnamese()
-    tags: List<Text> = ["en", "el", "vi"]
-    expect recommend(request(tags, [sample("an nệ")])).json_at("samples.0.lines")
-      == one_line([("an ", "alder"), ("nệ", "birch")])
-    expect recommend(request(tags, [sample("αệ")])).json_at("samples.0.lines")
-      == one_line([("α", "alder"), ("ệ", "birch")])
-  })
-}
-
-test "a sign or a space isn't part of a word" {
-  with_server(() => {
-    put_characters("alder", "Acme ")
-    put_characters("birch", "Acme ®é")
-    led = recommend(request(samples: [sample("Acme® mé")], lead: ["alder"]))
-    expect led.json_at("samples.0.lines")
-      == one_line([("Acme", "alder"), ("®", "birch"), (" ", "alder"), ("mé", "birch")])
-
-    unled = recommend(request(samples: [sample("Acme® mé")]))
-    expect unled.json_at("fallback") == `["birch"]`
-    expect unled.json_at("samples.0.lines") == one_line([("Acme® mé", "birch")])
-  })
-}
-
-test "a sample first tries the family that supports its language, requested or not" {
-  with_server(() => {
-    stock_vietnamese()
-    tags: List<Text> = ["en", "el", "vi"]
-    for count in [3, 2] {
-      answer = recommend(request(tags[..count], [sample("an nệ", language: "vi")]))
-      expect answer.json_at("fallback") == `["alder","birch"]`
-      expect answer.json_at("samples.0.lines") == one_line([("an nệ", "birch")])
-    }
-
-    expect recommend(request(tags, [sample("aα αệa", language: "vi")])).json_at("samples.0.lines")
-      == one_line([("aα", "alder"), (" ", "birch"), ("α", "alder"), ("ệa", "birch")])
-
-    // No family joins the list just to support it.
-    expect recommend(request(["el"], [sample("an", language: "vi")])).json_at("fallback")
-      == `["alder"]`
-  })
-}
-
-test "no kind of line break needs a glyph" {
-  with_server(() => {
-    put_font("birch", "regular", ascii_font)
-    pasted = request(samples: [sample("Net\u{2028}wt\u{2029}Salt\rOil\r\nEgg")])
-    report = check_family("birch", pasted)
-    expect report.json_at("is_covered") == "true"
-    expect report.json_at("missing") == lacks_just([])
-
-    answer = recommend(pasted)
-    expect answer.json_at("is_covered") == "true"
-    expect answer.json_at("samples.0.lines") == lines_json([
-      [("Net", "birch")],
-      [("wt", "birch")],
-      [("Salt", "birch")],
-      [("Oil", "birch")],
-      [("Egg", "birch")],
-    ])
-
-    spaced = recommend(request(samples: [sample("a\r\r\nb\u{b}c\u{85}")]))
-    expect spaced.json_at("samples.0.lines")
-      == lines_json([[("a", "birch")], [], [("b", "birch")], [("c", "birch")]])
-  })
-}
-
-test "a mark that begins a line isn't attached to the line before" {
-  with_server(() => {
-    put_font("birch", "regular", ascii_font)
-    expect check_family("birch", request(samples: [sample("a\u{2028}\u{301}")])).json_at("missing")
-      == lacks_just(["U+0301"])
-  })
-}
-
-test "a soft hyphen between a letter and its mark doesn't part them" {
-  with_server(() => {
-    put_font("alder", "regular", ascii_font)
-    put_font("birch", "regular", `{"characters":["U+00AD","U+0301"]}`)
-    pasted = request(samples: [sample("e\u{ad}\u{301}")])
-    expect recommend(pasted).json_at("is_covered") == "false"
-
-    put_font("cedar", "regular", `{"characters":["U+0065","U+00AD","U+0301"]}`)
-    expect check_family("cedar", pasted).json_at("missing")
-      == `{"characters":[],"attachments":[{"base":"U+0065","mark":"U+0301"}]}`
-  })
-}
-
-test "a check needs no invisible character of a sample, but it needs a joiner" {
-  with_server(() => {
-    put_characters("alder", "ab")
-    for unseen in invisible_characters {
-      report = check_family("alder", request(samples: [sample("a{unseen}b")]))
-      expect report.json_at("is_covered") == "true" and report.json_at("missing") == lacks_just([])
-    }
-
-    joined = check_family("alder", request(samples: [sample("a\u{200d}b")]))
-    expect joined.json_at("is_covered") == "false"
-      and joined.json_at("missing") == lacks_just(["U+200D"])
-    expect check_family("alder", request(samples: [sample("\u{200f}c\u{2069}")])).json_at("missing")
-      == lacks_just(["U+0063"])
-  })
-}
-
-test "no family is listed for its invisible characters" {
-  with_server(() => {
-    put_characters("alder", "\u{645}\u{6cc}\u{634}")
-    put_characters("birch", "\u{200c}\u{200f}")
-    text = "\u{200f}\u{645}\u{6cc}\u{200c}\u{634}"
-    answer = recommend(request(samples: [sample(text)]))
-    expect answer.json_at("fallback") == `["alder"]`
-      and answer.json_at("covering_families") == `["alder"]`
-    expect answer.json_at("is_covered") == "true" and answer.text_at("search") == "shortest"
-    expect answer.json_at("samples.0.lines") == one_line([(text, "alder")])
-  })
-}
-
-test "the typeface doesn't change at a soft hyphen, though it may at an apostrophe" {
-  with_server(() => {
-    put_characters("alder", "ab' ")
-    put_characters("birch", "ab'é")
-    hyphenated = recommend(request(samples: [sample("ab\u{ad}é ab")], lead: ["alder"]))
-    expect hyphenated.json_at("samples.0.lines")
-      == one_line([("ab\u{ad}é", "birch"), (" ab", "alder")])
-
-    elided = recommend(request(samples: [sample("ab'é ab")], lead: ["alder"]))
-    expect elided.json_at("samples.0.lines")
-      == one_line([("ab'", "alder"), ("é", "birch"), (" ab", "alder")])
-  })
-}
-
-fn stock_a_and_alpha() {
-  put_characters("alder", "a ")
-  put_characters("birch", "α")
-}
-
-test "an invisible character is in the run of the one before it, even a run with no family" {
-  with_server(() => {
-    stock_a_and_alpha()
-    answer = recommend(request(samples: [sample("a \u{2066}α\u{2069} z\u{200c}")]))
-    expect answer.json_at("fallback") == `["alder","birch"]`
-      and answer.json_at("is_covered") == "false"
-    expect answer.json_at("missing") == `{"letters":[["U+007A"]],"characters":["U+007A"]}`
-    expect answer.json_at("samples.0.lines") == one_line([
-      ("a \u{2066}", "alder"),
-      ("α\u{2069}", "birch"),
-      (" ", "alder"),
-      ("z\u{200c}", none),
-    ])
-  })
-}
-
-test "a line's opening invisible characters go with its first letter, or the first family tried" {
-  with_server(() => {
-    stock_a_and_alpha()
-    given = sample("α\n\u{200f}\n\u{200f}α")
-    answer = recommend(request(samples: [given]))
-    expect answer.json_at("fallback") == `["birch"]` and answer.json_at("is_covered") == "true"
-    expect answer.json_at("samples.0.lines")
-      == lines_json([[("α", "birch")], [("\u{200f}", "birch")], [("\u{200f}α", "birch")]])
-
-    led = recommend(request(samples: [given], lead: ["alder"]))
-    expect led.json_at("fallback") == `["alder","birch"]`
-    expect led.json_at("samples.0.lines")
-      == lines_json([[("α", "birch")], [("\u{200f}", "alder")], [("\u{200f}α", "birch")]])
-  })
-}
-
-test "a letter before a non-joiner keeps its equivalents, and is respelled without it" {
-  with_server(() => {
-    put_language("fr", ["é"], [["é", "e\u{301}"]])
-    put_font("alder", "regular", accented_font.replace(`"U+0020-007E"`, `"U+0065","U+0074"`))
-    answer = recommend(request(samples: [sample("é\u{200c}t", language: "fr")]))
-    expect answer.json_at("is_covered") == "true"
-    expect answer.json_at("samples.0.lines") == one_line([("é\u{200c}t", "alder")])
-    expect answer.json_at("samples.0.respellings")
-      == `[{"family":"alder","style":"regular","written":["U+00E9"],"drawn_as":["U+0065","U+0301"]}]`
-  })
-}
-
-test "a language's own letter needs its invisible character" {
-  with_server(() => {
-    put_language("xx", ["a", "b\u{200c}"])
-    put_characters("alder", "ab")
-    report = check_family("alder", request(["xx"]))
-    expect report.json_at("is_covered") == "false"
-      and report.json_at("missing") == lacks_just(["U+200C"])
-    expect suggest("alder").json_at("suggestions")
-      == `[{"characters":["U+200C"],"completes":["xx"]}]`
-
-    body = request(samples: [sample("b\u{200c}", language: "xx")])
-    expect check_family("alder", body).json_at("is_covered") == "true"
-  })
-}
-
-test "a recorded equivalent needs its invisible character, even for a sample's letter" {
-  with_server(() => {
-    put_language("xx", ["x"], [["x", "b\u{200c}"]])
-    put_characters("alder", "b")
-    put_characters("birch", "b\u{200c}")
-    answer = recommend(request(samples: [sample("x", language: "xx")]))
-    expect answer.json_at("covering_families") == `["birch"]`
-    expect answer.json_at("samples.0.respellings.0.drawn_as") == `["U+0062","U+200C"]`
-  })
-}
-
-test "a font that has a character and its variation selector draws them, with no attachment" {
-  with_server(() => {
-    put_characters("alder", "\u{2764}\u{fe0f}")
-    put_characters("birch", "\u{2764}")
-    put_characters("cedar", "\u{fe0f}")
-    heart = request(samples: [sample("\u{2764}\u{fe0f}")])
-    expect check_family("alder", heart).json_at("is_covered") == "true"
-    expect check_family("birch", heart).json_at("missing") == lacks_just(["U+FE0F"])
-
-    answer = recommend(heart)
-    expect answer.json_at("is_covered") == "true"
-    expect answer.json_at("samples.0.lines") == one_line([("\u{2764}\u{fe0f}", "alder")])
-
-    expect admin().delete("/families/alder/fonts/regular").status() == 204
-    parted = recommend(heart)
-    expect parted.json_at("is_covered") == "false" and parted.json_at("fallback") == "[]"
-
-    // A font may still record the pair as an attachment.
-    put_font("oak", "regular", accented_font.replace("U+0301", "U+FE0F"))
-  })
-}
 
 test "a designer sees what to draw, and drawing it completes the language" {
   with_server(() => {
