@@ -1,7 +1,10 @@
 // Where a language's equivalent spellings apply, and how they're reported.
 import server/scenarios
 import ../main { with_server }
-import ./helpers { one_line, put_characters, put_font, put_language, recommend, request, sample }
+import ./helpers {
+  check_family, lacks_just, one_line, put_characters, put_font, put_language, recommend, request,
+  sample,
+}
 
 with scenarios
 
@@ -69,5 +72,49 @@ test "a letter is respelled once for each family that sets it" {
     rest = `"style":"regular","written":["U+00E9"],"drawn_as":["U+0065","U+0301"]}`
     expect answer.json_at("samples.0.respellings")
       == `[{"family":"alder",` + rest + `,{"family":"birch",` + rest + "]"
+  })
+}
+
+test "one language's equivalent doesn't reach a sample in another" {
+  with_server(() => {
+    put_language("ro", ["\u{219}"], [["\u{219}", "\u{15f}"]])
+    put_language("tr", ["\u{15f}"])
+    put_characters("alder", "\u{219}")
+    given = [sample("\u{15f}", language: "ro"), sample("\u{15f}", language: "tr")]
+    answer = recommend(request(samples: given))
+    expect answer.json_at("fallback") == `["alder"]`
+    expect answer.json_at("missing.characters") == `["U+015F"]`
+
+    expect answer.json_at("samples.0.is_covered") == "true"
+    expect answer.int_at("samples.0.respellings.size") == 1
+    expect answer.json_at("samples.0.respellings.0.drawn_as") == `["U+0219"]`
+
+    expect answer.json_at("samples.1.is_covered") == "false"
+    expect answer.json_at("samples.1.respellings") == "[]"
+    expect answer.json_at("samples.1.lines") == one_line([("\u{15f}", none)])
+  })
+}
+
+test "an equivalent respells only a whole letter, so a digraph needs its own" {
+  with_server(() => {
+    put_font(
+      "alder",
+      "regular",
+      """
+        \{"characters":["U+0064","U+007A","U+030C"],
+          "attachments":[\{"bases":["U+007A"],"marks":["U+030C"]}]}
+        """,
+    )
+    body = request(samples: [sample("dž", language: "hr")])
+    put_language("hr", ["d", "ž"], [["ž", "z\u{30c}"]])
+    expect check_family("alder", body).json_at("is_covered") == "true"
+
+    put_language("hr", ["d", "ž", "dž"], [["ž", "z\u{30c}"]])
+    report = check_family("alder", body)
+    expect report.json_at("is_covered") == "false"
+    expect report.json_at("missing") == lacks_just(["U+017E"])
+
+    put_language("hr", ["d", "ž", "dž"], [["ž", "z\u{30c}"], ["dž", "dz\u{30c}"]])
+    expect check_family("alder", body).json_at("is_covered") == "true"
   })
 }

@@ -82,3 +82,23 @@ test "a symbol in a sample doesn't cost a language" {
     expect three.text_at("search") == "shortest" and three.json_at("is_covered") == "true"
   })
 }
+
+test "a best effort covers the most languages that it can, with or without a lead" {
+  with_server(() => {
+    tags: List<Text> = ["pl", "cs", "hu", "ro", "tr", "lt", "is"]
+    for at, own in "łřőșğėþ".char_list() { put_language(tags[at], ["{own}"]) }
+    put_characters("alder", "łřőș")
+    put_characters("birch", "łřğ")
+    put_characters("cedar", "őșė")
+    put_characters("damson", "þ")
+
+    answer = recommend(request(tags), max_families: 2)
+    expect answer.json_at("fallback") == `["birch","cedar"]`
+    expect answer.text_at("search") == "over_limit"
+    expect answer.json_at("missing.characters") == `["U+00FE"]`
+
+    led = recommend(request(tags, lead: ["damson"]), max_families: 2)
+    expect led.json_at("fallback") == `["damson","alder"]` and led.text_at("search") == "over_limit"
+    expect led.json_at("missing.characters") == `["U+011F","U+0117"]`
+  })
+}

@@ -1,7 +1,7 @@
 // Which query parameters each question takes.
 import server/scenarios { Reply, anonymous }
 import ../main { with_server }
-import ./helpers { add_account, admin, put_characters, request, sample }
+import ./helpers { add_account, admin, put_characters, put_language, recommend, request, sample }
 
 with scenarios
 
@@ -79,6 +79,24 @@ test "each question takes just its own parameters, and names a stray one whateve
 
     for path in ["/families", "/languages", "/families/alder/fonts/regular"] {
       expect admin().get("{path}?exclude=alder").status() == 200
+    }
+  })
+}
+
+test "a parameter that's out of range or given twice is refused, and the error names it" {
+  with_server(() => {
+    put_characters("alder", "a")
+    put_language("de", ["a", "ä", "ö"])
+    put_language("en", ["a"])
+    expect recommend(request(["en"]), max_families: 12).status() == 200
+    for query in ["max_families=13", "max_families=1&max_families=3"] {
+      expect_refused(admin().post("/recommendations?{query}", request(["en"])), "max_families")
+    }
+
+    for parameter in ["max_characters", "limit"] {
+      path = "/families/alder/suggestions?style=regular&{parameter}"
+      expect admin().get("{path}=100").status() == 200
+      for value in [0, 101] { expect_refused(admin().get("{path}={value}"), parameter) }
     }
   })
 }

@@ -2,8 +2,8 @@
 import server/scenarios
 import ../main { with_server }
 import ./helpers {
-  accented_font, add_account, admin, ascii_font, check_family, put_font, put_language, request,
-  stock_catalog, suggest,
+  accented_font, add_account, admin, ascii_font, check_family, put_characters, put_font,
+  put_language, request, stock_catalog, suggest,
 }
 
 with scenarios
@@ -128,5 +128,23 @@ test "a character first appears in the equivalents of a letter that's already dr
     put_font("birch", "regular", ascii_font)
     expect suggest("birch").json_at("suggestions")
       == `[{"characters":["U+025B","U+0256","U+014B"],"completes":["xx"]}]`
+  })
+}
+
+test "a style that the family lacks needs every character, even one that its other styles have" {
+  with_server(() => {
+    put_characters("alder", "a")
+    put_language("de", ["a", "ä", "ö"])
+    put_language("en", ["a"])
+    advice = suggest("ALDER", ["Regular", "Bold"])
+    expect advice.text_at("family") == "alder" and advice.json_at("missing_styles") == `["bold"]`
+    expect advice.json_at("supported") == "[]" and advice.int_at("unsupported.size") == 2
+    expect [0, 1].map(at => advice.text_at("unsupported.{at}.tag")) == ["en", "de"]
+    expect advice.json_at("suggestions")
+      == [
+        `[{"characters":["U+0061","U+00E4","U+00F6"],"completes":["de","en"]}`,
+        `{"characters":["U+0061"],"completes":["en"]}]`,
+      ].join(",")
+    expect advice.text_at("search") == "best"
   })
 }

@@ -90,6 +90,23 @@ test "a language isn't split if a list that's as short gives each a family" {
   })
 }
 
+test "a list only changes to give languages a family if it can give one to each that's supported" {
+  with_server(() => {
+    stock_french_in_halves()
+    put_language("xx", ["é", "α"])
+    body = request(["fr", "el", "xx"])
+    expect recommend(body).json_at("fallback") == `["alder","cedar"]`
+
+    put_characters("damson", "éα")
+    answer = recommend(body)
+    expect answer.json_at("fallback") == `["alder","birch"]`
+    expect answer.text_at("search") == "shortest" and answer.json_at("is_covered") == "true"
+    expect [0, 1, 2].map(at => answer.json_at("languages.{at}.family"))
+      == ["null", `"alder"`, "null"]
+    expect [0, 2].map(at => answer.text_at("languages.{at}.nearest.family")) == ["cedar", "damson"]
+  })
+}
+
 test "a list never gets longer, or takes an excluded family, just to give a language a family" {
   with_server(() => {
     stock_french_in_halves()
