@@ -5,7 +5,7 @@ A letter is a tuple of its spellings, with the written one first. A font is a se
 (base, mark) pairs, and a family maps each of its styles to a font.
 """
 import functools, itertools, random, re, unicodedata
-from service import call, running
+from service import call, delete_font, put_font, put_language, running
 
 STYLES = ["regular", "bold"]
 ALPHABETS = {
@@ -101,12 +101,10 @@ def split(line, tag):
     return letters
 
 
-def upload(family, style, font):
-    body = {
-        "characters": sorted(label(c) for c in font if isinstance(c, str)),
-        "attachments": [{"bases": [label(b)], "marks": [label(m)]} for b, m in sorted(p for p in font if isinstance(p, tuple))],
-    }
-    assert call("PUT", f"/families/{family}/fonts/{style}", body)[0] == 204
+def as_recorded(font):
+    """Returns the font's characters and its attachments, as put_font takes them."""
+    attached = sorted(pair for pair in font if isinstance(pair, tuple))
+    return sorted(label(c) for c in font if isinstance(c, str)), [([label(b)], [label(m)]) for b, m in attached]
 
 
 def faces(family):
@@ -347,18 +345,17 @@ def record_catalog(draw):
         meant_for = draw.sample(list(ALPHABETS), draw.randint(2, 10))
         catalog[name] = {style: random_font(draw, meant_for) for style in STYLES}
         for style, font in catalog[name].items():
-            upload(name, style, font)
+            put_font(name, style, *as_recorded(font))
         if draw.random() < 0.1:
             style = draw.choice(STYLES)
             del catalog[name][style]
-            assert call("DELETE", f"/families/{name}/fonts/{style}")[0] == 204
+            delete_font(name, style)
     return catalog
 
 
 with running():
     for tag, letters in REQUIRED.items():
-        body = {"name": tag, "letters": [letter[0] for letter in letters], "equivalents": [letter for letter in letters if len(letter) > 1]}
-        assert call("PUT", f"/languages/{tag}", body)[0] == 204
+        put_language(tag, [letter[0] for letter in letters], [letter for letter in letters if len(letter) > 1])
 
     for seed in range(60):
         draw = random.Random(seed)

@@ -1,30 +1,23 @@
 #!/usr/bin/env python3
 """Fills the catalog to its quotas, from several clients at once, and asks the largest questions."""
 import os, random
-from concurrent.futures import ThreadPoolExecutor
-from service import ask, call, running
+from service import ask, call, in_parallel, put_font, put_language, running
 
 FONTS = int(os.environ.get("FONTS", 1000))  # The quota of bytes is shared among this many.
 STYLES = ["regular", "bold"]
 HAN = [chr(0x20000 + n) for n in range(30_000)]
 
 
-def put_all(items):
-    with ThreadPoolExecutor(4) as clients:
-        for status, answer in clients.map(lambda item: call("PUT", *item), items):
-            assert status == 204, (status, answer)
-
-
-def scattered_font(family):
-    """Has ASCII and about half of HAN, with no pattern for the search to make use of."""
+def scattered_characters(family):
+    """ASCII and about half of HAN, with no pattern for the search to make use of."""
     ranges = ((64 << 20) // FONTS - 60) // len('"U+20000-20001",')
     ends = sorted(random.Random(family).sample(range(len(HAN)), 2 * ranges))
     pairs = zip(ends[::2], ends[1::2])
-    return {"characters": ["U+0020-007E"] + [f"U+{0x20000 + a:X}-{0x20000 + b - 1:X}" for a, b in pairs]}
+    return ["U+0020-007E"] + [f"U+{0x20000 + a:X}-{0x20000 + b - 1:X}" for a, b in pairs]
 
 
 def fill_fonts():
-    put_all((f"/families/f{n // 2}/fonts/{STYLES[n % 2]}", scattered_font(n // 2)) for n in range(FONTS))
+    in_parallel(lambda n: put_font(f"f{n // 2}", STYLES[n % 2], scattered_characters(n // 2)), range(FONTS))
     largest = {"characters": [f"U+{0x10000 + 2 * n:X}" for n in range(100_000)]}
     for n in range(64):
         status, answer = call("PUT", f"/families/large{n}/fonts/regular", largest)
@@ -36,8 +29,9 @@ def fill_fonts():
 
 def fill_languages():
     draw = random.Random(1)
-    put_all((f"/languages/large{n}", {"name": "Large", "letters": HAN[n * 400:][:20_000]}) for n in range(26))
-    put_all((f"/languages/small{n}", {"name": "Small", "letters": draw.sample(HAN, 30)}) for n in range(1974))
+    small = [draw.sample(HAN, 30) for _ in range(1974)]
+    in_parallel(lambda n: put_language(f"large{n}", HAN[n * 400:][:20_000], name="Large"), range(26))
+    in_parallel(lambda n: put_language(f"small{n}", small[n], name="Small"), range(len(small)))
     assert call("PUT", "/languages/extra", {"name": "Extra", "letters": ["a"]})[0] == 409
 
 
@@ -65,8 +59,7 @@ def ask_the_largest():
     assert call("POST", "/recommendations", too_many)[1]["code"] == "too_many_letters"
 
     twelve = {"styles": STYLES, "languages": tags[-12:]}
-    with ThreadPoolExecutor(3) as clients:
-        answers = list(clients.map(lambda _: ask("twelve languages", "POST", "/recommendations", twelve), range(3)))
+    answers = in_parallel(lambda _: ask("twelve languages", "POST", "/recommendations", twelve), range(3))
     assert all(other == answers[0] for other in answers)
 
     stacked = {"styles": many_styles, "samples": [{"text": "e" + "\u0301" * 32_000}]}

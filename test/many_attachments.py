@@ -1,7 +1,7 @@
 #!/usr/bin/env python3
 """However fonts group their attachments, each question gets the same answer, within the server's time limit."""
 import random
-from service import ask, call, running
+from service import ask, put_font, put_language, running
 
 STYLES = [f"style{n}" for n in range(20)]
 BASES = [*range(0x61, 0x7B), *range(0x100, 0x240), *range(0x400, 0x480)]
@@ -10,13 +10,6 @@ MARKS = list(range(0x300, 0x330))
 
 def labels(codes):
     return [f"U+{code:04X}" for code in codes]
-
-
-def record(groups):
-    attachments = [{"bases": labels(bases), "marks": labels(marks)} for bases, marks in groups]
-    font = {"characters": labels(BASES + MARKS), "attachments": attachments}
-    for style in STYLES:
-        assert call("PUT", f"/families/alder/fonts/{style}", font)[0] == 204
 
 
 def groupings(draw, pairs):
@@ -33,7 +26,7 @@ with running():
     wanted = draw.sample(every_pair, 15_000)
     floating = wanted[-500:]  # They come last, so no question can stop early.
     letters = [chr(base) + chr(mark) for base, mark in wanted]
-    assert call("PUT", "/languages/xx", {"name": "X", "letters": letters})[0] == 204
+    put_language("xx", letters)
 
     request = {"styles": STYLES, "samples": [{"text": "".join(letters)}]}
 
@@ -42,7 +35,10 @@ with running():
     query = "&".join(f"style={style}" for style in STYLES)
     missing = {"characters": [], "attachments": [dict(zip(["base", "mark"], labels(pair))) for pair in floating]}
     for how, groups in groupings(draw, set(every_pair) - set(floating)):
-        record(groups)
+        attachments = [(labels(bases), labels(marks)) for bases, marks in groups]
+        for style in STYLES:
+            put_font("alder", style, labels(BASES + MARKS), attachments)
+
         assert ask(f"check, {how}", "POST", "/families/alder/check", request)["missing"] == missing
 
         answer = ask(f"recommendation, {how}", "POST", "/recommendations", within_limit)

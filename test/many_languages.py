@@ -1,7 +1,7 @@
 #!/usr/bin/env python3
 """However much a full catalog's languages overlap, suggestions come within the server's time limit."""
 import random, string, unicodedata
-from service import ask, call, running
+from service import ask, put_font, put_language, running
 
 QUERY = "max_characters=100&" + "&".join(f"style=style{n}" for n in range(20))
 RARE = [chr(code) for code in range(0xE0, 0x240)]
@@ -14,7 +14,7 @@ def decomposed(letter):
 
 with running():
     draw = random.Random(1)
-    assert call("PUT", "/families/birch/fonts/style0", {"characters": ["U+03B1-03C9"]})[0] == 204
+    put_font("birch", "style0", ["U+03B1-03C9"])
     for overlap, accented, has_equivalents in [
         ("only in a to z", RARE, False),
         ("so that one's letters often complete another", COMMON[:12], False),
@@ -26,7 +26,7 @@ with running():
             letters = list(string.ascii_letters) + own
             equivalents = [[letter, decomposed(letter)] for letter in own if has_equivalents]
             spellings[f"l{n}"] = [{letter, decomposed(letter)} if has_equivalents else {letter} for letter in letters]
-            assert call("PUT", f"/languages/l{n}", {"name": "Latin", "letters": letters, "equivalents": equivalents})[0] == 204
+            put_language(f"l{n}", letters, equivalents)
 
         offered = ask(f"they overlap {overlap}", "GET", f"/families/birch/suggestions?{QUERY}")["suggestions"]
         assert len(offered) == 20

@@ -1,8 +1,7 @@
 #!/usr/bin/env python3
 """However a sample arranges its marks, a recommendation is refused or comes within the server's time limit."""
 import os
-from concurrent.futures import ThreadPoolExecutor
-from service import ask, call, running
+from service import ask, call, in_parallel, put_font, running
 
 FONTS = int(os.environ.get("FONTS", 1000))
 MARKS = [chr(code) for code in range(0x300, 0x370)]
@@ -19,9 +18,8 @@ def arrangements(count):
 
 
 with running():
-    font = {"characters": ["U+0061", "U+4E00-9FFF", "U+0300-036F"], "attachments": [{"bases": ["U+0061", "U+4E00-9FFF"], "marks": ["U+0300-036F"]}]}
-    with ThreadPoolExecutor(4) as clients:
-        assert set(clients.map(lambda n: call("PUT", f"/families/f{n}/fonts/regular", font)[0], range(FONTS))) == {204}
+    bases, marks = ["U+0061", "U+4E00-9FFF"], ["U+0300-036F"]
+    in_parallel(lambda n: put_font(f"f{n}", "regular", bases + marks, [(bases, marks)]), range(FONTS))
 
     request = lambda texts: {"styles": ["regular"], "samples": [{"text": text} for text in texts]}
     for how, texts in arrangements(8_000):

@@ -1,7 +1,7 @@
 #!/usr/bin/env python3
 """With a few hundred alphabets, a Latin-1 family's first suggestion is the best, and is known to be."""
 import string, unicodedata
-from service import ask, call, running
+from service import ask, call, put_font, put_language, running
 
 # The small letters and marks that these languages need beyond Latin-1.
 REAL = dict(entry.split(":") for entry in """
@@ -28,11 +28,10 @@ def best_of_all(lacking, most):
     return count, -size
 
 
-def record(alphabets, has_equivalents):
+def put_alphabets(alphabets, has_equivalents):
     for tag, letters in alphabets.items():
         spellings = [[letter, unicodedata.normalize("NFD", letter)] for letter in letters if has_equivalents]
-        body = {"name": tag, "letters": letters, "equivalents": [pair for pair in spellings if pair[0] != pair[1]]}
-        assert call("PUT", f"/languages/{tag}", body)[0] == 204
+        put_language(tag, letters, [pair for pair in spellings if pair[0] != pair[1]])
 
 
 def first_suggestion(what, most):
@@ -45,17 +44,17 @@ def first_suggestion(what, most):
 
 with running():
     for style in ["regular", "bold"]:
-        assert call("PUT", f"/families/birch/fonts/{style}", {"characters": ["U+0020-00FF"]})[0] == 204
+        put_font("birch", style, ["U+0020-00FF"])
 
     for what, cased, sizes in [("small letters", list, [4, 6]), ("both cases", with_capitals, [8, 10])]:
         # Each is recorded for three regions, so that there are a few hundred.
         alphabets = {f"{tag}-{n}": cased(string.ascii_lowercase + own) for tag, own in REAL.items() for n in range(3)}
-        record(alphabets, has_equivalents=False)
+        put_alphabets(alphabets, has_equivalents=False)
         lacking = [frozenset(c for c in cased(own) if ord(c) > 0xFF) for own in REAL.values()]
         for most in sizes:
             count, size = best_of_all(lacking, most)
             assert first_suggestion(what, most) == (3 * count, size)
 
         plain = first_suggestion(what, 10)
-        record(alphabets, has_equivalents=True)
+        put_alphabets(alphabets, has_equivalents=True)
         assert first_suggestion(f"{what} with equivalents", 10)[0] > plain[0]

@@ -1,5 +1,6 @@
-"""Runs the built server for the scripts in this folder, and calls it as staff."""
+"""Runs the built server for the scripts in this folder, and records its catalog and asks it questions as staff."""
 import contextlib, json, os, subprocess, time, urllib.error, urllib.request
+from concurrent.futures import ThreadPoolExecutor
 
 TOKEN = "the-admin-token-for-scripts"
 
@@ -13,6 +14,35 @@ def call(method, path, body=None):
             return reply.status, json.loads(reply.read() or "null")
     except urllib.error.HTTPError as refusal:
         return refusal.code, json.loads(refusal.read())
+
+
+def change(method, path, body=None):
+    status, answer = call(method, path, body)
+    assert status == 204, (method, path, status, answer)
+
+
+def put_font(family, style, characters, attachments=()):
+    """Each of the attachments is a list of bases and a list of marks."""
+    groups = [{"bases": bases, "marks": marks} for bases, marks in attachments]
+    change("PUT", f"/families/{family}/fonts/{style}", {"characters": characters, "attachments": groups})
+
+
+def delete_font(family, style):
+    change("DELETE", f"/families/{family}/fonts/{style}")
+
+
+def put_language(tag, letters, equivalents=(), name=None):
+    change("PUT", f"/languages/{tag}", {"name": name or tag, "letters": letters, "equivalents": equivalents})
+
+
+def delete_language(tag):
+    change("DELETE", f"/languages/{tag}")
+
+
+def in_parallel(action, items):
+    """Runs the action on each item, from four clients at once, and returns the results in order."""
+    with ThreadPoolExecutor(4) as clients:
+        return list(clients.map(action, items))
 
 
 def ask(what, method, path, body=None):
