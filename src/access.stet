@@ -6,7 +6,7 @@ import json { Json }
 import keys
 import sql { Row }
 import server/auth
-import server/http { MaybeStaff, SignedIn, Staff }
+import server/http { SignedIn, Staff }
 import server/tables
 import server/verbs
 

@@ -1,7 +1,7 @@
 // A language, as its specialist records it.
 import json { Json }
 import ./letters { Letter, Spelling }
-import ./samples { is_line_break }
+import ./lines { is_line_break }
 
 pub const max_spelling_size = 32
 
@@ -10,12 +10,12 @@ pub type Sequence = Text
     not it.has_controls(), "can't have a control character"
 
 type Title = Text where 1 <= it.char_count() <= 100 and not it.has_controls()
-type Alphabet = List<Sequence> where 1 <= it.size <= 20_000
+type RequiredLetters = List<Sequence> where 1 <= it.size <= 20_000
 
 // Any one of these spellings may stand for another.
 type Equivalents = List<Sequence> where 2 <= it.size <= 8
 
-pub data Language { name: Title, letters: Alphabet, equivalents: List<Equivalents> = [] }
+pub data Language { name: Title, letters: RequiredLetters, equivalents: List<Equivalents> = [] }
 pub Language is Json { is_saved = true }
 
 pub table Flaw        | message: Literal {

@@ -1,6 +1,6 @@
 import ./examples { e_acute, letter }
 
-fn language(letters: Alphabet, equivalents: List<Equivalents> = []) -> Language {
+fn language(letters: RequiredLetters, equivalents: List<Equivalents> = []) -> Language {
   Language { name: "Test", letters, equivalents }
 }
 

@@ -5,7 +5,7 @@ pub fn is_mark(character: Char) -> Bool {
   unicode.category(character) is :nonspacing_mark | :spacing_mark | :enclosing_mark
 }
 
-// A mark looks past an invisible character, such as a joiner, to the letter before it.
+// A mark looks past a format character, such as a joiner or a soft hyphen, to the letter before it.
 pub fn is_base(character: Char) -> Bool {
   not is_mark(character) and unicode.category(character) is not :format
 }

@@ -2,7 +2,13 @@
 // pasted among them, which no font needs.
 import ./letters { Letter }
 
-// U+200D isn't one, since it asks the font for a joined form.
+pub spec fn is_line_break(characters: [Char]) -> Bool {
+  characters == ['\r', '\n']
+    or (characters.size == 1
+      and (0x0A <= Int(characters[0]) <= 0x0D or Int(characters[0]) is 0x85 | 0x2028 | 0x2029))
+}
+
+// The joiner, U+200D, doesn't count as invisible, since it asks the font for a joined form.
 pub fn is_invisible(character: Char) -> Bool {
   Int(character) is 0xAD | 0x61C | 0x200B | 0x200C | 0x200E | 0x200F | 0x202A..=0x202E | 0x2060
     | 0x2066..=0x2069 | 0xFEFF

@@ -176,7 +176,7 @@ fn runs_of(list: Fallback, preferred: Int?, line: Line, placed: [Placed]) -> Lis
   }
 
   var runs = List<Run>()
-  first = if placed.first() is some(one) { one.family } else { list.first_tried(preferred, []) }
+  first = opening_family(list, preferred, placed)
   if not line.opening.is_empty() { add_to(edit runs, list, first, line.opening) }
   for at, one in placed {
     invariant as_set(runs)
@@ -189,6 +189,12 @@ fn runs_of(list: Fallback, preferred: Int?, line: Line, placed: [Placed]) -> Lis
   }
 
   runs
+}
+
+// The family for the invisible characters that begin a line, which is that of its first letter. If
+// it has no letters, any family can set it, so asking for none finds the very first that's tried.
+fn opening_family(list: Fallback, preferred: Int?, placed: [Placed]) -> Int? {
+  if placed.first() is some(one) { one.family } else { list.first_tried(preferred, wanted: []) }
 }
 
 fn add_to(edit runs: List<Run>, list: Fallback, position: Int?, characters: [Char]) {

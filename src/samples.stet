@@ -2,19 +2,13 @@
 import unicode
 import ./languages { Speller, max_spelling_size }
 import ./letters { Letter, is_base, is_mark }
-import ./lines { Line, visible, without_invisible }
+import ./lines { Line, is_line_break, visible, without_invisible }
 import ./names { Name }
 
 pub type SampleText = Text
   where not Text.from_chars(without_invisible(it.char_list())).is_blank(), "can't be blank",
     not plain(it).replace("\n", "").has_controls(),
     "can't have a control character, apart from tabs and line breaks"
-
-pub spec fn is_line_break(characters: [Char]) -> Bool {
-  characters == ['\r', '\n']
-    or (characters.size == 1
-      and (0x0A <= Int(characters[0]) <= 0x0D or Int(characters[0]) is 0x85 | 0x2028 | 0x2029))
-}
 
 // A carriage return and the line feed after it are one break.
 spec fn would_merge(front: [Char], back: [Char]) -> Bool {
