@@ -7,6 +7,7 @@ import ./families { Family }
 import ./holdings { is_held }
 import ./jobs { Alphabet, Job }
 import ./letters { Letter }
+import ./numbering { Numbering }
 
 pub type Demands {
   pub readonly letters: List<Letter>,
@@ -23,21 +24,6 @@ spec fn are_numbers(numbers: BitSet, some_of: [Letter], letters: [Letter]) -> Bo
   every at: Int {
     numbers.has(at) == (0 <= at < letters.size and some_of.has(letters[at]))
   }
-}
-
-// The numbers of each alphabet's letters.
-fn numbers_in(alphabets: [Alphabet], letters: [Letter]) -> List<BitSet> {
-  proved require every alphabet in alphabets {
-    every letter in alphabet.letters { letters.has(letter) }
-  }
-
-  proved require every at, letter in letters { letters.find(letter) == at }
-  claim result.size == alphabets.size
-  claim every at, alphabet in alphabets { are_numbers(result[at], alphabet.letters, letters) }
-
-  var numbers = Map<Letter, Size>()
-  for at, letter in letters { numbers[letter] = at }
-  alphabets.map(alphabet => BitSet.of(alphabet.letters.map(letter => numbers[letter])))
 }
 
 fn positions_where(letters: [Letter], passes: pure fn(Letter) -> Bool) -> BitSet {
@@ -75,10 +61,9 @@ pub spec fn Demands.are_of(self, job: Job) -> Bool {
 fn Demands.of(job: Job) -> Demands {
   claim result.are_of(job) and result.letters == without_repeats(job.letters())
 
-  letters = distinct(job.letters())
-  numbers = numbers_in(job.alphabets, letters)
+  Numbering { letters, numbers } = Numbering.among(distinct(job.letters()), job.alphabets)
   languages = List.filled_by(numbers.size, at => Wanted {
-    letters: numbers[at],
+    letters: BitSet.of(numbers[at]),
     needs_one_family: job.alphabets[at].needs_one_family(),
   })
 

@@ -8,20 +8,30 @@ import ./letters { Letter }
 // For each alphabet, `numbers` has the position in `letters` of each of its own.
 pub data Numbering { letters: List<Letter>, numbers: List<List<Size>> }
 
-pub spec fn Numbering.stand_for(self, numbers: [Size], wanted: [Letter]) -> Bool {
+pub spec fn Numbering.point_to(self, numbers: [Size], wanted: [Letter]) -> Bool {
   numbers.size == wanted.size
     and every at, number in numbers { number < @letters.size and @letters[number] == wanted[at] }
 }
 
 pub spec fn Numbering.is_of(self, alphabets: [Alphabet]) -> Bool {
   @numbers.size == alphabets.size
-    and every at, alphabet in alphabets { @stand_for(@numbers[at], alphabet.letters) }
+    and every at, alphabet in alphabets { @point_to(@numbers[at], alphabet.letters) }
 }
 
 pub fn Numbering.of(alphabets: [Alphabet]) -> Numbering {
   claim result.is_of(alphabets)
 
-  letters = distinct(alphabets.flat_map(alphabet => alphabet.letters))
+  Numbering.among(distinct(alphabets.flat_map(alphabet => alphabet.letters)), alphabets)
+}
+
+// `letters` has those of the alphabets, and may have others too.
+pub fn Numbering.among(take letters: List<Letter>, alphabets: [Alphabet]) -> Numbering {
+  proved require every alphabet in alphabets {
+    every letter in alphabet.letters { letters.has(letter) }
+  }
+
+  claim result.is_of(alphabets) and result.letters == old letters
+
   var positions = Map<Letter, Size>()
   for at, letter in letters {
     invariant every key, number in positions { number < letters.size and letters[number] == key }
