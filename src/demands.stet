@@ -1,6 +1,10 @@
-// What a request asks of a fallback list, as numbers for the search. A letter has a number for each
-// list of equivalents that the request gives it, since a family may draw it by one and not another.
-// After those, a language that needs one family has one for being all in one.
+// What a request asks of a fallback list, as numbered demands, so that the searches can work on
+// sets of bits. `Demands.of` hands out the numbers, which are of three kinds, in this order:
+// 1. A letter, with one list of equivalents. It has a number for each list that the request gives
+//    it, since a family may draw it by one and not another. Those are its variants.
+// 2. A language's being whole, which is met by a family that supports it alone.
+// 3. A tally for each letter that has variants, which is met if any of them is. Only `tallied` adds
+//    these, so that a letter can be counted once.
 import bitset { BitSet }
 import ./appearances { distinct, without_repeats }
 import ./families { Family }
@@ -14,11 +18,15 @@ pub type Demands {
   loose: BitSet,  // The letters that a family may draw, whatever else it has.
   pub readonly languages: List<Wanted>,  // In the order of the request.
   pub readonly needs: List<BitSet>,  // What a list has to meet to cover each of them.
-  alike: List<List<Size>>,  // The numbers of each letter that has several.
-  pub readonly variants: BitSet,  // All of those numbers.
+  tallies: List<Tally>,
+  pub readonly variants: BitSet,  // Those of every tally.
+  counted: BitSet,  // One number for each different letter: its tally, or else its own.
 }
 
-pub data Wanted { letters: BitSet, needs_one_family: Bool }
+// A requested language. `whole` is the number for its being all in one family.
+pub data Wanted { letters: BitSet, whole: Size, needs_one_family: Bool }
+
+data Tally { number: Size, variants: List<Size> }
 
 spec fn are_numbers(numbers: BitSet, some_of: [Letter], letters: [Letter]) -> Bool {
   every at: Int {
@@ -54,6 +62,7 @@ pub spec fn Demands.are_of(self, job: Job) -> Bool {
     and @languages.size == job.alphabets.size
     and every at, alphabet in job.alphabets {
       are_numbers(@languages[at].letters, alphabet.letters, @letters)
+        and @languages[at].whole == @letters.size + at
         and @languages[at].needs_one_family == alphabet.needs_one_family()
     }
 }
@@ -64,28 +73,38 @@ fn Demands.of(job: Job) -> Demands {
   Numbering { letters, numbers } = Numbering.among(distinct(job.letters()), job.alphabets)
   languages = List.filled_by(numbers.size, at => Wanted {
     letters: BitSet.of(numbers[at]),
+    whole: letters.size + at,
     needs_one_family: job.alphabets[at].needs_one_family(),
   })
 
   alike = written_alike(letters)
+  tallies = List.filled_by(alike.size, at => Tally {
+    number: letters.size + languages.size + at,
+    variants: alike[at],
+  })
+
+  variants = BitSet.of(alike.flatten())
+  var counted = variants.complement(below: letters.size)
+  for tally in tallies { counted.add(tally.number) }
+
   Demands {
     loose: loose_among(letters, job, languages),
-    needs: needs_of(languages, letters.size),
+    needs: languages.map(language => language.needs()),
     languages,
-    variants: BitSet.of(alike.flatten()),
-    alike,
+    tallies,
+    variants,
+    counted,
     letters,
   }
 }
 
-fn needs_of(languages: [Wanted], letter_count: Size) -> List<BitSet> {
-  List.filled_by(languages.size, at => {
-    var needs = copy languages[at].letters
-    if languages[at].needs_one_family { needs.add(letter_count + at) }
-    needs
-  })
+fn Wanted.needs(self) -> BitSet {
+  var needs = copy @letters
+  if @needs_one_family { needs.add(@whole) }
+  needs
 }
 
+// The variants of each letter that has several.
 fn written_alike(letters: [Letter]) -> List<List<Size>> {
   numbers: List<Size> = List.filled_by(letters.size, at => at)
   numbers.group_by(at => letters[at].written.characters).values().filter(group => group.size > 1)
@@ -162,16 +181,17 @@ pub fn Survey.without_samples(self, catalog: [Family], job: Job) -> Survey {
   Survey { demands, held }
 }
 
-// What a family that holds these letters draws in a recommendation.
+// The demands that a family meets, if it holds these letters. A language's being whole is only
+// among them if it needs one family.
 pub fn Demands.met_by(self, held: BitSet) -> BitSet {
   claim every number: Int { result.has(number) == @is_met(number, held) }
 
   var met = copy held
   met.retain_all(@loose)
-  for at, language in @languages {
+  for language in @languages {
     if language.needs_one_family and held.has_all(language.letters) {
       met.add_all(language.letters)
-      met.add(@letters.size + at)
+      met.add(language.whole)
     }
   }
 
@@ -179,10 +199,10 @@ pub fn Demands.met_by(self, held: BitSet) -> BitSet {
 }
 
 spec fn Demands.is_met(self, number: Int, held: BitSet) -> Bool {
-  (held.has(number) and @loose.has(number)) or any at, language in @languages {
+  (held.has(number) and @loose.has(number)) or any language in @languages {
     language.needs_one_family
       and held.has_all(language.letters)
-      and (language.letters.has(number) or number == @letters.size + at)
+      and (language.letters.has(number) or number == language.whole)
   }
 }
 
@@ -216,14 +236,13 @@ pub proof fn Demands.stand_for(self, job: Job, family: Family, held: BitSet, met
   prove every at, letter in @letters { met.has(at) == draws_somewhere(family, letter, job) }
 }
 
-// Adds the number for being all in one family to each language that the family supports, whether
-// or not it needs that.
+// Adds the `whole` of each language that the family supports, whether or not it needs one family.
 pub fn Demands.with_supported(self, met: BitSet, held: BitSet) -> BitSet {
   claim @adds_supported(result, met, held)
 
   var more = copy met
-  for at, language in @languages {
-    if held.has_all(language.letters) { more.add(@letters.size + at) }
+  for language in @languages {
+    if held.has_all(language.letters) { more.add(language.whole) }
   }
 
   more
@@ -232,8 +251,8 @@ pub fn Demands.with_supported(self, met: BitSet, held: BitSet) -> BitSet {
 pub spec fn Demands.adds_supported(self, more: BitSet, met: BitSet, held: BitSet) -> Bool {
   every number: Int {
     more.has(number)
-      == (met.has(number) or any at, language in @languages {
-        held.has_all(language.letters) and number == @letters.size + at
+      == (met.has(number) or any language in @languages {
+        held.has_all(language.letters) and number == language.whole
       })
   }
 }
@@ -241,22 +260,20 @@ pub spec fn Demands.adds_supported(self, more: BitSet, met: BitSet, held: BitSet
 // How many languages a list covers by meeting these demands.
 pub fn Demands.covered(self, met: BitSet) -> Int { @needs.count(needs => met.has_all(needs)) }
 
-// Adds a last kind of number, which stands for a letter that has several, if any of those is met.
-// That way a union of such sets can be counted quickly, with each letter once.
+// Adds the tally of each letter that has a variant in `met`. A union of such sets is tallied too.
 pub fn Demands.tallied(self, met: BitSet) -> BitSet {
-  var tally = copy met
-  if not met.has_any(@variants) { return tally }
+  var more = copy met
+  if not met.has_any(@variants) { return more }
 
-  for at, numbers in @alike {
-    if numbers.any(number => met.has(number)) { tally.add(@letters.size + @languages.size + at) }
+  for tally in @tallies {
+    if tally.variants.any(variant => met.has(variant)) { more.add(tally.number) }
   }
 
-  tally
+  more
 }
 
 // How many languages a list covers, and how many different letters it draws, by the `tallied`
 // demands that it meets.
-pub fn Demands.worth(self, tally: BitSet) -> (Int, Int) {
-  whole_languages = tally.count_in(@letters.size, @letters.size + @languages.size)
-  (@covered(tally), tally.count() - whole_languages - tally.count_shared(@variants))
+pub fn Demands.worth(self, met: BitSet) -> (Int, Int) {
+  (@covered(met), met.count_shared(@counted))
 }
