@@ -8,10 +8,10 @@ import ./most_languages
 // `led` has the tallied demands that the leads meet, and `added[family]` the others that it does.
 pub type Prospects { demands: read Demands, led: BitSet, added: List<BitSet> }
 
-// `drawn[family]` has the demands that a family meets.
-pub fn Prospects.of(demands: Demands, drawn: [BitSet], leads: [Size]) -> Prospects {
-  tallies = drawn.map(met => demands.tallied(met))
-  Prospects { demands, led: together(tallies, leads), added: cover.beyond(tallies, leads) }
+// `met[family]` has the demands that a family meets.
+pub fn Prospects.of(demands: Demands, met: [BitSet], leads: [Size]) -> Prospects {
+  tallied = met.map(own => demands.tallied(own))
+  Prospects { demands, led: together(tallied, leads), added: cover.beyond(tallied, leads) }
 }
 
 // A list that goes for the most different letters alone.

@@ -1,8 +1,8 @@
 const plenty = 1_000_000
 
-fn sets(letters: [List<Size>]) -> List<BitSet> { letters.map(each_set => BitSet.of(each_set)) }
+fn sets(demands: [List<Size>]) -> List<BitSet> { demands.map(each_set => BitSet.of(each_set)) }
 
-// The family with the most letters isn't in the shortest list.
+// The family with the most demands isn't in the shortest list.
 fn trap() -> List<BitSet> { sets([[0, 1, 3, 4], [0, 1, 2], [3, 4, 5]]) }
 
 expect choose(trap(), 3, plenty) == Choice { families: [1, 2], ending: :shortest }
@@ -17,11 +17,11 @@ expect greedy(trap(), BitSet.of([0, 1]), 1) == [2]
 
 type Limit = Size where 1 <= it <= 5
 
-// Each byte is a family, and each of its bits a letter.
-fn drawn_by(masks: [u8], families: [Size]) -> u8 {
-  var letters: u8 = 0
-  for family in families { letters |= masks[family] }
-  letters
+// Each byte is a family, and each of its bits a demand.
+fn met_by(masks: [u8], families: [Size]) -> u8 {
+  var demands: u8 = 0
+  for family in families { demands |= masks[family] }
+  demands
 }
 
 fn fewest_by_trying_all(masks: [u8]) -> Int {
@@ -29,9 +29,7 @@ fn fewest_by_trying_all(masks: [u8]) -> Int {
   var fewest = masks.size
   for subset in 0..1 << masks.size {
     families = everyone.filter(family => ((subset >> family) & 1) == 1)
-    if drawn_by(masks, families) == drawn_by(masks, everyone) {
-      fewest = min(fewest, families.size)
-    }
+    if met_by(masks, families) == met_by(masks, everyone) { fewest = min(fewest, families.size) }
   }
 
   fewest
@@ -39,24 +37,24 @@ fn fewest_by_trying_all(masks: [u8]) -> Int {
 
 test "the list is as short as trying every one finds" (pairs: [(u8, u8); 7], most: Limit) {
   masks = pairs.map(((a, b)) => a & b)
-  drawn = masks.map(mask => BitSet.of_words([u64(mask)]))
-  (choice, fewest) = (choose(drawn, most, plenty), fewest_by_trying_all(masks))
-  families = if fewest <= most { choice.families } else { greedy(drawn, BitSet.new(), most) }
+  met = masks.map(mask => BitSet.of_words([u64(mask)]))
+  (choice, fewest) = (choose(met, most, plenty), fewest_by_trying_all(masks))
+  families = if fewest <= most { choice.families } else { greedy(met, BitSet.new(), most) }
   expect families.size == min(fewest, most)
   expect choice.ending == if fewest <= most { :shortest } else { :over_limit }
   if fewest <= most {
-    expect drawn_by(masks, choice.families) == drawn_by(masks, [0, 1, 2, 3, 4, 5, 6])
+    expect met_by(masks, choice.families) == met_by(masks, [0, 1, 2, 3, 4, 5, 6])
   }
 }
 
 test "hundreds of like families for each script don't use up the steps" {
-  drawn = List.filled_by(1_200, family => {
-    var letters = BitSet.new()
+  met = List.filled_by(1_200, family => {
+    var demands = BitSet.new()
     script = family % 6
-    _ = letters.add_range(script * 100, script * 100 + 40 + family % 61)
-    letters
+    _ = demands.add_range(script * 100, script * 100 + 40 + family % 61)
+    demands
   })
 
-  expect choose(drawn, 5, plenty).ending == :over_limit
-  expect choose(drawn, 6, plenty).ending == :shortest
+  expect choose(met, 5, plenty).ending == :over_limit
+  expect choose(met, 6, plenty).ending == :shortest
 }

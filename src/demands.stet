@@ -214,7 +214,7 @@ pub spec fn draws_somewhere(family: Family, letter: Letter, job: Job) -> Bool {
 }
 
 // `met` has the numbers of just what the family draws of the request.
-pub spec fn stands_for(met: BitSet, family: Family, job: Job, letters: [Letter]) -> Bool {
+pub spec fn matches_family(met: BitSet, family: Family, job: Job, letters: [Letter]) -> Bool {
   opaque
 
   (every number: Int {
@@ -227,10 +227,10 @@ pub spec fn stands_for(met: BitSet, family: Family, job: Job, letters: [Letter])
     }
 }
 
-pub proof fn Demands.stand_for(self, job: Job, family: Family, held: BitSet, met: BitSet) {
+pub proof fn Demands.met_matches_family(self, job: Job, family: Family, held: BitSet, met: BitSet) {
   require @are_of(job), is_held(held, family, @letters)
   require every number: Int { met.has(number) == @is_met(number, held) }
-  claim stands_for(met, family, job, @letters)
+  claim matches_family(met, family, job, @letters)
 
   @supports_alike(job, family, held)
   prove every at, letter in @letters { met.has(at) == draws_somewhere(family, letter, job) }

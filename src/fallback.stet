@@ -6,7 +6,7 @@ import ./appearances { distinct, first_appearances, follows, without_repeats }
 import ./best_effort { Prospects }
 import ./budget { OutOfSteps }
 import ./cover { Choice, together }
-import ./demands { Demands, Survey, draws_somewhere, stands_for }
+import ./demands { Demands, Survey, draws_somewhere, matches_family }
 import ./families { Family }
 import ./jobs { Alphabet, Job }
 import ./letters { Letter }
@@ -68,14 +68,14 @@ pub fn choose(
 
   demands = survey.demands
   held = survey.held
-  drawn = held.map(letters => demands.met_by(letters))
-  prove every at, family in catalog { stands_for(drawn[at], family, job, demands.letters) } by {
-    demands.stand_for(job, family, held[at], drawn[at])
+  met = held.map(letters => demands.met_by(letters))
+  prove every at, family in catalog { matches_family(met[at], family, job, demands.letters) } by {
+    demands.met_matches_family(job, family, held[at], met[at])
   }
 
-  proof is_complete_alike(catalog, job, demands.letters, drawn)
+  proof is_complete_alike(catalog, job, demands.letters, met)
   room = most - leads.size
-  var choice = cover.choose(cover.beyond(drawn, leads), room, steps)
+  var choice = cover.choose(cover.beyond(met, leads), room, steps)
 
   // The languages alone settle how many of them are covered, so that no sample can lower that. If
   // their search was cut short, that even holds against a list that only a sample led to.
@@ -91,16 +91,14 @@ pub fn choose(
     )
     unsampled = alone.families[leads.size..]
     if choice.ending is :shortest
-        and demands.covered(together(drawn, alone.families))
-          < demands.covered(together(drawn, leads + choice.families)) {
+        and demands.covered(together(met, alone.families))
+          < demands.covered(together(met, leads + choice.families)) {
       choice.ending = :cut_short
     }
   }
 
   if choice.ending is :shortest {
-    found = unsplit(
-      catalog, job, survey, drawn, leads, choice.families, steps,
-    ) catch OutOfSteps(_) {
+    found = unsplit(catalog, job, survey, met, leads, choice.families, steps) catch OutOfSteps(_) {
       none
     }
 
@@ -108,9 +106,9 @@ pub fn choose(
   } else {
     // Going by letters alone can find a language that takes several families. Lone marks and whole
     // languages change which letters count, so that's tried both with their rule and without it.
-    prospects = Prospects.of(demands, drawn, leads)
+    prospects = Prospects.of(demands, met, leads)
     var rivals: List<List<Size>> = [prospects.by_letters(room)]
-    if room > 1 and held != drawn { rivals.push(by_single_letters(survey, leads, room, steps)) }
+    if room > 1 and held != met { rivals.push(by_single_letters(survey, leads, room, steps)) }
 
     choice.families = if unsampled is some(families) {
       prospects.choose_like(families, rivals, room)
@@ -119,7 +117,7 @@ pub fn choose(
     }
   }
 
-  Choice { ..choice, families: leads + in_order(choice.families, demands, drawn, catalog) }
+  Choice { ..choice, families: leads + in_order(choice.families, demands, met, catalog) }
 }
 
 // The families to add to the leads in place of the `shortest`, to draw as much and also have one
@@ -128,13 +126,13 @@ fn unsplit(
   catalog: [Family],
   job: Job,
   survey: Survey,
-  drawn: [BitSet],
+  met: [BitSet],
   leads: [Size],
   shortest: [Size],
   steps: Size,
 ) -> List<Size>? {
   proved require survey.is_of(catalog, job)
-    and stand_for(drawn, catalog, job, survey.demands.letters)
+    and matches_catalog(met, catalog, job, survey.demands.letters)
   claim if succeeds and result is some(others) {
     others.size <= shortest.size and is_unsplit(catalog, leads + others, job)
   }
@@ -145,10 +143,9 @@ fn unsplit(
     }
   }
 
-  whole =
-    List.filled_by(drawn.size, at => survey.demands.with_supported(drawn[at], survey.held[at]))
+  whole = List.filled_by(met.size, at => survey.demands.with_supported(met[at], survey.held[at]))
   prove every at, family in catalog {
-    has_supported(whole[at], drawn[at], family, job, survey.demands.letters.size)
+    has_supported(whole[at], met[at], family, job, survey.demands.letters.size)
   } by {
     survey.demands.supports_alike(job, family, survey.held[at])
   }
@@ -157,7 +154,7 @@ fn unsplit(
   prove every others: List<Size> {
     cover.is_complete(added, others) == is_unsplit(catalog, leads + others, job)
   } by {
-    is_unsplit_alike(catalog, job, survey.demands.letters, drawn, whole, leads + others)
+    is_unsplit_alike(catalog, job, survey.demands.letters, met, whole, leads + others)
   }
 
   cover.as_short_as(shortest, added, steps)
@@ -173,11 +170,11 @@ fn by_single_letters(survey: Survey, leads: [Size], room: Size, steps: Size) -> 
 }
 
 // The family that supports the most languages comes first, so that they're set in it alone.
-fn in_order(chosen: [Size], demands: Demands, drawn: [BitSet], catalog: [Family]) -> List<Size> {
+fn in_order(chosen: [Size], demands: Demands, met: [BitSet], catalog: [Family]) -> List<Size> {
   claim is_permutation(result, chosen)
 
   chosen.sorted_by(at => {
-    (languages, letters) = demands.worth(demands.tallied(drawn[at]))
+    (languages, letters) = demands.worth(demands.tallied(met[at]))
     (-languages, -letters, catalog[at].name)
   })
 }

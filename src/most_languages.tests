@@ -6,16 +6,16 @@ fn random_sets(edit rng: random.Rng, count: Size, most: Size) -> List<BitSet> {
   List.filled_by(count, _ => BitSet.of(List.filled_by(most, _ => Size(rng.below(14)))))
 }
 
-fn covered(families: [Size], drawn: [BitSet], needs: [BitSet]) -> Int {
-  needs.count(letters => letters.list().all(one => families.any(family => drawn[family].has(one))))
+fn covered(families: [Size], met: [BitSet], needs: [BitSet]) -> Int {
+  needs.count(demands => demands.list().all(one => families.any(family => met[family].has(one))))
 }
 
-fn most_by_trying_all(drawn: [BitSet], needs: [BitSet], room: Size) -> Int {
-  everyone: List<Size> = List.filled_by(drawn.size, family => family)
+fn most_by_trying_all(met: [BitSet], needs: [BitSet], room: Size) -> Int {
+  everyone: List<Size> = List.filled_by(met.size, family => family)
   var most = 0
-  for subset in 0..1 << drawn.size {
+  for subset in 0..1 << met.size {
     families = everyone.filter(family => ((subset >> family) & 1) == 1)
-    if families.size <= room { most = max(most, covered(families, drawn, needs)) }
+    if families.size <= room { most = max(most, covered(families, met, needs)) }
   }
 
   most
@@ -29,14 +29,14 @@ test "the list covers as many languages as trying every one finds" (
   few: u8,
 ) {
   var rng = random.new(seed)
-  drawn = random_sets(edit rng, 8, most: 4)
+  met = random_sets(edit rng, 8, most: 4)
   needs = random_sets(edit rng, 9, most: 2)
-  best = improve([], drawn, needs, room, plenty)
-  expect best.size <= room and covered(best, drawn, needs) == most_by_trying_all(drawn, needs, room)
+  best = improve([], met, needs, room, plenty)
+  expect best.size <= room and covered(best, met, needs) == most_by_trying_all(met, needs, room)
 
   // A list that's as good is kept, and so is one that can't be beaten in time.
-  expect improve(best.reversed(), drawn, needs, room, plenty) == best.reversed()
-  hurried = improve([0], drawn, needs, room, Size(few))
+  expect improve(best.reversed(), met, needs, room, plenty) == best.reversed()
+  hurried = improve([0], met, needs, room, Size(few))
   expect hurried == [0]
-    or (hurried.size <= room and covered(hurried, drawn, needs) > covered([0], drawn, needs))
+    or (hurried.size <= room and covered(hurried, met, needs) > covered([0], met, needs))
 }

@@ -1,19 +1,19 @@
 // Why a list that's complete in the search's numbers is one that draws all that it can.
 part of fallback
 
-spec fn stand_for(drawn: [BitSet], catalog: [Family], job: Job, letters: [Letter]) -> Bool {
+spec fn matches_catalog(met: [BitSet], catalog: [Family], job: Job, letters: [Letter]) -> Bool {
   job.has_just(letters)
-    and drawn.size == catalog.size
-    and every at, family in catalog { stands_for(drawn[at], family, job, letters) }
+    and met.size == catalog.size
+    and every at, family in catalog { matches_family(met[at], family, job, letters) }
 }
 
-proof fn is_complete_alike(catalog: [Family], job: Job, letters: [Letter], drawn: [BitSet]) {
-  require stand_for(drawn, catalog, job, letters)
+proof fn is_complete_alike(catalog: [Family], job: Job, letters: [Letter], met: [BitSet]) {
+  require matches_catalog(met, catalog, job, letters)
   claim every list: List<Size> {
-    cover.is_complete(drawn, list) == draw_all_they_can(catalog, list, job)
+    cover.is_complete(met, list) == draw_all_they_can(catalog, list, job)
   } by {
-    if cover.is_complete(drawn, list) { draws_its_letters(catalog, job, letters, drawn, list) }
-    if draw_all_they_can(catalog, list, job) { has_its_numbers(catalog, job, letters, drawn, list) }
+    if cover.is_complete(met, list) { draws_its_letters(catalog, job, letters, met, list) }
+    if draw_all_they_can(catalog, list, job) { has_its_numbers(catalog, job, letters, met, list) }
   }
 }
 
@@ -21,10 +21,10 @@ proof fn draws_its_letters(
   catalog: [Family],
   job: Job,
   letters: [Letter],
-  drawn: [BitSet],
+  met: [BitSet],
   list: [Size],
 ) {
-  require stand_for(drawn, catalog, job, letters), cover.is_complete(drawn, list)
+  require matches_catalog(met, catalog, job, letters), cover.is_complete(met, list)
   claim draw_all_they_can(catalog, list, job)
 
   prove every number, letter in letters {
@@ -33,7 +33,7 @@ proof fn draws_its_letters(
     }
   } by {
     prove if catalog.any(family => draws_somewhere(family, letter, job)) {
-      drawn.any(met => met.has(number))
+      met.any(own => own.has(number))
     }
   }
 
@@ -44,7 +44,7 @@ proof fn draws_its_letters(
   } by {
     prove if alphabet.needs_one_family()
         and catalog.any(family => family.supports(alphabet.letters)) {
-      drawn.any(met => met.has(letters.size + number))
+      met.any(own => own.has(letters.size + number))
     }
   }
 }
@@ -53,25 +53,25 @@ proof fn has_its_numbers(
   catalog: [Family],
   job: Job,
   letters: [Letter],
-  drawn: [BitSet],
+  met: [BitSet],
   list: [Size],
 ) {
-  require stand_for(drawn, catalog, job, letters), draw_all_they_can(catalog, list, job)
-  claim cover.is_complete(drawn, list)
+  require matches_catalog(met, catalog, job, letters), draw_all_they_can(catalog, list, job)
+  claim cover.is_complete(met, list)
 
   prove every number: Int {
-    if drawn.any(met => met.has(number)) {
-      any at in list { cover.draws(drawn, at, number) }
+    if met.any(own => own.has(number)) {
+      any at in list { cover.meets(met, at, number) }
     }
   } by {
     if 0 <= number < letters.size {
       prove every at, family in catalog {
-        drawn[at].has(number) == draws_somewhere(family, letters[number], job)
+        met[at].has(number) == draws_somewhere(family, letters[number], job)
       }
     } else if letters.size <= number < letters.size + job.alphabets.size {
       spec alphabet = job.alphabets[number - letters.size]
       prove every at, family in catalog {
-        drawn[at].has(number) == (alphabet.needs_one_family() and family.supports(alphabet.letters))
+        met[at].has(number) == (alphabet.needs_one_family() and family.supports(alphabet.letters))
       }
     }
   }
@@ -91,13 +91,13 @@ proof fn is_unsplit_alike(
   catalog: [Family],
   job: Job,
   letters: [Letter],
-  drawn: [BitSet],
+  met: [BitSet],
   whole: [BitSet],
   list: [Size],
 ) {
-  require stand_for(drawn, catalog, job, letters), whole.size == catalog.size
+  require matches_catalog(met, catalog, job, letters), whole.size == catalog.size
   require every at, family in catalog {
-    has_supported(whole[at], drawn[at], family, job, letters.size)
+    has_supported(whole[at], met[at], family, job, letters.size)
   }
 
   claim cover.is_complete(whole, list) == is_unsplit(catalog, list, job)
@@ -105,7 +105,7 @@ proof fn is_unsplit_alike(
   prove every number, alphabet in job.alphabets {
     every at, family in catalog {
       whole[at].has(letters.size + number) == family.supports(alphabet.letters)
-        and drawn[at].has(letters.size + number)
+        and met[at].has(letters.size + number)
           == (alphabet.needs_one_family() and family.supports(alphabet.letters))
     }
   }
@@ -117,8 +117,8 @@ proof fn is_unsplit_alike(
       }
     }
 
-    draws_its_letters(catalog, job, letters, drawn, list)
+    draws_its_letters(catalog, job, letters, met, list)
   }
 
-  if is_unsplit(catalog, list, job) { has_its_numbers(catalog, job, letters, drawn, list) }
+  if is_unsplit(catalog, list, job) { has_its_numbers(catalog, job, letters, met, list) }
 }
