@@ -1,10 +1,13 @@
-// Short ways to write fonts and families in tests.
+// Short ways to write fonts, families and letters in tests.
 import ./attachments { AttachmentGroup }
 import ./code_points { CharSet, Range }
 import ./families { Family }
 import ./fonts { Font, Glyphs }
+import ./jobs { Job }
 import ./letters { Letter, Spelling }
+import ./lines { Line }
 import ./names { Name }
+import ./samples { Sample }
 
 pub fn name(text: Str) -> Name { Name.read(text) else panic("that isn't a name") }
 
@@ -38,6 +41,12 @@ pub fn letter(written: Str, equivalents: [Text] = []) -> Letter {
 }
 
 pub fn e_acute() -> Letter { letter("\u{e9}", ["e\u{301}"]) }
+
+// A request for one sample, which has these letters.
+pub fn in_sample(letters: [Letter]) -> Job {
+  line = Line.of(letters.flat_map(one => one.written.characters), letters)
+  Job { alphabets: [], samples: [Sample { lines: [line] }] }
+}
 
 pub const invisible_characters: List<Char> = (
   "\u{ad}\u{61c}\u{200b}\u{200c}\u{200e}\u{200f}\u{202a}\u{202b}\u{202c}\u{202d}\u{202e}"

@@ -2,6 +2,7 @@
 import error
 import json { Json }
 import ./appearances { distinct }
+import ./choosing
 import ./code_points { are_labels, labels }
 import ./cover { Ending }
 import ./demands { Survey }
@@ -231,12 +232,12 @@ pub fn recommend(
     any positions: List<Size> {
       positions.all(at => at < catalog.size)
         and result.fallback == positions.map(at => catalog[at].name)
-        and fallback.draw_all_they_can(catalog, positions, job)
+        and choosing.draw_all_they_can(catalog, positions, job)
     }
   }
 
   claim every others: List<Size> {
-    if succeeds and fallback.draw_all_they_can(catalog, leads + others, job) {
+    if succeeds and choosing.draw_all_they_can(catalog, leads + others, job) {
       match result.search {
         :shortest => leads.size + others.size >= result.fallback.size
         :over_limit => leads.size + others.size > most
@@ -273,7 +274,7 @@ pub fn recommend(
 
   survey = Survey.of(catalog, job)
   wanted = survey.demands.letters
-  choice = fallback.choose(catalog, job, survey, leads, most)
+  choice = choosing.choose(catalog, job, survey, leads, most)
   list = Fallback { families: choice.families.map(at => catalog[at]) }
   left = list.uncovered(job)
 

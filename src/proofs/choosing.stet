@@ -1,5 +1,5 @@
 // Why a list that's complete in the search's numbers is one that draws all that it can.
-part of fallback
+part of choosing
 
 spec fn matches_catalog(met: [BitSet], catalog: [Family], job: Job, letters: [Letter]) -> Bool {
   job.has_just(letters)
