@@ -21,45 +21,21 @@ pub fn Prospects.by_letters(self, most: Size) -> List<Size> {
   cover.greedy(@added, @demands.variants, most)
 }
 
-// It's no worse than any one family, or than any of the `rivals`, and covers the most languages
-// that any list could, unless the steps run out. Ties go to the earlier family.
-pub fn Prospects.choose(self, rivals: [List<Size>], most: Size, steps: Size) -> List<Size> {
-  proved require every rival in rivals { rival.size <= most }
+// It's no worse than any of the `starts` once they're grown, and covers the most languages that any
+// list could, unless the steps run out. Ties go to the earlier family.
+pub fn Prospects.choose(self, starts: [List<Size>], most: Size, steps: Size) -> List<Size> {
+  proved require every start in starts { start.size <= most }
   claim result.size <= most
 
-  best = @best_of(starts(rivals).map(start => @grown(start, most)))
+  best = @best_of(starts.map(start => @grown(start, most)))
   if most <= 1 { return best }
 
   needs = @demands.needs.map(own => cover.without(own, @led))
   @grown(most_languages.improve(best, @added, needs, most, steps), most)
 }
 
-// For a request with samples. It covers just as many languages as `unsampled`, the list that they'd
-// get alone. If luck with one sample could cover more, the next sample could lose them again.
-pub fn Prospects.choose_like(
-  self,
-  unsampled: [Size],
-  rivals: [List<Size>],
-  most: Size,
-) -> List<Size> {
-  proved require unsampled.size <= most and every rival in rivals { rival.size <= most }
-  claim result.size <= most
-
-  due = @covered(unsampled)
-  lists = starts(rivals + [copy unsampled]).map(start => {
-    full = @grown(start, most)
-    if @covered(full) <= due { full } else { start }
-  })
-
-  @best_of(lists.filter(list => @covered(list) == due))
-}
-
-// A list is grown from nothing, and from each rival.
-fn starts(rivals: [List<Size>]) -> List<List<Size>> { [List<Size>()] + rivals }
-
-fn Prospects.covered(self, families: [Size]) -> Int { @demands.covered(@met_with(families)) }
-
-fn Prospects.best_of(self, lists: [List<Size>]) -> List<Size> {
+// Of those that are worth the most, it's the first of the shortest.
+pub fn Prospects.best_of(self, lists: [List<Size>]) -> List<Size> {
   claim lists.has(result)
 
   lists.max_by(list => (@demands.worth(@met_with(list)), -list.size))
@@ -68,7 +44,7 @@ fn Prospects.best_of(self, lists: [List<Size>]) -> List<Size> {
 
 // Keeps taking the family that adds the most worth, and drops any that's then of no use. One that
 // only draws a letter for another of its languages adds no worth, but is better than none.
-fn Prospects.grown(self, start: [Size], most: Size) -> List<Size> {
+pub fn Prospects.grown(self, start: [Size], most: Size) -> List<Size> {
   proved require start.size <= most
   claim result.size <= most
 

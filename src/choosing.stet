@@ -3,7 +3,7 @@
 import bitset { BitSet }
 import ./best_effort { Prospects }
 import ./budget { OutOfSteps }
-import ./cover { Choice, together }
+import ./cover { Choice, Ending, together }
 import ./demands { Demands, Survey, draws_somewhere, matches_family }
 import ./families { Family }
 import ./jobs { Job }
@@ -43,7 +43,6 @@ spec fn is_unsplit(catalog: [Family], positions: [Size], job: Job) -> Bool {
 }
 
 // The choice is of positions in `catalog`, as the `leads` that begin it are.
-// allow(may-not-terminate): it only calls itself to leave out the samples, so once at most.
 pub fn choose(
   catalog: [Family],
   job: Job,
@@ -62,98 +61,199 @@ pub fn choose(
     }
   }
 
-  demands = survey.demands
-  held = survey.held
-  met = held.map(letters => demands.met_by(letters))
-  prove every at, family in catalog { matches_family(met[at], family, job, demands.letters) } by {
-    demands.met_matches_family(job, family, held[at], met[at])
-  }
-
-  proof is_complete_alike(catalog, job, demands.letters, met)
-  room = most - leads.size
-  var choice = cover.choose(cover.beyond(met, leads), room, steps)
-
-  // The languages alone settle how many of them are covered, so that no sample can lower that. If
-  // their search was cut short, that even holds against a list that only a sample led to.
-  var unsampled: List<Size>? = none
-  if not job.samples.is_empty() {
-    alone = choose(
-      catalog,
-      job.without_samples(),
-      survey.without_samples(catalog, job),
-      leads,
-      most,
-      steps,
-    )
-    unsampled = alone.families[leads.size..]
-    if choice.ending is :shortest
-        and demands.covered(together(met, alone.families))
-          < demands.covered(together(met, leads + choice.families)) {
-      choice.ending = :cut_short
-    }
-  }
-
-  if choice.ending is :shortest {
-    found = unsplit(catalog, job, survey, met, leads, choice.families, steps) catch OutOfSteps(_) {
-      none
-    }
-
-    if found is some(families) { choice.families = families }
-  } else {
-    // Going by letters alone can find a language that takes several families. Lone marks and whole
-    // languages change which letters count, so that's tried both with their rule and without it.
-    prospects = Prospects.of(demands, met, leads)
-    var rivals: List<List<Size>> = [prospects.by_letters(room)]
-    if room > 1 and held != met { rivals.push(by_single_letters(survey, leads, room, steps)) }
-
-    choice.families = if unsampled is some(families) {
-      prospects.choose_like(families, rivals, room)
-    } else {
-      prospects.choose(rivals, room, steps / 10)
-    }
-  }
-
-  Choice { ..choice, families: leads + in_order(choice.families, demands, met, catalog) }
+  chooser = Chooser.of(catalog, job, survey, leads, most - leads.size, steps)
+  added = if job.samples.is_empty() { chooser.for_languages() } else { chooser.for_samples() }
+  Choice { ..added, families: leads + added.families }
 }
 
-// The families to add to the leads in place of the `shortest`, to draw as much and also have one
-// for each language that any family supports. Returns none if that would take more of them.
-fn unsplit(
+// One request's search. Its methods return the families to add to the leads, for which there's
+// `room`. `met[family]` has the demands that a family meets, and each search gets its own `steps`.
+type Chooser {
+  catalog: [Family],
+  job: read Job,
+  survey: read Survey,
+  leads: [Size],
+  room: Size,
+  steps: Size,
+  met: List<BitSet>,
+}
+
+spec fn Chooser.is_sound(self) -> Bool {
+  @survey.is_of(@catalog, @job) and matches_catalog(@met, @catalog, @job, @survey.demands.letters)
+}
+
+// The families fit, and the ending is true of them.
+spec fn Chooser.allows(self, added: Choice) -> Bool {
+  added.families.size <= @room
+    and (if added.ending is :shortest {
+      draw_all_they_can(@catalog, @leads + added.families, @job)
+    })
+    and every others: List<Size> {
+      if draw_all_they_can(@catalog, @leads + others, @job) {
+        cover.is_no_better(others, added, @room)
+      }
+    }
+}
+
+fn Chooser.of(
   catalog: [Family],
   job: Job,
   survey: Survey,
-  met: [BitSet],
   leads: [Size],
-  shortest: [Size],
+  room: Size,
   steps: Size,
-) -> List<Size>? {
+) -> Chooser {
   proved require survey.is_of(catalog, job)
-    and matches_catalog(met, catalog, job, survey.demands.letters)
+  claim result.is_sound()
+
+  met = survey.held.map(held => survey.demands.met_by(held))
+  prove every at, family in catalog {
+    matches_family(met[at], family, job, survey.demands.letters)
+  } by {
+    survey.demands.met_matches_family(job, family, survey.held[at], met[at])
+  }
+
+  Chooser { catalog, job, survey, leads, room, steps, met }
+}
+
+// For a request without samples.
+fn Chooser.for_languages(self) -> Choice {
+  proved require @is_sound()
+  claim @allows(result)
+
+  found = @fewest()
+  if found.ending is :shortest {
+    return @in_order(@unsplit_if_possible(found.families), :shortest)
+  }
+
+  // This search only improves a list that's already in hand, and the ones before it may each have
+  // used all of their steps. So it gets a tenth as many, to add little to the wait.
+  improving_steps = @steps / 10
+  prospects = @prospects()
+  @in_order(prospects.choose(@starts(prospects), @room, improving_steps), found.ending)
+}
+
+// A sample never costs a language, because every list that this returns covers just as many as the
+// request would without its samples. It can't cover more either, even if that search was cut short
+// and a sample leads to a better list, since the next sample could lose them again.
+fn Chooser.for_samples(self) -> Choice {
+  proved require @is_sound()
+  claim @allows(result)
+
+  unsampled = @without_samples()
+  due = @covered(unsampled)
+
+  // A shortest list covers every language that any list could, so never fewer than are due.
+  found = @fewest()
+  if found.ending is :shortest and @covered(found.families) <= due {
+    return @in_order(@unsplit_if_possible(found.families), :shortest)
+  }
+
+  // Growing a list loses no language, so the one that starts from `unsampled` always passes.
+  prospects = @prospects()
+  lists = (@starts(prospects) + [unsampled]).map(start => {
+    full = prospects.grown(start, @room)
+    if @covered(full) <= due { full } else { start }
+  })
+
+  best = prospects.best_of(lists.filter(list => @covered(list) == due))
+  @in_order(best, if found.ending is :shortest { :cut_short } else { found.ending })
+}
+
+// What the same request would get without its samples.
+fn Chooser.without_samples(self) -> List<Size> {
+  proved require @is_sound()
+  claim result.size <= @room
+
+  job = @job.without_samples()
+  survey = @survey.without_samples(@catalog, @job)
+  Chooser.of(@catalog, job, survey, @leads, @room, @steps).for_languages().families
+}
+
+// How many of the requested languages the leads cover with these families.
+fn Chooser.covered(self, added: [Size]) -> Int {
+  @survey.demands.covered(together(@met, @leads + added))
+}
+
+// The family that supports the most languages comes first, so that they're set in it alone.
+fn Chooser.in_order(self, added: [Size], ending: Ending) -> Choice {
+  claim is_permutation(result.families, added) and result.ending == ending
+
+  demands = @survey.demands
+  families = added.sorted_by(at => {
+    (languages, letters) = demands.worth(demands.tallied(@met[at]))
+    (-languages, -letters, @catalog[at].name)
+  })
+
+  Choice { families, ending }
+}
+
+// ## A shortest list
+
+fn Chooser.fewest(self) -> Choice {
+  proved require @is_sound()
+  claim @allows(result)
+
+  proof is_complete_alike(@catalog, @job, @survey.demands.letters, @met)
+  cover.choose(cover.beyond(@met, @leads), @room, @steps)
+}
+
+fn Chooser.unsplit_if_possible(self, shortest: [Size]) -> List<Size> {
+  proved require @is_sound() and draw_all_they_can(@catalog, @leads + shortest, @job)
+  claim result.size <= shortest.size and draw_all_they_can(@catalog, @leads + result, @job)
+
+  found = @unsplit(shortest) catch OutOfSteps(_) { none }
+  found else copy shortest
+}
+
+// The families to take in place of the `shortest`, to draw as much and also have one for each
+// language that any family supports. Returns none if that would take more of them.
+fn Chooser.unsplit(self, shortest: [Size]) -> List<Size>? {
+  proved require @is_sound()
   claim if succeeds and result is some(others) {
-    others.size <= shortest.size and is_unsplit(catalog, leads + others, job)
+    others.size <= shortest.size and is_unsplit(@catalog, @leads + others, @job)
   }
 
   claim every others: List<Size> {
-    if succeeds and result is none and is_unsplit(catalog, leads + others, job) {
+    if succeeds and result is none and is_unsplit(@catalog, @leads + others, @job) {
       others.size > shortest.size
     }
   }
 
-  whole = List.filled_by(met.size, at => survey.demands.with_supported(met[at], survey.held[at]))
-  prove every at, family in catalog {
-    has_supported(whole[at], met[at], family, job, survey.demands.letters.size)
+  demands = @survey.demands
+  whole = List.filled_by(@met.size, at => demands.with_supported(@met[at], @survey.held[at]))
+  prove every at, family in @catalog {
+    has_supported(whole[at], @met[at], family, @job, demands.letters.size)
   } by {
-    survey.demands.supports_alike(job, family, survey.held[at])
+    demands.supports_alike(@job, family, @survey.held[at])
   }
 
-  added = cover.beyond(whole, leads)
+  added = cover.beyond(whole, @leads)
   prove every others: List<Size> {
-    cover.is_complete(added, others) == is_unsplit(catalog, leads + others, job)
+    cover.is_complete(added, others) == is_unsplit(@catalog, @leads + others, @job)
   } by {
-    is_unsplit_alike(catalog, job, survey.demands.letters, met, whole, leads + others)
+    is_unsplit_alike(@catalog, @job, demands.letters, @met, whole, @leads + others)
   }
 
-  cover.as_short_as(shortest, added, steps)
+  cover.as_short_as(shortest, added, @steps)
+}
+
+// ## A best effort
+
+fn Chooser.prospects(self) -> Prospects { Prospects.of(@survey.demands, @met, @leads) }
+
+// The lists that a best effort is grown from. Going by letters alone can find a language that takes
+// several families. Lone marks and whole languages change which letters count, so that's tried both
+// with their rule and without it.
+fn Chooser.starts(self, prospects: Prospects) -> List<List<Size>> {
+  claim every start in result { start.size <= @room }
+
+  var starts: List<List<Size>> = [[], prospects.by_letters(@room)]
+  if @room > 1 and @survey.held != @met {
+    starts.push(by_single_letters(@survey, @leads, @room, @steps))
+  }
+
+  starts
 }
 
 // The families to add to the leads, if any letter could come from any family that has it.
@@ -163,14 +263,4 @@ fn by_single_letters(survey: Survey, leads: [Size], room: Size, steps: Size) -> 
   choice = cover.choose(cover.beyond(survey.held, leads), room, steps)
   if choice.ending is :shortest { return choice.families }
   Prospects.of(survey.demands, survey.held, leads).by_letters(room)
-}
-
-// The family that supports the most languages comes first, so that they're set in it alone.
-fn in_order(chosen: [Size], demands: Demands, met: [BitSet], catalog: [Family]) -> List<Size> {
-  claim is_permutation(result, chosen)
-
-  chosen.sorted_by(at => {
-    (languages, letters) = demands.worth(demands.tallied(met[at]))
-    (-languages, -letters, catalog[at].name)
-  })
 }
