@@ -10,9 +10,9 @@ import ./gains {
 import ./goals { Ending, Goal, Outcome }
 import ./jobs { Alphabet }
 import ./letters { Letter, Spelling }
-import ./missing
 import ./names { Name }
 import ./numbering { Numbering }
+import ./quick_sets
 import ./trimming { cut_down }
 import ./ways
 
@@ -23,6 +23,9 @@ pub data Ranking { additions: List<Addition>, ending: Ending }
 
 // A few seconds of searching for the very best set.
 const search_steps = 100_000_000
+
+// The better of two has the lower place.
+pub fn Addition.place(self) -> (Int, Int) { (-@completes.size, @characters.size) }
 
 // Drawing the characters gains just the languages that it names, and leaving any out gains fewer.
 pub spec fn keeps_promise(
@@ -40,13 +43,13 @@ pub spec fn keeps_promise(
     }
 }
 
-spec fn all_keep_promise(family: Family, alphabets: [Alphabet], additions: [Addition]) -> Bool {
+pub spec fn all_keep_promise(family: Family, alphabets: [Alphabet], additions: [Addition]) -> Bool {
   every addition in additions {
     keeps_promise(family, alphabets, addition.characters, addition.completes)
   }
 }
 
-spec fn all_fit(additions: [Addition], most: Int) -> Bool {
+pub spec fn all_fit(additions: [Addition], most: Int) -> Bool {
   every addition in additions { addition.characters.size <= most }
 }
 
@@ -90,7 +93,7 @@ fn is_new(font: Font, added: Set<Char>, character: Char) -> Bool {
   added.has(character) and not font.has(character)
 }
 
-fn would_spell(font: Font, added: Set<Char>, spelling: Spelling) -> Bool {
+pub fn would_spell(font: Font, added: Set<Char>, spelling: Spelling) -> Bool {
   claim result == spells_with(font, added.keys(), spelling)
 
   spelling.characters.all(character => added.has(character) or font.has(character))
@@ -101,7 +104,7 @@ fn would_spell(font: Font, added: Set<Char>, spelling: Spelling) -> Bool {
     )
 }
 
-fn would_spell_any(font: Font, added: Set<Char>, letter: Letter) -> Bool {
+pub fn would_spell_any(font: Font, added: Set<Char>, letter: Letter) -> Bool {
   would_spell(font, added, letter.written)
     or letter.equivalents.any(spelling => would_spell(font, added, spelling))
 }
@@ -142,6 +145,13 @@ spec fn gain_alike(family: Family, a: [Alphabet], b: [Alphabet]) -> Bool {
 
 // Each letter as it's written, and then its equivalents.
 pub spec fn spelled(letter: Letter) -> [Char] {
+  letter.written.characters + letter.equivalents.flat_map(spelling => spelling.characters)
+}
+
+pub fn characters_of(letter: Letter) -> List<Char> {
+  claim result == spelled(letter)
+  claim every character: Char { result.has(character) == has_character(letter, character) }
+
   letter.written.characters + letter.equivalents.flat_map(spelling => spelling.characters)
 }
 
@@ -241,7 +251,7 @@ fn search(family: Family, open: [Alphabet], most: Size, steps: Size) -> Ranking 
   claim if result.ending is :best { leads_with_best(result, family, open, most) }
 
   numbered = Numbering.of(open)
-  var additions = quick_sets(family, open, numbered, most)
+  var additions = quick_sets.find(family, open, numbered, most)
   outcome = best_set(family, open, additions.first()?.characters else [], most, steps)
   if cut_down(family, open, numbered, outcome.characters) is some(best)
       and (additions.is_empty() or best.place() < additions[0].place()) {
@@ -278,140 +288,4 @@ fn best_set(family: Family, open: [Alphabet], start: [Char], most: Size, steps: 
   }
 
   goals.improve(wanted, start, most, edit budget)
-}
-
-// Tries each single character, what each language lacks, the fewest characters that would complete
-// it, and some unions of those.
-fn quick_sets(family: Family, open: [Alphabet], numbered: Numbering, most: Size) -> List<Addition> {
-  proved require are_open(family, open), numbered.is_of(open)
-  claim all_keep_promise(family, open, result) and all_fit(result, most)
-
-  candidates = open.flat_map(alphabet => candidates_for(family, alphabet.letters, most))
-  var tried = Set<List<Char>>()
-  simple = best_first(score(family, open, numbered, candidates, most, edit tried))
-  best = simple.first() else return []
-
-  grown = unions([], simple, most) + unions(best.characters, simple, most)
-  best_first(simple + score(family, open, numbered, grown, most, edit tried))
-}
-
-fn best_first(additions: [Addition]) -> List<Addition> {
-  claim is_permutation(result, additions)
-
-  additions.sorted_by(addition => addition.place())
-}
-
-// The better of two has the lower place.
-fn Addition.place(self) -> (Int, Int) { (-@completes.size, @characters.size) }
-
-fn candidates_for(family: Family, undrawn: [Letter], most: Size) -> List<List<Char>> {
-  // A character that's enough by itself has to be in some spelling of the first letter.
-  singles: List<List<Char>> = characters_of(undrawn[0])
-    .filter(character => family.faces.any(face => not face.font.has(character)))
-    .map(character => [character])
-
-  // Letters that leave no choice go first, and each letter's marks before its accented form.
-  choices = undrawn.map(letter => decomposed(letter))
-  var steps = steps_per_language
-  least =
-    fewest(family, choices.sorted_by(letter => letter.equivalents.size), Set(), most, edit steps)
-
-  singles + [
-    missing.in_family(family, undrawn).characters,
-    missing.in_family(family, choices).characters,
-    least else [],
-  ]
-}
-
-// A few milliseconds of searching. A step is about one lookup in a font.
-const steps_per_language = 100_000
-
-// Returns `chosen` and as few more characters as will draw the letters, if that's `most` or fewer
-// in all. Once the steps run out, it returns the best that it has found.
-// allow(may-not-terminate): each call chooses another character, and a request allows 100 at most.
-fn fewest(
-  family: Family,
-  wanted: [Letter],
-  chosen: Set<Char>,
-  most: Int,
-  edit steps: Int,
-) -> List<Char>? {
-  at = wanted.find_where(letter => {
-    steps -= family.faces.size
-    not would_draw(family, chosen, letter)
-  }) else return chosen.keys()
-
-  face = family.faces.first_where(
-    each_one => not would_spell_any(each_one.font, chosen, wanted[at])
-  ) else panic("some style doesn't draw this letter")
-
-  var best: List<Char>? = none, room = most
-  for spelling in spellings(wanted[at]) {
-    var grown = copy chosen
-    grown.extend(spelling.characters.filter(character => not face.font.has(character)))
-    steps -= grown.size
-    if grown.size > room or not would_spell(face.font, grown, spelling) { continue }
-
-    if fewest(family, wanted[at..], grown, room, edit steps) is some(found) {
-      room = found.size - 1
-      best = found
-    }
-
-    if steps <= 0 { break }
-  }
-
-  best
-}
-
-fn spellings(letter: Letter) -> List<Spelling> { [letter.written] + letter.equivalents }
-
-pub fn characters_of(letter: Letter) -> List<Char> {
-  claim result == spelled(letter)
-  claim every character: Char { result.has(character) == has_character(letter, character) }
-
-  letter.written.characters + letter.equivalents.flat_map(spelling => spelling.characters)
-}
-
-// The same letter, written in its longest spelling. A few marks can stand in for many letters.
-fn decomposed(letter: Letter) -> Letter {
-  longest_first = spellings(letter).sorted_by(spelling => -spelling.characters.size)
-  Letter { written: longest_first[0], equivalents: copy longest_first[1..] }
-}
-
-// Grows `start` one addition at a time, always by the one that brings the fewest new characters.
-fn unions(start: [Char], additions: [Addition], most: Size) -> List<List<Char>> {
-  var chosen = Set.of(start), steps = List<List<Char>>()
-  loop {
-    extras =
-      additions.map(addition => addition.characters.filter(character => not chosen.has(character)))
-    fitting = extras.filter(extra => 1 <= extra.size <= most - chosen.size)
-    chosen.extend(fitting.min_by(extra => extra.size) else return steps)
-    steps.push(chosen.keys())
-  }
-}
-
-// Cuts each candidate down. Leaves out those that are too large, those that complete nothing, and
-// those that were already tried.
-fn score(
-  family: Family,
-  open: [Alphabet],
-  numbered: Numbering,
-  candidates: [List<Char>],
-  most: Size,
-  edit tried: Set<List<Char>>,
-) -> List<Addition> {
-  proved require are_open(family, open), numbered.is_of(open)
-  claim all_keep_promise(family, open, result) and all_fit(result, most)
-
-  var additions = List<Addition>()
-  for candidate in candidates {
-    if candidate.size > most or not tried.add(candidate.sorted()) { continue }
-
-    addition = cut_down(family, open, numbered, candidate) else continue
-    if addition.characters.size == candidate.size or tried.add(addition.characters.sorted()) {
-      additions.push(addition)
-    }
-  }
-
-  additions
 }
