@@ -1,20 +1,19 @@
 // Which characters, if a designer added them to a family, would complete the most languages.
-import ./appearances { distinct, first_appearances, follows, have_same_order }
-import ./budget { Budget, OutOfSteps }
+import ./appearances { follows }
+import ./character_order { all_spellings, puts_in_order, text_of }
+import ./exact_search { is_unbeaten }
 import ./families { Family }
 import ./fonts { Font }
 import ./gains {
-  draws_with, tags_gained, has_character, is_gained, is_part_of, spells_with, supports_with,
-  without,
+  draws_with, tags_gained, has_character, is_gained, spells_with, supports_with, without,
 }
-import ./goals { Ending, Goal, Outcome }
+import ./goals { Ending }
 import ./jobs { Alphabet }
 import ./letters { Letter, Spelling }
 import ./names { Name }
 import ./numbering { Numbering }
 import ./quick_sets
 import ./trimming { cut_down }
-import ./ways
 
 part proofs/additions
 
@@ -51,23 +50,6 @@ pub spec fn all_keep_promise(family: Family, alphabets: [Alphabet], additions: [
 
 pub spec fn all_fit(additions: [Addition], most: Int) -> Bool {
   every addition in additions { addition.characters.size <= most }
-}
-
-// No set within the limit gains over `count` languages, and none of under `size` characters gains
-// as many.
-pub spec fn is_unbeaten(
-  family: Family,
-  alphabets: [Alphabet],
-  most: Int,
-  count: Int,
-  size: Int,
-) -> Bool {
-  every rival: List<Char> {
-    if rival.size <= most {
-      tags_gained(family, rival, alphabets).size <= count
-        and if rival.size < size { tags_gained(family, rival, alphabets).size < count }
-    }
-  }
 }
 
 spec fn leads_with_best(
@@ -155,17 +137,6 @@ pub fn characters_of(letter: Letter) -> List<Char> {
   letter.written.characters + letter.equivalents.flat_map(spelling => spelling.characters)
 }
 
-spec fn all_spellings(wanted: [Letter]) -> [Char] { wanted.flat_map(letter => spelled(letter)) }
-
-// A suggestion's characters are in order of first appearance here.
-pub spec fn text_of(alphabets: [Alphabet], tags: [Name]) -> [Char] {
-  alphabets.flat_map(alphabet => if tags.has(alphabet.tag) {
-    all_spellings(alphabet.letters)
-  } else {
-    []
-  })
-}
-
 // Returns up to `limit` sets of up to `most` characters that each complete a language, best first.
 // A set's characters are in order of first appearance in the languages that it completes, which
 // keep the order of `alphabets`.
@@ -186,62 +157,16 @@ pub fn rank(
   claim if result.ending is :best { leads_with_best(result, family, alphabets, most) }
 
   // A character may first appear in a letter that the family already draws.
-  repertoires = alphabets.map(alphabet => repertoire(alphabet))
+  repertoires = alphabets.map(alphabet => character_order.repertoire(alphabet))
   open = incomplete(family, alphabets)
   found = search(family, open, most, steps)
   additions = found.additions.first_items(limit).map(addition => {
-    characters = in_order(addition, alphabets, repertoires)
+    characters = character_order.in_order(addition, alphabets, repertoires)
     proof promise_carries_over(family, open, alphabets, addition, characters)
     Addition { ..addition, characters }
   })
 
   Ranking { additions, ending: found.ending }
-}
-
-// Each of the language's characters, once, in order of first appearance.
-fn repertoire(alphabet: Alphabet) -> List<Char> {
-  claim have_same_order(result, all_spellings(alphabet.letters))
-
-  distinct(alphabet.letters.flat_map(letter => characters_of(letter)))
-}
-
-spec fn puts_in_order(ordered: [Char], characters: [Char], text: [Char]) -> Bool {
-  follows(ordered, text) and is_part_of(ordered, characters) and every character in characters {
-    if text.has(character) { ordered.has(character) }
-  }
-}
-
-fn in_order(addition: Addition, alphabets: [Alphabet], repertoires: [List<Char>]) -> List<Char> {
-  require repertoires.size == alphabets.size
-  proved require every at, alphabet in alphabets {
-    have_same_order(repertoires[at], all_spellings(alphabet.letters))
-  }
-
-  claim puts_in_order(result, addition.characters, text_of(alphabets, addition.completes))
-  claim result.size <= addition.characters.size
-
-  named = Set.of(addition.completes)
-  var text = List<Char>()
-  for at, alphabet in alphabets {
-    // The repertoires are much shorter than the letters, but their order is the same.
-    invariant have_same_order(text, text_of(alphabets[..at], addition.completes))
-
-    spec done = text_of(alphabets[..at], addition.completes)
-    if named.has(alphabet.tag) {
-      proof appearances.join_keeps_order(
-        text,
-        done,
-        repertoires[at],
-        all_spellings(alphabet.letters),
-      )
-      text.extend(repertoires[at])
-    }
-  }
-
-  ordered = first_appearances(text, Set.of(addition.characters))
-  proof appearances.follows_either(ordered, text, text_of(alphabets, addition.completes))
-  proof pigeonhole(ordered, one => one, addition.characters)
-  ordered
 }
 
 // The sets that are quick to find, led by a better one if a full search finds it.
@@ -252,40 +177,11 @@ fn search(family: Family, open: [Alphabet], most: Size, steps: Size) -> Ranking 
 
   numbered = Numbering.of(open)
   var additions = quick_sets.find(family, open, numbered, most)
-  outcome = best_set(family, open, additions.first()?.characters else [], most, steps)
+  outcome = exact_search.best_set(family, open, additions.first()?.characters else [], most, steps)
   if cut_down(family, open, numbered, outcome.characters) is some(best)
       and (additions.is_empty() or best.place() < additions[0].place()) {
     additions.insert(0, best)
   }
 
   Ranking { additions, ending: outcome.ending }
-}
-
-fn best_set(family: Family, open: [Alphabet], start: [Char], most: Size, steps: Size) -> Outcome {
-  proved require are_open(family, open), start.size <= most
-  claim result.characters.size <= most
-  claim if result.ending is :best {
-    is_unbeaten(
-      family,
-      open,
-      most,
-      tags_gained(family, result.characters, open).size,
-      result.characters.size,
-    )
-  }
-
-  var budget = Budget { steps }, wanted = List<Goal>()
-  for at, alphabet in open {
-    invariant every added: List<Char> {
-      if added.size <= most {
-        goals.met_count(wanted, added) == tags_gained(family, added, open[..at]).size
-      }
-    }
-
-    wanted.push(ways.to_support(family, alphabet.letters, most, edit budget) catch OutOfSteps(_) {
-      return Outcome { characters: copy start, ending: :cut_short }
-    })
-  }
-
-  goals.improve(wanted, start, most, edit budget)
 }

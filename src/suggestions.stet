@@ -2,6 +2,7 @@
 import json { Json }
 import ./additions
 import ./appearances { follows }
+import ./character_order
 import ./code_points { are_labels, labels }
 import ./families { Family }
 import ./gains { tags_gained }
@@ -28,7 +29,7 @@ spec fn is_sound(suggestion: Suggestion, family: Family, alphabets: [Alphabet]) 
   any characters: List<Char> {
     are_labels(suggestion.characters, characters)
       and additions.keeps_promise(family, alphabets, characters, suggestion.completes)
-      and follows(characters, additions.text_of(alphabets, suggestion.completes))
+      and follows(characters, character_order.text_of(alphabets, suggestion.completes))
   }
 }
 
