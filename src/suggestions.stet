@@ -10,6 +10,7 @@ import ./goals { Ending }
 import ./jobs { Alphabet }
 import ./missing
 import ./names { Name }
+import ./ranking
 import ./reports { Gaps }
 
 pub data Suggestion is Json { characters: List<Text>, completes: List<Name> }
@@ -71,7 +72,7 @@ pub fn advise(family: Family, alphabets: [Alphabet], max_characters: Size, limit
     }
   }
 
-  ranked = additions.rank(family, alphabets, max_characters, limit)
+  ranked = ranking.rank(family, alphabets, max_characters, limit)
   var supported = List<Name>(), unsupported = List<Unsupported>()
   for alphabet in alphabets {
     if family.supports(alphabet.letters) {

@@ -1,5 +1,7 @@
 import unicode
 import ./examples { e_acute, family, font, letter, name }
+import ./fonts { Font }
+import ./names { Name }
 
 fn alphabet(tag: Str, characters: Str) -> Alphabet {
   Alphabet {

@@ -1,5 +1,5 @@
 // Why a suggestion's promise holds of the whole languages, and once its characters are in order.
-part of additions
+part of ranking
 
 proof fn only_the_undrawn_matter(
   family: Family,
