@@ -4,6 +4,7 @@ import ./additions {
   Addition, all_fit, all_keep_promise, are_open, characters_of, would_draw, would_spell,
   would_spell_any,
 }
+import ./budget { Budget }
 import ./families { Family }
 import ./jobs { Alphabet }
 import ./letters { Letter, Spelling }
@@ -19,11 +20,11 @@ pub fn find(family: Family, open: [Alphabet], numbered: Numbering, most: Size) -
 
   candidates = open.flat_map(alphabet => candidates_for(family, alphabet.letters, most))
   var tried = Set<List<Char>>()
-  simple = best_first(score(family, open, numbered, candidates, most, edit tried))
+  simple = best_first(cut_down_each(family, open, numbered, candidates, most, edit tried))
   best = simple.first() else return []
 
   grown = unions([], simple, most) + unions(best.characters, simple, most)
-  best_first(simple + score(family, open, numbered, grown, most, edit tried))
+  best_first(simple + cut_down_each(family, open, numbered, grown, most, edit tried))
 }
 
 fn best_first(additions: [Addition]) -> List<Addition> {
@@ -40,9 +41,9 @@ fn candidates_for(family: Family, undrawn: [Letter], most: Size) -> List<List<Ch
 
   // Letters that leave no choice go first, and each letter's marks before its accented form.
   choices = undrawn.map(letter => decomposed(letter))
-  var steps = steps_per_language
+  var budget = Budget { steps: steps_per_language }
   least =
-    fewest(family, choices.sorted_by(letter => letter.equivalents.size), Set(), most, edit steps)
+    fewest(family, choices.sorted_by(letter => letter.equivalents.size), Set(), most, edit budget)
 
   singles + [
     missing.in_family(family, undrawn).characters,
@@ -56,16 +57,20 @@ const steps_per_language = 100_000
 
 // Returns `chosen` and as few more characters as will draw the letters, if that's `most` or fewer
 // in all. Once the steps run out, it returns the best that it has found.
+//
+// ways.stet can't do this job. It lists every way to complete a language, and has nothing to show
+// if its steps run out, as they can for Vietnamese. This follows one way to its end before it tries
+// another, so that such a language still gets a suggestion.
 // allow(may-not-terminate): each call chooses another character, and a request allows 100 at most.
 fn fewest(
   family: Family,
   wanted: [Letter],
   chosen: Set<Char>,
   most: Int,
-  edit steps: Int,
+  edit budget: Budget,
 ) -> List<Char>? {
   at = wanted.find_where(letter => {
-    steps -= family.faces.size
+    budget.spend_on_credit(family.faces.size)
     not would_draw(family, chosen, letter)
   }) else return chosen.keys()
 
@@ -77,15 +82,15 @@ fn fewest(
   for spelling in spellings(wanted[at]) {
     var grown = copy chosen
     grown.extend(spelling.characters.filter(character => not face.font.has(character)))
-    steps -= grown.size
+    budget.spend_on_credit(grown.size)
     if grown.size > room or not would_spell(face.font, grown, spelling) { continue }
 
-    if fewest(family, wanted[at..], grown, room, edit steps) is some(found) {
+    if fewest(family, wanted[at..], grown, room, edit budget) is some(found) {
       room = found.size - 1
       best = found
     }
 
-    if steps <= 0 { break }
+    if budget.is_spent() { break }
   }
 
   best
@@ -100,20 +105,21 @@ fn decomposed(letter: Letter) -> Letter {
 }
 
 // Grows `start` one addition at a time, always by the one that brings the fewest new characters.
+// Returns each set along the way.
 fn unions(start: [Char], additions: [Addition], most: Size) -> List<List<Char>> {
-  var chosen = Set.of(start), steps = List<List<Char>>()
+  var chosen = Set.of(start), sets = List<List<Char>>()
   loop {
     extras =
       additions.map(addition => addition.characters.filter(character => not chosen.has(character)))
     fitting = extras.filter(extra => 1 <= extra.size <= most - chosen.size)
-    chosen.extend(fitting.min_by(extra => extra.size) else return steps)
-    steps.push(chosen.keys())
+    chosen.extend(fitting.min_by(extra => extra.size) else return sets)
+    sets.push(chosen.keys())
   }
 }
 
 // Cuts each candidate down. Leaves out those that are too large, those that complete nothing, and
 // those that were already tried.
-fn score(
+fn cut_down_each(
   family: Family,
   open: [Alphabet],
   numbered: Numbering,
