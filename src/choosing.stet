@@ -4,7 +4,7 @@ import bitset { BitSet }
 import ./best_effort { Prospects }
 import ./budget { OutOfSteps }
 import ./cover { Choice, Ending, together }
-import ./demands { Demands, Survey, draws_somewhere, matches_family }
+import ./demands { Survey, draws_somewhere, matches_family }
 import ./families { Family }
 import ./jobs { Job }
 import ./letters { Letter }

@@ -9,7 +9,7 @@ import bitset { BitSet }
 import ./appearances { distinct, without_repeats }
 import ./families { Family }
 import ./holdings { is_held }
-import ./jobs { Alphabet, Job }
+import ./jobs { Job }
 import ./letters { Letter }
 import ./numbering { Numbering }
 
