@@ -293,7 +293,8 @@ fn gained(drafts: [Draft], added: [Char], alphabets: [Alphabet]) -> List<Name> {
     .map(each_one => each_one.tag)
 }
 
-// The proof of rule 5 is about fonts that are `is_redrawn`, and would say nothing if none were.
+// A suggestion's promise is proved of fonts that are `is_redrawn`, and would say nothing if none
+// were.
 fn redrawn(draft: Draft, draws: [Bool; 4], pick: Pick) -> Family {
   tested claim gains.is_redrawn(
     picked([[pick]])[0].letters[0],
