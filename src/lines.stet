@@ -57,7 +57,6 @@ pub fn Line.of(characters: [Char], take letters: List<Letter>) -> Line {
     invariant opening + pasted.flat_map(piece => piece) == characters[..start]
 
     rest = characters[start..]
-    prove letters[at..] == [letter] + letters[at + 1..]
     size = fitting(rest, letter.written.characters.size)
     pasted.push(rest[..size])
     start += size
